@@ -1,0 +1,17 @@
+# Notes
+
+## Open questions about the spec
+- The spec calls only an unclosed quote an error. An unclosed comment or block is one too, since it
+  would otherwise swallow the statements after it.
+- The spec doesn't say what an empty list expands to. It's refused, since `IN ()` isn't valid in
+  most databases, and `NULL` in its place would make `NOT IN` match no row.
+- The spec doesn't say what happens to a statement that has positional markers already. Rewriting it
+  is refused, since the binding list would have no entry for them.
+
+## Rules that must always hold
+1. A terminator inside a string, a comment or an open block never ends a statement.
+2. No code is lost, repeated or changed by splitting, and each statement has the line that it starts on.
+3. What only looks like a placeholder, inside a string or a comment, is left untouched.
+4. The binding list has exactly one entry for each positional marker, in order.
+5. An unclosed quote is an error, and no statement of that script is returned.
+6. No script makes the package crash or hang.
