@@ -1,0 +1,20 @@
+// The ways in which a script can be refused.
+
+pub table Problem | message: Str {
+  unclosed_quote  | "this quote is never closed"
+}
+
+// The line counts from 1, and the offset counts bytes from 0. Both are of the construct's opener.
+pub data ScriptError { problem: Problem, line: Int, offset: Size }
+
+ScriptError is Shown {
+  fn text(self) -> Text { "line {@line}: {@problem.message}" }
+}
+
+pub fn error_at(script: [u8], offset: Size, problem: Problem) -> ScriptError {
+  require offset <= script.size
+
+  ScriptError { problem, line: 1 + count_line_breaks(script[..offset]), offset }
+}
+
+pub fn count_line_breaks(text: [u8]) -> Size { text.count(byte => byte == '\n') }

@@ -1,0 +1,33 @@
+import ../dialect { Dialect, postgres }
+import ../splitter { split }
+import ./helpers { texts }
+
+test "statements are trimmed, and the last needs no terminator" {
+  expect texts("SELECT 1;  SELECT\n2 ;\nSELECT 3\n", postgres)
+    == ["SELECT 1", "SELECT\n2", "SELECT 3"]
+}
+
+test "empty statements are left out" {
+  expect texts(each("", " \n\t", ";", " ;; ;"), postgres).is_empty()
+  expect texts(";a;;b;;", postgres) == ["a", "b"]
+}
+
+test "each statement has the line and the offset that it starts at" {
+  statements = split("a; é\n;\r\n\r\n  'x\ny';\nd", postgres)
+  expect statements.map(each => (each.line, each.offset)) == [(1, 0), (1, 3), (4, 13), (6, 20)]
+}
+
+test "a byte order mark isn't part of the first statement" {
+  expect texts("\u{feff}a;b", postgres) == ["a", "b"]
+}
+
+test "a terminator may be several characters, and may follow a word directly" {
+  terminator = each("$$", "//", "§", ";;")
+  dialect = Dialect { ..postgres, terminator }
+  expect texts("a; END{terminator}b", dialect) == ["a; END", "b"]
+}
+
+test "a terminator that's a word isn't found inside other words" {
+  dialect = Dialect { ..postgres, terminator: "GO" }
+  expect texts("GOTO CARGO\nGO\nb\nGO", dialect) == ["GOTO CARGO", "b"]
+}

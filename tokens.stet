@@ -1,0 +1,100 @@
+// Reads a script one token at a time. A whole string or comment is a single token, which is what
+// hides its contents from the rest of the package.
+
+import ./dialect { Mark, Rule }
+import ./enclosures
+import ./problems { ScriptError, error_at }
+import ./words { is_ascii_name_byte, is_name_byte, is_word_byte, spaces }
+
+pub type Kind = space | quoted | terminator | word | symbol
+
+pub data Token { kind: Kind, start: Size, end: Size }
+
+pub data Lexer { script: Str, rules: [Rule], terminator: Mark }
+
+// A rule whose opener has matched, and the offset just after that opener.
+data Opener { rule: read Rule, end: Size }
+
+pub fn Lexer.token_at(self, start: Size) -> Token fails ScriptError {
+  require start < @script.size
+
+  if spaces.has(@script[start]) {
+    return Token { kind: :space, start, end: @script.bytes.skip(start, spaces) }
+  }
+
+  opener = @longest_opener(start)
+  terminator_end = start + @terminator.size
+  if @has_terminator_at(start) and (opener?.end else start) <= terminator_end {
+    Token { kind: :terminator, start, end: terminator_end }
+  } else if opener is some(found) {
+    @opened_token(start, found)
+  } else if is_name_byte(@script[start]) {
+    Token { kind: :word, start, end: @word_end(start + 1) }
+  } else {
+    Token { kind: :symbol, start, end: start + 1 }
+  }
+}
+
+fn Lexer.longest_opener(self, start: Size) -> Opener? {
+  require start < @script.size
+
+  var longest: Opener? = none
+  for rule in @rules {
+    end = @opener_end(start, rule) else continue
+    if end >= (longest?.end else start) { longest = Opener { rule, end } }
+  }
+
+  longest
+}
+
+fn Lexer.opener_end(self, start: Size, rule: Rule) -> Size? {
+  require start < @script.size
+
+  match rule {
+    :quote(quote) => @mark_end(start, quote.open)
+  }
+}
+
+fn Lexer.mark_end(self, start: Size, mark: Mark) -> Size? {
+  require start < @script.size
+
+  if @script.bytes[start..].starts_with_no_case_ascii(mark) { start + mark.size } else { none }
+}
+
+fn Lexer.opened_token(self, start: Size, opener: Opener) -> Token fails ScriptError {
+  require start < opener.end <= @script.size
+
+  match opener.rule {
+    :quote(quote) => {
+      end = enclosures.quote_end(@script, opener.end, quote)
+        else fail error_at(@script, start, :unclosed_quote)
+      Token { kind: :quoted, start, end }
+    }
+  }
+}
+
+// A terminator that's a word, such as GO, isn't found at the start of GOTO.
+fn Lexer.has_terminator_at(self, at: Size) -> Bool {
+  require at < @script.size
+
+  if not @script.bytes[at..].starts_with(@terminator) { return false }
+  end = at + @terminator.size
+  not (is_ascii_name_byte(@script[end - 1]) and end < @script.size and is_name_byte(@script[end]))
+}
+
+// A terminator such as $$ cuts a word short, as in END$$, but GO doesn't cut CARGO.
+fn Lexer.word_end(self, from: Size) -> Size {
+  require from <= @script.size
+
+  for at in from..@script.size {
+    byte = @script[at]
+    if is_ascii_name_byte(byte) { continue }
+    if not is_word_byte(byte) or @has_terminator_at(at) { return at }
+  }
+
+  @script.size
+}
+
+pub fn Lexer.text(self, start: Size, end: Size) -> Str {
+  @script.slice(start, end) else panic("tokens start and end between characters")
+}

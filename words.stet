@@ -1,0 +1,11 @@
+// What every dialect has in common: spaces and words.
+
+pub const spaces = ascii_set(" \t\n\r\u{b}\u{c}")
+
+pub fn is_ascii_name_byte(byte: u8) -> Bool { byte is 'a'..='z' | 'A'..='Z' | '0'..='9' | '_' }
+
+// Databases take every character beyond ASCII for a letter.
+pub fn is_name_byte(byte: u8) -> Bool { is_ascii_name_byte(byte) or byte >= 128 }
+
+// A dollar sign can continue a word, as in `v$session`, but can't start one.
+pub fn is_word_byte(byte: u8) -> Bool { is_name_byte(byte) or byte == '$' }
