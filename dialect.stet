@@ -10,7 +10,7 @@ pub type Mark = Text where not it.is_empty(), "can't be empty"
 // The letters in an opener match in either case, and never start in the middle of a word.
 pub data Dialect { rules: List<Rule>, terminator: Mark = ";" }
 
-pub type Rule = quote(Quote)
+pub type Rule = quote(Quote) | line_comment(LineComment) | block_comment(BlockComment)
 
 // A string or a quoted name.
 pub data Quote {
@@ -22,11 +22,33 @@ pub data Quote {
   has_backslashes: Bool = false,
 }
 
+// A comment that runs to the end of its line.
+pub data LineComment {
+  open: Mark,
+  // Whether the opener counts only before a space or a line's end. In MySQL, 1--1 is a subtraction.
+  needs_space: Bool = false,
+  // Whether a carriage return ends the comment, as a line feed always does.
+  ends_at_return: Bool = false,
+}
+
+pub data BlockComment { open: Mark, close: Mark, form: CommentForm = :flat }
+
+pub type CommentForm =
+  // It ends at the first closer.
+  | flat
+  // Each opener inside it needs a closer of its own.
+  | nested
+  // The server runs what's inside, as with MySQL's /*! … */. It's kept as code, and a closer in one
+  // of its own strings or comments doesn't end it.
+  | executable
+
 pub const postgres: Dialect = Dialect {
   rules: [
     :quote(Quote { open: "'", close: "'" }),
     :quote(Quote { open: "E'", close: "'", has_backslashes: true }),
     :quote(Quote { open: `"`, close: `"` }),
+    :line_comment(LineComment { open: "--", ends_at_return: true }),
+    :block_comment(BlockComment { open: "/*", close: "*/", form: :nested }),
   ],
 }
 
@@ -35,6 +57,11 @@ pub const mysql: Dialect = Dialect {
     :quote(Quote { open: "'", close: "'", has_backslashes: true }),
     :quote(Quote { open: `"`, close: `"`, has_backslashes: true }),
     :quote(Quote { open: "`", close: "`" }),
+    :line_comment(LineComment { open: "--", needs_space: true }),
+    :line_comment(LineComment { open: "#" }),
+    :block_comment(BlockComment { open: "/*", close: "*/" }),
+    :block_comment(BlockComment { open: "/*!", close: "*/", form: :executable }),
+    :block_comment(BlockComment { open: "/*M!", close: "*/", form: :executable }),  // MariaDB
   ],
 }
 
@@ -44,5 +71,7 @@ pub const sqlite: Dialect = Dialect {
     :quote(Quote { open: `"`, close: `"` }),
     :quote(Quote { open: "`", close: "`" }),
     :quote(Quote { open: "[", close: "]", has_doubling: false }),
+    :line_comment(LineComment { open: "--" }),
+    :block_comment(BlockComment { open: "/*", close: "*/" }),
   ],
 }

@@ -1,7 +1,8 @@
 // The ways in which a script can be refused.
 
-pub table Problem | message: Str {
-  unclosed_quote  | "this quote is never closed"
+pub table Problem  | message: Str {
+  unclosed_quote   | "this quote is never closed"
+  unclosed_comment | "this comment is never closed"
 }
 
 // The line counts from 1, and the offset counts bytes from 0. Both are of the construct's opener.

@@ -22,7 +22,7 @@ pub fn split(script: Str, dialect: Dialect) -> List<Statement> fails ScriptError
   var line = 1, counted_to = 0
   while at < script.size {
     first = lexer.token_at(at)
-    if first.kind is :space | :terminator {
+    if first.is_blank() or first.kind is :terminator {
       at = first.end
       continue
     }
@@ -44,7 +44,7 @@ fn statement_end(lexer: Lexer, first: Token) -> Size fails ScriptError {
     token = lexer.token_at(at)
     if token.kind is :terminator { break }
     at = token.end
-    if token.kind is not :space { code_end = at }
+    if not token.is_blank() { code_end = at }
   }
 
   code_end

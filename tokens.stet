@@ -1,14 +1,17 @@
 // Reads a script one token at a time. A whole string or comment is a single token, which is what
 // hides its contents from the rest of the package.
 
-import ./dialect { Mark, Rule }
+import ./dialect { BlockComment, Mark, Rule }
 import ./enclosures
 import ./problems { ScriptError, error_at }
 import ./words { is_ascii_name_byte, is_name_byte, is_word_byte, spaces }
 
-pub type Kind = space | quoted | terminator | word | symbol
+pub type Kind = space | comment | quoted | executable_comment | terminator | word | symbol
 
 pub data Token { kind: Kind, start: Size, end: Size }
+
+// Whether the token means nothing to the server.
+pub fn Token.is_blank(self) -> Bool { @kind is :space | :comment }
 
 pub data Lexer { script: Str, rules: [Rule], terminator: Mark }
 
@@ -27,11 +30,13 @@ pub fn Lexer.token_at(self, start: Size) -> Token fails ScriptError {
   if @has_terminator_at(start) and (opener?.end else start) <= terminator_end {
     Token { kind: :terminator, start, end: terminator_end }
   } else if opener is some(found) {
-    @opened_token(start, found)
-  } else if is_name_byte(@script[start]) {
-    Token { kind: :word, start, end: @word_end(start + 1) }
+    if found.rule is :block_comment(comment) and comment.form is :executable {
+      @executable_comment(start, found.end, comment)
+    } else {
+      @opened_token(start, found)
+    }
   } else {
-    Token { kind: :symbol, start, end: start + 1 }
+    @plain_token(start)
   }
 }
 
@@ -52,6 +57,15 @@ fn Lexer.opener_end(self, start: Size, rule: Rule) -> Size? {
 
   match rule {
     :quote(quote) => @mark_end(start, quote.open)
+    :block_comment(comment) => @mark_end(start, comment.open)
+    :line_comment(comment) => {
+      end = try @mark_end(start, comment.open)
+      if comment.needs_space and end < @script.size and not spaces.has(@script[end]) {
+        none
+      } else {
+        end
+      }
+    }
   }
 }
 
@@ -70,6 +84,48 @@ fn Lexer.opened_token(self, start: Size, opener: Opener) -> Token fails ScriptEr
         else fail error_at(@script, start, :unclosed_quote)
       Token { kind: :quoted, start, end }
     }
+    :line_comment(comment) => {
+      Token {
+        kind: :comment,
+        start,
+        end: enclosures.line_comment_end(@script, opener.end, comment),
+      }
+    }
+    :block_comment(comment) => {
+      end = enclosures.block_comment_end(@script, opener.end, comment)
+        else fail error_at(@script, start, :unclosed_comment)
+      Token { kind: :comment, start, end }
+    }
+  }
+}
+
+fn Lexer.executable_comment(self, start: Size, inside: Size, comment: BlockComment) -> Token
+    fails ScriptError {
+  require start <= @script.size
+
+  var at = inside
+  while at < @script.size {
+    if @script.bytes[at..].starts_with(comment.close) {
+      return Token { kind: :executable_comment, start, end: at + comment.close.size }
+    }
+
+    at = if @longest_opener(at) is some(opener) {
+      @opened_token(at, opener).end
+    } else {
+      @plain_token(at).end
+    }
+  }
+
+  fail error_at(@script, start, :unclosed_comment)
+}
+
+fn Lexer.plain_token(self, start: Size) -> Token {
+  require start < @script.size
+
+  if is_name_byte(@script[start]) {
+    Token { kind: :word, start, end: @word_end(start + 1) }
+  } else {
+    Token { kind: :symbol, start, end: start + 1 }
   }
 }
 
