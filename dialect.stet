@@ -10,7 +10,11 @@ pub type Mark = Text where not it.is_empty(), "can't be empty"
 // The letters in an opener match in either case, and never start in the middle of a word.
 pub data Dialect { rules: List<Rule>, terminator: Mark = ";" }
 
-pub type Rule = quote(Quote) | line_comment(LineComment) | block_comment(BlockComment)
+pub type Rule =
+  | quote(Quote)
+  | tagged_string(TaggedString)
+  | line_comment(LineComment)
+  | block_comment(BlockComment)
 
 // A string or a quoted name.
 pub data Quote {
@@ -21,6 +25,13 @@ pub data Quote {
   // Whether a backslash escapes the character after it, as in 'it\'s'.
   has_backslashes: Bool = false,
 }
+
+// A raw string whose closer repeats its opener's tag exactly, as in $body$ … $body$. The tag is
+// made of letters, digits and underscores, doesn't start with a digit, and may be empty.
+pub data TaggedString { open: TagFrame, close: TagFrame }
+
+// What's written on each side of a tag.
+pub data TagFrame { before: Mark, after: Mark }
 
 // A comment that runs to the end of its line.
 pub data LineComment {
@@ -42,11 +53,14 @@ pub type CommentForm =
   // of its own strings or comments doesn't end it.
   | executable
 
+const dollars = TagFrame { before: "$", after: "$" }
+
 pub const postgres: Dialect = Dialect {
   rules: [
     :quote(Quote { open: "'", close: "'" }),
     :quote(Quote { open: "E'", close: "'", has_backslashes: true }),
     :quote(Quote { open: `"`, close: `"` }),
+    :tagged_string(TaggedString { open: dollars, close: dollars }),
     :line_comment(LineComment { open: "--", ends_at_return: true }),
     :block_comment(BlockComment { open: "/*", close: "*/", form: :nested }),
   ],

@@ -1,7 +1,7 @@
 // Finds where a string or a comment ends. Each function is given the offset just after the opener,
 // and returns the offset just after the closer, or none if the script ends first.
 
-import ./dialect { BlockComment, LineComment, Quote }
+import ./dialect { BlockComment, LineComment, Quote, TagFrame }
 
 const line_ends = ascii_set("\r\n")
 
@@ -20,6 +20,13 @@ pub fn quote_end(script: [u8], inside: Size, quote: Quote) -> Size? {
   }
 
   none
+}
+
+pub fn tagged_string_end(script: [u8], inside: Size, close: TagFrame, tag: [u8]) -> Size? {
+  require inside <= script.size
+
+  closer = concat([close.before, tag, close.after])
+  inside + try script[inside..].find_bytes(closer) + closer.size
 }
 
 // The line break isn't part of the comment, and the script's end closes it too.

@@ -1,7 +1,7 @@
 // Reads a script one token at a time. A whole string or comment is a single token, which is what
 // hides its contents from the rest of the package.
 
-import ./dialect { BlockComment, Mark, Rule }
+import ./dialect { BlockComment, Mark, Rule, TagFrame }
 import ./enclosures
 import ./problems { ScriptError, error_at }
 import ./words { is_ascii_name_byte, is_name_byte, is_word_byte, spaces }
@@ -57,6 +57,7 @@ fn Lexer.opener_end(self, start: Size, rule: Rule) -> Size? {
 
   match rule {
     :quote(quote) => @mark_end(start, quote.open)
+    :tagged_string(string) => @tagged_opener_end(start, string.open)
     :block_comment(comment) => @mark_end(start, comment.open)
     :line_comment(comment) => {
       end = try @mark_end(start, comment.open)
@@ -75,12 +76,31 @@ fn Lexer.mark_end(self, start: Size, mark: Mark) -> Size? {
   if @script.bytes[start..].starts_with_no_case_ascii(mark) { start + mark.size } else { none }
 }
 
+fn Lexer.tagged_opener_end(self, start: Size, open: TagFrame) -> Size? {
+  require start < @script.size
+
+  tag_start = try @mark_end(start, open.before)
+  for at in tag_start..@script.size {
+    if @mark_end(at, open.after) is some(end) { return end }
+    byte = @script[at]
+    if not is_name_byte(byte) or (at == tag_start and byte.is_digit()) { break }
+  }
+
+  none
+}
+
 fn Lexer.opened_token(self, start: Size, opener: Opener) -> Token fails ScriptError {
   require start < opener.end <= @script.size
 
   match opener.rule {
     :quote(quote) => {
       end = enclosures.quote_end(@script, opener.end, quote)
+        else fail error_at(@script, start, :unclosed_quote)
+      Token { kind: :quoted, start, end }
+    }
+    :tagged_string(string) => {
+      tag = @script.bytes[start + string.open.before.size..opener.end - string.open.after.size]
+      end = enclosures.tagged_string_end(@script, opener.end, string.close, tag)
         else fail error_at(@script, start, :unclosed_quote)
       Token { kind: :quoted, start, end }
     }

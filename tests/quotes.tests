@@ -1,4 +1,4 @@
-import ../dialect { Dialect, Quote, mysql, postgres, sqlite }
+import ../dialect { Dialect, Quote, TagFrame, TaggedString, mysql, postgres, sqlite }
 import ../splitter { ScriptError, split }
 import ./helpers { texts }
 
@@ -30,8 +30,27 @@ test "the longest opener wins, wherever it is in the table" {
   expect texts("'''it's;'''; b", triple) == ["'''it's;'''", "b"]
 }
 
+test "a tagged string ends only at its own tag" {
+  quoted = each("$$;$$", "$$$$", `$a$ '\ $$; $A$; $ab$; $a$`, "$é_1$ -- /* ;$é_1$", "$a$;$b$a$")
+  expect texts("a {quoted}; b", postgres) == ["a {quoted}", "b"]
+}
+
+test "a dollar sign in a name, or before a number, opens nothing" {
+  expect texts("a$b$; $1$; $x; $ $", postgres) == ["a$b$", "$1$", "$x", "$ $"]
+}
+
+test "a tagged string may close differently from how it opens" {
+  raw = TaggedString {
+    open: TagFrame { before: `R"`, after: "(" },
+    close: TagFrame { before: ")", after: `"` },
+  }
+
+  dialect = Dialect { rules: postgres.rules + [:tagged_string(raw)] }
+  expect texts(`R"x()";)x"; R"a;"`, dialect) == [`R"x()";)x"`, `R"a;"`]
+}
+
 test "an unclosed quote is an error at its opener" {
-  unclosed = each("'", "'b;", "'b''", `"b`, `E'b\'`, `E'b\`)
+  unclosed = each("'", "'b;", "'b''", `"b`, `E'b\'`, `E'b\`, "$$b;", "$$$", "$a$b$A$")
   expect split("a;\n {unclosed}", postgres) fails ScriptError {
     problem: :unclosed_quote,
     line: 2,
