@@ -5,11 +5,15 @@ pub module
 // A piece of syntax, such as a quote mark or a terminator.
 pub type Mark = Text where not it.is_empty(), "can't be empty"
 
+// One or more keywords or symbols, such as "BEGIN ATOMIC". It matches whole words in either case,
+// with any spaces and comments between them.
+pub type Phrase = Text where not it.is_empty() and it == it.trim(), "can't be empty or padded"
+
+pub data Dialect { rules: List<Rule>, blocks: List<Block> = [], terminator: Mark = ";" }
+
 // Where several rules could start at one place, the longest opener wins. A tie goes to the
 // terminator, and then to the later rule, so a rule that's added to a table overrides the table's.
 // The letters in an opener match in either case, and never start in the middle of a word.
-pub data Dialect { rules: List<Rule>, terminator: Mark = ";" }
-
 pub type Rule =
   | quote(Quote)
   | tagged_string(TaggedString)
@@ -53,6 +57,16 @@ pub type CommentForm =
   // of its own strings or comments doesn't end it.
   | executable
 
+// A part of a statement in which the terminator doesn't count. Blocks nest, and a closer only
+// counts if it's one of the innermost block's.
+pub data Block {
+  open: List<Phrase>,
+  close: List<Phrase>,
+  // Phrases that start like an opener or a closer and are neither, such as "BEGIN TRANSACTION",
+  // "BEGIN;" or "END IF".
+  lookalikes: List<Phrase> = [],
+}
+
 const dollars = TagFrame { before: "$", after: "$" }
 
 pub const postgres: Dialect = Dialect {
@@ -63,6 +77,12 @@ pub const postgres: Dialect = Dialect {
     :tagged_string(TaggedString { open: dollars, close: dollars }),
     :line_comment(LineComment { open: "--", ends_at_return: true }),
     :block_comment(BlockComment { open: "/*", close: "*/", form: :nested }),
+  ],
+  blocks: [
+    // CREATE RULE has a list of statements in parentheses.
+    Block { open: ["("], close: [")"] },
+    // Only the body's own END follows a semicolon, so CASE … END and `AS end` need no rule.
+    Block { open: ["BEGIN ATOMIC"], close: ["; END"], lookalikes: ["BEGIN ATOMIC END"] },
   ],
 }
 
@@ -87,5 +107,12 @@ pub const sqlite: Dialect = Dialect {
     :quote(Quote { open: "[", close: "]", has_doubling: false }),
     :line_comment(LineComment { open: "--" }),
     :block_comment(BlockComment { open: "/*", close: "*/" }),
+  ],
+  blocks: [
+    // BEGIN and END are valid column names, so a trigger is known by what no name can be part of.
+    Block {
+      open: ["CREATE TRIGGER", "CREATE TEMP TRIGGER", "CREATE TEMPORARY TRIGGER"],
+      close: ["; END"],
+    },
   ],
 }

@@ -3,6 +3,7 @@
 pub table Problem  | message: Str {
   unclosed_quote   | "this quote is never closed"
   unclosed_comment | "this comment is never closed"
+  unclosed_block   | "this block is never closed"
 }
 
 // The line counts from 1, and the offset counts bytes from 0. Both are of the construct's opener.

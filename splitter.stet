@@ -2,10 +2,11 @@
 
 pub module
 
-import ./dialect { Dialect }
-import ./problems { count_line_breaks }
+import ./blocks { Nesting }
+import ./dialect { Block, Dialect }
+import ./problems { count_line_breaks, error_at }
 import ./statements { new_statement }
-import ./tokens { Lexer, Token }
+import ./tokens { Lexer }
 
 pub type Statement = statements.Statement
 pub type ScriptError = problems.ScriptError
@@ -29,7 +30,7 @@ pub fn split(script: Str, dialect: Dialect) -> List<Statement> fails ScriptError
 
     line += count_line_breaks(script.bytes[counted_to..at])
     counted_to = at
-    end = statement_end(lexer, first)
+    end = statement_end(lexer, dialect.blocks, at)
     found.push(new_statement(lexer.text(at, end), line, at))
     at = end
   }
@@ -38,13 +39,22 @@ pub fn split(script: Str, dialect: Dialect) -> List<Statement> fails ScriptError
 }
 
 // Returns the end of the last piece of code before the terminator.
-fn statement_end(lexer: Lexer, first: Token) -> Size fails ScriptError {
-  var at = first.end, code_end = first.end
+fn statement_end(lexer: Lexer, blocks: [Block], start: Size) -> Size fails ScriptError {
+  var nesting = Nesting(blocks)
+  var at = start, code_end = start
   while at < lexer.script.size {
     token = lexer.token_at(at)
-    if token.kind is :terminator { break }
-    at = token.end
-    if not token.is_blank() { code_end = at }
+    if token.kind is :terminator and nesting.is_empty() { break }
+    if token.is_blank() {
+      at = token.end
+    } else {
+      at = nesting.pass(lexer, token)
+      code_end = at
+    }
+  }
+
+  if nesting.innermost_start() is some(opener) {
+    fail error_at(lexer.script, opener, :unclosed_block)
   }
 
   code_end

@@ -1,0 +1,57 @@
+// Matches a dialect's keyword phrases against a script's tokens.
+
+import ./dialect { Phrase }
+import ./problems { ScriptError }
+import ./tokens { Lexer, Token }
+import ./words { is_word_byte, spaces }
+
+// Returns the end of the longest of the phrases that starts with the given token.
+pub fn longest_phrase_end(lexer: Lexer, first: Token, phrases: [Phrase]) -> Size?
+    fails ScriptError {
+  require first.start < first.end <= lexer.script.size
+
+  var longest: Size? = none
+  for phrase in phrases {
+    end = phrase_end(lexer, first, phrase) else continue
+    longest = max(end, longest else end)
+  }
+
+  longest
+}
+
+// A terminator that ends the phrase has to be there, but is left to end the statement.
+pub fn phrase_end(lexer: Lexer, first: Token, phrase: Phrase) -> Size? fails ScriptError {
+  require first.start < first.end <= lexer.script.size
+
+  var rest = try strip_token(phrase, lexer, first)
+  var at = first.end, end = first.end
+  while not rest.is_empty() {
+    if at >= lexer.script.size { return none }
+    token = lexer.token_at(at)
+    at = token.end
+    if token.is_blank() { continue }
+    rest = try strip_token(rest, lexer, token)
+    if token.kind is not :terminator { end = at }
+  }
+
+  if is_qualified(lexer.script, first) { none } else { end }
+}
+
+// Returns the rest of a phrase that starts with the token.
+fn strip_token(phrase: [u8], lexer: Lexer, token: Token) -> [u8]? {
+  require token.start < token.end <= lexer.script.size
+
+  text = lexer.script.bytes[token.start..token.end]
+  if token.kind is not :word | :symbol | :terminator { return none }
+  if not phrase.starts_with_no_case_ascii(text) { return none }
+  if token.kind is :word and phrase.get(text.size) is some(next) and is_word_byte(next) {
+    return none
+  }
+
+  phrase[phrase.skip(text.size, spaces)..]
+}
+
+// The words in `booking.end` and `@end` are names, and not keywords.
+fn is_qualified(script: [u8], token: Token) -> Bool {
+  token.kind is :word and script.get(token.start - 1) is some('.' | '@')
+}
