@@ -15,3 +15,11 @@
 4. The binding list has exactly one entry for each positional marker, in order.
 5. An unclosed quote is an error, and no statement of that script is returned.
 6. No script makes the package crash or hang.
+
+## Other rules
+- A new terminator ends at the first space. If it's wrapped in one of the dialect's quotes, they're dropped.
+- What follows a terminator command on its line is read as more of the script, and not thrown away.
+- A terminator is matched in its exact case. One made of letters, such as `GO`, is only found as a whole word.
+- A word that directly follows `.` or `@` is never a block keyword.
+- A block's closer is ordinary code when that block isn't the innermost open one.
+- A byte order mark at the start of a script is skipped, and lines are counted by line feeds.

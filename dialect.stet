@@ -9,7 +9,13 @@ pub type Mark = Text where not it.is_empty(), "can't be empty"
 // with any spaces and comments between them.
 pub type Phrase = Text where not it.is_empty() and it == it.trim(), "can't be empty or padded"
 
-pub data Dialect { rules: List<Rule>, blocks: List<Block> = [], terminator: Mark = ";" }
+pub data Dialect {
+  rules: List<Rule>,
+  blocks: List<Block> = [],
+  // The terminator that a script starts with.
+  terminator: Mark = ";",
+  terminator_commands: List<TerminatorCommand> = [],
+}
 
 // Where several rules could start at one place, the longest opener wins. A tie goes to the
 // terminator, and then to the later rule, so a rule that's added to a table overrides the table's.
@@ -67,6 +73,14 @@ pub data Block {
   lookalikes: List<Phrase> = [],
 }
 
+// A line that changes the terminator, such as `DELIMITER //`. It only counts between statements,
+// and isn't returned as one.
+pub data TerminatorCommand {
+  keyword: Phrase,
+  // Whether the command ends with the old terminator, as Firebird's `SET TERM ^ ;` does.
+  is_terminated: Bool = false,
+}
+
 const dollars = TagFrame { before: "$", after: "$" }
 
 pub const postgres: Dialect = Dialect {
@@ -86,6 +100,7 @@ pub const postgres: Dialect = Dialect {
   ],
 }
 
+// Like MySQL's own client, this knows no blocks, so a routine's body needs a DELIMITER line.
 pub const mysql: Dialect = Dialect {
   rules: [
     :quote(Quote { open: "'", close: "'", has_backslashes: true }),
@@ -97,6 +112,7 @@ pub const mysql: Dialect = Dialect {
     :block_comment(BlockComment { open: "/*!", close: "*/", form: :executable }),
     :block_comment(BlockComment { open: "/*M!", close: "*/", form: :executable }),  // MariaDB
   ],
+  terminator_commands: [TerminatorCommand { keyword: "DELIMITER" }],
 }
 
 pub const sqlite: Dialect = Dialect {

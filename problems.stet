@@ -1,9 +1,10 @@
 // The ways in which a script can be refused.
 
-pub table Problem  | message: Str {
-  unclosed_quote   | "this quote is never closed"
-  unclosed_comment | "this comment is never closed"
-  unclosed_block   | "this block is never closed"
+pub table Problem   | message: Str {
+  unclosed_quote    | "this quote is never closed"
+  unclosed_comment  | "this comment is never closed"
+  unclosed_block    | "this block is never closed"
+  malformed_command | "this line doesn't give a new terminator in the form that the dialect needs"
 }
 
 // The line counts from 1, and the offset counts bytes from 0. Both are of the construct's opener.

@@ -3,6 +3,7 @@
 pub module
 
 import ./blocks { Nesting }
+import ./commands { read_command }
 import ./dialect { Block, Dialect }
 import ./problems { count_line_breaks, error_at }
 import ./statements { new_statement }
@@ -17,7 +18,7 @@ const byte_order_mark = "\u{feff}"
 // Returns the script's statements in order, leaving out empty ones. The last needs no terminator.
 // The whole script is read first, so a caller never runs half of a script that's malformed.
 pub fn split(script: Str, dialect: Dialect) -> List<Statement> fails ScriptError {
-  lexer = Lexer { script, rules: dialect.rules, terminator: dialect.terminator }
+  var lexer = Lexer { script, rules: dialect.rules, terminator: dialect.terminator }
   var found = List<Statement>()
   var at = if script.bytes.starts_with(byte_order_mark) { byte_order_mark.size } else { 0 }
   var line = 1, counted_to = 0
@@ -25,6 +26,12 @@ pub fn split(script: Str, dialect: Dialect) -> List<Statement> fails ScriptError
     first = lexer.token_at(at)
     if first.is_blank() or first.kind is :terminator {
       at = first.end
+      continue
+    }
+
+    if read_command(lexer, dialect.terminator_commands, first) is some(change) {
+      lexer.terminator = change.terminator
+      at = change.end
       continue
     }
 

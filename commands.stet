@@ -1,0 +1,57 @@
+// Reads the lines that change the terminator.
+
+import ./dialect { Mark, Rule, TerminatorCommand }
+import ./phrases { phrase_end }
+import ./problems { ScriptError, error_at }
+import ./tokens { Lexer, Token }
+import ./words { spaces }
+
+const spaces_in_line = ascii_set(" \t")
+
+// The new terminator, and where the command that sets it ends.
+pub data Change { terminator: Mark, end: Size }
+
+// Returns none if no command starts with the given token.
+pub fn read_command(lexer: Lexer, commands: [TerminatorCommand], first: Token) -> Change?
+    fails ScriptError {
+  require first.start < first.end <= lexer.script.size
+
+  for command in commands {
+    keyword_end = phrase_end(lexer, first, command.keyword) else continue
+    return read_argument(lexer, command, keyword_end)
+      else fail error_at(lexer.script, first.start, :malformed_command)
+  }
+
+  none
+}
+
+fn read_argument(lexer: Lexer, command: TerminatorCommand, keyword_end: Size) -> Change? {
+  require keyword_end <= lexer.script.size
+
+  script = lexer.script.bytes
+  start = script.skip(keyword_end, spaces_in_line)
+  var end = start + script[start..].find_in_or_end(spaces)
+  var argument = lexer.text(start, end)
+  if command.is_terminated {
+    // The old terminator stands apart, as in `SET TERM ^ ;`, or is attached, as in `SET TERM ^;`.
+    after = script.skip(end, spaces_in_line)
+    if script[after..].starts_with(lexer.terminator) {
+      end = after + lexer.terminator.size
+    } else {
+      argument = try argument.strip_suffix(lexer.terminator)
+    }
+  }
+
+  Change { terminator: try Mark.of(unquoted(argument, lexer.rules)), end }
+}
+
+// MySQL's client reads `DELIMITER '//'` as `DELIMITER //`.
+fn unquoted(argument: Str, rules: [Rule]) -> Str {
+  for rule in rules {
+    :quote(quote) = rule else continue
+    rest = argument.strip_prefix(quote.open) else continue
+    if rest.strip_suffix(quote.close) is some(inside) { return inside }
+  }
+
+  argument
+}

@@ -1,0 +1,63 @@
+import ../dialect { Dialect, TerminatorCommand, mysql, postgres, sqlite }
+import ../splitter { ScriptError, split }
+import ./helpers { texts }
+
+const firebird: Dialect = Dialect {
+  rules: sqlite.rules,
+  terminator_commands: [TerminatorCommand { keyword: "SET TERM", is_terminated: true }],
+}
+
+test "a DELIMITER line changes the terminator until the next one" {
+  new = each("$$", "//", ";;", "#", "§")
+  line_break = each("\n", "\r\n")
+  script = ["a;", "DELIMITER {new}", "BEGIN b; '{new}'; END{new}", "-- back", "delimiter ;", "c; d"]
+  statements = split(script.join(line_break), mysql)
+  expect statements.map(each => each.text) == ["a", "BEGIN b; '{new}'; END", "c", "d"]
+  expect statements.map(each => each.line) == [1, 3, 6, 6]
+}
+
+test "the keyword means nothing in a statement, a string or a comment" {
+  statement = each(
+    "CREATE TABLE t (\ndelimiter text)",
+    "'\nDELIMITER //\n'",
+    "a /*\nDELIMITER //\n*/ b",
+    "DELIMITERS //",
+  )
+  expect texts("{statement}; z", mysql) == [statement, "z"]
+}
+
+test "a dialect without the command takes it for a statement" {
+  expect texts("DELIMITER //\na; b", postgres) == ["DELIMITER //\na", "b"]
+}
+
+test "the new terminator may be quoted, or attached to the keyword" {
+  command = each("DELIMITER '//'", "DELIMITER `//`", "DELIMITER//", "DELIMITER\t// -- why")
+  expect texts("{command}\na; b// c", mysql) == ["a; b", "c"]
+}
+
+test "code after the command on its line isn't lost" {
+  expect texts("DELIMITER // a; b// c", mysql) == ["a; b", "c"]
+}
+
+test "a new terminator wins over a quote that it looks like" {
+  dialect = Dialect { ..postgres, terminator_commands: mysql.terminator_commands }
+  expect texts("DELIMITER $$\na $x$ $$ $x$ $$ b $$", dialect) == ["a $x$ $$ $x$", "b"]
+}
+
+test "a command may end with the old terminator" {
+  gap = each("", " ")
+  expect texts("SET TERM ^{gap};\na; b^\nset  term ;{gap}^\nSET x; c", firebird)
+    == ["a; b", "SET x", "c"]
+}
+
+test "a command without a new terminator is an error" {
+  expect split(
+    "a;\n{each("DELIMITER", "DELIMITER \n//", "DELIMITER ''")}",
+    mysql,
+  ) fails ScriptError { problem: :malformed_command, line: 2, offset: 3 }
+  expect split(each("SET TERM ;", "SET TERM ^\na^"), firebird) fails ScriptError {
+    problem: :malformed_command,
+    line: 1,
+    offset: 0,
+  }
+}
