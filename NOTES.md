@@ -23,3 +23,4 @@
 - A word that directly follows `.` or `@` is never a block keyword.
 - A block's closer is ordinary code when that block isn't the innermost open one.
 - A byte order mark at the start of a script is skipped, and lines are counted by line feeds.
+- A placeholder's name is made of letters, digits, `_`, `$` and any character beyond ASCII, and keeps its case.

@@ -25,6 +25,7 @@ pub type Rule =
   | tagged_string(TaggedString)
   | line_comment(LineComment)
   | block_comment(BlockComment)
+  | placeholder(PlaceholderPrefix)
 
 // A string or a quoted name.
 pub data Quote {
@@ -63,6 +64,14 @@ pub type CommentForm =
   // of its own strings or comments doesn't end it.
   | executable
 
+// What comes before a placeholder's name, such as the colon in :id.
+pub data PlaceholderPrefix {
+  mark: Mark,
+  // Whether the dialect has no other use for the mark. If it has, the mark starts no placeholder
+  // after itself (x::int), straight after a value (xs[1:n], label:LOOP) or before a digit (xs[:2]).
+  is_reserved: Bool = false,
+}
+
 // A part of a statement in which the terminator doesn't count. Blocks nest, and a closer only
 // counts if it's one of the innermost block's.
 pub data Block {
@@ -91,6 +100,7 @@ pub const postgres: Dialect = Dialect {
     :tagged_string(TaggedString { open: dollars, close: dollars }),
     :line_comment(LineComment { open: "--", ends_at_return: true }),
     :block_comment(BlockComment { open: "/*", close: "*/", form: :nested }),
+    :placeholder(PlaceholderPrefix { mark: ":" }),
   ],
   blocks: [
     // CREATE RULE has a list of statements in parentheses.
@@ -111,6 +121,7 @@ pub const mysql: Dialect = Dialect {
     :block_comment(BlockComment { open: "/*", close: "*/" }),
     :block_comment(BlockComment { open: "/*!", close: "*/", form: :executable }),
     :block_comment(BlockComment { open: "/*M!", close: "*/", form: :executable }),  // MariaDB
+    :placeholder(PlaceholderPrefix { mark: ":" }),
   ],
   terminator_commands: [TerminatorCommand { keyword: "DELIMITER" }],
 }
@@ -123,6 +134,9 @@ pub const sqlite: Dialect = Dialect {
     :quote(Quote { open: "[", close: "]", has_doubling: false }),
     :line_comment(LineComment { open: "--" }),
     :block_comment(BlockComment { open: "/*", close: "*/" }),
+    :placeholder(PlaceholderPrefix { mark: ":", is_reserved: true }),
+    :placeholder(PlaceholderPrefix { mark: "@", is_reserved: true }),
+    :placeholder(PlaceholderPrefix { mark: "$", is_reserved: true }),
   ],
   blocks: [
     // BEGIN and END are valid column names, so a trigger is known by what no name can be part of.

@@ -1,15 +1,16 @@
-// Splits database scripts into statements, guided by a table of rules for the dialect.
+// Splits database scripts into statements and finds their named placeholders, guided by a table of
+// rules for the dialect.
 
 pub module
 
-import ./blocks { Nesting }
 import ./commands { read_command }
-import ./dialect { Block, Dialect }
-import ./problems { count_line_breaks, error_at }
-import ./statements { new_statement }
+import ./dialect { Dialect }
+import ./problems { count_line_breaks }
+import ./statements { read_statement }
 import ./tokens { Lexer }
 
 pub type Statement = statements.Statement
+pub type Placeholder = statements.Placeholder
 pub type ScriptError = problems.ScriptError
 pub type Problem = problems.Problem
 
@@ -37,32 +38,10 @@ pub fn split(script: Str, dialect: Dialect) -> List<Statement> fails ScriptError
 
     line += count_line_breaks(script.bytes[counted_to..at])
     counted_to = at
-    end = statement_end(lexer, dialect.blocks, at)
-    found.push(new_statement(lexer.text(at, end), line, at))
-    at = end
+    statement = read_statement(lexer, dialect, at, line)
+    at += statement.text.size
+    found.push(statement)
   }
 
   found
-}
-
-// Returns the end of the last piece of code before the terminator.
-fn statement_end(lexer: Lexer, blocks: [Block], start: Size) -> Size fails ScriptError {
-  var nesting = Nesting(blocks)
-  var at = start, code_end = start
-  while at < lexer.script.size {
-    token = lexer.token_at(at)
-    if token.kind is :terminator and nesting.is_empty() { break }
-    if token.is_blank() {
-      at = token.end
-    } else {
-      at = nesting.pass(lexer, token)
-      code_end = at
-    }
-  }
-
-  if nesting.innermost_start() is some(opener) {
-    fail error_at(lexer.script, opener, :unclosed_block)
-  }
-
-  code_end
 }

@@ -1,4 +1,12 @@
-// A statement, as the package returns it.
+// A statement, as the package returns it, and how one is read.
+
+import ./blocks { Nesting }
+import ./dialect { Dialect }
+import ./problems { ScriptError, error_at }
+import ./tokens { Lexer }
+
+// The name is without its prefix. The offsets are in the statement's text, and include the prefix.
+pub data Placeholder { name: Text, start: Size, end: Size }
 
 pub type Statement {
   // From the first piece of code to the last, without the terminator. Comments between them are
@@ -8,8 +16,36 @@ pub type Statement {
   pub readonly line: Int,
   // Where the text starts in the script, in bytes.
   pub readonly offset: Size,
+  // Each use of a placeholder, in order.
+  pub readonly placeholders: List<Placeholder>,
 }
 
-pub fn new_statement(take text: Text, line: Int, offset: Size) -> Statement {
-  Statement { text, line, offset }
+// Reads the statement whose first piece of code is at `offset`.
+pub fn read_statement(lexer: Lexer, dialect: Dialect, offset: Size, line: Int) -> Statement
+    fails ScriptError {
+  var nesting = Nesting(dialect.blocks)
+  var placeholders = List<Placeholder>()
+  var at = offset, code_end = offset
+  while at < lexer.script.size {
+    token = lexer.token_at(at)
+    if token.kind is :terminator and nesting.is_empty() { break }
+    if token.is_blank() {
+      at = token.end
+      continue
+    }
+
+    if token.kind is :placeholder(name_start) {
+      name = lexer.text(name_start, token.end)
+      placeholders.push(Placeholder { name, start: at - offset, end: token.end - offset })
+    }
+
+    at = nesting.pass(lexer, token)
+    code_end = at
+  }
+
+  if nesting.innermost_start() is some(opener) {
+    fail error_at(lexer.script, opener, :unclosed_block)
+  }
+
+  Statement { text: lexer.text(offset, code_end), line, offset, placeholders }
 }

@@ -1,12 +1,23 @@
 // Reads a script one token at a time. A whole string or comment is a single token, which is what
 // hides its contents from the rest of the package.
 
-import ./dialect { BlockComment, Mark, Rule, TagFrame }
+import ./dialect { BlockComment, Mark, PlaceholderPrefix, Rule, TagFrame }
 import ./enclosures
 import ./problems { ScriptError, error_at }
 import ./words { is_ascii_name_byte, is_name_byte, is_word_byte, spaces }
 
-pub type Kind = space | comment | quoted | executable_comment | terminator | word | symbol
+const value_ends = ascii_set(")]'\"`")
+
+pub type Kind =
+  | space
+  | comment
+  | quoted
+  | executable_comment
+  // It holds the offset of the name.
+  | placeholder(Size)
+  | terminator
+  | word
+  | symbol
 
 pub data Token { kind: Kind, start: Size, end: Size }
 
@@ -59,6 +70,7 @@ fn Lexer.opener_end(self, start: Size, rule: Rule) -> Size? {
     :quote(quote) => @mark_end(start, quote.open)
     :tagged_string(string) => @tagged_opener_end(start, string.open)
     :block_comment(comment) => @mark_end(start, comment.open)
+    :placeholder(prefix) => @name_start(start, prefix)
     :line_comment(comment) => {
       end = try @mark_end(start, comment.open)
       if comment.needs_space and end < @script.size and not spaces.has(@script[end]) {
@@ -89,6 +101,22 @@ fn Lexer.tagged_opener_end(self, start: Size, open: TagFrame) -> Size? {
   none
 }
 
+fn Lexer.name_start(self, start: Size, prefix: PlaceholderPrefix) -> Size? {
+  require start < @script.size
+
+  at = try @mark_end(start, prefix.mark)
+  initial = try @script.get(at)
+  if not is_name_byte(initial) { return none }
+  if prefix.is_reserved { return at }
+  if initial.is_digit() { return none }
+  previous = @script.get(start - 1) else return at
+  if previous == prefix.mark[0] or is_word_byte(previous) or value_ends.has(previous) {
+    none
+  } else {
+    at
+  }
+}
+
 fn Lexer.opened_token(self, start: Size, opener: Opener) -> Token fails ScriptError {
   require start < opener.end <= @script.size
 
@@ -115,6 +143,11 @@ fn Lexer.opened_token(self, start: Size, opener: Opener) -> Token fails ScriptEr
       end = enclosures.block_comment_end(@script, opener.end, comment)
         else fail error_at(@script, start, :unclosed_comment)
       Token { kind: :comment, start, end }
+    }
+    :placeholder(_) => Token {
+      kind: :placeholder(opener.end),
+      start,
+      end: @word_end(opener.end + 1),
     }
   }
 }

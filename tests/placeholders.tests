@@ -1,0 +1,54 @@
+import ../dialect { Dialect, PlaceholderPrefix, mysql, postgres, sqlite }
+import ../splitter { Placeholder, split }
+import ./helpers { only_statement }
+
+fn names(script: Str, dialect: Dialect) -> List<Text> {
+  only_statement(script, dialect).placeholders.map(placeholder => placeholder.name)
+}
+
+test "each statement has its own placeholders, with their places in its text" {
+  expect split("a :x; -- c\n b(:né_1,:x)", postgres).map(each => each.placeholders) == [
+    [Placeholder { name: "x", start: 2, end: 4 }],
+    [Placeholder { name: "né_1", start: 2, end: 8 }, Placeholder { name: "x", start: 9, end: 11 }],
+  ]
+}
+
+test "a lookalike in a string or a comment isn't a placeholder" {
+  hidden = each("' :a'", `" :a"`, "'''  :a'", "/* :a */", "/*! :a */", "-- :a\n")
+  expect names("x {hidden} = :b", each(postgres, mysql, sqlite)) == ["b"]
+  expect names("$$ :a $$ $t$ :a $t$ :b", postgres) == ["b"]
+}
+
+test "a colon's other uses aren't placeholders" {
+  other = each(
+    "x::int",
+    "x ::int",
+    "xs[1:n]",
+    "xs[f(i):n]",
+    "xs[:2]",
+    "v := 1",
+    "top:LOOP",
+    "'k':v",
+    ": a",
+    ":",
+  )
+  expect names(other, each(postgres, mysql)).is_empty()
+  expect names(":a::int + xs[:b:n]", postgres) == ["a", "b"]
+}
+
+test "a reserved prefix starts a placeholder wherever a name follows it" {
+  expect names("a$b, :c, @d, $e, :1 LIMIT:f", sqlite) == ["c", "d", "e", "1", "f"]
+}
+
+test "a caller can choose the prefix" {
+  dialect = Dialect { rules: [:placeholder(PlaceholderPrefix { mark: "@" })] }
+  expect names("@a + @@version + :b", dialect) == ["a"]
+}
+
+test "a placeholder is found inside a block, and is never its keyword" {
+  expect names("CREATE TRIGGER t BEGIN a(:a); :end; END", sqlite) == ["a", "end"]
+}
+
+test "a terminator cuts a placeholder's name short" {
+  expect names("DELIMITER $$\nSELECT :a$$", mysql) == ["a"]
+}
