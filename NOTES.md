@@ -24,3 +24,4 @@
 - A block's closer is ordinary code when that block isn't the innermost open one.
 - A byte order mark at the start of a script is skipped, and lines are counted by line feeds.
 - A placeholder's name is made of letters, digits, `_`, `$` and any character beyond ASCII, and keeps its case.
+- A marker gets a space before it where it would join what's there, so `LIMIT:n` becomes `LIMIT ?`.

@@ -15,6 +15,8 @@ pub data Dialect {
   // The terminator that a script starts with.
   terminator: Mark = ";",
   terminator_commands: List<TerminatorCommand> = [],
+  // What the driver wants in place of a named placeholder.
+  marker: Marker = :question_mark,
 }
 
 // Where several rules could start at one place, the longest opener wins. A tie goes to the
@@ -90,6 +92,15 @@ pub data TerminatorCommand {
   is_terminated: Bool = false,
 }
 
+// The forms of positional marker: ?, ?1, $1, :1 and @p1.
+pub table Marker  | prefix: Str | is_numbered: Bool {
+  question_mark   | "?"         | false
+  question_number | "?"         | true
+  dollar_number   | "$"         | true
+  colon_number    | ":"         | true
+  at_p_number     | "@p"        | true
+}
+
 const dollars = TagFrame { before: "$", after: "$" }
 
 pub const postgres: Dialect = Dialect {
@@ -108,6 +119,7 @@ pub const postgres: Dialect = Dialect {
     // Only the body's own END follows a semicolon, so CASE … END and `AS end` need no rule.
     Block { open: ["BEGIN ATOMIC"], close: ["; END"], lookalikes: ["BEGIN ATOMIC END"] },
   ],
+  marker: :dollar_number,
 }
 
 // Like MySQL's own client, this knows no blocks, so a routine's body needs a DELIMITER line.

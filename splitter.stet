@@ -11,6 +11,9 @@ import ./tokens { Lexer }
 
 pub type Statement = statements.Statement
 pub type Placeholder = statements.Placeholder
+pub type Rewritten = statements.Rewritten
+pub type Binding = statements.Binding
+pub type RewriteError = statements.RewriteError
 pub type ScriptError = problems.ScriptError
 pub type Problem = problems.Problem
 

@@ -1,9 +1,12 @@
 // A statement, as the package returns it, and how one is read.
 
+part rewriting
+
 import ./blocks { Nesting }
-import ./dialect { Dialect }
+import ./dialect { Dialect, Marker }
 import ./problems { ScriptError, error_at }
 import ./tokens { Lexer }
+import ./words { is_word_byte }
 
 // The name is without its prefix. The offsets are in the statement's text, and include the prefix.
 pub data Placeholder { name: Text, start: Size, end: Size }
@@ -18,6 +21,9 @@ pub type Statement {
   pub readonly offset: Size,
   // Each use of a placeholder, in order.
   pub readonly placeholders: List<Placeholder>,
+  marker: Marker,
+  // Whether the code has markers of that form already.
+  has_markers: Bool,
 }
 
 // Reads the statement whose first piece of code is at `offset`.
@@ -25,7 +31,7 @@ pub fn read_statement(lexer: Lexer, dialect: Dialect, offset: Size, line: Int) -
     fails ScriptError {
   var nesting = Nesting(dialect.blocks)
   var placeholders = List<Placeholder>()
-  var at = offset, code_end = offset
+  var at = offset, code_end = offset, has_markers = false
   while at < lexer.script.size {
     token = lexer.token_at(at)
     if token.kind is :terminator and nesting.is_empty() { break }
@@ -37,6 +43,9 @@ pub fn read_statement(lexer: Lexer, dialect: Dialect, offset: Size, line: Int) -
     if token.kind is :placeholder(name_start) {
       name = lexer.text(name_start, token.end)
       placeholders.push(Placeholder { name, start: at - offset, end: token.end - offset })
+    } else if token.kind is :symbol
+        and starts_with_marker(lexer.script.bytes[at..], dialect.marker) {
+      has_markers = true
     }
 
     at = nesting.pass(lexer, token)
@@ -47,5 +56,12 @@ pub fn read_statement(lexer: Lexer, dialect: Dialect, offset: Size, line: Int) -
     fail error_at(lexer.script, opener, :unclosed_block)
   }
 
-  Statement { text: lexer.text(offset, code_end), line, offset, placeholders }
+  text = lexer.text(offset, code_end)
+  Statement { text, line, offset, placeholders, marker: dialect.marker, has_markers }
+}
+
+// A driver that takes ?1 also takes a bare question mark.
+fn starts_with_marker(code: [u8], marker: Marker) -> Bool {
+  rest = code.strip_prefix(marker.prefix) else return false
+  marker.prefix == "?" or (rest.first() is some(next) and next.is_digit())
 }

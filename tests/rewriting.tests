@@ -1,0 +1,64 @@
+import ../dialect { Dialect, Marker, mysql, postgres, sqlite }
+import ../splitter { Binding }
+import ./helpers { only_statement }
+
+fn rewritten_text(script: Str, dialect: Dialect) -> Text {
+  only_statement(script, dialect).rewrite().text
+}
+
+test "each marker has one binding, in order, and a list has a marker for each item" {
+  statement = only_statement("a = :a AND id IN (:ids) AND b = :a AND c IN (:one)", postgres)
+  rewritten = statement.rewrite(Map.of_pairs([("ids", 2), ("one", 1), ("unused", 0)]))
+  expect rewritten.text == "a = $1 AND id IN ($2, $3) AND b = $4 AND c IN ($5)"
+  expect rewritten.bindings == [
+    Binding { name: "a" },
+    Binding { name: "ids", item: 0 },
+    Binding { name: "ids", item: 1 },
+    Binding { name: "a" },
+    Binding { name: "one", item: 0 },
+  ]
+}
+
+fn with_marker(marker: Marker) -> Text { rewritten_text(":a, :b", Dialect { ..mysql, marker }) }
+
+test with_marker {
+  :question_mark   => "?, ?"
+  :question_number => "?1, ?2"
+  :dollar_number   => "$1, $2"
+  :colon_number    => ":1, :2"
+  :at_p_number     => "@p1, @p2"
+}
+
+test "strings, comments and casts are left untouched" {
+  expect rewritten_text("':a $1' /* :a $1 */ é = :a::int -- :a\n|| $$ :a $1 $$", postgres)
+    == "':a $1' /* :a $1 */ é = $1::int -- :a\n|| $$ :a $1 $$"
+}
+
+test "a statement without placeholders stays as it is" {
+  rewritten = only_statement("SELECT '?'", mysql).rewrite()
+  expect rewritten.text == "SELECT '?'" and rewritten.bindings.is_empty()
+}
+
+test "a marker doesn't join what comes before it" {
+  expect rewritten_text("LIMIT:n", Dialect { ..sqlite, marker: :dollar_number }) == "LIMIT $1"
+  expect rewritten_text(":a:b", Dialect { ..sqlite, marker: :at_p_number }) == "@p1 @p2"
+}
+
+test "an empty list is refused" {
+  statement = only_statement(":a NOT IN (:ids)", postgres)
+  expect statement.rewrite(Map.of_pairs([("ids", 0)])) fails :empty_list("ids")
+}
+
+test "a statement that has markers already is refused" {
+  marker = each(Marker.all)
+  statement = only_statement("f(:a, {marker.prefix}1)", Dialect { ..postgres, marker })
+  expect statement.rewrite() fails :already_positional
+  expect only_statement("f(?, :a)", Dialect {
+    ..sqlite,
+    marker: each(Marker.question_mark, :question_number),
+  }).rewrite() fails :already_positional
+}
+
+test "what isn't this driver's marker is ordinary code" {
+  expect rewritten_text("doc ? :key AND a$1 = $ 1", postgres) == "doc ? $1 AND a$1 = $ 1"
+}
