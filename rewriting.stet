@@ -13,12 +13,15 @@ pub type RewriteError =
   | empty_list(Text)
   // The statement's own markers would take values that are meant for its placeholders.
   | already_positional
+  // Only `bind` fails with this.
+  | missing_argument(Text)
 
 RewriteError is Shown {
   fn text(self) -> Text {
     match self {
       :empty_list(name) => "the list for the placeholder {name} is empty"
       :already_positional => "the statement already has positional markers"
+      :missing_argument(name) => "the placeholder {name} has no argument"
     }
   }
 }

@@ -13,6 +13,8 @@ pub type Statement = statements.Statement
 pub type Placeholder = statements.Placeholder
 pub type Rewritten = statements.Rewritten
 pub type Binding = statements.Binding
+pub type Argument<Value: Owned> = statements.Argument<Value>
+pub type Bound<Value: Owned> = statements.Bound<Value>
 pub type RewriteError = statements.RewriteError
 pub type ScriptError = problems.ScriptError
 pub type Problem = problems.Problem

@@ -1,6 +1,6 @@
 // A statement, as the package returns it, and how one is read.
 
-part rewriting
+part binding, rewriting
 
 import ./blocks { Nesting }
 import ./dialect { Dialect, Marker }
