@@ -13,6 +13,8 @@ pub fn Statement.bind<Value: Owned + Copy>(
   self,
   arguments: Map<Text, Argument<Value>>,
 ) -> Bound<Value> fails RewriteError {
+  claim terminates
+
   var list_sizes = Map<Text, Size>()
   var values = List<Value>()
   for placeholder in @placeholders {

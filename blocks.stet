@@ -17,6 +17,8 @@ pub fn Nesting.is_empty(self) -> Bool { @open.is_empty() }
 // Returns where reading goes on, which is after that phrase or else after the token.
 pub fn Nesting.pass(edit self, lexer: Lexer, token: Token) -> Size fails ScriptError {
   require token.start < token.end <= lexer.script.size
+  claim if succeeds { token.end <= result <= lexer.script.size }
+  claim if (old self).starts_within(lexer.script) { @starts_within(lexer.script) }
 
   if @open.last() is some(innermost) {
     if keyword_end(lexer, token, innermost.block, innermost.block.close) is some(end) {
@@ -47,4 +49,8 @@ fn keyword_end(lexer: Lexer, token: Token, block: Block, keywords: [Phrase]) -> 
 
   end = try longest_phrase_end(lexer, token, keywords)
   if longest_phrase_end(lexer, token, block.lookalikes) is none { end } else { none }
+}
+
+pub spec fn Nesting.starts_within(self, script: [u8]) -> Bool {
+  every each in @open { each.start < script.size }
 }

@@ -4,7 +4,7 @@ import ./dialect { Mark, Rule, TerminatorCommand }
 import ./phrases { phrase_end }
 import ./problems { ScriptError, error_at }
 import ./tokens { Lexer, Token }
-import ./words { spaces }
+import ./words { between, spaces }
 
 const spaces_in_line = ascii_set(" \t")
 
@@ -15,6 +15,7 @@ pub data Change { terminator: Mark, end: Size }
 pub fn read_command(lexer: Lexer, commands: [TerminatorCommand], first: Token) -> Change?
     fails ScriptError {
   require first.start < first.end <= lexer.script.size
+  claim if succeeds and result is some(change) { first.end <= change.end <= lexer.script.size }
 
   for command in commands {
     keyword_end = phrase_end(lexer, first, command.keyword) else continue
@@ -31,7 +32,7 @@ fn read_argument(lexer: Lexer, command: TerminatorCommand, keyword_end: Size) ->
   script = lexer.script.bytes
   start = script.skip(keyword_end, spaces_in_line)
   var end = start + script[start..].find_in_or_end(spaces)
-  var argument = lexer.text(start, end)
+  var argument = between(lexer.script, start, end)
   if command.is_terminated {
     // The old terminator stands apart, as in `SET TERM ^ ;`, or is attached, as in `SET TERM ^;`.
     after = script.skip(end, spaces_in_line)

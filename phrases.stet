@@ -9,6 +9,7 @@ import ./words { is_word_byte, spaces }
 pub fn longest_phrase_end(lexer: Lexer, first: Token, phrases: [Phrase]) -> Size?
     fails ScriptError {
   require first.start < first.end <= lexer.script.size
+  claim if succeeds and result is some(end) { first.end <= end <= lexer.script.size }
 
   var longest: Size? = none
   for phrase in phrases {
@@ -22,6 +23,7 @@ pub fn longest_phrase_end(lexer: Lexer, first: Token, phrases: [Phrase]) -> Size
 // A terminator that ends the phrase has to be there, but is left to end the statement.
 pub fn phrase_end(lexer: Lexer, first: Token, phrase: Phrase) -> Size? fails ScriptError {
   require first.start < first.end <= lexer.script.size
+  claim if succeeds and result is some(end) { first.end <= end <= lexer.script.size }
 
   var rest = try strip_token(phrase, lexer, first)
   var at = first.end, end = first.end

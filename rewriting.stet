@@ -30,18 +30,20 @@ RewriteError is Shown {
 // many markers, with commas between them. Each use of a name gets markers of its own.
 pub fn Statement.rewrite(self, list_sizes: Map<Text, Size> = Map()) -> Rewritten
     fails RewriteError {
+  claim terminates
+
   if @has_markers { fail :already_positional }
 
   var out = Rewritten { text: "", bindings: [] }
   var copied_to = 0
   for placeholder in @placeholders {
-    out.text.add(@text[copied_to..placeholder.start])
+    out.text.add(between(@text, copied_to, placeholder.start))
     if needs_space(@text, placeholder.start) { out.text.push(' ') }
     out.add_placeholder(@marker, placeholder.name, list_sizes.get(placeholder.name))
     copied_to = placeholder.end
   }
 
-  out.text.add(@text[copied_to..])
+  out.text.add(between(@text, copied_to, @text.size))
   out
 }
 

@@ -3,6 +3,8 @@
 
 pub module
 
+must only panic explicitly
+
 import ./commands { read_command }
 import ./dialect { Dialect }
 import ./problems { count_line_breaks }
@@ -24,11 +26,17 @@ const byte_order_mark = "\u{feff}"
 // Returns the script's statements in order, leaving out empty ones. The last needs no terminator.
 // The whole script is read first, so a caller never runs half of a script that's malformed.
 pub fn split(script: Str, dialect: Dialect) -> List<Statement> fails ScriptError {
+  claim terminates
+
   var lexer = Lexer { script, rules: dialect.rules, terminator: dialect.terminator }
   var found = List<Statement>()
   var at = if script.bytes.starts_with(byte_order_mark) { byte_order_mark.size } else { 0 }
   var line = 1, counted_to = 0
   while at < script.size {
+    invariant counted_to <= at <= script.size
+      and 1 <= line <= 1 + counted_to
+      and lexer.script == script
+
     first = lexer.token_at(at)
     if first.is_blank() or first.kind is :terminator {
       at = first.end

@@ -6,7 +6,7 @@ import ./blocks { Nesting }
 import ./dialect { Dialect, Marker }
 import ./problems { ScriptError, error_at }
 import ./tokens { Lexer }
-import ./words { is_word_byte }
+import ./words { between, is_word_byte }
 
 // The name is without its prefix. The offsets are in the statement's text, and include the prefix.
 pub data Placeholder { name: Text, start: Size, end: Size }
@@ -25,14 +25,30 @@ pub type Statement {
   // Whether the code has markers of that form already.
   has_markers: Bool,
 }
+  claim are_in_order(@placeholders, @text.size)
+
+// Whether the placeholders follow each other without overlapping, in a text of this size.
+spec fn are_in_order(placeholders: [Placeholder], size: Int) -> Bool {
+  (every each in placeholders { each.start < each.end <= size })
+    and every i in 1..placeholders.size { placeholders[i - 1].end <= placeholders[i].start }
+}
 
 // Reads the statement whose first piece of code is at `offset`.
 pub fn read_statement(lexer: Lexer, dialect: Dialect, offset: Size, line: Int) -> Statement
     fails ScriptError {
+  require offset < lexer.script.size
+  proved require lexer.has_code_at(offset)
+  claim if succeeds { offset < offset + result.text.size <= lexer.script.size }
+
   var nesting = Nesting(dialect.blocks)
   var placeholders = List<Placeholder>()
   var at = offset, code_end = offset, has_markers = false
   while at < lexer.script.size {
+    invariant offset <= code_end <= at <= lexer.script.size
+    invariant are_in_order(placeholders, code_end - offset)
+    invariant nesting.starts_within(lexer.script)
+    invariant code_end > offset or at == offset
+
     token = lexer.token_at(at)
     if token.kind is :terminator and nesting.is_empty() { break }
     if token.is_blank() {
@@ -41,7 +57,7 @@ pub fn read_statement(lexer: Lexer, dialect: Dialect, offset: Size, line: Int) -
     }
 
     if token.kind is :placeholder(name_start) {
-      name = lexer.text(name_start, token.end)
+      name = between(lexer.script, name_start, token.end)
       placeholders.push(Placeholder { name, start: at - offset, end: token.end - offset })
     } else if token.kind is :symbol
         and starts_with_marker(lexer.script.bytes[at..], dialect.marker) {
@@ -56,7 +72,7 @@ pub fn read_statement(lexer: Lexer, dialect: Dialect, offset: Size, line: Int) -
     fail error_at(lexer.script, opener, :unclosed_block)
   }
 
-  text = lexer.text(offset, code_end)
+  text = between(lexer.script, offset, code_end)
   Statement { text, line, offset, placeholders, marker: dialect.marker, has_markers }
 }
 

@@ -31,6 +31,8 @@ data Opener { rule: read Rule, end: Size }
 
 pub fn Lexer.token_at(self, start: Size) -> Token fails ScriptError {
   require start < @script.size
+  claim if succeeds { result.start == start and start < result.end <= @script.size }
+  claim if succeeds and result.kind is :placeholder(name_start) { start < name_start < result.end }
 
   if spaces.has(@script[start]) {
     return Token { kind: :space, start, end: @script.bytes.skip(start, spaces) }
@@ -53,6 +55,7 @@ pub fn Lexer.token_at(self, start: Size) -> Token fails ScriptError {
 
 fn Lexer.longest_opener(self, start: Size) -> Opener? {
   require start < @script.size
+  claim if result is some(opener) { @holds_opener(start, opener) }
 
   var longest: Opener? = none
   for rule in @rules {
@@ -118,7 +121,7 @@ fn Lexer.name_start(self, start: Size, prefix: PlaceholderPrefix) -> Size? {
 }
 
 fn Lexer.opened_token(self, start: Size, opener: Opener) -> Token fails ScriptError {
-  require start < opener.end <= @script.size
+  proved require @holds_opener(start, opener)
 
   match opener.rule {
     :quote(quote) => {
@@ -204,6 +207,18 @@ fn Lexer.word_end(self, from: Size) -> Size {
   @script.size
 }
 
-pub fn Lexer.text(self, start: Size, end: Size) -> Str {
-  @script.slice(start, end) else panic("tokens start and end between characters")
+// Whether a statement can start here.
+pub spec fn Lexer.has_code_at(self, at: Int) -> Bool {
+  0 <= at < @script.size
+    and @token_at(at) returns token
+    and token.kind is not :space | :comment | :terminator
+}
+
+// Whether the opener lies in the script, along with the tag or the name that its rule calls for.
+spec fn Lexer.holds_opener(self, start: Int, opener: Opener) -> Bool {
+  start < opener.end <= @script.size and match opener.rule {
+    :tagged_string(string) => start + string.open.before.size + string.open.after.size <= opener.end
+    :placeholder(_) => opener.end < @script.size
+    else => true
+  }
 }

@@ -9,3 +9,10 @@ pub fn is_name_byte(byte: u8) -> Bool { is_ascii_name_byte(byte) or byte >= 128 
 
 // A dollar sign can continue a word, as in `v$session`, but can't start one.
 pub fn is_word_byte(byte: u8) -> Bool { is_name_byte(byte) or byte == '$' }
+
+// Returns the text between two offsets at which tokens start or end.
+pub fn between(text: Str, start: Size, end: Size) -> Str {
+  require start <= end <= text.size
+
+  text.slice(start, end) else panic("tokens start and end between characters")
+}
