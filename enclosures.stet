@@ -6,8 +6,18 @@ import ./dialect { BlockComment, LineComment, Quote, TagFrame }
 const line_ends = ascii_set("\r\n")
 
 pub fn quote_end(script: [u8], inside: Size, quote: Quote) -> Size? {
+  claim if result is some(end) { end == closer_of(script, inside, quote) + quote.close.size }
+  claim (result is none) == (closer_of(script, inside, quote) == script.size)
+
+  // Whatever the rules for escapes say, a quote is never closed without a closer.
+  claim if result is some(end) {
+    inside + quote.close.size <= end and appears_at(script, quote.close, end - quote.close.size)
+  }
+
   var at = inside
   while at < script.size {
+    invariant inside <= at and closer_of(script, at, quote) == closer_of(script, inside, quote)
+
     if script[at..].starts_with(quote.close) {
       at += quote.close.size
       if not (quote.has_doubling and script[at..].starts_with(quote.close)) { return at }
@@ -22,25 +32,64 @@ pub fn quote_end(script: [u8], inside: Size, quote: Quote) -> Size? {
   none
 }
 
+// Where the first closer is that's neither doubled nor escaped, or the script's size if none is.
+pub spec fn closer_of(script: [u8], at: Int, quote: Quote) -> Int {
+  decreases max(script.size - at, 0)
+
+  size = quote.close.size
+  if at < 0 or at >= script.size { return script.size }
+  if appears_at(script, quote.close, at) {
+    is_doubled = quote.has_doubling and appears_at(script, quote.close, at + size)
+    return if is_doubled { closer_of(script, at + 2 * size, quote) } else { at }
+  }
+
+  closer_of(script, at + if quote.has_backslashes and script[at] == '\\' { 2 } else { 1 }, quote)
+}
+
 pub fn tagged_string_end(script: [u8], inside: Size, close: TagFrame, tag: [u8]) -> Size? {
   require inside <= script.size
+  claim ends_at_first(script, inside, close.before.bytes + tag + close.after.bytes, result)
 
   closer = concat([close.before, tag, close.after])
   inside + try script[inside..].find_bytes(closer) + closer.size
 }
 
+// Whether `end` is just after the first closer from `inside` on, and is none only if there's none.
+pub spec fn ends_at_first(script: [u8], inside: Int, closer: [u8], end: Size?) -> Bool {
+  match end {
+    some(after) => inside + closer.size <= after
+      and appears_at(script, closer, after - closer.size)
+      and every at in inside..after - closer.size { not appears_at(script, closer, at) }
+    none => every at in inside..script.size { not appears_at(script, closer, at) }
+  }
+}
+
 // The line break isn't part of the comment, and the script's end closes it too.
 pub fn line_comment_end(script: [u8], inside: Size, comment: LineComment) -> Size {
   require inside <= script.size
+  claim inside <= result <= script.size
+  claim result == script.size or ends_line(script[result], comment)
+  claim every at in inside..result { not ends_line(script[at], comment) }
 
   rest = script[inside..]
   inside
     + if comment.ends_at_return { rest.find_in_or_end(line_ends) } else { rest.find_or_end('\n') }
 }
 
+spec fn ends_line(byte: u8, comment: LineComment) -> Bool {
+  byte == '\n' or (byte == '\r' and comment.ends_at_return)
+}
+
 pub fn block_comment_end(script: [u8], inside: Size, comment: BlockComment) -> Size? {
+  claim if comment.form is not :nested { ends_at_first(script, inside, comment.close, result) }
+
   var at = inside, depth = 1
   while at < script.size {
+    invariant inside <= at and depth >= 1
+    invariant if comment.form is not :nested {
+      depth == 1 and every passed in inside..at { not appears_at(script, comment.close, passed) }
+    }
+
     if script[at..].starts_with(comment.close) {
       at += comment.close.size
       depth -= 1
