@@ -18,6 +18,7 @@ pub fn Nesting.is_empty(self) -> Bool { @open.is_empty() }
 pub fn Nesting.pass(edit self, lexer: Lexer, token: Token) -> Size fails ScriptError {
   require token.start < token.end <= lexer.script.size
   claim if succeeds { token.end <= result <= lexer.script.size }
+  claim if succeeds { lexer.reaches(token.end, result) }
   claim if (old self).starts_within(lexer.script) { @starts_within(lexer.script) }
 
   if @open.last() is some(innermost) {

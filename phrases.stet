@@ -2,7 +2,7 @@
 
 import ./dialect { Phrase }
 import ./problems { ScriptError }
-import ./tokens { Lexer, Token }
+import ./tokens { Lexer, Token, runs_join }
 import ./words { is_word_byte, spaces }
 
 // Returns the end of the longest of the phrases that starts with the given token.
@@ -10,6 +10,7 @@ pub fn longest_phrase_end(lexer: Lexer, first: Token, phrases: [Phrase]) -> Size
     fails ScriptError {
   require first.start < first.end <= lexer.script.size
   claim if succeeds and result is some(end) { first.end <= end <= lexer.script.size }
+  claim if succeeds and result is some(end) { lexer.reaches(first.end, end) }
 
   var longest: Size? = none
   for phrase in phrases {
@@ -24,12 +25,16 @@ pub fn longest_phrase_end(lexer: Lexer, first: Token, phrases: [Phrase]) -> Size
 pub fn phrase_end(lexer: Lexer, first: Token, phrase: Phrase) -> Size? fails ScriptError {
   require first.start < first.end <= lexer.script.size
   claim if succeeds and result is some(end) { first.end <= end <= lexer.script.size }
+  claim if succeeds and result is some(end) { lexer.reaches(first.end, end) }
 
   var rest = try strip_token(phrase, lexer, first)
   var at = first.end, end = first.end
   while not rest.is_empty() {
+    invariant lexer.reaches(first.end, at) and lexer.reaches(first.end, end)
+
     if at >= lexer.script.size { return none }
     token = lexer.token_at(at)
+    proof runs_join(lexer, first.end, at, token.end)
     at = token.end
     if token.is_blank() { continue }
     rest = try strip_token(rest, lexer, token)

@@ -27,15 +27,23 @@ const byte_order_mark = "\u{feff}"
 // The whole script is read first, so a caller never runs half of a script that's malformed.
 pub fn split(script: Str, dialect: Dialect) -> List<Statement> fails ScriptError {
   claim terminates
+  claim if succeeds {
+    every statement in result { is_from(script, statement) }
+  }
+
+  claim if succeeds {
+    every i in 1..result.size { end_of(result[i - 1]) <= result[i].offset }
+  }
 
   var lexer = Lexer { script, rules: dialect.rules, terminator: dialect.terminator }
   var found = List<Statement>()
   var at = if script.bytes.starts_with(byte_order_mark) { byte_order_mark.size } else { 0 }
   var line = 1, counted_to = 0
   while at < script.size {
-    invariant counted_to <= at <= script.size
-      and 1 <= line <= 1 + counted_to
-      and lexer.script == script
+    invariant counted_to <= at <= script.size and lexer.script == script
+    invariant line == line_at(script, counted_to)
+    invariant every statement in found { is_from(script, statement) and end_of(statement) <= at }
+    invariant every i in 1..found.size { end_of(found[i - 1]) <= found[i].offset }
 
     first = lexer.token_at(at)
     if first.is_blank() or first.kind is :terminator {
@@ -57,4 +65,19 @@ pub fn split(script: Str, dialect: Dialect) -> List<Statement> fails ScriptError
   }
 
   found
+}
+
+// Whether the statement is an exact piece of the script, and has the line that the piece starts on.
+spec fn is_from(script: [u8], statement: Statement) -> Bool {
+  statement.offset < end_of(statement) <= script.size
+    and statement.text.bytes == script[statement.offset..end_of(statement)]
+    and statement.line == line_at(script, statement.offset)
+}
+
+spec fn end_of(statement: Statement) -> Int { statement.offset + statement.text.size }
+
+spec fn line_at(script: [u8], offset: Int) -> Int {
+  require 0 <= offset <= script.size
+
+  1 + script[..offset].count(byte => byte == '\n')
 }

@@ -5,7 +5,7 @@ part binding, rewriting
 import ./blocks { Nesting }
 import ./dialect { Dialect, Marker }
 import ./problems { ScriptError, error_at }
-import ./tokens { Lexer }
+import ./tokens { Lexer, runs_join }
 import ./words { between, is_word_byte }
 
 // The name is without its prefix. The offsets are in the statement's text, and include the prefix.
@@ -39,6 +39,17 @@ pub fn read_statement(lexer: Lexer, dialect: Dialect, offset: Size, line: Int) -
   require offset < lexer.script.size
   proved require lexer.has_code_at(offset)
   claim if succeeds { offset < offset + result.text.size <= lexer.script.size }
+  claim if succeeds {
+    result.line == line
+      and result.offset == offset
+      and result.text.bytes == lexer.script.bytes[offset..offset + result.text.size]
+  }
+
+  // The statement doesn't end inside a string or a comment, and has no placeholder inside one.
+  claim if succeeds { lexer.reaches(offset, offset + result.text.size) }
+  claim if succeeds {
+    every each in result.placeholders { is_token(lexer, offset, each) }
+  }
 
   var nesting = Nesting(dialect.blocks)
   var placeholders = List<Placeholder>()
@@ -48,8 +59,11 @@ pub fn read_statement(lexer: Lexer, dialect: Dialect, offset: Size, line: Int) -
     invariant are_in_order(placeholders, code_end - offset)
     invariant nesting.starts_within(lexer.script)
     invariant code_end > offset or at == offset
+    invariant lexer.reaches(offset, at) and lexer.reaches(offset, code_end)
+    invariant every each in placeholders { is_token(lexer, offset, each) }
 
     token = lexer.token_at(at)
+    proof runs_join(lexer, offset, at, token.end)
     if token.kind is :terminator and nesting.is_empty() { break }
     if token.is_blank() {
       at = token.end
@@ -65,6 +79,7 @@ pub fn read_statement(lexer: Lexer, dialect: Dialect, offset: Size, line: Int) -
     }
 
     at = nesting.pass(lexer, token)
+    proof runs_join(lexer, offset, token.end, at)
     code_end = at
   }
 
@@ -74,6 +89,16 @@ pub fn read_statement(lexer: Lexer, dialect: Dialect, offset: Size, line: Int) -
 
   text = between(lexer.script, offset, code_end)
   Statement { text, line, offset, placeholders, marker: dialect.marker, has_markers }
+}
+
+// Whether reading tokens from the statement's offset comes upon this placeholder as one of them.
+spec fn is_token(lexer: Lexer, offset: Int, placeholder: Placeholder) -> Bool {
+  start = offset + placeholder.start
+  0 <= start < lexer.script.size
+    and lexer.reaches(offset, start)
+    and lexer.token_at(start) returns token
+    and token.kind is :placeholder(_)
+    and token.end == offset + placeholder.end
 }
 
 // A driver that takes ?1 also takes a bare question mark.

@@ -34,6 +34,16 @@ pub fn Lexer.token_at(self, start: Size) -> Token fails ScriptError {
   claim if succeeds { result.start == start and start < result.end <= @script.size }
   claim if succeeds and result.kind is :placeholder(name_start) { start < name_start < result.end }
 
+  // A quote is one token as far as its closer, and is an error if it has none.
+  claim if @winning_opener(start) is some(opener) and opener.rule is :quote(quote) {
+    closer = enclosures.closer_of(@script, opener.end, quote)
+    if closer == @script.size {
+      fails ScriptError { problem: :unclosed_quote, .. }
+    } else {
+      succeeds and result.kind is :quoted and result.end == closer + quote.close.size
+    }
+  }
+
   if spaces.has(@script[start]) {
     return Token { kind: :space, start, end: @script.bytes.skip(start, spaces) }
   }
@@ -220,5 +230,37 @@ spec fn Lexer.holds_opener(self, start: Int, opener: Opener) -> Bool {
     :tagged_string(string) => start + string.open.before.size + string.open.after.size <= opener.end
     :placeholder(_) => opener.end < @script.size
     else => true
+  }
+}
+
+// The opener that starts here, unless a space or the terminator comes first.
+spec fn Lexer.winning_opener(self, start: Size) -> Opener? {
+  require start < @script.size
+
+  opener = try @longest_opener(start)
+  is_terminator = @has_terminator_at(start) and opener.end <= start + @terminator.size
+  if spaces.has(@script[start]) or is_terminator { none } else { opener }
+}
+
+// Whether reading whole tokens from one offset arrives exactly at the other, which then can't be
+// inside a string or a comment.
+pub spec fn Lexer.reaches(self, from: Int, to: Int) -> Bool {
+  claim if result { from <= to }
+  decreases max(to - from, 0)
+
+  from == to
+    or (0 <= from < to <= @script.size
+      and @token_at(from) returns token
+      and from < token.end
+      and @reaches(token.end, to))
+}
+
+pub proof fn runs_join(lexer: Lexer, from: Int, middle: Int, to: Int) {
+  require lexer.reaches(from, middle), lexer.reaches(middle, to)
+  claim lexer.reaches(from, to)
+  decreases max(middle - from, 0)
+
+  if from != middle and lexer.token_at(from) returns token {
+    runs_join(lexer, token.end, middle, to)
   }
 }
