@@ -31,12 +31,29 @@ RewriteError is Shown {
 pub fn Statement.rewrite(self, list_sizes: Map<Text, Size> = Map()) -> Rewritten
     fails RewriteError {
   claim terminates
+  claim fails == (@has_markers or @placeholders.any(each => marker_count(each, list_sizes) == 0))
+  claim if succeeds { result.bindings == bindings_for(@placeholders, list_sizes) }
+  claim if succeeds {
+    result.bindings.size == @placeholders.sum(each => marker_count(each, list_sizes))
+  }
+
+  claim if succeeds {
+    count = @placeholders.size
+    result.text.bytes == @rewritten_through(count, list_sizes) + @text.bytes[@end_of_first(count)..]
+  }
 
   if @has_markers { fail :already_positional }
 
   var out = Rewritten { text: "", bindings: [] }
   var copied_to = 0
-  for placeholder in @placeholders {
+  for index, placeholder in @placeholders {
+    invariant copied_to == @end_of_first(index)
+    invariant out.text.bytes == @rewritten_through(index, list_sizes)
+    invariant out.bindings == bindings_for(@placeholders[..index], list_sizes)
+    invariant out.bindings.size
+      == @placeholders[..index].sum(each => marker_count(each, list_sizes))
+    invariant every each in @placeholders[..index] { marker_count(each, list_sizes) != 0 }
+
     out.text.add(between(@text, copied_to, placeholder.start))
     if needs_space(@text, placeholder.start) { out.text.push(' ') }
     out.add_placeholder(@marker, placeholder.name, list_sizes.get(placeholder.name))
@@ -54,6 +71,12 @@ fn needs_space(text: [u8], start: Size) -> Bool {
 
 fn Rewritten.add_placeholder(edit self, marker: Marker, name: Str, list_size: Size?)
     fails RewriteError {
+  claim fails == (list_size == 0)
+  claim if succeeds { @bindings == old @bindings + bindings_of(name, list_size) }
+  claim if succeeds {
+    @text.bytes == old @text.bytes + markers(marker, old @bindings.size, list_size else 1)
+  }
+
   size = list_size else {
     @add_marker(marker, Binding { name })
     return
@@ -61,6 +84,9 @@ fn Rewritten.add_placeholder(edit self, marker: Marker, name: Str, list_size: Si
 
   if size == 0 { fail :empty_list(name) }
   for item in 0..size {
+    invariant @bindings == old @bindings + item_bindings(name, item)
+    invariant @text.bytes == old @text.bytes + markers(marker, old @bindings.size, item)
+
     if item > 0 { @text.add(", ") }
     @add_marker(marker, Binding { name, item })
   }
@@ -70,4 +96,56 @@ fn Rewritten.add_marker(edit self, marker: Marker, take binding: Binding) {
   @bindings.push(binding)
   @text.add(marker.prefix)
   if marker.is_numbered { @text.add_int(@bindings.size) }
+}
+
+// The claims above are written in terms of these definitions.
+
+spec fn marker_count(placeholder: Placeholder, list_sizes: Map<Text, Size>) -> Int {
+  list_sizes.get(placeholder.name) else 1
+}
+
+spec fn bindings_for(placeholders: [Placeholder], list_sizes: Map<Text, Size>) -> [Binding] {
+  placeholders.flat_map(each => bindings_of(each.name, list_sizes.get(each.name)))
+}
+
+spec fn bindings_of(name: Str, list_size: Size?) -> [Binding] {
+  claim result.size == (list_size else 1)
+
+  if list_size is some(size) { item_bindings(name, size) } else { [Binding { name }] }
+}
+
+spec fn item_bindings(name: Str, count: Size) -> [Binding] {
+  claim result.size == count
+
+  if count == 0 {
+    []
+  } else {
+    item_bindings(name, count - 1) + [Binding { name, item: count - 1 }]
+  }
+}
+
+// That many markers with commas between them, numbered on from the earlier ones.
+spec fn markers(marker: Marker, earlier: Int, count: Int) -> [u8] {
+  if count <= 0 { return [] }
+  last = marker.prefix.bytes + if marker.is_numbered { signed_decimal(earlier + count) } else { [] }
+  if count == 1 { last } else { markers(marker, earlier, count - 1) + ", ".bytes + last }
+}
+
+// The rewritten text, as far as the end of the first few placeholders.
+spec fn Statement.rewritten_through(self, count: Int, list_sizes: Map<Text, Size>) -> [u8] {
+  require 0 <= count <= @placeholders.size
+
+  if count == 0 { return [] }
+  last = @placeholders[count - 1]
+  earlier = @placeholders[..count - 1].sum(each => marker_count(each, list_sizes))
+  @rewritten_through(count - 1, list_sizes)
+    + @text.bytes[@end_of_first(count - 1)..last.start]
+    + (if needs_space(@text, last.start) { " ".bytes } else { [] })
+    + markers(@marker, earlier, marker_count(last, list_sizes))
+}
+
+spec fn Statement.end_of_first(self, count: Int) -> Int {
+  require 0 <= count <= @placeholders.size
+
+  if count == 0 { 0 } else { @placeholders[count - 1].end }
 }
