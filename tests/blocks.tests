@@ -70,6 +70,14 @@ test "an unclosed block is an error at the innermost opener" {
   }
 }
 
+test "a script may end partway through a closing phrase" {
+  expect split("CREATE TRIGGER t BEGIN a;", sqlite) fails ScriptError {
+    problem: :unclosed_block,
+    line: 1,
+    offset: 0,
+  }
+}
+
 test "a phrase can't be empty or padded" {
   expect Phrase.of(each("", " ", " END", "END\n")) is none
 }

@@ -1,7 +1,7 @@
 // Writes scripts from generated parts, so that the right answers are known without reading them.
 
 import ../dialect { Dialect, mysql, postgres }
-import ../splitter { Binding, ScriptError, split }
+import ../splitter { Argument, Binding, ScriptError, split }
 
 // What a string or a comment might hold to mislead a reader.
 table Noise     | text: Str {
@@ -120,6 +120,12 @@ fn Writer.end_statement(edit self) {
   if @current.take() is some(statement) { @finished.push(statement) }
 }
 
+// The last statement is left without a terminator.
+fn Writer.finish(edit self) {
+  while not @closers.is_empty() { @write(:close_block) }
+  if @current.take() is some(last) { @finished.push(last) }
+}
+
 fn written(parts: [Part]) -> Writer {
   var writer = Writer {}
   for part in parts { writer.write(part) }
@@ -128,8 +134,7 @@ fn written(parts: [Part]) -> Writer {
 
 test "a script is read back as it was written" (parts: List<Part>) {
   var writer = written(parts)
-  while not writer.closers.is_empty() { writer.write(:close_block) }
-  if writer.current.take() is some(last) { writer.finished.push(last) }
+  writer.finish()
 
   found = split(writer.script, with_commands).map(statement => {
     rewritten = statement.rewrite(Map.of_pairs([("ids", 2)]))
@@ -159,4 +164,22 @@ test "noise is either refused or split into statements that split no further" (
   for statement in statements {
     expect split(statement.text, postgres).map(each => each.text) == [statement.text]
   }
+}
+
+test "bind gives each marker the value that its binding names" (parts: List<Part>) {
+  var writer = written(parts)
+  writer.finish()
+  arguments: Map<Text, Argument<Text>> =
+    Map.of_pairs([("id", :one("id")), ("ids", :list(["ids0", "ids1"]))])
+  found = split(writer.script, with_commands).map(statement => statement.bind(arguments))
+  expect found.map(bound => (bound.text, bound.values)) == writer.finished.map(expected => {
+    (
+      expected.rewritten,
+      expected.bindings.map(each => if each.item is some(item) {
+        "{each.name}{item}"
+      } else {
+        each.name
+      }),
+    )
+  })
 }

@@ -1,0 +1,34 @@
+// Runs large scripts through the package. Work that grew with the square of their size wouldn't
+// end.
+
+import splitter
+import splitter/dialect { mysql, postgres }
+
+const count = 200_000
+
+fn check(holds: Bool, what: Str) {
+  if not holds { panic("wrong answer for {what}") }
+}
+
+fn main() {
+  rows = splitter.split("INSERT INTO t VALUES (1, 'it''s; here', :a);\n".repeat(count), postgres)
+  check(rows.size == count and rows.last()?.line == count, "many statements")
+
+  changes = splitter.split("DELIMITER //\na; b//\nDELIMITER ;\nc;\n".repeat(count), mysql)
+  check(changes.size == 2 * count, "many changes of terminator")
+
+  blocks = splitter.split("(;".repeat(count) + ")".repeat(count), postgres)
+  check(blocks.size == 1, "deep blocks")
+
+  comments = splitter.split("/*;".repeat(count) + "*/".repeat(count), postgres)
+  check(comments.is_empty(), "deep comments")
+
+  near_misses =
+    splitter.split("$t$" + "$t;$".repeat(count) + " $t$ " + "$a BEGIN ".repeat(count), postgres)
+  check(near_misses.size == 1, "tags and keywords that nearly match")
+
+  [query] = splitter.split(":a, ".repeat(count) + ":ids", postgres) else panic("not one statement")
+  rewritten = query.rewrite(Map.of_pairs([("ids", count)]))
+  check(rewritten.bindings.size == 2 * count, "many bindings")
+  check(rewritten.text.bytes.ends_with(", ${2 * count}"), "many markers")
+}
