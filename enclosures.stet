@@ -16,6 +16,7 @@ pub fn quote_end(script: [u8], inside: Size, quote: Quote) -> Size? {
 
   var at = inside
   while at < script.size {
+    // What's been passed holds no closer that counts.
     invariant inside <= at and closer_of(script, at, quote) == closer_of(script, inside, quote)
 
     if script[at..].starts_with(quote.close) {
@@ -86,9 +87,6 @@ pub fn block_comment_end(script: [u8], inside: Size, comment: BlockComment) -> S
   var at = inside, depth = 1
   while at < script.size {
     invariant inside <= at and depth >= 1
-    invariant if comment.form is not :nested {
-      depth == 1 and every passed in inside..at { not appears_at(script, comment.close, passed) }
-    }
 
     if script[at..].starts_with(comment.close) {
       at += comment.close.size

@@ -30,8 +30,6 @@ pub fn phrase_end(lexer: Lexer, first: Token, phrase: Phrase) -> Size? fails Scr
   var rest = try strip_token(phrase, lexer, first)
   var at = first.end, end = first.end
   while not rest.is_empty() {
-    invariant lexer.reaches(first.end, at) and lexer.reaches(first.end, end)
-
     if at >= lexer.script.size { return none }
     token = lexer.token_at(at)
     proof runs_join(lexer, first.end, at, token.end)

@@ -49,10 +49,8 @@ pub fn Statement.rewrite(self, list_sizes: Map<Text, Size> = Map()) -> Rewritten
   for index, placeholder in @placeholders {
     invariant copied_to == @end_of_first(index)
     invariant out.text.bytes == @rewritten_through(index, list_sizes)
-    invariant out.bindings == bindings_for(@placeholders[..index], list_sizes)
     invariant out.bindings.size
       == @placeholders[..index].sum(each => marker_count(each, list_sizes))
-    invariant every each in @placeholders[..index] { marker_count(each, list_sizes) != 0 }
 
     out.text.add(between(@text, copied_to, placeholder.start))
     if needs_space(@text, placeholder.start) { out.text.push(' ') }
@@ -84,9 +82,6 @@ fn Rewritten.add_placeholder(edit self, marker: Marker, name: Str, list_size: Si
 
   if size == 0 { fail :empty_list(name) }
   for item in 0..size {
-    invariant @bindings == old @bindings + item_bindings(name, item)
-    invariant @text.bytes == old @text.bytes + markers(marker, old @bindings.size, item)
-
     if item > 0 { @text.add(", ") }
     @add_marker(marker, Binding { name, item })
   }

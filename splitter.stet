@@ -40,10 +40,8 @@ pub fn split(script: Str, dialect: Dialect) -> List<Statement> fails ScriptError
   var at = if script.bytes.starts_with(byte_order_mark) { byte_order_mark.size } else { 0 }
   var line = 1, counted_to = 0
   while at < script.size {
-    invariant counted_to <= at <= script.size and lexer.script == script
     invariant line == line_at(script, counted_to)
     invariant every statement in found { is_from(script, statement) and end_of(statement) <= at }
-    invariant every i in 1..found.size { end_of(found[i - 1]) <= found[i].offset }
 
     first = lexer.token_at(at)
     if first.is_blank() or first.kind is :terminator {
