@@ -14,7 +14,7 @@ pub fn Nesting.new(blocks: [Block]) -> Nesting { Nesting { blocks, open: [] } }
 pub fn Nesting.is_empty(self) -> Bool { @open.is_empty() }
 
 // Closes the innermost block, or else opens a new one, if the token starts a phrase that does so.
-// Returns where reading goes on, which is after that phrase or else after the token.
+// Returns the end of that phrase, or else of the token.
 pub fn Nesting.pass(edit self, lexer: Lexer, token: Token) -> Size fails ScriptError {
   require token.start < token.end <= lexer.script.size
   claim if succeeds { token.end <= result <= lexer.script.size }

@@ -54,6 +54,10 @@ pub fn read_statement(lexer: Lexer, dialect: Dialect, offset: Size, line: Int) -
   var nesting = Nesting(dialect.blocks)
   var placeholders = List<Placeholder>()
   var at = offset, code_end = offset, has_markers = false
+
+  // The rest of a phrase is read like any other code, but can't start a phrase or end the
+  // statement.
+  var phrase_end = offset
   while at < lexer.script.size {
     invariant offset <= code_end <= at <= lexer.script.size
     invariant are_in_order(placeholders, code_end - offset)
@@ -64,10 +68,9 @@ pub fn read_statement(lexer: Lexer, dialect: Dialect, offset: Size, line: Int) -
 
     token = lexer.token_at(at)
     proof runs_join(lexer, offset, at, token.end)
-    if token.kind is :terminator and nesting.is_empty() { break }
-    if token.is_blank() {
-      at = token.end
-      continue
+    if at >= phrase_end and not token.is_blank() {
+      if token.kind is :terminator and nesting.is_empty() { break }
+      phrase_end = nesting.pass(lexer, token)
     }
 
     if token.kind is :placeholder(name_start) {
@@ -78,9 +81,8 @@ pub fn read_statement(lexer: Lexer, dialect: Dialect, offset: Size, line: Int) -
       has_markers = true
     }
 
-    at = nesting.pass(lexer, token)
-    proof runs_join(lexer, offset, token.end, at)
-    code_end = at
+    at = token.end
+    if not token.is_blank() { code_end = at }
   }
 
   if nesting.innermost_start() is some(opener) {

@@ -46,6 +46,11 @@ test "a closer that ends with the terminator still ends the statement" {
   expect texts("BEGIN a; END IF; END ; z", dialect) == ["BEGIN a; END IF; END", "z"]
 }
 
+test "the tokens of one phrase don't start another, or end the statement" {
+  dialect = Dialect { rules: [], blocks: [Block { open: ["LOOP"], close: ["END ; LOOP"] }] }
+  expect texts("LOOP a; END; LOOP; z", dialect) == ["LOOP a; END; LOOP", "z"]
+}
+
 test "Postgres's rules and function bodies stay whole" {
   statement = each(
     "CREATE RULE r AS ON INSERT TO t DO (DELETE FROM a; DELETE FROM b)",

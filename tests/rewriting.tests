@@ -1,4 +1,4 @@
-import ../dialect { Dialect, Marker, mysql, postgres, sqlite }
+import ../dialect { Block, Dialect, Marker, mysql, postgres, sqlite }
 import ../splitter { Binding }
 import ./helpers { only_statement }
 
@@ -57,6 +57,13 @@ test "a statement that has markers already is refused" {
     ..sqlite,
     marker: each(Marker.question_mark, :question_number),
   }).rewrite() fails :already_positional
+}
+
+test "a marker is found inside a phrase that opens or closes a block" {
+  dialect = Dialect { ..mysql, blocks: [Block { open: ["IF ?", "DO"], close: ["!", "UNTIL ? !"] }] }
+  statement = only_statement(each("a IF ? :x !", "IF /**/ ? ; :x !", "DO :x; UNTIL ? !"), dialect)
+  expect statement.rewrite() fails :already_positional
+  expect rewritten_text("DO :x; !", dialect) == "DO ?; !"
 }
 
 test "what isn't this driver's marker is ordinary code" {
