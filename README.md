@@ -88,7 +88,7 @@ a; b
   in step with the script's size, times the terminator's length at worst.
 - It doesn't know a client's own commands, such as psql's `\i`, or the data after `COPY … FROM stdin`.
 - It doesn't follow a `SET` that changes how the server reads backslashes. Change the dialect to match.
-- It doesn't look for placeholders or markers inside `/*! … */`.
+- A placeholder inside `/*! … */` isn't rewritten. A marker there counts as one of the statement's.
 - In Postgres, `xs[:n]` has a placeholder. For a slice, write `xs[: n]`.
 
 ## What's proved

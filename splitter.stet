@@ -35,7 +35,13 @@ pub fn split(script: Str, dialect: Dialect) -> List<Statement> fails ScriptError
     every i in 1..result.size { end_of(result[i - 1]) <= result[i].offset }
   }
 
-  var lexer = Lexer { script, rules: dialect.rules, terminator: dialect.terminator }
+  var lexer = Lexer {
+    script,
+    rules: dialect.rules,
+    terminator: dialect.terminator,
+    marker: dialect.marker,
+  }
+
   var found = List<Statement>()
   var at = if script.bytes.starts_with(byte_order_mark) { byte_order_mark.size } else { 0 }
   var line = 1, counted_to = 0
@@ -57,7 +63,7 @@ pub fn split(script: Str, dialect: Dialect) -> List<Statement> fails ScriptError
 
     line += count_line_breaks(script.bytes[counted_to..at])
     counted_to = at
-    statement = read_statement(lexer, dialect, at, line)
+    statement = read_statement(lexer, dialect.blocks, at, line)
     at += statement.text.size
     found.push(statement)
   }

@@ -3,7 +3,7 @@
 part binding, rewriting
 
 import ./blocks { Nesting }
-import ./dialect { Dialect, Marker }
+import ./dialect { Block, Marker }
 import ./problems { ScriptError, error_at }
 import ./tokens { Lexer, runs_join }
 import ./words { between, is_word_byte }
@@ -34,7 +34,7 @@ spec fn are_in_order(placeholders: [Placeholder], size: Int) -> Bool {
 }
 
 // Reads the statement whose first piece of code is at `offset`.
-pub fn read_statement(lexer: Lexer, dialect: Dialect, offset: Size, line: Int) -> Statement
+pub fn read_statement(lexer: Lexer, blocks: [Block], offset: Size, line: Int) -> Statement
     fails ScriptError {
   require offset < lexer.script.size
   proved require lexer.has_code_at(offset)
@@ -51,7 +51,7 @@ pub fn read_statement(lexer: Lexer, dialect: Dialect, offset: Size, line: Int) -
     every each in result.placeholders { is_token(lexer, offset, each) }
   }
 
-  var nesting = Nesting(dialect.blocks)
+  var nesting = Nesting(blocks)
   var placeholders = List<Placeholder>()
   var at = offset, code_end = offset, has_markers = false
 
@@ -76,11 +76,9 @@ pub fn read_statement(lexer: Lexer, dialect: Dialect, offset: Size, line: Int) -
     if token.kind is :placeholder(name_start) {
       name = between(lexer.script, name_start, token.end)
       placeholders.push(Placeholder { name, start: at - offset, end: token.end - offset })
-    } else if token.kind is :symbol
-        and starts_with_marker(lexer.script.bytes[at..], dialect.marker) {
-      has_markers = true
     }
 
+    if lexer.holds_marker(token) { has_markers = true }
     at = token.end
     if not token.is_blank() { code_end = at }
   }
@@ -90,7 +88,7 @@ pub fn read_statement(lexer: Lexer, dialect: Dialect, offset: Size, line: Int) -
   }
 
   text = between(lexer.script, offset, code_end)
-  Statement { text, line, offset, placeholders, marker: dialect.marker, has_markers }
+  Statement { text, line, offset, placeholders, marker: lexer.marker, has_markers }
 }
 
 // Whether reading tokens from the statement's offset comes upon this placeholder as one of them.
@@ -101,10 +99,4 @@ spec fn is_token(lexer: Lexer, offset: Int, placeholder: Placeholder) -> Bool {
     and lexer.token_at(start) returns token
     and token.kind is :placeholder(_)
     and token.end == offset + placeholder.end
-}
-
-// A driver that takes ?1 also takes a bare question mark.
-fn starts_with_marker(code: [u8], marker: Marker) -> Bool {
-  rest = code.strip_prefix(marker.prefix) else return false
-  marker.prefix == "?" or (rest.first() is some(next) and next.is_digit())
 }

@@ -1,7 +1,7 @@
 // Reads a script one token at a time. A whole string or comment is a single token, which is what
 // hides its contents from the rest of the package.
 
-import ./dialect { BlockComment, Mark, PlaceholderPrefix, Rule, TagFrame }
+import ./dialect { BlockComment, Mark, Marker, PlaceholderPrefix, Rule, TagFrame }
 import ./enclosures
 import ./problems { ScriptError, error_at }
 import ./words { is_ascii_name_byte, is_name_byte, is_word_byte, spaces }
@@ -12,7 +12,8 @@ pub type Kind =
   | space
   | comment
   | quoted
-  | executable_comment
+  // It holds whether the code inside it has a positional marker.
+  | executable_comment(Bool)
   // It holds the offset of the name.
   | placeholder(Size)
   | terminator
@@ -24,7 +25,7 @@ pub data Token { kind: Kind, start: Size, end: Size }
 // Whether the token means nothing to the server.
 pub fn Token.is_blank(self) -> Bool { @kind is :space | :comment }
 
-pub data Lexer { script: Str, rules: [Rule], terminator: Mark }
+pub data Lexer { script: Str, rules: [Rule], terminator: Mark, marker: Marker }
 
 // A rule whose opener has matched, and the offset just after that opener.
 data Opener { rule: read Rule, end: Size }
@@ -63,6 +64,38 @@ pub fn Lexer.token_at(self, start: Size) -> Token fails ScriptError {
   }
 }
 
+// Whether the server would find a positional marker in the token, once placeholders are rewritten.
+pub fn Lexer.holds_marker(self, token: Token) -> Bool {
+  require token.end <= @script.size
+
+  match token.kind {
+    // A terminator stays in its statement if a block is open.
+    :symbol | :terminator => @has_marker_between(token.start, token.end)
+    :executable_comment(has_marker) => has_marker
+    :space | :comment | :quoted | :placeholder(_) | :word => false
+  }
+}
+
+fn Lexer.has_marker_between(self, start: Size, end: Size) -> Bool {
+  require end <= @script.size
+
+  for at in start..end {
+    if @has_marker_at(at) { return true }
+  }
+
+  false
+}
+
+// A driver that takes ?1 also takes a bare question mark.
+fn Lexer.has_marker_at(self, at: Size) -> Bool {
+  require at < @script.size
+
+  // This runs for each symbol, and nearly all are ruled out by their first byte.
+  if @script[at] != @marker.prefix[0] { return false }
+  end = @mark_end(at, @marker.prefix) else return false
+  @marker.prefix == "?" or (@script.get(end) is some(next) and next.is_digit())
+}
+
 fn Lexer.longest_opener(self, start: Size) -> Opener? {
   require start < @script.size
   claim if result is some(opener) { @holds_opener(start, opener) }
@@ -95,7 +128,7 @@ fn Lexer.opener_end(self, start: Size, rule: Rule) -> Size? {
   }
 }
 
-fn Lexer.mark_end(self, start: Size, mark: Mark) -> Size? {
+fn Lexer.mark_end(self, start: Size, mark: Str) -> Size? {
   require start < @script.size
 
   if @script.bytes[start..].starts_with_no_case_ascii(mark) { start + mark.size } else { none }
@@ -155,7 +188,12 @@ fn Lexer.opened_token(self, start: Size, opener: Opener) -> Token fails ScriptEr
     :block_comment(comment) => {
       end = enclosures.block_comment_end(@script, opener.end, comment)
         else fail error_at(@script, start, :unclosed_comment)
-      Token { kind: :comment, start, end }
+      if comment.form is :executable {
+        // This one is inside another. Its strings aren't read, so any lookalike counts as a marker.
+        Token { kind: :executable_comment(@has_marker_between(opener.end, end)), start, end }
+      } else {
+        Token { kind: :comment, start, end }
+      }
     }
     :placeholder(_) => Token {
       kind: :placeholder(opener.end),
@@ -169,20 +207,36 @@ fn Lexer.executable_comment(self, start: Size, inside: Size, comment: BlockComme
     fails ScriptError {
   require start <= @script.size
 
-  var at = inside
+  var at = inside, has_marker = false
   while at < @script.size {
     if @script.bytes[at..].starts_with(comment.close) {
-      return Token { kind: :executable_comment, start, end: at + comment.close.size }
+      return Token { kind: :executable_comment(has_marker), start, end: at + comment.close.size }
     }
 
-    at = if @longest_opener(at) is some(opener) {
-      @opened_token(at, opener).end
-    } else {
-      @plain_token(at).end
-    }
+    token = @inner_token_at(at)
+    if @holds_inner_marker(token) { has_marker = true }
+    at = token.end
   }
 
   fail error_at(@script, start, :unclosed_comment)
+}
+
+// Reads a token inside an executable comment, where the terminator means nothing.
+fn Lexer.inner_token_at(self, start: Size) -> Token fails ScriptError {
+  require start < @script.size
+
+  if @longest_opener(start) is some(opener) {
+    @opened_token(start, opener)
+  } else {
+    @plain_token(start)
+  }
+}
+
+// A placeholder in an executable comment isn't rewritten, so one such as $1 is a marker.
+fn Lexer.holds_inner_marker(self, token: Token) -> Bool {
+  require token.start < token.end <= @script.size
+
+  if token.kind is :placeholder(_) { @has_marker_at(token.start) } else { @holds_marker(token) }
 }
 
 fn Lexer.plain_token(self, start: Size) -> Token {

@@ -66,6 +66,42 @@ test "a marker is found inside a phrase that opens or closes a block" {
   expect rewritten_text("DO :x; !", dialect) == "DO ?; !"
 }
 
+test "a marker is found inside an executable comment, which the server reads" {
+  comment = each(
+    "/*!50000 ?, */",
+    "/*!?*/",
+    "/*M!100100 'a' /* b */ ?, */",
+    "/*! -- a\n ?, */",
+    "/*! /*! ?, */ */",
+  )
+
+  expect only_statement("SELECT {comment} :a", mysql).rewrite() fails :already_positional
+}
+
+test "a lookalike in an executable comment's own string or comment isn't a marker" {
+  comment = each("/*!50000 'why?', */", "/*! `?` */", "/*! /* ? */ */", "/*! # ?\n */", "/*! :b */")
+  expect rewritten_text("SELECT {comment} :a", mysql) == "SELECT {comment} ?"
+}
+
+test "a placeholder that's left in an executable comment may be a marker" {
+  dialect = Dialect { ..mysql, rules: mysql.rules + sqlite.rules, marker: :dollar_number }
+  expect only_statement("/*! $1, */ :a", dialect).rewrite() fails :already_positional
+  expect rewritten_text("/*! $b, */ $7", dialect) == "/*! $b, */ $1"
+}
+
+test "a marker is found in a terminator that stays in the statement" {
+  terminator = each("?", "!?")
+  dialect = Dialect { ..postgres, terminator, marker: :question_mark }
+  expect only_statement("f({terminator}, :a)", dialect).rewrite() fails :already_positional
+  expect rewritten_text("f(:a){terminator}", dialect) == "f(?)"
+}
+
+test "a marker's letter matches in either case" {
+  dialect = Dialect { ..postgres, marker: :at_p_number }
+  expect only_statement("f(@P1, :a)", dialect).rewrite() fails :already_positional
+  expect rewritten_text("f(@Price, :a)", dialect) == "f(@Price, @p1)"
+}
+
 test "what isn't this driver's marker is ordinary code" {
   expect rewritten_text("doc ? :key AND a$1 = $ 1", postgres) == "doc ? $1 AND a$1 = $ 1"
 }
