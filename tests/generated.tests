@@ -1,7 +1,8 @@
 // Writes scripts from generated parts, so that the right answers are known without reading them.
 
-import ../dialect { Dialect, mysql, postgres }
-import ../splitter { Argument, Binding, ScriptError, split }
+import ../dialect { Dialect }
+import ../splitter { Argument, Binding, Problem, ScriptError, split }
+import ./syntaxes { Syntax, syntaxes }
 
 // What a string or a comment might hold to mislead a reader.
 table Noise     | text: Str {
@@ -20,36 +21,54 @@ table Noise     | text: Str {
   marker        | " $1"
   command       | "\nDELIMITER //\n"
   letter        | "é"
+  backtick      | "`"
+  bracket       | "]"
+  guillemet     | "»"
+  hash          | "#"
+  question_mark | "?"
+  other_marker  | " @p1"
+  other_prefix  | " &id"
+  go            | "\nGO\n"
+  line_return   | "\r"
 }
 
 type Noises = List<Noise> where it.size <= 6
 
-type Part =
-  | word
-  | string(Noises)
-  | escaped_string(Noises)
-  | tagged_string(Noises)
-  | line_comment(Noises)
-  | nested_comment(Noises)
-  | scalar
-  | list
-  | terminator
-  | open_parenthesis
-  | open_body
-  | close_block
-  | change_terminator
+// Picks one of a syntax's ways to write something.
+type Choice = Int where 0 <= it < 12
 
-const with_commands: Dialect = Dialect {
-  ..postgres,
-  terminator_commands: mysql.terminator_commands,
+type Part =
+  | word(Choice)
+  | string(Choice, Noises)
+  | comment(Choice, Noises)
+  | executable_comment(Choice, Choice, Noises)
+  | scalar(Choice)
+  | list(Choice)
+  | marker
+  | executable_marker(Choice)
+  | terminator
+  | open_block(Choice)
+  | close_block
+  | change_terminator(Choice)
+
+const terminators: List<Text> = [";", "//", "§", "^^"]
+
+data Expected {
+  text: Text,
+  line: Int,
+  offset: Size,
+  rewritten: Text,
+  bindings: List<Binding>,
+  has_markers: Bool = false,
 }
 
-data Expected { text: Text, line: Int, rewritten: Text, bindings: List<Binding> }
+data OpenBlock { offset: Size, closer: Text }
 
 type Writer {
+  syntax: Syntax,
+  terminator: Text,
   script: Text = "",
-  terminator: Text = ";",
-  closers: List<Text> = [],
+  open: List<OpenBlock> = [],
   finished: List<Expected> = [],
   current: Expected? = none,
   // The spaces and comments since the last piece of code.
@@ -58,28 +77,38 @@ type Writer {
 
 fn joined(noises: [Noise]) -> Text { noises.map(noise => noise.text).join("") }
 
+fn pick<T: Owned + Copy>(choice: Choice, ways: [T]) -> T { ways[choice % ways.size] }
+
 fn Writer.write(edit self, part: Part) {
   match part {
-    :word => @code("a$b")
-    :string(noises) => @code("'{joined(noises).replace("'", "''")}'")
-    :escaped_string(noises) => @code("E'{joined(noises).replace(`\`, `\\`).replace("'", `\'`)}'")
-    :tagged_string(noises) => @code("$t${joined(noises)}$t$")
-    :line_comment(noises) => @blank("--{joined(noises).replace("\n", " ")}\n")
-    :nested_comment(noises) => {
-      inside = joined(noises).replace("*", " * ")
-      @blank("/* {inside} /* {inside} */ {inside} */")
+    :word(choice) => @code(pick(choice, @syntax.words))
+    :string(choice, noises) => @code(pick(choice, @syntax.strings).around(joined(noises)))
+    :comment(choice, noises) => @blank(pick(choice, @syntax.comments).around(joined(noises)))
+    :executable_comment(outer, inner, noises) => {
+      enclosure = pick(inner, @syntax.strings + @syntax.comments)
+      @executable(outer, "{enclosure.around(joined(noises))} {@syntax.prefixes[0]}id")
     }
-    :scalar => @placeholder(":id", [Binding { name: "id" }])
-    :list =>
-      @placeholder(":ids", [Binding { name: "ids", item: 0 }, Binding { name: "ids", item: 1 }])
-    :terminator => if @closers.is_empty() { @end_statement() } else { @code(@terminator) }
-    :open_parenthesis => @open_block("(", ")")
-    :open_body => @open_block("begin /**/ Atomic", ";\nEND")
-    :close_block => if @closers.pop() is some(closer) { @code(closer) }
-    :change_terminator => if @current is none {
-      @terminator = if @terminator == ";" { "//" } else { ";" }
-      @blank("DELIMITER {@terminator}\n")
+    :scalar(choice) => @placeholder(choice, "id", [Binding { name: "id" }])
+    :list(choice) => @placeholder(choice, "ids", [
+      Binding { name: "ids", item: 0 },
+      Binding { name: "ids", item: 1 },
+    ])
+    :marker => {
+      @code(@marker(1))
+      @note_marker()
     }
+    :executable_marker(choice) => if not @syntax.executable_comments.is_empty() {
+      @executable(choice, @marker(1))
+      @note_marker()
+    }
+    :terminator => if @open.is_empty() { @end_statement() } else { @code(@terminator) }
+    :open_block(choice) => if not @syntax.blocks.is_empty() {
+      (opener, closer) = pick(choice, @syntax.blocks)
+      @open.push(OpenBlock { offset: @script.size, closer })
+      @code(opener)
+    }
+    :close_block => if @open.pop() is some(block) { @code(block.closer) }
+    :change_terminator(choice) => @change_terminator(pick(choice, terminators))
   }
 
   @blank(" ")
@@ -92,9 +121,23 @@ fn Writer.blank(edit self, text: Str) {
 
 fn Writer.code(edit self, text: Str) { @rewritable_code(text, text, []) }
 
-fn Writer.placeholder(edit self, text: Str, bindings: [Binding]) {
+fn Writer.executable(edit self, choice: Choice, inside: Str) {
+  if @syntax.executable_comments.is_empty() { return }
+  @code(pick(choice, @syntax.executable_comments).around(inside))
+}
+
+fn Writer.marker(self, number: Int) -> Text {
+  if @syntax.is_numbered { "{@syntax.marker}{number}" } else { @syntax.marker }
+}
+
+fn Writer.note_marker(edit self) {
+  if edit @current is some(statement) { statement.has_markers = true }
+}
+
+fn Writer.placeholder(edit self, choice: Choice, name: Str, bindings: [Binding]) {
   first = (@current?.bindings.size else 0) + 1
-  @rewritable_code(text, List.filled_by(bindings.size, i => "${first + i}").join(", "), bindings)
+  markers = List.filled_by(bindings.size, i => @marker(first + i)).join(", ")
+  @rewritable_code(pick(choice, @syntax.prefixes) + name, markers, bindings)
 }
 
 fn Writer.rewritable_code(edit self, text: Str, rewritten: Str, bindings: [Binding]) {
@@ -103,16 +146,12 @@ fn Writer.rewritable_code(edit self, text: Str, rewritten: Str, bindings: [Bindi
     statement.rewritten.add(@gap + rewritten)
     statement.bindings.extend(bindings)
   } else {
-    @current = Expected { text, line: @script.count("\n") + 1, rewritten, bindings }
+    line = @script.count("\n") + 1
+    @current = Expected { text, line, offset: @script.size, rewritten, bindings }
   }
 
   @script.add(text)
   @gap = ""
-}
-
-fn Writer.open_block(edit self, opener: Str, closer: Str) {
-  @code(opener)
-  @closers.push(closer)
 }
 
 fn Writer.end_statement(edit self) {
@@ -120,14 +159,31 @@ fn Writer.end_statement(edit self) {
   if @current.take() is some(statement) { @finished.push(statement) }
 }
 
+fn Writer.change_terminator(edit self, new: Str) {
+  command = @syntax.command else return
+  if @current is not none { return }
+  @blank(match command {
+    :delimiter => "DELIMITER {new}\n"
+    :set_term => "SET TERM {new} {@terminator}\n"
+  })
+
+  @terminator = new
+}
+
 // The last statement is left without a terminator.
 fn Writer.finish(edit self) {
-  while not @closers.is_empty() { @write(:close_block) }
+  while not @open.is_empty() { @write(:close_block) }
   if @current.take() is some(last) { @finished.push(last) }
 }
 
+fn Writer.error_at(self, offset: Size, problem: Problem) -> ScriptError {
+  ScriptError { problem, line: 1 + @script.bytes[..offset].count(byte => byte == '\n'), offset }
+}
+
+// Writes the parts once in each syntax.
 fn written(parts: [Part]) -> Writer {
-  var writer = Writer {}
+  syntax = syntaxes[each(0..syntaxes.size)]
+  var writer = Writer { syntax, terminator: syntax.first_terminator }
   for part in parts { writer.write(part) }
   writer
 }
@@ -136,33 +192,47 @@ test "a script is read back as it was written" (parts: List<Part>) {
   var writer = written(parts)
   writer.finish()
 
-  found = split(writer.script, with_commands).map(statement => {
-    rewritten = statement.rewrite(Map.of_pairs([("ids", 2)]))
-    Expected {
-      text: statement.text,
-      line: statement.line,
-      rewritten: rewritten.text,
-      bindings: rewritten.bindings,
-    }
-  })
+  found = split(writer.script, writer.syntax.dialect)
+  expect found.map(each => (each.text, each.line, each.offset))
+    == writer.finished.map(each => (each.text, each.line, each.offset))
 
-  expect found == writer.finished
+  list_sizes: Map<Text, Size> = Map.of_pairs([("ids", 2)])
+  for index, expected in writer.finished {
+    if expected.has_markers {
+      expect found[index].rewrite(list_sizes) fails :already_positional
+    } else {
+      rewritten = found[index].rewrite(list_sizes)
+      expect (rewritten.text, rewritten.bindings) == (expected.rewritten, expected.bindings)
+    }
+  }
 }
 
-test "an unclosed quote is an error, whatever comes before it" (parts: List<Part>, noises: Noises) {
-  before = written(parts).script
-  inside = joined(noises).replace("'", "''")
-  expect split("{before}{each("'", "$t$")}{inside}", with_commands) fails error
-    and error
-      == ScriptError { problem: :unclosed_quote, line: before.count("\n") + 1, offset: before.size }
+test "an unclosed quote is an error, whatever comes before it" (
+  parts: List<Part>,
+  choice: Choice,
+  noises: Noises,
+) {
+  writer = written(parts)
+  unclosed = pick(choice, writer.syntax.strings).unclosed(joined(noises))
+  expect split(writer.script + unclosed, writer.syntax.dialect) fails error
+    and error == writer.error_at(writer.script.size, :unclosed_quote)
+}
+
+test "a block that's left open is an error at the innermost opener" (parts: List<Part>) {
+  writer = written(parts)
+  innermost = writer.open.last() else return
+  expect split(writer.script, writer.syntax.dialect) fails error
+    and error == writer.error_at(innermost.offset, :unclosed_block)
 }
 
 test "noise is either refused or split into statements that split no further" (
   noises: List<Noise>,
 ) {
-  statements = split(joined(noises), postgres) catch _ { return }
+  // A statement that's read by itself wouldn't have the terminator that a command had set.
+  dialect = Dialect { ..syntaxes[each(0..syntaxes.size)].dialect, terminator_commands: [] }
+  statements = split(joined(noises), dialect) catch _ { return }
   for statement in statements {
-    expect split(statement.text, postgres).map(each => each.text) == [statement.text]
+    expect split(statement.text, dialect).map(each => each.text) == [statement.text]
   }
 }
 
@@ -171,15 +241,19 @@ test "bind gives each marker the value that its binding names" (parts: List<Part
   writer.finish()
   arguments: Map<Text, Argument<Text>> =
     Map.of_pairs([("id", :one("id")), ("ids", :list(["ids0", "ids1"]))])
-  found = split(writer.script, with_commands).map(statement => statement.bind(arguments))
-  expect found.map(bound => (bound.text, bound.values)) == writer.finished.map(expected => {
-    (
-      expected.rewritten,
-      expected.bindings.map(each => if each.item is some(item) {
+  found = split(writer.script, writer.syntax.dialect)
+  expect found.size == writer.finished.size
+  for index, expected in writer.finished {
+    if expected.has_markers {
+      expect found[index].bind(arguments) fails :already_positional
+    } else {
+      bound = found[index].bind(arguments)
+      expect bound.text == expected.rewritten
+      expect bound.values == expected.bindings.map(each => if each.item is some(item) {
         "{each.name}{item}"
       } else {
         each.name
-      }),
-    )
-  })
+      })
+    }
+  }
 }
