@@ -27,3 +27,4 @@
 - A marker that's there already counts wherever the server would read it, and `@P1` counts as `@p1` does.
   In an executable comment that's inside another, it counts even in a string.
 - A marker gets a space before it where it would join what's there, so `LIMIT:n` becomes `LIMIT ?`.
+  If that space would open a comment, as it does after `REM` in some dialects, rewriting is refused.

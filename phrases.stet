@@ -3,7 +3,7 @@
 import ./dialect { Phrase }
 import ./problems { ScriptError }
 import ./tokens { Lexer, Token, runs_join }
-import ./words { is_word_byte, spaces }
+import ./words { is_ascii_name_byte, is_word_byte, spaces }
 
 // Returns the end of the longest of the phrases that starts with the given token.
 pub fn longest_phrase_end(lexer: Lexer, first: Token, phrases: [Phrase]) -> Size?
@@ -49,9 +49,8 @@ fn strip_token(phrase: [u8], lexer: Lexer, token: Token) -> [u8]? {
   text = lexer.script.bytes[token.start..token.end]
   if token.kind is not :word | :symbol | :terminator { return none }
   if not phrase.starts_with_no_case_ascii(text) { return none }
-  if token.kind is :word and phrase.get(text.size) is some(next) and is_word_byte(next) {
-    return none
-  }
+  is_word = token.kind is :word or is_ascii_name_byte(text[text.size - 1])
+  if is_word and phrase.get(text.size) is some(next) and is_word_byte(next) { return none }
 
   phrase[phrase.skip(text.size, spaces)..]
 }

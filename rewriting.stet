@@ -13,6 +13,8 @@ pub type RewriteError =
   | empty_list(Text)
   // The statement's own markers would take values that are meant for its placeholders.
   | already_positional
+  // In `REM:a` the marker needs a space before it, and in some dialects `REM ` opens a comment.
+  | marker_in_comment
   // Only `bind` fails with this.
   | missing_argument(Text)
 
@@ -21,6 +23,7 @@ RewriteError is Shown {
     match self {
       :empty_list(name) => "the list for the placeholder {name} is empty"
       :already_positional => "the statement already has positional markers"
+      :marker_in_comment => "a placeholder's marker would be read as part of a comment"
       :missing_argument(name) => "the placeholder {name} has no argument"
     }
   }
@@ -31,7 +34,10 @@ RewriteError is Shown {
 pub fn Statement.rewrite(self, list_sizes: Map<Text, Size> = Map()) -> Rewritten
     fails RewriteError {
   claim terminates
-  claim fails == (@has_markers or @placeholders.any(each => marker_count(each, list_sizes) == 0))
+  claim fails
+    == (@has_markers
+      or @would_hide_marker
+      or @placeholders.any(each => marker_count(each, list_sizes) == 0))
   claim if succeeds { result.bindings == bindings_for(@placeholders, list_sizes) }
   claim if succeeds {
     result.bindings.size == @placeholders.sum(each => marker_count(each, list_sizes))
@@ -43,6 +49,7 @@ pub fn Statement.rewrite(self, list_sizes: Map<Text, Size> = Map()) -> Rewritten
   }
 
   if @has_markers { fail :already_positional }
+  if @would_hide_marker { fail :marker_in_comment }
 
   var out = Rewritten { text: "", bindings: [] }
   var copied_to = 0

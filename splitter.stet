@@ -10,6 +10,7 @@ import ./dialect { Dialect }
 import ./problems { count_line_breaks }
 import ./statements { read_statement }
 import ./tokens { Lexer }
+import ./words { byte_order_mark }
 
 pub type Statement = statements.Statement
 pub type Placeholder = statements.Placeholder
@@ -20,8 +21,6 @@ pub type Bound<Value: Owned> = statements.Bound<Value>
 pub type RewriteError = statements.RewriteError
 pub type ScriptError = problems.ScriptError
 pub type Problem = problems.Problem
-
-const byte_order_mark = "\u{feff}"
 
 // Returns the script's statements in order, leaving out empty ones. The last needs no terminator.
 // The whole script is read first, so a caller never runs half of a script that's malformed.

@@ -24,6 +24,8 @@ pub type Statement {
   marker: Marker,
   // Whether the code has markers of that form already.
   has_markers: Bool,
+  // Whether the space that a marker needs before it would put that marker in a comment.
+  would_hide_marker: Bool,
 }
   claim are_in_order(@placeholders, @text.size)
 
@@ -53,7 +55,7 @@ pub fn read_statement(lexer: Lexer, blocks: [Block], offset: Size, line: Int) ->
 
   var nesting = Nesting(blocks)
   var placeholders = List<Placeholder>()
-  var at = offset, code_end = offset, has_markers = false
+  var at = offset, code_end = offset, has_markers = false, would_hide_marker = false
 
   // The rest of a phrase is read like any other code, but can't start a phrase or end the
   // statement.
@@ -76,6 +78,9 @@ pub fn read_statement(lexer: Lexer, blocks: [Block], offset: Size, line: Int) ->
     if token.kind is :placeholder(name_start) {
       name = between(lexer.script, name_start, token.end)
       placeholders.push(Placeholder { name, start: at - offset, end: token.end - offset })
+      if needs_space(lexer.script, at) and lexer.space_would_open_comment(at) {
+        would_hide_marker = true
+      }
     }
 
     if lexer.holds_marker(token) { has_markers = true }
@@ -88,7 +93,15 @@ pub fn read_statement(lexer: Lexer, blocks: [Block], offset: Size, line: Int) ->
   }
 
   text = between(lexer.script, offset, code_end)
-  Statement { text, line, offset, placeholders, marker: lexer.marker, has_markers }
+  Statement {
+    text,
+    line,
+    offset,
+    placeholders,
+    marker: lexer.marker,
+    has_markers,
+    would_hide_marker,
+  }
 }
 
 // Whether reading tokens from the statement's offset comes upon this placeholder as one of them.

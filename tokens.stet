@@ -4,7 +4,7 @@
 import ./dialect { BlockComment, Mark, Marker, PlaceholderPrefix, Rule, TagFrame }
 import ./enclosures
 import ./problems { ScriptError, error_at }
-import ./words { is_ascii_name_byte, is_name_byte, is_word_byte, spaces }
+import ./words { byte_order_mark, is_ascii_name_byte, is_name_byte, is_word_byte, spaces }
 
 const value_ends = ascii_set(")]'\"`")
 
@@ -96,6 +96,21 @@ fn Lexer.has_marker_at(self, at: Size) -> Bool {
   @marker.prefix == "?" or (@script.get(end) is some(next) and next.is_digit())
 }
 
+// Whether a space at this offset would turn what's before it into a comment's opener, such as REM.
+pub fn Lexer.space_would_open_comment(self, at: Size) -> Bool {
+  require at < @script.size
+
+  @rules.any(rule => {
+    :line_comment(comment) = rule else return false
+    start = at - comment.open.size
+    if not comment.needs_space or start < 0 or @mark_end(start, comment.open) is none {
+      return false
+    }
+
+    not (start > 0 and is_ascii_name_byte(@script[start - 1]) and is_name_byte(@script[start]))
+  })
+}
+
 fn Lexer.longest_opener(self, start: Size) -> Opener? {
   require start < @script.size
   claim if result is some(opener) { @holds_opener(start, opener) }
@@ -156,6 +171,7 @@ fn Lexer.name_start(self, start: Size, prefix: PlaceholderPrefix) -> Size? {
   if prefix.is_reserved { return at }
   if initial.is_digit() { return none }
   previous = @script.get(start - 1) else return at
+  if @script.bytes[..start] == byte_order_mark.bytes { return at }
   if previous == prefix.mark[0] or is_word_byte(previous) or value_ends.has(previous) {
     none
   } else {

@@ -1,5 +1,7 @@
 // What every dialect has in common: spaces and words.
 
+pub const byte_order_mark = "\u{feff}"
+
 pub const spaces = ascii_set(" \t\n\r\u{b}\u{c}")
 
 pub fn is_ascii_name_byte(byte: u8) -> Bool { byte is 'a'..='z' | 'A'..='Z' | '0'..='9' | '_' }

@@ -51,6 +51,12 @@ test "the tokens of one phrase don't start another, or end the statement" {
   expect texts("LOOP a; END; LOOP; z", dialect) == ["LOOP a; END; LOOP", "z"]
 }
 
+test "a terminator that's a word doesn't match the start of a longer keyword" {
+  blocks = postgres.blocks + [Block { open: ["GOTO"], close: ["END"] }]
+  expect texts("(a GO TO b) GO c", Dialect { ..postgres, blocks, terminator: "GO" })
+    == ["(a GO TO b)", "c"]
+}
+
 test "Postgres's rules and function bodies stay whole" {
   statement = each(
     "CREATE RULE r AS ON INSERT TO t DO (DELETE FROM a; DELETE FROM b)",

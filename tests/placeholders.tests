@@ -52,3 +52,7 @@ test "a placeholder is found inside a block, and is never its keyword" {
 test "a terminator cuts a placeholder's name short" {
   expect names("DELIMITER $$\nSELECT :a$$", mysql) == ["a"]
 }
+
+test "a byte order mark doesn't hide the placeholder after it" {
+  expect names("\u{feff}:a", each(postgres, mysql, sqlite)) == ["a"]
+}

@@ -1,4 +1,4 @@
-import ../dialect { Block, Dialect, Marker, mysql, postgres, sqlite }
+import ../dialect { Block, Dialect, LineComment, Marker, mysql, postgres, sqlite }
 import ../splitter { Binding }
 import ./helpers { only_statement }
 
@@ -42,6 +42,14 @@ test "a statement without placeholders stays as it is" {
 test "a marker doesn't join what comes before it" {
   expect rewritten_text("LIMIT:n", Dialect { ..sqlite, marker: :dollar_number }) == "LIMIT $1"
   expect rewritten_text(":a:b", Dialect { ..sqlite, marker: :at_p_number }) == "@p1 @p2"
+}
+
+test "a marker is refused if the space before it would open a comment" {
+  remark = LineComment { open: "REM", needs_space: true }
+  dialect = Dialect { ..sqlite, rules: sqlite.rules + [:line_comment(remark)] }
+  expect only_statement(each("REM:a", "x rem:a, :b"), dialect).rewrite() fails :marker_in_comment
+  expect rewritten_text("THEOREM:a, RAM:b", dialect) == "THEOREM ?, RAM ?"
+  expect rewritten_text("1--:a", mysql) == "1--?"
 }
 
 test "an empty list is refused" {

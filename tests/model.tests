@@ -1,0 +1,294 @@
+// A slow, plain splitter, written from dialect.stet's comments and NOTES.md. It shares no code with
+// the package, and has to stay that way.
+
+import ../dialect { Block, BlockComment, Dialect, Phrase, Rule, TerminatorCommand }
+import ../splitter { Placeholder, Problem, ScriptError }
+
+pub data Modeled {
+  text: Text,
+  line: Int,
+  offset: Size,
+  placeholders: List<Placeholder> = [],
+  marker_count: Int = 0,
+}
+
+type Role = blank | terminator | plain | sealed | placeholder(Text)
+
+data Piece { role: Role, start: Size, end: Size, marker_count: Int = 0 }
+
+type Model { script: Text, dialect: Dialect }
+
+fn is_space(byte: u8) -> Bool { byte is ' ' | 9..=13 }
+fn is_plain_letter(byte: u8) -> Bool { byte.is_letter() or byte.is_digit() or byte == '_' }
+fn is_letter(byte: u8) -> Bool { is_plain_letter(byte) or byte > 127 }
+
+// Both sides of the script are taken for spaces.
+fn Model.byte(self, at: Int) -> u8 { @script.get(at) else ' ' }
+
+fn Model.text(self, start: Int, end: Int) -> Text { @script.bytes[start..end].utf8_lossy() }
+
+fn Model.has(self, at: Int, text: Str) -> Bool {
+  @script.bytes.slice(at, at + text.size) == text.bytes
+}
+
+fn Model.has_opener(self, at: Int, text: Str) -> Bool {
+  @script.bytes.slice(at, at + text.size) is some(found) and found.equals_no_case_ascii(text)
+}
+
+fn Model.line(self, at: Int) -> Int { @text(0, at).count("\n") + 1 }
+
+fn Model.error(self, at: Size, problem: Problem) -> ScriptError {
+  ScriptError { problem, line: @line(at), offset: at }
+}
+
+fn Model.has_terminator(self, at: Int) -> Bool {
+  end = at + @dialect.terminator.size
+  @has(at, @dialect.terminator) and not (is_plain_letter(@byte(end - 1)) and is_letter(@byte(end)))
+}
+
+fn Model.word_end(self, start: Int) -> Int {
+  var end = start + 1
+  while is_plain_letter(@byte(end))
+      or ((@byte(end) > 127 or @byte(end) == '$') and not @has_terminator(end)) {
+    end += 1
+  }
+
+  end
+}
+
+fn Model.markers_in(self, start: Int, end: Int) -> Int {
+  prefix = @dialect.marker.prefix
+  List
+    .filled_by(end - start, i => start + i)
+    .count(at => @has_opener(at, prefix) and (prefix == "?" or @byte(at + prefix.size).is_digit()))
+}
+
+// Returns 0 if the rule has no opener here.
+fn Model.opener_size(self, at: Int, rule: Rule) -> Int {
+  mark = match rule {
+    :quote(quote) => quote.open
+    :tagged_string(string) => string.open.before
+    :line_comment(comment) => comment.open
+    :block_comment(comment) => comment.open
+    :placeholder(prefix) => prefix.mark
+  }
+
+  if not @has_opener(at, mark) { return 0 }
+  next = @byte(at + mark.size)
+  match rule {
+    :line_comment(comment) if comment.needs_space and not is_space(next) => 0
+    :placeholder(prefix) => {
+      previous = if @text(0, at) == "\u{feff}" { ' ' } else { @byte(at - 1) }
+      is_other_use =
+        next.is_digit() or is_letter(previous) or "$)]'\"`".has(previous) or previous == mark[0]
+      if is_letter(next) and (prefix.is_reserved or not is_other_use) { mark.size } else { 0 }
+    }
+    :tagged_string(string) => {
+      var end = at + mark.size
+      while not @has_opener(end, string.open.after) {
+        if next.is_digit() or not is_letter(@byte(end)) { return 0 }
+        end += 1
+      }
+
+      end + string.open.after.size - at
+    }
+    else => mark.size
+  }
+}
+
+fn Model.piece(self, start: Size, is_inner: Bool = false) -> Piece fails ScriptError {
+  if is_space(@byte(start)) { return Piece { role: :blank, start, end: start + 1 } }
+  sizes = @dialect.rules.map(rule => @opener_size(start, rule))
+  longest = sizes.max() else 0
+  if not is_inner and @has_terminator(start) and @dialect.terminator.size >= longest {
+    end = start + @dialect.terminator.size
+    return Piece { role: :terminator, start, end, marker_count: @markers_in(start, end) }
+  }
+
+  if longest == 0 {
+    end = if is_letter(@byte(start)) { @word_end(start) } else { start + 1 }
+    return Piece { role: :plain, start, end, marker_count: @markers_in(start, start + 1) }
+  }
+
+  var end = start + longest
+  match @dialect.rules[sizes.find_last_where(size => size == longest) else panic("it's there")] {
+    :quote(quote) => {
+      while not @has(end, quote.close)
+          or (quote.has_doubling and @has(end, quote.close.repeat(2))) {
+        if end >= @script.size { fail @error(start, :unclosed_quote) }
+        is_escape = quote.has_backslashes and @byte(end) == '\\'
+        end += if @has(end, quote.close) { 2 * quote.close.size } else if is_escape { 2 } else { 1 }
+      }
+
+      Piece { role: :sealed, start, end: end + quote.close.size }
+    }
+    :tagged_string(string) => {
+      tag = @text(start + string.open.before.size, end - string.open.after.size)
+      closer = "{string.close.before}{tag}{string.close.after}"
+      while not @has(end, closer) {
+        if end >= @script.size { fail @error(start, :unclosed_quote) }
+        end += 1
+      }
+
+      Piece { role: :sealed, start, end: end + closer.size }
+    }
+    :line_comment(comment) => {
+      line_ends = if comment.ends_at_return { "\r\n" } else { "\n" }
+      while end < @script.size and not line_ends.bytes.has(@byte(end)) { end += 1 }
+      Piece { role: :blank, start, end }
+    }
+    :block_comment(comment) => @block_comment(start, comment, is_inner)
+    :placeholder(_) => Piece {
+      role: :placeholder(@text(end, @word_end(end))),
+      start,
+      end: @word_end(end),
+      marker_count: if is_inner { @markers_in(start, start + 1) } else { 0 },
+    }
+  }
+}
+
+fn Model.block_comment(self, start: Size, comment: BlockComment, is_inner: Bool) -> Piece
+    fails ScriptError {
+  var end = start + comment.open.size, marker_count = 0
+  while not @has(end, comment.close) {
+    if end >= @script.size { fail @error(start, :unclosed_comment) }
+    if comment.form is :nested and @has_opener(end, comment.open) {
+      end = @block_comment(end, comment, is_inner).end catch _ {
+        fail @error(start, :unclosed_comment)
+      }
+    } else if comment.form is :executable and not is_inner {
+      piece = @piece(end, is_inner: true)
+      marker_count += piece.marker_count
+      end = piece.end
+    } else {
+      end += 1
+    }
+  }
+
+  end += comment.close.size
+  if comment.form is not :executable { return Piece { role: :blank, start, end } }
+  if is_inner { marker_count = @markers_in(start + comment.open.size, end) }
+  Piece { role: :sealed, start, end, marker_count }
+}
+
+fn Model.phrase_end(self, first: Piece, phrase: Phrase) -> Int? fails ScriptError {
+  var at = first.start, end = first.end, rest = phrase.lower_ascii()
+  while not rest.is_empty() {
+    while at < @script.size and @piece(at).role is :blank { at = @piece(at).end }
+    if at == @script.size { return none }
+    piece = @piece(at)
+    if piece.role is not :plain | :terminator { return none }
+    after: Text = try rest.strip_prefix(@text(at, piece.end).lower_ascii())
+    if is_letter(@byte(piece.end - 1)) and is_letter(after.get(0) else ' ') { return none }
+    rest = after.trim()
+    at = piece.end
+    if piece.role is :plain { end = at }
+  }
+
+  is_word = first.role is :plain and is_letter(@byte(first.start))
+  if is_word and @byte(first.start - 1) is '.' | '@' { none } else { end }
+}
+
+fn Model.keyword_end(self, first: Piece, block: Block, phrases: [Phrase]) -> Int?
+    fails ScriptError {
+  end = try phrases.filter_map(phrase => @phrase_end(first, phrase)).max()
+  if block.lookalikes.filter_map(phrase => @phrase_end(first, phrase)).is_empty() {
+    end
+  } else {
+    none
+  }
+}
+
+fn Model.statement(self, offset: Size) -> Modeled fails ScriptError {
+  var pieces = List<Piece>(), open = List<(Block, Size)>()
+  var at = offset, phrase_end = 0
+  while at < @script.size {
+    piece = @piece(at)
+    if at >= phrase_end and piece.role is not :blank {
+      if piece.role is :terminator and open.is_empty() { break }
+      if open.last() is some((block, _)) and @keyword_end(piece, block, block.close) is some(end) {
+        _ = open.pop()
+        phrase_end = end
+      } else {
+        ends = @dialect.blocks.map(block => @keyword_end(piece, block, block.open) else 0)
+        phrase_end = ends.max() else 0
+        if ends.find_last_where(end => end > 0 and end == phrase_end) is some(index) {
+          open.push((@dialect.blocks[index], at))
+        }
+      }
+    }
+
+    if piece.role is not :blank { pieces.push(piece) }
+    at = piece.end
+  }
+
+  if open.last() is some((_, opener)) { fail @error(opener, :unclosed_block) }
+  Modeled {
+    text: @text(offset, pieces[pieces.size - 1].end),
+    line: @line(offset),
+    offset,
+    placeholders: pieces.filter_map(piece => {
+      :placeholder(name) = piece.role else return none
+      Placeholder { name, start: piece.start - offset, end: piece.end - offset }
+    }),
+    marker_count: pieces.sum(piece => piece.marker_count),
+  }
+}
+
+// Returns the new terminator, which is empty if the line is malformed, and the command's end.
+fn Model.argument(self, command: TerminatorCommand, keyword_end: Int) -> (Text, Int) {
+  var start = keyword_end
+  while @has(start, " ") or @has(start, "\t") { start += 1 }
+  var end = start
+  while not is_space(@byte(end)) { end += 1 }
+  var new = @text(start, end)
+  if command.is_terminated {
+    var next = end
+    while @has(next, " ") or @has(next, "\t") { next += 1 }
+    if @has(next, @dialect.terminator) {
+      end = next + @dialect.terminator.size
+    } else {
+      new = new.strip_suffix(@dialect.terminator) else ""
+    }
+  }
+
+  for rule in @dialect.rules {
+    :quote(quote) = rule else continue
+    if new.strip_prefix(quote.open)?.strip_suffix(quote.close) is some(inside) {
+      return (inside, end)
+    }
+  }
+
+  (new, end)
+}
+
+// Follows the command that starts with the piece, if one does, and returns its end.
+fn Model.follow_command(edit self, first: Piece) -> Int? fails ScriptError {
+  for command in copy @dialect.terminator_commands {
+    (new, end) = @argument(command, @phrase_end(first, command.keyword) else continue)
+    if new.is_empty() { fail @error(first.start, :malformed_command) }
+    @dialect.terminator = new
+    return end
+  }
+
+  none
+}
+
+pub fn split(script: Str, dialect: Dialect) -> List<Modeled> fails ScriptError {
+  var model = Model { script, dialect }, found = List<Modeled>()
+  var at = if model.has(0, "\u{feff}") { 3 } else { 0 }
+  while at < script.size {
+    piece = model.piece(at)
+    if piece.role is :blank | :terminator {
+      at = piece.end
+    } else if model.follow_command(piece) is some(end) {
+      at = end
+    } else {
+      statement = model.statement(at)
+      at += statement.text.size
+      found.push(statement)
+    }
+  }
+
+  found
+}

@@ -1,0 +1,160 @@
+// Compares the package with a plain model, on generated tables and scripts. Both are made from a
+// few scraps with nothing between them, so that rules overlap and openers tie.
+
+import sim
+
+import ../dialect {
+  Block, BlockComment, CommentForm, Dialect, LineComment, Marker, PlaceholderPrefix, Quote, Rule,
+  TagFrame, TaggedString, TerminatorCommand,
+}
+import ../splitter { Placeholder, ScriptError, split }
+import ./model
+import ./syntaxes { syntaxes }
+
+const marks: List<Text> = `; ;; ' '' e' $ $$ /* */ /*! -- : @ ? § GO ( \`.words().map(each => each)
+
+const phrases: List<Text> =
+  "BEGIN,END,END IF,IF,IF ?,BEGIN;,; END,; END ;,;,(,),$ 1".split(',').map(each => each)
+
+const scraps: List<Text> = marks
+  + [" ", " ", "\n", "\r", "\t", "\u{b}", "\u{c}"]
+  + ["a", "_", "E'", "é", "1", "P1", ".", ")", "]", `"`, "`", " :a", "go"]
+  + [" begin", " END", " if", "DELIMITER ", "SET TERM "]
+
+fn any_bool() -> Bool { Sim.below(2) == 1 }
+
+fn any_frame() -> TagFrame {
+  TagFrame { before: sim.one_of(marks), after: sim.one_of(marks) }
+}
+
+fn any_rule() -> Rule {
+  open = sim.one_of(marks)
+  close = sim.one_of(marks)
+  match Sim.below(5) {
+    0 => :quote(Quote { open, close, has_doubling: any_bool(), has_backslashes: any_bool() })
+    1 => :tagged_string(TaggedString { open: any_frame(), close: any_frame() })
+    2 => :line_comment(LineComment { open, needs_space: any_bool(), ends_at_return: any_bool() })
+    3 => :block_comment(BlockComment { open, close, form: sim.one_of(CommentForm.all) })
+    else => :placeholder(PlaceholderPrefix { mark: open, is_reserved: any_bool() })
+  }
+}
+
+fn any_block() -> Block {
+  Block {
+    open: List.filled_by(1 + Sim.below(2), _ => sim.one_of(phrases)),
+    close: List.filled_by(1 + Sim.below(2), _ => sim.one_of(phrases)),
+    lookalikes: List.filled_by(Sim.below(2), _ => sim.one_of(phrases)),
+  }
+}
+
+fn any_dialect() -> Dialect {
+  Dialect {
+    rules: List.filled_by(Sim.below(6), _ => any_rule()),
+    blocks: List.filled_by(Sim.below(4), _ => any_block()),
+    terminator: if any_bool() { ";" } else { sim.one_of(marks) },
+    terminator_commands: [
+      TerminatorCommand { keyword: "DELIMITER" },
+      TerminatorCommand { keyword: "SET TERM", is_terminated: true },
+    ],
+    marker: sim.one_of(Marker.all),
+  }
+}
+
+// The marks and phrases that mean something in the dialect.
+fn own_scraps(dialect: Dialect) -> List<Text> {
+  var own: List<Text> = [dialect.terminator, "{dialect.marker.prefix}1"]
+  for rule in dialect.rules {
+    match rule {
+      :quote(quote) => own += [quote.open, quote.close]
+      :tagged_string(string) => for frame in [string.open, string.close] {
+        own.push("{frame.before}{sim.one_of(["", "a", "A", "a1", "1"])}{frame.after}")
+      }
+      :line_comment(comment) => own += [comment.open, "\n"]
+      :block_comment(comment) => own += [comment.open, comment.close]
+      :placeholder(prefix) => own.push("{prefix.mark}a")
+    }
+  }
+
+  for block in dialect.blocks {
+    for phrase in block.open + block.close + block.lookalikes { own.push("{phrase} ") }
+  }
+
+  own
+}
+
+fn any_script(dialect: Dialect) -> Text {
+  own = own_scraps(dialect)
+  body =
+    List.filled_by(Sim.below(16), _ => sim.one_of(if any_bool() { own } else { scraps })).join("")
+  if Sim.below(8) == 0 { "\u{feff}{body}" } else { body }
+}
+
+data Summary {
+  text: Text,
+  line: Int,
+  offset: Size,
+  placeholders: List<Placeholder>,
+  has_markers: Bool,
+}
+
+type Outcome = statements(List<Summary>) | refused(ScriptError)
+
+fn by_package(script: Str, dialect: Dialect) -> Outcome {
+  found = split(script, dialect) catch error { return :refused(error) }
+  :statements(found.map(each => {
+    var has_markers = false
+    _ = each.rewrite() catch error { has_markers = error is :already_positional }
+    Summary {
+      text: each.text,
+      line: each.line,
+      offset: each.offset,
+      placeholders: each.placeholders,
+      has_markers,
+    }
+  }))
+}
+
+fn by_model(script: Str, dialect: Dialect) -> Outcome {
+  found = model.split(script, dialect) catch error { return :refused(error) }
+  :statements(found.map(each => Summary {
+    text: each.text,
+    line: each.line,
+    offset: each.offset,
+    placeholders: each.placeholders,
+    has_markers: each.marker_count > 0,
+  }))
+}
+
+fn expect_agreement(script: Str, dialect: Dialect) {
+  found = by_package(script, dialect)
+  expected = by_model(script, dialect)
+  if found != expected { Log.line("the script {script}, in {dialect}") }
+  expect found == expected
+}
+
+test "any table's scripts are split as the model splits them" (_run: Int) {
+  dialect = any_dialect()
+  for _ in 0..20 { expect_agreement(any_script(dialect), dialect) }
+}
+
+test "the databases' scripts are split as the model splits them" (_run: Int) {
+  for syntax in syntaxes { expect_agreement(any_script(syntax.dialect), syntax.dialect) }
+}
+
+test "a rewritten statement, read again, has one marker for each binding" (_run: Int) {
+  for syntax in syntaxes {
+    dialect = Dialect { ..syntax.dialect, terminator_commands: [] }
+    statements = split(any_script(dialect), dialect) catch _ { continue }
+    for statement in statements {
+      rewritten = statement.rewrite(Map.of_pairs([("a", 2)])) catch error {
+        is_after_remark = statement.text.contains("REM%%")
+        expect error is :already_positional or (error is :marker_in_comment and is_after_remark)
+        continue
+      }
+
+      marker_count = model.split(rewritten.text, dialect).sum(each => each.marker_count)
+      if marker_count != rewritten.bindings.size { Log.line("the statement {statement.text}") }
+      expect marker_count == rewritten.bindings.size
+    }
+  }
+}
