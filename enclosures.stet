@@ -2,6 +2,7 @@
 // and returns the offset just after the closer, or none if the script ends first.
 
 import ./dialect { BlockComment, LineComment, Quote, TagFrame }
+import ./words { appears_in_any_case }
 
 const line_ends = ascii_set("\r\n")
 
@@ -51,6 +52,8 @@ pub fn tagged_string_end(script: [u8], inside: Size, close: TagFrame, tag: [u8])
   require inside <= script.size
   claim ends_at_first(script, inside, close.before.bytes + tag + close.after.bytes, result)
 
+  // Proofs need this to know that there's room for the closer, and so that each token can be read.
+  if close.before.size + tag.size + close.after.size > script.size - inside { return none }
   closer = concat([close.before, tag, close.after])
   inside + try script[inside..].find_bytes(closer) + closer.size
 }
@@ -68,13 +71,18 @@ pub spec fn ends_at_first(script: [u8], inside: Int, closer: [u8], end: Size?) -
 // The line break isn't part of the comment, and the script's end closes it too.
 pub fn line_comment_end(script: [u8], inside: Size, comment: LineComment) -> Size {
   require inside <= script.size
-  claim inside <= result <= script.size
-  claim result == script.size or ends_line(script[result], comment)
-  claim every at in inside..result { not ends_line(script[at], comment) }
+  claim ends_with_line(script, inside, comment, result)
 
   rest = script[inside..]
   inside
     + if comment.ends_at_return { rest.find_in_or_end(line_ends) } else { rest.find_or_end('\n') }
+}
+
+// Whether `end` is the first line break from `inside` on, or the script's end if there's none.
+pub spec fn ends_with_line(script: [u8], inside: Int, comment: LineComment, end: Int) -> Bool {
+  0 <= inside <= end <= script.size
+    and (end == script.size or ends_line(script[end], comment))
+    and every at in inside..end { not ends_line(script[at], comment) }
 }
 
 spec fn ends_line(byte: u8, comment: LineComment) -> Bool {
@@ -82,11 +90,20 @@ spec fn ends_line(byte: u8, comment: LineComment) -> Bool {
 }
 
 pub fn block_comment_end(script: [u8], inside: Size, comment: BlockComment) -> Size? {
-  claim if comment.form is not :nested { ends_at_first(script, inside, comment.close, result) }
+  claim ends_comment(script, inside, comment, result)
+
+  // However comments nest, one is never closed without a closer.
+  claim if result is some(end) {
+    inside + comment.close.size <= end
+      and appears_at(script, comment.close, end - comment.close.size)
+  }
 
   var at = inside, depth = 1
   while at < script.size {
     invariant inside <= at and depth >= 1
+    invariant if comment.form is :nested {
+      nested_end(script, at, comment, depth) == nested_end(script, inside, comment, 1)
+    }
 
     if script[at..].starts_with(comment.close) {
       at += comment.close.size
@@ -101,4 +118,28 @@ pub fn block_comment_end(script: [u8], inside: Size, comment: BlockComment) -> S
   }
 
   none
+}
+
+pub spec fn ends_comment(script: [u8], inside: Int, comment: BlockComment, end: Size?) -> Bool {
+  if comment.form is :nested {
+    end == nested_end(script, inside, comment, 1)
+  } else {
+    ends_at_first(script, inside, comment.close, end)
+  }
+}
+
+// Just after the closer that leaves none of `depth` comments open, counting those that open on the
+// way.
+spec fn nested_end(script: [u8], at: Int, comment: BlockComment, depth: Int) -> Int? {
+  decreases max(script.size - at, 0)
+
+  if depth <= 0 { return at }
+  if at < 0 or at >= script.size { return none }
+  if appears_at(script, comment.close, at) {
+    nested_end(script, at + comment.close.size, comment, depth - 1)
+  } else if appears_in_any_case(script, comment.open, at) {
+    nested_end(script, at + comment.open.size, comment, depth + 1)
+  } else {
+    nested_end(script, at + 1, comment, depth)
+  }
 }

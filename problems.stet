@@ -21,3 +21,16 @@ pub fn error_at(script: [u8], offset: Size, problem: Problem) -> ScriptError {
 }
 
 pub fn count_line_breaks(text: [u8]) -> Size { text.count(byte => byte == '\n') }
+
+pub spec fn line_at(script: [u8], offset: Int) -> Int {
+  require 0 <= offset <= script.size
+
+  1 + script[..offset].count(byte => byte == '\n')
+}
+
+pub spec fn is_error_at(error: ScriptError, script: [u8], offset: Int, problem: Problem) -> Bool {
+  error.problem == problem
+    and error.offset == offset
+    and offset <= script.size
+    and error.line == line_at(script, offset)
+}

@@ -7,7 +7,7 @@ must only panic explicitly
 
 import ./commands { read_command }
 import ./dialect { Dialect }
-import ./problems { count_line_breaks }
+import ./problems { count_line_breaks, line_at }
 import ./statements { read_statement }
 import ./tokens { Lexer }
 import ./words { byte_order_mark }
@@ -78,9 +78,3 @@ spec fn is_from(script: [u8], statement: Statement) -> Bool {
 }
 
 spec fn end_of(statement: Statement) -> Int { statement.offset + statement.text.size }
-
-spec fn line_at(script: [u8], offset: Int) -> Int {
-  require 0 <= offset <= script.size
-
-  1 + script[..offset].count(byte => byte == '\n')
-}

@@ -1,9 +1,9 @@
 // Reads a script one token at a time. A whole string or comment is a single token, which is what
 // hides its contents from the rest of the package.
 
-import ./dialect { BlockComment, Mark, Marker, PlaceholderPrefix, Rule, TagFrame }
-import ./enclosures
-import ./problems { ScriptError, error_at }
+import ./dialect { BlockComment, Mark, Marker, PlaceholderPrefix, Rule, TagFrame, TaggedString }
+import ./enclosures { ends_at_first, ends_comment, ends_with_line }
+import ./problems { ScriptError, error_at, is_error_at }
 import ./words { byte_order_mark, is_ascii_name_byte, is_name_byte, is_word_byte, spaces }
 
 const value_ends = ascii_set(")]'\"`")
@@ -32,6 +32,8 @@ data Opener { rule: read Rule, end: Size }
 
 pub fn Lexer.token_at(self, start: Size) -> Token fails ScriptError {
   require start < @script.size
+  claim never panics
+  claim terminates
   claim if succeeds { result.start == start and start < result.end <= @script.size }
   claim if succeeds and result.kind is :placeholder(name_start) { start < name_start < result.end }
 
@@ -39,9 +41,53 @@ pub fn Lexer.token_at(self, start: Size) -> Token fails ScriptError {
   claim if @winning_opener(start) is some(opener) and opener.rule is :quote(quote) {
     closer = enclosures.closer_of(@script, opener.end, quote)
     if closer == @script.size {
-      fails ScriptError { problem: :unclosed_quote, .. }
+      fails error and is_error_at(error, @script, start, :unclosed_quote)
     } else {
       succeeds and result.kind is :quoted and result.end == closer + quote.close.size
+    }
+  }
+
+  // So is a tagged string, whose closer has the opener's tag.
+  claim if @winning_opener(start) is some(opener) and opener.rule is :tagged_string(string) {
+    closer = @tagged_closer(start, opener.end, string)
+    if succeeds {
+      result.kind is :quoted and ends_at_first(@script, opener.end, closer, result.end)
+    } else {
+      fails error
+        and is_error_at(error, @script, start, :unclosed_quote)
+        and ends_at_first(@script, opener.end, closer, none)
+    }
+  }
+
+  claim if @winning_opener(start) is some(opener) and opener.rule is :line_comment(comment) {
+    succeeds
+      and result.kind is :comment
+      and ends_with_line(@script, opener.end, comment, result.end)
+  }
+
+  claim if @winning_opener(start) is some(opener)
+      and opener.rule is :block_comment(comment)
+      and comment.form is not :executable {
+    if succeeds {
+      result.kind is :comment and ends_comment(@script, opener.end, comment, result.end)
+    } else {
+      fails error
+        and is_error_at(error, @script, start, :unclosed_comment)
+        and ends_comment(@script, opener.end, comment, none)
+    }
+  }
+
+  // An executable comment runs to the first closer that's outside its own strings and comments.
+  claim if @winning_opener(start) is some(opener)
+      and opener.rule is :block_comment(comment)
+      and comment.form is :executable {
+    if @executable_end(opener.end, comment.close) is some(end) {
+      succeeds
+        and result.end == end
+        and result.kind is :executable_comment(has_marker)
+        and has_marker == @has_marker_before_closer(opener.end, comment.close)
+    } else {
+      fails
     }
   }
 
@@ -225,6 +271,10 @@ fn Lexer.executable_comment(self, start: Size, inside: Size, comment: BlockComme
 
   var at = inside, has_marker = false
   while at < @script.size {
+    invariant @executable_end(at, comment.close) == @executable_end(inside, comment.close)
+    invariant @has_marker_before_closer(inside, comment.close)
+      == (has_marker or @has_marker_before_closer(at, comment.close))
+
     if @script.bytes[at..].starts_with(comment.close) {
       return Token { kind: :executable_comment(has_marker), start, end: at + comment.close.size }
     }
@@ -240,6 +290,9 @@ fn Lexer.executable_comment(self, start: Size, inside: Size, comment: BlockComme
 // Reads a token inside an executable comment, where the terminator means nothing.
 fn Lexer.inner_token_at(self, start: Size) -> Token fails ScriptError {
   require start < @script.size
+  claim never panics
+  claim terminates
+  claim if succeeds { result.start == start and start < result.end <= @script.size }
 
   if @longest_opener(start) is some(opener) {
     @opened_token(start, opener)
@@ -301,6 +354,32 @@ spec fn Lexer.holds_opener(self, start: Int, opener: Opener) -> Bool {
     :placeholder(_) => opener.end < @script.size
     else => true
   }
+}
+
+// Just after the first closer that comes between two inner tokens, if they can be read that far.
+spec fn Lexer.executable_end(self, at: Int, close: [u8]) -> Int? {
+  decreases max(@script.size - at, 0)
+
+  if at < 0 or at >= @script.size { return none }
+  if appears_at(@script, close, at) { return at + close.size }
+  if @inner_token_at(at) returns token { @executable_end(token.end, close) } else { none }
+}
+
+spec fn Lexer.has_marker_before_closer(self, at: Int, close: [u8]) -> Bool {
+  decreases max(@script.size - at, 0)
+
+  0 <= at < @script.size
+    and not appears_at(@script, close, at)
+    and @inner_token_at(at) returns token
+    and (@holds_inner_marker(token) or @has_marker_before_closer(token.end, close))
+}
+
+spec fn Lexer.tagged_closer(self, start: Int, inside: Int, string: TaggedString) -> [u8] {
+  require 0 <= start, inside <= @script.size
+  require start + string.open.before.size + string.open.after.size <= inside
+
+  tag = @script.bytes[start + string.open.before.size..inside - string.open.after.size]
+  string.close.before.bytes + tag + string.close.after.bytes
 }
 
 // The opener that starts here, unless a space or the terminator comes first.

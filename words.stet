@@ -18,3 +18,7 @@ pub fn between(text: Str, start: Size, end: Size) -> Str {
 
   text.slice(start, end) else panic("tokens start and end between characters")
 }
+
+pub spec fn appears_in_any_case(script: [u8], mark: [u8], at: Int) -> Bool {
+  0 <= at <= script.size and script[at..].starts_with_no_case_ascii(mark)
+}
