@@ -4,7 +4,9 @@
 import ./dialect { BlockComment, Mark, Marker, PlaceholderPrefix, Rule, TagFrame, TaggedString }
 import ./enclosures { ends_at_first, ends_comment, ends_with_line }
 import ./problems { ScriptError, error_at, is_error_at }
-import ./words { byte_order_mark, is_ascii_name_byte, is_name_byte, is_word_byte, spaces }
+import ./words {
+  appears_in_any_case, byte_order_mark, is_ascii_name_byte, is_name_byte, is_word_byte, spaces,
+}
 
 const value_ends = ascii_set(")]'\"`")
 
@@ -91,6 +93,21 @@ pub fn Lexer.token_at(self, start: Size) -> Token fails ScriptError {
     }
   }
 
+  claim if @winning_opener(start) is some(opener) and opener.rule is :placeholder(_) {
+    succeeds and result.kind == :placeholder(opener.end) and @is_word(opener.end, result.end)
+  }
+
+  // Nothing else is taken for a comment, and nothing else can swallow a quote or a terminator.
+  claim if @winning_opener(start) is none {
+    succeeds and match result.kind {
+      :space => every at in start..result.end { spaces.has(@script[at]) }
+      :terminator => @script.bytes[start..result.end] == @terminator.bytes
+      :word => @is_word(start, result.end) and not @has_terminator_at(start)
+      :symbol => result.end == start + 1 and not @has_terminator_at(start)
+      else => false
+    }
+  }
+
   if spaces.has(@script[start]) {
     return Token { kind: :space, start, end: @script.bytes.skip(start, spaces) }
   }
@@ -160,6 +177,14 @@ pub fn Lexer.space_would_open_comment(self, at: Size) -> Bool {
 fn Lexer.longest_opener(self, start: Size) -> Opener? {
   require start < @script.size
   claim if result is some(opener) { @holds_opener(start, opener) }
+  claim if result is some(opener) {
+    @rules.has(opener.rule) and @opener_end(start, opener.rule) == opener.end
+  }
+
+  // No rule is overlooked.
+  claim every rule in @rules {
+    if @opener_end(start, rule) is some(end) { result is some(opener) and end <= opener.end }
+  }
 
   var longest: Opener? = none
   for rule in @rules {
@@ -172,6 +197,22 @@ fn Lexer.longest_opener(self, start: Size) -> Opener? {
 
 fn Lexer.opener_end(self, start: Size, rule: Rule) -> Size? {
   require start < @script.size
+  claim match rule {
+    :quote(quote) => @is_mark_end(start, quote.open, result)
+    :block_comment(comment) => @is_mark_end(start, comment.open, result)
+    :line_comment(comment) => {
+      lacks_space = @script.get(start + comment.open.size) is some(next) and not spaces.has(next)
+      if comment.needs_space and lacks_space {
+        result is none
+      } else {
+        @is_mark_end(start, comment.open, result)
+      }
+    }
+    // These need their marks, but what else they need is only tested.
+    :tagged_string(string) =>
+      result is none or appears_in_any_case(@script, string.open.before, start)
+    :placeholder(prefix) => result is none or @is_mark_end(start, prefix.mark, result)
+  }
 
   match rule {
     :quote(quote) => @mark_end(start, quote.open)
@@ -321,6 +362,10 @@ fn Lexer.plain_token(self, start: Size) -> Token {
 // A terminator that's a word, such as GO, isn't found at the start of GOTO.
 fn Lexer.has_terminator_at(self, at: Size) -> Bool {
   require at < @script.size
+  claim if result { appears_at(@script, @terminator, at) }
+  claim if not is_ascii_name_byte(@terminator[@terminator.size - 1]) {
+    result == appears_at(@script, @terminator, at)
+  }
 
   if not @script.bytes[at..].starts_with(@terminator) { return false }
   end = at + @terminator.size
@@ -330,6 +375,7 @@ fn Lexer.has_terminator_at(self, at: Size) -> Bool {
 // A terminator such as $$ cuts a word short, as in END$$, but GO doesn't cut CARGO.
 fn Lexer.word_end(self, from: Size) -> Size {
   require from <= @script.size
+  claim @is_word(from, result)
 
   for at in from..@script.size {
     byte = @script[at]
@@ -372,6 +418,15 @@ spec fn Lexer.has_marker_before_closer(self, at: Int, close: [u8]) -> Bool {
     and not appears_at(@script, close, at)
     and @inner_token_at(at) returns token
     and (@holds_inner_marker(token) or @has_marker_before_closer(token.end, close))
+}
+
+// Whether `end` is just after the mark if it's at `start`, and is none if it isn't.
+spec fn Lexer.is_mark_end(self, start: Int, mark: [u8], end: Size?) -> Bool {
+  if appears_in_any_case(@script, mark, start) { end == start + mark.size } else { end is none }
+}
+
+spec fn Lexer.is_word(self, start: Int, end: Int) -> Bool {
+  0 <= start <= end <= @script.size and every at in start..end { is_word_byte(@script[at]) }
 }
 
 spec fn Lexer.tagged_closer(self, start: Int, inside: Int, string: TaggedString) -> [u8] {
