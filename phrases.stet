@@ -9,8 +9,11 @@ import ./words { is_ascii_name_byte, is_word_byte, spaces }
 pub fn longest_phrase_end(lexer: Lexer, first: Token, phrases: [Phrase]) -> Size?
     fails ScriptError {
   require first.start < first.end <= lexer.script.size
+  claim never panics
+  claim terminates
   claim if succeeds and result is some(end) { first.end <= end <= lexer.script.size }
   claim if succeeds and result is some(end) { lexer.reaches(first.end, end) }
+  claim if first.kind is not :word | :symbol | :terminator { succeeds and result is none }
 
   var longest: Size? = none
   for phrase in phrases {
@@ -24,8 +27,11 @@ pub fn longest_phrase_end(lexer: Lexer, first: Token, phrases: [Phrase]) -> Size
 // A terminator that ends the phrase has to be there, but is left to end the statement.
 pub fn phrase_end(lexer: Lexer, first: Token, phrase: Phrase) -> Size? fails ScriptError {
   require first.start < first.end <= lexer.script.size
+  claim never panics
+  claim terminates
   claim if succeeds and result is some(end) { first.end <= end <= lexer.script.size }
   claim if succeeds and result is some(end) { lexer.reaches(first.end, end) }
+  claim if first.kind is not :word | :symbol | :terminator { succeeds and result is none }
 
   var rest = try strip_token(phrase, lexer, first)
   var at = first.end, end = first.end

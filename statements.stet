@@ -2,10 +2,10 @@
 
 part binding, rewriting
 
-import ./blocks { Nesting }
+import ./blocks { Nesting, stop_of }
 import ./dialect { Block, Marker }
 import ./problems { ScriptError, error_at }
-import ./tokens { Lexer, runs_join }
+import ./tokens { Lexer, blanks_join, runs_join }
 import ./words { between, is_word_byte }
 
 // The name is without its prefix. The offsets are in the statement's text, and include the prefix.
@@ -53,6 +53,18 @@ pub fn read_statement(lexer: Lexer, blocks: [Block], offset: Size, line: Int) ->
     every each in result.placeholders { is_token(lexer, offset, each) }
   }
 
+  // It stops at the first terminator that's outside every block, and leaves out no code before
+  // that.
+  spec whole = stop_of(lexer, blocks, offset, [])
+  claim if whole returns stop {
+    succeeds and lexer.is_blank_between(offset + result.text.size, stop)
+  }
+
+  claim if whole fails error { fails error }
+
+  // Whatever the rules for blocks say, it isn't cut short at anything but a terminator.
+  claim if whole returns stop { lexer.can_stop_at(stop) }
+
   var nesting = Nesting(blocks)
   var placeholders = List<Placeholder>()
   var at = offset, code_end = offset, has_markers = false, would_hide_marker = false
@@ -67,8 +79,16 @@ pub fn read_statement(lexer: Lexer, blocks: [Block], offset: Size, line: Int) ->
     invariant code_end > offset or at == offset
     invariant lexer.reaches(offset, at) and lexer.reaches(offset, code_end)
     invariant every each in placeholders { is_token(lexer, offset, each) }
+    invariant lexer.is_blank_between(code_end, at)
+    invariant at >= phrase_end or lexer.reaches(at, phrase_end)
+
+    spec rest = nesting.stop(lexer, max(at, phrase_end))
+
+    invariant if whole returns stop { rest returns later and later == stop }
+    invariant if whole fails error { rest fails error }
 
     token = lexer.token_at(at)
+    proof if token.is_blank() { blanks_join(lexer, code_end, at, token.end) }
     proof runs_join(lexer, offset, at, token.end)
     if at >= phrase_end and not token.is_blank() {
       if token.kind is :terminator and nesting.is_empty() { break }

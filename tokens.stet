@@ -393,6 +393,11 @@ pub spec fn Lexer.has_code_at(self, at: Int) -> Bool {
     and token.kind is not :space | :comment | :terminator
 }
 
+pub spec fn Lexer.can_stop_at(self, at: Int) -> Bool {
+  at == @script.size
+    or (0 <= at < @script.size and @token_at(at) returns token and token.kind is :terminator)
+}
+
 // Whether the opener lies in the script, along with the tag or the name that its rule calls for.
 spec fn Lexer.holds_opener(self, start: Int, opener: Opener) -> Bool {
   start < opener.end <= @script.size and match opener.rule {
@@ -466,5 +471,27 @@ pub proof fn runs_join(lexer: Lexer, from: Int, middle: Int, to: Int) {
 
   if from != middle and lexer.token_at(from) returns token {
     runs_join(lexer, token.end, middle, to)
+  }
+}
+
+// Whether there's nothing but whole spaces and comments between the offsets.
+pub spec fn Lexer.is_blank_between(self, from: Int, to: Int) -> Bool {
+  claim if result { @reaches(from, to) }
+  decreases max(to - from, 0)
+
+  from == to
+    or (0 <= from < to <= @script.size
+      and @token_at(from) returns token
+      and token.kind is :space | :comment
+      and @is_blank_between(token.end, to))
+}
+
+pub proof fn blanks_join(lexer: Lexer, from: Int, middle: Int, to: Int) {
+  require lexer.is_blank_between(from, middle), lexer.is_blank_between(middle, to)
+  claim lexer.is_blank_between(from, to)
+  decreases max(middle - from, 0)
+
+  if from != middle and lexer.token_at(from) returns token {
+    blanks_join(lexer, token.end, middle, to)
   }
 }
