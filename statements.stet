@@ -5,7 +5,7 @@ part binding, rewriting
 import ./blocks { Nesting, stop_of }
 import ./dialect { Block, Marker }
 import ./problems { ScriptError, error_at }
-import ./tokens { Lexer, blanks_join, runs_join }
+import ./tokens { Lexer, Token, blanks_join, one_more_token }
 import ./words { between, is_word_byte }
 
 // The name is without its prefix. The offsets are in the statement's text, and include the prefix.
@@ -53,6 +53,16 @@ pub fn read_statement(lexer: Lexer, blocks: [Block], offset: Size, line: Int) ->
     every each in result.placeholders { is_token(lexer, offset, each) }
   }
 
+  // No placeholder or marker is missed, and nothing but code is at the statement's end.
+  claim if succeeds {
+    tokens = lexer.tokens(offset, offset + result.text.size)
+    are_placeholders_of(result.placeholders, tokens, lexer.script, offset)
+      and result.has_markers == tokens.any(token => lexer.holds_marker(token))
+      and result.marker == lexer.marker
+      and tokens.last() is some(last)
+      and not last.is_blank()
+  }
+
   // It stops at the first terminator that's outside every block, and leaves out no code before
   // that.
   spec whole = stop_of(lexer, blocks, offset, [])
@@ -79,6 +89,15 @@ pub fn read_statement(lexer: Lexer, blocks: [Block], offset: Size, line: Int) ->
     invariant code_end > offset or at == offset
     invariant lexer.reaches(offset, at) and lexer.reaches(offset, code_end)
     invariant every each in placeholders { is_token(lexer, offset, each) }
+
+    spec passed = lexer.tokens(offset, at)
+    spec kept = lexer.tokens(offset, code_end)
+
+    invariant are_placeholders_of(placeholders, passed, lexer.script, offset)
+    invariant are_placeholders_of(placeholders, kept, lexer.script, offset)
+    invariant has_markers == passed.any(token => lexer.holds_marker(token))
+    invariant has_markers == kept.any(token => lexer.holds_marker(token))
+    invariant code_end == offset or (kept.last() is some(last) and not last.is_blank())
     invariant lexer.is_blank_between(code_end, at)
     invariant at >= phrase_end or lexer.reaches(at, phrase_end)
 
@@ -89,7 +108,7 @@ pub fn read_statement(lexer: Lexer, blocks: [Block], offset: Size, line: Int) ->
 
     token = lexer.token_at(at)
     proof if token.is_blank() { blanks_join(lexer, code_end, at, token.end) }
-    proof runs_join(lexer, offset, at, token.end)
+    proof one_more_token(lexer, offset, token)
     if at >= phrase_end and not token.is_blank() {
       if token.kind is :terminator and nesting.is_empty() { break }
       phrase_end = nesting.pass(lexer, token)
@@ -132,4 +151,21 @@ spec fn is_token(lexer: Lexer, offset: Int, placeholder: Placeholder) -> Bool {
     and lexer.token_at(start) returns token
     and token.kind is :placeholder(_)
     and token.end == offset + placeholder.end
+}
+
+// Whether the list has each of the tokens that's a placeholder, in order, and nothing else.
+spec fn are_placeholders_of(
+  placeholders: [Placeholder],
+  tokens: [Token],
+  script: [u8],
+  offset: Int,
+) -> Bool {
+  wanted = tokens.filter(token => token.kind is :placeholder(_))
+  placeholders.size == wanted.size and every i, token in wanted {
+    token.kind is :placeholder(name_start)
+      and name_start <= token.end <= script.size
+      and placeholders[i].name.bytes == script[name_start..token.end]
+      and offset + placeholders[i].start == token.start
+      and offset + placeholders[i].end == token.end
+  }
 }

@@ -130,6 +130,12 @@ pub fn Lexer.token_at(self, start: Size) -> Token fails ScriptError {
 // Whether the server would find a positional marker in the token, once placeholders are rewritten.
 pub fn Lexer.holds_marker(self, token: Token) -> Bool {
   require token.end <= @script.size
+  claim if token.kind is :symbol | :terminator {
+    result == any at in token.start..token.end { @is_marker_at(at) }
+  }
+
+  claim if token.kind is :executable_comment(has_marker) { result == has_marker }
+  claim if token.kind is :quoted | :comment { not result }
 
   match token.kind {
     // A terminator stays in its statement if a block is open.
@@ -141,6 +147,7 @@ pub fn Lexer.holds_marker(self, token: Token) -> Bool {
 
 fn Lexer.has_marker_between(self, start: Size, end: Size) -> Bool {
   require end <= @script.size
+  claim result == any at in start..end { @is_marker_at(at) }
 
   for at in start..end {
     if @has_marker_at(at) { return true }
@@ -152,6 +159,7 @@ fn Lexer.has_marker_between(self, start: Size, end: Size) -> Bool {
 // A driver that takes ?1 also takes a bare question mark.
 fn Lexer.has_marker_at(self, at: Size) -> Bool {
   require at < @script.size
+  claim result == @is_marker_at(at)
 
   // This runs for each symbol, and nearly all are ruled out by their first byte.
   if @script[at] != @marker.prefix[0] { return false }
@@ -430,6 +438,12 @@ spec fn Lexer.is_mark_end(self, start: Int, mark: [u8], end: Size?) -> Bool {
   if appears_in_any_case(@script, mark, start) { end == start + mark.size } else { end is none }
 }
 
+spec fn Lexer.is_marker_at(self, at: Int) -> Bool {
+  has_number = @script.get(at + @marker.prefix.size) is some('0'..='9')
+  appears_in_any_case(@script, @marker.prefix, at)
+    and (has_number or @marker is :question_mark | :question_number)
+}
+
 spec fn Lexer.is_word(self, start: Int, end: Int) -> Bool {
   0 <= start <= end <= @script.size and every at in start..end { is_word_byte(@script[at]) }
 }
@@ -493,5 +507,29 @@ pub proof fn blanks_join(lexer: Lexer, from: Int, middle: Int, to: Int) {
 
   if from != middle and lexer.token_at(from) returns token {
     blanks_join(lexer, token.end, middle, to)
+  }
+}
+
+// The tokens that start before `to`, reading from `from`.
+pub spec fn Lexer.tokens(self, from: Int, to: Int) -> [Token] {
+  claim every token in result { from <= token.start < token.end <= @script.size }
+  decreases max(to - from, 0)
+
+  if 0 <= from < to <= @script.size and @token_at(from) returns token {
+    [token] + @tokens(token.end, to)
+  } else {
+    []
+  }
+}
+
+pub proof fn one_more_token(lexer: Lexer, from: Int, token: Token) {
+  require token.start < lexer.script.size, lexer.reaches(from, token.start)
+  require lexer.token_at(token.start) returns same and same == token
+  claim lexer.reaches(from, token.end)
+  claim lexer.tokens(from, token.end) == lexer.tokens(from, token.start) + [token]
+  decreases max(token.start - from, 0)
+
+  if from != token.start and lexer.token_at(from) returns first {
+    one_more_token(lexer, first.end, token)
   }
 }
