@@ -13,6 +13,7 @@ pub fn Statement.bind<Value: Owned + Copy>(
   self,
   arguments: Map<Text, Argument<Value>>,
 ) -> Bound<Value> fails RewriteError {
+  claim never panics
   claim terminates
 
   var list_sizes = Map<Text, Size>()

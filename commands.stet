@@ -15,7 +15,12 @@ pub data Change { terminator: Mark, end: Size }
 pub fn read_command(lexer: Lexer, commands: [TerminatorCommand], first: Token) -> Change?
     fails ScriptError {
   require first.start < first.end <= lexer.script.size
-  claim if succeeds and result is some(change) { first.end <= change.end <= lexer.script.size }
+  proved require lexer.script.bytes.is_boundary(first.end)
+  claim never panics
+  claim terminates
+  claim if succeeds and result is some(change) {
+    first.end <= change.end <= lexer.script.size and lexer.script.bytes.is_boundary(change.end)
+  }
 
   for command in commands {
     keyword_end = phrase_end(lexer, first, command.keyword) else continue
@@ -28,6 +33,7 @@ pub fn read_command(lexer: Lexer, commands: [TerminatorCommand], first: Token) -
 
 fn read_argument(lexer: Lexer, command: TerminatorCommand, keyword_end: Size) -> Change? {
   require keyword_end <= lexer.script.size
+  proved require lexer.script.bytes.is_boundary(keyword_end)
 
   script = lexer.script.bytes
   start = script.skip(keyword_end, spaces_in_line)

@@ -32,6 +32,9 @@ pub fn phrase_end(lexer: Lexer, first: Token, phrase: Phrase) -> Size? fails Scr
   claim if succeeds and result is some(end) { first.end <= end <= lexer.script.size }
   claim if succeeds and result is some(end) { lexer.reaches(first.end, end) }
   claim if first.kind is not :word | :symbol | :terminator { succeeds and result is none }
+  claim if succeeds and result is some(end) and lexer.script.bytes.is_boundary(first.end) {
+    lexer.script.bytes.is_boundary(end)
+  }
 
   var rest = try strip_token(phrase, lexer, first)
   var at = first.end, end = first.end

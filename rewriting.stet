@@ -33,6 +33,7 @@ RewriteError is Shown {
 // many markers, with commas between them. Each use of a name gets markers of its own.
 pub fn Statement.rewrite(self, list_sizes: Map<Text, Size> = Map()) -> Rewritten
     fails RewriteError {
+  claim never panics
   claim terminates
   claim fails
     == (@has_markers

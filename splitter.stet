@@ -25,6 +25,7 @@ pub type Problem = problems.Problem
 // Returns the script's statements in order, leaving out empty ones. The last needs no terminator.
 // The whole script is read first, so a caller never runs half of a script that's malformed.
 pub fn split(script: Str, dialect: Dialect) -> List<Statement> fails ScriptError {
+  claim never panics
   claim terminates
   claim if succeeds {
     every statement in result { is_from(script, statement) }
@@ -45,6 +46,7 @@ pub fn split(script: Str, dialect: Dialect) -> List<Statement> fails ScriptError
   var at = if script.bytes.starts_with(byte_order_mark) { byte_order_mark.size } else { 0 }
   var line = 1, counted_to = 0
   while at < script.size {
+    invariant script.bytes.is_boundary(at)
     invariant line == line_at(script, counted_to)
     invariant every statement in found { is_from(script, statement) and end_of(statement) <= at }
 

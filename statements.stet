@@ -28,6 +28,7 @@ pub type Statement {
   would_hide_marker: Bool,
 }
   claim are_in_order(@placeholders, @text.size)
+  claim are_whole(@placeholders, @text, 0)
 
 // Whether the placeholders follow each other without overlapping, in a text of this size.
 spec fn are_in_order(placeholders: [Placeholder], size: Int) -> Bool {
@@ -35,11 +36,18 @@ spec fn are_in_order(placeholders: [Placeholder], size: Int) -> Bool {
     and every i in 1..placeholders.size { placeholders[i - 1].end <= placeholders[i].start }
 }
 
+// Whether the placeholders start and end between characters, counting from the offset.
+spec fn are_whole(placeholders: [Placeholder], text: [u8], offset: Int) -> Bool {
+  every each in placeholders {
+    text.is_boundary(offset + each.start) and text.is_boundary(offset + each.end)
+  }
+}
+
 // Reads the statement whose first piece of code is at `offset`.
 pub fn read_statement(lexer: Lexer, blocks: [Block], offset: Size, line: Int) -> Statement
     fails ScriptError {
   require offset < lexer.script.size
-  proved require lexer.has_code_at(offset)
+  proved require lexer.has_code_at(offset) and lexer.script.bytes.is_boundary(offset)
   claim if succeeds { offset < offset + result.text.size <= lexer.script.size }
   claim if succeeds {
     result.line == line
@@ -85,6 +93,8 @@ pub fn read_statement(lexer: Lexer, blocks: [Block], offset: Size, line: Int) ->
   while at < lexer.script.size {
     invariant offset <= code_end <= at <= lexer.script.size
     invariant are_in_order(placeholders, code_end - offset)
+    invariant are_whole(placeholders, lexer.script, offset)
+    invariant lexer.script.bytes.is_boundary(at) and lexer.script.bytes.is_boundary(code_end)
     invariant nesting.starts_within(lexer.script)
     invariant code_end > offset or at == offset
     invariant lexer.reaches(offset, at) and lexer.reaches(offset, code_end)

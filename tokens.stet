@@ -39,6 +39,8 @@ pub fn Lexer.token_at(self, start: Size) -> Token fails ScriptError {
   claim if succeeds { result.start == start and start < result.end <= @script.size }
   claim if succeeds and result.kind is :placeholder(name_start) { start < name_start < result.end }
 
+  claim if succeeds { @is_whole(result) }
+
   // A quote is one token as far as its closer, and is an error if it has none.
   claim if @winning_opener(start) is some(opener) and opener.rule is :quote(quote) {
     closer = enclosures.closer_of(@script, opener.end, quote)
@@ -240,6 +242,9 @@ fn Lexer.opener_end(self, start: Size, rule: Rule) -> Size? {
 
 fn Lexer.mark_end(self, start: Size, mark: Str) -> Size? {
   require start < @script.size
+  claim if mark.size > 0 and result is some(end) { @script.bytes.is_boundary(end) } by {
+    words.mark_is_whole(@script, mark, start)
+  }
 
   if @script.bytes[start..].starts_with_no_case_ascii(mark) { start + mark.size } else { none }
 }
@@ -276,17 +281,20 @@ fn Lexer.name_start(self, start: Size, prefix: PlaceholderPrefix) -> Size? {
 
 fn Lexer.opened_token(self, start: Size, opener: Opener) -> Token fails ScriptError {
   proved require @holds_opener(start, opener)
+  claim if succeeds { @is_whole(result) }
 
   match opener.rule {
     :quote(quote) => {
       end = enclosures.quote_end(@script, opener.end, quote)
         else fail error_at(@script, start, :unclosed_quote)
+      proof utf8_match(@script, quote.close, end - quote.close.size)
       Token { kind: :quoted, start, end }
     }
     :tagged_string(string) => {
       tag = @script.bytes[start + string.open.before.size..opener.end - string.open.after.size]
       end = enclosures.tagged_string_end(@script, opener.end, string.close, tag)
         else fail error_at(@script, start, :unclosed_quote)
+      proof utf8_match(@script, string.close.after, end - string.close.after.size)
       Token { kind: :quoted, start, end }
     }
     :line_comment(comment) => {
@@ -299,6 +307,7 @@ fn Lexer.opened_token(self, start: Size, opener: Opener) -> Token fails ScriptEr
     :block_comment(comment) => {
       end = enclosures.block_comment_end(@script, opener.end, comment)
         else fail error_at(@script, start, :unclosed_comment)
+      proof utf8_match(@script, comment.close, end - comment.close.size)
       if comment.form is :executable {
         // This one is inside another. Its strings aren't read, so any lookalike counts as a marker.
         Token { kind: :executable_comment(@has_marker_between(opener.end, end)), start, end }
@@ -383,7 +392,7 @@ fn Lexer.has_terminator_at(self, at: Size) -> Bool {
 // A terminator such as $$ cuts a word short, as in END$$, but GO doesn't cut CARGO.
 fn Lexer.word_end(self, from: Size) -> Size {
   require from <= @script.size
-  claim @is_word(from, result)
+  claim @is_word(from, result) and @script.bytes.is_boundary(result)
 
   for at in from..@script.size {
     byte = @script[at]
@@ -408,11 +417,14 @@ pub spec fn Lexer.can_stop_at(self, at: Int) -> Bool {
 
 // Whether the opener lies in the script, along with the tag or the name that its rule calls for.
 spec fn Lexer.holds_opener(self, start: Int, opener: Opener) -> Bool {
-  start < opener.end <= @script.size and match opener.rule {
-    :tagged_string(string) => start + string.open.before.size + string.open.after.size <= opener.end
-    :placeholder(_) => opener.end < @script.size
-    else => true
-  }
+  start < opener.end <= @script.size
+    and @script.bytes.is_boundary(opener.end)
+    and match opener.rule {
+      :tagged_string(string) =>
+        start + string.open.before.size + string.open.after.size <= opener.end
+      :placeholder(_) => opener.end < @script.size
+      else => true
+    }
 }
 
 // Just after the first closer that comes between two inner tokens, if they can be read that far.
@@ -442,6 +454,16 @@ spec fn Lexer.is_marker_at(self, at: Int) -> Bool {
   has_number = @script.get(at + @marker.prefix.size) is some('0'..='9')
   appears_in_any_case(@script, @marker.prefix, at)
     and (has_number or @marker is :question_mark | :question_number)
+}
+
+// Whether the token ends between two characters, and a placeholder's name starts between two.
+spec fn Lexer.is_whole(self, token: Token) -> Bool {
+  @script.bytes.is_boundary(token.end)
+    and if token.kind is :placeholder(name_start) {
+      @script.bytes.is_boundary(name_start)
+    } else {
+      true
+    }
 }
 
 spec fn Lexer.is_word(self, start: Int, end: Int) -> Bool {

@@ -15,10 +15,31 @@ pub fn is_word_byte(byte: u8) -> Bool { is_name_byte(byte) or byte == '$' }
 // Returns the text between two offsets at which tokens start or end.
 pub fn between(text: Str, start: Size, end: Size) -> Str {
   require start <= end <= text.size
+  proved require text.bytes.is_boundary(start) and text.bytes.is_boundary(end)
 
   text.slice(start, end) else panic("tokens start and end between characters")
 }
 
 pub spec fn appears_in_any_case(script: [u8], mark: [u8], at: Int) -> Bool {
   0 <= at <= script.size and script[at..].starts_with_no_case_ascii(mark)
+}
+
+pub proof fn ascii_is_whole(text: Str, at: Int) {
+  require 0 <= at < text.size, text[at] < 128
+  claim text.bytes.is_boundary(at + 1)
+
+  utf8_match(text, [text[at]], at)
+}
+
+pub proof fn mark_is_whole(text: Str, mark: Str, at: Int) {
+  require mark.size > 0, appears_in_any_case(text, mark, at)
+  claim text.bytes.is_boundary(at + mark.size)
+
+  found = text.bytes[at..at + mark.size]
+  prove every i in 0..mark.size {
+    if mark[i] < 128 { found[i] < 128 } else { found[i] == mark[i] }
+  }
+
+  prove is_utf8(found)
+  utf8_match(text, found, at)
 }
