@@ -104,6 +104,7 @@ pub spec fn Nesting.starts_within(self, script: [u8]) -> Bool {
 // that's outside every block, or else at the script's end, where no block may be open.
 pub spec fn stop_of(lexer: Lexer, blocks: [Block], at: Int, open: [OpenBlock]) -> Int
     fails ScriptError {
+  claim if succeeds and 0 <= at <= lexer.script.size { at <= result and lexer.can_stop_at(result) }
   decreases max(lexer.script.size - at, 0)
 
   if at < 0 or at >= lexer.script.size {

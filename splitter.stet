@@ -5,10 +5,11 @@ pub module
 
 must only panic explicitly
 
+import ./blocks { stop_of }
 import ./commands { read_command }
-import ./dialect { Dialect }
+import ./dialect { Dialect, Mark }
 import ./problems { count_line_breaks, line_at }
-import ./statements { read_statement }
+import ./statements { end_of, ends_at_stop, is_made_of_tokens, read_statement }
 import ./tokens { Lexer }
 import ./words { byte_order_mark }
 
@@ -35,6 +36,12 @@ pub fn split(script: Str, dialect: Dialect) -> List<Statement> fails ScriptError
     every i in 1..result.size { end_of(result[i - 1]) <= result[i].offset }
   }
 
+  // There's a statement wherever code starts, so none is lost. A script is refused if and only if
+  // reading it comes upon something unclosed or a malformed command, and the error is the first.
+  spec whole = starts_from(script, dialect, after_mark(script), dialect.terminator)
+  claim if whole returns starts { succeeds and are_read_from(script, dialect, starts, result) }
+  claim if whole fails error { fails error }
+
   var lexer = Lexer {
     script,
     rules: dialect.rules,
@@ -45,7 +52,14 @@ pub fn split(script: Str, dialect: Dialect) -> List<Statement> fails ScriptError
   var found = List<Statement>()
   var at = if script.bytes.starts_with(byte_order_mark) { byte_order_mark.size } else { 0 }
   var line = 1, counted_to = 0
+  spec var done: [Start] = []
   while at < script.size {
+    spec rest = starts_from(script, dialect, at, lexer.terminator)
+
+    invariant lexer == lexer_for(script, dialect, lexer.terminator)
+    invariant if whole returns starts { rest returns later and starts == done + later }
+    invariant if whole fails error { rest fails error }
+    invariant are_read_from(script, dialect, done, found)
     invariant script.bytes.is_boundary(at)
     invariant line == line_at(script, counted_to)
     invariant every statement in found { is_from(script, statement) and end_of(statement) <= at }
@@ -65,7 +79,12 @@ pub fn split(script: Str, dialect: Dialect) -> List<Statement> fails ScriptError
     line += count_line_breaks(script.bytes[counted_to..at])
     counted_to = at
     statement = read_statement(lexer, dialect.blocks, at, line)
+    spec done = done + [Start { offset: at, terminator: lexer.terminator }]
     at += statement.text.size
+    proof if stop_of(lexer, dialect.blocks, statement.offset, []) returns stop {
+      blanks_start_nothing(script, dialect, at, stop, lexer.terminator)
+    }
+
     found.push(statement)
   }
 
@@ -79,4 +98,59 @@ spec fn is_from(script: [u8], statement: Statement) -> Bool {
     and statement.line == line_at(script, statement.offset)
 }
 
-spec fn end_of(statement: Statement) -> Int { statement.offset + statement.text.size }
+// Where a statement starts, and the terminator that's in force there.
+spec data Start { offset: Int, terminator: Mark }
+
+// The starts of the statements from `at` on. Only spaces, comments, terminators and the commands
+// that change them are passed over.
+spec fn starts_from(script: Str, dialect: Dialect, at: Int, terminator: Mark) -> [Start]
+    fails ScriptError {
+  decreases max(script.size - at, 0)
+
+  if at < 0 or at >= script.size { return [] }
+  lexer = lexer_for(script, dialect, terminator)
+  token = lexer.token_at(at)
+  if token.kind is :space | :comment | :terminator {
+    starts_from(script, dialect, token.end, terminator)
+  } else if read_command(lexer, dialect.terminator_commands, token) is some(change) {
+    starts_from(script, dialect, change.end, change.terminator)
+  } else {
+    stop = stop_of(lexer, dialect.blocks, at, [])
+    [Start { offset: at, terminator }] + starts_from(script, dialect, stop, terminator)
+  }
+}
+
+// Whether there's one statement for each start, and it's all of the code from there to its stop.
+spec fn are_read_from(script: Str, dialect: Dialect, starts: [Start], found: [Statement]) -> Bool {
+  found.size == starts.size and every i, statement in found {
+    lexer = lexer_for(script, dialect, starts[i].terminator)
+    statement.offset == starts[i].offset
+      and is_made_of_tokens(lexer, statement)
+      and ends_at_stop(lexer, dialect.blocks, statement)
+  }
+}
+
+spec fn lexer_for(script: Str, dialect: Dialect, terminator: Mark) -> Lexer {
+  Lexer { script, rules: dialect.rules, terminator, marker: dialect.marker }
+}
+
+spec fn after_mark(script: [u8]) -> Int {
+  if appears_at(script, [0xef, 0xbb, 0xbf], 0) { 3 } else { 0 }
+}
+
+proof fn blanks_start_nothing(script: Str, dialect: Dialect, from: Int, to: Int, terminator: Mark) {
+  require lexer_for(script, dialect, terminator).is_blank_between(from, to)
+  claim if starts_from(script, dialect, from, terminator) returns starts {
+    starts_from(script, dialect, to, terminator) returns later and later == starts
+  }
+
+  claim if starts_from(script, dialect, from, terminator) fails error {
+    starts_from(script, dialect, to, terminator) fails error
+  }
+
+  decreases max(to - from, 0)
+
+  if from != to and lexer_for(script, dialect, terminator).token_at(from) returns token {
+    blanks_start_nothing(script, dialect, token.end, to, terminator)
+  }
+}

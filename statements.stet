@@ -55,33 +55,13 @@ pub fn read_statement(lexer: Lexer, blocks: [Block], offset: Size, line: Int) ->
       and result.text.bytes == lexer.script.bytes[offset..offset + result.text.size]
   }
 
-  // The statement doesn't end inside a string or a comment, and has no placeholder inside one.
-  claim if succeeds { lexer.reaches(offset, offset + result.text.size) }
   claim if succeeds {
-    every each in result.placeholders { is_token(lexer, offset, each) }
+    is_made_of_tokens(lexer, result) and ends_at_stop(lexer, blocks, result)
   }
 
-  // No placeholder or marker is missed, and nothing but code is at the statement's end.
-  claim if succeeds {
-    tokens = lexer.tokens(offset, offset + result.text.size)
-    are_placeholders_of(result.placeholders, tokens, lexer.script, offset)
-      and result.has_markers == tokens.any(token => lexer.holds_marker(token))
-      and result.marker == lexer.marker
-      and tokens.last() is some(last)
-      and not last.is_blank()
-  }
-
-  // It stops at the first terminator that's outside every block, and leaves out no code before
-  // that.
+  // It only fails where a token can't be read, or a block is left open.
   spec whole = stop_of(lexer, blocks, offset, [])
-  claim if whole returns stop {
-    succeeds and lexer.is_blank_between(offset + result.text.size, stop)
-  }
-
-  claim if whole fails error { fails error }
-
-  // Whatever the rules for blocks say, it isn't cut short at anything but a terminator.
-  claim if whole returns stop { lexer.can_stop_at(stop) }
+  claim if whole fails error { fails error } else { succeeds }
 
   var nesting = Nesting(blocks)
   var placeholders = List<Placeholder>()
@@ -152,6 +132,30 @@ pub fn read_statement(lexer: Lexer, blocks: [Block], offset: Size, line: Int) ->
     would_hide_marker,
   }
 }
+
+// Whether the statement is a run of whole tokens that ends with code, and so doesn't end inside a
+// string or a comment. Its placeholders and markers are those tokens', with none missed.
+pub spec fn is_made_of_tokens(lexer: Lexer, statement: Statement) -> Bool {
+  offset = statement.offset
+  tokens = lexer.tokens(offset, end_of(statement))
+  lexer.reaches(offset, end_of(statement))
+    and tokens.last() is some(last)
+    and not last.is_blank()
+    and (every each in statement.placeholders { is_token(lexer, offset, each) })
+    and are_placeholders_of(statement.placeholders, tokens, lexer.script, offset)
+    and statement.has_markers == tokens.any(token => lexer.holds_marker(token))
+    and statement.marker == lexer.marker
+}
+
+// Whether the statement has all the code before the first terminator that's outside every block.
+// Whatever the rules for blocks say, only a terminator or the script's end comes next.
+pub spec fn ends_at_stop(lexer: Lexer, blocks: [Block], statement: Statement) -> Bool {
+  stop_of(lexer, blocks, statement.offset, []) returns stop
+    and lexer.is_blank_between(end_of(statement), stop)
+    and lexer.can_stop_at(stop)
+}
+
+pub spec fn end_of(statement: Statement) -> Int { statement.offset + statement.text.size }
 
 // Whether reading tokens from the statement's offset comes upon this placeholder as one of them.
 spec fn is_token(lexer: Lexer, offset: Int, placeholder: Placeholder) -> Bool {
