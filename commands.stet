@@ -22,6 +22,16 @@ pub fn read_command(lexer: Lexer, commands: [TerminatorCommand], first: Token) -
     first.end <= change.end <= lexer.script.size and lexer.script.bytes.is_boundary(change.end)
   }
 
+  // A command needs its keyword, and takes nothing from the lines after that.
+  claim if succeeds and result is some(change) {
+    any command in commands {
+      phrase_end(lexer, first, command.keyword) returns some(keyword_end)
+        and stays_on_line(lexer, keyword_end, change.end)
+    }
+  }
+
+  claim if commands.is_empty() { succeeds and result is none }
+
   for command in commands {
     keyword_end = phrase_end(lexer, first, command.keyword) else continue
     return read_argument(lexer, command, keyword_end)
@@ -34,6 +44,7 @@ pub fn read_command(lexer: Lexer, commands: [TerminatorCommand], first: Token) -
 fn read_argument(lexer: Lexer, command: TerminatorCommand, keyword_end: Size) -> Change? {
   require keyword_end <= lexer.script.size
   proved require lexer.script.bytes.is_boundary(keyword_end)
+  claim if result is some(change) { stays_on_line(lexer, keyword_end, change.end) }
 
   script = lexer.script.bytes
   start = script.skip(keyword_end, spaces_in_line)
@@ -61,4 +72,10 @@ fn unquoted(argument: Str, rules: [Rule]) -> Str {
   }
 
   argument
+}
+
+// The old terminator can end a command, and a caller's first one may have a line break in it.
+spec fn stays_on_line(lexer: Lexer, from: Int, to: Int) -> Bool {
+  0 <= from <= to <= lexer.script.size
+    and (lexer.terminator.bytes.has('\n') or every at in from..to { lexer.script[at] != '\n' })
 }

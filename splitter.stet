@@ -10,7 +10,7 @@ import ./commands { read_command }
 import ./dialect { Dialect, Mark }
 import ./problems { count_line_breaks, line_at }
 import ./statements { end_of, ends_at_stop, is_made_of_tokens, read_statement }
-import ./tokens { Lexer }
+import ./tokens { Lexer, one_more_token, tokens_join }
 import ./words { byte_order_mark }
 
 pub type Statement = statements.Statement
@@ -42,6 +42,12 @@ pub fn split(script: Str, dialect: Dialect) -> List<Statement> fails ScriptError
   claim if whole returns starts { succeeds and are_read_from(script, dialect, starts, result) }
   claim if whole fails error { fails error }
 
+  // If the terminator can't change, the tokens are known without any rule for blocks or statements.
+  // Then all of them have to be readable, so no quote is unclosed, and no code is lost or cut.
+  spec is_fixed = dialect.terminator_commands.is_empty()
+  spec first_lexer = lexer_for(script, dialect, dialect.terminator)
+  claim if succeeds and is_fixed { keeps_all_code(first_lexer, script.size, result) }
+
   var lexer = Lexer {
     script,
     rules: dialect.rules,
@@ -60,12 +66,17 @@ pub fn split(script: Str, dialect: Dialect) -> List<Statement> fails ScriptError
     invariant if whole returns starts { rest returns later and starts == done + later }
     invariant if whole fails error { rest fails error }
     invariant are_read_from(script, dialect, done, found)
+    invariant if is_fixed {
+      lexer == first_lexer and keeps_all_code(first_lexer, at, found)
+    }
+
     invariant script.bytes.is_boundary(at)
     invariant line == line_at(script, counted_to)
     invariant every statement in found { is_from(script, statement) and end_of(statement) <= at }
 
     first = lexer.token_at(at)
     if first.is_blank() or first.kind is :terminator {
+      proof if is_fixed { one_more_token(lexer, after_mark(script), first) }
       at = first.end
       continue
     }
@@ -80,6 +91,7 @@ pub fn split(script: Str, dialect: Dialect) -> List<Statement> fails ScriptError
     counted_to = at
     statement = read_statement(lexer, dialect.blocks, at, line)
     spec done = done + [Start { offset: at, terminator: lexer.terminator }]
+    proof if is_fixed { keeps_one_more(lexer, found, statement) }
     at += statement.text.size
     proof if stop_of(lexer, dialect.blocks, statement.offset, []) returns stop {
       blanks_start_nothing(script, dialect, at, stop, lexer.terminator)
@@ -130,6 +142,20 @@ spec fn are_read_from(script: Str, dialect: Dialect, starts: [Start], found: [St
   }
 }
 
+// Whether the script is a run of tokens as far as `end`, each statement starts and ends between two
+// of them, and each that's code is in a statement.
+spec fn keeps_all_code(lexer: Lexer, end: Int, found: [Statement]) -> Bool {
+  start = after_mark(lexer.script)
+  lexer.reaches(start, end)
+    and (every each in found {
+      lexer.reaches(start, each.offset) and lexer.reaches(start, end_of(each))
+    })
+    and every token in lexer.tokens(start, end) {
+      token.kind is :space | :comment | :terminator
+        or any each in found { each.offset <= token.start and token.end <= end_of(each) }
+    }
+}
+
 spec fn lexer_for(script: Str, dialect: Dialect, terminator: Mark) -> Lexer {
   Lexer { script, rules: dialect.rules, terminator, marker: dialect.marker }
 }
@@ -153,4 +179,11 @@ proof fn blanks_start_nothing(script: Str, dialect: Dialect, from: Int, to: Int,
   if from != to and lexer_for(script, dialect, terminator).token_at(from) returns token {
     blanks_start_nothing(script, dialect, token.end, to, terminator)
   }
+}
+
+proof fn keeps_one_more(lexer: Lexer, found: [Statement], next: Statement) {
+  require keeps_all_code(lexer, next.offset, found), lexer.reaches(next.offset, end_of(next))
+  claim keeps_all_code(lexer, end_of(next), found + [next])
+
+  tokens_join(lexer, after_mark(lexer.script), next.offset, end_of(next))
 }

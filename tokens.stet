@@ -535,6 +535,10 @@ pub proof fn blanks_join(lexer: Lexer, from: Int, middle: Int, to: Int) {
 // The tokens that start before `to`, reading from `from`.
 pub spec fn Lexer.tokens(self, from: Int, to: Int) -> [Token] {
   claim every token in result { from <= token.start < token.end <= @script.size }
+  claim if @reaches(from, to) {
+    every token in result { token.end <= to }
+  }
+
   decreases max(to - from, 0)
 
   if 0 <= from < to <= @script.size and @token_at(from) returns token {
@@ -553,5 +557,16 @@ pub proof fn one_more_token(lexer: Lexer, from: Int, token: Token) {
 
   if from != token.start and lexer.token_at(from) returns first {
     one_more_token(lexer, first.end, token)
+  }
+}
+
+pub proof fn tokens_join(lexer: Lexer, from: Int, middle: Int, to: Int) {
+  require lexer.reaches(from, middle), lexer.reaches(middle, to)
+  claim lexer.reaches(from, to)
+  claim lexer.tokens(from, to) == lexer.tokens(from, middle) + lexer.tokens(middle, to)
+  decreases max(middle - from, 0)
+
+  if from != middle and lexer.token_at(from) returns token {
+    tokens_join(lexer, token.end, middle, to)
   }
 }
