@@ -15,10 +15,31 @@ pub fn Statement.bind<Value: Owned + Copy>(
 ) -> Bound<Value> fails RewriteError {
   claim never panics
   claim terminates
+  claim fails
+    == (@has_markers
+      or @would_hide_marker
+      or @placeholders.any(each => not has_values(arguments, each.name)))
+
+  // The text is what `rewrite` gives for these lists, and each value is the one its binding names.
+  claim if succeeds {
+    any sizes: Map<Text, Size> {
+      (every each in @placeholders { sizes.get(each.name) == list_size(arguments, each.name) })
+        and @rewrite(sizes) returns rewritten
+        and result.text == rewritten.text
+        and are_values_for(rewritten.bindings, arguments, result.values)
+    }
+  }
 
   var list_sizes = Map<Text, Size>()
   var values = List<Value>()
-  for placeholder in @placeholders {
+  for index, placeholder in @placeholders {
+    invariant every name, size in list_sizes { list_size(arguments, name) == size }
+    invariant every each in @placeholders[..index] {
+      arguments.has(each.name) and list_sizes.get(each.name) == list_size(arguments, each.name)
+    }
+
+    invariant are_values_for(bindings_with(@placeholders[..index], arguments), arguments, values)
+
     argument = arguments.get(placeholder.name) else fail :missing_argument(placeholder.name)
     match argument {
       :one(value) => values.push(value)
@@ -29,5 +50,46 @@ pub fn Statement.bind<Value: Owned + Copy>(
     }
   }
 
+  proof same_bindings(@placeholders, arguments, list_sizes)
   Bound { text: @rewrite(list_sizes).text, values }
+}
+
+spec fn has_values<Value: Owned>(arguments: Map<Text, Argument<Value>>, name: Str) -> Bool {
+  arguments.has(name) and list_size(arguments, name) != 0
+}
+
+spec fn list_size<Value: Owned>(arguments: Map<Text, Argument<Value>>, name: Str) -> Size? {
+  if arguments.get(name) is some(:list(items)) { items.size } else { none }
+}
+
+// Whether there's one value for each binding, and it's the argument or the item that that names.
+spec fn are_values_for<Value: Owned>(
+  bindings: [Binding],
+  arguments: Map<Text, Argument<Value>>,
+  values: [Value],
+) -> Bool {
+  values.size == bindings.size and every i, binding in bindings {
+    match arguments.get(binding.name) {
+      some(:one(value)) => binding.item is none and identical(values[i], value)
+      some(:list(items)) =>
+        binding.item is some(item) and item < items.size and identical(values[i], items[item])
+      none => false
+    }
+  }
+}
+
+spec fn bindings_with<Value: Owned>(
+  placeholders: [Placeholder],
+  arguments: Map<Text, Argument<Value>>,
+) -> [Binding] {
+  placeholders.flat_map(each => bindings_of(each.name, list_size(arguments, each.name)))
+}
+
+proof fn same_bindings<Value: Owned>(
+  placeholders: [Placeholder],
+  arguments: Map<Text, Argument<Value>>,
+  sizes: Map<Text, Size>,
+) {
+  require every each in placeholders { sizes.get(each.name) == list_size(arguments, each.name) }
+  claim bindings_for(placeholders, sizes) == bindings_with(placeholders, arguments)
 }

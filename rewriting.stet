@@ -119,6 +119,7 @@ spec fn bindings_of(name: Str, list_size: Size?) -> [Binding] {
 
 spec fn item_bindings(name: Str, count: Size) -> [Binding] {
   claim result.size == count
+  claim every i, binding in result { binding.name == name and binding.item == i }
 
   if count == 0 {
     []
