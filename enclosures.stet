@@ -101,6 +101,12 @@ pub fn block_comment_end(script: [u8], inside: Size, comment: BlockComment) -> S
   var at = inside, depth = 1
   while at < script.size {
     invariant inside <= at and depth >= 1
+
+    // What's been passed holds no closer that counts.
+    invariant if comment.form is not :nested {
+      depth == 1 and every passed in inside..at { not appears_at(script, comment.close, passed) }
+    }
+
     invariant if comment.form is :nested {
       nested_end(script, at, comment, depth) == nested_end(script, inside, comment, 1)
     }

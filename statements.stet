@@ -87,6 +87,8 @@ pub fn read_statement(lexer: Lexer, blocks: [Block], offset: Size, line: Int) ->
     invariant are_placeholders_of(placeholders, kept, lexer.script, offset)
     invariant has_markers == passed.any(token => lexer.holds_marker(token))
     invariant has_markers == kept.any(token => lexer.holds_marker(token))
+    invariant would_hide_marker == passed.any(token => hides_its_marker(lexer, token))
+    invariant would_hide_marker == kept.any(token => hides_its_marker(lexer, token))
     invariant code_end == offset or (kept.last() is some(last) and not last.is_blank())
     invariant lexer.is_blank_between(code_end, at)
     invariant at >= phrase_end or lexer.reaches(at, phrase_end)
@@ -107,9 +109,7 @@ pub fn read_statement(lexer: Lexer, blocks: [Block], offset: Size, line: Int) ->
     if token.kind is :placeholder(name_start) {
       name = between(lexer.script, name_start, token.end)
       placeholders.push(Placeholder { name, start: at - offset, end: token.end - offset })
-      if needs_space(lexer.script, at) and lexer.space_would_open_comment(at) {
-        would_hide_marker = true
-      }
+      if hides_its_marker(lexer, token) { would_hide_marker = true }
     }
 
     if lexer.holds_marker(token) { has_markers = true }
@@ -133,6 +133,14 @@ pub fn read_statement(lexer: Lexer, blocks: [Block], offset: Size, line: Int) ->
   }
 }
 
+fn hides_its_marker(lexer: Lexer, token: Token) -> Bool {
+  require token.start < lexer.script.size
+
+  token.kind is :placeholder(_)
+    and needs_space(lexer.script, token.start)
+    and lexer.space_would_open_comment(token.start)
+}
+
 // Whether the statement is a run of whole tokens that ends with code, and so doesn't end inside a
 // string or a comment. Its placeholders and markers are those tokens', with none missed.
 pub spec fn is_made_of_tokens(lexer: Lexer, statement: Statement) -> Bool {
@@ -144,6 +152,7 @@ pub spec fn is_made_of_tokens(lexer: Lexer, statement: Statement) -> Bool {
     and (every each in statement.placeholders { is_token(lexer, offset, each) })
     and are_placeholders_of(statement.placeholders, tokens, lexer.script, offset)
     and statement.has_markers == tokens.any(token => lexer.holds_marker(token))
+    and statement.would_hide_marker == tokens.any(token => hides_its_marker(lexer, token))
     and statement.marker == lexer.marker
 }
 

@@ -172,6 +172,13 @@ fn Lexer.has_marker_at(self, at: Size) -> Bool {
 // Whether a space at this offset would turn what's before it into a comment's opener, such as REM.
 pub fn Lexer.space_would_open_comment(self, at: Size) -> Bool {
   require at < @script.size
+  claim if result {
+    any rule in @rules {
+      rule is :line_comment(comment)
+        and comment.needs_space
+        and appears_in_any_case(@script, comment.open, at - comment.open.size)
+    }
+  }
 
   @rules.any(rule => {
     :line_comment(comment) = rule else return false
