@@ -10,7 +10,7 @@ import ./commands { read_command }
 import ./dialect { Dialect, Mark }
 import ./problems { count_line_breaks, line_at }
 import ./statements { end_of, ends_at_stop, is_made_of_tokens, read_statement }
-import ./tokens { Lexer, one_more_token, tokens_join }
+import ./tokens { Lexer, one_more_token, runs_join }
 import ./words { byte_order_mark }
 
 pub type Statement = statements.Statement
@@ -185,5 +185,5 @@ proof fn keeps_one_more(lexer: Lexer, found: [Statement], next: Statement) {
   require keeps_all_code(lexer, next.offset, found), lexer.reaches(next.offset, end_of(next))
   claim keeps_all_code(lexer, end_of(next), found + [next])
 
-  tokens_join(lexer, after_mark(lexer.script), next.offset, end_of(next))
+  runs_join(lexer, after_mark(lexer.script), next.offset, end_of(next))
 }

@@ -1,6 +1,8 @@
 // Reads a script one token at a time. A whole string or comment is a single token, which is what
 // hides its contents from the rest of the package.
 
+part runs
+
 import ./dialect { BlockComment, Mark, Marker, PlaceholderPrefix, Rule, TagFrame, TaggedString }
 import ./enclosures { ends_at_first, ends_comment, ends_with_line }
 import ./problems { ScriptError, error_at, is_error_at }
@@ -38,7 +40,6 @@ pub fn Lexer.token_at(self, start: Size) -> Token fails ScriptError {
   claim terminates
   claim if succeeds { result.start == start and start < result.end <= @script.size }
   claim if succeeds and result.kind is :placeholder(name_start) { start < name_start < result.end }
-
   claim if succeeds { @is_whole(result) }
 
   // A quote is one token as far as its closer, and is an error if it has none.
@@ -99,7 +100,7 @@ pub fn Lexer.token_at(self, start: Size) -> Token fails ScriptError {
     succeeds and result.kind == :placeholder(opener.end) and @is_word(opener.end, result.end)
   }
 
-  // Nothing else is taken for a comment, and nothing else can swallow a quote or a terminator.
+  // Nothing else is a comment, a string or a placeholder, and no code is taken for a space.
   claim if @winning_opener(start) is none {
     succeeds and match result.kind {
       :space => every at in start..result.end { spaces.has(@script[at]) }
@@ -492,88 +493,4 @@ spec fn Lexer.winning_opener(self, start: Size) -> Opener? {
   opener = try @longest_opener(start)
   is_terminator = @has_terminator_at(start) and opener.end <= start + @terminator.size
   if spaces.has(@script[start]) or is_terminator { none } else { opener }
-}
-
-// Whether reading whole tokens from one offset arrives exactly at the other, which then can't be
-// inside a string or a comment.
-pub spec fn Lexer.reaches(self, from: Int, to: Int) -> Bool {
-  claim if result { from <= to }
-  decreases max(to - from, 0)
-
-  from == to
-    or (0 <= from < to <= @script.size
-      and @token_at(from) returns token
-      and from < token.end
-      and @reaches(token.end, to))
-}
-
-pub proof fn runs_join(lexer: Lexer, from: Int, middle: Int, to: Int) {
-  require lexer.reaches(from, middle), lexer.reaches(middle, to)
-  claim lexer.reaches(from, to)
-  decreases max(middle - from, 0)
-
-  if from != middle and lexer.token_at(from) returns token {
-    runs_join(lexer, token.end, middle, to)
-  }
-}
-
-// Whether there's nothing but whole spaces and comments between the offsets.
-pub spec fn Lexer.is_blank_between(self, from: Int, to: Int) -> Bool {
-  claim if result { @reaches(from, to) }
-  decreases max(to - from, 0)
-
-  from == to
-    or (0 <= from < to <= @script.size
-      and @token_at(from) returns token
-      and token.kind is :space | :comment
-      and @is_blank_between(token.end, to))
-}
-
-pub proof fn blanks_join(lexer: Lexer, from: Int, middle: Int, to: Int) {
-  require lexer.is_blank_between(from, middle), lexer.is_blank_between(middle, to)
-  claim lexer.is_blank_between(from, to)
-  decreases max(middle - from, 0)
-
-  if from != middle and lexer.token_at(from) returns token {
-    blanks_join(lexer, token.end, middle, to)
-  }
-}
-
-// The tokens that start before `to`, reading from `from`.
-pub spec fn Lexer.tokens(self, from: Int, to: Int) -> [Token] {
-  claim every token in result { from <= token.start < token.end <= @script.size }
-  claim if @reaches(from, to) {
-    every token in result { token.end <= to }
-  }
-
-  decreases max(to - from, 0)
-
-  if 0 <= from < to <= @script.size and @token_at(from) returns token {
-    [token] + @tokens(token.end, to)
-  } else {
-    []
-  }
-}
-
-pub proof fn one_more_token(lexer: Lexer, from: Int, token: Token) {
-  require token.start < lexer.script.size, lexer.reaches(from, token.start)
-  require lexer.token_at(token.start) returns same and same == token
-  claim lexer.reaches(from, token.end)
-  claim lexer.tokens(from, token.end) == lexer.tokens(from, token.start) + [token]
-  decreases max(token.start - from, 0)
-
-  if from != token.start and lexer.token_at(from) returns first {
-    one_more_token(lexer, first.end, token)
-  }
-}
-
-pub proof fn tokens_join(lexer: Lexer, from: Int, middle: Int, to: Int) {
-  require lexer.reaches(from, middle), lexer.reaches(middle, to)
-  claim lexer.reaches(from, to)
-  claim lexer.tokens(from, to) == lexer.tokens(from, middle) + lexer.tokens(middle, to)
-  decreases max(middle - from, 0)
-
-  if from != middle and lexer.token_at(from) returns token {
-    tokens_join(lexer, token.end, middle, to)
-  }
 }

@@ -24,13 +24,7 @@ pub spec fn appears_in_any_case(script: [u8], mark: [u8], at: Int) -> Bool {
   0 <= at <= script.size and script[at..].starts_with_no_case_ascii(mark)
 }
 
-pub proof fn ascii_is_whole(text: Str, at: Int) {
-  require 0 <= at < text.size, text[at] < 128
-  claim text.bytes.is_boundary(at + 1)
-
-  utf8_match(text, [text[at]], at)
-}
-
+// Changing the case of ASCII letters doesn't change where a text's characters end.
 pub proof fn mark_is_whole(text: Str, mark: Str, at: Int) {
   require mark.size > 0, appears_in_any_case(text, mark, at)
   claim text.bytes.is_boundary(at + mark.size)
