@@ -295,7 +295,6 @@ fn Lexer.opened_token(self, start: Size, opener: Opener) -> Token fails ScriptEr
     :quote(quote) => {
       end = enclosures.quote_end(@script, opener.end, quote)
         else fail error_at(@script, start, :unclosed_quote)
-      proof utf8_match(@script, quote.close, end - quote.close.size)
       Token { kind: :quoted, start, end }
     }
     :tagged_string(string) => {
@@ -315,7 +314,6 @@ fn Lexer.opened_token(self, start: Size, opener: Opener) -> Token fails ScriptEr
     :block_comment(comment) => {
       end = enclosures.block_comment_end(@script, opener.end, comment)
         else fail error_at(@script, start, :unclosed_comment)
-      proof utf8_match(@script, comment.close, end - comment.close.size)
       if comment.form is :executable {
         // This one is inside another. Its strings aren't read, so any lookalike counts as a marker.
         Token { kind: :executable_comment(@has_marker_between(opener.end, end)), start, end }

@@ -30,10 +30,13 @@ pub proof fn mark_is_whole(text: Str, mark: Str, at: Int) {
   claim text.bytes.is_boundary(at + mark.size)
 
   found = text.bytes[at..at + mark.size]
+
+  // What's found has the mark's bytes beyond ASCII, in the same places.
   prove every i in 0..mark.size {
     if mark[i] < 128 { found[i] < 128 } else { found[i] == mark[i] }
   }
 
+  // So it's valid text, and a match of valid text ends between characters.
   prove is_utf8(found)
   utf8_match(text, found, at)
 }
