@@ -27,6 +27,15 @@ fn main() {
     splitter.split("$t$" + "$t;$".repeat(count) + " $t$ " + "$a BEGIN ".repeat(count), postgres)
   check(near_misses.size == 1, "tags and keywords that nearly match")
 
+  [executable] = splitter.split("/*!" + " 'a;?' /* ? */ b,".repeat(count) + " ? */", mysql)
+    else panic("not one statement")
+  var has_marker = false
+  _ = executable.rewrite() catch error { has_marker = error is :already_positional }
+  check(has_marker, "a marker at the end of a long executable comment")
+
+  long_phrase = splitter.split("BEGIN" + " /**/".repeat(count) + " ATOMIC a; END; b", postgres)
+  check(long_phrase.size == 2, "a phrase with many comments in it")
+
   [query] = splitter.split(":a, ".repeat(count) + ":ids", postgres) else panic("not one statement")
   rewritten = query.rewrite(Map.of_pairs([("ids", count)]))
   check(rewritten.bindings.size == 2 * count, "many bindings")

@@ -40,6 +40,11 @@ test "a reserved prefix starts a placeholder wherever a name follows it" {
   expect names("a$b, :c, @d, $e, :1 LIMIT:f", sqlite) == ["c", "d", "e", "1", "f"]
 }
 
+test "each of SQLite's prefixes is reserved" {
+  mark = each(":", "@", "$")
+  expect names("{mark}1 f(x){mark}a 'b'{mark}c", sqlite) == ["1", "a", "c"]
+}
+
 test "a caller can choose the prefix" {
   dialect = Dialect { rules: [:placeholder(PlaceholderPrefix { mark: "@" })] }
   expect names("@a + @@version + :b", dialect) == ["a"]

@@ -44,6 +44,14 @@ test "a marker doesn't join what comes before it" {
   expect rewritten_text(":a:b", Dialect { ..sqlite, marker: :at_p_number }) == "@p1 @p2"
 }
 
+test "a marker gets a space after anything that it could join, and only there" {
+  dialect = Dialect { ..sqlite, marker: :dollar_number }
+  joining = each("a", "1", "_", "é", "a$", ":", "@")
+  expect rewritten_text("{joining}:n", dialect) == "{joining} $1"
+  apart = each("(", "=", ",", "'a'", "/**/")
+  expect rewritten_text("x {apart}:n", dialect) == "x {apart}$1"
+}
+
 test "a marker is refused if the space before it would open a comment" {
   remark = LineComment { open: "REM", needs_space: true }
   dialect = Dialect { ..sqlite, rules: sqlite.rules + [:line_comment(remark)] }
