@@ -16,6 +16,7 @@ ScriptError is Shown {
 
 pub fn error_at(script: [u8], offset: Size, problem: Problem) -> ScriptError {
   require offset <= script.size
+  claim is_error_at(result, script, offset, problem)
 
   ScriptError { problem, line: 1 + count_line_breaks(script[..offset]), offset }
 }

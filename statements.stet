@@ -148,7 +148,7 @@ pub spec fn is_made_of_tokens(lexer: Lexer, statement: Statement) -> Bool {
   tokens = lexer.tokens(offset, end_of(statement))
   lexer.reaches(offset, end_of(statement))
     and tokens.last() is some(last)
-    and not last.is_blank()
+    and last.kind is not :space | :comment
     and (every each in statement.placeholders { is_token(lexer, offset, each) })
     and are_placeholders_of(statement.placeholders, tokens, lexer.script, offset)
     and statement.has_markers == tokens.any(token => lexer.holds_marker(token))

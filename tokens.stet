@@ -368,6 +368,8 @@ fn Lexer.inner_token_at(self, start: Size) -> Token fails ScriptError {
 // A placeholder in an executable comment isn't rewritten, so one such as $1 is a marker.
 fn Lexer.holds_inner_marker(self, token: Token) -> Bool {
   require token.start < token.end <= @script.size
+  claim if token.kind is :symbol | :placeholder(_) and @is_marker_at(token.start) { result }
+  claim if token.kind is :quoted | :comment { not result }
 
   if token.kind is :placeholder(_) { @has_marker_at(token.start) } else { @holds_marker(token) }
 }

@@ -10,7 +10,12 @@ pub fn is_ascii_name_byte(byte: u8) -> Bool { byte is 'a'..='z' | 'A'..='Z' | '0
 pub fn is_name_byte(byte: u8) -> Bool { is_ascii_name_byte(byte) or byte >= 128 }
 
 // A dollar sign can continue a word, as in `v$session`, but can't start one.
-pub fn is_word_byte(byte: u8) -> Bool { is_name_byte(byte) or byte == '$' }
+pub fn is_word_byte(byte: u8) -> Bool {
+  // A word never swallows a space, a quote or any other symbol.
+  claim result == (byte.is_letter() or byte.is_digit() or byte is '_' | '$' | 128..=255)
+
+  is_name_byte(byte) or byte == '$'
+}
 
 // Returns the text between two offsets at which tokens start or end.
 pub fn between(text: Str, start: Size, end: Size) -> Str {
