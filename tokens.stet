@@ -164,8 +164,6 @@ fn Lexer.has_marker_at(self, at: Size) -> Bool {
   require at < @script.size
   claim result == @is_marker_at(at)
 
-  // This runs for each symbol, and nearly all are ruled out by their first byte.
-  if @script[at] != @marker.prefix[0] { return false }
   end = @mark_end(at, @marker.prefix) else return false
   @marker.prefix == "?" or (@script.get(end) is some(next) and next.is_digit())
 }
@@ -252,6 +250,11 @@ fn Lexer.mark_end(self, start: Size, mark: Str) -> Size? {
   require start < @script.size
   claim if mark.size > 0 and result is some(end) { @script.bytes.is_boundary(end) } by {
     words.mark_is_whole(@script, mark, start)
+  }
+
+  // This runs for each rule at each token, and the first byte nearly always rules the mark out.
+  if mark.get(0) is some(first) and first.lower_ascii() != @script[start].lower_ascii() {
+    return none
   }
 
   if @script.bytes[start..].starts_with_no_case_ascii(mark) { start + mark.size } else { none }
