@@ -7,6 +7,8 @@
   most databases, and `NULL` in its place would make `NOT IN` match no row.
 - The spec doesn't say what happens to a statement that has positional markers already. Rewriting it
   is refused, since the binding list would have no entry for them.
+- The spec gives no limit on a terminator's length, so there's none. But a script that sets a huge
+  one can be very slow: 1.5 MB with a 500 KB terminator took 30 s. Should rule 6 have a limit?
 
 ## Rules that must always hold
 1. A terminator inside a string, a comment or an open block never ends a statement.
@@ -20,6 +22,9 @@
 - A new terminator ends at the first space. If it's wrapped in one of the dialect's quotes, they're dropped.
 - What follows a terminator command on its line is read as more of the script, and not thrown away.
 - A terminator is matched in its exact case. One made of letters, such as `GO`, is only found as a whole word.
+- A terminator or an opener that starts with a space or a line break isn't found between tokens.
+- A terminator that's the whole of a block's closer only closes the block, and the statement goes on.
+- A prefix that isn't reserved starts no placeholder straight after a terminator such as `$$` or `GO`.
 - A word that directly follows `.` or `@` is never a block keyword.
 - A block's closer is ordinary code when that block isn't the innermost open one.
 - A byte order mark at the start of a script is skipped, and lines are counted by line feeds.

@@ -36,8 +36,9 @@ demo/main.stet is a slightly longer program.
 
 `split` fails with a `ScriptError`, which has the `problem`, `line` and `offset`, for an unclosed
 quote, comment or block, or a terminator command with no terminator. `rewrite` and `bind` fail with
-a `RewriteError` for an empty list, a missing argument, or a statement that has the dialect's
-markers already. A migration tool has nothing to bind, and just sends `statement.text`.
+a `RewriteError` for an empty list, a missing argument, a statement that has the dialect's markers
+already, or a marker that would land in a comment. A migration tool has nothing to bind, and just
+sends `statement.text`.
 
 Each use of a name gets its own marker, and a list gets no parentheses, so write `IN (:ids)`.
 
@@ -89,28 +90,67 @@ a; b
 - It doesn't know a client's own commands, such as psql's `\i`, or the data after `COPY … FROM stdin`.
 - It doesn't follow a `SET` that changes how the server reads backslashes. Change the dialect to match.
 - A placeholder inside `/*! … */` isn't rewritten. A marker there counts as one of the statement's.
+- It doesn't check that your table leaves the marker alone. If `<?` opened a comment, then `a<:b`
+  would be rewritten into one.
 - In Postgres, `xs[:n]` has a placeholder. For a slice, write `xs[: n]`.
 
 ## What's proved
 
+These hold for every script and every table. A script is read as tokens, and a whole string or
+comment is one token.
+
+**Strings and comments**
+- Where a token starts, each of the table's rules is tried, and the longest opener wins. The opener
+  of a quote or a comment is always recognized there, unless a space or the terminator wins.
+- A quote runs to the first closer that's neither doubled nor escaped, and a tagged string to the
+  first closer with its tag. If there's none, that's an error at the opener.
+- A line comment runs to its line's end, a flat comment to its first closer, and a nested one to the
+  closer that balances it. An executable one runs to the first closer between the tokens inside it.
+  A block comment with no such closer is an error.
+
+**`split`**
 - Each statement is an exact piece of the script, with the line that it starts on. The statements
   are in order and don't overlap.
-- A statement is made of whole tokens, and each placeholder is one of them. So once a string or a
-  comment has been read as a token, no statement ends in it and no placeholder is found in it.
-- Once a quote's opener is recognized, its token runs to the first closer that's neither doubled nor
-  escaped, and it's an error if there's none.
-- The searches for the end of a tagged string, a line comment and a flat block comment stop at the
-  first closer.
+- No code is lost. All that's left out is a byte order mark, spaces, comments, terminators and
+  terminator commands. A command takes nothing from the lines after its keyword, unless your own
+  terminator has a line break in it.
+- A statement is made of whole tokens, so it never ends in a string or a comment. It ends with the
+  last code before the first terminator that's outside every block, or before the script's end.
+- A statement lists each of its tokens that's a placeholder, with its name, and nothing else. So
+  none is found in a string or a comment.
+- If reading comes upon an unclosed quote, comment or block, `split` fails with the first error.
+  It only fails for those, or where a terminator command is refused.
+
+**`rewrite` and `bind`**
 - `rewrite` replaces each placeholder with its markers, numbered from 1, and keeps all the other
-  text. The bindings have one entry for each marker that it writes, in order. It fails only for an
-  empty list, or a statement in which `split` found markers.
-- `split`, `rewrite` and `bind` always end, and no index or sum in them goes out of range. That text
-  is only cut between characters is checked on every call.
+  text. The bindings have one entry for each marker that it writes, in order.
+- It refuses a statement in which a symbol or a terminator has a marker already, even in a block's
+  phrase, and one with a marker among an executable comment's tokens. A lookalike in a string or a
+  plain comment doesn't count. Otherwise it only refuses an empty list, or a placeholder straight
+  after the opener of a comment that needs a space.
+- `bind` gives `rewrite`'s text, and for each binding the value that it names. It fails just when
+  `rewrite` would, or an argument is missing. That's proved for Int values. The code is the same for
+  other types.
+
+`split`, `rewrite` and `bind` always end and never panic, as long as memory lasts. Nothing is proved
+about how long they take.
 
 ## What's only tested
 
-- Recognizing openers, terminators, placeholders and markers that are already there.
-- Nested and executable comments, blocks, terminator commands, and the three ready-made dialects.
-- That no statement or placeholder is missed, and the values that `bind` returns.
+The proofs stop at these decisions, and take each one's answer as given:
+- Which words match a block's phrases, its lookalikes or a command's keyword.
+- Which terminator a command sets, where on its line it ends, and when it's malformed.
+- Which characters make a tag, a placeholder or a space, and where a word ends. That includes
+  whether a terminator such as `GO` is a whole word.
+- The tokens inside an executable comment, and which rule wins a tie.
+- When a marker needs a space before it, and that one which would land in a comment is refused. So
+  it's only tested that a server finds just the markers that were written.
+- That the three ready-made tables describe their databases. No test runs a database.
 
-The tests use examples, and generated scripts whose answers are known from how they were written.
+The tests in tests/ use examples, and two kinds of generated input:
+- Scripts whose answers are known from how they were written, in the syntax of Postgres, MySQL,
+  SQLite and a made-up dialect (generated.tests).
+- Random tables and scripts, which a slow, separate splitter has to read the same way. For the four
+  dialects above, it also counts the markers in each rewritten statement (tables.tests).
+
+test/large.stet runs scripts of several megabytes.
