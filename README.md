@@ -112,14 +112,14 @@ comment is one token.
 - Each statement is an exact piece of the script, with the line that it starts on. The statements
   are in order and don't overlap.
 - No code is lost. All that's left out is a byte order mark, spaces, comments, terminators and
-  terminator commands. A command takes nothing from the lines after its keyword, unless your own
+  terminator commands. A command takes nothing from the lines after its keyword, unless the
   terminator has a line break in it.
 - A statement is made of whole tokens, so it never ends in a string or a comment. It ends with the
   last code before the first terminator that's outside every block, or before the script's end.
 - A statement lists each of its tokens that's a placeholder, with its name, and nothing else. So
   none is found in a string or a comment.
 - If reading comes upon an unclosed quote, comment or block, `split` fails with the first error.
-  It only fails for those, or where a terminator command is refused.
+  Otherwise it only fails where reading a phrase or a terminator command does.
 
 **`rewrite` and `bind`**
 - `rewrite` replaces each placeholder with its markers, numbered from 1, and keeps all the other
@@ -138,7 +138,8 @@ about how long they take.
 ## What's only tested
 
 The proofs stop at these decisions, and take each one's answer as given:
-- Which words match a block's phrases, its lookalikes or a command's keyword.
+- Which words match a block's phrases, its lookalikes or a command's keyword, and that looking
+  ahead for them only fails at something unclosed.
 - Which terminator a command sets, where on its line it ends, and when it's malformed.
 - Which characters make a tag, a placeholder or a space, and where a word ends. That includes
   whether a terminator such as `GO` is a whole word.

@@ -135,6 +135,9 @@ pub fn read_statement(lexer: Lexer, blocks: [Block], offset: Size, line: Int) ->
 
 fn hides_its_marker(lexer: Lexer, token: Token) -> Bool {
   require token.start < lexer.script.size
+  claim if result {
+    token.kind is :placeholder(_) and lexer.space_would_open_comment(token.start)
+  }
 
   token.kind is :placeholder(_)
     and needs_space(lexer.script, token.start)

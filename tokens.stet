@@ -138,7 +138,7 @@ pub fn Lexer.holds_marker(self, token: Token) -> Bool {
   }
 
   claim if token.kind is :executable_comment(has_marker) { result == has_marker }
-  claim if token.kind is :quoted | :comment { not result }
+  claim if token.kind is :space | :comment | :quoted | :placeholder(_) | :word { not result }
 
   match token.kind {
     // A terminator stays in its statement if a block is open.
@@ -371,8 +371,8 @@ fn Lexer.inner_token_at(self, start: Size) -> Token fails ScriptError {
 // A placeholder in an executable comment isn't rewritten, so one such as $1 is a marker.
 fn Lexer.holds_inner_marker(self, token: Token) -> Bool {
   require token.start < token.end <= @script.size
-  claim if token.kind is :symbol | :placeholder(_) and @is_marker_at(token.start) { result }
-  claim if token.kind is :quoted | :comment { not result }
+  claim if token.kind is :placeholder(_) { result == @is_marker_at(token.start) }
+  claim if token.kind is not :placeholder(_) { result == @holds_marker(token) }
 
   if token.kind is :placeholder(_) { @has_marker_at(token.start) } else { @holds_marker(token) }
 }
