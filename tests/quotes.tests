@@ -19,6 +19,18 @@ test "a quote's prefix matches in either case, but not at the end of a word" {
   expect texts(`date'\'; b`, postgres) == [`date'\'`, "b"]
 }
 
+test "an escape string that goes on in a later line still has its backslashes" {
+  string = "E'a'{each("\n", " \r\n\t", "\r", " -- it's\n-- more\n ")}" + `'it\'s; :b it\'s'`
+  expect split("{string}; c", postgres).map(each => (each.text, each.placeholders.size))
+    == [(string, 0), ("c", 0)]
+}
+
+test "a string only goes on after a line break, with nothing but line comments between" {
+  strings = "E'a'{each(" ", ",\n", "\n/**/", "\n-")}" + `'\'`
+  expect texts("{strings}; c", postgres) == [strings, "c"]
+  expect texts("E'a' -- b\n; E'c' -- 'd'", postgres) == ["E'a'", "E'c'"]
+}
+
 test "a quote may close with another mark, which is doubled only if the rule says so" {
   expect texts("[a;]]; b", sqlite) == ["[a;]]", "b"]
   doubling = Dialect { rules: sqlite.rules + [:quote(Quote { open: "[", close: "]" })] }
