@@ -82,7 +82,10 @@ fn pick<T: Owned + Copy>(choice: Choice, ways: [T]) -> T { ways[choice % ways.si
 fn Writer.write(edit self, part: Part) {
   match part {
     :word(choice) => @code(pick(choice, @syntax.words))
-    :string(choice, noises) => @code(pick(choice, @syntax.strings).around(joined(noises)))
+    :string(choice, noises) => {
+      @part_strings()
+      @code(pick(choice, @syntax.strings).around(joined(noises)))
+    }
     :comment(choice, noises) => @blank(pick(choice, @syntax.comments).around(joined(noises)))
     :executable_comment(outer, inner, noises) => {
       enclosure = pick(inner, @syntax.strings + @syntax.comments)
@@ -120,6 +123,12 @@ fn Writer.blank(edit self, text: Str) {
 }
 
 fn Writer.code(edit self, text: Str) { @rewritable_code(text, text, []) }
+
+// Keeps a new string from being more of the one before it.
+fn Writer.part_strings(edit self) {
+  follows_string = @current?.text.ends_with("'") else false
+  if @syntax.joins_strings and follows_string and (@gap.has('\n') or @gap.has('\r')) { @code(",") }
+}
 
 fn Writer.executable(edit self, choice: Choice, inside: Str) {
   if @syntax.executable_comments.is_empty() { return }
@@ -212,7 +221,8 @@ test "an unclosed quote is an error, whatever comes before it" (
   choice: Choice,
   noises: Noises,
 ) {
-  writer = written(parts)
+  var writer = written(parts)
+  writer.part_strings()
   unclosed = pick(choice, writer.syntax.strings).unclosed(joined(noises))
   expect split(writer.script + unclosed, writer.syntax.dialect) fails error
     and error == writer.error_at(writer.script.size, :unclosed_quote)

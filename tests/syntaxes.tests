@@ -23,6 +23,8 @@ pub data Syntax {
   // Ordinary code, much of which would mean something in another dialect.
   words: List<Text>,
   strings: List<Enclosure>,
+  // Whether a string at the start of a line is more of the string before it.
+  joins_strings: Bool = false,
   comments: List<Enclosure>,
   executable_comments: List<Enclosure> = [],
   prefixes: List<Text>,
@@ -59,9 +61,13 @@ const postgres_syntax = Syntax {
     doubled(`"`, `"`),
     backslashed("E'", "'"),
     doubled_with_backslashes("e'", "'"),
+    backslashed("E'a'\n'", "'"),
+    backslashed("e'' -- it's;\r\n\t--\n ''\r'", "'"),
+    doubled("'a'\n'", "'"),
     Enclosure { open: "$t$", close: "$t$" },
     Enclosure { open: "$$", close: "$$", escapes: [("$", "$ ")] },
   ],
+  joins_strings: true,
   comments: [
     Enclosure { open: "--", close: "\n", escapes: [("\n", " "), ("\r", " ")] },
     Enclosure { open: "--", close: "\r", escapes: [("\n", " "), ("\r", " ")] },
