@@ -102,8 +102,8 @@ comment is one token.
 **Strings and comments**
 - Where a token starts, each of the table's rules is tried, and the longest opener wins. The opener
   of a quote or a comment is always recognized there, unless a space or the terminator wins.
-- A quote runs to the first closer that's neither doubled nor escaped, and a tagged string to the
-  first closer with its tag. If there's none, that's an error at the opener.
+- A quote runs to the first closer that's neither doubled, escaped nor followed by a continuation,
+  and a tagged string to the first closer with its tag. If there's none, that's an error at the opener.
 - A line comment runs to its line's end, a flat comment to its first closer, and a nested one to the
   closer that balances it. An executable one runs to the first closer between the tokens inside it.
   A block comment with no such closer is an error.
@@ -143,6 +143,7 @@ The proofs stop at these decisions, and take each one's answer as given:
 - Which terminator a command sets, where on its line it ends, and when it's malformed.
 - Which characters make a tag, a placeholder or a space, and where a word ends. That includes
   whether a terminator such as `GO` is a whole word.
+- Whether a string goes on in a later line, as Postgres's `E'…'` can.
 - The tokens inside an executable comment, and which rule wins a tie.
 - When a marker needs a space before it, and that one which would land in a comment is refused. So
   it's only tested that a server finds just the markers that were written.

@@ -37,7 +37,12 @@ pub data Quote {
   has_doubling: Bool = true,
   // Whether a backslash escapes the character after it, as in 'it\'s'.
   has_backslashes: Bool = false,
+  continuation: Continuation? = none,
 }
+
+// How a string goes on after its closer, with the same escapes. In Postgres, '…' on a later line is
+// more of an E'…' string. Only spaces and line comments come between, with at least one line break.
+pub data Continuation { open: Mark, line_comment: Mark }
 
 // A raw string whose closer repeats its opener's tag exactly, as in $body$ … $body$. The tag is
 // made of letters, digits and underscores, doesn't start with a digit, and may be empty.
@@ -106,7 +111,12 @@ const dollars = TagFrame { before: "$", after: "$" }
 pub const postgres: Dialect = Dialect {
   rules: [
     :quote(Quote { open: "'", close: "'" }),
-    :quote(Quote { open: "E'", close: "'", has_backslashes: true }),
+    :quote(Quote {
+      open: "E'",
+      close: "'",
+      has_backslashes: true,
+      continuation: Continuation { open: "'", line_comment: "--" },
+    }),
     :quote(Quote { open: `"`, close: `"` }),
     :tagged_string(TaggedString { open: dollars, close: dollars }),
     :line_comment(LineComment { open: "--", ends_at_return: true }),

@@ -2,11 +2,11 @@
 // and returns the offset just after the closer, or none if the script ends first.
 
 import ./dialect { BlockComment, LineComment, Quote, TagFrame }
-import ./words { appears_in_any_case }
+import ./words { appears_in_any_case, spaces }
 
 const line_ends = ascii_set("\r\n")
 
-pub fn quote_end(script: [u8], inside: Size, quote: Quote) -> Size? {
+pub fn quote_end(script: Str, inside: Size, quote: Quote) -> Size? {
   claim if result is some(end) { end == closer_of(script, inside, quote) + quote.close.size }
   claim (result is none) == (closer_of(script, inside, quote) == script.size)
 
@@ -20,10 +20,13 @@ pub fn quote_end(script: [u8], inside: Size, quote: Quote) -> Size? {
     // What's been passed holds no closer that counts.
     invariant inside <= at and closer_of(script, at, quote) == closer_of(script, inside, quote)
 
-    if script[at..].starts_with(quote.close) {
+    if script.bytes[at..].starts_with(quote.close) {
       at += quote.close.size
-      if not (quote.has_doubling and script[at..].starts_with(quote.close)) { return at }
-      at += quote.close.size
+      if quote.has_doubling and script.bytes[at..].starts_with(quote.close) {
+        at += quote.close.size
+      } else {
+        at = resumption(script, at, quote) else return at
+      }
     } else if quote.has_backslashes and script[at] == '\\' {
       at += 2
     } else {
@@ -34,15 +37,49 @@ pub fn quote_end(script: [u8], inside: Size, quote: Quote) -> Size? {
   none
 }
 
-// Where the first closer is that's neither doubled nor escaped, or the script's size if none is.
-pub spec fn closer_of(script: [u8], at: Int, quote: Quote) -> Int {
+// Where the inside of a quote resumes, if it goes on after the closer that ends at `closer_end`.
+fn resumption(script: Str, closer_end: Size, quote: Quote) -> Size? {
+  require closer_end <= script.size
+  claim never panics
+  claim terminates
+  claim if result is some(inside) {
+    quote.continuation is some(continuation)
+      and closer_end < inside - continuation.open.size
+      and appears_at(script, continuation.open, inside - continuation.open.size)
+  }
+
+  continuation = try quote.continuation
+  var at = closer_end
+  while at < script.size {
+    if spaces.has(script[at]) {
+      at += 1
+    } else if script.bytes[at..].starts_with(continuation.line_comment) {
+      at += 1 + script.bytes[at + 1..].find_in_or_end(line_ends)
+    } else {
+      break
+    }
+  }
+
+  has_line_break = script.bytes[closer_end..at].find_in(line_ends) is not none
+  if has_line_break and script.bytes[at..].starts_with(continuation.open) {
+    at + continuation.open.size
+  } else {
+    none
+  }
+}
+
+// Where the first closer is that's neither doubled, escaped nor followed by more of the string, or
+// the script's size if none is.
+pub spec fn closer_of(script: Str, at: Int, quote: Quote) -> Int {
   decreases max(script.size - at, 0)
 
   size = quote.close.size
   if at < 0 or at >= script.size { return script.size }
   if appears_at(script, quote.close, at) {
     is_doubled = quote.has_doubling and appears_at(script, quote.close, at + size)
-    return if is_doubled { closer_of(script, at + 2 * size, quote) } else { at }
+    if is_doubled { return closer_of(script, at + 2 * size, quote) }
+    inside = resumption(script, at + size, quote) else return at
+    return closer_of(script, inside, quote)
   }
 
   closer_of(script, at + if quote.has_backslashes and script[at] == '\\' { 2 } else { 1 }, quote)

@@ -1,7 +1,7 @@
 // A slow, plain splitter, written from dialect.stet's comments and NOTES.md. It shares no code with
 // the package, and has to stay that way.
 
-import ../dialect { Block, BlockComment, Dialect, Phrase, Rule, TerminatorCommand }
+import ../dialect { Block, BlockComment, Dialect, Phrase, Quote, Rule, TerminatorCommand }
 import ../splitter { Placeholder, Problem, ScriptError }
 
 pub data Modeled {
@@ -113,14 +113,12 @@ fn Model.piece(self, start: Size, is_inner: Bool = false) -> Piece fails ScriptE
   var end = start + longest
   match @dialect.rules[sizes.find_last_where(size => size == longest) else panic("it's there")] {
     :quote(quote) => {
-      while not @has(end, quote.close)
-          or (quote.has_doubling and @has(end, quote.close.repeat(2))) {
-        if end >= @script.size { fail @error(start, :unclosed_quote) }
-        is_escape = quote.has_backslashes and @byte(end) == '\\'
-        end += if @has(end, quote.close) { 2 * quote.close.size } else if is_escape { 2 } else { 1 }
+      loop {
+        end = @quoted_part_end(end, quote) else fail @error(start, :unclosed_quote)
+        end = @next_part(end, quote) else break
       }
 
-      Piece { role: :sealed, start, end: end + quote.close.size }
+      Piece { role: :sealed, start, end }
     }
     :tagged_string(string) => {
       tag = @text(start + string.open.before.size, end - string.open.after.size)
@@ -145,6 +143,35 @@ fn Model.piece(self, start: Size, is_inner: Bool = false) -> Piece fails ScriptE
       marker_count: if is_inner { @markers_in(start, start + 1) } else { 0 },
     }
   }
+}
+
+fn Model.quoted_part_end(self, inside: Int, quote: Quote) -> Int? {
+  var end = inside
+  while not @has(end, quote.close) or (quote.has_doubling and @has(end, quote.close.repeat(2))) {
+    if end >= @script.size { return none }
+    is_escape = quote.has_backslashes and @byte(end) == '\\'
+    end += if @has(end, quote.close) { 2 * quote.close.size } else if is_escape { 2 } else { 1 }
+  }
+
+  end + quote.close.size
+}
+
+fn Model.next_part(self, part_end: Int, quote: Quote) -> Int? {
+  continuation = try quote.continuation
+  var is_later_line = false, is_in_comment = false
+  for at in part_end..@script.size {
+    if @byte(at) is '\n' | '\r' {
+      is_later_line = true
+      is_in_comment = false
+    } else if @has(at, continuation.line_comment) {
+      is_in_comment = true
+    } else if not is_in_comment and not is_space(@byte(at)) {
+      if not is_later_line or not @has(at, continuation.open) { return none }
+      return at + continuation.open.size
+    }
+  }
+
+  none
 }
 
 fn Model.block_comment(self, start: Size, comment: BlockComment, is_inner: Bool) -> Piece

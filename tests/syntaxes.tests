@@ -55,7 +55,10 @@ const flat_comment = Enclosure { open: "/* ", close: " */", escapes: [("*/", "* 
 
 const postgres_syntax = Syntax {
   dialect: postgres,
-  words: ["a$b", "x::int", "xs[1:n]", "a ? b", "a # b", "`", "@id", "BEGIN x", "BEGIN ATOMIC END"],
+  words: [
+    "a$b", "x::int", "xs[1:n]", "a ? b", "a # b", "`", "@id", "BEGIN x", "BEGIN ATOMIC END",
+    "x 'a'\n'\\'",
+  ],
   strings: [
     doubled("'", "'"),
     doubled(`"`, `"`),
@@ -63,7 +66,6 @@ const postgres_syntax = Syntax {
     doubled_with_backslashes("e'", "'"),
     backslashed("E'a'\n'", "'"),
     backslashed("e'' -- it's;\r\n\t--\n ''\r'", "'"),
-    doubled("'a'\n'", "'"),
     Enclosure { open: "$t$", close: "$t$" },
     Enclosure { open: "$$", close: "$$", escapes: [("$", "$ ")] },
   ],

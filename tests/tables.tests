@@ -4,8 +4,8 @@
 import sim
 
 import ../dialect {
-  Block, BlockComment, CommentForm, Dialect, LineComment, Marker, PlaceholderPrefix, Quote, Rule,
-  TagFrame, TaggedString, TerminatorCommand,
+  Block, BlockComment, CommentForm, Continuation, Dialect, LineComment, Marker, PlaceholderPrefix,
+  Quote, Rule, TagFrame, TaggedString, TerminatorCommand,
 }
 import ../splitter { Placeholder, ScriptError, split }
 import ./model
@@ -27,11 +27,22 @@ fn any_frame() -> TagFrame {
   TagFrame { before: sim.one_of(marks), after: sim.one_of(marks) }
 }
 
+fn any_continuation() -> Continuation? {
+  if any_bool() { return none }
+  Continuation { open: sim.one_of(marks), line_comment: sim.one_of(marks) }
+}
+
 fn any_rule() -> Rule {
   open = sim.one_of(marks)
   close = sim.one_of(marks)
   match Sim.below(5) {
-    0 => :quote(Quote { open, close, has_doubling: any_bool(), has_backslashes: any_bool() })
+    0 => :quote(Quote {
+      open,
+      close,
+      has_doubling: any_bool(),
+      has_backslashes: any_bool(),
+      continuation: any_continuation(),
+    })
     1 => :tagged_string(TaggedString { open: any_frame(), close: any_frame() })
     2 => :line_comment(LineComment { open, needs_space: any_bool(), ends_at_return: any_bool() })
     3 => :block_comment(BlockComment { open, close, form: sim.one_of(CommentForm.all) })
@@ -65,7 +76,12 @@ fn own_scraps(dialect: Dialect) -> List<Text> {
   var own: List<Text> = [dialect.terminator, "{dialect.marker.prefix}1"]
   for rule in dialect.rules {
     match rule {
-      :quote(quote) => own += [quote.open, quote.close]
+      :quote(quote) => {
+        own += [quote.open, quote.close]
+        if quote.continuation is some(more) {
+          own.push("{quote.close}{if any_bool() { more.line_comment } else { " " }}\n{more.open}")
+        }
+      }
       :tagged_string(string) => for frame in [string.open, string.close] {
         own.push("{frame.before}{sim.one_of(["", "a", "A", "a1", "1"])}{frame.after}")
       }
