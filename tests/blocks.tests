@@ -92,3 +92,10 @@ test "a script may end partway through a closing phrase" {
 test "a phrase can't be empty or padded" {
   expect Phrase.of(each("", " ", " END", "END\n")) is none
 }
+
+test "a keyword counts straight after a terminator that ends with a dot or an at sign" {
+  end = each("@", ".")
+  dialect = Dialect { ..procedural, terminator: end }
+  expect texts("a{end}BEGIN b{end} c{end}END{end}z", dialect)
+    == ["a", "BEGIN b{end} c{end}END", "z"]
+}

@@ -39,6 +39,11 @@ test "code after the command on its line isn't lost" {
   expect texts("DELIMITER // a; b// c", mysql) == ["a; b", "c"]
 }
 
+test "a command counts straight after any terminator" {
+  expect texts("DELIMITER @@\na@@DELIMITER ;\nb; c", mysql) == ["a", "b", "c"]
+  expect texts("SET TERM @;\nSET TERM ^ @SET TERM ; ^ a; b", firebird) == ["a", "b"]
+}
+
 test "a new terminator wins over a quote that it looks like" {
   dialect = Dialect { ..postgres, terminator_commands: mysql.terminator_commands }
   expect texts("DELIMITER $$\na $x$ $$ $x$ $$ b $$", dialect) == ["a $x$ $$ $x$", "b"]

@@ -1,4 +1,4 @@
-import ../dialect { Dialect, PlaceholderPrefix, mysql, postgres, sqlite }
+import ../dialect { BlockComment, Dialect, PlaceholderPrefix, mysql, postgres, sqlite }
 import ../splitter { Placeholder, split }
 import ./helpers { only_statement }
 
@@ -60,4 +60,11 @@ test "a terminator cuts a placeholder's name short" {
 
 test "a byte order mark doesn't hide the placeholder after it" {
   expect names("\u{feff}:a", each(postgres, mysql, sqlite)) == ["a"]
+}
+
+test "a placeholder is found straight after a terminator or a comment" {
+  terminator = each("$$", "§", "GO")
+  comment = BlockComment { open: "(*", close: "*)" }
+  dialect = Dialect { ..mysql, rules: mysql.rules + [:block_comment(comment)], terminator }
+  expect names("{terminator}:a, (* why *):b, CARGO:c, f(x):d", dialect) == ["a", "b"]
 }
