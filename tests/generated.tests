@@ -37,21 +37,24 @@ type Noises = List<Noise> where it.size <= 6
 // Picks one of a syntax's ways to write something.
 type Choice = Int where 0 <= it < 12
 
+// Whether a space follows a part that needs none.
+type Gap = spaced | tight
+
 type Part =
   | word(Choice)
   | string(Choice, Noises)
-  | comment(Choice, Noises)
+  | comment(Choice, Noises, Gap)
   | executable_comment(Choice, Choice, Noises)
   | scalar(Choice)
   | list(Choice)
   | marker
   | executable_marker(Choice)
-  | terminator
+  | terminator(Gap)
   | open_block(Choice)
   | close_block
   | change_terminator(Choice)
 
-const terminators: List<Text> = [";", "//", "§", "^^"]
+const terminators: List<Text> = [";", "//", "§", "^^", "@@"]
 
 data Expected {
   text: Text,
@@ -86,7 +89,10 @@ fn Writer.write(edit self, part: Part) {
       @part_strings()
       @code(pick(choice, @syntax.strings).around(joined(noises)))
     }
-    :comment(choice, noises) => @blank(pick(choice, @syntax.comments).around(joined(noises)))
+    :comment(choice, noises, gap) => {
+      @blank(pick(choice, @syntax.comments).around(joined(noises)))
+      if gap is :tight { return }
+    }
     :executable_comment(outer, inner, noises) => {
       enclosure = pick(inner, @syntax.strings + @syntax.comments)
       @executable(outer, "{enclosure.around(joined(noises))} {@syntax.prefixes[0]}id")
@@ -104,7 +110,10 @@ fn Writer.write(edit self, part: Part) {
       @executable(choice, @marker(1))
       @note_marker()
     }
-    :terminator => if @open.is_empty() { @end_statement() } else { @code(@terminator) }
+    :terminator(gap) => {
+      if @open.is_empty() { @end_statement() } else { @code(@terminator) }
+      if gap is :tight and @terminator != "GO" { return }
+    }
     :open_block(choice) => if not @syntax.blocks.is_empty() {
       (opener, closer) = pick(choice, @syntax.blocks)
       @open.push(OpenBlock { offset: @script.size, closer })
@@ -146,7 +155,9 @@ fn Writer.note_marker(edit self) {
 fn Writer.placeholder(edit self, choice: Choice, name: Str, bindings: [Binding]) {
   first = (@current?.bindings.size else 0) + 1
   markers = List.filled_by(bindings.size, i => @marker(first + i)).join(", ")
-  @rewritable_code(pick(choice, @syntax.prefixes) + name, markers, bindings)
+  would_join = @current is not none and (@script.ends_with("§") or @script.ends_with("@"))
+  space = if would_join { " " } else { "" }
+  @rewritable_code(pick(choice, @syntax.prefixes) + name, space + markers, bindings)
 }
 
 fn Writer.rewritable_code(edit self, text: Str, rewritten: Str, bindings: [Binding]) {
