@@ -24,8 +24,9 @@
 - A terminator is matched in its exact case. One made of letters, such as `GO`, is only found as a whole word.
 - A terminator or an opener that starts with a space or a line break isn't found between tokens.
 - A terminator that's the whole of a block's closer only closes the block, and the statement goes on.
-- A prefix that isn't reserved starts no placeholder straight after a terminator such as `$$` or `GO`.
 - A word that directly follows `.` or `@` is never a block keyword.
+- That rule, and the one for a prefix after a value, pass over a terminator, a terminator command or a
+  comment's closer. So `@@BEGIN` has a keyword if the terminator is `@@`, and `*):a` may have a placeholder.
 - A block's closer is ordinary code when that block isn't the innermost open one.
 - A byte order mark at the start of a script is skipped, and lines are counted by line feeds.
 - A placeholder's name is made of letters, digits, `_`, `$` and any character beyond ASCII, and keeps its case.

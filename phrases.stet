@@ -48,7 +48,7 @@ pub fn phrase_end(lexer: Lexer, first: Token, phrase: Phrase) -> Size? fails Scr
     if token.kind is not :terminator { end = at }
   }
 
-  if is_qualified(lexer.script, first) { none } else { end }
+  if is_qualified(lexer, first) { none } else { end }
 }
 
 // Returns the rest of a phrase that starts with the token.
@@ -65,6 +65,8 @@ fn strip_token(phrase: [u8], lexer: Lexer, token: Token) -> [u8]? {
 }
 
 // The words in `booking.end` and `@end` are names, and not keywords.
-fn is_qualified(script: [u8], token: Token) -> Bool {
-  token.kind is :word and script.get(token.start - 1) is some('.' | '@')
+fn is_qualified(lexer: Lexer, token: Token) -> Bool {
+  require token.start <= lexer.script.size
+
+  token.kind is :word and lexer.code_before(token.start) is some('.' | '@')
 }

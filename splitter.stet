@@ -6,8 +6,8 @@ pub module
 must only panic explicitly
 
 import ./blocks { stop_of }
-import ./commands { read_command }
-import ./dialect { Dialect, Mark }
+import ./commands { Change, read_command }
+import ./dialect { Dialect }
 import ./problems { count_line_breaks, line_at }
 import ./statements { end_of, ends_at_stop, is_made_of_tokens, read_statement }
 import ./tokens { Lexer, one_more_token, runs_join }
@@ -38,31 +38,34 @@ pub fn split(script: Str, dialect: Dialect) -> List<Statement> fails ScriptError
 
   // There's a statement wherever code starts, so none is lost. A script is refused if and only if
   // reading it comes upon something unclosed or a malformed command, and the error is the first.
-  spec whole = starts_from(script, dialect, after_mark(script), dialect.terminator)
+  spec opening = Change { terminator: dialect.terminator, end: after_mark(script) }
+  spec whole = starts_from(script, dialect, opening.end, opening)
   claim if whole returns starts { succeeds and are_read_from(script, dialect, starts, result) }
   claim if whole fails error { fails error }
 
   // If the terminator can't change, the tokens are known without any rule for blocks or statements.
   // Then all of them have to be readable, so no quote is unclosed, and no code is lost or cut.
   spec is_fixed = dialect.terminator_commands.is_empty()
-  spec first_lexer = lexer_for(script, dialect, dialect.terminator)
+  spec first_lexer = lexer_for(script, dialect, opening)
   claim if succeeds and is_fixed { keeps_all_code(first_lexer, script.size, result) }
 
+  var at = if script.bytes.starts_with(byte_order_mark) { byte_order_mark.size } else { 0 }
   var lexer = Lexer {
     script,
     rules: dialect.rules,
     terminator: dialect.terminator,
+    origin: at,
     marker: dialect.marker,
   }
 
   var found = List<Statement>()
-  var at = if script.bytes.starts_with(byte_order_mark) { byte_order_mark.size } else { 0 }
   var line = 1, counted_to = 0
   spec var done: [Start] = []
   while at < script.size {
-    spec rest = starts_from(script, dialect, at, lexer.terminator)
+    spec latest = Change { terminator: lexer.terminator, end: lexer.origin }
+    spec rest = starts_from(script, dialect, at, latest)
 
-    invariant lexer == lexer_for(script, dialect, lexer.terminator)
+    invariant lexer == lexer_for(script, dialect, latest)
     invariant if whole returns starts { rest returns later and starts == done + later }
     invariant if whole fails error { rest fails error }
     invariant are_read_from(script, dialect, done, found)
@@ -83,6 +86,7 @@ pub fn split(script: Str, dialect: Dialect) -> List<Statement> fails ScriptError
 
     if read_command(lexer, dialect.terminator_commands, first) is some(change) {
       lexer.terminator = change.terminator
+      lexer.origin = change.end
       at = change.end
       continue
     }
@@ -90,11 +94,11 @@ pub fn split(script: Str, dialect: Dialect) -> List<Statement> fails ScriptError
     line += count_line_breaks(script.bytes[counted_to..at])
     counted_to = at
     statement = read_statement(lexer, dialect.blocks, at, line)
-    spec done = done + [Start { offset: at, terminator: lexer.terminator }]
+    spec done = done + [Start { offset: at, latest }]
     proof if is_fixed { keeps_one_more(lexer, found, statement) }
     at += statement.text.size
     proof if stop_of(lexer, dialect.blocks, statement.offset, []) returns stop {
-      blanks_start_nothing(script, dialect, at, stop, lexer.terminator)
+      blanks_start_nothing(script, dialect, at, stop, latest)
     }
 
     found.push(statement)
@@ -110,32 +114,32 @@ spec fn is_from(script: [u8], statement: Statement) -> Bool {
     and statement.line == line_at(script, statement.offset)
 }
 
-// Where a statement starts, and the terminator that's in force there.
-spec data Start { offset: Int, terminator: Mark }
+// Where a statement starts, and the change that set the terminator that's in force there.
+spec data Start { offset: Int, latest: Change }
 
 // The starts of the statements from `at` on. Only spaces, comments, terminators and the commands
 // that change them are passed over.
-spec fn starts_from(script: Str, dialect: Dialect, at: Int, terminator: Mark) -> [Start]
+spec fn starts_from(script: Str, dialect: Dialect, at: Int, latest: Change) -> [Start]
     fails ScriptError {
   decreases max(script.size - at, 0)
 
   if at < 0 or at >= script.size { return [] }
-  lexer = lexer_for(script, dialect, terminator)
+  lexer = lexer_for(script, dialect, latest)
   token = lexer.token_at(at)
   if token.kind is :space | :comment | :terminator {
-    starts_from(script, dialect, token.end, terminator)
+    starts_from(script, dialect, token.end, latest)
   } else if read_command(lexer, dialect.terminator_commands, token) is some(change) {
-    starts_from(script, dialect, change.end, change.terminator)
+    starts_from(script, dialect, change.end, change)
   } else {
     stop = stop_of(lexer, dialect.blocks, at, [])
-    [Start { offset: at, terminator }] + starts_from(script, dialect, stop, terminator)
+    [Start { offset: at, latest }] + starts_from(script, dialect, stop, latest)
   }
 }
 
 // Whether there's one statement for each start, and it's all of the code from there to its stop.
 spec fn are_read_from(script: Str, dialect: Dialect, starts: [Start], found: [Statement]) -> Bool {
   found.size == starts.size and every i, statement in found {
-    lexer = lexer_for(script, dialect, starts[i].terminator)
+    lexer = lexer_for(script, dialect, starts[i].latest)
     statement.offset == starts[i].offset
       and is_made_of_tokens(lexer, statement)
       and ends_at_stop(lexer, dialect.blocks, statement)
@@ -156,28 +160,34 @@ spec fn keeps_all_code(lexer: Lexer, end: Int, found: [Statement]) -> Bool {
     }
 }
 
-spec fn lexer_for(script: Str, dialect: Dialect, terminator: Mark) -> Lexer {
-  Lexer { script, rules: dialect.rules, terminator, marker: dialect.marker }
+spec fn lexer_for(script: Str, dialect: Dialect, latest: Change) -> Lexer {
+  Lexer {
+    script,
+    rules: dialect.rules,
+    terminator: latest.terminator,
+    origin: latest.end,
+    marker: dialect.marker,
+  }
 }
 
 spec fn after_mark(script: [u8]) -> Int {
   if appears_at(script, [0xef, 0xbb, 0xbf], 0) { 3 } else { 0 }
 }
 
-proof fn blanks_start_nothing(script: Str, dialect: Dialect, from: Int, to: Int, terminator: Mark) {
-  require lexer_for(script, dialect, terminator).is_blank_between(from, to)
-  claim if starts_from(script, dialect, from, terminator) returns starts {
-    starts_from(script, dialect, to, terminator) returns later and later == starts
+proof fn blanks_start_nothing(script: Str, dialect: Dialect, from: Int, to: Int, latest: Change) {
+  require lexer_for(script, dialect, latest).is_blank_between(from, to)
+  claim if starts_from(script, dialect, from, latest) returns starts {
+    starts_from(script, dialect, to, latest) returns later and later == starts
   }
 
-  claim if starts_from(script, dialect, from, terminator) fails error {
-    starts_from(script, dialect, to, terminator) fails error
+  claim if starts_from(script, dialect, from, latest) fails error {
+    starts_from(script, dialect, to, latest) fails error
   }
 
   decreases max(to - from, 0)
 
-  if from != to and lexer_for(script, dialect, terminator).token_at(from) returns token {
-    blanks_start_nothing(script, dialect, token.end, to, terminator)
+  if from != to and lexer_for(script, dialect, latest).token_at(from) returns token {
+    blanks_start_nothing(script, dialect, token.end, to, latest)
   }
 }
 

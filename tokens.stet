@@ -7,7 +7,7 @@ import ./dialect { BlockComment, Mark, Marker, PlaceholderPrefix, Rule, TagFrame
 import ./enclosures { ends_at_first, ends_comment, ends_with_line }
 import ./problems { ScriptError, error_at, is_error_at }
 import ./words {
-  appears_in_any_case, byte_order_mark, is_ascii_name_byte, is_name_byte, is_word_byte, spaces,
+  appears_in_any_case, ends_with_mark, is_ascii_name_byte, is_name_byte, is_word_byte, spaces,
 }
 
 const value_ends = ascii_set(")]'\"`")
@@ -29,7 +29,14 @@ pub data Token { kind: Kind, start: Size, end: Size }
 // Whether the token means nothing to the server.
 pub fn Token.is_blank(self) -> Bool { @kind is :space | :comment }
 
-pub data Lexer { script: Str, rules: [Rule], terminator: Mark, marker: Marker }
+pub data Lexer {
+  script: Str,
+  rules: [Rule],
+  terminator: Mark,
+  // Where that terminator came into force: after a command, or after the byte order mark.
+  origin: Size,
+  marker: Marker,
+}
 
 // A rule whose opener has matched, and the offset just after that opener.
 data Opener { rule: read Rule, end: Size }
@@ -190,6 +197,19 @@ pub fn Lexer.space_would_open_comment(self, at: Size) -> Bool {
   })
 }
 
+// The byte just before the offset, unless it's the last of a terminator, a comment or a command.
+pub fn Lexer.code_before(self, at: Size) -> u8? {
+  require at <= @script.size
+
+  if at <= @origin { return none }
+  passed = @script.bytes[@origin..at]
+  follows_comment = @rules.any(rule => {
+    rule is :block_comment(comment) and ends_with_mark(passed, comment.close)
+  })
+
+  if follows_comment or ends_with_mark(passed, @terminator) { none } else { @script[at - 1] }
+}
+
 fn Lexer.longest_opener(self, start: Size) -> Opener? {
   require start < @script.size
   claim if result is some(opener) { @holds_opener(start, opener) }
@@ -281,8 +301,7 @@ fn Lexer.name_start(self, start: Size, prefix: PlaceholderPrefix) -> Size? {
   if not is_name_byte(initial) { return none }
   if prefix.is_reserved { return at }
   if initial.is_digit() { return none }
-  previous = @script.get(start - 1) else return at
-  if @script.bytes[..start] == byte_order_mark.bytes { return at }
+  previous = @code_before(start) else return at
   if previous == prefix.mark[0] or is_word_byte(previous) or value_ends.has(previous) {
     none
   } else {

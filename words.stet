@@ -1,5 +1,7 @@
 // What every dialect has in common: spaces and words.
 
+import ./dialect { Mark }
+
 pub const byte_order_mark = "\u{feff}"
 
 pub const spaces = ascii_set(" \t\n\r\u{b}\u{c}")
@@ -15,6 +17,12 @@ pub fn is_word_byte(byte: u8) -> Bool {
   claim result == (byte.is_letter() or byte.is_digit() or byte is '_' | '$' | 128..=255)
 
   is_name_byte(byte) or byte == '$'
+}
+
+// CARGO doesn't end with the mark GO.
+pub fn ends_with_mark(text: [u8], mark: Mark) -> Bool {
+  rest = text.strip_suffix(mark) else return false
+  not (is_ascii_name_byte(mark[0]) and rest.last() is some(previous) and is_word_byte(previous))
 }
 
 // Returns the text between two offsets at which tokens start or end.

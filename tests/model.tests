@@ -16,7 +16,7 @@ type Role = blank | terminator | plain | sealed | placeholder(Text)
 
 data Piece { role: Role, start: Size, end: Size, marker_count: Int = 0 }
 
-type Model { script: Text, dialect: Dialect }
+type Model { script: Text, dialect: Dialect, last_command_end: Int = 0 }
 
 fn is_space(byte: u8) -> Bool { byte is ' ' | 9..=13 }
 fn is_plain_letter(byte: u8) -> Bool { byte.is_letter() or byte.is_digit() or byte == '_' }
@@ -44,6 +44,25 @@ fn Model.error(self, at: Size, problem: Problem) -> ScriptError {
 fn Model.has_terminator(self, at: Int) -> Bool {
   end = at + @dialect.terminator.size
   @has(at, @dialect.terminator) and not (is_plain_letter(@byte(end - 1)) and is_letter(@byte(end)))
+}
+
+// What isn't code is taken for a space.
+fn Model.previous(self, at: Int) -> u8 {
+  from = max(@last_command_end, if @has(0, "\u{feff}") { 3 } else { 0 })
+  var endings: List<Text> = [@dialect.terminator]
+  for rule in @dialect.rules {
+    if rule is :block_comment(comment) { endings.push(comment.close) }
+  }
+
+  for ending in endings {
+    start = at - ending.size
+    is_in_word = start > from and (is_letter(@byte(start - 1)) or @byte(start - 1) == '$')
+    if start >= from and @has(start, ending) and not (is_in_word and is_plain_letter(ending[0])) {
+      return ' '
+    }
+  }
+
+  if at == from { ' ' } else { @byte(at - 1) }
 }
 
 fn Model.word_end(self, start: Int) -> Int {
@@ -78,7 +97,7 @@ fn Model.opener_size(self, at: Int, rule: Rule) -> Int {
   match rule {
     :line_comment(comment) if comment.needs_space and not is_space(next) => 0
     :placeholder(prefix) => {
-      previous = if @text(0, at) == "\u{feff}" { ' ' } else { @byte(at - 1) }
+      previous = @previous(at)
       is_other_use =
         next.is_digit() or is_letter(previous) or "$)]'\"`".has(previous) or previous == mark[0]
       if is_letter(next) and (prefix.is_reserved or not is_other_use) { mark.size } else { 0 }
@@ -213,7 +232,7 @@ fn Model.phrase_end(self, first: Piece, phrase: Phrase) -> Int? fails ScriptErro
   }
 
   is_word = first.role is :plain and is_letter(@byte(first.start))
-  if is_word and @byte(first.start - 1) is '.' | '@' { none } else { end }
+  if is_word and @previous(first.start) is '.' | '@' { none } else { end }
 }
 
 fn Model.keyword_end(self, first: Piece, block: Block, phrases: [Phrase]) -> Int?
@@ -295,6 +314,7 @@ fn Model.follow_command(edit self, first: Piece) -> Int? fails ScriptError {
     (new, end) = @argument(command, @phrase_end(first, command.keyword) else continue)
     if new.is_empty() { fail @error(first.start, :malformed_command) }
     @dialect.terminator = new
+    @last_command_end = end
     return end
   }
 
