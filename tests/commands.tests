@@ -55,6 +55,32 @@ test "a command may end with the old terminator" {
     == ["a; b", "SET x", "c"]
 }
 
+test "a command ends at the old terminator, whatever comes straight after that" {
+  expect texts("SET TERM ^;a;\nb^SET TERM ;^c; d", firebird) == ["a;\nb", "c", "d"]
+  expect texts("SET TERM ^;{each("-- why", "/* why */", " ;a^")}\nb^", firebird).last() == "b"
+  expect texts("SET TERM ;; ; a; b;; c", firebird) == ["a; b", "c"]
+}
+
+test "an old terminator that's a word only ends a command as a whole word" {
+  dialect = Dialect { ..firebird, terminator: "GO" }
+  expect texts("SET TERM CARGO GO a CARGO SET TERM ^CARGO b^", dialect) == ["a", "b"]
+  expect split(each("SET TERM ^ GOTO a^", "SET TERM CARGO"), dialect) fails ScriptError {
+    problem: :malformed_command,
+    ..,
+  }
+}
+
+test "a quoted terminator runs to its closer, which has to be on the same line" {
+  expect texts("DELIMITER 'a b'\nx a b y", mysql) == ["x", "y"]
+  expect texts("DELIMITER '//'-- why\nx; y// z", mysql) == ["x; y", "z"]
+  expect texts("SET TERM '^;';x; y^; z", firebird) == ["x; y", "z"]
+  expect split(each("DELIMITER '//\na//b//", "DELIMITER '//\n'"), mysql) fails ScriptError {
+    problem: :malformed_command,
+    line: 1,
+    offset: 0,
+  }
+}
+
 test "a command without a new terminator is an error" {
   expect split(
     "a;\n{each("DELIMITER", "DELIMITER \n//", "DELIMITER ''")}",
