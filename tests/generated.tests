@@ -40,6 +40,8 @@ type Choice = Int where 0 <= it < 12
 // Whether a space follows a part that needs none.
 type Gap = spaced | tight
 
+type Spelling = bare | quoted
+
 type Part =
   | word(Choice)
   | string(Choice, Noises)
@@ -52,9 +54,9 @@ type Part =
   | terminator(Gap)
   | open_block(Choice)
   | close_block
-  | change_terminator(Choice)
+  | change_terminator(Choice, Spelling, Gap)
 
-const terminators: List<Text> = [";", "//", "§", "^^", "@@"]
+const terminators: List<Text> = [";", "//", "§", "^^", "@@", "| |", "!;"]
 
 data Expected {
   text: Text,
@@ -120,7 +122,10 @@ fn Writer.write(edit self, part: Part) {
       @code(opener)
     }
     :close_block => if @open.pop() is some(block) { @code(block.closer) }
-    :change_terminator(choice) => @change_terminator(pick(choice, terminators))
+    :change_terminator(choice, spelling, gap) => {
+      @change_terminator(pick(choice, terminators), spelling, gap)
+      return
+    }
   }
 
   @blank(" ")
@@ -179,13 +184,22 @@ fn Writer.end_statement(edit self) {
   if @current.take() is some(statement) { @finished.push(statement) }
 }
 
-fn Writer.change_terminator(edit self, new: Str) {
+fn Writer.change_terminator(edit self, new: Str, spelling: Spelling, gap: Gap) {
   command = @syntax.command else return
   if @current is not none { return }
-  @blank(match command {
-    :delimiter => "DELIMITER {new}\n"
-    :set_term => "SET TERM {new} {@terminator}\n"
-  })
+  is_quoted = spelling is :quoted or new.has(' ') or new.bytes[1..].contains(@terminator)
+  argument = if is_quoted { "'{new}'" } else { "{new}" }
+  match command {
+    :delimiter => {
+      @blank("DELIMITER {argument}")
+      if gap is :spaced or not is_quoted { @blank("\n") }
+    }
+    :set_term => {
+      space = if gap is :spaced or new == @terminator { " " } else { "" }
+      @blank("SET TERM {argument}{space}{@terminator}")
+      if gap is :spaced or @terminator == "GO" { @blank("\n") }
+    }
+  }
 
   @terminator = new
 }
