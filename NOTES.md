@@ -19,7 +19,10 @@
 6. No script makes the package crash or hang.
 
 ## Other rules
-- A new terminator ends at the first space. If it's wrapped in one of the dialect's quotes, they're dropped.
+- A new terminator ends at the first space, or at the old terminator if the command ends with that.
+  It may start with the old one, as in `SET TERM ;; ;`.
+- A new terminator that starts with one of the dialect's quotes is the text inside it, as it's
+  written. The quote has to close on that line.
 - What follows a terminator command on its line is read as more of the script, and not thrown away.
 - A terminator is matched in its exact case. One made of letters, such as `GO`, is only found as a whole word.
 - A terminator or an opener that starts with a space or a line break isn't found between tokens.

@@ -1,10 +1,11 @@
 // Reads the lines that change the terminator.
 
-import ./dialect { Mark, Rule, TerminatorCommand }
+import ./dialect { Mark, Quote, TerminatorCommand }
+import ./enclosures { quote_end }
 import ./phrases { phrase_end }
 import ./problems { ScriptError, error_at }
 import ./tokens { Lexer, Token }
-import ./words { between, spaces }
+import ./words { between, line_ends, spaces }
 
 const spaces_in_line = ascii_set(" \t")
 
@@ -45,33 +46,66 @@ fn read_argument(lexer: Lexer, command: TerminatorCommand, keyword_end: Size) ->
   require keyword_end <= lexer.script.size
   proved require lexer.script.bytes.is_boundary(keyword_end)
   claim if result is some(change) { stays_on_line(lexer, keyword_end, change.end) }
+  claim if result is some(change) { lexer.script.bytes.is_boundary(change.end) }
 
   script = lexer.script.bytes
   start = script.skip(keyword_end, spaces_in_line)
-  var end = start + script[start..].find_in_or_end(spaces)
-  var argument = between(lexer.script, start, end)
-  if command.is_terminated {
-    // The old terminator stands apart, as in `SET TERM ^ ;`, or is attached, as in `SET TERM ^;`.
-    after = script.skip(end, spaces_in_line)
-    if script[after..].starts_with(lexer.terminator) {
-      end = after + lexer.terminator.size
-    } else {
-      argument = try argument.strip_suffix(lexer.terminator)
-    }
+  if start == script.size { return none }
+  argument = if lexer.longest_opener(start) is some(opener) and opener.rule is :quote(quote) {
+    try quoted_argument(lexer.script, opener.end, quote)
+  } else {
+    try bare_argument(lexer, command, start)
   }
 
-  Change { terminator: try Mark.of(unquoted(argument, lexer.rules)), end }
+  if script[start..argument.end].find_in(line_ends) is not none { return none }
+  if not command.is_terminated { return argument }
+
+  // The old terminator stands apart, as in `SET TERM ^ ;`, or is attached, as in `SET TERM ^;`.
+  after = script.skip(argument.end, spaces_in_line)
+  if after == script.size or not lexer.has_terminator_at(after) { return none }
+  proof utf8_match(lexer.script, lexer.terminator, after)
+  Change { ..argument, end: after + lexer.terminator.size }
 }
 
 // MySQL's client reads `DELIMITER '//'` as `DELIMITER //`.
-fn unquoted(argument: Str, rules: [Rule]) -> Str {
-  for rule in rules {
-    :quote(quote) = rule else continue
-    rest = argument.strip_prefix(quote.open) else continue
-    if rest.strip_suffix(quote.close) is some(inside) { return inside }
+fn quoted_argument(script: Str, inside: Size, quote: Quote) -> Change? {
+  proved require script.bytes.is_boundary(inside)
+  claim if result is some(change) { ends_within(script, inside, change) }
+
+  end = try quote_end(script, inside, quote)
+  proof utf8_match(script, quote.close, end - quote.close.size)
+  Change { terminator: try Mark.of(between(script, inside, end - quote.close.size)), end }
+}
+
+fn bare_argument(lexer: Lexer, command: TerminatorCommand, start: Size) -> Change? {
+  require start <= lexer.script.size
+  proved require lexer.script.bytes.is_boundary(start)
+  claim if result is some(change) { ends_within(lexer.script, start, change) }
+
+  script = lexer.script.bytes
+  var end = start
+
+  // The new terminator may start with the old one, as in `SET TERM ;; ;`.
+  while command.is_terminated and end < script.size and lexer.has_terminator_at(end) {
+    invariant start <= end <= script.size and script.is_boundary(end)
+
+    proof utf8_match(lexer.script, lexer.terminator, end)
+    end += lexer.terminator.size
   }
 
-  argument
+  // Whole words are passed over, since GO doesn't end `SET TERM CARGO`.
+  while end < script.size and not spaces.has(script[end]) {
+    invariant start <= end <= script.size and script.is_boundary(end)
+
+    if command.is_terminated and lexer.has_terminator_at(end) { break }
+    end = lexer.plain_token(end).end
+  }
+
+  Change { terminator: try Mark.of(between(lexer.script, start, end)), end }
+}
+
+spec fn ends_within(script: [u8], start: Int, change: Change) -> Bool {
+  start <= change.end <= script.size and script.is_boundary(change.end)
 }
 
 // The old terminator can end a command, and a caller's first one may have a line break in it.

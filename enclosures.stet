@@ -2,9 +2,7 @@
 // and returns the offset just after the closer, or none if the script ends first.
 
 import ./dialect { BlockComment, LineComment, Quote, TagFrame }
-import ./words { appears_in_any_case, spaces }
-
-const line_ends = ascii_set("\r\n")
+import ./words { appears_in_any_case, line_ends, spaces }
 
 pub fn quote_end(script: Str, inside: Size, quote: Quote) -> Size? {
   claim if result is some(end) { end == closer_of(script, inside, quote) + quote.close.size }

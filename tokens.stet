@@ -39,7 +39,7 @@ pub data Lexer {
 }
 
 // A rule whose opener has matched, and the offset just after that opener.
-data Opener { rule: read Rule, end: Size }
+pub data Opener { rule: read Rule, end: Size }
 
 pub fn Lexer.token_at(self, start: Size) -> Token fails ScriptError {
   require start < @script.size
@@ -210,7 +210,7 @@ pub fn Lexer.code_before(self, at: Size) -> u8? {
   if follows_comment or ends_with_mark(passed, @terminator) { none } else { @script[at - 1] }
 }
 
-fn Lexer.longest_opener(self, start: Size) -> Opener? {
+pub fn Lexer.longest_opener(self, start: Size) -> Opener? {
   require start < @script.size
   claim if result is some(opener) { @holds_opener(start, opener) }
   claim if result is some(opener) {
@@ -396,7 +396,7 @@ fn Lexer.holds_inner_marker(self, token: Token) -> Bool {
   if token.kind is :placeholder(_) { @has_marker_at(token.start) } else { @holds_marker(token) }
 }
 
-fn Lexer.plain_token(self, start: Size) -> Token {
+pub fn Lexer.plain_token(self, start: Size) -> Token {
   require start < @script.size
 
   if is_name_byte(@script[start]) {
@@ -407,7 +407,7 @@ fn Lexer.plain_token(self, start: Size) -> Token {
 }
 
 // A terminator that's a word, such as GO, isn't found at the start of GOTO.
-fn Lexer.has_terminator_at(self, at: Size) -> Bool {
+pub fn Lexer.has_terminator_at(self, at: Size) -> Bool {
   require at < @script.size
   claim if result { appears_at(@script, @terminator, at) }
   claim if not is_ascii_name_byte(@terminator[@terminator.size - 1]) {

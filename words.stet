@@ -6,6 +6,8 @@ pub const byte_order_mark = "\u{feff}"
 
 pub const spaces = ascii_set(" \t\n\r\u{b}\u{c}")
 
+pub const line_ends = ascii_set("\r\n")
+
 pub fn is_ascii_name_byte(byte: u8) -> Bool { byte is 'a'..='z' | 'A'..='Z' | '0'..='9' | '_' }
 
 // Databases take every character beyond ASCII for a letter.

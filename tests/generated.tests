@@ -192,10 +192,11 @@ fn Writer.change_terminator(edit self, new: Str, spelling: Spelling, gap: Gap) {
   match command {
     :delimiter => {
       @blank("DELIMITER {argument}")
-      if gap is :spaced or not is_quoted { @blank("\n") }
+      @blank(if gap is :tight and is_quoted { "/**/" } else { "\n" })
     }
     :set_term => {
-      space = if gap is :spaced or new == @terminator { " " } else { "" }
+      would_join = argument == @terminator or (argument == "§" and @terminator == "GO")
+      space = if gap is :spaced or would_join { " " } else { "" }
       @blank("SET TERM {argument}{space}{@terminator}")
       if gap is :spaced or @terminator == "GO" { @blank("\n") }
     }

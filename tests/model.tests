@@ -115,10 +115,15 @@ fn Model.opener_size(self, at: Int, rule: Rule) -> Int {
   }
 }
 
+fn Model.best_rule(self, at: Int) -> Rule? {
+  sizes = @dialect.rules.map(rule => @opener_size(at, rule))
+  longest = try sizes.max()
+  @dialect.rules[try sizes.find_last_where(size => size > 0 and size == longest)]
+}
+
 fn Model.piece(self, start: Size, is_inner: Bool = false) -> Piece fails ScriptError {
   if is_space(@byte(start)) { return Piece { role: :blank, start, end: start + 1 } }
-  sizes = @dialect.rules.map(rule => @opener_size(start, rule))
-  longest = sizes.max() else 0
+  longest = @dialect.rules.map(rule => @opener_size(start, rule)).max() else 0
   if not is_inner and @has_terminator(start) and @dialect.terminator.size >= longest {
     end = start + @dialect.terminator.size
     return Piece { role: :terminator, start, end, marker_count: @markers_in(start, end) }
@@ -130,7 +135,7 @@ fn Model.piece(self, start: Size, is_inner: Bool = false) -> Piece fails ScriptE
   }
 
   var end = start + longest
-  match @dialect.rules[sizes.find_last_where(size => size == longest) else panic("it's there")] {
+  match @best_rule(start) else panic("it's there") {
     :quote(quote) => {
       loop {
         end = @quoted_part_end(end, quote) else fail @error(start, :unclosed_quote)
@@ -285,27 +290,23 @@ fn Model.statement(self, offset: Size) -> Modeled fails ScriptError {
 fn Model.argument(self, command: TerminatorCommand, keyword_end: Int) -> (Text, Int) {
   var start = keyword_end
   while @has(start, " ") or @has(start, "\t") { start += 1 }
-  var end = start
-  while not is_space(@byte(end)) { end += 1 }
-  var new = @text(start, end)
-  if command.is_terminated {
-    var next = end
-    while @has(next, " ") or @has(next, "\t") { next += 1 }
-    if @has(next, @dialect.terminator) {
-      end = next + @dialect.terminator.size
-    } else {
-      new = new.strip_suffix(@dialect.terminator) else ""
+  var end = start, new = ""
+  if @best_rule(start) is some(:quote(quote)) {
+    end = (@piece(start, is_inner: true) catch _ { return ("", start) }).end
+    new = @text(start + quote.open.size, end - quote.close.size)
+  } else {
+    while command.is_terminated and @has_terminator(end) { end += @dialect.terminator.size }
+    while not is_space(@byte(end)) and not (command.is_terminated and @has_terminator(end)) {
+      end = if is_letter(@byte(end)) { @word_end(end) } else { end + 1 }
     }
+
+    new = @text(start, end)
   }
 
-  for rule in @dialect.rules {
-    :quote(quote) = rule else continue
-    if new.strip_prefix(quote.open)?.strip_suffix(quote.close) is some(inside) {
-      return (inside, end)
-    }
-  }
-
-  (new, end)
+  if new.has('\n') or new.has('\r') { return ("", end) }
+  if not command.is_terminated { return (new, end) }
+  while @has(end, " ") or @has(end, "\t") { end += 1 }
+  if @has_terminator(end) { (new, end + @dialect.terminator.size) } else { ("", end) }
 }
 
 // Follows the command that starts with the piece, if one does, and returns its end.
