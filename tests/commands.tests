@@ -92,3 +92,8 @@ test "a command without a new terminator is an error" {
     offset: 0,
   }
 }
+
+test "a terminator that would make splitting crawl is refused" {
+  huge = "/".repeat(500_000) + "!"
+  expect split("a;\nDELIMITER {huge}\nb", mysql) fails ScriptError { line: 2, offset: 3, .. }
+}
