@@ -23,11 +23,12 @@ pub fn read_command(lexer: Lexer, commands: [TerminatorCommand], first: Token) -
     first.end <= change.end <= lexer.script.size and lexer.script.bytes.is_boundary(change.end)
   }
 
-  // A command needs its keyword, and takes nothing from the lines after that.
+  // A command needs its keyword, takes nothing from the lines after that, and keeps to its limit.
   claim if succeeds and result is some(change) {
     any command in commands {
       phrase_end(lexer, first, command.keyword) returns some(keyword_end)
         and stays_on_line(lexer, keyword_end, change.end)
+        and change.terminator.size <= command.max_size
     }
   }
 

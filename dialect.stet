@@ -95,6 +95,9 @@ pub data TerminatorCommand {
   keyword: Phrase,
   // Whether the command ends with the old terminator, as Firebird's `SET TERM ^ ;` does.
   is_terminated: Bool = false,
+  // The most bytes in a new terminator. Each symbol is compared with it, so a script that could set
+  // a huge one could take minutes to split.
+  max_size: Size = 64,
 }
 
 // The forms of positional marker: ?, ?1, $1, :1 and @p1.
