@@ -7,8 +7,8 @@
   most databases, and `NULL` in its place would make `NOT IN` match no row.
 - The spec doesn't say what happens to a statement that has positional markers already. Rewriting it
   is refused, since the binding list would have no entry for them.
-- The spec gives no limit on a terminator's length, so there's none. But a script that sets a huge
-  one can be very slow: 1.5 MB with a 500 KB terminator took 30 s. Should rule 6 have a limit?
+- The spec gives no limit on a terminator's length, but a huge one would break rule 6. So a script
+  may set one of at most 64 bytes, unless the table gives its command another `max_size`.
 
 ## Rules that must always hold
 1. A terminator inside a string, a comment or an open block never ends a statement.

@@ -35,7 +35,7 @@ demo/main.stet is a slightly longer program.
 | `statement.bind(arguments)` | Does the same from your own values, of any type, and returns the `text` and the `values` in order. |
 
 `split` fails with a `ScriptError`, which has the `problem`, `line` and `offset`, for an unclosed
-quote, comment or block, or a terminator command with no terminator. `rewrite` and `bind` fail with
+quote, comment or block, or a terminator command that's malformed or over its `max_size`. `rewrite` and `bind` fail with
 a `RewriteError` for an empty list, a missing argument, a statement that has the dialect's markers
 already, or a marker that would land in a comment. A migration tool has nothing to bind, and just
 sends `statement.text`.
@@ -113,7 +113,7 @@ comment is one token.
   are in order and don't overlap.
 - No code is lost. All that's left out is a byte order mark, spaces, comments, terminators and
   terminator commands. A command takes nothing from the lines after its keyword, unless the
-  terminator has a line break in it.
+  terminator has a line break in it, and never sets a terminator that's over its `max_size`.
 - A statement is made of whole tokens, so it never ends in a string or a comment. It ends with the
   last code before the first terminator that's outside every block, or before the script's end.
 - A statement lists each of its tokens that's a placeholder, with its name, and nothing else. So

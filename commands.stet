@@ -36,8 +36,13 @@ pub fn read_command(lexer: Lexer, commands: [TerminatorCommand], first: Token) -
 
   for command in commands {
     keyword_end = phrase_end(lexer, first, command.keyword) else continue
-    return read_argument(lexer, command, keyword_end)
+    change = read_argument(lexer, command, keyword_end)
       else fail error_at(lexer.script, first.start, :malformed_command)
+    if change.terminator.size > command.max_size {
+      fail error_at(lexer.script, first.start, :long_terminator)
+    }
+
+    return change
   }
 
   none

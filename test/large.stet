@@ -17,6 +17,9 @@ fn main() {
   changes = splitter.split("DELIMITER //\na; b//\nDELIMITER ;\nc;\n".repeat(count), mysql)
   check(changes.size == 2 * count, "many changes of terminator")
 
+  nearly = splitter.split("DELIMITER {"/".repeat(63)}!\n" + "/".repeat(10 * count), mysql)
+  check(nearly.size == 1, "the longest terminator, which nearly matches everywhere")
+
   blocks = splitter.split("(;".repeat(count) + ")".repeat(count), postgres)
   check(blocks.size == 1, "deep blocks")
 

@@ -95,5 +95,18 @@ test "a command without a new terminator is an error" {
 
 test "a terminator that would make splitting crawl is refused" {
   huge = "/".repeat(500_000) + "!"
-  expect split("a;\nDELIMITER {huge}\nb", mysql) fails ScriptError { line: 2, offset: 3, .. }
+  expect split("a;\nDELIMITER {huge}\nb", mysql) fails ScriptError {
+    problem: :long_terminator,
+    line: 2,
+    offset: 3,
+  }
+}
+
+test "a terminator may be as long as the command allows, which is 64 bytes unless it says" {
+  longest = "/".repeat(64)
+  expect texts("DELIMITER {longest}\na{longest}b", mysql) == ["a", "b"]
+  expect split("DELIMITER {longest}/", mysql) fails ScriptError { problem: :long_terminator, .. }
+  roomy = TerminatorCommand { keyword: "DELIMITER", max_size: 65 }
+  expect texts("DELIMITER {longest}/\na", Dialect { ..mysql, terminator_commands: [roomy] })
+    == ["a"]
 }

@@ -314,6 +314,7 @@ fn Model.follow_command(edit self, first: Piece) -> Int? fails ScriptError {
   for command in copy @dialect.terminator_commands {
     (new, end) = @argument(command, @phrase_end(first, command.keyword) else continue)
     if new.is_empty() { fail @error(first.start, :malformed_command) }
+    if new.size > command.max_size { fail @error(first.start, :long_terminator) }
     @dialect.terminator = new
     @last_command_end = end
     return end

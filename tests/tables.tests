@@ -64,7 +64,7 @@ fn any_dialect() -> Dialect {
     blocks: List.filled_by(Sim.below(4), _ => any_block()),
     terminator: if any_bool() { ";" } else { sim.one_of(marks) },
     terminator_commands: [
-      TerminatorCommand { keyword: "DELIMITER" },
+      TerminatorCommand { keyword: "DELIMITER", max_size: if any_bool() { 64 } else { 2 } },
       TerminatorCommand { keyword: "SET TERM", is_terminated: true },
     ],
     marker: sim.one_of(Marker.all),
