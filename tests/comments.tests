@@ -36,6 +36,12 @@ test "a comment may open with a word" {
   expect texts("rem a;\nREMOVE theorem b; c", dialect) == ["REMOVE theorem b", "c"]
 }
 
+test "a comment may open with a space or a line break" {
+  open = each("\n*", " #")
+  dialect = Dialect { ..mysql, rules: [:line_comment(LineComment { open })] }
+  expect texts("a* {open} it; is\nb#; c", dialect) == ["a* {open} it; is\nb#", "c"]
+}
+
 test "an executable comment is kept as code" {
   code = each(
     "/*!40101 SET NAMES utf8 */",

@@ -31,3 +31,11 @@ test "a terminator that's a word isn't found inside other words" {
   dialect = Dialect { ..postgres, terminator: "GO" }
   expect texts("GOTO CARGO\nGO\nb\nGO", dialect) == ["GOTO CARGO", "b"]
 }
+
+test "a terminator may start with a line break" {
+  dialect = Dialect { ..postgres, terminator: "\nGO" }
+  expect texts("SELECT GO, t.GO \r\nGO\r\na\nGOTO b -- c\nGO\n'\nGO'", dialect)
+    == ["SELECT GO, t.GO", "a\nGOTO b", "'\nGO'"]
+  expect texts("a b\n\n (c\nd) \ne", Dialect { ..postgres, terminator: "\n" })
+    == ["a b", "(c\nd)", "e"]
+}
