@@ -107,10 +107,12 @@ pub fn Lexer.token_at(self, start: Size) -> Token fails ScriptError {
     succeeds and result.kind == :placeholder(opener.end) and @is_word(opener.end, result.end)
   }
 
-  // Nothing else is a comment, a string or a placeholder, and no code is taken for a space.
+  // Nothing else is a comment, a string or a placeholder, and nothing else is taken for a space.
   claim if @winning_opener(start) is none {
     succeeds and match result.kind {
-      :space => every at in start..result.end { spaces.has(@script[at]) }
+      :space => every at in start..result.end {
+        spaces.has(@script[at]) and not @has_terminator_at(at) and @longest_opener(at) is none
+      }
       :terminator => @script.bytes[start..result.end] == @terminator.bytes
       :word => @is_word(start, result.end) and not @has_terminator_at(start)
       :symbol => result.end == start + 1 and not @has_terminator_at(start)
@@ -508,11 +510,11 @@ spec fn Lexer.tagged_closer(self, start: Int, inside: Int, string: TaggedString)
   string.close.before.bytes + tag + string.close.after.bytes
 }
 
-// The opener that starts here, unless a space or the terminator comes first.
+// The opener that starts here, unless the terminator comes first.
 spec fn Lexer.winning_opener(self, start: Size) -> Opener? {
   require start < @script.size
 
   opener = try @longest_opener(start)
   is_terminator = @has_terminator_at(start) and opener.end <= start + @terminator.size
-  if spaces.has(@script[start]) or is_terminator { none } else { opener }
+  if is_terminator { none } else { opener }
 }
