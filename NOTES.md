@@ -25,7 +25,8 @@
   written. The quote has to close on that line.
 - What follows a terminator command on its line is read as more of the script, and not thrown away.
 - A terminator is matched in its exact case. One made of letters, such as `GO`, is only found as a whole word.
-- A terminator or an opener that starts with a space or a line break isn't found between tokens.
+- A terminator or an opener may start with a space or a line break, so `"\nGO"` only counts at the
+  start of a line other than the first.
 - A terminator that's the whole of a block's closer only closes the block, and the statement goes on.
 - A word that directly follows `.` or `@` is never a block keyword.
 - That rule, and the one for a prefix after a value, pass over a terminator, a terminator command or a

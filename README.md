@@ -101,7 +101,7 @@ comment is one token.
 
 **Strings and comments**
 - Where a token starts, each of the table's rules is tried, and the longest opener wins. The opener
-  of a quote or a comment is always recognized there, unless a space or the terminator wins.
+  of a quote or a comment is always recognized there, unless the terminator wins.
 - A quote runs to the first closer that's neither doubled, escaped nor followed by a continuation,
   and a tagged string to the first closer with its tag. If there's none, that's an error at the opener.
 - A line comment runs to its line's end, a flat comment to its first closer, and a nested one to the

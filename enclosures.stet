@@ -47,23 +47,22 @@ fn resumption(script: Str, closer_end: Size, quote: Quote) -> Size? {
   }
 
   continuation = try quote.continuation
-  var at = closer_end
+  var at = closer_end, is_later_line = false
   while at < script.size {
-    if spaces.has(script[at]) {
-      at += 1
+    if is_later_line and script.bytes[at..].starts_with(continuation.open) {
+      return at + continuation.open.size
     } else if script.bytes[at..].starts_with(continuation.line_comment) {
-      at += 1 + script.bytes[at + 1..].find_in_or_end(line_ends)
+      at += continuation.line_comment.size
+      at += script.bytes[at..].find_in_or_end(line_ends)
+    } else if spaces.has(script[at]) {
+      if line_ends.has(script[at]) { is_later_line = true }
+      at += 1
     } else {
       break
     }
   }
 
-  has_line_break = script.bytes[closer_end..at].find_in(line_ends) is not none
-  if has_line_break and script.bytes[at..].starts_with(continuation.open) {
-    at + continuation.open.size
-  } else {
-    none
-  }
+  none
 }
 
 // Where the first closer is that's neither doubled, escaped nor followed by more of the string, or

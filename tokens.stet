@@ -120,10 +120,6 @@ pub fn Lexer.token_at(self, start: Size) -> Token fails ScriptError {
     }
   }
 
-  if spaces.has(@script[start]) {
-    return Token { kind: :space, start, end: @script.bytes.skip(start, spaces) }
-  }
-
   opener = @longest_opener(start)
   terminator_end = start + @terminator.size
   if @has_terminator_at(start) and (opener?.end else start) <= terminator_end {
@@ -134,6 +130,8 @@ pub fn Lexer.token_at(self, start: Size) -> Token fails ScriptError {
     } else {
       @opened_token(start, found)
     }
+  } else if spaces.has(@script[start]) {
+    Token { kind: :space, start, end: @space_end(start + 1) }
   } else {
     @plain_token(start)
   }
@@ -419,6 +417,24 @@ pub fn Lexer.has_terminator_at(self, at: Size) -> Bool {
   if not @script.bytes[at..].starts_with(@terminator) { return false }
   end = at + @terminator.size
   not (is_ascii_name_byte(@script[end - 1]) and end < @script.size and is_name_byte(@script[end]))
+}
+
+fn Lexer.space_end(self, from: Size) -> Size {
+  require from <= @script.size
+  claim from <= result <= @script.size and every at in from..result { @is_plain_space(at) }
+
+  for at in from..@script.size {
+    if not @is_plain_space(at) { return at }
+  }
+
+  @script.size
+}
+
+// A terminator or an opener may start with a space or a line break.
+fn Lexer.is_plain_space(self, at: Size) -> Bool {
+  require at < @script.size
+
+  spaces.has(@script[at]) and not @has_terminator_at(at) and @longest_opener(at) is none
 }
 
 // A terminator such as $$ cuts a word short, as in END$$, but GO doesn't cut CARGO.

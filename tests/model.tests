@@ -46,7 +46,7 @@ fn Model.has_terminator(self, at: Int) -> Bool {
   @has(at, @dialect.terminator) and not (is_plain_letter(@byte(end - 1)) and is_letter(@byte(end)))
 }
 
-// What isn't code is taken for a space.
+// What isn't code is taken for a zero, which no rule looks for.
 fn Model.previous(self, at: Int) -> u8 {
   from = max(@last_command_end, if @has(0, "\u{feff}") { 3 } else { 0 })
   var endings: List<Text> = [@dialect.terminator]
@@ -58,11 +58,11 @@ fn Model.previous(self, at: Int) -> u8 {
     start = at - ending.size
     is_in_word = start > from and (is_letter(@byte(start - 1)) or @byte(start - 1) == '$')
     if start >= from and @has(start, ending) and not (is_in_word and is_plain_letter(ending[0])) {
-      return ' '
+      return 0
     }
   }
 
-  if at == from { ' ' } else { @byte(at - 1) }
+  if at == from { 0 } else { @byte(at - 1) }
 }
 
 fn Model.word_end(self, start: Int) -> Int {
@@ -122,7 +122,6 @@ fn Model.best_rule(self, at: Int) -> Rule? {
 }
 
 fn Model.piece(self, start: Size, is_inner: Bool = false) -> Piece fails ScriptError {
-  if is_space(@byte(start)) { return Piece { role: :blank, start, end: start + 1 } }
   longest = @dialect.rules.map(rule => @opener_size(start, rule)).max() else 0
   if not is_inner and @has_terminator(start) and @dialect.terminator.size >= longest {
     end = start + @dialect.terminator.size
@@ -130,6 +129,7 @@ fn Model.piece(self, start: Size, is_inner: Bool = false) -> Piece fails ScriptE
   }
 
   if longest == 0 {
+    if is_space(@byte(start)) { return Piece { role: :blank, start, end: start + 1 } }
     end = if is_letter(@byte(start)) { @word_end(start) } else { start + 1 }
     return Piece { role: :plain, start, end, marker_count: @markers_in(start, start + 1) }
   }
@@ -182,20 +182,20 @@ fn Model.quoted_part_end(self, inside: Int, quote: Quote) -> Int? {
 
 fn Model.next_part(self, part_end: Int, quote: Quote) -> Int? {
   continuation = try quote.continuation
-  var is_later_line = false, is_in_comment = false
-  for at in part_end..@script.size {
-    if @byte(at) is '\n' | '\r' {
-      is_later_line = true
-      is_in_comment = false
-    } else if @has(at, continuation.line_comment) {
-      is_in_comment = true
-    } else if not is_in_comment and not is_space(@byte(at)) {
-      if not is_later_line or not @has(at, continuation.open) { return none }
-      return at + continuation.open.size
+  var at = part_end, gap = ""
+  while not (@has(at, continuation.open) and (gap.has('\n') or gap.has('\r'))) {
+    if @has(at, continuation.line_comment) {
+      at += continuation.line_comment.size
+      while at < @script.size and @byte(at) is not '\n' | '\r' { at += 1 }
+    } else if at < @script.size and is_space(@byte(at)) {
+      gap.add(@text(at, at + 1))
+      at += 1
+    } else {
+      return none
     }
   }
 
-  none
+  at + continuation.open.size
 }
 
 fn Model.block_comment(self, start: Size, comment: BlockComment, is_inner: Bool) -> Piece
@@ -303,7 +303,7 @@ fn Model.argument(self, command: TerminatorCommand, keyword_end: Int) -> (Text, 
     new = @text(start, end)
   }
 
-  if new.has('\n') or new.has('\r') { return ("", end) }
+  if @text(start, end).has('\n') or @text(start, end).has('\r') { return ("", end) }
   if not command.is_terminated { return (new, end) }
   while @has(end, " ") or @has(end, "\t") { end += 1 }
   if @has_terminator(end) { (new, end + @dialect.terminator.size) } else { ("", end) }

@@ -1,4 +1,4 @@
-import ../dialect { Dialect, Quote, TagFrame, TaggedString, mysql, postgres, sqlite }
+import ../dialect { Continuation, Dialect, Quote, TagFrame, TaggedString, mysql, postgres, sqlite }
 import ../splitter { ScriptError, split }
 import ./helpers { texts }
 
@@ -72,3 +72,9 @@ test "an unclosed quote is an error at its opener" {
 
 expect "{ScriptError { problem: :unclosed_quote, line: 2, offset: 4 }}"
   == "line 2: this quote is never closed"
+
+test "a continuation's marks may start with a space" {
+  continuation = Continuation { open: " +'", line_comment: " #" }
+  dialect = Dialect { rules: [:quote(Quote { open: "<", close: ">", continuation })] }
+  expect texts("<a> # b\n +';>; c", dialect) == ["<a> # b\n +';>", "c"]
+}

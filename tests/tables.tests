@@ -11,7 +11,8 @@ import ../splitter { Placeholder, ScriptError, split }
 import ./model
 import ./syntaxes { syntaxes }
 
-const marks: List<Text> = `; ;; ' '' e' $ $$ /* */ /*! -- : @ ? § GO ( \`.words().map(each => each)
+const marks: List<Text> =
+  `; ;; ' '' e' $ $$ /* */ /*! -- : @ ? § GO ( \`.words().map(each => each) + [" #", "\n", "\nGO"]
 
 const phrases: List<Text> =
   "BEGIN,END,END IF,IF,IF ?,BEGIN;,; END,; END ;,;,(,),$ 1".split(',').map(each => each)
