@@ -78,3 +78,11 @@ test "a continuation's marks may start with a space" {
   dialect = Dialect { rules: [:quote(Quote { open: "<", close: ">", continuation })] }
   expect texts("<a> # b\n +';>; c", dialect) == ["<a> # b\n +';>", "c"]
 }
+
+test "a quote beyond ASCII opens straight after a word or a placeholder, unless it's a letter" {
+  guillemets = Quote { open: "«", close: "»" }
+  letters = Quote { open: "Ж'", close: "'", has_backslashes: true }
+  dialect = Dialect { ..postgres, rules: postgres.rules + [:quote(guillemets), :quote(letters)] }
+  statement = each("N«a; :b»", "é«;»", ":a«;»", ":«;»", `НОЖ'\'`)
+  expect texts("{statement}; c", dialect) == [statement, "c"]
+}

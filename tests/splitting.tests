@@ -39,3 +39,7 @@ test "a terminator may start with a line break" {
   expect texts("a b\n\n (c\nd) \ne", Dialect { ..postgres, terminator: "\n" })
     == ["a b", "(c\nd)", "e"]
 }
+
+test "a terminator beyond ASCII is never the start of a placeholder's name" {
+  expect texts("a :§b", Dialect { ..postgres, terminator: "§" }) == ["a :", "b"]
+}
