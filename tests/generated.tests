@@ -254,6 +254,21 @@ test "an unclosed quote is an error, whatever comes before it" (
     and error == writer.error_at(writer.script.size, :unclosed_quote)
 }
 
+test "a string, a comment or a terminator that starts with a symbol needs no space before it" (
+  choice: Choice,
+  noises: Noises,
+) {
+  syntax = syntaxes[each(0..syntaxes.size)]
+  dialect = Dialect { ..syntax.dialect, terminator: each(";", "§") }
+  enclosure = pick(choice, syntax.strings + syntax.comments + syntax.executable_comments)
+  if enclosure.open[0].is_letter() or enclosure.open[0] == '$' { return }
+  prefix = pick(choice, syntax.prefixes)
+  code = each("x", "x 1", "x é", "x {prefix}id", "x {prefix}")
+  statement = "{code}{enclosure.around(joined(noises))} {code}"
+  expect split("{statement}{dialect.terminator}y", dialect).map(each => each.text)
+    == [statement, "y"]
+}
+
 test "a block that's left open is an error at the innermost opener" (parts: List<Part>) {
   writer = written(parts)
   innermost = writer.open.last() else return
