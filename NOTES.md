@@ -34,6 +34,7 @@
 - A block's closer is ordinary code when that block isn't the innermost open one.
 - A byte order mark at the start of a script is skipped, and lines are counted by line feeds.
 - A placeholder's name is made of letters, digits, `_`, `$` and any character beyond ASCII, and keeps its case.
+  The terminator cuts it short, and so does an opener such as `«` that isn't a letter. Both cut a word too.
 - A marker that's there already counts wherever the server would read it, and `@P1` counts as `@p1` does.
   In an executable comment that's inside another, it counts even in a string.
 - A marker gets a space before it where it would join what's there, so `LIMIT:n` becomes `LIMIT ?`.

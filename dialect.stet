@@ -21,7 +21,8 @@ pub data Dialect {
 
 // Where several rules could start at one place, the longest opener wins. A tie goes to the
 // terminator, and then to the later rule, so a rule that's added to a table overrides the table's.
-// The letters in an opener match in either case, and never start in the middle of a word.
+// The ASCII letters in an opener match in either case. An opener that starts with a letter, a
+// digit, _ or $ isn't found in the middle of a word.
 pub type Rule =
   | quote(Quote)
   | tagged_string(TaggedString)

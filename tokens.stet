@@ -3,6 +3,8 @@
 
 part runs
 
+import unicode
+
 import ./dialect { BlockComment, Mark, Marker, PlaceholderPrefix, Rule, TagFrame, TaggedString }
 import ./enclosures { ends_at_first, ends_comment, ends_with_line }
 import ./problems { ScriptError, error_at, is_error_at }
@@ -288,6 +290,7 @@ fn Lexer.tagged_opener_end(self, start: Size, open: TagFrame) -> Size? {
     if @mark_end(at, open.after) is some(end) { return end }
     byte = @script[at]
     if not is_name_byte(byte) or (at == tag_start and byte.is_digit()) { break }
+    if @has_wide_symbol_at(at) { break }
   }
 
   none
@@ -298,7 +301,7 @@ fn Lexer.name_start(self, start: Size, prefix: PlaceholderPrefix) -> Size? {
 
   at = try @mark_end(start, prefix.mark)
   initial = try @script.get(at)
-  if not is_name_byte(initial) { return none }
+  if not is_name_byte(initial) or @cuts_word(at) { return none }
   if prefix.is_reserved { return at }
   if initial.is_digit() { return none }
   previous = @code_before(start) else return at
@@ -437,18 +440,44 @@ fn Lexer.is_plain_space(self, at: Size) -> Bool {
   spaces.has(@script[at]) and not @has_terminator_at(at) and @longest_opener(at) is none
 }
 
-// A terminator such as $$ cuts a word short, as in END$$, but GO doesn't cut CARGO.
 fn Lexer.word_end(self, from: Size) -> Size {
   require from <= @script.size
   claim @is_word(from, result) and @script.bytes.is_boundary(result)
 
   for at in from..@script.size {
-    byte = @script[at]
-    if is_ascii_name_byte(byte) { continue }
-    if not is_word_byte(byte) or @has_terminator_at(at) { return at }
+    if not is_word_byte(@script[at]) or @cuts_word(at) { return at }
   }
 
   @script.size
+}
+
+// A terminator such as $$ cuts a word short, as in END$$, but GO doesn't cut CARGO.
+fn Lexer.cuts_word(self, at: Size) -> Bool {
+  require at < @script.size
+
+  not is_ascii_name_byte(@script[at]) and (@has_terminator_at(at) or @has_wide_symbol_at(at))
+}
+
+// A character beyond ASCII is taken for a letter, unless it isn't one and starts an opener, as «
+// may.
+fn Lexer.has_wide_symbol_at(self, at: Size) -> Bool {
+  require at < @script.size
+  claim if result { @script.bytes.is_boundary(at) }
+
+  @script[at] >= 128
+    and @rules.any(rule => @mark_end(at, opening_mark(rule)) is not none)
+    and @script.bytes.decode_char(at) is some((character, _))
+    and not unicode.is_letter(character)
+}
+
+fn opening_mark(rule: Rule) -> Str {
+  match rule {
+    :quote(quote) => quote.open
+    :tagged_string(string) => string.open.before
+    :line_comment(comment) => comment.open
+    :block_comment(comment) => comment.open
+    :placeholder(prefix) => prefix.mark
+  }
 }
 
 // Whether a statement can start here.

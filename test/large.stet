@@ -2,7 +2,7 @@
 // end.
 
 import splitter
-import splitter/dialect { mysql, postgres }
+import splitter/dialect { Dialect, TagFrame, TaggedString, mysql, postgres }
 
 const count = 200_000
 
@@ -29,6 +29,10 @@ fn main() {
   near_misses =
     splitter.split("$t$" + "$t;$".repeat(count) + " $t$ " + "$a BEGIN ".repeat(count), postgres)
   check(near_misses.size == 1, "tags and keywords that nearly match")
+
+  frame = TagFrame { before: "«", after: "|" }
+  wide = Dialect { rules: [:tagged_string(TaggedString { open: frame, close: frame })] }
+  check(splitter.split("«a".repeat(count), wide).size == 1, "openers that could be part of a tag")
 
   [executable] = splitter.split("/*!" + " 'a;?' /* ? */ b,".repeat(count) + " ? */", mysql)
     else panic("not one statement")

@@ -35,7 +35,7 @@ table Noise     | text: Str {
 type Noises = List<Noise> where it.size <= 6
 
 // Picks one of a syntax's ways to write something.
-type Choice = Int where 0 <= it < 12
+type Choice = Int where 0 <= it < 16
 
 // Whether a space follows a part that needs none.
 type Gap = spaced | tight
@@ -256,15 +256,18 @@ test "an unclosed quote is an error, whatever comes before it" (
 
 test "a string, a comment or a terminator that starts with a symbol needs no space before it" (
   choice: Choice,
+  code_choice: Choice,
   noises: Noises,
 ) {
   syntax = syntaxes[each(0..syntaxes.size)]
   dialect = Dialect { ..syntax.dialect, terminator: each(";", "§") }
-  enclosure = pick(choice, syntax.strings + syntax.comments + syntax.executable_comments)
-  if enclosure.open[0].is_letter() or enclosure.open[0] == '$' { return }
+  enclosed = (syntax.strings + syntax.comments).map(each => each.around(joined(noises)))
+  executable = syntax.executable_comments.map(each => each.around(enclosed[0]))
+  part = pick(choice, enclosed + executable)
+  if part[0].is_letter() or part[0] == '$' { return }
   prefix = pick(choice, syntax.prefixes)
-  code = each("x", "x 1", "x é", "x {prefix}id", "x {prefix}")
-  statement = "{code}{enclosure.around(joined(noises))} {code}"
+  code = pick(code_choice, ["x", "x 1", "x é", "x {prefix}id", "x {prefix}"])
+  statement = "{code}{part} {code}"
   expect split("{statement}{dialect.terminator}y", dialect).map(each => each.text)
     == [statement, "y"]
 }

@@ -1,6 +1,8 @@
 // A slow, plain splitter, written from dialect.stet's comments and NOTES.md. It shares no code with
 // the package, and has to stay that way.
 
+import unicode
+
 import ../dialect { Block, BlockComment, Dialect, Phrase, Quote, Rule, TerminatorCommand }
 import ../splitter { Placeholder, Problem, ScriptError }
 
@@ -67,12 +69,20 @@ fn Model.previous(self, at: Int) -> u8 {
 
 fn Model.word_end(self, start: Int) -> Int {
   var end = start + 1
-  while is_plain_letter(@byte(end))
-      or ((@byte(end) > 127 or @byte(end) == '$') and not @has_terminator(end)) {
-    end += 1
-  }
-
+  while @is_in_word(end) { end += 1 }
   end
+}
+
+fn Model.is_in_word(self, at: Int) -> Bool {
+  is_plain_letter(@byte(at))
+    or ((@byte(at) > 127 or @byte(at) == '$') and not @has_terminator(at) and not @is_sign(at))
+}
+
+// Whether an opener starts here with a character beyond ASCII that's no letter.
+fn Model.is_sign(self, at: Int) -> Bool {
+  @dialect.rules.map(rule => mark_of(rule)).any(mark => {
+    @has_opener(at, mark) and mark[0] > 127 and not unicode.is_letter(mark.char_list()[0])
+  })
 }
 
 fn Model.markers_in(self, start: Int, end: Int) -> Int {
@@ -82,16 +92,19 @@ fn Model.markers_in(self, start: Int, end: Int) -> Int {
     .count(at => @has_opener(at, prefix) and (prefix == "?" or @byte(at + prefix.size).is_digit()))
 }
 
-// Returns 0 if the rule has no opener here.
-fn Model.opener_size(self, at: Int, rule: Rule) -> Int {
-  mark = match rule {
+fn mark_of(rule: Rule) -> Text {
+  match rule {
     :quote(quote) => quote.open
     :tagged_string(string) => string.open.before
     :line_comment(comment) => comment.open
     :block_comment(comment) => comment.open
     :placeholder(prefix) => prefix.mark
   }
+}
 
+// Returns 0 if the rule has no opener here.
+fn Model.opener_size(self, at: Int, rule: Rule) -> Int {
+  mark = mark_of(rule)
   if not @has_opener(at, mark) { return 0 }
   next = @byte(at + mark.size)
   match rule {
@@ -100,12 +113,13 @@ fn Model.opener_size(self, at: Int, rule: Rule) -> Int {
       previous = @previous(at)
       is_other_use =
         next.is_digit() or is_letter(previous) or "$)]'\"`".has(previous) or previous == mark[0]
-      if is_letter(next) and (prefix.is_reserved or not is_other_use) { mark.size } else { 0 }
+      has_name = is_letter(next) and @is_in_word(at + mark.size)
+      if has_name and (prefix.is_reserved or not is_other_use) { mark.size } else { 0 }
     }
     :tagged_string(string) => {
       var end = at + mark.size
       while not @has_opener(end, string.open.after) {
-        if next.is_digit() or not is_letter(@byte(end)) { return 0 }
+        if next.is_digit() or not is_letter(@byte(end)) or @is_sign(end) { return 0 }
         end += 1
       }
 
