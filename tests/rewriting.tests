@@ -118,6 +118,11 @@ test "a marker's letter matches in either case" {
   expect rewritten_text("f(@Price, :a)", dialect) == "f(@Price, @p1)"
 }
 
+test "a variable whose name only starts like a marker isn't one" {
+  dialect = Dialect { ..postgres, marker: :at_p_number }
+  expect rewritten_text("f(@p1_total, @P12x, :a)", dialect) == "f(@p1_total, @P12x, @p1)"
+}
+
 test "what isn't this driver's marker is ordinary code" {
   expect rewritten_text("doc ? :key AND a$1 = $ 1", postgres) == "doc ? $1 AND a$1 = $ 1"
 }

@@ -30,6 +30,7 @@ test "a terminator may be several characters, and may follow a word directly" {
 test "a terminator that's a word isn't found inside other words" {
   dialect = Dialect { ..postgres, terminator: "GO" }
   expect texts("GOTO CARGO\nGO\nb\nGO", dialect) == ["GOTO CARGO", "b"]
+  expect texts("SELECT GO$x, x$GO GO b", dialect) == ["SELECT GO$x, x$GO", "b"]
 }
 
 test "a terminator may start with a line break" {
