@@ -272,6 +272,26 @@ test "a string, a comment or a terminator that starts with a symbol needs no spa
     == [statement, "y"]
 }
 
+test "a longer name is never taken for a terminator or a marker that it has in it" (
+  start: List<Choice>,
+  end: List<Choice>,
+) {
+  letters: List<Text> = ["a", "Z", "_", "1", "é", "$"]
+  before = start.map(choice => pick(choice, letters)).join("")
+  after = end.map(choice => pick(choice, letters)).join("")
+  dialect = Dialect { rules: [], terminator: "GO", marker: :at_p_number }
+  if before.starts_with("$") or (before + after).is_empty() { return }
+  expect split("x {before}GO{after} y", dialect).map(each => each.text) == ["x {before}GO{after} y"]
+
+  variable = "@p1{after}"
+  [statement] = split(variable, dialect) else panic("expected one statement")
+  if after.bytes.all(byte => byte.is_digit()) {
+    expect statement.rewrite() fails :already_positional
+  } else {
+    expect statement.rewrite().text == variable
+  }
+}
+
 test "a block that's left open is an error at the innermost opener" (parts: List<Part>) {
   writer = written(parts)
   innermost = writer.open.last() else return
