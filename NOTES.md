@@ -24,7 +24,7 @@
 - A new terminator that starts with one of the dialect's quotes is the text inside it, as it's
   written. The quote has to close on that line.
 - What follows a terminator command on its line is read as more of the script, and not thrown away.
-- A terminator is matched in its exact case. One made of letters, such as `GO`, is only found as a whole word.
+- A terminator is matched in its exact case. One made of ASCII letters, such as `GO`, is only found as a whole word.
 - A terminator or an opener may start with a space or a line break, so `"\nGO"` only counts at the
   start of a line other than the first.
 - A terminator that's the whole of a block's closer only closes the block, and the statement goes on.
@@ -35,7 +35,7 @@
 - A byte order mark at the start of a script is skipped, and lines are counted by line feeds.
 - A placeholder's name is made of letters, digits, `_`, `$` and any character beyond ASCII, and keeps its case.
   The terminator cuts it short, and so does an opener such as `«` that isn't a letter. Both cut a word too.
-- A marker that's there already counts wherever the server would read it, and `@P1` counts as `@p1` does.
-  In an executable comment that's inside another, it counts even in a string.
+- A marker that's there already counts wherever the server would read it, and `@P1` counts as `@p1` does,
+  but `@p1_total` doesn't. In an executable comment that's inside another, it counts even in a string.
 - A marker gets a space before it where it would join what's there, so `LIMIT:n` becomes `LIMIT ?`.
   If that space would open a comment, as it does after `REM` in some dialects, rewriting is refused.

@@ -174,7 +174,18 @@ fn Lexer.has_marker_at(self, at: Size) -> Bool {
   claim result == @is_marker_at(at)
 
   end = @mark_end(at, @marker.prefix) else return false
-  @marker.prefix == "?" or (@script.get(end) is some(next) and next.is_digit())
+  if @marker.prefix == "?" { return true }
+  has_number = @script.get(end) is some(next) and next.is_digit()
+  has_number and (@marker is not :at_p_number or @is_number(end))
+}
+
+// Whether the rest of a word is all digits. @p1_total is a variable, and not the marker @p1.
+fn Lexer.is_number(self, start: Size) -> Bool {
+  require start <= @script.size
+  claim never panics
+  claim terminates
+
+  @script.bytes[start..@word_end(start)].all(byte => byte.is_digit())
 }
 
 // Whether a space at this offset would turn what's before it into a comment's opener, such as REM.
@@ -419,7 +430,8 @@ pub fn Lexer.has_terminator_at(self, at: Size) -> Bool {
 
   if not @script.bytes[at..].starts_with(@terminator) { return false }
   end = at + @terminator.size
-  not (is_ascii_name_byte(@script[end - 1]) and end < @script.size and is_name_byte(@script[end]))
+  goes_on = end < @script.size and is_word_byte(@script[end]) and not @has_wide_symbol_at(end)
+  not (is_ascii_name_byte(@script[end - 1]) and goes_on)
 }
 
 fn Lexer.space_end(self, from: Size) -> Size {
@@ -529,8 +541,11 @@ spec fn Lexer.is_mark_end(self, start: Int, mark: [u8], end: Size?) -> Bool {
 
 spec fn Lexer.is_marker_at(self, at: Int) -> Bool {
   has_number = @script.get(at + @marker.prefix.size) is some('0'..='9')
-  appears_in_any_case(@script, @marker.prefix, at)
-    and (has_number or @marker is :question_mark | :question_number)
+  appears_in_any_case(@script, @marker.prefix, at) and match @marker {
+    :question_mark | :question_number => true
+    :dollar_number | :colon_number => has_number
+    :at_p_number => has_number and @is_number(at + 2)
+  }
 }
 
 // Whether the token ends between two characters, and a placeholder's name starts between two.

@@ -45,7 +45,8 @@ fn Model.error(self, at: Size, problem: Problem) -> ScriptError {
 
 fn Model.has_terminator(self, at: Int) -> Bool {
   end = at + @dialect.terminator.size
-  @has(at, @dialect.terminator) and not (is_plain_letter(@byte(end - 1)) and is_letter(@byte(end)))
+  has_more = (is_letter(@byte(end)) or @byte(end) == '$') and not @is_sign(end)
+  @has(at, @dialect.terminator) and not (is_plain_letter(@byte(end - 1)) and has_more)
 }
 
 // What isn't code is taken for a zero, which no rule looks for.
@@ -86,10 +87,15 @@ fn Model.is_sign(self, at: Int) -> Bool {
 }
 
 fn Model.markers_in(self, start: Int, end: Int) -> Int {
+  List.filled_by(end - start, i => start + i).count(at => @has_marker(at))
+}
+
+fn Model.has_marker(self, at: Int) -> Bool {
   prefix = @dialect.marker.prefix
-  List
-    .filled_by(end - start, i => start + i)
-    .count(at => @has_opener(at, prefix) and (prefix == "?" or @byte(at + prefix.size).is_digit()))
+  var end = at + prefix.size
+  while @byte(end).is_digit() { end += 1 }
+  is_variable = prefix == "@p" and @is_in_word(end)
+  @has_opener(at, prefix) and (prefix == "?" or end > at + prefix.size) and not is_variable
 }
 
 fn mark_of(rule: Rule) -> Text {
