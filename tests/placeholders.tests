@@ -45,6 +45,10 @@ test "each of SQLite's prefixes is reserved" {
   expect names("{mark}1 f(x){mark}a 'b'{mark}c", sqlite) == ["1", "a", "c"]
 }
 
+test "SQLite takes a name after a hash, and one that starts with a dollar sign" {
+  expect names("SELECT #a, $$, :$b, @$, :c", sqlite) == ["a", "$", "$b", "$", "c"]
+}
+
 test "a caller can choose the prefix" {
   dialect = Dialect { rules: [:placeholder(PlaceholderPrefix { mark: "@" })] }
   expect names("@a + @@version + :b", dialect) == ["a"]
