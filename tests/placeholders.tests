@@ -72,3 +72,17 @@ test "a placeholder is found straight after a terminator or a comment" {
   dialect = Dialect { ..mysql, rules: mysql.rules + [:block_comment(comment)], terminator }
   expect names("{terminator}:a, (* why *):b, CARGO:c, f(x):d", dialect) == ["a", "b"]
 }
+
+// Asked of SQLite 3.40: `SELECT` and then two characters has a parameter just for these pairs,
+// apart from those with a question mark. It refuses a hash before a digit.
+test "each pair of characters that SQLite takes for a named parameter is a placeholder" {
+  for first in 33..127 {
+    for second in 33..127 {
+      pair = [u8(first), u8(second)]
+      is_name = pair[1].is_letter() or pair[1].is_digit() or pair[1] is '_' | '$'
+      found = split("SELECT {pair.utf8_lossy()}", sqlite) catch _ { [] }
+      has_placeholder = found.any(statement => not statement.placeholders.is_empty())
+      expect has_placeholder == (pair[0] is ':' | '@' | '$' | '#' and is_name)
+    }
+  }
+}
