@@ -48,7 +48,7 @@ Each use of a name gets its own marker, and a list gets no parentheses, so write
 |-|-|-|-|-|-|
 | `postgres` | `'…'` `E'…'` `"…"` `$tag$…$tag$` | `--`, nested `/* */` | `( )`, `BEGIN ATOMIC` | `:a` | `$1` |
 | `mysql` | `'…'` `"…"` with backslashes, `` `…` `` | `-- ` `#` `/* */`, and `/*! */` is kept as code | None: use `DELIMITER` | `:a` | `?` |
-| `sqlite` | `'…'` `"…"` `` `…` `` `[…]` | `--` `/* */` | Triggers | `:a` `@a` `$a` | `?` |
+| `sqlite` | `'…'` `"…"` `` `…` `` `[…]` | `--` `/* */` | Triggers | `:a` `@a` `$a` `#a` | `?` |
 
 To change one, write `Dialect { ..dialect.postgres, marker: :question_mark }`. Or describe your
 own, from the rules that dialect.stet explains:

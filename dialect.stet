@@ -76,7 +76,8 @@ pub type CommentForm =
 pub data PlaceholderPrefix {
   mark: Mark,
   // Whether the dialect has no other use for the mark. If it has, the mark starts no placeholder
-  // after itself (x::int), straight after a value (xs[1:n], label:LOOP) or before a digit (xs[:2]).
+  // after itself (x::int), straight after a value (xs[1:n], label:LOOP) or before a digit or a
+  // dollar sign (xs[:2], xs[:$1]).
   is_reserved: Bool = false,
 }
 
@@ -163,6 +164,8 @@ pub const sqlite: Dialect = Dialect {
     :placeholder(PlaceholderPrefix { mark: ":", is_reserved: true }),
     :placeholder(PlaceholderPrefix { mark: "@", is_reserved: true }),
     :placeholder(PlaceholderPrefix { mark: "$", is_reserved: true }),
+    // SQLite's manual leaves this one out, but SQLite gives it a number like the others.
+    :placeholder(PlaceholderPrefix { mark: "#", is_reserved: true }),
   ],
   blocks: [
     // BEGIN and END are valid column names, so a trigger is known by what no name can be part of.

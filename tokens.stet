@@ -312,9 +312,9 @@ fn Lexer.name_start(self, start: Size, prefix: PlaceholderPrefix) -> Size? {
 
   at = try @mark_end(start, prefix.mark)
   initial = try @script.get(at)
-  if not is_name_byte(initial) or @cuts_word(at) { return none }
+  if not is_word_byte(initial) or @cuts_word(at) { return none }
   if prefix.is_reserved { return at }
-  if initial.is_digit() { return none }
+  if initial.is_digit() or initial == '$' { return none }
   previous = @code_before(start) else return at
   if previous == prefix.mark[0] or is_word_byte(previous) or value_ends.has(previous) {
     none

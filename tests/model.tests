@@ -117,10 +117,16 @@ fn Model.opener_size(self, at: Int, rule: Rule) -> Int {
     :line_comment(comment) if comment.needs_space and not is_space(next) => 0
     :placeholder(prefix) => {
       previous = @previous(at)
-      is_other_use =
-        next.is_digit() or is_letter(previous) or "$)]'\"`".has(previous) or previous == mark[0]
-      has_name = is_letter(next) and @is_in_word(at + mark.size)
-      if has_name and (prefix.is_reserved or not is_other_use) { mark.size } else { 0 }
+      is_other_use = next.is_digit()
+        or next == '$'
+        or is_letter(previous)
+        or "$)]'\"`".has(previous)
+        or previous == mark[0]
+      if @is_in_word(at + mark.size) and (prefix.is_reserved or not is_other_use) {
+        mark.size
+      } else {
+        0
+      }
     }
     :tagged_string(string) => {
       var end = at + mark.size

@@ -26,6 +26,7 @@ test "a colon's other uses aren't placeholders" {
     "xs[1:n]",
     "xs[f(i):n]",
     "xs[:2]",
+    "xs[:$1]",
     "v := 1",
     "top:LOOP",
     "'k':v",
@@ -41,7 +42,7 @@ test "a reserved prefix starts a placeholder wherever a name follows it" {
 }
 
 test "each of SQLite's prefixes is reserved" {
-  mark = each(":", "@", "$")
+  mark = each(":", "@", "$", "#")
   expect names("{mark}1 f(x){mark}a 'b'{mark}c", sqlite) == ["1", "a", "c"]
 }
 

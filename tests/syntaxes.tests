@@ -116,7 +116,7 @@ const sqlite_syntax = Syntax {
     Enclosure { open: "[", close: "]", escapes: [("]", "")] },
   ],
   comments: [to_line_end("--"), flat_comment, Enclosure { ..flat_comment, open: "/*!" }],
-  prefixes: [":", "@", "$"],
+  prefixes: [":", "@", "$", "#"],
   blocks: [
     ("CREATE TRIGGER t BEGIN", "; END"),
     ("create temp\ntrigger t begin", ";/**/end"),
