@@ -1,4 +1,6 @@
-import ../dialect { Block, Dialect, LineComment, Marker, mysql, postgres, sqlite }
+import ../dialect {
+  Block, BlockComment, Dialect, LineComment, Marker, Quote, Rule, mysql, postgres, sqlite,
+}
 import ../splitter { Binding }
 import ./helpers { only_statement }
 
@@ -58,6 +60,20 @@ test "a marker is refused if the space before it would open a comment" {
   expect only_statement(each("REM:a", "x rem:a, :b"), dialect).rewrite() fails :marker_in_comment
   expect rewritten_text("THEOREM:a, RAM:b", dialect) == "THEOREM ?, RAM ?"
   expect rewritten_text("1--:a", mysql) == "1--?"
+}
+
+test "a marker is refused if it would be part of a comment's or a string's opener" {
+  rule = each(
+    Rule.line_comment(LineComment { open: "<?" }),
+    :block_comment(BlockComment { open: "<?", close: "?>" }),
+    :block_comment(BlockComment { open: "<?", close: "?>", form: :executable }),
+    :quote(Quote { open: "?!", close: "?>" }),
+  )
+
+  dialect = Dialect { ..mysql, rules: mysql.rules + [rule] }
+  expect only_statement(each("a<:b!c", "a<:b!c /* ?> ? */"), dialect)
+    .rewrite() fails :marker_in_comment
+  expect rewritten_text("a < :b !c", dialect) == "a < ? !c"
 }
 
 test "an empty list is refused" {
