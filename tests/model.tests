@@ -367,3 +367,21 @@ pub fn split(script: Str, dialect: Dialect) -> List<Modeled> fails ScriptError {
 
   found
 }
+
+// How many markers a server finds in the text. There, one such as $1 is no placeholder.
+pub fn count_markers(text: Str, dialect: Dialect) -> Int fails ScriptError {
+  model = Model { script: text, dialect }
+  var at = 0, count = 0
+  while at < text.size {
+    piece = model.piece(at)
+    count += if piece.role is :placeholder(_) {
+      model.markers_in(at, at + 1)
+    } else {
+      piece.marker_count
+    }
+
+    at = piece.end
+  }
+
+  count
+}

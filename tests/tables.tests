@@ -175,3 +175,18 @@ test "a rewritten statement, read again, has one marker for each binding" (_run:
     }
   }
 }
+
+test "whatever the table, a statement that's rewritten has one marker for each binding" (
+  _run: Int,
+) {
+  dialect = Dialect { ..any_dialect(), terminator_commands: [] }
+  for _ in 0..20 {
+    statements = split(any_script(dialect), dialect) catch _ { continue }
+    for statement in statements {
+      rewritten = statement.rewrite(Map.of_pairs([("a", 2)])) catch _ { continue }
+      marker_count = model.count_markers(rewritten.text, dialect)
+      if marker_count != rewritten.bindings.size { Log.line("{statement.text}, in {dialect}") }
+      expect marker_count == rewritten.bindings.size
+    }
+  }
+}
