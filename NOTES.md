@@ -38,4 +38,5 @@
 - A marker that's there already counts wherever the server would read it, and `@P1` counts as `@p1` does,
   but `@p1_total` doesn't. In an executable comment that's inside another, it counts even in a string.
 - A marker gets a space before it where it would join what's there, so `LIMIT:n` becomes `LIMIT ?`.
-  If that space would open a comment, as it does after `REM` in some dialects, rewriting is refused.
+- Rewriting is refused if the table wouldn't read each marker where it's written, as when `REM:a`
+  would become the comment `REM ?`.

@@ -37,7 +37,7 @@ demo/main.stet is a slightly longer program.
 `split` fails with a `ScriptError`, which has the `problem`, `line` and `offset`, for an unclosed
 quote, comment or block, or a terminator command that's malformed or over its `max_size`. `rewrite` and `bind` fail with
 a `RewriteError` for an empty list, a missing argument, a statement that has the dialect's markers
-already, or a marker that would land in a comment. A migration tool has nothing to bind, and just
+already, or a marker that would land in a comment, a string or a name. A migration tool has nothing to bind, and just
 sends `statement.text`.
 
 Each use of a name gets its own marker, and a list gets no parentheses, so write `IN (:ids)`.
@@ -90,8 +90,6 @@ a; b
 - It doesn't know a client's own commands, such as psql's `\i`, or the data after `COPY … FROM stdin`.
 - It doesn't follow a `SET` that changes how the server reads backslashes. Change the dialect to match.
 - A placeholder inside `/*! … */` isn't rewritten. A marker there counts as one of the statement's.
-- It doesn't check that your table leaves the marker alone. If `<?` opened a comment, then `a<:b`
-  would be rewritten into one.
 - In Postgres, `xs[:n]` has a placeholder. For a slice, write `xs[: n]`.
 
 ## What's proved
@@ -126,8 +124,9 @@ comment is one token.
   text. The bindings have one entry for each marker that it writes, in order.
 - It refuses a statement in which a symbol or a terminator has a marker already, even in a block's
   phrase, and one with a marker among an executable comment's tokens. A lookalike in a string or a
-  plain comment doesn't count. Otherwise it only refuses an empty list, or a placeholder straight
-  after the opener of a comment that needs a space.
+  plain comment doesn't count. It also refuses an empty list.
+- If there were placeholders, the rewritten text, read with the same table, has just as many markers
+  as there are bindings. That's checked on every call, and failing the check is the only other refusal.
 - `bind` gives `rewrite`'s text, and for each binding the value that it names. It fails just when
   `rewrite` would, or an argument is missing. That's proved for Int values. The code is the same for
   other types.
@@ -145,14 +144,14 @@ The proofs stop at these decisions, and take each one's answer as given:
   whether a terminator such as `GO` is a whole word.
 - Whether a string goes on in a later line, as Postgres's `E'…'` can.
 - The tokens inside an executable comment, and which rule wins a tie.
-- When a marker needs a space before it, and that one which would land in a comment is refused. So
-  it's only tested that a server finds just the markers that were written.
+- When a marker needs a space before it, that the check on a rewritten statement passes a good one,
+  and which `RewriteError` a refusal gives.
 - That the three ready-made tables describe their databases. No test runs a database.
 
 The tests in tests/ use examples, and two kinds of generated input:
 - Scripts whose answers are known from how they were written, in the syntax of Postgres, MySQL,
   SQLite and a made-up dialect (generated.tests).
-- Random tables and scripts, which a slow, separate splitter has to read the same way. For the four
-  dialects above, it also counts the markers in each rewritten statement (tables.tests).
+- Random tables and scripts, which a slow, separate splitter has to read the same way. It also
+  counts the markers in each rewritten statement (tables.tests).
 
 test/large.stet runs scripts of several megabytes.

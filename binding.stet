@@ -15,18 +15,20 @@ pub fn Statement.bind<Value: Owned + Copy>(
 ) -> Bound<Value> fails RewriteError {
   claim never panics
   claim terminates
-  claim fails
-    == (@has_markers
-      or @would_hide_marker
-      or @placeholders.any(each => not has_values(arguments, each.name)))
+  claim if @placeholders.any(each => not arguments.has(each.name)) { fails }
 
-  // The text is what `rewrite` gives for these lists, and each value is the one its binding names.
-  claim if succeeds {
+  // Otherwise it does what `rewrite` does for these lists, and each value is the one its binding
+  // names.
+  claim if @placeholders.all(each => arguments.has(each.name)) {
     any sizes: Map<Text, Size> {
       (every each in @placeholders { sizes.get(each.name) == list_size(arguments, each.name) })
-        and @rewrite(sizes) returns rewritten
-        and result.text == rewritten.text
-        and are_values_for(rewritten.bindings, arguments, result.values)
+        and if @rewrite(sizes) returns rewritten {
+          succeeds
+            and result.text == rewritten.text
+            and are_values_for(rewritten.bindings, arguments, result.values)
+        } else {
+          fails
+        }
     }
   }
 
@@ -52,10 +54,6 @@ pub fn Statement.bind<Value: Owned + Copy>(
 
   proof same_bindings(@placeholders, arguments, list_sizes)
   Bound { text: @rewrite(list_sizes).text, values }
-}
-
-spec fn has_values<Value: Owned>(arguments: Map<Text, Argument<Value>>, name: Str) -> Bool {
-  arguments.has(name) and list_size(arguments, name) != 0
 }
 
 spec fn list_size<Value: Owned>(arguments: Map<Text, Argument<Value>>, name: Str) -> Size? {

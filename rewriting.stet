@@ -8,12 +8,15 @@ pub data Binding { name: Text, item: Size? = none }
 // The first binding is for the first marker in the text, and so on.
 pub data Rewritten { text: Text, bindings: List<Binding> }
 
+// A rewritten statement that's yet to be checked, and where its markers were written.
+data Draft { text: Text = "", bindings: List<Binding> = [], marker_starts: List<Size> = [] }
+
 pub type RewriteError =
   // `IN ()` is invalid in most databases, and NULL in its place would make NOT IN match no row.
   | empty_list(Text)
   // The statement's own markers would take values that are meant for its placeholders.
   | already_positional
-  // In `REM:a` the marker needs a space before it, and in some dialects `REM ` opens a comment.
+  // The server wouldn't find a marker where it's written. If `<?` opens a comment, `a<:b` has this.
   | marker_in_comment
   // Only `bind` fails with this.
   | missing_argument(Text)
@@ -23,7 +26,8 @@ RewriteError is Shown {
     match self {
       :empty_list(name) => "the list for the placeholder {name} is empty"
       :already_positional => "the statement already has positional markers"
-      :marker_in_comment => "a placeholder's marker would be read as part of a comment"
+      :marker_in_comment =>
+        "a placeholder's marker would be read as part of a comment, a string or a name"
       :missing_argument(name) => "the placeholder {name} has no argument"
     }
   }
@@ -35,24 +39,43 @@ pub fn Statement.rewrite(self, list_sizes: Map<Text, Size> = Map()) -> Rewritten
     fails RewriteError {
   claim never panics
   claim terminates
-  claim fails
-    == (@has_markers
-      or @would_hide_marker
-      or @placeholders.any(each => marker_count(each, list_sizes) == 0))
-  claim if succeeds { result.bindings == bindings_for(@placeholders, list_sizes) }
-  claim if succeeds {
-    result.bindings.size == @placeholders.sum(each => marker_count(each, list_sizes))
+  claim if succeeds { @is_rewritten_as(list_sizes, result.text, result.bindings) }
+
+  // Read again, the text has just as many markers as there are bindings.
+  claim if succeeds and not @placeholders.is_empty() {
+    @lexer_for(result.text).marker_starts() is some(found) and found.size == result.bindings.size
   }
 
-  claim if succeeds {
-    count = @placeholders.size
-    result.text.bytes == @rewritten_through(count, list_sizes) + @text.bytes[@end_of_first(count)..]
+  claim if @has_markers or @has_empty_list(list_sizes) {
+    fails
+  } else {
+    @draft(list_sizes) returns draft and fails == @hides_marker(draft)
   }
 
   if @has_markers { fail :already_positional }
-  if @would_hide_marker { fail :marker_in_comment }
+  draft = @draft(list_sizes)
+  if @hides_marker(draft) { fail :marker_in_comment }
+  Rewritten { text: draft.text, bindings: draft.bindings }
+}
 
-  var out = Rewritten { text: "", bindings: [] }
+// A marker may join its neighbors into an opener, so the only way to know is to read the text
+// again.
+fn Statement.hides_marker(self, draft: Draft) -> Bool {
+  not @placeholders.is_empty() and @lexer_for(draft.text).marker_starts() != draft.marker_starts
+}
+
+fn Statement.lexer_for(self, text: Str) -> Lexer {
+  Lexer { script: text, rules: @rules.value, terminator: @terminator, origin: 0, marker: @marker }
+}
+
+fn Statement.draft(self, list_sizes: Map<Text, Size>) -> Draft fails RewriteError {
+  claim never panics
+  claim terminates
+  claim fails == @has_empty_list(list_sizes)
+  claim if succeeds { @is_rewritten_as(list_sizes, result.text, result.bindings) }
+  claim if succeeds { result.marker_starts.size == result.bindings.size }
+
+  var out = Draft {}
   var copied_to = 0
   for index, placeholder in @placeholders {
     invariant copied_to == @end_of_first(index)
@@ -75,10 +98,14 @@ fn needs_space(text: [u8], start: Size) -> Bool {
   text.get(start - 1) is some(previous) and (is_word_byte(previous) or previous is ':' | '@')
 }
 
-fn Rewritten.add_placeholder(edit self, marker: Marker, name: Str, list_size: Size?)
+fn Draft.add_placeholder(edit self, marker: Marker, name: Str, list_size: Size?)
     fails RewriteError {
   claim fails == (list_size == 0)
   claim if succeeds { @bindings == old @bindings + bindings_of(name, list_size) }
+  claim if succeeds {
+    @marker_starts.size == old @marker_starts.size + (list_size else 1)
+  }
+
   claim if succeeds {
     @text.bytes == old @text.bytes + markers(marker, old @bindings.size, list_size else 1)
   }
@@ -95,13 +122,32 @@ fn Rewritten.add_placeholder(edit self, marker: Marker, name: Str, list_size: Si
   }
 }
 
-fn Rewritten.add_marker(edit self, marker: Marker, take binding: Binding) {
+fn Draft.add_marker(edit self, marker: Marker, take binding: Binding) {
   @bindings.push(binding)
+  @marker_starts.push(@text.size)
   @text.add(marker.prefix)
   if marker.is_numbered { @text.add_int(@bindings.size) }
 }
 
 // The claims above are written in terms of these definitions.
+
+// Whether each placeholder is replaced by its markers, with one binding for each, and nothing else
+// is.
+spec fn Statement.is_rewritten_as(
+  self,
+  list_sizes: Map<Text, Size>,
+  text: [u8],
+  bindings: [Binding],
+) -> Bool {
+  count = @placeholders.size
+  bindings == bindings_for(@placeholders, list_sizes)
+    and bindings.size == @placeholders.sum(each => marker_count(each, list_sizes))
+    and text == @rewritten_through(count, list_sizes) + @text.bytes[@end_of_first(count)..]
+}
+
+spec fn Statement.has_empty_list(self, list_sizes: Map<Text, Size>) -> Bool {
+  @placeholders.any(each => marker_count(each, list_sizes) == 0)
+}
 
 spec fn marker_count(placeholder: Placeholder, list_sizes: Map<Text, Size>) -> Int {
   list_sizes.get(placeholder.name) else 1

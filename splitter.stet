@@ -58,6 +58,7 @@ pub fn split(script: Str, dialect: Dialect) -> List<Statement> fails ScriptError
     marker: dialect.marker,
   }
 
+  rules = Frozen.of(dialect.rules)
   var found = List<Statement>()
   var line = 1, counted_to = 0
   spec var done: [Start] = []
@@ -93,7 +94,7 @@ pub fn split(script: Str, dialect: Dialect) -> List<Statement> fails ScriptError
 
     line += count_line_breaks(script.bytes[counted_to..at])
     counted_to = at
-    statement = read_statement(lexer, dialect.blocks, at, line)
+    statement = read_statement(lexer, rules, dialect.blocks, at, line)
     spec done = done + [Start { offset: at, latest }]
     proof if is_fixed { keeps_one_more(lexer, found, statement) }
     at += statement.text.size

@@ -3,7 +3,7 @@
 part binding, rewriting
 
 import ./blocks { Nesting, stop_of }
-import ./dialect { Block, Marker }
+import ./dialect { Block, Mark, Marker, Rule }
 import ./problems { ScriptError, error_at }
 import ./tokens { Lexer, Token, blanks_join, one_more_token }
 import ./words { between, is_word_byte }
@@ -21,11 +21,12 @@ pub type Statement {
   pub readonly offset: Size,
   // Each use of a placeholder, in order.
   pub readonly placeholders: List<Placeholder>,
+  // How it was read, so that what's rewritten can be read the same way.
+  rules: Frozen<List<Rule>>,
+  terminator: Mark,
   marker: Marker,
   // Whether the code has markers of that form already.
   has_markers: Bool,
-  // Whether the space that a marker needs before it would put that marker in a comment.
-  would_hide_marker: Bool,
 }
   claim are_in_order(@placeholders, @text.size)
   claim are_whole(@placeholders, @text, 0)
@@ -44,10 +45,16 @@ spec fn are_whole(placeholders: [Placeholder], text: [u8], offset: Int) -> Bool 
 }
 
 // Reads the statement whose first piece of code is at `offset`.
-pub fn read_statement(lexer: Lexer, blocks: [Block], offset: Size, line: Int) -> Statement
-    fails ScriptError {
+pub fn read_statement(
+  lexer: Lexer,
+  rules: Frozen<List<Rule>>,
+  blocks: [Block],
+  offset: Size,
+  line: Int,
+) -> Statement fails ScriptError {
   require offset < lexer.script.size
   proved require lexer.has_code_at(offset) and lexer.script.bytes.is_boundary(offset)
+  proved require rules.value == lexer.rules
   claim if succeeds { offset < offset + result.text.size <= lexer.script.size }
   claim if succeeds {
     result.line == line
@@ -65,7 +72,7 @@ pub fn read_statement(lexer: Lexer, blocks: [Block], offset: Size, line: Int) ->
 
   var nesting = Nesting(blocks)
   var placeholders = List<Placeholder>()
-  var at = offset, code_end = offset, has_markers = false, would_hide_marker = false
+  var at = offset, code_end = offset, has_markers = false
 
   // The rest of a phrase is read like any other code, but can't start a phrase or end the
   // statement.
@@ -87,8 +94,6 @@ pub fn read_statement(lexer: Lexer, blocks: [Block], offset: Size, line: Int) ->
     invariant are_placeholders_of(placeholders, kept, lexer.script, offset)
     invariant has_markers == passed.any(token => lexer.holds_marker(token))
     invariant has_markers == kept.any(token => lexer.holds_marker(token))
-    invariant would_hide_marker == passed.any(token => hides_its_marker(lexer, token))
-    invariant would_hide_marker == kept.any(token => hides_its_marker(lexer, token))
     invariant code_end == offset or (kept.last() is some(last) and not last.is_blank())
     invariant lexer.is_blank_between(code_end, at)
     invariant at >= phrase_end or lexer.reaches(at, phrase_end)
@@ -109,7 +114,6 @@ pub fn read_statement(lexer: Lexer, blocks: [Block], offset: Size, line: Int) ->
     if token.kind is :placeholder(name_start) {
       name = between(lexer.script, name_start, token.end)
       placeholders.push(Placeholder { name, start: at - offset, end: token.end - offset })
-      if hides_its_marker(lexer, token) { would_hide_marker = true }
     }
 
     if lexer.holds_marker(token) { has_markers = true }
@@ -127,21 +131,11 @@ pub fn read_statement(lexer: Lexer, blocks: [Block], offset: Size, line: Int) ->
     line,
     offset,
     placeholders,
+    rules,
+    terminator: lexer.terminator,
     marker: lexer.marker,
     has_markers,
-    would_hide_marker,
   }
-}
-
-fn hides_its_marker(lexer: Lexer, token: Token) -> Bool {
-  require token.start < lexer.script.size
-  claim if result {
-    token.kind is :placeholder(_) and lexer.space_would_open_comment(token.start)
-  }
-
-  token.kind is :placeholder(_)
-    and needs_space(lexer.script, token.start)
-    and lexer.space_would_open_comment(token.start)
 }
 
 // Whether the statement is a run of whole tokens that ends with code, and so doesn't end inside a
@@ -155,7 +149,8 @@ pub spec fn is_made_of_tokens(lexer: Lexer, statement: Statement) -> Bool {
     and (every each in statement.placeholders { is_token(lexer, offset, each) })
     and are_placeholders_of(statement.placeholders, tokens, lexer.script, offset)
     and statement.has_markers == tokens.any(token => lexer.holds_marker(token))
-    and statement.would_hide_marker == tokens.any(token => hides_its_marker(lexer, token))
+    and statement.rules.value == lexer.rules
+    and statement.terminator == lexer.terminator
     and statement.marker == lexer.marker
 }
 

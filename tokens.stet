@@ -157,6 +157,34 @@ pub fn Lexer.holds_marker(self, token: Token) -> Bool {
   }
 }
 
+// Where a server finds the markers in the text. It's none if something is left unclosed, or if a
+// marker is in an executable comment.
+pub fn Lexer.marker_starts(self) -> List<Size>? {
+  claim never panics
+  claim terminates
+  claim if result is some(starts) {
+    @reaches(0, @script.size)
+      and starts == @tokens(0, @script.size)
+        .filter(token => @holds_final_marker(token))
+        .map(token => token.start)
+  }
+
+  var starts = List<Size>(), at = 0
+  while at < @script.size {
+    invariant 0 <= at <= @script.size and @reaches(0, at)
+    invariant starts
+      == @tokens(0, at).filter(token => @holds_final_marker(token)).map(token => token.start)
+
+    token = @token_at(at) catch _ { return none }
+    proof one_more_token(self, 0, token)
+    if token.kind is :executable_comment(true) { return none }
+    if @holds_final_marker(token) { starts.push(at) }
+    at = token.end
+  }
+
+  starts
+}
+
 fn Lexer.has_marker_between(self, start: Size, end: Size) -> Bool {
   require end <= @script.size
   claim result == any at in start..end { @is_marker_at(at) }
@@ -186,28 +214,6 @@ fn Lexer.is_number(self, start: Size) -> Bool {
   claim terminates
 
   @script.bytes[start..@word_end(start)].all(byte => byte.is_digit())
-}
-
-// Whether a space at this offset would turn what's before it into a comment's opener, such as REM.
-pub fn Lexer.space_would_open_comment(self, at: Size) -> Bool {
-  require at < @script.size
-  claim if result {
-    any rule in @rules {
-      rule is :line_comment(comment)
-        and comment.needs_space
-        and appears_in_any_case(@script, comment.open, at - comment.open.size)
-    }
-  }
-
-  @rules.any(rule => {
-    :line_comment(comment) = rule else return false
-    start = at - comment.open.size
-    if not comment.needs_space or start < 0 or @mark_end(start, comment.open) is none {
-      return false
-    }
-
-    not (start > 0 and is_ascii_name_byte(@script[start - 1]) and is_name_byte(@script[start]))
-  })
 }
 
 // The byte just before the offset, unless it's the last of a terminator, a comment or a command.
@@ -380,7 +386,7 @@ fn Lexer.executable_comment(self, start: Size, inside: Size, comment: BlockComme
     }
 
     token = @inner_token_at(at)
-    if @holds_inner_marker(token) { has_marker = true }
+    if @holds_final_marker(token) { has_marker = true }
     at = token.end
   }
 
@@ -401,8 +407,8 @@ fn Lexer.inner_token_at(self, start: Size) -> Token fails ScriptError {
   }
 }
 
-// A placeholder in an executable comment isn't rewritten, so one such as $1 is a marker.
-fn Lexer.holds_inner_marker(self, token: Token) -> Bool {
+// For code that goes to the server as it is, where a placeholder such as $1 is a marker.
+pub fn Lexer.holds_final_marker(self, token: Token) -> Bool {
   require token.start < token.end <= @script.size
   claim if token.kind is :placeholder(_) { result == @is_marker_at(token.start) }
   claim if token.kind is not :placeholder(_) { result == @holds_marker(token) }
@@ -531,7 +537,7 @@ spec fn Lexer.has_marker_before_closer(self, at: Int, close: [u8]) -> Bool {
   0 <= at < @script.size
     and not appears_at(@script, close, at)
     and @inner_token_at(at) returns token
-    and (@holds_inner_marker(token) or @has_marker_before_closer(token.end, close))
+    and (@holds_final_marker(token) or @has_marker_before_closer(token.end, close))
 }
 
 // Whether `end` is just after the mark if it's at `start`, and is none if it isn't.

@@ -22,6 +22,6 @@ fn message(error: RewriteError) -> Text { "{error}" }
 test message {
   :missing_argument("id") => "the placeholder id has no argument"
   :empty_list("ids")      => "the list for the placeholder ids is empty"
-  :marker_in_comment      => "a placeholder's marker would be read as part of a comment"
+  :marker_in_comment      => "a placeholder's marker would be read as part of a comment, a string or a name"
   :already_positional     => "the statement already has positional markers"
 }
