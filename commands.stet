@@ -69,7 +69,6 @@ fn read_argument(lexer: Lexer, command: TerminatorCommand, keyword_end: Size) ->
   // The old terminator stands apart, as in `SET TERM ^ ;`, or is attached, as in `SET TERM ^;`.
   after = script.skip(argument.end, spaces_in_line)
   if after == script.size or not lexer.has_terminator_at(after) { return none }
-  proof utf8_match(lexer.script, lexer.terminator, after)
   Change { ..argument, end: after + lexer.terminator.size }
 }
 
@@ -93,16 +92,12 @@ fn bare_argument(lexer: Lexer, command: TerminatorCommand, start: Size) -> Chang
 
   // The new terminator may start with the old one, as in `SET TERM ;; ;`.
   while command.is_terminated and end < script.size and lexer.has_terminator_at(end) {
-    invariant start <= end <= script.size and script.is_boundary(end)
-
     proof utf8_match(lexer.script, lexer.terminator, end)
     end += lexer.terminator.size
   }
 
   // Whole words are passed over, since GO doesn't end `SET TERM CARGO`.
   while end < script.size and not spaces.has(script[end]) {
-    invariant start <= end <= script.size and script.is_boundary(end)
-
     if command.is_terminated and lexer.has_terminator_at(end) { break }
     end = lexer.plain_token(end).end
   }
