@@ -9,6 +9,20 @@
   is refused, since the binding list would have no entry for them.
 - The spec gives no limit on a terminator's length, but a huge one would break rule 6. So a script
   may set one of at most 64 bytes, unless the table gives its command another `max_size`.
+- Should the ready-made tables know more of their clients? Each of these is misread today, with no error:
+  - The rows after Postgres's `COPY … FROM stdin`, which pg_dump writes by default, are split as code.
+    So `x; DROP TABLE t;` in a row comes back as statements. They could be refused instead.
+  - So are psql's own commands, and strings after a `SET` that changes what a backslash means.
+  - A MySQL routine with no `DELIMITER` line is cut at each `;`, as MySQL's own client cuts it.
+  - MySQL also takes a control character for the space after `--`.
+  - SQLite reads `$a::b` and `$a(x)` as one name each, and any byte order mark as a space. So a
+    trigger straight after a mark in the middle of a script, as in joined files, is cut into pieces.
+- Which lookalikes are placeholders? Today `xs[:n]` has one, and Postgres's and MySQL's `LIMIT:n` has
+  none. One in `/*! … */` is left untouched, as in any comment, though the server runs that code.
+- Should the comments before a statement be kept? They're dropped, and with them a planner's hint.
+- Should a keyword or a terminator be told from a name more finely? Today `t.GO` and `@GO` have the
+  terminator `GO`, which `"\nGO"` avoids, and `1.END` has no keyword. A block's phrase or an executable
+  comment's closer that's beyond ASCII, such as `⟧`, needs a space to part it from a word.
 
 ## Rules that must always hold
 1. A terminator inside a string, a comment or an open block never ends a statement.
@@ -29,8 +43,9 @@
   start of a line other than the first.
 - A terminator that's the whole of a block's closer only closes the block, and the statement goes on.
 - A word that directly follows `.` or `@` is never a block keyword.
-- That rule, and the one for a prefix after a value, pass over a terminator, a terminator command or a
-  comment's closer. So `@@BEGIN` has a keyword if the terminator is `@@`, and `*):a` may have a placeholder.
+- The end of a terminator, a terminator command or a comment's closer is never such a sign, nor a
+  value before a prefix. So `@@BEGIN` has a keyword if `@@` is the terminator. They're known by their
+  spelling, so if `*)` closes comments, `t.*):a` has a placeholder.
 - A block's closer is ordinary code when that block isn't the innermost open one.
 - A byte order mark at the start of a script is skipped, and lines are counted by line feeds.
 - A placeholder's name is made of letters, digits, `_`, `$` and any character beyond ASCII, and keeps its case.

@@ -85,11 +85,13 @@ a; b
 
 ## Limits
 
-- The script is UTF-8 text in memory. Typical SQL is split at about 20 MB a second. The time grows
-  in step with the script's size, times the terminator's length at worst.
+- The script is UTF-8 text in memory. Typical SQL is split at 20 MB a second or more, and rewriting
+  a statement that has placeholders takes about as long again. With the ready-made tables, the time
+  grows in step with the script's size.
 - It doesn't know a client's own commands, such as psql's `\i`, or the data after `COPY … FROM stdin`.
 - It doesn't follow a `SET` that changes how the server reads backslashes. Change the dialect to match.
 - A placeholder inside `/*! … */` isn't rewritten. A marker there counts as one of the statement's.
+- In SQLite, it doesn't know Tcl's names, such as `$a::b` and `$a(x)`.
 - In Postgres, `xs[:n]` has a placeholder. For a slice, write `xs[: n]`.
 
 ## What's proved
@@ -141,7 +143,7 @@ The proofs stop at these decisions, and take each one's answer as given:
   ahead for them only fails at something unclosed.
 - Which terminator a command sets, where on its line it ends, and when it's malformed.
 - Which characters make a tag, a placeholder or a space, and where a word ends. That includes
-  whether a terminator such as `GO` is a whole word.
+  whether a terminator such as `GO`, or a marker such as `@p1`, is a whole word.
 - Whether a string goes on in a later line, as Postgres's `E'…'` can.
 - The tokens inside an executable comment, and which rule wins a tie.
 - When a marker needs a space before it, that the check on a rewritten statement passes a good one,
