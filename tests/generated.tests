@@ -56,6 +56,19 @@ type Part =
   | close_block
   | change_terminator(Choice, Spelling, Gap)
 
+// What may come after the first word of a statement that's like COPY.
+type Clause =
+  | source(Choice, Noises)
+  | near_miss(Choice)
+  | quoted_source(Choice)
+  | commented_source(Choice)
+  | open_parenthesis
+  | close_parenthesis
+
+const near_misses: List<Text> = [
+  "t", "TO stdin", "FROM stdin2", "xFROM stdin", "FROM 'stdin'", "FROM (stdin)", "t.from stdin",
+]
+
 const terminators: List<Text> = [";", "//", "§", "^^", "@@", "| |", "!;"]
 
 data Expected {
@@ -205,6 +218,40 @@ fn Writer.change_terminator(edit self, new: Str, spelling: Spelling, gap: Gap) {
   @terminator = new
 }
 
+// Returns whether the clauses have FROM STDIN outside parentheses.
+fn Writer.clauses(edit self, clauses: [Clause]) -> Bool {
+  var depth = 0, has_source = false
+  for clause in clauses {
+    @blank(" ")
+    match clause {
+      :source(choice, noises) => {
+        @code(pick<Text>(choice, ["FROM", "from", "From"]))
+        @blank(" ")
+        @write(:comment(choice, noises, :tight))
+        @code(pick<Text>(choice, ["STDIN", "stdin"]))
+        if depth == 0 { has_source = true }
+      }
+      :near_miss(choice) => @code(pick(choice, near_misses))
+      :quoted_source(choice) => {
+        @part_strings()
+        @code(pick(choice, @syntax.strings).around(" ( FROM stdin "))
+      }
+      :commented_source(choice) => @blank(pick(choice, @syntax.comments).around(" ( FROM stdin "))
+      :open_parenthesis => {
+        @code("(")
+        depth += 1
+      }
+      :close_parenthesis => {
+        @code(")")
+        if depth > 0 { depth -= 1 }
+      }
+    }
+  }
+
+  @code(")".repeat(depth) + " x")
+  has_source
+}
+
 // The last statement is left without a terminator.
 fn Writer.finish(edit self) {
   while not @open.is_empty() { @write(:close_block) }
@@ -252,6 +299,38 @@ test "an unclosed quote is an error, whatever comes before it" (
   unclosed = pick(choice, writer.syntax.strings).unclosed(joined(noises))
   expect split(writer.script + unclosed, writer.syntax.dialect) fails error
     and error == writer.error_at(writer.script.size, :unclosed_quote)
+}
+
+test "whatever follows a statement that takes rows is refused, unless it's only spaces" (
+  parts: List<Part>,
+  choice: Choice,
+  clauses: List<Clause>,
+  rows: Noises,
+) {
+  var writer = written(parts)
+  writer.finish()
+  writer.blank(" ")
+  writer.write(:terminator(:spaced))
+  offset = writer.script.size
+  keyword = pick<Text>(choice, ["COPY", "copy", "Copy", "COPYING", "x COPY"])
+  writer.code(keyword)
+  has_source = writer.clauses(clauses)
+  writer.blank(" ")
+  writer.write(:terminator(:spaced))
+  if writer.syntax.has_copy and keyword.upper_ascii() == "COPY" and has_source {
+    expect split("{writer.script}\n{joined(rows)}\n\\.\n", writer.syntax.dialect) fails error
+      and error == writer.error_at(offset, :rows_follow)
+    if not joined(rows).is_blank() {
+      expect split(writer.script + joined(rows), writer.syntax.dialect) fails error
+        and error == writer.error_at(offset, :rows_follow)
+    }
+  } else {
+    writer.code("x")
+    writer.finish()
+  }
+
+  expect split(writer.script, writer.syntax.dialect).map(each => each.text)
+    == writer.finished.map(each => each.text)
 }
 
 test "a string, a comment or a terminator that starts with a symbol needs no space before it" (

@@ -31,6 +31,8 @@ pub data Syntax {
   blocks: List<(Text, Text)> = [],
   // Whether a line that changes the terminator is written `SET TERM new old` or `DELIMITER new`.
   command: Command? = none,
+  // Whether rows of data come after `COPY … FROM stdin;`.
+  has_copy: Bool = false,
   marker: Text,
   is_numbered: Bool = false,
 }
@@ -80,6 +82,7 @@ const postgres_syntax = Syntax {
   ],
   prefixes: [":"],
   blocks: [("(", ")"), ("begin /**/ Atomic x", ";\nEND")],
+  has_copy: true,
   marker: "$",
   is_numbered: true,
 }
