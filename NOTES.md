@@ -10,9 +10,7 @@
 - The spec gives no limit on a terminator's length, but a huge one would break rule 6. So a script
   may set one of at most 64 bytes, unless the table gives its command another `max_size`.
 - Should the ready-made tables know more of their clients? Each of these is misread today, with no error:
-  - The rows after Postgres's `COPY … FROM stdin`, which pg_dump writes by default, are split as code.
-    So `x; DROP TABLE t;` in a row comes back as statements. They could be refused instead.
-  - So are psql's own commands, and strings after a `SET` that changes what a backslash means.
+  - psql's own commands, and strings after a `SET` that changes what a backslash means.
   - A MySQL routine with no `DELIMITER` line is cut at each `;`, as MySQL's own client cuts it.
   - MySQL also takes a control character for the space after `--`.
   - SQLite reads `$a::b` and `$a(x)` as one name each, and any byte order mark as a space. So a
@@ -31,6 +29,7 @@
 4. The binding list has exactly one entry for each positional marker, in order.
 5. An unclosed quote is an error, and no statement of that script is returned.
 6. No script makes the package crash or hang.
+7. Nothing after a `COPY … FROM stdin` statement is ever returned as a statement.
 
 ## Other rules
 - A new terminator ends at the first space, or at the old terminator if the command ends with that.
@@ -47,6 +46,8 @@
   value before a prefix. So `@@BEGIN` has a keyword if `@@` is the terminator. They're known by their
   spelling, so if `*)` closes comments, `t.*):a` has a placeholder.
 - A block's closer is ordinary code when that block isn't the innermost open one.
+- A statement that takes rows starts with its keyword, with not even a symbol before it. Its
+  parentheses count whatever the table's blocks are, and a `)` with no `(` is ordinary code.
 - A byte order mark at the start of a script is skipped, and lines are counted by line feeds.
 - A placeholder's name is made of letters, digits, `_`, `$` and any character beyond ASCII, and keeps its case.
   The terminator cuts it short, and so does an opener such as `«` that isn't a letter. Both cut a word too.

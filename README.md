@@ -35,10 +35,12 @@ demo/main.stet is a slightly longer program.
 | `statement.bind(arguments)` | Does the same from your own values, of any type, and returns the `text` and the `values` in order. |
 
 `split` fails with a `ScriptError`, which has the `problem`, `line` and `offset`, for an unclosed
-quote, comment or block, or a terminator command that's malformed or over its `max_size`. `rewrite` and `bind` fail with
-a `RewriteError` for an empty list, a missing argument, a statement that has the dialect's markers
-already, or a marker that would land in a comment, a string or a name. A migration tool has nothing to bind, and just
-sends `statement.text`.
+quote, comment or block, a terminator command that's malformed or over its `max_size`, or rows of
+data after a statement.
+
+`rewrite` and `bind` fail with a `RewriteError` for an empty list, a missing argument, a statement
+that has the dialect's markers already, or a marker that would land in a comment, a string or a
+name. A migration tool has nothing to bind, and just sends `statement.text`.
 
 Each use of a name gets its own marker, and a list gets no parentheses, so write `IN (:ids)`.
 
@@ -50,7 +52,13 @@ Each use of a name gets its own marker, and a list gets no parentheses, so write
 | `mysql` | `'…'` `"…"` with backslashes, `` `…` `` | `-- ` `#` `/* */`, and `/*! */` is kept as code | None: use `DELIMITER` | `:a` | `?` |
 | `sqlite` | `'…'` `"…"` `` `…` `` `[…]` | `--` `/* */` | Triggers | `:a` `@a` `$a` `#a` | `?` |
 
-To change one, write `Dialect { ..dialect.postgres, marker: :question_mark }`. Or describe your
+In Postgres, rows of data follow a statement that starts with `COPY` and has `FROM STDIN` outside
+parentheses. A row could pass for code, so if anything but spaces and line breaks follows that
+statement's terminator, even a comment, `split` fails with `rows_follow` at the statement. If nothing
+does, the statement is returned, and the driver sends the rows. A table lists such statements in
+`row_statements`.
+
+To change a table, write `Dialect { ..dialect.postgres, marker: :question_mark }`. Or describe your
 own, from the rules that dialect.stet explains:
 
 ```stet
@@ -88,7 +96,8 @@ a; b
 - The script is UTF-8 text in memory. Typical SQL is split at 20 MB a second or more, and rewriting
   a statement that has placeholders takes about as long again. With the ready-made tables, the time
   grows in step with the script's size.
-- It doesn't know a client's own commands, such as psql's `\i`, or the data after `COPY … FROM stdin`.
+- It doesn't know a client's own commands, such as psql's `\i`.
+- A dump with rows in it is refused. `pg_dump --inserts` writes them as statements instead.
 - It doesn't follow a `SET` that changes how the server reads backslashes. Change the dialect to match.
 - A placeholder inside `/*! … */` isn't rewritten. A marker there counts as one of the statement's.
 - In SQLite, it doesn't know Tcl's names, such as `$a::b` and `$a(x)`.
@@ -118,8 +127,11 @@ comment is one token.
   last code before the first terminator that's outside every block, or before the script's end.
 - A statement lists each of its tokens that's a placeholder, with its name, and nothing else. So
   none is found in a string or a comment.
-- If reading comes upon an unclosed quote, comment or block, `split` fails with the first error.
-  Otherwise it only fails where reading a phrase or a terminator command does.
+- A statement takes rows just when it starts with the keyword of one of the `row_statements`, and has
+  its phrase outside parentheses. No script is split that has more than spaces after such a
+  statement's terminator.
+- If reading comes upon such rows, or an unclosed quote, comment or block, `split` fails with the
+  first error. Otherwise it only fails where reading a phrase or a terminator command does.
 
 **`rewrite` and `bind`**
 - `rewrite` replaces each placeholder with its markers, numbered from 1, and keeps all the other
@@ -139,8 +151,8 @@ about how long they take.
 ## What's only tested
 
 The proofs stop at these decisions, and take each one's answer as given:
-- Which words match a block's phrases, its lookalikes or a command's keyword, and that looking
-  ahead for them only fails at something unclosed.
+- Which words match a block's phrases, its lookalikes, a command's keyword or the words of a statement
+  that takes rows, and that looking ahead for them only fails at something unclosed.
 - Which terminator a command sets, where on its line it ends, and when it's malformed.
 - Which characters make a tag, a placeholder or a space, and where a word ends. That includes
   whether a terminator such as `GO`, or a marker such as `@p1`, is a whole word.

@@ -17,6 +17,7 @@ pub data Dialect {
   terminator_commands: List<TerminatorCommand> = [],
   // What the driver wants in place of a named placeholder.
   marker: Marker = :question_mark,
+  row_statements: List<RowStatement> = [],
 }
 
 // Where several rules could start at one place, the longest opener wins. A tie goes to the
@@ -102,6 +103,15 @@ pub data TerminatorCommand {
   max_size: Size = 64,
 }
 
+// A statement that's followed by rows of data, such as `COPY t FROM stdin`. A row could pass for
+// code, so a script is refused if it has anything but spaces after such a statement's terminator.
+pub data RowStatement {
+  // What the statement starts with.
+  keyword: Phrase,
+  // What it also has, anywhere outside parentheses.
+  phrase: Phrase,
+}
+
 // The forms of positional marker: ?, ?1, $1, :1 and @p1.
 pub table Marker  | prefix: Str | is_numbered: Bool {
   question_mark   | "?"         | false
@@ -135,6 +145,7 @@ pub const postgres: Dialect = Dialect {
     Block { open: ["BEGIN ATOMIC"], close: ["; END"], lookalikes: ["BEGIN ATOMIC END"] },
   ],
   marker: :dollar_number,
+  row_statements: [RowStatement { keyword: "COPY", phrase: "FROM STDIN" }],
 }
 
 // Like MySQL's own client, this knows no blocks, so a routine's body needs a DELIMITER line.

@@ -8,10 +8,11 @@ must only panic explicitly
 import ./blocks { stop_of }
 import ./commands { Change, read_command }
 import ./dialect { Dialect }
-import ./problems { count_line_breaks, line_at }
+import ./problems { count_line_breaks, error_at, line_at }
+import ./rows { takes_rows }
 import ./statements { end_of, ends_at_stop, is_made_of_tokens, read_statement }
 import ./tokens { Lexer, one_more_token, runs_join }
-import ./words { byte_order_mark }
+import ./words { byte_order_mark, spaces }
 
 pub type Statement = statements.Statement
 pub type Placeholder = statements.Placeholder
@@ -37,11 +38,17 @@ pub fn split(script: Str, dialect: Dialect) -> List<Statement> fails ScriptError
   }
 
   // There's a statement wherever code starts, so none is lost. A script is refused if and only if
-  // reading it comes upon something unclosed or a malformed command, and the error is the first.
+  // reading it comes upon something unclosed, a malformed command or rows of data, and the error is
+  // the first.
   spec opening = Change { terminator: dialect.terminator, end: after_mark(script) }
   spec whole = starts_from(script, dialect, opening.end, opening)
   claim if whole returns starts { succeeds and are_read_from(script, dialect, starts, result) }
   claim if whole fails error { fails error }
+
+  // A script that has rows of data is never split.
+  claim if succeeds {
+    whole returns starts and every start in starts { has_no_rows(script, dialect, start) }
+  }
 
   // If the terminator can't change, the tokens are known without any rule for blocks or statements.
   // Then all of them have to be readable, so no quote is unclosed, and no code is lost or cut.
@@ -70,6 +77,7 @@ pub fn split(script: Str, dialect: Dialect) -> List<Statement> fails ScriptError
     invariant if whole returns starts { rest returns later and starts == done + later }
     invariant if whole fails error { rest fails error }
     invariant are_read_from(script, dialect, done, found)
+    invariant every start in done { has_no_rows(script, dialect, start) }
     invariant if is_fixed {
       lexer == first_lexer and keeps_all_code(first_lexer, at, found)
     }
@@ -94,12 +102,13 @@ pub fn split(script: Str, dialect: Dialect) -> List<Statement> fails ScriptError
 
     line += count_line_breaks(script.bytes[counted_to..at])
     counted_to = at
-    statement = read_statement(lexer, rules, dialect.blocks, at, line)
+    (statement, stop) = read_statement(lexer, rules, dialect.blocks, at, line)
     spec done = done + [Start { offset: at, latest }]
-    proof if is_fixed { keeps_one_more(lexer, found, statement) }
-    at += statement.text.size
-    proof if stop_of(lexer, dialect.blocks, statement.offset, []) returns stop {
-      blanks_start_nothing(script, dialect, at, stop, latest)
+    proof if is_fixed { keeps_one_more(lexer, found, statement, stop) }
+    at = if stop < script.size { lexer.token_at(stop).end } else { stop }
+    if takes_rows(lexer, dialect.row_statements, first, stop)
+        and script.bytes.skip(at, spaces) < script.size {
+      fail error_at(script, statement.offset, :rows_follow)
     }
 
     found.push(statement)
@@ -133,8 +142,32 @@ spec fn starts_from(script: Str, dialect: Dialect, at: Int, latest: Change) -> [
     starts_from(script, dialect, change.end, change)
   } else {
     stop = stop_of(lexer, dialect.blocks, at, [])
-    [Start { offset: at, latest }] + starts_from(script, dialect, stop, latest)
+    next = after_stop(lexer, stop)
+    if takes_rows(lexer, dialect.row_statements, token, stop) and not is_blank_from(script, next) {
+      fail error_at(script, at, :rows_follow)
+    }
+
+    [Start { offset: at, latest }] + starts_from(script, dialect, next, latest)
   }
+}
+
+// Whether the statement either takes no rows, or has only spaces after its terminator.
+spec fn has_no_rows(script: Str, dialect: Dialect, start: Start) -> Bool {
+  lexer = lexer_for(script, dialect, start.latest)
+  0 <= start.offset < script.size
+    and lexer.token_at(start.offset) returns first
+    and stop_of(lexer, dialect.blocks, start.offset, []) returns stop
+    and (takes_rows(lexer, dialect.row_statements, first, stop) returns false
+      or is_blank_from(script, after_stop(lexer, stop)))
+}
+
+// Just after the terminator that a statement stops at, if it has one.
+spec fn after_stop(lexer: Lexer, stop: Int) -> Int {
+  min(stop + lexer.terminator.size, lexer.script.size)
+}
+
+spec fn is_blank_from(script: [u8], from: Int) -> Bool {
+  every at in max(from, 0)..script.size { script[at] is ' ' | 9..=13 }
 }
 
 // Whether there's one statement for each start, and it's all of the code from there to its stop.
@@ -175,26 +208,24 @@ spec fn after_mark(script: [u8]) -> Int {
   if appears_at(script, [0xef, 0xbb, 0xbf], 0) { 3 } else { 0 }
 }
 
-proof fn blanks_start_nothing(script: Str, dialect: Dialect, from: Int, to: Int, latest: Change) {
-  require lexer_for(script, dialect, latest).is_blank_between(from, to)
-  claim if starts_from(script, dialect, from, latest) returns starts {
-    starts_from(script, dialect, to, latest) returns later and later == starts
-  }
-
-  claim if starts_from(script, dialect, from, latest) fails error {
-    starts_from(script, dialect, to, latest) fails error
-  }
-
-  decreases max(to - from, 0)
-
-  if from != to and lexer_for(script, dialect, latest).token_at(from) returns token {
-    blanks_start_nothing(script, dialect, token.end, to, latest)
-  }
-}
-
-proof fn keeps_one_more(lexer: Lexer, found: [Statement], next: Statement) {
+proof fn keeps_one_more(lexer: Lexer, found: [Statement], next: Statement, stop: Int) {
   require keeps_all_code(lexer, next.offset, found), lexer.reaches(next.offset, end_of(next))
-  claim keeps_all_code(lexer, end_of(next), found + [next])
+  require lexer.is_blank_between(end_of(next), stop), lexer.can_stop_at(stop)
+  claim keeps_all_code(lexer, after_stop(lexer, stop), found + [next])
 
   runs_join(lexer, after_mark(lexer.script), next.offset, end_of(next))
+  prove keeps_all_code(lexer, end_of(next), found + [next])
+  blanks_are_no_code(lexer, found + [next], end_of(next), stop)
+}
+
+proof fn blanks_are_no_code(lexer: Lexer, found: [Statement], from: Int, stop: Int) {
+  require keeps_all_code(lexer, from, found)
+  require lexer.is_blank_between(from, stop), lexer.can_stop_at(stop)
+  claim keeps_all_code(lexer, after_stop(lexer, stop), found)
+  decreases max(stop - from, 0)
+
+  if from < lexer.script.size and lexer.token_at(from) returns token {
+    one_more_token(lexer, after_mark(lexer.script), token)
+    if from != stop { blanks_are_no_code(lexer, found, token.end, stop) }
+  }
 }

@@ -44,31 +44,35 @@ spec fn are_whole(placeholders: [Placeholder], text: [u8], offset: Int) -> Bool 
   }
 }
 
-// Reads the statement whose first piece of code is at `offset`.
+// Reads the statement whose first piece of code is at `offset`. Also returns where it stops, which
+// is at its terminator or at the script's end.
 pub fn read_statement(
   lexer: Lexer,
   rules: Frozen<List<Rule>>,
   blocks: [Block],
   offset: Size,
   line: Int,
-) -> Statement fails ScriptError {
+) -> (Statement, Size) fails ScriptError {
   require offset < lexer.script.size
   proved require lexer.has_code_at(offset) and lexer.script.bytes.is_boundary(offset)
   proved require rules.value == lexer.rules
-  claim if succeeds { offset < offset + result.text.size <= lexer.script.size }
   claim if succeeds {
-    result.line == line
-      and result.offset == offset
-      and result.text.bytes == lexer.script.bytes[offset..offset + result.text.size]
+    (statement, stop) = result
+    offset < end_of(statement) <= stop <= lexer.script.size
+      and lexer.script.bytes.is_boundary(stop)
+      and statement.line == line
+      and statement.offset == offset
+      and statement.text.bytes == lexer.script.bytes[offset..end_of(statement)]
   }
 
   claim if succeeds {
-    is_made_of_tokens(lexer, result) and ends_at_stop(lexer, blocks, result)
+    is_made_of_tokens(lexer, result.0) and ends_at_stop(lexer, blocks, result.0)
   }
 
   // It only fails where a token can't be read, or a block is left open.
   spec whole = stop_of(lexer, blocks, offset, [])
-  claim if whole fails error { fails error } else { succeeds }
+  claim if whole fails error { fails error }
+  claim if whole returns stop { succeeds and result.1 == stop }
 
   var nesting = Nesting(blocks)
   var placeholders = List<Placeholder>()
@@ -126,7 +130,7 @@ pub fn read_statement(
   }
 
   text = between(lexer.script, offset, code_end)
-  Statement {
+  statement = Statement {
     text,
     line,
     offset,
@@ -136,6 +140,8 @@ pub fn read_statement(
     marker: lexer.marker,
     has_markers,
   }
+
+  (statement, at)
 }
 
 // Whether the statement is a run of whole tokens that ends with code, and so doesn't end inside a

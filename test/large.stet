@@ -43,6 +43,14 @@ fn main() {
   long_phrase = splitter.split("BEGIN" + " /**/".repeat(count) + " ATOMIC a; END; b", postgres)
   check(long_phrase.size == 2, "a phrase with many comments in it")
 
+  copies = splitter.split("COPY t (a) FROM 'f';\n".repeat(count), postgres)
+  check(copies.size == count, "many statements that take no rows")
+
+  dump = "COPY t" + " FROM /**/ (a)".repeat(count) + " FROM stdin;\n" + "a'; b\n".repeat(count)
+  var has_rows = false
+  _ = splitter.split(dump, postgres) catch error { has_rows = error.problem is :rows_follow }
+  check(has_rows, "rows after a long statement")
+
   [query] = splitter.split(":a, ".repeat(count) + ":ids", postgres) else panic("not one statement")
   rewritten = query.rewrite(Map.of_pairs([("ids", count)]))
   check(rewritten.bindings.size == 2 * count, "many bindings")

@@ -349,6 +349,31 @@ fn Model.follow_command(edit self, first: Piece) -> Int? fails ScriptError {
   none
 }
 
+// Whether rows of data come after the terminator of the statement that starts with the piece.
+fn Model.has_rows(self, first: Piece, code_end: Size) -> Bool fails ScriptError {
+  var pieces: List<Piece> = [first]
+  while pieces[pieces.size - 1].end < @script.size {
+    last = pieces[pieces.size - 1]
+    if last.start >= code_end and last.role is :terminator { break }
+    pieces.push(@piece(last.end))
+  }
+
+  var outside = List<Piece>(), depth = 0
+  for piece in pieces.filter(each => each.start < code_end and each.role is not :blank) {
+    if depth == 0 { outside.push(piece) }
+    if piece.role is :plain and @has(piece.start, "(") { depth += 1 }
+    if piece.role is :plain and @has(piece.start, ")") { depth = max(depth - 1, 0) }
+  }
+
+  takes_rows = @dialect.row_statements.any(kind => {
+    @phrase_end(first, kind.keyword) is not none
+      and outside.any(piece => @phrase_end(piece, kind.phrase) is not none)
+  })
+
+  rest = @text(pieces[pieces.size - 1].end, @script.size)
+  takes_rows and rest.bytes.any(byte => not is_space(byte))
+}
+
 pub fn split(script: Str, dialect: Dialect) -> List<Modeled> fails ScriptError {
   var model = Model { script, dialect }, found = List<Modeled>()
   var at = if model.has(0, "\u{feff}") { 3 } else { 0 }
@@ -361,6 +386,7 @@ pub fn split(script: Str, dialect: Dialect) -> List<Modeled> fails ScriptError {
     } else {
       statement = model.statement(at)
       at += statement.text.size
+      if model.has_rows(piece, at) { fail model.error(statement.offset, :rows_follow) }
       found.push(statement)
     }
   }

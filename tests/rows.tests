@@ -1,4 +1,4 @@
-import ../dialect { mysql, postgres, sqlite }
+import ../dialect { Dialect, RowStatement, mysql, postgres, sqlite }
 import ../splitter { ScriptError, split }
 import ./helpers { texts }
 
@@ -51,4 +51,19 @@ test "other statements with those words take no rows" {
 
 test "MySQL and SQLite have no such statement" {
   expect texts("COPY t FROM stdin; a", each(mysql, sqlite)) == ["COPY t FROM stdin", "a"]
+}
+
+test "parentheses count even if they aren't among the table's blocks" {
+  dialect = Dialect { ..postgres, blocks: [] }
+  expect texts("COPY (SELECT * FROM stdin) TO stdout; a", dialect).size == 2
+  expect split("COPY t (a) FROM stdin; a", dialect) fails error and error == at_start
+}
+
+test "a caller can describe another such statement" {
+  load = RowStatement { keyword: "LOAD DATA", phrase: "INLINE" }
+  dialect = Dialect { ..mysql, row_statements: [load] }
+  expect split("DELIMITER //\nload data inline INTO t//\nDELIMITER ;", dialect) fails error
+    and error == ScriptError { problem: :rows_follow, line: 2, offset: 13 }
+  expect texts("LOAD XML INLINE; DELIMITER //\nLOAD DATA INLINE//\n", dialect)
+    == ["LOAD XML INLINE", "LOAD DATA INLINE"]
 }

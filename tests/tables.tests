@@ -5,7 +5,7 @@ import sim
 
 import ../dialect {
   Block, BlockComment, CommentForm, Continuation, Dialect, LineComment, Marker, PlaceholderPrefix,
-  Quote, Rule, TagFrame, TaggedString, TerminatorCommand,
+  Quote, RowStatement, Rule, TagFrame, TaggedString, TerminatorCommand,
 }
 import ../splitter { Placeholder, ScriptError, split }
 import ./model
@@ -69,6 +69,10 @@ fn any_dialect() -> Dialect {
       TerminatorCommand { keyword: "SET TERM", is_terminated: true },
     ],
     marker: sim.one_of(Marker.all),
+    row_statements: List.filled_by(Sim.below(3), _ => RowStatement {
+      keyword: sim.one_of(phrases),
+      phrase: sim.one_of(phrases),
+    }),
   }
 }
 
@@ -94,6 +98,10 @@ fn own_scraps(dialect: Dialect) -> List<Text> {
 
   for block in dialect.blocks {
     for phrase in block.open + block.close + block.lookalikes { own.push("{phrase} ") }
+  }
+
+  for kind in dialect.row_statements {
+    own += ["{dialect.terminator} {kind.keyword} ", " {kind.phrase} "]
   }
 
   own

@@ -1,0 +1,77 @@
+// Recognizes the statements after which a script holds rows of data, and not code.
+
+import ./dialect { Phrase, RowStatement }
+import ./phrases { phrase_end }
+import ./problems { ScriptError }
+import ./tokens { Lexer, Token }
+
+// Whether the statement that runs from the given token to `stop` is one of these.
+pub fn takes_rows(lexer: Lexer, kinds: [RowStatement], first: Token, stop: Size) -> Bool
+    fails ScriptError {
+  require first.start < first.end <= lexer.script.size and stop <= lexer.script.size
+  claim never panics
+  claim terminates
+  claim if kinds.is_empty() { succeeds }
+  claim if succeeds {
+    result == any kind in kinds {
+      starts_phrase(lexer, first, kind.keyword)
+        and is_outside_parentheses(lexer, lexer.tokens(first.start, stop), kind.phrase)
+    }
+  }
+
+  for kind in kinds {
+    if phrase_end(lexer, first, kind.keyword) is none { continue }
+    if has_outside_parentheses(lexer, first.start, stop, kind.phrase) { return true }
+  }
+
+  false
+}
+
+// The parentheses are counted here, since a table needn't have them among its blocks.
+fn has_outside_parentheses(lexer: Lexer, start: Size, stop: Size, phrase: Phrase) -> Bool
+    fails ScriptError {
+  require stop <= lexer.script.size
+  claim never panics
+  claim terminates
+  spec all = lexer.tokens(start, stop)
+  claim if succeeds { result == is_outside_parentheses(lexer, all, phrase) }
+
+  var at = start, depth = 0
+  spec var passed: [Token] = []
+  while at < stop {
+    invariant all == passed + lexer.tokens(at, stop)
+    invariant depth == depth_after(lexer.script, passed)
+    invariant not is_outside_parentheses(lexer, passed, phrase)
+
+    token = lexer.token_at(at)
+    prove all[..passed.size] == passed and all[passed.size] == token
+    if depth == 0 and phrase_end(lexer, token, phrase) is not none { return true }
+    if token.kind is :symbol and lexer.script[at] == '(' { depth += 1 }
+    if token.kind is :symbol and lexer.script[at] == ')' and depth > 0 { depth -= 1 }
+    spec passed = passed + [token]
+    at = token.end
+  }
+
+  false
+}
+
+spec fn is_outside_parentheses(lexer: Lexer, tokens: [Token], phrase: Phrase) -> Bool {
+  any i, token in tokens {
+    depth_after(lexer.script, tokens[..i]) == 0 and starts_phrase(lexer, token, phrase)
+  }
+}
+
+spec fn starts_phrase(lexer: Lexer, token: Token, phrase: Phrase) -> Bool {
+  token.start < token.end <= lexer.script.size and phrase_end(lexer, token, phrase) returns some(_)
+}
+
+// How many parentheses the tokens leave open. A closer with no opener is ordinary code.
+spec fn depth_after(script: [u8], tokens: [Token]) -> Int {
+  last = tokens.last() else return 0
+  before = depth_after(script, tokens[..tokens.size - 1])
+  match (last.kind, script.get(last.start)) {
+    (:symbol, some('(')) => before + 1
+    (:symbol, some(')')) => max(before - 1, 0)
+    else => before
+  }
+}
