@@ -37,6 +37,11 @@ pub fn split(script: Str, dialect: Dialect) -> List<Statement> fails ScriptError
     every i in 1..result.size { end_of(result[i - 1]) <= result[i].offset }
   }
 
+  // A byte order mark between statements never becomes the start of one.
+  claim if succeeds {
+    every statement in result { not has_mark_at(script, statement.offset) }
+  }
+
   // There's a statement wherever code starts, so none is lost. A script is refused if and only if
   // reading it comes upon something unclosed, a malformed command or rows of data, and the error is
   // the first.
@@ -204,8 +209,10 @@ spec fn lexer_for(script: Str, dialect: Dialect, latest: Change) -> Lexer {
   }
 }
 
+spec fn has_mark_at(script: [u8], at: Int) -> Bool { appears_at(script, [0xef, 0xbb, 0xbf], at) }
+
 spec fn after_mark(script: [u8]) -> Int {
-  if appears_at(script, [0xef, 0xbb, 0xbf], 0) { 3 } else { 0 }
+  if has_mark_at(script, 0) { 3 } else { 0 }
 }
 
 proof fn keeps_one_more(lexer: Lexer, found: [Statement], next: Statement, stop: Int) {

@@ -37,8 +37,8 @@ type Noises = List<Noise> where it.size <= 6
 // Picks one of a syntax's ways to write something.
 type Choice = Int where 0 <= it < 16
 
-// Whether a space follows a part that needs none.
-type Gap = spaced | tight
+// What follows a part that needs no space. Between statements, it may be a byte order mark.
+type Gap = spaced | tight | marked
 
 type Spelling = bare | quoted
 
@@ -55,6 +55,7 @@ type Part =
   | open_block(Choice)
   | close_block
   | change_terminator(Choice, Spelling, Gap)
+  | byte_order_mark
 
 // What may come after the first word of a statement that's like COPY.
 type Clause =
@@ -106,7 +107,7 @@ fn Writer.write(edit self, part: Part) {
     }
     :comment(choice, noises, gap) => {
       @blank(pick(choice, @syntax.comments).around(joined(noises)))
-      if gap is :tight { return }
+      if gap is :tight or (gap is :marked and @start_file()) { return }
     }
     :executable_comment(outer, inner, noises) => {
       enclosure = pick(inner, @syntax.strings + @syntax.comments)
@@ -127,7 +128,7 @@ fn Writer.write(edit self, part: Part) {
     }
     :terminator(gap) => {
       if @open.is_empty() { @end_statement() } else { @code(@terminator) }
-      if gap is :tight and @terminator != "GO" { return }
+      if (gap is :tight and @terminator != "GO") or (gap is :marked and @start_file()) { return }
     }
     :open_block(choice) => if not @syntax.blocks.is_empty() {
       (opener, closer) = pick(choice, @syntax.blocks)
@@ -139,9 +140,16 @@ fn Writer.write(edit self, part: Part) {
       @change_terminator(pick(choice, terminators), spelling, gap)
       return
     }
+    :byte_order_mark => if @start_file() { return }
   }
 
   @blank(" ")
+}
+
+// Writes a byte order mark, or returns false if a statement is under way.
+fn Writer.start_file(edit self) -> Bool {
+  if @current is none { @blank("\u{feff}") }
+  @current is none
 }
 
 fn Writer.blank(edit self, text: Str) {
@@ -205,16 +213,19 @@ fn Writer.change_terminator(edit self, new: Str, spelling: Spelling, gap: Gap) {
   match command {
     :delimiter => {
       @blank("DELIMITER {argument}")
-      @blank(if gap is :tight and is_quoted { "/**/" } else { "\n" })
+      if gap is not :marked {
+        @blank(if gap is :tight and is_quoted { "/**/" } else { "\n" })
+      }
     }
     :set_term => {
       would_join = argument == @terminator or (argument == "§" and @terminator == "GO")
       space = if gap is :spaced or would_join { " " } else { "" }
       @blank("SET TERM {argument}{space}{@terminator}")
-      if gap is :spaced or @terminator == "GO" { @blank("\n") }
+      if gap is :spaced or (gap is :tight and @terminator == "GO") { @blank("\n") }
     }
   }
 
+  if gap is :marked { _ = @start_file() }
   @terminator = new
 }
 

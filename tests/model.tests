@@ -18,7 +18,7 @@ type Role = blank | terminator | plain | sealed | placeholder(Text)
 
 data Piece { role: Role, start: Size, end: Size, marker_count: Int = 0 }
 
-type Model { script: Text, dialect: Dialect, last_command_end: Int = 0 }
+type Model { script: Text, dialect: Dialect, last_restart: Int = 0 }
 
 fn is_space(byte: u8) -> Bool { byte is ' ' | 9..=13 }
 fn is_plain_letter(byte: u8) -> Bool { byte.is_letter() or byte.is_digit() or byte == '_' }
@@ -37,6 +37,18 @@ fn Model.has_opener(self, at: Int, text: Str) -> Bool {
   @script.bytes.slice(at, at + text.size) is some(found) and found.equals_no_case_ascii(text)
 }
 
+fn Model.has_order_mark(self, at: Int) -> Bool { @has(at, "\u{feff}") }
+
+// Passes over these spaces, and any byte order marks among them.
+fn Model.skip(self, from: Int, spaces: Str) -> Int {
+  var at = from
+  while at < @script.size and (spaces.bytes.has(@byte(at)) or @has_order_mark(at)) {
+    at += if @has_order_mark(at) { 3 } else { 1 }
+  }
+
+  at
+}
+
 fn Model.line(self, at: Int) -> Int { @text(0, at).count("\n") + 1 }
 
 fn Model.error(self, at: Size, problem: Problem) -> ScriptError {
@@ -45,13 +57,14 @@ fn Model.error(self, at: Size, problem: Problem) -> ScriptError {
 
 fn Model.has_terminator(self, at: Int) -> Bool {
   end = at + @dialect.terminator.size
-  has_more = (is_letter(@byte(end)) or @byte(end) == '$') and not @is_sign(end)
+  is_apart = @is_sign(end) or @has_order_mark(end)
+  has_more = (is_letter(@byte(end)) or @byte(end) == '$') and not is_apart
   @has(at, @dialect.terminator) and not (is_plain_letter(@byte(end - 1)) and has_more)
 }
 
 // What isn't code is taken for a zero, which no rule looks for.
 fn Model.previous(self, at: Int) -> u8 {
-  from = max(@last_command_end, if @has(0, "\u{feff}") { 3 } else { 0 })
+  from = @last_restart
   var endings: List<Text> = [@dialect.terminator]
   for rule in @dialect.rules {
     if rule is :block_comment(comment) { endings.push(comment.close) }
@@ -314,8 +327,7 @@ fn Model.statement(self, offset: Size) -> Modeled fails ScriptError {
 
 // Returns the new terminator, which is empty if the line is malformed, and the command's end.
 fn Model.argument(self, command: TerminatorCommand, keyword_end: Int) -> (Text, Int) {
-  var start = keyword_end
-  while @has(start, " ") or @has(start, "\t") { start += 1 }
+  start = @skip(keyword_end, " \t")
   var end = start, new = ""
   if @best_rule(start) is some(:quote(quote)) {
     end = (@piece(start, is_inner: true) catch _ { return ("", start) }).end
@@ -326,12 +338,13 @@ fn Model.argument(self, command: TerminatorCommand, keyword_end: Int) -> (Text, 
       end = if is_letter(@byte(end)) { @word_end(end) } else { end + 1 }
     }
 
-    new = @text(start, end)
+    new = @text(start, end).cut_text("\u{feff}").0
+    end = start + new.size
   }
 
   if @text(start, end).has('\n') or @text(start, end).has('\r') { return ("", end) }
   if not command.is_terminated { return (new, end) }
-  while @has(end, " ") or @has(end, "\t") { end += 1 }
+  end = @skip(end, " \t")
   if @has_terminator(end) { (new, end + @dialect.terminator.size) } else { ("", end) }
 }
 
@@ -342,15 +355,15 @@ fn Model.follow_command(edit self, first: Piece) -> Int? fails ScriptError {
     if new.is_empty() { fail @error(first.start, :malformed_command) }
     if new.size > command.max_size { fail @error(first.start, :long_terminator) }
     @dialect.terminator = new
-    @last_command_end = end
+    @last_restart = end
     return end
   }
 
   none
 }
 
-// Whether rows of data come after the terminator of the statement that starts with the piece.
-fn Model.has_rows(self, first: Piece, code_end: Size) -> Bool fails ScriptError {
+// Returns where the terminator ends, for the statement that starts with the piece.
+fn Model.finish(self, first: Piece, code_end: Size) -> Size fails ScriptError {
   var pieces: List<Piece> = [first]
   while pieces[pieces.size - 1].end < @script.size {
     last = pieces[pieces.size - 1]
@@ -370,14 +383,24 @@ fn Model.has_rows(self, first: Piece, code_end: Size) -> Bool fails ScriptError 
       and outside.any(piece => @phrase_end(piece, kind.phrase) is not none)
   })
 
-  rest = @text(pieces[pieces.size - 1].end, @script.size)
-  takes_rows and rest.bytes.any(byte => not is_space(byte))
+  end = pieces[pieces.size - 1].end
+  if takes_rows and @skip(end, " \t\n\u{b}\u{c}\r") < @script.size {
+    fail @error(first.start, :rows_follow)
+  }
+
+  end
 }
 
 pub fn split(script: Str, dialect: Dialect) -> List<Modeled> fails ScriptError {
   var model = Model { script, dialect }, found = List<Modeled>()
-  var at = if model.has(0, "\u{feff}") { 3 } else { 0 }
+  var at = 0
   while at < script.size {
+    if model.has_order_mark(at) {
+      at += 3
+      model.last_restart = at
+      continue
+    }
+
     piece = model.piece(at)
     if piece.role is :blank | :terminator {
       at = piece.end
@@ -385,8 +408,7 @@ pub fn split(script: Str, dialect: Dialect) -> List<Modeled> fails ScriptError {
       at = end
     } else {
       statement = model.statement(at)
-      at += statement.text.size
-      if model.has_rows(piece, at) { fail model.error(statement.offset, :rows_follow) }
+      at = model.finish(piece, at + statement.text.size)
       found.push(statement)
     }
   }

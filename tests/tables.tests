@@ -11,8 +11,8 @@ import ../splitter { Placeholder, ScriptError, split }
 import ./model
 import ./syntaxes { syntaxes }
 
-const marks: List<Text> =
-  `; ;; ' '' e' $ $$ /* */ /*! -- : @ ? § GO ( \`.words().map(each => each) + [" #", "\n", "\nGO"]
+const marks: List<Text> = `; ;; ' '' e' $ $$ /* */ /*! -- : @ ? § GO ( \`.words().map(each => each)
+  + [" #", "\n", "\nGO", "\u{feff}#"]
 
 const phrases: List<Text> =
   "BEGIN,END,END IF,IF,IF ?,BEGIN;,; END,; END ;,;,(,),$ 1".split(',').map(each => each)
@@ -78,7 +78,7 @@ fn any_dialect() -> Dialect {
 
 // The marks and phrases that mean something in the dialect.
 fn own_scraps(dialect: Dialect) -> List<Text> {
-  var own: List<Text> = [dialect.terminator, "{dialect.marker.prefix}1"]
+  var own: List<Text> = [dialect.terminator, "{dialect.marker.prefix}1", "\u{feff}"]
   for rule in dialect.rules {
     match rule {
       :quote(quote) => {
