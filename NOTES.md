@@ -1,6 +1,8 @@
 # Notes
 
 ## Open questions about the spec
+- Is a byte order mark after `COPY … FROM stdin;` a row? It's taken for a space, by rule 8, so a
+  script that has only marks and spaces there isn't refused.
 - The spec calls only an unclosed quote an error. An unclosed comment or block is one too, since it
   would otherwise swallow the statements after it.
 - The spec doesn't say what an empty list expands to. It's refused, since `IN ()` isn't valid in
@@ -13,8 +15,7 @@
   - psql's own commands, and strings after a `SET` that changes what a backslash means.
   - A MySQL routine with no `DELIMITER` line is cut at each `;`, as MySQL's own client cuts it.
   - MySQL also takes a control character for the space after `--`.
-  - SQLite reads `$a::b` and `$a(x)` as one name each, and any byte order mark as a space. So a
-    trigger straight after a mark in the middle of a script, as in joined files, is cut into pieces.
+  - SQLite reads `$a::b` and `$a(x)` as one name each.
 - Which lookalikes are placeholders? Today `xs[:n]` has one, and Postgres's and MySQL's `LIMIT:n` has
   none. One in `/*! … */` is left untouched, as in any comment, though the server runs that code.
 - Should the comments before a statement be kept? They're dropped, and with them a planner's hint.
@@ -30,6 +31,7 @@
 5. An unclosed quote is an error, and no statement of that script is returned.
 6. No script makes the package crash or hang.
 7. Nothing after a `COPY … FROM stdin` statement is ever returned as a statement.
+8. A byte order mark between statements changes no statement's text, line or placeholders.
 
 ## Other rules
 - A new terminator ends at the first space, or at the old terminator if the command ends with that.
@@ -48,7 +50,9 @@
 - A block's closer is ordinary code when that block isn't the innermost open one.
 - A statement that takes rows starts with its keyword, with not even a symbol before it. Its
   parentheses count whatever the table's blocks are, and a `)` with no `(` is ordinary code.
-- A byte order mark at the start of a script is skipped, and lines are counted by line feeds.
+- Lines are counted by line feeds.
+- A file may end with no line break before the next one's byte order mark. So a mark ends a
+  terminator such as `GO`, and counts as a space on either side of a command's unquoted argument.
 - A placeholder's name is made of letters, digits, `_`, `$` and any character beyond ASCII, and keeps its case.
   The terminator cuts it short, and so does an opener such as `«` that isn't a letter. Both cut a word too.
 - A marker that's there already counts wherever the server would read it, and `@P1` counts as `@p1` does,

@@ -42,6 +42,9 @@ data after a statement.
 that has the dialect's markers already, or a marker that would land in a comment, a string or a
 name. A migration tool has nothing to bind, and just sends `statement.text`.
 
+A byte order mark between statements is skipped like a space, so joined files can be split as one
+script. One inside a statement stays in its text, and offsets count the bytes of both.
+
 Each use of a name gets its own marker, and a list gets no parentheses, so write `IN (:ids)`.
 
 ## Dialects
@@ -98,6 +101,7 @@ a; b
   grows in step with the script's size.
 - It doesn't know a client's own commands, such as psql's `\i`.
 - A dump with rows in it is refused. `pg_dump --inserts` writes them as statements instead.
+- A file that's joined to another has to end its last statement, and its last line if that's a comment.
 - It doesn't follow a `SET` that changes how the server reads backslashes. Change the dialect to match.
 - A placeholder inside `/*! … */` isn't rewritten. A marker there counts as one of the statement's.
 - In SQLite, it doesn't know Tcl's names, such as `$a::b` and `$a(x)`.
@@ -120,7 +124,9 @@ comment is one token.
 **`split`**
 - Each statement is an exact piece of the script, with the line that it starts on. The statements
   are in order and don't overlap.
-- No code is lost. All that's left out is a byte order mark, spaces, comments, terminators and
+- No statement starts with a byte order mark. After one that's between statements, reading starts
+  afresh, with the terminator that was in force.
+- No code is lost. All that's left out is byte order marks, spaces, comments, terminators and
   terminator commands. A command takes nothing from the lines after its keyword, unless the
   terminator has a line break in it, and never sets a terminator that's over its `max_size`.
 - A statement is made of whole tokens, so it never ends in a string or a comment. It ends with the
@@ -128,8 +134,8 @@ comment is one token.
 - A statement lists each of its tokens that's a placeholder, with its name, and nothing else. So
   none is found in a string or a comment.
 - A statement takes rows just when it starts with the keyword of one of the `row_statements`, and has
-  its phrase outside parentheses. No script is split that has more than spaces after such a
-  statement's terminator.
+  its phrase outside parentheses. No script is split that has more than spaces and byte order marks
+  after such a statement's terminator.
 - If reading comes upon such rows, or an unclosed quote, comment or block, `split` fails with the
   first error. Otherwise it only fails where reading a phrase or a terminator command does.
 
@@ -156,6 +162,7 @@ The proofs stop at these decisions, and take each one's answer as given:
 - Which terminator a command sets, where on its line it ends, and when it's malformed.
 - Which characters make a tag, a placeholder or a space, and where a word ends. That includes
   whether a terminator such as `GO`, or a marker such as `@p1`, is a whole word.
+- That a script gives the same statements with and without byte order marks between them.
 - Whether a string goes on in a later line, as Postgres's `E'…'` can.
 - The tokens inside an executable comment, and which rule wins a tie.
 - When a marker needs a space before it, that the check on a rewritten statement passes a good one,

@@ -5,7 +5,7 @@ import ./enclosures { quote_end }
 import ./phrases { phrase_end }
 import ./problems { ScriptError, error_at }
 import ./tokens { Lexer, Token }
-import ./words { between, line_ends, spaces }
+import ./words { between, byte_order_mark, line_ends, skip_gap, spaces }
 
 const spaces_in_line = ascii_set(" \t")
 
@@ -55,7 +55,7 @@ fn read_argument(lexer: Lexer, command: TerminatorCommand, keyword_end: Size) ->
   claim if result is some(change) { lexer.script.bytes.is_boundary(change.end) }
 
   script = lexer.script.bytes
-  start = script.skip(keyword_end, spaces_in_line)
+  start = skip_gap(lexer.script, keyword_end, spaces_in_line)
   if start == script.size { return none }
   argument = if lexer.longest_opener(start) is some(opener) and opener.rule is :quote(quote) {
     try quoted_argument(lexer.script, opener.end, quote)
@@ -67,7 +67,7 @@ fn read_argument(lexer: Lexer, command: TerminatorCommand, keyword_end: Size) ->
   if not command.is_terminated { return argument }
 
   // The old terminator stands apart, as in `SET TERM ^ ;`, or is attached, as in `SET TERM ^;`.
-  after = script.skip(argument.end, spaces_in_line)
+  after = skip_gap(lexer.script, argument.end, spaces_in_line)
   if after == script.size or not lexer.has_terminator_at(after) { return none }
   Change { ..argument, end: after + lexer.terminator.size }
 }
@@ -99,7 +99,15 @@ fn bare_argument(lexer: Lexer, command: TerminatorCommand, start: Size) -> Chang
   // Whole words are passed over, since GO doesn't end `SET TERM CARGO`.
   while end < script.size and not spaces.has(script[end]) {
     if command.is_terminated and lexer.has_terminator_at(end) { break }
-    end = lexer.plain_token(end).end
+    token_end = lexer.plain_token(end).end
+
+    // The next file may start straight after `DELIMITER ;`.
+    if script[end..token_end].find_bytes(byte_order_mark) is some(size) {
+      end += size
+      break
+    }
+
+    end = token_end
   }
 
   Change { terminator: try Mark.of(between(lexer.script, start, end)), end }

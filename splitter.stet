@@ -11,8 +11,8 @@ import ./dialect { Dialect }
 import ./problems { count_line_breaks, error_at, line_at }
 import ./rows { takes_rows }
 import ./statements { end_of, ends_at_stop, is_made_of_tokens, read_statement }
-import ./tokens { Lexer, one_more_token, runs_join }
-import ./words { byte_order_mark, spaces }
+import ./tokens { Lexer }
+import ./words { byte_order_mark, has_order_mark_at, is_all_gap, is_order_mark, skip_gap, spaces }
 
 pub type Statement = statements.Statement
 pub type Placeholder = statements.Placeholder
@@ -39,14 +39,14 @@ pub fn split(script: Str, dialect: Dialect) -> List<Statement> fails ScriptError
 
   // A byte order mark between statements never becomes the start of one.
   claim if succeeds {
-    every statement in result { not has_mark_at(script, statement.offset) }
+    every statement in result { not is_order_mark(script, statement.offset) }
   }
 
   // There's a statement wherever code starts, so none is lost. A script is refused if and only if
   // reading it comes upon something unclosed, a malformed command or rows of data, and the error is
   // the first.
-  spec opening = Change { terminator: dialect.terminator, end: after_mark(script) }
-  spec whole = starts_from(script, dialect, opening.end, opening)
+  spec opening = Change { terminator: dialect.terminator, end: 0 }
+  spec whole = starts_from(script, dialect, 0, opening)
   claim if whole returns starts { succeeds and are_read_from(script, dialect, starts, result) }
   claim if whole fails error { fails error }
 
@@ -57,22 +57,23 @@ pub fn split(script: Str, dialect: Dialect) -> List<Statement> fails ScriptError
 
   // If the terminator can't change, the tokens are known without any rule for blocks or statements.
   // Then all of them have to be readable, so no quote is unclosed, and no code is lost or cut.
-  spec is_fixed = dialect.terminator_commands.is_empty()
-  spec first_lexer = lexer_for(script, dialect, opening)
-  claim if succeeds and is_fixed { keeps_all_code(first_lexer, script.size, result) }
+  claim if succeeds and dialect.terminator_commands.is_empty() {
+    keeps_all_code(lexer_for(script, dialect, opening), 0, result)
+  } by {
+    starts_keep_all_code(script, dialect, 0, opening, result)
+  }
 
-  var at = if script.bytes.starts_with(byte_order_mark) { byte_order_mark.size } else { 0 }
   var lexer = Lexer {
     script,
     rules: dialect.rules,
     terminator: dialect.terminator,
-    origin: at,
+    origin: 0,
     marker: dialect.marker,
   }
 
   rules = Frozen.of(dialect.rules)
   var found = List<Statement>()
-  var line = 1, counted_to = 0
+  var at = 0, line = 1, counted_to = 0
   spec var done: [Start] = []
   while at < script.size {
     spec latest = Change { terminator: lexer.terminator, end: lexer.origin }
@@ -83,17 +84,20 @@ pub fn split(script: Str, dialect: Dialect) -> List<Statement> fails ScriptError
     invariant if whole fails error { rest fails error }
     invariant are_read_from(script, dialect, done, found)
     invariant every start in done { has_no_rows(script, dialect, start) }
-    invariant if is_fixed {
-      lexer == first_lexer and keeps_all_code(first_lexer, at, found)
-    }
-
+    invariant every statement in found { not is_order_mark(script, statement.offset) }
     invariant script.bytes.is_boundary(at)
     invariant line == line_at(script, counted_to)
     invariant every statement in found { is_from(script, statement) and end_of(statement) <= at }
 
+    // Each of several joined files may start with a mark, and is read as a script's start is.
+    if has_order_mark_at(script, at) {
+      at += byte_order_mark.size
+      lexer.origin = at
+      continue
+    }
+
     first = lexer.token_at(at)
     if first.is_blank() or first.kind is :terminator {
-      proof if is_fixed { one_more_token(lexer, after_mark(script), first) }
       at = first.end
       continue
     }
@@ -109,10 +113,9 @@ pub fn split(script: Str, dialect: Dialect) -> List<Statement> fails ScriptError
     counted_to = at
     (statement, stop) = read_statement(lexer, rules, dialect.blocks, at, line)
     spec done = done + [Start { offset: at, latest }]
-    proof if is_fixed { keeps_one_more(lexer, found, statement, stop) }
     at = if stop < script.size { lexer.token_at(stop).end } else { stop }
     if takes_rows(lexer, dialect.row_statements, first, stop)
-        and script.bytes.skip(at, spaces) < script.size {
+        and skip_gap(script, at, spaces) < script.size {
       fail error_at(script, statement.offset, :rows_follow)
     }
 
@@ -129,16 +132,21 @@ spec fn is_from(script: [u8], statement: Statement) -> Bool {
     and statement.line == line_at(script, statement.offset)
 }
 
-// Where a statement starts, and the change that set the terminator that's in force there.
+// Where a statement starts, the terminator that's in force there, and the end of the last command
+// or byte order mark before it.
 spec data Start { offset: Int, latest: Change }
 
-// The starts of the statements from `at` on. Only spaces, comments, terminators and the commands
-// that change them are passed over.
+// The starts of the statements from `at` on. Only byte order marks, spaces, comments,
+// terminators and the commands that change them are passed over.
 spec fn starts_from(script: Str, dialect: Dialect, at: Int, latest: Change) -> [Start]
     fails ScriptError {
   decreases max(script.size - at, 0)
 
   if at < 0 or at >= script.size { return [] }
+  if is_order_mark(script, at) {
+    return starts_from(script, dialect, at + 3, Change { ..latest, end: at + 3 })
+  }
+
   lexer = lexer_for(script, dialect, latest)
   token = lexer.token_at(at)
   if token.kind is :space | :comment | :terminator {
@@ -148,7 +156,8 @@ spec fn starts_from(script: Str, dialect: Dialect, at: Int, latest: Change) -> [
   } else {
     stop = stop_of(lexer, dialect.blocks, at, [])
     next = after_stop(lexer, stop)
-    if takes_rows(lexer, dialect.row_statements, token, stop) and not is_blank_from(script, next) {
+    if takes_rows(lexer, dialect.row_statements, token, stop)
+        and not is_all_gap(script, next, spaces) {
       fail error_at(script, at, :rows_follow)
     }
 
@@ -156,23 +165,19 @@ spec fn starts_from(script: Str, dialect: Dialect, at: Int, latest: Change) -> [
   }
 }
 
-// Whether the statement either takes no rows, or has only spaces after its terminator.
+// Whether the statement either takes no rows, or has only spaces and marks after its terminator.
 spec fn has_no_rows(script: Str, dialect: Dialect, start: Start) -> Bool {
   lexer = lexer_for(script, dialect, start.latest)
   0 <= start.offset < script.size
     and lexer.token_at(start.offset) returns first
     and stop_of(lexer, dialect.blocks, start.offset, []) returns stop
     and (takes_rows(lexer, dialect.row_statements, first, stop) returns false
-      or is_blank_from(script, after_stop(lexer, stop)))
+      or is_all_gap(script, after_stop(lexer, stop), spaces))
 }
 
 // Just after the terminator that a statement stops at, if it has one.
 spec fn after_stop(lexer: Lexer, stop: Int) -> Int {
   min(stop + lexer.terminator.size, lexer.script.size)
-}
-
-spec fn is_blank_from(script: [u8], from: Int) -> Bool {
-  every at in max(from, 0)..script.size { script[at] is ' ' | 9..=13 }
 }
 
 // Whether there's one statement for each start, and it's all of the code from there to its stop.
@@ -185,18 +190,24 @@ spec fn are_read_from(script: Str, dialect: Dialect, starts: [Start], found: [St
   }
 }
 
-// Whether the script is a run of tokens as far as `end`, each statement starts and ends between two
-// of them, and each that's code is in a statement.
-spec fn keeps_all_code(lexer: Lexer, end: Int, found: [Statement]) -> Bool {
-  start = after_mark(lexer.script)
-  lexer.reaches(start, end)
-    and (every each in found {
-      lexer.reaches(start, each.offset) and lexer.reaches(start, end_of(each))
-    })
-    and every token in lexer.tokens(start, end) {
-      token.kind is :space | :comment | :terminator
-        or any each in found { each.offset <= token.start and token.end <= end_of(each) }
-    }
+// Whether the script from `at` on is these statements, each a run of whole tokens, with nothing
+// else but spaces, comments, terminators and byte order marks.
+spec fn keeps_all_code(lexer: Lexer, at: Int, found: [Statement]) -> Bool {
+  claim if result and found.first() is some(next) { at <= next.offset }
+  decreases max(lexer.script.size - at, 0)
+
+  if at < 0 or at >= lexer.script.size { return at == lexer.script.size and found.is_empty() }
+  if found.first() is some(next) and next.offset == at {
+    return at < end_of(next)
+      and lexer.reaches(at, end_of(next))
+      and keeps_all_code(lexer, end_of(next), found[1..])
+  }
+
+  (is_order_mark(lexer.script, at)
+      and keeps_all_code(Lexer { ..lexer, origin: at + 3 }, at + 3, found))
+    or (lexer.token_at(at) returns token
+      and token.kind is :space | :comment | :terminator
+      and keeps_all_code(lexer, token.end, found))
 }
 
 spec fn lexer_for(script: Str, dialect: Dialect, latest: Change) -> Lexer {
@@ -209,30 +220,38 @@ spec fn lexer_for(script: Str, dialect: Dialect, latest: Change) -> Lexer {
   }
 }
 
-spec fn has_mark_at(script: [u8], at: Int) -> Bool { appears_at(script, [0xef, 0xbb, 0xbf], at) }
+proof fn starts_keep_all_code(
+  script: Str,
+  dialect: Dialect,
+  at: Int,
+  latest: Change,
+  found: [Statement],
+) {
+  require dialect.terminator_commands.is_empty(), 0 <= at <= script.size
+  require starts_from(script, dialect, at, latest) returns starts
+    and are_read_from(script, dialect, starts, found)
+  claim keeps_all_code(lexer_for(script, dialect, latest), at, found)
+  decreases script.size - at
 
-spec fn after_mark(script: [u8]) -> Int {
-  if has_mark_at(script, 0) { 3 } else { 0 }
-}
-
-proof fn keeps_one_more(lexer: Lexer, found: [Statement], next: Statement, stop: Int) {
-  require keeps_all_code(lexer, next.offset, found), lexer.reaches(next.offset, end_of(next))
-  require lexer.is_blank_between(end_of(next), stop), lexer.can_stop_at(stop)
-  claim keeps_all_code(lexer, after_stop(lexer, stop), found + [next])
-
-  runs_join(lexer, after_mark(lexer.script), next.offset, end_of(next))
-  prove keeps_all_code(lexer, end_of(next), found + [next])
-  blanks_are_no_code(lexer, found + [next], end_of(next), stop)
+  if at == script.size { return }
+  lexer = lexer_for(script, dialect, latest)
+  if is_order_mark(script, at) {
+    starts_keep_all_code(script, dialect, at + 3, Change { ..latest, end: at + 3 }, found)
+  } else if lexer.token_at(at) returns token and token.kind is :space | :comment | :terminator {
+    starts_keep_all_code(script, dialect, token.end, latest, found)
+  } else if stop_of(lexer, dialect.blocks, at, []) returns stop {
+    starts_keep_all_code(script, dialect, after_stop(lexer, stop), latest, found[1..])
+    blanks_are_no_code(lexer, found[1..], end_of(found[0]), stop)
+  }
 }
 
 proof fn blanks_are_no_code(lexer: Lexer, found: [Statement], from: Int, stop: Int) {
-  require keeps_all_code(lexer, from, found)
+  require keeps_all_code(lexer, after_stop(lexer, stop), found)
   require lexer.is_blank_between(from, stop), lexer.can_stop_at(stop)
-  claim keeps_all_code(lexer, after_stop(lexer, stop), found)
+  claim keeps_all_code(lexer, from, found)
   decreases max(stop - from, 0)
 
-  if from < lexer.script.size and lexer.token_at(from) returns token {
-    one_more_token(lexer, after_mark(lexer.script), token)
-    if from != stop { blanks_are_no_code(lexer, found, token.end, stop) }
+  if from != stop and lexer.token_at(from) returns token {
+    blanks_are_no_code(lexer, found, token.end, stop)
   }
 }

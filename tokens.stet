@@ -9,7 +9,8 @@ import ./dialect { BlockComment, Mark, Marker, PlaceholderPrefix, Rule, TagFrame
 import ./enclosures { ends_at_first, ends_comment, ends_with_line }
 import ./problems { ScriptError, error_at, is_error_at }
 import ./words {
-  appears_in_any_case, ends_with_mark, is_ascii_name_byte, is_name_byte, is_word_byte, spaces,
+  appears_in_any_case, ends_with_mark, has_order_mark_at, is_ascii_name_byte, is_name_byte,
+  is_word_byte, spaces,
 }
 
 const value_ends = ascii_set(")]'\"`")
@@ -35,7 +36,7 @@ pub data Lexer {
   script: Str,
   rules: [Rule],
   terminator: Mark,
-  // Where that terminator came into force: after a command, or after the byte order mark.
+  // Where reading last began afresh: after a command, or a byte order mark between statements.
   origin: Size,
   marker: Marker,
 }
@@ -426,7 +427,8 @@ pub fn Lexer.plain_token(self, start: Size) -> Token {
   }
 }
 
-// A terminator that's a word, such as GO, isn't found at the start of GOTO.
+// A terminator that's a word, such as GO, isn't found at the start of GOTO. A byte order mark
+// after it is between statements, and so isn't more of the word.
 pub fn Lexer.has_terminator_at(self, at: Size) -> Bool {
   require at < @script.size
   claim if result { appears_at(@script, @terminator, at) }
@@ -436,7 +438,9 @@ pub fn Lexer.has_terminator_at(self, at: Size) -> Bool {
 
   if not @script.bytes[at..].starts_with(@terminator) { return false }
   end = at + @terminator.size
-  goes_on = end < @script.size and is_word_byte(@script[end]) and not @has_wide_symbol_at(end)
+  goes_on = end < @script.size
+    and is_word_byte(@script[end])
+    and not (@has_wide_symbol_at(end) or has_order_mark_at(@script, end))
   not (is_ascii_name_byte(@script[end - 1]) and goes_on)
 }
 

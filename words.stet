@@ -21,6 +21,53 @@ pub fn is_word_byte(byte: u8) -> Bool {
   is_name_byte(byte) or byte == '$'
 }
 
+pub fn has_order_mark_at(script: [u8], at: Size) -> Bool {
+  require at <= script.size
+  claim result == is_order_mark(script, at)
+
+  script[at..].starts_with(byte_order_mark)
+}
+
+// Returns where a run of these spaces ends. Between statements, a byte order mark counts as one.
+pub fn skip_gap(script: Str, from: Size, gap: AsciiSet) -> Size {
+  require from <= script.size
+  claim never panics
+  claim terminates
+  claim from <= result <= script.size and (result == script.size) == is_all_gap(script, from, gap)
+  claim every at in from..result { gap.has(script[at]) or script[at] >= 128 }
+  claim if script.bytes.is_boundary(from) { script.bytes.is_boundary(result) }
+
+  var at = from
+  while at < script.size {
+    invariant is_all_gap(script, at, gap) == is_all_gap(script, from, gap)
+    invariant if script.bytes.is_boundary(from) { script.bytes.is_boundary(at) }
+
+    if has_order_mark_at(script, at) {
+      proof utf8_match(script, byte_order_mark, at)
+      at += byte_order_mark.size
+    } else if gap.has(script[at]) {
+      at += 1
+    } else {
+      break
+    }
+  }
+
+  at
+}
+
+// Whether the script has nothing but these spaces and byte order marks from `at` on.
+pub spec fn is_all_gap(script: [u8], at: Int, gap: AsciiSet) -> Bool {
+  decreases max(script.size - at, 0)
+
+  if at < 0 or at >= script.size { return true }
+  if is_order_mark(script, at) { return is_all_gap(script, at + 3, gap) }
+  gap.has(script[at]) and is_all_gap(script, at + 1, gap)
+}
+
+pub spec fn is_order_mark(script: [u8], at: Int) -> Bool {
+  appears_at(script, [0xef, 0xbb, 0xbf], at)
+}
+
 // CARGO doesn't end with the mark GO.
 pub fn ends_with_mark(text: [u8], mark: Mark) -> Bool {
   rest = text.strip_suffix(mark) else return false

@@ -17,6 +17,10 @@ fn main() {
   changes = splitter.split("DELIMITER //\na; b//\nDELIMITER ;\nc;\n".repeat(count), mysql)
   check(changes.size == 2 * count, "many changes of terminator")
 
+  mark = "\u{feff}"
+  joined = splitter.split(mark.repeat(count) + "DELIMITER;{mark}a;{mark}".repeat(count), mysql)
+  check(joined.size == count, "many joined files, with no spaces")
+
   nearly = splitter.split("DELIMITER {"/".repeat(63)}!\n" + "/".repeat(10 * count), mysql)
   check(nearly.size == 1, "the longest terminator, which nearly matches everywhere")
 
