@@ -21,6 +21,12 @@ test "each marker has one binding, in order, and a list has a marker for each it
   ]
 }
 
+test "a placeholder with a long name is rewritten like any other" {
+  rewritten = only_statement("SELECT :customer_billing_address_id", postgres).rewrite()
+  expect rewritten.text == "SELECT $1"
+  expect rewritten.bindings == [Binding { name: "customer_billing_address_id" }]
+}
+
 fn with_marker(marker: Marker) -> Text { rewritten_text(":a, :b", Dialect { ..mysql, marker }) }
 
 test with_marker {
