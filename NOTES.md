@@ -32,6 +32,7 @@
 6. No script makes the package crash or hang.
 7. Nothing after a `COPY … FROM stdin` statement is ever returned as a statement.
 8. A byte order mark between statements changes no statement's text, line or placeholders.
+9. A good statement is never refused by `rewrite` or `bind`. They only refuse for README.md's reasons.
 
 ## Other rules
 - A new terminator ends at the first space, or at the old terminator if the command ends with that.

@@ -39,8 +39,9 @@ quote, comment or block, a terminator command that's malformed or over its `max_
 data after a statement.
 
 `rewrite` and `bind` fail with a `RewriteError` for an empty list, a missing argument, a statement
-that has the dialect's markers already, or a marker that would land in a comment, a string or a
-name. A migration tool has nothing to bind, and just sends `statement.text`.
+that has the dialect's markers already, or one whose rewritten text wouldn't be read with just the
+markers that were written, as when one would land in a comment, a string or a name. They accept
+every other statement. A migration tool has nothing to bind, and just sends `statement.text`.
 
 A byte order mark between statements is skipped like a space, so joined files can be split as one
 script. One inside a statement stays in its text, and offsets count the bytes of both.
@@ -146,7 +147,10 @@ comment is one token.
   phrase, and one with a marker among an executable comment's tokens. A lookalike in a string or a
   plain comment doesn't count. It also refuses an empty list.
 - If there were placeholders, the rewritten text, read with the same table, has just as many markers
-  as there are bindings. That's checked on every call, and failing the check is the only other refusal.
+  as there are bindings. That's checked on every call.
+- It accepts every other statement that has no placeholders. It accepts one that has some just when
+  the rewritten text, read with the same table, leaves no string or comment open, and has markers
+  where they were written and nowhere else. Each refusal has the `RewriteError` for its reason.
 - `bind` gives `rewrite`'s text, and for each binding the value that it names. It fails just when
   `rewrite` would, or an argument is missing. That's proved for Int values. The code is the same for
   other types.
@@ -165,8 +169,10 @@ The proofs stop at these decisions, and take each one's answer as given:
 - That a script gives the same statements with and without byte order marks between them.
 - Whether a string goes on in a later line, as Postgres's `E'…'` can.
 - The tokens inside an executable comment, and which rule wins a tie.
-- When a marker needs a space before it, that the check on a rewritten statement passes a good one,
-  and which `RewriteError` a refusal gives.
+- When a marker needs a space before it.
+- That in ordinary SQL, and with the ready-made tables, a rewritten text does have its markers where
+  they were written. So it's proved that such a text is accepted, but only tested that you get one.
+- Which `RewriteError` `bind` gives, and which name an error holds.
 - That the three ready-made tables describe their databases. No test runs a database.
 
 The tests in tests/ use examples, and two kinds of generated input:

@@ -46,10 +46,21 @@ pub fn Statement.rewrite(self, list_sizes: Map<Text, Size> = Map()) -> Rewritten
     @lexer_for(result.text).marker_starts() is some(found) and found.size == result.bindings.size
   }
 
-  claim if @has_markers or @has_empty_list(list_sizes) {
-    fails
+  // These are the only refusals. They're stated without the check below or any of its helpers, so
+  // that a slip there can't refuse a good statement.
+  claim if @has_markers {
+    fails :already_positional
+  } else if @has_empty_list(list_sizes) {
+    fails :empty_list(_)
   } else {
-    @draft(list_sizes) returns draft and fails == @hides_marker(draft)
+    any text: Text {
+      text.bytes == @rewritten_text(list_sizes)
+        and if @placeholders.is_empty() or @shows_markers(text, list_sizes) {
+          succeeds
+        } else {
+          fails :marker_in_comment
+        }
+    }
   }
 
   if @has_markers { fail :already_positional }
@@ -71,15 +82,19 @@ fn Statement.lexer_for(self, text: Str) -> Lexer {
 fn Statement.draft(self, list_sizes: Map<Text, Size>) -> Draft fails RewriteError {
   claim never panics
   claim terminates
-  claim fails == @has_empty_list(list_sizes)
+  claim if @has_empty_list(list_sizes) { fails :empty_list(_) } else { succeeds }
   claim if succeeds { @is_rewritten_as(list_sizes, result.text, result.bindings) }
   claim if succeeds { result.marker_starts.size == result.bindings.size }
+  claim if succeeds {
+    result.marker_starts == @starts_through(@placeholders.size, list_sizes)
+  }
 
   var out = Draft {}
   var copied_to = 0
   for index, placeholder in @placeholders {
     invariant copied_to == @end_of_first(index)
     invariant out.text.bytes == @rewritten_through(index, list_sizes)
+    invariant out.marker_starts == @starts_through(index, list_sizes)
     invariant out.bindings.size
       == @placeholders[..index].sum(each => marker_count(each, list_sizes))
 
@@ -100,10 +115,12 @@ fn needs_space(text: [u8], start: Size) -> Bool {
 
 fn Draft.add_placeholder(edit self, marker: Marker, name: Str, list_size: Size?)
     fails RewriteError {
-  claim fails == (list_size == 0)
+  claim if list_size == 0 { fails :empty_list(_) } else { succeeds }
   claim if succeeds { @bindings == old @bindings + bindings_of(name, list_size) }
   claim if succeeds {
-    @marker_starts.size == old @marker_starts.size + (list_size else 1)
+    @marker_starts
+      == old @marker_starts
+        + starts_of(marker, old @bindings.size, list_size else 1, old @text.size)
   }
 
   claim if succeeds {
@@ -139,10 +156,29 @@ spec fn Statement.is_rewritten_as(
   text: [u8],
   bindings: [Binding],
 ) -> Bool {
-  count = @placeholders.size
   bindings == bindings_for(@placeholders, list_sizes)
     and bindings.size == @placeholders.sum(each => marker_count(each, list_sizes))
-    and text == @rewritten_through(count, list_sizes) + @text.bytes[@end_of_first(count)..]
+    and text == @rewritten_text(list_sizes)
+}
+
+spec fn Statement.rewritten_text(self, list_sizes: Map<Text, Size>) -> [u8] {
+  count = @placeholders.size
+  @rewritten_through(count, list_sizes) + @text.bytes[@end_of_first(count)..]
+}
+
+// Whether the text, read with the statement's table, has markers just where the placeholders' were
+// written. So none of those is in a comment, a string or a name, and no other has appeared.
+spec fn Statement.shows_markers(self, text: Str, list_sizes: Map<Text, Size>) -> Bool {
+  lexer = Lexer {
+    script: text,
+    rules: @rules.value,
+    terminator: @terminator,
+    origin: 0,
+    marker: @marker,
+  }
+
+  lexer.can_find_markers()
+    and lexer.markers_before(text.size) == @starts_through(@placeholders.size, list_sizes)
 }
 
 spec fn Statement.has_empty_list(self, list_sizes: Map<Text, Size>) -> Bool {
@@ -181,6 +217,16 @@ spec fn markers(marker: Marker, earlier: Int, count: Int) -> [u8] {
   if count == 1 { last } else { markers(marker, earlier, count - 1) + ", ".bytes + last }
 }
 
+// Where each of them starts, if they're written at `first`.
+spec fn starts_of(marker: Marker, earlier: Int, count: Int, first: Int) -> [Int] {
+  claim result.size == max(count, 0)
+
+  if count <= 0 { return [] }
+  if count == 1 { return [first] }
+  last = first + markers(marker, earlier, count - 1).size + ", ".size
+  starts_of(marker, earlier, count - 1, first) + [last]
+}
+
 // The rewritten text, as far as the end of the first few placeholders.
 spec fn Statement.rewritten_through(self, count: Int, list_sizes: Map<Text, Size>) -> [u8] {
   require 0 <= count <= @placeholders.size
@@ -192,6 +238,17 @@ spec fn Statement.rewritten_through(self, count: Int, list_sizes: Map<Text, Size
     + @text.bytes[@end_of_first(count - 1)..last.start]
     + (if needs_space(@text, last.start) { " ".bytes } else { [] })
     + markers(@marker, earlier, marker_count(last, list_sizes))
+}
+
+// Where each of those markers starts in the rewritten text.
+spec fn Statement.starts_through(self, count: Int, list_sizes: Map<Text, Size>) -> [Int] {
+  require 0 <= count <= @placeholders.size
+
+  if count == 0 { return [] }
+  earlier = @placeholders[..count - 1].sum(each => marker_count(each, list_sizes))
+  own = marker_count(@placeholders[count - 1], list_sizes)
+  first = @rewritten_through(count, list_sizes).size - markers(@marker, earlier, own).size
+  @starts_through(count - 1, list_sizes) + starts_of(@marker, earlier, own, first)
 }
 
 spec fn Statement.end_of_first(self, count: Int) -> Int {

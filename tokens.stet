@@ -163,18 +163,16 @@ pub fn Lexer.holds_marker(self, token: Token) -> Bool {
 pub fn Lexer.marker_starts(self) -> List<Size>? {
   claim never panics
   claim terminates
-  claim if result is some(starts) {
-    @reaches(0, @script.size)
-      and starts == @tokens(0, @script.size)
-        .filter(token => @holds_final_marker(token))
-        .map(token => token.start)
-  }
+  claim (result is not none) == @can_find_markers()
+  claim if result is some(starts) { starts == @markers_before(@script.size) }
 
   var starts = List<Size>(), at = 0
   while at < @script.size {
     invariant 0 <= at <= @script.size and @reaches(0, at)
-    invariant starts
-      == @tokens(0, at).filter(token => @holds_final_marker(token)).map(token => token.start)
+    invariant starts == @markers_before(at)
+    invariant every token in @tokens(0, at) { token.kind is not :executable_comment(true) }
+    invariant @reaches(0, @script.size) == @reaches(at, @script.size)
+    invariant @tokens(0, @script.size) == @tokens(0, at) + @tokens(at, @script.size)
 
     token = @token_at(at) catch _ { return none }
     proof one_more_token(self, 0, token)
@@ -507,6 +505,16 @@ pub spec fn Lexer.has_code_at(self, at: Int) -> Bool {
   0 <= at < @script.size
     and @token_at(at) returns token
     and token.kind is not :space | :comment | :terminator
+}
+
+// Whether the whole text can be read, and has no marker in an executable comment.
+pub spec fn Lexer.can_find_markers(self) -> Bool {
+  @reaches(0, @script.size)
+    and every token in @tokens(0, @script.size) { token.kind is not :executable_comment(true) }
+}
+
+pub spec fn Lexer.markers_before(self, end: Int) -> [Size] {
+  @tokens(0, end).filter(token => @holds_final_marker(token)).map(token => token.start)
 }
 
 pub spec fn Lexer.can_stop_at(self, at: Int) -> Bool {

@@ -382,6 +382,25 @@ test "a longer name is never taken for a terminator or a marker that it has in i
   }
 }
 
+test "a good statement is accepted, whatever its names and the sizes of its lists" (
+  names: List<(List<Choice>, Choice)>,
+) {
+  syntax = syntaxes[each(0..syntaxes.size)]
+  letters: List<Text> = ["a", "Z", "_", "1", "é", "$", "billing_address"]
+  var arguments = Map<Text, Argument<Int>>(), uses_of_names = List<Text>(), count = 0
+  for index, (spelling, size) in names {
+    name = "n{index}_" + spelling.map(choice => pick(choice, letters)).join("")
+    arguments[name] = if size == 0 { :one(0) } else { :list(List.filled(size, 0)) }
+    uses_of_names.push(pick(size, syntax.prefixes) + name)
+    count += max(size, 1)
+  }
+
+  [statement] =
+    split("f({uses_of_names.join(",")})", syntax.dialect) else panic("expected one statement")
+  expect statement.rewrite().bindings.size == names.size
+  expect statement.bind(arguments).values.size == count
+}
+
 test "a block that's left open is an error at the innermost opener" (parts: List<Part>) {
   writer = written(parts)
   innermost = writer.open.last() else return
