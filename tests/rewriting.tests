@@ -134,6 +134,11 @@ test "a marker is found in a terminator that stays in the statement" {
   expect rewritten_text("f(:a){terminator}", dialect) == "f(?)"
 }
 
+test "a marker may happen to spell the terminator with its neighbors" {
+  statement = only_statement("DELIMITER '{each("=?", "?, ?", ", ?")}'\nf(a=:ids)", mysql)
+  expect statement.rewrite(Map.of_pairs([("ids", 2)])).text == "f(a=?, ?)"
+}
+
 test "a marker's letter matches in either case" {
   dialect = Dialect { ..postgres, marker: :at_p_number }
   expect only_statement("f(@P1, :a)", dialect).rewrite() fails :already_positional
