@@ -3,7 +3,7 @@
 
 import unicode
 
-import ../dialect { Block, BlockComment, Dialect, Phrase, Quote, Rule, TerminatorCommand }
+import ../dialect { Block, BlockComment, Dialect, Marker, Phrase, Quote, Rule, TerminatorCommand }
 import ../splitter { Placeholder, Problem, ScriptError }
 
 pub data Modeled {
@@ -416,20 +416,43 @@ pub fn split(script: Str, dialect: Dialect) -> List<Modeled> fails ScriptError {
   found
 }
 
-// How many markers a server finds in the text. There, one such as $1 is no placeholder.
-pub fn count_markers(text: Str, dialect: Dialect) -> Int fails ScriptError {
+// Where a server finds the markers in the text. There, one such as $1 is no placeholder.
+pub fn marker_starts(text: Str, dialect: Dialect) -> List<Int> fails ScriptError {
   model = Model { script: text, dialect }
-  var at = 0, count = 0
+  var at = 0, starts = List<Int>()
   while at < text.size {
     piece = model.piece(at)
-    count += if piece.role is :placeholder(_) {
-      model.markers_in(at, at + 1)
-    } else {
-      piece.marker_count
+    match piece.role {
+      :placeholder(_) | :plain => if model.has_marker(at) { starts.push(at) }
+      :terminator => for inside in at..piece.end {
+        if model.has_marker(inside) { starts.push(inside) }
+      }
+      // No marker is ever written in an executable comment, so its place doesn't matter.
+      :sealed | :blank => starts.grow_by(piece.marker_count, -1)
     }
 
     at = piece.end
   }
 
-  count
+  starts
+}
+
+// The text with two markers for each placeholder, and where those start.
+pub fn with_pairs(statement: Modeled, marker: Marker) -> (Text, List<Int>) {
+  source = statement.text.bytes
+  var text = "", starts = List<Int>(), at = 0
+  for placeholder in statement.placeholders {
+    text.add(source[at..placeholder.start].utf8_lossy())
+    previous = source.get(placeholder.start - 1) else ' '
+    if is_letter(previous) or previous is '$' | ':' | '@' { text.add(" ") }
+    for separator in ["", ", "] {
+      text.add(separator)
+      starts.push(text.size)
+      text.add(if marker.is_numbered { "{marker.prefix}{starts.size}" } else { "{marker.prefix}" })
+    }
+
+    at = placeholder.end
+  }
+
+  (text + source[at..].utf8_lossy(), starts)
 }

@@ -192,9 +192,32 @@ test "whatever the table, a statement that's rewritten has one marker for each b
     statements = split(any_script(dialect), dialect) catch _ { continue }
     for statement in statements {
       rewritten = statement.rewrite(Map.of_pairs([("a", 2)])) catch _ { continue }
-      marker_count = model.count_markers(rewritten.text, dialect)
+      marker_count = model.marker_starts(rewritten.text, dialect).size
       if marker_count != rewritten.bindings.size { Log.line("{statement.text}, in {dialect}") }
       expect marker_count == rewritten.bindings.size
+    }
+  }
+}
+
+test "whatever the table, a statement is accepted just when the model finds its markers" (
+  _run: Int,
+) {
+  base = if any_bool() { any_dialect() } else { sim.one_of(syntaxes).dialect }
+  around_marker = "{sim.one_of(scraps)}{base.marker.prefix}{sim.one_of(["", "1", ", ?"])}"
+  terminator = if any_bool() { base.terminator } else { around_marker }
+  dialect = Dialect { ..base, terminator, terminator_commands: [] }
+  for _ in 0..20 {
+    script = any_script(dialect)
+    statements = split(script, dialect) catch _ { continue }
+    for index, modeled in model.split(script, dialect) {
+      if modeled.marker_count > 0 or modeled.placeholders.is_empty() { continue }
+      sizes: Map<Text, Size> = Map.of(modeled.placeholders, each => (each.name, 2))
+      (text, starts) = model.with_pairs(modeled, dialect.marker)
+      if (model.marker_starts(text, dialect) catch _ { [] }) == starts {
+        expect statements[index].rewrite(sizes).text == text
+      } else {
+        expect statements[index].rewrite(sizes) fails :marker_in_comment
+      }
     }
   }
 }
