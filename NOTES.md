@@ -60,4 +60,5 @@
   but `@p1_total` doesn't. In an executable comment that's inside another, it counts even in a string.
 - A marker gets a space before it where it would join what's there, so `LIMIT:n` becomes `LIMIT ?`.
 - Rewriting is refused if the table wouldn't read each marker where it's written, as when `REM:a`
-  would become the comment `REM ?`.
+  would become the comment `REM ?`. A marker may be part of what looks like the terminator, as in `a=?`
+  after `DELIMITER =?`.

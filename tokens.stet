@@ -177,8 +177,26 @@ pub fn Lexer.marker_starts(self) -> List<Size>? {
     token = @token_at(at) catch _ { return none }
     proof one_more_token(self, 0, token)
     if token.kind is :executable_comment(true) { return none }
-    if @holds_final_marker(token) { starts.push(at) }
+    if token.kind is :terminator {
+      starts.append(@marker_starts_between(at, token.end))
+    } else if @holds_final_marker(token) {
+      starts.push(at)
+    }
+
     at = token.end
+  }
+
+  starts
+}
+
+// The server knows nothing of the terminator, so a marker counts anywhere in one.
+fn Lexer.marker_starts_between(self, start: Size, end: Size) -> List<Size> {
+  require start <= end <= @script.size
+  claim result == range_list(start, end).filter(at => @is_marker_at(at))
+
+  var starts = List<Size>()
+  for at in start..end {
+    if @has_marker_at(at) { starts.push(at) }
   }
 
   starts
@@ -513,8 +531,20 @@ pub spec fn Lexer.can_find_markers(self) -> Bool {
     and every token in @tokens(0, @script.size) { token.kind is not :executable_comment(true) }
 }
 
-pub spec fn Lexer.markers_before(self, end: Int) -> [Size] {
-  @tokens(0, end).filter(token => @holds_final_marker(token)).map(token => token.start)
+pub spec fn Lexer.markers_before(self, end: Int) -> [Int] {
+  @tokens(0, end).flat_map(token => @markers_in(token))
+}
+
+spec fn Lexer.markers_in(self, token: Token) -> [Int] {
+  require token.start < token.end <= @script.size
+
+  if token.kind is :terminator {
+    range_list(token.start, token.end).filter(at => @is_marker_at(at))
+  } else if @holds_final_marker(token) {
+    [token.start]
+  } else {
+    []
+  }
 }
 
 pub spec fn Lexer.can_stop_at(self, at: Int) -> Bool {
