@@ -3,25 +3,8 @@
 ## Open questions about the spec
 - Is a byte order mark after `COPY … FROM stdin;` a row? It's taken for a space, by rule 8, so a
   script that has only marks and spaces there isn't refused.
-- The spec calls only an unclosed quote an error. An unclosed comment or block is one too, since it
-  would otherwise swallow the statements after it.
-- The spec doesn't say what an empty list expands to. It's refused, since `IN ()` isn't valid in
-  most databases, and `NULL` in its place would make `NOT IN` match no row.
-- The spec doesn't say what happens to a statement that has positional markers already. Rewriting it
-  is refused, since the binding list would have no entry for them.
-- The spec gives no limit on a terminator's length, but a huge one would break rule 6. So a script
-  may set one of at most 64 bytes, unless the table gives its command another `max_size`.
-- Should the ready-made tables know more of their clients? Each of these is misread today, with no error:
-  - psql's own commands, and strings after a `SET` that changes what a backslash means.
-  - A MySQL routine with no `DELIMITER` line is cut at each `;`, as MySQL's own client cuts it.
-  - MySQL also takes a control character for the space after `--`.
-  - SQLite reads `$a::b` and `$a(x)` as one name each.
-- Which lookalikes are placeholders? Today `xs[:n]` has one, and Postgres's and MySQL's `LIMIT:n` has
-  none. One in `/*! … */` is left untouched, as in any comment, though the server runs that code.
-- Should the comments before a statement be kept? They're dropped, and with them a planner's hint.
-- Should a keyword or a terminator be told from a name more finely? Today `t.GO` and `@GO` have the
-  terminator `GO`, which `"\nGO"` avoids, and `1.END` has no keyword. A block's phrase or an executable
-  comment's closer that's beyond ASCII, such as `⟧`, needs a space to part it from a word.
+- Postgres's grammar also takes `COPY … FROM stdout` for `FROM stdin`. pg_dump never writes it and the
+  rule doesn't name it, so rows after it are still split as code. Should the table have it too?
 
 ## Rules that must always hold
 1. A terminator inside a string, a comment or an open block never ends a statement.

@@ -100,13 +100,30 @@ a; b
 - The script is UTF-8 text in memory. Typical SQL is split at 20 MB a second or more, and rewriting
   a statement that has placeholders takes about as long again. With the ready-made tables, the time
   grows in step with the script's size.
-- It doesn't know a client's own commands, such as psql's `\i`.
+- A script may set a terminator of at most 64 bytes, unless the table gives its command another
+  `max_size`. A huge one would make splitting crawl.
 - A dump with rows in it is refused. `pg_dump --inserts` writes them as statements instead.
+- It doesn't know a client's own commands, such as psql's `\i`, and takes one for the start of a
+  statement. So the rows after `\copy`, or after a `COPY` that directly follows such a command, are
+  split as code.
 - A file that's joined to another has to end its last statement, and its last line if that's a comment.
 - It doesn't follow a `SET` that changes how the server reads backslashes. Change the dialect to match.
-- A placeholder inside `/*! … */` isn't rewritten. A marker there counts as one of the statement's.
-- In SQLite, it doesn't know Tcl's names, such as `$a::b` and `$a(x)`.
+- The comments before a statement are dropped, and with them any hint to the planner.
+- An empty list is refused. `IN ()` isn't valid in most databases, and `NULL` in its place would make
+  `NOT IN` match no row.
+- Named placeholders can't be mixed with positional markers, which would have no bindings.
 - In Postgres, `xs[:n]` has a placeholder. For a slice, write `xs[: n]`.
+- In Postgres and MySQL, `LIMIT:n` has no placeholder. Write `LIMIT :n`.
+- A MySQL routine with no `DELIMITER` line is cut at each `;`, as MySQL's own client cuts it.
+- In MySQL, `--` before a control character that isn't a space opens no comment, though it does for
+  the server.
+- A placeholder inside `/*! … */` isn't rewritten, though the server runs that code. A marker there
+  counts as one of the statement's.
+- In SQLite, it doesn't know Tcl's names, such as `$a::b` and `$a(x)`.
+- The terminator `GO` is found in `t.GO` and `@GO`. Use `"\nGO"` to avoid that.
+- A word straight after a dot is never a keyword, even in `1.END`. Write `1. END`.
+- A block's phrase or an executable comment's closer that's beyond ASCII, such as `⟧`, needs a space
+  to part it from a word.
 
 ## What's proved
 
