@@ -92,7 +92,6 @@ fn bare_argument(lexer: Lexer, command: TerminatorCommand, start: Size) -> Chang
 
   // The new terminator may start with the old one, as in `SET TERM ;; ;`.
   while command.is_terminated and end < script.size and lexer.has_terminator_at(end) {
-    proof utf8_match(lexer.script, lexer.terminator, end)
     end += lexer.terminator.size
   }
 

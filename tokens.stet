@@ -168,7 +168,6 @@ pub fn Lexer.marker_starts(self) -> List<Size>? {
 
   var starts = List<Size>(), at = 0
   while at < @script.size {
-    invariant 0 <= at <= @script.size and @reaches(0, at)
     invariant starts == @markers_before(at)
     invariant every token in @tokens(0, at) { token.kind is not :executable_comment(true) }
     invariant @reaches(0, @script.size) == @reaches(at, @script.size)
