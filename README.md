@@ -196,6 +196,6 @@ The tests in tests/ use examples, and two kinds of generated input:
 - Scripts whose answers are known from how they were written, in the syntax of Postgres, MySQL,
   SQLite and a made-up dialect (generated.tests).
 - Random tables and scripts, which a slow, separate splitter has to read the same way. It also
-  counts the markers in each rewritten statement (tables.tests).
+  says which statements `rewrite` has to accept, and where their markers are (tables.tests).
 
 test/large.stet runs scripts of several megabytes.
