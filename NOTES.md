@@ -1,10 +1,10 @@
 # Notes
 
 ## Open questions about the spec
-- Is a byte order mark after `COPY … FROM stdin;` a row? It's taken for a space, by rule 8, so a
-  script that has only marks and spaces there isn't refused.
-- Postgres's grammar also takes `COPY … FROM stdout` for `FROM stdin`. pg_dump never writes it and the
-  rule doesn't name it, so rows after it are still split as code. Should the table have it too?
+- `\copy t from stdin.csv` takes rows, since its line would as a COPY statement. psql reads a file of
+  that name, so the lines after it are code there. Should `\copy` need a space after `stdin`?
+- Is a byte order mark on the rest of the terminator's line "more than spaces", when rows follow? It's
+  taken for a space, by rule 8.
 
 ## Rules that must always hold
 1. A terminator inside a string, a comment or an open block never ends a statement.
@@ -13,9 +13,12 @@
 4. The binding list has exactly one entry for each positional marker, in order.
 5. An unclosed quote is an error, and no statement of that script is returned.
 6. No script makes the package crash or hang.
-7. Nothing after a `COPY … FROM stdin` statement is ever returned as a statement.
+7. Rows come back byte for byte with the piece that takes them, and no part of them is ever read as
+   code or as a command. `split` refuses a script that has any.
 8. A byte order mark between statements changes no statement's text, line or placeholders.
 9. A good statement is never refused by `rewrite` or `bind`. They only refuse for README.md's reasons.
+10. A client command is never returned as a statement, or as part of one.
+11. Where `split` succeeds, `split_dump` gives the same statements.
 
 ## Other rules
 - A new terminator ends at the first space, or at the old terminator if the command ends with that.
@@ -34,6 +37,17 @@
 - A block's closer is ordinary code when that block isn't the innermost open one.
 - A statement that takes rows starts with its keyword, with not even a symbol before it. Its
   parentheses count whatever the table's blocks are, and a `)` with no `(` is ordinary code.
+- If a terminator ends with a line feed, the rows start straight after it.
+- A client's mark and an end line are matched in their exact case. A terminator, a string or a comment
+  that starts at the same place wins over the mark, which wins over a placeholder or a terminator command.
+- A carriage return ends a command's name even with no line feed after it. Tabs count among the spaces
+  that are trimmed from its argument, and byte order marks don't.
+- A command that's spelled like the table's end line, up to the end of its name, is a stray end line.
+  `split` refuses it as it does any other command.
+- `\copy`'s line is read as far as the terminator that would end it as a statement. A backslash or an
+  open block there is no error.
+- The first error is the first that reading comes upon. So in `(a \g`, it's the backslash, and not the
+  block that's never closed.
 - Lines are counted by line feeds.
 - A file may end with no line break before the next one's byte order mark. So a mark ends a
   terminator such as `GO`, and counts as a space on either side of a command's unquoted argument.
