@@ -56,8 +56,8 @@ Each use of a name gets its own marker, and a list gets no parentheses, so write
 | `mysql` | `'…'` `"…"` with backslashes, `` `…` `` | `-- ` `#` `/* */`, and `/*! */` is kept as code | None: use `DELIMITER` | `:a` | `?` |
 | `sqlite` | `'…'` `"…"` `` `…` `` `[…]` | `--` `/* */` | Triggers | `:a` `@a` `$a` `#a` | `?` |
 
-In Postgres, rows of data follow a statement that starts with `COPY` and has `FROM STDIN` outside
-parentheses. A row could pass for code, so if anything but spaces and line breaks follows that
+In Postgres, rows of data follow a statement that starts with `COPY` and has `FROM STDIN` or
+`FROM STDOUT` outside parentheses. A row could pass for code, so if anything but spaces and line breaks follows that
 statement's terminator, even a comment, `split` fails with `rows_follow` at the statement. If nothing
 does, the statement is returned, and the driver sends the rows. A table lists such statements in
 `row_statements`.

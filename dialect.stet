@@ -145,7 +145,11 @@ pub const postgres: Dialect = Dialect {
     Block { open: ["BEGIN ATOMIC"], close: ["; END"], lookalikes: ["BEGIN ATOMIC END"] },
   ],
   marker: :dollar_number,
-  row_statements: [RowStatement { keyword: "COPY", phrase: "FROM STDIN" }],
+  row_statements: [
+    RowStatement { keyword: "COPY", phrase: "FROM STDIN" },
+    // The grammar takes either word for the client, whichever way the rows go.
+    RowStatement { keyword: "COPY", phrase: "FROM STDOUT" },
+  ],
 }
 
 // Like MySQL's own client, this knows no blocks, so a routine's body needs a DELIMITER line.

@@ -229,7 +229,7 @@ fn Writer.change_terminator(edit self, new: Str, spelling: Spelling, gap: Gap) {
   @terminator = new
 }
 
-// Returns whether the clauses have FROM STDIN outside parentheses.
+// Returns whether the clauses have FROM STDIN or FROM STDOUT outside parentheses.
 fn Writer.clauses(edit self, clauses: [Clause]) -> Bool {
   var depth = 0, has_source = false
   for clause in clauses {
@@ -239,7 +239,7 @@ fn Writer.clauses(edit self, clauses: [Clause]) -> Bool {
         @code(pick<Text>(choice, ["FROM", "from", "From"]))
         @blank(" ")
         @write(:comment(choice, noises, :tight))
-        @code(pick<Text>(choice, ["STDIN", "stdin"]))
+        @code(pick<Text>(choice, ["STDIN", "stdin", "STDOUT", "stdout"]))
         if depth == 0 { has_source = true }
       }
       :near_miss(choice) => @code(pick(choice, near_misses))

@@ -22,6 +22,11 @@ test "the rows aren't read, whatever they look like" {
   expect split(script, postgres) fails error and error == at_start
 }
 
+test "FROM STDOUT takes rows too" {
+  expect split("COPY t FROM stdout;\n1\n\\.\n", postgres) fails error and error == at_start
+  expect texts("COPY t TO stdout;\n1", postgres) == ["COPY t TO stdout", "1"]
+}
+
 test "an earlier error comes first" {
   expect split("/* a; COPY t FROM stdin;\nx", postgres) fails ScriptError {
     problem: :unclosed_comment,
