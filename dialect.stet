@@ -18,6 +18,7 @@ pub data Dialect {
   // What the driver wants in place of a named placeholder.
   marker: Marker = :question_mark,
   row_statements: List<RowStatement> = [],
+  client: Client? = none,
 }
 
 // Where several rules could start at one place, the longest opener wins. A tie goes to the
@@ -112,6 +113,16 @@ pub data RowStatement {
   phrase: Phrase,
 }
 
+// The commands that a script has for the database's own client, such as psql's `\connect shop`.
+pub data Client {
+  // What starts a command, where a statement could otherwise start. The command runs to its line's
+  // end. A terminator, a string or a comment that starts at the same place wins over the mark.
+  mark: Mark,
+  // Whether the dialect has no other use for the mark. If so, a statement with it in its code is
+  // refused, since the client would find a command there.
+  is_reserved: Bool = false,
+}
+
 // The forms of positional marker: ?, ?1, $1, :1 and @p1.
 pub table Marker  | prefix: Str | is_numbered: Bool {
   question_mark   | "?"         | false
@@ -150,6 +161,7 @@ pub const postgres: Dialect = Dialect {
     // The grammar takes either word for the client, whichever way the rows go.
     RowStatement { keyword: "COPY", phrase: "FROM STDOUT" },
   ],
+  client: Client { mark: `\`, is_reserved: true },
 }
 
 // Like MySQL's own client, this knows no blocks, so a routine's body needs a DELIMITER line.
@@ -189,4 +201,5 @@ pub const sqlite: Dialect = Dialect {
       close: ["; END"],
     },
   ],
+  client: Client { mark: "." },
 }

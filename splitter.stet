@@ -43,8 +43,8 @@ pub fn split(script: Str, dialect: Dialect) -> List<Statement> fails ScriptError
   }
 
   // There's a statement wherever code starts, so none is lost. A script is refused if and only if
-  // reading it comes upon something unclosed, a malformed command or rows of data, and the error is
-  // the first.
+  // reading it comes upon something unclosed, a malformed command, a client's command or rows of
+  // data, and the error is the first.
   spec opening = Change { terminator: dialect.terminator, end: 0 }
   spec whole = starts_from(script, dialect, 0, opening)
   claim if whole returns starts { succeeds and are_read_from(script, dialect, starts, result) }
@@ -69,6 +69,7 @@ pub fn split(script: Str, dialect: Dialect) -> List<Statement> fails ScriptError
     terminator: dialect.terminator,
     origin: 0,
     marker: dialect.marker,
+    client: dialect.client,
   }
 
   rules = Frozen.of(dialect.rules)
@@ -96,12 +97,13 @@ pub fn split(script: Str, dialect: Dialect) -> List<Statement> fails ScriptError
       continue
     }
 
-    first = lexer.token_at(at)
+    first = lexer.any_token_at(at)
     if first.is_blank() or first.kind is :terminator {
       at = first.end
       continue
     }
 
+    if lexer.starts_command(first) { fail error_at(script, at, :misplaced_command) }
     if read_command(lexer, dialect.terminator_commands, first) is some(change) {
       lexer.terminator = change.terminator
       lexer.origin = change.end
@@ -148,7 +150,8 @@ spec fn starts_from(script: Str, dialect: Dialect, at: Int, latest: Change) -> [
   }
 
   lexer = lexer_for(script, dialect, latest)
-  token = lexer.token_at(at)
+  token = lexer.any_token_at(at)
+  if lexer.is_command_start(token) { fail error_at(script, at, :misplaced_command) }
   if token.kind is :space | :comment | :terminator {
     starts_from(script, dialect, token.end, latest)
   } else if read_command(lexer, dialect.terminator_commands, token) is some(change) {
@@ -217,6 +220,7 @@ spec fn lexer_for(script: Str, dialect: Dialect, latest: Change) -> Lexer {
     terminator: latest.terminator,
     origin: latest.end,
     marker: dialect.marker,
+    client: dialect.client,
   }
 }
 

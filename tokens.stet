@@ -5,7 +5,9 @@ part runs
 
 import unicode
 
-import ./dialect { BlockComment, Mark, Marker, PlaceholderPrefix, Rule, TagFrame, TaggedString }
+import ./dialect {
+  BlockComment, Client, Mark, Marker, PlaceholderPrefix, Rule, TagFrame, TaggedString,
+}
 import ./enclosures { ends_at_first, ends_comment, ends_with_line }
 import ./problems { ScriptError, error_at, is_error_at }
 import ./words {
@@ -39,12 +41,47 @@ pub data Lexer {
   // Where reading last began afresh: after a command, or a byte order mark between statements.
   origin: Size,
   marker: Marker,
+  // It's none for text that no client reads.
+  client: read Client? = none,
 }
 
 // A rule whose opener has matched, and the offset just after that opener.
 pub data Opener { rule: read Rule, end: Size }
 
+// Reads a token of a statement, where a client's command is refused if its mark is reserved.
 pub fn Lexer.token_at(self, start: Size) -> Token fails ScriptError {
+  require start < @script.size
+  claim never panics
+  claim terminates
+  claim if @any_token_at(start) fails error { fails error }
+  claim if @any_token_at(start) returns token {
+    if @has_reserved_mark() and @is_command_start(token) {
+      fails error and is_error_at(error, @script, start, :misplaced_command)
+    } else {
+      succeeds and result == token
+    }
+  }
+
+  token = @any_token_at(start)
+  if @client is some(client) and client.is_reserved and @starts_command(token) {
+    fail error_at(@script, start, :misplaced_command)
+  }
+
+  token
+}
+
+// Whether the token is code that starts with the client's mark.
+pub fn Lexer.starts_command(self, token: Token) -> Bool {
+  require token.start <= @script.size
+  claim result == @is_command_start(token)
+
+  token.kind is :symbol | :word | :placeholder(_)
+    and @client is some(client)
+    and @script.bytes[token.start..].starts_with(client.mark)
+}
+
+// Reads a token between statements, where it may be the start of a client's command.
+pub fn Lexer.any_token_at(self, start: Size) -> Token fails ScriptError {
   require start < @script.size
   claim never panics
   claim terminates
@@ -515,6 +552,14 @@ fn opening_mark(rule: Rule) -> Str {
     :block_comment(comment) => comment.open
     :placeholder(prefix) => prefix.mark
   }
+}
+
+pub spec fn Lexer.has_reserved_mark(self) -> Bool { @client is some(client) and client.is_reserved }
+
+pub spec fn Lexer.is_command_start(self, token: Token) -> Bool {
+  token.kind is not :space | :comment | :quoted | :executable_comment(_) | :terminator
+    and @client is some(client)
+    and appears_at(@script, client.mark, token.start)
 }
 
 // Whether a statement can start here.

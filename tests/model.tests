@@ -160,7 +160,21 @@ fn Model.best_rule(self, at: Int) -> Rule? {
   @dialect.rules[try sizes.find_last_where(size => size > 0 and size == longest)]
 }
 
-fn Model.piece(self, start: Size, is_inner: Bool = false) -> Piece fails ScriptError {
+fn Model.is_client_command(self, piece: Piece) -> Bool {
+  client = @dialect.client else return false
+  piece.role is :plain | :placeholder(_) and @has(piece.start, client.mark)
+}
+
+fn Model.piece(self, start: Size) -> Piece fails ScriptError {
+  piece = @any_piece(start)
+  if @is_client_command(piece) and @dialect.client?.is_reserved == true {
+    fail @error(start, :misplaced_command)
+  }
+
+  piece
+}
+
+fn Model.any_piece(self, start: Size, is_inner: Bool = false) -> Piece fails ScriptError {
   longest = @dialect.rules.map(rule => @opener_size(start, rule)).max() else 0
   if not is_inner and @has_terminator(start) and @dialect.terminator.size >= longest {
     end = start + @dialect.terminator.size
@@ -247,7 +261,7 @@ fn Model.block_comment(self, start: Size, comment: BlockComment, is_inner: Bool)
         fail @error(start, :unclosed_comment)
       }
     } else if comment.form is :executable and not is_inner {
-      piece = @piece(end, is_inner: true)
+      piece = @any_piece(end, is_inner: true)
       marker_count += piece.marker_count
       end = piece.end
     } else {
@@ -330,7 +344,7 @@ fn Model.argument(self, command: TerminatorCommand, keyword_end: Int) -> (Text, 
   start = @skip(keyword_end, " \t")
   var end = start, new = ""
   if @best_rule(start) is some(:quote(quote)) {
-    end = (@piece(start, is_inner: true) catch _ { return ("", start) }).end
+    end = (@any_piece(start, is_inner: true) catch _ { return ("", start) }).end
     new = @text(start + quote.open.size, end - quote.close.size)
   } else {
     while command.is_terminated and @has_terminator(end) { end += @dialect.terminator.size }
@@ -401,9 +415,11 @@ pub fn split(script: Str, dialect: Dialect) -> List<Modeled> fails ScriptError {
       continue
     }
 
-    piece = model.piece(at)
+    piece = model.any_piece(at)
     if piece.role is :blank | :terminator {
       at = piece.end
+    } else if model.is_client_command(piece) {
+      fail model.error(at, :misplaced_command)
     } else if model.follow_command(piece) is some(end) {
       at = end
     } else {
@@ -421,7 +437,7 @@ pub fn marker_starts(text: Str, dialect: Dialect) -> List<Int> fails ScriptError
   model = Model { script: text, dialect }
   var at = 0, starts = List<Int>()
   while at < text.size {
-    piece = model.piece(at)
+    piece = model.any_piece(at)
     match piece.role {
       :placeholder(_) | :plain => if model.has_marker(at) { starts.push(at) }
       :terminator => for inside in at..piece.end {

@@ -4,8 +4,8 @@
 import sim
 
 import ../dialect {
-  Block, BlockComment, CommentForm, Continuation, Dialect, LineComment, Marker, PlaceholderPrefix,
-  Quote, RowStatement, Rule, TagFrame, TaggedString, TerminatorCommand,
+  Block, BlockComment, Client, CommentForm, Continuation, Dialect, LineComment, Marker,
+  PlaceholderPrefix, Quote, RowStatement, Rule, TagFrame, TaggedString, TerminatorCommand,
 }
 import ../splitter { Placeholder, ScriptError, split }
 import ./model
@@ -59,6 +59,11 @@ fn any_block() -> Block {
   }
 }
 
+fn any_client() -> Client? {
+  if any_bool() { return none }
+  Client { mark: sim.one_of(marks), is_reserved: any_bool() }
+}
+
 fn any_dialect() -> Dialect {
   Dialect {
     rules: List.filled_by(Sim.below(6), _ => any_rule()),
@@ -73,6 +78,7 @@ fn any_dialect() -> Dialect {
       keyword: sim.one_of(phrases),
       phrase: sim.one_of(phrases),
     }),
+    client: any_client(),
   }
 }
 
@@ -104,6 +110,7 @@ fn own_scraps(dialect: Dialect) -> List<Text> {
     own += ["{dialect.terminator} {kind.keyword} ", " {kind.phrase} "]
   }
 
+  if dialect.client is some(client) { own.push(client.mark) }
   own
 }
 
