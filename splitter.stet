@@ -6,13 +6,14 @@ pub module
 must only panic explicitly
 
 import ./blocks { stop_of }
-import ./commands { Change, read_command }
+import ./commands { Change }
 import ./dialect { Dialect }
 import ./problems { count_line_breaks, error_at, line_at }
 import ./rows { takes_rows }
+import ./starts { Start, first_lexer, latest_of, lexer_for, next_start, opening_of, start_from }
 import ./statements { end_of, ends_at_stop, is_made_of_tokens, read_statement }
 import ./tokens { Lexer }
-import ./words { byte_order_mark, has_order_mark_at, is_all_gap, is_order_mark, skip_gap, spaces }
+import ./words { is_all_gap, is_order_mark, skip_gap, spaces }
 
 pub type Statement = statements.Statement
 pub type Placeholder = statements.Placeholder
@@ -45,7 +46,7 @@ pub fn split(script: Str, dialect: Dialect) -> List<Statement> fails ScriptError
   // There's a statement wherever code starts, so none is lost. A script is refused if and only if
   // reading it comes upon something unclosed, a malformed command, a client's command or rows of
   // data, and the error is the first.
-  spec opening = Change { terminator: dialect.terminator, end: 0 }
+  spec opening = opening_of(dialect)
   spec whole = starts_from(script, dialect, 0, opening)
   claim if whole returns starts { succeeds and are_read_from(script, dialect, starts, result) }
   claim if whole fails error { fails error }
@@ -63,21 +64,13 @@ pub fn split(script: Str, dialect: Dialect) -> List<Statement> fails ScriptError
     starts_keep_all_code(script, dialect, 0, opening, result)
   }
 
-  var lexer = Lexer {
-    script,
-    rules: dialect.rules,
-    terminator: dialect.terminator,
-    origin: 0,
-    marker: dialect.marker,
-    client: dialect.client,
-  }
-
+  var lexer = first_lexer(script, dialect)
   rules = Frozen.of(dialect.rules)
   var found = List<Statement>()
   var at = 0, line = 1, counted_to = 0
   spec var done: [Start] = []
   while at < script.size {
-    spec latest = Change { terminator: lexer.terminator, end: lexer.origin }
+    spec latest = latest_of(lexer)
     spec rest = starts_from(script, dialect, at, latest)
 
     invariant lexer == lexer_for(script, dialect, latest)
@@ -90,31 +83,13 @@ pub fn split(script: Str, dialect: Dialect) -> List<Statement> fails ScriptError
     invariant line == line_at(script, counted_to)
     invariant every statement in found { is_from(script, statement) and end_of(statement) <= at }
 
-    // Each of several joined files may start with a mark, and is read as a script's start is.
-    if has_order_mark_at(script, at) {
-      at += byte_order_mark.size
-      lexer.origin = at
-      continue
-    }
-
-    first = lexer.any_token_at(at)
-    if first.is_blank() or first.kind is :terminator {
-      at = first.end
-      continue
-    }
-
+    first = next_start(edit lexer, dialect, at) else break
+    at = first.start
     if lexer.starts_command(first) { fail error_at(script, at, :misplaced_command) }
-    if read_command(lexer, dialect.terminator_commands, first) is some(change) {
-      lexer.terminator = change.terminator
-      lexer.origin = change.end
-      at = change.end
-      continue
-    }
-
     line += count_line_breaks(script.bytes[counted_to..at])
     counted_to = at
     (statement, stop) = read_statement(lexer, rules, dialect.blocks, at, line)
-    spec done = done + [Start { offset: at, latest }]
+    spec done = done + [Start { offset: at, latest: latest_of(lexer) }]
     at = if stop < script.size { lexer.token_at(stop).end } else { stop }
     if takes_rows(lexer, dialect.row_statements, first, stop)
         and skip_gap(script, at, spaces) < script.size {
@@ -134,38 +109,24 @@ spec fn is_from(script: [u8], statement: Statement) -> Bool {
     and statement.line == line_at(script, statement.offset)
 }
 
-// Where a statement starts, the terminator that's in force there, and the end of the last command
-// or byte order mark before it.
-spec data Start { offset: Int, latest: Change }
-
-// The starts of the statements from `at` on. Only byte order marks, spaces, comments,
-// terminators and the commands that change them are passed over.
+// The starts of the statements from `at` on.
 spec fn starts_from(script: Str, dialect: Dialect, at: Int, latest: Change) -> [Start]
     fails ScriptError {
   decreases max(script.size - at, 0)
 
-  if at < 0 or at >= script.size { return [] }
-  if is_order_mark(script, at) {
-    return starts_from(script, dialect, at + 3, Change { ..latest, end: at + 3 })
+  start = start_from(script, dialect, at, latest)
+  if start.offset == script.size { return [] }
+  lexer = lexer_for(script, dialect, start.latest)
+  first = lexer.any_token_at(start.offset)
+  if lexer.is_command_start(first) { fail error_at(script, start.offset, :misplaced_command) }
+  stop = stop_of(lexer, dialect.blocks, start.offset, [])
+  next = after_stop(lexer, stop)
+  if takes_rows(lexer, dialect.row_statements, first, stop)
+      and not is_all_gap(script, next, spaces) {
+    fail error_at(script, start.offset, :rows_follow)
   }
 
-  lexer = lexer_for(script, dialect, latest)
-  token = lexer.any_token_at(at)
-  if lexer.is_command_start(token) { fail error_at(script, at, :misplaced_command) }
-  if token.kind is :space | :comment | :terminator {
-    starts_from(script, dialect, token.end, latest)
-  } else if read_command(lexer, dialect.terminator_commands, token) is some(change) {
-    starts_from(script, dialect, change.end, change)
-  } else {
-    stop = stop_of(lexer, dialect.blocks, at, [])
-    next = after_stop(lexer, stop)
-    if takes_rows(lexer, dialect.row_statements, token, stop)
-        and not is_all_gap(script, next, spaces) {
-      fail error_at(script, at, :rows_follow)
-    }
-
-    [Start { offset: at, latest }] + starts_from(script, dialect, next, latest)
-  }
+  [start] + starts_from(script, dialect, next, start.latest)
 }
 
 // Whether the statement either takes no rows, or has only spaces and marks after its terminator.
@@ -211,17 +172,6 @@ spec fn keeps_all_code(lexer: Lexer, at: Int, found: [Statement]) -> Bool {
     or (lexer.token_at(at) returns token
       and token.kind is :space | :comment | :terminator
       and keeps_all_code(lexer, token.end, found))
-}
-
-spec fn lexer_for(script: Str, dialect: Dialect, latest: Change) -> Lexer {
-  Lexer {
-    script,
-    rules: dialect.rules,
-    terminator: latest.terminator,
-    origin: latest.end,
-    marker: dialect.marker,
-    client: dialect.client,
-  }
 }
 
 proof fn starts_keep_all_code(

@@ -1,0 +1,130 @@
+// Passes over what comes between a script's statements.
+
+import ./commands { Change, read_command }
+import ./dialect { Dialect }
+import ./problems { ScriptError }
+import ./tokens { Lexer, Token }
+import ./words { byte_order_mark, has_order_mark_at, is_order_mark }
+
+pub fn first_lexer(script: Str, dialect: Dialect) -> Lexer {
+  claim result == lexer_for(script, dialect, opening_of(dialect))
+
+  Lexer {
+    script,
+    rules: dialect.rules,
+    terminator: dialect.terminator,
+    origin: 0,
+    marker: dialect.marker,
+    client: dialect.client,
+  }
+}
+
+// Returns the first token of the next statement or client's command, and leaves the lexer with the
+// terminator that's in force there. Returns none at the script's end.
+pub fn next_start(edit lexer: Lexer, dialect: Dialect, from: Size) -> Token? fails ScriptError {
+  spec script = old lexer.script
+  require from <= lexer.script.size
+  proved require lexer.script.bytes.is_boundary(from)
+  proved require lexer == lexer_for(lexer.script, dialect, latest_of(lexer))
+  claim never panics
+  claim terminates
+
+  spec whole = start_from(script, dialect, from, latest_of(old lexer))
+  claim if whole fails error { fails error }
+  claim if whole returns start {
+    succeeds and lexer == lexer_for(script, dialect, start.latest) and match result {
+      some(first) => start.offset < script.size
+        and script.bytes.is_boundary(start.offset)
+        and lexer.any_token_at(start.offset) returns token
+        and token == first
+      none => start.offset == script.size
+    }
+  }
+
+  var at = from
+  while at < lexer.script.size {
+    spec rest = start_from(script, dialect, at, latest_of(lexer))
+
+    invariant lexer == lexer_for(script, dialect, latest_of(lexer))
+    invariant if whole returns start { rest returns later and later == start }
+    invariant if whole fails error { rest fails error }
+    invariant at <= script.size and script.bytes.is_boundary(at)
+
+    // Each of several joined files may start with a mark, and is read as a script's start is.
+    if has_order_mark_at(lexer.script, at) {
+      at += byte_order_mark.size
+      lexer.origin = at
+      continue
+    }
+
+    first = lexer.any_token_at(at)
+    if first.is_blank() or first.kind is :terminator {
+      at = first.end
+      continue
+    }
+
+    if lexer.starts_command(first) { return first }
+    change = read_command(lexer, dialect.terminator_commands, first) else return first
+    lexer.terminator = change.terminator
+    lexer.origin = change.end
+    at = change.end
+  }
+
+  none
+}
+
+// Where a statement or a client's command starts, the terminator that's in force there, and where
+// reading last began afresh.
+pub spec data Start { offset: Int, latest: Change }
+
+// The first start from `at` on, or the script's end. Only byte order marks, spaces, comments,
+// terminators and the commands that change them are passed over.
+pub spec fn start_from(script: Str, dialect: Dialect, at: Int, latest: Change) -> Start
+    fails ScriptError {
+  claim if succeeds {
+    min(at, script.size) <= result.offset and 0 <= result.offset <= script.size
+  }
+
+  claim if succeeds and result.offset < script.size {
+    not is_order_mark(script, result.offset)
+      and lexer_for(script, dialect, result.latest).any_token_at(result.offset) returns first
+      and first.kind is not :space | :comment | :terminator
+  }
+
+  decreases max(script.size - at, 0)
+
+  if at < 0 or at >= script.size { return Start { offset: script.size, latest } }
+  if is_order_mark(script, at) {
+    return start_from(script, dialect, at + 3, Change { ..latest, end: at + 3 })
+  }
+
+  lexer = lexer_for(script, dialect, latest)
+  token = lexer.any_token_at(at)
+  if token.kind is :space | :comment | :terminator {
+    start_from(script, dialect, token.end, latest)
+  } else if not lexer.is_command_start(token)
+      and read_command(lexer, dialect.terminator_commands, token) is some(change) {
+    start_from(script, dialect, change.end, change)
+  } else {
+    Start { offset: at, latest }
+  }
+}
+
+pub spec fn opening_of(dialect: Dialect) -> Change {
+  Change { terminator: dialect.terminator, end: 0 }
+}
+
+pub spec fn latest_of(lexer: Lexer) -> Change {
+  Change { terminator: lexer.terminator, end: lexer.origin }
+}
+
+pub spec fn lexer_for(script: Str, dialect: Dialect, latest: Change) -> Lexer {
+  Lexer {
+    script,
+    rules: dialect.rules,
+    terminator: latest.terminator,
+    origin: latest.end,
+    marker: dialect.marker,
+    client: dialect.client,
+  }
+}
