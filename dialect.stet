@@ -18,6 +18,8 @@ pub data Dialect {
   // What the driver wants in place of a named placeholder.
   marker: Marker = :question_mark,
   row_statements: List<RowStatement> = [],
+  // The line that ends rows of data. Without one, `split_dump` refuses rows too.
+  end_line: Mark? = none,
   client: Client? = none,
 }
 
@@ -105,7 +107,8 @@ pub data TerminatorCommand {
 }
 
 // A statement that's followed by rows of data, such as `COPY t FROM stdin`. A row could pass for
-// code, so a script is refused if it has anything but spaces after such a statement's terminator.
+// code, so `split` refuses a script that has anything but spaces after such a statement's
+// terminator.
 pub data RowStatement {
   // What the statement starts with.
   keyword: Phrase,
@@ -161,6 +164,7 @@ pub const postgres: Dialect = Dialect {
     // The grammar takes either word for the client, whichever way the rows go.
     RowStatement { keyword: "COPY", phrase: "FROM STDOUT" },
   ],
+  end_line: `\.`,
   client: Client { mark: `\`, is_reserved: true },
 }
 

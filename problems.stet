@@ -7,6 +7,7 @@ pub table Problem   | message: Str {
   malformed_command | "this line doesn't give a new terminator in the form that the dialect needs"
   long_terminator   | "this line's terminator is longer than the command's max_size"
   rows_follow       | "rows of data follow this statement"
+  unended_rows      | "the rows of data that follow have no end line"
   misplaced_command | "a client's command can't be part of a statement"
 }
 

@@ -1,9 +1,55 @@
-// Recognizes the statements after which a script holds rows of data, and not code.
+// Recognizes the statements after which a script holds rows of data and not code, and reads those.
 
-import ./dialect { Phrase, RowStatement }
+import ./dialect { Mark, Phrase, RowStatement }
 import ./phrases { phrase_end }
-import ./problems { ScriptError }
+import ./problems { ScriptError, count_line_breaks, error_at }
 import ./tokens { Lexer, Token }
+import ./words { between, line_end, skip_gap, spaces }
+
+pub data Rows {
+  // Just as the script has them, with their last line break and without the end line.
+  text: Text,
+  // The line of the script that they start on, and where, in bytes.
+  line: Int,
+  offset: Size,
+}
+
+// Reads the rows of the piece that runs from `offset`, on that line, to `end`. Also returns where
+// the script goes on.
+pub fn read_rows(script: Str, end_line: Mark?, offset: Size, line: Int, end: Size) -> (Rows?, Size)
+    fails ScriptError {
+  require offset < end <= script.size
+
+  gap_end = skip_gap(script, end, spaces)
+  if gap_end == script.size { return (none, end) }
+
+  // A terminator's last byte may be the line feed itself.
+  line_feed = line_end(script, end - 1)
+  if gap_end <= line_feed { fail error_at(script, offset, :rows_follow) }
+  start = line_feed + 1
+  mark = end_line else fail error_at(script, offset, :unended_rows)
+  stop = find_end_line(script, mark, start) else fail error_at(script, offset, :unended_rows)
+  rows = Rows {
+    text: between(script, start, stop),
+    line: line + count_line_breaks(script.bytes[offset..start]),
+    offset: start,
+  }
+
+  (rows, stop + mark.size)
+}
+
+fn find_end_line(script: [u8], mark: Mark, start: Size) -> Size? {
+  var at = start
+  while at < script.size {
+    if script[at..].strip_prefix(mark) is some(rest) {
+      if rest.is_empty() or rest.starts_with("\n") or rest.starts_with("\r\n") { return at }
+    }
+
+    at = line_end(script, at) + 1
+  }
+
+  none
+}
 
 // Whether the statement that runs from the given token to `stop` is one of these.
 pub fn takes_rows(lexer: Lexer, kinds: [RowStatement], first: Token, stop: Size) -> Bool

@@ -5,18 +5,21 @@ pub module
 
 must only panic explicitly
 
+part dumps
+
 import ./blocks { stop_of }
 import ./commands { Change }
-import ./dialect { Dialect }
+import ./dialect { Dialect, Rule }
 import ./problems { count_line_breaks, error_at, line_at }
-import ./rows { takes_rows }
+import ./rows { read_rows, takes_rows }
 import ./starts { Start, first_lexer, latest_of, lexer_for, next_start, opening_of, start_from }
 import ./statements { end_of, ends_at_stop, is_made_of_tokens, read_statement }
-import ./tokens { Lexer }
+import ./tokens { Lexer, Token }
 import ./words { is_all_gap, is_order_mark, skip_gap, spaces }
 
 pub type Statement = statements.Statement
 pub type Placeholder = statements.Placeholder
+pub type Rows = rows.Rows
 pub type Rewritten = statements.Rewritten
 pub type Binding = statements.Binding
 pub type Argument<Value: Owned> = statements.Argument<Value>

@@ -68,6 +68,13 @@ pub spec fn is_order_mark(script: [u8], at: Int) -> Bool {
   appears_at(script, [0xef, 0xbb, 0xbf], at)
 }
 
+// The next line feed, or the script's end.
+pub fn line_end(script: [u8], from: Size) -> Size {
+  require from <= script.size
+
+  from + script[from..].find_or_end('\n')
+}
+
 // CARGO doesn't end with the mark GO.
 pub fn ends_with_mark(text: [u8], mark: Mark) -> Bool {
   rest = text.strip_suffix(mark) else return false

@@ -9,3 +9,13 @@ pub fn only_statement(script: Str, dialect: Dialect) -> splitter.Statement {
   [statement] = splitter.split(script, dialect) else panic("expected exactly one statement")
   statement
 }
+
+// A piece as a test writes it, with its line. Rows have their text and their line.
+pub type Seen = statement(Text, Int, (Text, Int)?)
+
+pub fn pieces(script: Str, dialect: Dialect) -> List<Seen> {
+  splitter.split_dump(script, dialect).map(piece => match piece {
+    :statement(statement, rows) =>
+      :statement(statement.text, statement.line, rows.map(each => (each.text, each.line)))
+  })
+}
