@@ -1,9 +1,9 @@
-// Splits a whole dump, with its rows of data.
+// Splits a whole dump, with its rows of data and its client's commands.
 
 part of splitter
 
 // A piece has no rows if it takes none, or if the script ends there and the driver is to send them.
-pub type Piece = statement(Statement, Rows?)
+pub type Piece = statement(Statement, Rows?) | command(ClientCommand, Rows?)
 
 // Returns the script's pieces in order. Its statements are read as `split` reads them.
 // The whole script is read first, so a caller never loads half of a dump that was cut short.
@@ -14,10 +14,14 @@ pub fn split_dump(script: Str, dialect: Dialect) -> List<Piece> fails ScriptErro
   var at = 0, line = 1, counted_to = 0
   while at < script.size {
     first = next_start(edit lexer, dialect, at) else break
-    if lexer.starts_command(first) { fail error_at(script, first.start, :misplaced_command) }
     line += count_line_breaks(script.bytes[counted_to..first.start])
     counted_to = first.start
-    (piece, end) = statement_piece(lexer, dialect, rules, first, line)
+    (piece, end) = if dialect.client is some(client) and lexer.starts_command(first) {
+      command_piece(lexer, dialect, client, first.start, line)
+    } else {
+      statement_piece(lexer, dialect, rules, first, line)
+    }
+
     found.push(piece)
     at = end
   }
@@ -25,7 +29,7 @@ pub fn split_dump(script: Str, dialect: Dialect) -> List<Piece> fails ScriptErro
   found
 }
 
-// Also returns where the script goes on.
+// This and the next also return where the script goes on.
 fn statement_piece(
   lexer: Lexer,
   dialect: Dialect,
@@ -41,4 +45,15 @@ fn statement_piece(
 
   (data_rows, next) = read_rows(lexer.script, dialect.end_line, first.start, line, end)
   (:statement(statement, data_rows), next)
+}
+
+fn command_piece(
+  lexer: Lexer,
+  dialect: Dialect,
+  client: Client,
+  offset: Size,
+  line: Int,
+) -> (Piece, Size) fails ScriptError {
+  (command, end) = read_client_command(lexer.script, client, dialect.end_line, offset, line)
+  (:command(command, none), end)
 }

@@ -9,6 +9,7 @@ pub table Problem   | message: Str {
   rows_follow       | "rows of data follow this statement"
   unended_rows      | "the rows of data that follow have no end line"
   misplaced_command | "a client's command can't be part of a statement"
+  stray_end_line    | "this end line has no rows of data before it"
 }
 
 // The line counts from 1, and the offset counts bytes from 0. Both are of the construct's opener.

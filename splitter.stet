@@ -8,8 +8,9 @@ must only panic explicitly
 part dumps
 
 import ./blocks { stop_of }
+import ./clients { read_client_command }
 import ./commands { Change }
-import ./dialect { Dialect, Rule }
+import ./dialect { Client, Dialect, Rule }
 import ./problems { count_line_breaks, error_at, line_at }
 import ./rows { read_rows, takes_rows }
 import ./starts { Start, first_lexer, latest_of, lexer_for, next_start, opening_of, start_from }
@@ -19,6 +20,7 @@ import ./words { is_all_gap, is_order_mark, skip_gap, spaces }
 
 pub type Statement = statements.Statement
 pub type Placeholder = statements.Placeholder
+pub type ClientCommand = clients.ClientCommand
 pub type Rows = rows.Rows
 pub type Rewritten = statements.Rewritten
 pub type Binding = statements.Binding

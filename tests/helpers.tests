@@ -11,11 +11,17 @@ pub fn only_statement(script: Str, dialect: Dialect) -> splitter.Statement {
 }
 
 // A piece as a test writes it, with its line. Rows have their text and their line.
-pub type Seen = statement(Text, Int, (Text, Int)?)
+pub type Seen = statement(Text, Int, (Text, Int)?) | command(Text, Text, Int, (Text, Int)?)
 
 pub fn pieces(script: Str, dialect: Dialect) -> List<Seen> {
   splitter.split_dump(script, dialect).map(piece => match piece {
     :statement(statement, rows) =>
       :statement(statement.text, statement.line, rows.map(each => (each.text, each.line)))
+    :command(command, rows) => :command(
+      command.name,
+      command.argument,
+      command.line,
+      rows.map(each => (each.text, each.line)),
+    )
   })
 }
