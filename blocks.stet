@@ -52,6 +52,19 @@ pub fn Nesting.pass(edit self, lexer: Lexer, token: Token) -> Size fails ScriptE
 // Where the innermost open block starts.
 pub fn Nesting.innermost_start(self) -> Size? { @open.last()?.start }
 
+// Where a statement at the start of the text stops, which is at its terminator or at the text's
+// end.
+pub fn first_stop(lexer: Lexer, blocks: [Block]) -> Size fails ScriptError {
+  var nesting = Nesting(blocks), at = 0
+  while at < lexer.script.size {
+    token = lexer.token_at(at)
+    if token.kind is :terminator and nesting.is_empty() { break }
+    at = if token.is_blank() { token.end } else { nesting.pass(lexer, token) }
+  }
+
+  at
+}
+
 fn longest_opening(lexer: Lexer, token: Token, blocks: [Block]) -> Opening? fails ScriptError {
   from blocks
   require token.start < token.end <= lexer.script.size

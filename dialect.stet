@@ -124,6 +124,16 @@ pub data Client {
   // Whether the dialect has no other use for the mark. If so, a statement with it in its code is
   // refused, since the client would find a command there.
   is_reserved: Bool = false,
+  row_commands: List<RowCommand> = [],
+}
+
+// A client's command that's followed by rows of data, such as `\copy t from stdin`.
+pub data RowCommand {
+  // It matches the command's whole name, with its ASCII letters in either case.
+  name: Mark,
+  // What the argument also has to have, outside parentheses. That's read as a statement is, as far
+  // as its terminator, or a quote or a comment that's left open.
+  phrase: Phrase? = none,
 }
 
 // The forms of positional marker: ?, ?1, $1, :1 and @p1.
@@ -165,7 +175,14 @@ pub const postgres: Dialect = Dialect {
     RowStatement { keyword: "COPY", phrase: "FROM STDOUT" },
   ],
   end_line: `\.`,
-  client: Client { mark: `\`, is_reserved: true },
+  client: Client {
+    mark: `\`,
+    is_reserved: true,
+    row_commands: [
+      RowCommand { name: "copy", phrase: "FROM STDIN" },
+      RowCommand { name: "copy", phrase: "FROM STDOUT" },
+    ],
+  },
 }
 
 // Like MySQL's own client, this knows no blocks, so a routine's body needs a DELIMITER line.

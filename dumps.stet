@@ -55,5 +55,10 @@ fn command_piece(
   line: Int,
 ) -> (Piece, Size) fails ScriptError {
   (command, end) = read_client_command(lexer.script, client, dialect.end_line, offset, line)
-  (:command(command, none), end)
+  if not command_takes_rows(lexer, dialect.blocks, client.row_commands, command) {
+    return (:command(command, none), end)
+  }
+
+  (data_rows, next) = read_rows(lexer.script, dialect.end_line, offset, line, end)
+  (:command(command, data_rows), next)
 }

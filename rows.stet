@@ -1,6 +1,9 @@
-// Recognizes the statements after which a script holds rows of data and not code, and reads those.
+// Recognizes the statements and the client's commands after which a script holds rows of data, and
+// not code, and reads those rows.
 
-import ./dialect { Mark, Phrase, RowStatement }
+import ./blocks { first_stop }
+import ./clients { ClientCommand }
+import ./dialect { Block, Mark, Phrase, RowCommand, RowStatement }
 import ./phrases { phrase_end }
 import ./problems { ScriptError, count_line_breaks, error_at }
 import ./tokens { Lexer, Token }
@@ -71,6 +74,30 @@ pub fn takes_rows(lexer: Lexer, kinds: [RowStatement], first: Token, stop: Size)
   }
 
   false
+}
+
+// Whether the command is one of these. The lexer only gives the rules and the terminator.
+pub fn command_takes_rows(
+  lexer: Lexer,
+  blocks: [Block],
+  kinds: [RowCommand],
+  command: ClientCommand,
+) -> Bool {
+  // The argument is read by itself, so nothing that's open in it reaches the next line.
+  argument = Lexer { ..lexer, script: command.argument, origin: 0, client: none }
+  for kind in kinds {
+    if not command.name.equals_no_case_ascii(kind.name) { continue }
+    phrase = kind.phrase else return true
+    if has_before_stop(argument, blocks, phrase) { return true }
+  }
+
+  false
+}
+
+// A quote or a comment that's left open is no error here, and just ends the search.
+fn has_before_stop(lexer: Lexer, blocks: [Block], phrase: Phrase) -> Bool {
+  stop = first_stop(lexer, blocks) catch _ { lexer.script.size }
+  has_outside_parentheses(lexer, 0, stop, phrase) catch _ { false }
 }
 
 // The parentheses are counted here, since a table needn't have them among its blocks.

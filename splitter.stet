@@ -12,7 +12,7 @@ import ./clients { read_client_command }
 import ./commands { Change }
 import ./dialect { Client, Dialect, Rule }
 import ./problems { count_line_breaks, error_at, line_at }
-import ./rows { read_rows, takes_rows }
+import ./rows { command_takes_rows, read_rows, takes_rows }
 import ./starts { Start, first_lexer, latest_of, lexer_for, next_start, opening_of, start_from }
 import ./statements { end_of, ends_at_stop, is_made_of_tokens, read_statement }
 import ./tokens { Lexer, Token }

@@ -1,6 +1,6 @@
 // The rows of data in a whole dump.
 
-import ../dialect { Dialect, RowStatement, mysql, postgres }
+import ../dialect { Client, Dialect, RowCommand, RowStatement, mysql, postgres, sqlite }
 import ../splitter { Rows, ScriptError, split_dump }
 import ./helpers { pieces }
 
@@ -76,4 +76,78 @@ test "a caller can describe another end line, and without one rows are refused" 
   expect pieces(script, Dialect { ..endless, end_line: "EOF" })
     == [:statement("LOAD HERE", 2, ("\\.\neof\n", 3)), :statement("a; b", 6, none)]
   expect split_dump(script, endless) fails ScriptError { problem: :unended_rows, line: 2, .. }
+}
+
+test "rows after a command, or after a statement that follows one, aren't code" {
+  script =
+    "\\COPY t (a) from stdin with csv\nx; DROP TABLE t;\n\\.\n\\copy t from 'stdin'\nSELECT 1"
+  expect pieces(script, postgres) == [
+    :command("COPY", "t (a) from stdin with csv", 1, ("x; DROP TABLE t;\n", 2)),
+    :command("copy", "t from 'stdin'", 4, none),
+    :statement("SELECT 1", 5, none),
+  ]
+
+  expect pieces("\\connect shop\n{load};\nx;\n\\.", postgres)
+    == [:command("connect", "shop", 1, none), :statement(load, 2, ("x;\n", 3))]
+}
+
+test "a copy command takes rows if its line would as a statement" {
+  argument = each(
+    "t from stdout",
+    "t FROM /* c */ Stdin;",
+    "t from stdin; SELECT 1",
+    "t (a; b) from stdin",
+    "t from stdin (format csv",
+    `t from stdin null \N`,
+    "t from stdin'a",
+    "t from stdout /* a",
+    "t from stdin $$",
+  )
+
+  expect pieces("\\copy {argument}{each("", "\r")}\n'*/ $$\n\\.\na", postgres)
+    == [:command("copy", argument, 1, ("'*/ $$\n", 2)), :statement("a", 4, none)]
+}
+
+test "other commands take no rows, and nothing on a later line counts" {
+  (name, argument) = each(
+    ("copy", "t from"),
+    ("copy", "t from /*"),
+    ("copy", "t 'a from stdin"),
+    ("copy", "t -- from stdin"),
+    ("copy", "t from pstdin"),
+    ("copy", "(SELECT * FROM stdin) to stdout"),
+    ("copy", "t to stdout; SELECT * FROM stdin"),
+    ("copyright", "from stdin"),
+    ("copy/**/t", "from stdin"),
+    ("echo", "copy t from stdin"),
+  )
+
+  next = each("stdin", "*/ stdin")
+  expect pieces("\\{name} {argument}\n{next}", postgres)
+    == [:command(name, argument, 1, none), :statement(next, 2, none)]
+}
+
+test "a command's rows may be empty or left to the driver, and need their end line" {
+  script = "a; \\copy t from stdin"
+  expect pieces("{script}\n\\.", postgres).last() == :command("copy", "t from stdin", 1, ("", 2))
+  expect pieces("{script}{each("", "\r\n", "\n{mark} ")}", postgres).last()
+    == :command("copy", "t from stdin", 1, none)
+  expect split_dump("{script}\n1\n", postgres) fails error
+    and error == ScriptError { problem: :unended_rows, line: 1, offset: 3 }
+}
+
+test "a caller can describe another client's commands that take rows" {
+  client = Client {
+    mark: "@",
+    row_commands: [RowCommand { name: "data" }, RowCommand { name: "import", phrase: "-" }],
+  }
+
+  dialect = Dialect { ..sqlite, client, end_line: "@end" }
+  expect pieces("@Data\n1\n@end\n@import f\n@import - t\n2\n@end", dialect) == [
+    :command("Data", "", 1, ("1\n", 2)),
+    :command("import", "f", 4, none),
+    :command("import", "- t", 5, ("2\n", 6)),
+  ]
+
+  expect split_dump("@end", dialect) fails ScriptError { problem: :stray_end_line, .. }
 }
