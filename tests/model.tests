@@ -4,7 +4,7 @@
 import unicode
 
 import ../dialect { Block, BlockComment, Dialect, Marker, Phrase, Quote, Rule, TerminatorCommand }
-import ../splitter { Placeholder, Problem, ScriptError }
+import ../splitter { ClientCommand, Placeholder, Problem, Rows, ScriptError }
 
 pub data Modeled {
   text: Text,
@@ -13,6 +13,8 @@ pub data Modeled {
   placeholders: List<Placeholder> = [],
   marker_count: Int = 0,
 }
+
+pub type Dumped = statement(Modeled, Rows?) | command(ClientCommand, Rows?)
 
 type Role = blank | terminator | plain | sealed | placeholder(Text)
 
@@ -376,8 +378,9 @@ fn Model.follow_command(edit self, first: Piece) -> Int? fails ScriptError {
   none
 }
 
-// Returns where the terminator ends, for the statement that starts with the piece.
-fn Model.finish(self, first: Piece, code_end: Size) -> Size fails ScriptError {
+// Returns where the terminator ends, for the statement that starts with the piece, and whether that
+// statement takes rows.
+fn Model.finish(self, first: Piece, code_end: Size) -> (Size, Bool) fails ScriptError {
   var pieces: List<Piece> = [first]
   while pieces[pieces.size - 1].end < @script.size {
     last = pieces[pieces.size - 1]
@@ -385,28 +388,90 @@ fn Model.finish(self, first: Piece, code_end: Size) -> Size fails ScriptError {
     pieces.push(@piece(last.end))
   }
 
-  var outside = List<Piece>(), depth = 0
-  for piece in pieces.filter(each => each.start < code_end and each.role is not :blank) {
-    if depth == 0 { outside.push(piece) }
-    if piece.role is :plain and @has(piece.start, "(") { depth += 1 }
-    if piece.role is :plain and @has(piece.start, ")") { depth = max(depth - 1, 0) }
-  }
-
+  outside = @outside_parentheses(pieces.filter(each => each.start < code_end))
   takes_rows = @dialect.row_statements.any(kind => {
     @phrase_end(first, kind.keyword) is not none
       and outside.any(piece => @phrase_end(piece, kind.phrase) is not none)
   })
 
-  end = pieces[pieces.size - 1].end
-  if takes_rows and @skip(end, " \t\n\u{b}\u{c}\r") < @script.size {
-    fail @error(first.start, :rows_follow)
+  (pieces[pieces.size - 1].end, takes_rows)
+}
+
+fn Model.outside_parentheses(self, pieces: [Piece]) -> List<Piece> {
+  var outside = List<Piece>(), depth = 0
+  for piece in pieces.filter(each => each.role is not :blank) {
+    if depth == 0 { outside.push(piece) }
+    if piece.role is :plain and @has(piece.start, "(") { depth += 1 }
+    if piece.role is :plain and @has(piece.start, ")") { depth = max(depth - 1, 0) }
   }
 
-  end
+  outside
+}
+
+fn Model.is_all_space(self, from: Int, to: Int) -> Bool { @skip(from, " \t\n\u{b}\u{c}\r") >= to }
+
+// The rows of what starts at `owner` and ends at `end`, and where the script goes on.
+fn Model.rows(self, owner: Size, end: Size) -> (Rows?, Size) fails ScriptError {
+  if @is_all_space(end, @script.size) { return (none, end) }
+  var offset = end
+  while offset < @script.size and @byte(offset - 1) != '\n' { offset += 1 }
+  if not @is_all_space(end, offset) { fail @error(owner, :rows_follow) }
+
+  var text = ""
+  for line in @text(offset, @script.size).split_inclusive('\n') {
+    if @dialect.end_line is some(mark) and ["", "\n", "\r\n"].any(rest => line == mark + rest) {
+      return (Rows { text, line: @line(offset), offset }, offset + text.size + mark.size)
+    }
+
+    text.add(line)
+  }
+
+  fail @error(owner, :unended_rows)
+}
+
+// Returns the command, where it ends, and whether it takes rows.
+fn Model.client_command(self, offset: Size) -> (ClientCommand, Size, Bool) fails ScriptError {
+  client = @dialect.client else panic("only a client has commands")
+  line: Text = @text(offset + client.mark.size, @script.size).cut('\n').0
+  name: Text = line.cut(' ').0.cut('\t').0.cut('\r').0
+  if @dialect.end_line == client.mark + name { fail @error(offset, :stray_end_line) }
+  argument: Text = line.trim_prefix(name).trim_chars(ascii_set(" \t\u{b}\u{c}\r"))
+
+  alone = Model { script: argument, dialect: Dialect { ..@dialect, client: none } }
+  takes_rows = client.row_commands.any(kind => {
+    kind.name.lower_ascii() == name.lower_ascii()
+      and if kind.phrase is some(phrase) { alone.starts_statement_with(phrase) } else { true }
+  })
+
+  command = ClientCommand { name, argument, line: @line(offset), offset }
+  (command, offset + client.mark.size + line.size, takes_rows)
+}
+
+// Whether the text's first statement has the phrase outside parentheses, as far as it can be read.
+fn Model.starts_statement_with(self, phrase: Phrase) -> Bool {
+  var pieces = List<Piece>(), at = 0
+  while at < @script.size {
+    piece = @piece(at) catch _ { break }
+    if piece.role is not :blank { pieces.push(piece) }
+    at = piece.end
+  }
+
+  first = pieces.first() else return false
+  if first.role is :terminator { return false }
+  code_end = (first.start + @statement(first.start).text.size) catch _ { at }
+  @outside_parentheses(pieces.filter(each => each.start < code_end))
+    .any(piece => (@phrase_end(piece, phrase) catch _ { none }) is not none)
 }
 
 pub fn split(script: Str, dialect: Dialect) -> List<Modeled> fails ScriptError {
-  var model = Model { script, dialect }, found = List<Modeled>()
+  read_all(script, dialect, is_dump: false).map(each => {
+    :statement(statement, none) = each else panic("only a dump has rows and commands")
+    statement
+  })
+}
+
+pub fn read_all(script: Str, dialect: Dialect, is_dump: Bool) -> List<Dumped> fails ScriptError {
+  var model = Model { script, dialect }, found = List<Dumped>()
   var at = 0
   while at < script.size {
     if model.has_order_mark(at) {
@@ -419,13 +484,23 @@ pub fn split(script: Str, dialect: Dialect) -> List<Modeled> fails ScriptError {
     if piece.role is :blank | :terminator {
       at = piece.end
     } else if model.is_client_command(piece) {
-      fail model.error(at, :misplaced_command)
+      if not is_dump { fail model.error(at, :misplaced_command) }
+      (command, end, takes_rows) = model.client_command(at)
+      (rows, next) = if takes_rows { model.rows(at, end) } else { (none, end) }
+      found.push(:command(command, rows))
+      at = next
     } else if model.follow_command(piece) is some(end) {
       at = end
     } else {
       statement = model.statement(at)
-      at = model.finish(piece, at + statement.text.size)
-      found.push(statement)
+      (end, takes_rows) = model.finish(piece, at + statement.text.size)
+      if takes_rows and not is_dump and not model.is_all_space(end, script.size) {
+        fail model.error(at, :rows_follow)
+      }
+
+      (rows, next) = if takes_rows { model.rows(at, end) } else { (none, end) }
+      found.push(:statement(statement, rows))
+      at = next
     }
   }
 

@@ -5,10 +5,11 @@ import sim
 
 import ../dialect {
   Block, BlockComment, Client, CommentForm, Continuation, Dialect, LineComment, Marker,
-  PlaceholderPrefix, Quote, RowStatement, Rule, TagFrame, TaggedString, TerminatorCommand,
+  PlaceholderPrefix, Quote, RowCommand, RowStatement, Rule, TagFrame, TaggedString,
+  TerminatorCommand,
 }
-import ../splitter { Placeholder, ScriptError, split }
-import ./model
+import ../splitter { ClientCommand, Placeholder, Rows, ScriptError, Statement, split, split_dump }
+import ./model { Modeled }
 import ./syntaxes { syntaxes }
 
 const marks: List<Text> = `; ;; ' '' e' $ $$ /* */ /*! -- : @ ? § GO ( \`.words().map(each => each)
@@ -61,7 +62,14 @@ fn any_block() -> Block {
 
 fn any_client() -> Client? {
   if any_bool() { return none }
-  Client { mark: sim.one_of(marks), is_reserved: any_bool() }
+  Client {
+    mark: sim.one_of(marks),
+    is_reserved: any_bool(),
+    row_commands: List.filled_by(Sim.below(3), _ => RowCommand {
+      name: sim.one_of<Text>(["a", "A", "go", "."]),
+      phrase: if Sim.below(4) == 0 { none } else { sim.one_of(phrases) },
+    }),
+  }
 }
 
 fn any_dialect() -> Dialect {
@@ -78,6 +86,11 @@ fn any_dialect() -> Dialect {
       keyword: sim.one_of(phrases),
       phrase: sim.one_of(phrases),
     }),
+    end_line: if Sim.below(8) == 0 {
+      none
+    } else {
+      sim.one_of(marks.filter(each => not each.has('\n')))
+    },
     client: any_client(),
   }
 }
@@ -121,6 +134,37 @@ fn any_script(dialect: Dialect) -> Text {
   if Sim.below(8) == 0 { "\u{feff}{body}" } else { body }
 }
 
+// A script of the dialect's statements and commands that take rows, among end lines and scraps.
+fn any_dump(dialect: Dialect) -> Text {
+  own = own_scraps(dialect)
+  var lines = dialect.row_statements.map(kind => "{kind.keyword} {kind.phrase}{dialect.terminator}")
+  if dialect.client is some(client) {
+    lines.push("{client.mark}a")
+    for kind in client.row_commands { lines.push("{client.mark}{kind.name} {kind.phrase else ""}") }
+  }
+
+  var script = ""
+  for _ in 0..Sim.below(4) {
+    words = if lines.is_empty() { [] } else { sim.one_of(lines).split(' ').list() }
+    for index, word in words {
+      if index > 0 { script.add(" ") }
+      script.add(word)
+      while Sim.below(5) == 0 {
+        script.add(" " + sim.one_of(if any_bool() { own } else { scraps }))
+      }
+    }
+
+    for line in [any_script(dialect), dialect.end_line else ""] {
+      if Sim.below(4) == 0 { continue }
+      script.add(sim.one_of<Text>(["\n", "\n", "\n", "\r\n", "\r"]) + line)
+    }
+
+    script.add(sim.one_of<Text>(["\n", "\n", "\n", "\r\n", "\r", ""]))
+  }
+
+  script
+}
+
 data Summary {
   text: Text,
   line: Int,
@@ -129,39 +173,63 @@ data Summary {
   has_markers: Bool,
 }
 
-type Outcome = statements(List<Summary>) | refused(ScriptError)
+fn of_statement(statement: Statement) -> Summary {
+  var has_markers = false
+  _ = statement.rewrite() catch error { has_markers = error is :already_positional }
+  Summary {
+    text: statement.text,
+    line: statement.line,
+    offset: statement.offset,
+    placeholders: statement.placeholders,
+    has_markers,
+  }
+}
 
-fn by_package(script: Str, dialect: Dialect) -> Outcome {
-  found = split(script, dialect) catch error { return :refused(error) }
-  :statements(found.map(each => {
-    var has_markers = false
-    _ = each.rewrite() catch error { has_markers = error is :already_positional }
-    Summary {
-      text: each.text,
-      line: each.line,
-      offset: each.offset,
-      placeholders: each.placeholders,
-      has_markers,
-    }
+fn of_modeled(modeled: Modeled) -> Summary {
+  Summary {
+    text: modeled.text,
+    line: modeled.line,
+    offset: modeled.offset,
+    placeholders: modeled.placeholders,
+    has_markers: modeled.marker_count > 0,
+  }
+}
+
+type Item = statement(Summary, Rows?) | command(ClientCommand, Rows?)
+
+type Outcome = items(List<Item>) | refused(ScriptError)
+
+fn by_package(script: Str, dialect: Dialect, is_dump: Bool) -> Outcome {
+  if not is_dump {
+    statements = split(script, dialect) catch error { return :refused(error) }
+    return :items(statements.map(each => :statement(of_statement(each), none)))
+  }
+
+  found = split_dump(script, dialect) catch error { return :refused(error) }
+  :items(found.map(each => match each {
+    :statement(statement, rows) => :statement(of_statement(statement), rows)
+    :command(command, rows) => :command(command, rows)
   }))
 }
 
-fn by_model(script: Str, dialect: Dialect) -> Outcome {
-  found = model.split(script, dialect) catch error { return :refused(error) }
-  :statements(found.map(each => Summary {
-    text: each.text,
-    line: each.line,
-    offset: each.offset,
-    placeholders: each.placeholders,
-    has_markers: each.marker_count > 0,
+fn by_model(script: Str, dialect: Dialect, is_dump: Bool) -> Outcome {
+  found = model.read_all(script, dialect, is_dump) catch error { return :refused(error) }
+  :items(found.map(each => match each {
+    :statement(modeled, rows) => :statement(of_modeled(modeled), rows)
+    :command(command, rows) => :command(command, rows)
   }))
 }
 
+// Both ways to split agree with the model, and with each other if `split` accepts the script.
 fn expect_agreement(script: Str, dialect: Dialect) {
-  found = by_package(script, dialect)
-  expected = by_model(script, dialect)
-  if found != expected { Log.line("the script {script}, in {dialect}") }
-  expect found == expected
+  statements = by_package(script, dialect, is_dump: false)
+  for is_dump in [false, true] {
+    found = by_package(script, dialect, is_dump)
+    expected = by_model(script, dialect, is_dump)
+    if found != expected { Log.line("the script {script}, in {dialect}") }
+    expect found == expected
+    expect statements is :refused(_) or found == statements
+  }
 }
 
 test "any table's scripts are split as the model splits them" (_run: Int) {
@@ -171,6 +239,15 @@ test "any table's scripts are split as the model splits them" (_run: Int) {
 
 test "the databases' scripts are split as the model splits them" (_run: Int) {
   for syntax in syntaxes { expect_agreement(any_script(syntax.dialect), syntax.dialect) }
+}
+
+test "any table's dumps are split as the model splits them" (_run: Int) {
+  dialect = any_dialect()
+  for _ in 0..10 { expect_agreement(any_dump(dialect), dialect) }
+}
+
+test "the databases' dumps are split as the model splits them" (_run: Int) {
+  for syntax in syntaxes { expect_agreement(any_dump(syntax.dialect), syntax.dialect) }
 }
 
 test "a rewritten statement, read again, has one marker for each binding" (_run: Int) {
