@@ -55,6 +55,25 @@ fn main() {
   _ = splitter.split(dump, postgres) catch error { has_rows = error.problem is :rows_follow }
   check(has_rows, "rows after a long statement")
 
+  table_rows = "1\tO'Brien; -- :x\n\\.x\n".repeat(count)
+  [:statement(_, some(loaded)), :statement(last, none)] = splitter.split_dump(
+    "COPY t FROM stdin;\n{table_rows}\\.\na",
+    postgres,
+  ) else panic("not two statements")
+  check(loaded.text == table_rows and last.line == 2 * count + 3, "many rows")
+
+  tables = splitter.split_dump("\\c a\nCOPY t FROM stdin;\n1\n\\.\n".repeat(count), postgres)
+  check(tables.size == 2 * count, "many commands and tables")
+
+  open_quotes = splitter.split_dump("\\copy t from ' stdin\n".repeat(count), postgres)
+  check(open_quotes.size == count, "many commands that leave a quote open")
+
+  long_line = "\\copy t" + " FROM /**/ (a)".repeat(count) + " FROM stdout" + " (".repeat(count)
+  check(
+    splitter.split_dump("{long_line}\n\\.", postgres) is [:command(_, some(_))],
+    "rows after a long command",
+  )
+
   [query] = splitter.split(":a, ".repeat(count) + ":ids", postgres) else panic("not one statement")
   rewritten = query.rewrite(Map.of_pairs([("ids", count)]))
   check(rewritten.bindings.size == 2 * count, "many bindings")

@@ -2,6 +2,7 @@
 
 import ../dialect { Dialect }
 import ../splitter { Argument, Binding, Problem, ScriptError, split }
+import ./helpers { Seen, pieces }
 import ./syntaxes { Syntax, syntaxes }
 
 // What a string or a comment might hold to mislead a reader.
@@ -30,6 +31,8 @@ table Noise     | text: Str {
   other_prefix  | " &id"
   go            | "\nGO\n"
   line_return   | "\r"
+  near_end_line | "\n\\. "
+  client_line   | "\n\\q\n.q\n"
 }
 
 type Noises = List<Noise> where it.size <= 6
@@ -65,6 +68,13 @@ type Clause =
   | commented_source(Choice)
   | open_parenthesis
   | close_parenthesis
+
+// What a dump has after some ordinary statements.
+type Extra = command(Noises) | copy_statement(Noises) | copy_command(Noises)
+
+type FewParts = List<Part> where it.size <= 8
+
+type Section { parts: FewParts, extra: Extra, has_returns: Bool }
 
 const near_misses: List<Text> = [
   "t", "TO stdin", "FROM stdin2", "xFROM stdin", "FROM 'stdin'", "FROM (stdin)", "t.from stdin",
@@ -263,6 +273,42 @@ fn Writer.clauses(edit self, clauses: [Clause]) -> Bool {
   has_source
 }
 
+// Ends any statement that's under way.
+fn Writer.part_statements(edit self) {
+  @finish()
+  @blank(" ")
+  @write(:terminator(:spaced))
+}
+
+// Writes the section, and returns its pieces.
+fn Writer.section(edit self, section: Section) -> List<Seen> {
+  for part in section.parts { @write(part) }
+  @part_statements()
+  var seen: List<Seen> =
+    replace(edit @finished, []).map(each => :statement(each.text, each.line, none))
+  line = @script.count("\n") + 1
+  line_break = if section.has_returns { "\r\n" } else { "\n" }
+  match section.extra {
+    :command(noises) => if @syntax.client_mark is some(mark) {
+      argument = joined(noises).replace("\n", " ")
+      @script.add("{mark}Echo {argument}{line_break}")
+      seen.push(:command("Echo", argument.trim(), line, none))
+    }
+    :copy_statement(noises) => if @syntax.has_copy {
+      rows = joined(noises) + line_break
+      @script.add("COPY t FROM stdin{@terminator}{line_break}{rows}\\.{line_break}")
+      seen.push(:statement("COPY t FROM stdin", line, (rows, line + 1)))
+    }
+    :copy_command(noises) => if @syntax.has_copy {
+      rows = joined(noises) + line_break
+      @script.add("\\copy t from stdin{line_break}{rows}\\.{line_break}")
+      seen.push(:command("copy", "t from stdin", line, (rows, line + 1)))
+    }
+  }
+
+  seen
+}
+
 // The last statement is left without a terminator.
 fn Writer.finish(edit self) {
   while not @open.is_empty() { @write(:close_block) }
@@ -300,6 +346,40 @@ test "a script is read back as it was written" (parts: List<Part>) {
   }
 }
 
+test "a dump is read back as it was written" (sections: List<Section>) {
+  var writer = written([])
+  var expected = List<Seen>()
+  for section in sections { expected.append(writer.section(section)) }
+  expect pieces(writer.script, writer.syntax.dialect) == expected
+}
+
+test "a dump that's cut short in its rows is refused" (parts: List<Part>, noises: Noises) {
+  var writer = written(parts)
+  if not writer.syntax.has_copy { return }
+  writer.part_statements()
+  owner = each("COPY t FROM stdin{writer.terminator}", `\copy t from stdin`)
+  rows = "1{joined(noises).replace(`\.`, `\N`)}\n\\"
+  for size in 1..=rows.size {
+    expect pieces(
+      "{writer.script}{owner}\n{rows.first_bytes(size)}",
+      writer.syntax.dialect,
+    ) fails error and error == writer.error_at(writer.script.size, :unended_rows)
+  }
+}
+
+test "a backslash in a statement is refused, whatever is around it" (
+  parts: List<Part>,
+  noises: Noises,
+) {
+  var writer = written(parts)
+  if writer.syntax.client_mark != `\` { return }
+  writer.code("x")
+  script = "{writer.script}\\{joined(noises)}"
+  expected = writer.error_at(writer.script.size, :misplaced_command)
+  expect split(script, writer.syntax.dialect) fails error and error == expected
+  expect pieces(script, writer.syntax.dialect) fails error and error == expected
+}
+
 test "an unclosed quote is an error, whatever comes before it" (
   parts: List<Part>,
   choice: Choice,
@@ -319,9 +399,7 @@ test "whatever follows a statement that takes rows is refused, unless it's only 
   rows: Noises,
 ) {
   var writer = written(parts)
-  writer.finish()
-  writer.blank(" ")
-  writer.write(:terminator(:spaced))
+  writer.part_statements()
   offset = writer.script.size
   keyword = pick<Text>(choice, ["COPY", "copy", "Copy", "COPYING", "x COPY"])
   writer.code(keyword)

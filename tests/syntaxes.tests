@@ -33,6 +33,7 @@ pub data Syntax {
   command: Command? = none,
   // Whether rows of data come after `COPY … FROM stdin;`.
   has_copy: Bool = false,
+  client_mark: Text? = none,
   marker: Text,
   is_numbered: Bool = false,
 }
@@ -83,6 +84,7 @@ const postgres_syntax = Syntax {
   prefixes: [":"],
   blocks: [("(", ")"), ("begin /**/ Atomic x", ";\nEND")],
   has_copy: true,
+  client_mark: `\`,
   marker: "$",
   is_numbered: true,
 }
@@ -125,6 +127,7 @@ const sqlite_syntax = Syntax {
     ("create temp\ntrigger t begin", ";/**/end"),
     ("CREATE TEMPORARY TRIGGER t BEGIN", "; -- c\nEnd"),
   ],
+  client_mark: ".",
   marker: "?",
 }
 
