@@ -72,11 +72,13 @@ pub fn Lexer.token_at(self, start: Size) -> Token fails ScriptError {
 
 // Whether the token is code that starts with the client's mark.
 pub fn Lexer.starts_command(self, token: Token) -> Bool {
-  require token.start <= @script.size
+  require token.start < @script.size
   claim result == @is_command_start(token)
 
-  token.kind is :symbol | :word | :placeholder(_)
-    and @client is some(client)
+  // This runs at each token, and the first byte nearly always rules the mark out.
+  @client is some(client)
+    and @script[token.start] == client.mark[0]
+    and token.kind is :symbol | :word | :placeholder(_)
     and @script.bytes[token.start..].starts_with(client.mark)
 }
 
