@@ -55,8 +55,16 @@ pub fn Nesting.innermost_start(self) -> Size? { @open.last()?.start }
 // Where a statement at the start of the text stops, which is at its terminator or at the text's
 // end.
 pub fn first_stop(lexer: Lexer, blocks: [Block]) -> Size fails ScriptError {
+  claim never panics
+  claim terminates
+  claim if succeeds { result <= lexer.script.size }
+  spec whole = stop_of(lexer, blocks, 0, [])
+  claim if whole returns stop { succeeds and result == stop }
+
   var nesting = Nesting(blocks), at = 0
   while at < lexer.script.size {
+    invariant if whole returns stop { nesting.stop(lexer, at) returns later and later == stop }
+
     token = lexer.token_at(at)
     if token.kind is :terminator and nesting.is_empty() { break }
     at = if token.is_blank() { token.end } else { nesting.pass(lexer, token) }

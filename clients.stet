@@ -1,7 +1,7 @@
 // Reads the commands that a script has for the database's own client.
 
 import ./dialect { Client, Mark }
-import ./problems { ScriptError, error_at }
+import ./problems { ScriptError, error_at, is_error_at }
 import ./words { between, line_end, spaces }
 
 const name_ends = ascii_set(" \t\r")
@@ -16,15 +16,31 @@ pub data ClientCommand {
   offset: Size,
 }
 
-// Reads the command whose mark is at `offset`. Also returns where it ends, which is at a line feed
-// or at the script's end.
-pub fn read_client_command(
-  script: Str,
-  client: Client,
-  end_line: Mark?,
-  offset: Size,
-  line: Int,
-) -> (ClientCommand, Size) fails ScriptError {
+// A command, as parts of the script. It ends at a line feed or at the script's end.
+pub data CommandLine { name: Str, argument: Str, end: Size }
+
+// Reads the command whose mark is at `offset`.
+pub fn read_command_line(script: Str, client: Client, end_line: Mark?, offset: Size) -> CommandLine
+    fails ScriptError {
+  from script
+  require offset <= script.size and script.bytes[offset..].starts_with(client.mark)
+  claim never panics
+  claim terminates
+  claim if succeeds {
+    is_command_at(script, client, offset, result.name, result.argument)
+      and result.end == line_end(script, offset + client.mark.size)
+      and script.bytes.is_boundary(result.end)
+  }
+
+  // Only a stray end line is refused.
+  claim if end_line is some(mark)
+      and mark.bytes == client.mark.bytes + name_at(script, client, offset) {
+    fails error and is_error_at(error, script, offset, :stray_end_line)
+  } else {
+    succeeds
+  }
+
+  proof utf8_match(script, client.mark, offset)
   name_start = offset + client.mark.size
   end = line_end(script, name_start)
   name_end = name_start + script.bytes[name_start..end].find_in_or_end(name_ends)
@@ -32,7 +48,31 @@ pub fn read_client_command(
     fail error_at(script, offset, :stray_end_line)
   }
 
-  name = between(script, name_start, name_end)
-  argument = between(script, name_end, end).trim_chars(spaces)
-  (ClientCommand { name, argument, line, offset }, end)
+  CommandLine {
+    name: between(script, name_start, name_end),
+    argument: between(script, name_end, end).trim_chars(spaces),
+    end,
+  }
+}
+
+// Whether the name and the argument are the rest of the line, after a mark at the offset.
+pub spec fn is_command_at(
+  script: Str,
+  client: Client,
+  offset: Int,
+  name: Str,
+  argument: Str,
+) -> Bool {
+  name_start = offset + client.mark.size
+  appears_at(script, client.mark, offset)
+    and name.bytes == name_at(script, client, offset)
+    and script.slice(name_start + name.size, line_end(script, name_start)) is some(rest)
+    and argument == rest.trim_chars(spaces)
+}
+
+spec fn name_at(script: [u8], client: Client, offset: Int) -> [u8] {
+  require 0 <= offset and offset + client.mark.size <= script.size
+
+  rest = script[offset + client.mark.size..]
+  rest[..rest.find_where(byte => byte is ' ' | '\t' | '\r' | '\n') else rest.size]
 }

@@ -1,13 +1,13 @@
 // Recognizes the statements and the client's commands after which a script holds rows of data, and
 // not code, and reads those rows.
 
-import ./blocks { first_stop }
-import ./clients { ClientCommand }
+import ./blocks { first_stop, stop_of }
+import ./clients { CommandLine }
 import ./dialect { Block, Mark, Phrase, RowCommand, RowStatement }
 import ./phrases { phrase_end }
-import ./problems { ScriptError, count_line_breaks, error_at }
+import ./problems { ScriptError, count_line_breaks, error_at, line_at }
 import ./tokens { Lexer, Token }
-import ./words { between, line_end, skip_gap, spaces }
+import ./words { between, gap_end, is_all_gap, line_end, skip_gap, spaces }
 
 pub data Rows {
   // Just as the script has them, with their last line break and without the end line.
@@ -22,13 +22,25 @@ pub data Rows {
 pub fn read_rows(script: Str, end_line: Mark?, offset: Size, line: Int, end: Size) -> (Rows?, Size)
     fails ScriptError {
   require offset < end <= script.size
+  proved require line == line_at(script, offset) and script.bytes.is_boundary(end)
+  claim never panics
+  claim terminates
+  spec whole = after_rows(script, end_line, offset, end)
+  claim if whole fails error { fails error }
+  claim if whole returns next { succeeds and result.1 == next }
+  claim if succeeds {
+    (rows, next) = result
+    are_rows_after(script, end_line, end, rows)
+      and (if rows is some(found) { end_of_rows(found) < next } else { true })
+      and script.bytes.is_boundary(next)
+  }
 
-  gap_end = skip_gap(script, end, spaces)
-  if gap_end == script.size { return (none, end) }
+  content = skip_gap(script, end, spaces)
+  if content == script.size { return (none, end) }
 
   // A terminator's last byte may be the line feed itself.
   line_feed = line_end(script, end - 1)
-  if gap_end <= line_feed { fail error_at(script, offset, :rows_follow) }
+  if content <= line_feed { fail error_at(script, offset, :rows_follow) }
   start = line_feed + 1
   mark = end_line else fail error_at(script, offset, :unended_rows)
   stop = find_end_line(script, mark, start) else fail error_at(script, offset, :unended_rows)
@@ -42,8 +54,17 @@ pub fn read_rows(script: Str, end_line: Mark?, offset: Size, line: Int, end: Siz
 }
 
 fn find_end_line(script: [u8], mark: Mark, start: Size) -> Size? {
+  require 0 < start <= script.size and script[start - 1] == '\n'
+  claim never panics
+  claim terminates
+  claim if result is some(stop) { start <= stop and is_end_line(script, mark, stop) }
+  claim every at in start..(result else script.size) { not is_end_line(script, mark, at) }
+
   var at = start
   while at < script.size {
+    invariant start <= at and (at >= script.size or script[at - 1] == '\n')
+    invariant every passed in start..at { not is_end_line(script, mark, passed) }
+
     if script[at..].strip_prefix(mark) is some(rest) {
       if rest.is_empty() or rest.starts_with("\n") or rest.starts_with("\r\n") { return at }
     }
@@ -81,8 +102,16 @@ pub fn command_takes_rows(
   lexer: Lexer,
   blocks: [Block],
   kinds: [RowCommand],
-  command: ClientCommand,
+  command: CommandLine,
 ) -> Bool {
+  claim never panics
+  claim terminates
+  spec alone = Lexer { ..lexer, script: command.argument, origin: 0, client: none }
+  claim result == any kind in kinds {
+    command.name.equals_no_case_ascii(kind.name)
+      and if kind.phrase is some(phrase) { has_before_stop(alone, blocks, phrase) } else { true }
+  }
+
   // The argument is read by itself, so nothing that's open in it reaches the next line.
   argument = Lexer { ..lexer, script: command.argument, origin: 0, client: none }
   for kind in kinds {
@@ -96,6 +125,15 @@ pub fn command_takes_rows(
 
 // A quote or a comment that's left open is no error here, and just ends the search.
 fn has_before_stop(lexer: Lexer, blocks: [Block], phrase: Phrase) -> Bool {
+  claim never panics
+  claim terminates
+
+  // In a text that can be read, it finds what `takes_rows` would.
+  claim if stop_of(lexer, blocks, 0, []) returns end
+      and has_outside_parentheses(lexer, 0, end, phrase) returns _ {
+    result == is_outside_parentheses(lexer, lexer.tokens(0, end), phrase)
+  }
+
   stop = first_stop(lexer, blocks) catch _ { lexer.script.size }
   has_outside_parentheses(lexer, 0, stop, phrase) catch _ { false }
 }
@@ -126,6 +164,53 @@ fn has_outside_parentheses(lexer: Lexer, start: Size, stop: Size, phrase: Phrase
   }
 
   false
+}
+
+// Where the script goes on, after a piece that takes rows and runs from `offset` to `end`.
+pub spec fn after_rows(script: Str, end_line: Mark?, offset: Int, end: Int) -> Int
+    fails ScriptError {
+  require 0 <= offset < end <= script.size
+  claim if succeeds { end <= result <= script.size }
+
+  if is_all_gap(script, end, spaces) { return end }
+  start = line_end(script, end - 1) + 1
+  if start > script.size or gap_end(script, end, spaces) < start {
+    fail error_at(script, offset, :rows_follow)
+  }
+
+  if end_line is some(mark) and find_end_line(script, mark, start) is some(stop) {
+    return stop + mark.size
+  }
+
+  fail error_at(script, offset, :unended_rows)
+}
+
+// Whether the rows are every byte from the next line to the first end line, with only spaces before
+// them. There are none just if only spaces are left.
+pub spec fn are_rows_after(script: [u8], end_line: Mark?, end: Int, rows: Rows?) -> Bool {
+  found = rows else return is_all_gap(script, end, spaces)
+  start = found.offset
+  stop = end_of_rows(found)
+  0 < end <= start <= stop <= script.size
+    and not is_all_gap(script, end, spaces)
+    and script[start - 1] == '\n'
+    and (every at in end - 1..start - 1 { script[at] != '\n' })
+    and start <= gap_end(script, end, spaces)
+    and found.text.bytes == script[start..stop]
+    and found.line == line_at(script, start)
+    and end_line is some(mark)
+    and is_end_line(script, mark, stop)
+    and every at in start..stop { not is_end_line(script, mark, at) }
+}
+
+pub spec fn end_of_rows(rows: Rows) -> Int { rows.offset + rows.text.size }
+
+// Whether the line that starts at `at` is exactly the mark.
+spec fn is_end_line(script: [u8], mark: [u8], at: Int) -> Bool {
+  after = at + mark.size
+  script.get(at - 1) == '\n'
+    and appears_at(script, mark, at)
+    and (after == script.size or script.get(after) == '\n' or appears_at(script, "\r\n", after))
 }
 
 spec fn is_outside_parentheses(lexer: Lexer, tokens: [Token], phrase: Phrase) -> Bool {

@@ -8,15 +8,15 @@ must only panic explicitly
 part dumps
 
 import ./blocks { stop_of }
-import ./clients { read_client_command }
+import ./clients { is_command_at, read_command_line }
 import ./commands { Change }
 import ./dialect { Client, Dialect, Rule }
 import ./problems { count_line_breaks, error_at, line_at }
-import ./rows { command_takes_rows, read_rows, takes_rows }
+import ./rows { after_rows, are_rows_after, command_takes_rows, end_of_rows, read_rows, takes_rows }
 import ./starts { Start, first_lexer, latest_of, lexer_for, next_start, opening_of, start_from }
-import ./statements { end_of, ends_at_stop, is_made_of_tokens, read_statement }
+import ./statements { end_of, ends_at_stop, holds_no_command, is_made_of_tokens, read_statement }
 import ./tokens { Lexer, Token }
-import ./words { is_all_gap, is_order_mark, skip_gap, spaces }
+import ./words { is_all_gap, is_order_mark, line_end, skip_gap, spaces }
 
 pub type Statement = statements.Statement
 pub type Placeholder = statements.Placeholder
@@ -117,6 +117,7 @@ spec fn is_from(script: [u8], statement: Statement) -> Bool {
 // The starts of the statements from `at` on.
 spec fn starts_from(script: Str, dialect: Dialect, at: Int, latest: Change) -> [Start]
     fails ScriptError {
+  require script.size <= Size.max_items()
   decreases max(script.size - at, 0)
 
   start = start_from(script, dialect, at, latest)
@@ -155,6 +156,7 @@ spec fn are_read_from(script: Str, dialect: Dialect, starts: [Start], found: [St
     lexer = lexer_for(script, dialect, starts[i].latest)
     statement.offset == starts[i].offset
       and is_made_of_tokens(lexer, statement)
+      and holds_no_command(lexer, statement)
       and ends_at_stop(lexer, dialect.blocks, statement)
   }
 }
@@ -186,7 +188,7 @@ proof fn starts_keep_all_code(
   latest: Change,
   found: [Statement],
 ) {
-  require dialect.terminator_commands.is_empty(), 0 <= at <= script.size
+  require dialect.terminator_commands.is_empty(), 0 <= at <= script.size <= Size.max_items()
   require starts_from(script, dialect, at, latest) returns starts
     and are_read_from(script, dialect, starts, found)
   claim keeps_all_code(lexer_for(script, dialect, latest), at, found)

@@ -81,6 +81,7 @@ pub spec data Start { offset: Int, latest: Change }
 // terminators and the commands that change them are passed over.
 pub spec fn start_from(script: Str, dialect: Dialect, at: Int, latest: Change) -> Start
     fails ScriptError {
+  require script.size <= Size.max_items()
   claim if succeeds {
     min(at, script.size) <= result.offset and 0 <= result.offset <= script.size
   }
@@ -119,6 +120,8 @@ pub spec fn latest_of(lexer: Lexer) -> Change {
 }
 
 pub spec fn lexer_for(script: Str, dialect: Dialect, latest: Change) -> Lexer {
+  require script.size <= Size.max_items()
+
   Lexer {
     script,
     rules: dialect.rules,

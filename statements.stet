@@ -168,6 +168,13 @@ pub spec fn ends_at_stop(lexer: Lexer, blocks: [Block], statement: Statement) ->
     and lexer.can_stop_at(stop)
 }
 
+// Whether no command starts the statement, nor is anywhere in its code if the mark is reserved.
+pub spec fn holds_no_command(lexer: Lexer, statement: Statement) -> Bool {
+  every i, token in lexer.tokens(statement.offset, end_of(statement)) {
+    if i == 0 or lexer.has_reserved_mark() { not lexer.is_command_start(token) }
+  }
+}
+
 pub spec fn end_of(statement: Statement) -> Int { statement.offset + statement.text.size }
 
 // Whether reading tokens from the statement's offset comes upon this placeholder as one of them.

@@ -53,6 +53,9 @@ pub fn Lexer.token_at(self, start: Size) -> Token fails ScriptError {
   require start < @script.size
   claim never panics
   claim terminates
+  claim if succeeds { result.start == start and start < result.end <= @script.size }
+  claim if succeeds and result.kind is :placeholder(name_start) { start < name_start < result.end }
+  claim if succeeds { @is_whole(result) }
   claim if @any_token_at(start) fails error { fails error }
   claim if @any_token_at(start) returns token {
     if @has_reserved_mark() and @is_command_start(token) {

@@ -34,12 +34,14 @@ pub fn skip_gap(script: Str, from: Size, gap: AsciiSet) -> Size {
   claim never panics
   claim terminates
   claim from <= result <= script.size and (result == script.size) == is_all_gap(script, from, gap)
+  claim result == gap_end(script, from, gap)
   claim every at in from..result { gap.has(script[at]) or script[at] >= 128 }
   claim if script.bytes.is_boundary(from) { script.bytes.is_boundary(result) }
 
   var at = from
   while at < script.size {
     invariant is_all_gap(script, at, gap) == is_all_gap(script, from, gap)
+    invariant gap_end(script, at, gap) == gap_end(script, from, gap)
     invariant if script.bytes.is_boundary(from) { script.bytes.is_boundary(at) }
 
     if has_order_mark_at(script, at) {
@@ -64,6 +66,15 @@ pub spec fn is_all_gap(script: [u8], at: Int, gap: AsciiSet) -> Bool {
   gap.has(script[at]) and is_all_gap(script, at + 1, gap)
 }
 
+// Where the first byte from `at` on is that's neither one of these spaces nor in a byte order mark.
+pub spec fn gap_end(script: [u8], at: Int, gap: AsciiSet) -> Int {
+  decreases max(script.size - at, 0)
+
+  if at < 0 or at >= script.size { return at }
+  if is_order_mark(script, at) { return gap_end(script, at + 3, gap) }
+  if gap.has(script[at]) { gap_end(script, at + 1, gap) } else { at }
+}
+
 pub spec fn is_order_mark(script: [u8], at: Int) -> Bool {
   appears_at(script, [0xef, 0xbb, 0xbf], at)
 }
@@ -71,6 +82,8 @@ pub spec fn is_order_mark(script: [u8], at: Int) -> Bool {
 // The next line feed, or the script's end.
 pub fn line_end(script: [u8], from: Size) -> Size {
   require from <= script.size
+  claim from <= result <= script.size and (result == script.size or script[result] == '\n')
+  claim every at in from..result { script[at] != '\n' }
 
   from + script[from..].find_or_end('\n')
 }
