@@ -76,3 +76,18 @@ pub proof fn runs_join(lexer: Lexer, from: Int, middle: Int, to: Int) {
     runs_join(lexer, token.end, middle, to)
   }
 }
+
+// A run of tokens that ends among blanks doesn't end with code.
+pub proof fn stays_blank(lexer: Lexer, from: Int, blanks_start: Int, to: Int, blanks_end: Int) {
+  require lexer.reaches(from, blanks_start), lexer.reaches(from, to), to <= blanks_end
+  require lexer.is_blank_between(blanks_start, blanks_end)
+  claim if blanks_start < to {
+    lexer.tokens(from, to).last() is some(last) and last.kind is :space | :comment
+  }
+
+  decreases max(to - from, 0)
+
+  if blanks_start < to and lexer.token_at(from) returns token {
+    stays_blank(lexer, token.end, max(blanks_start, token.end), to, blanks_end)
+  }
+}

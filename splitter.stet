@@ -5,7 +5,7 @@ pub module
 
 must only panic explicitly
 
-part dumps
+part agreement, dumps
 
 import ./blocks { stop_of }
 import ./clients { is_command_at, read_command_line }
@@ -14,7 +14,9 @@ import ./dialect { Client, Dialect, Rule }
 import ./problems { count_line_breaks, error_at, line_at }
 import ./rows { after_rows, are_rows_after, command_takes_rows, end_of_rows, read_rows, takes_rows }
 import ./starts { Start, first_lexer, latest_of, lexer_for, next_start, opening_of, start_from }
-import ./statements { end_of, ends_at_stop, holds_no_command, is_made_of_tokens, read_statement }
+import ./statements {
+  end_of, ends_at_stop, holds_no_command, is_made_of_tokens, is_read_one_way, read_statement,
+}
 import ./tokens { Lexer, Token }
 import ./words { is_all_gap, is_order_mark, line_end, skip_gap, spaces }
 

@@ -5,7 +5,7 @@ part binding, rewriting
 import ./blocks { Nesting, stop_of }
 import ./dialect { Block, Mark, Marker, Rule }
 import ./problems { ScriptError, error_at }
-import ./tokens { Lexer, Token, blanks_join, one_more_token }
+import ./tokens { Lexer, Token, blanks_join, one_more_token, stays_blank }
 import ./words { between, is_word_byte }
 
 // The name is without its prefix. The offsets are in the statement's text, and include the prefix.
@@ -202,4 +202,28 @@ spec fn are_placeholders_of(
       and offset + placeholders[i].start == token.start
       and offset + placeholders[i].end == token.end
   }
+}
+
+// Two statements that are read from one place are the same.
+pub proof fn is_read_one_way(lexer: Lexer, blocks: [Block], one: Statement, other: Statement) {
+  require one.offset == other.offset and one.line == other.line
+  require is_made_of_tokens(lexer, one) and ends_at_stop(lexer, blocks, one)
+  require is_made_of_tokens(lexer, other) and ends_at_stop(lexer, blocks, other)
+  require one.text.bytes == lexer.script.bytes[one.offset..end_of(one)]
+  require other.text.bytes == lexer.script.bytes[other.offset..end_of(other)]
+  claim one == other
+
+  if stop_of(lexer, blocks, one.offset, []) returns stop {
+    stays_blank(
+      lexer,
+      one.offset,
+      min(end_of(one), end_of(other)),
+      max(end_of(one), end_of(other)),
+      stop,
+    )
+  }
+
+  prove end_of(one) == end_of(other)
+  prove every i in 0..one.placeholders.size { one.placeholders[i] == other.placeholders[i] }
+  prove one.placeholders == other.placeholders
 }

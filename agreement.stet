@@ -1,0 +1,63 @@
+// The proof that both ways to split give the same statements. None of this is built.
+
+part of splitter
+
+pub proof fn both_ways_agree(script: Str, dialect: Dialect) {
+  require script.size <= Size.max_items()
+  claim if split(script, dialect) returns found {
+    split_dump(script, dialect) returns pieces
+      and pieces.size == found.size
+      and every i, piece in pieces { piece is :statement(same, none) and same == found[i] }
+  }
+
+  if split(script, dialect) returns found
+      and starts_from(script, dialect, 0, opening_of(dialect)) returns starts {
+    starts_agree(script, dialect, 0, opening_of(dialect))
+    if split_dump(script, dialect) returns pieces {
+      prove every i in 0..found.size {
+        pieces[i] is :statement(same, none) and same == found[i]
+      } by {
+        piece_agrees(script, dialect, starts[i], found[i], pieces[i])
+      }
+    }
+  }
+}
+
+proof fn starts_agree(script: Str, dialect: Dialect, at: Int, latest: Change) {
+  require script.size <= Size.max_items()
+  claim if starts_from(script, dialect, at, latest) returns starts {
+    piece_starts_from(script, dialect, at, latest) returns same and same == starts
+  }
+
+  decreases max(script.size - at, 0)
+
+  if start_from(script, dialect, at, latest) returns start and start.offset < script.size {
+    lexer = lexer_for(script, dialect, start.latest)
+    if stop_of(lexer, dialect.blocks, start.offset, []) returns stop {
+      starts_agree(script, dialect, after_stop(lexer, stop), start.latest)
+    }
+  }
+}
+
+proof fn piece_agrees(
+  script: Str,
+  dialect: Dialect,
+  start: Start,
+  statement: Statement,
+  piece: Piece,
+) {
+  require script.size <= Size.max_items()
+
+  spec lexer = lexer_for(script, dialect, start.latest)
+
+  require statement.offset == start.offset and is_from(script, statement)
+  require is_made_of_tokens(lexer, statement) and ends_at_stop(lexer, dialect.blocks, statement)
+  require holds_no_command(lexer, statement) and has_no_rows(script, dialect, start)
+  require is_piece_at(lexer, dialect, start.offset, piece)
+
+  claim piece is :statement(same, none) and same == statement
+
+  prove lexer.token_at(start.offset) returns first
+    and lexer.tokens(start.offset, end_of(statement))[0] == first
+  if piece is :statement(other, _) { is_read_one_way(lexer, dialect.blocks, statement, other) }
+}
