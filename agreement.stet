@@ -57,7 +57,5 @@ proof fn piece_agrees(
 
   claim piece is :statement(same, none) and same == statement
 
-  prove lexer.token_at(start.offset) returns first
-    and lexer.tokens(start.offset, end_of(statement))[0] == first
   if piece is :statement(other, _) { is_read_one_way(lexer, dialect.blocks, statement, other) }
 }

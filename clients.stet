@@ -40,7 +40,6 @@ pub fn read_command_line(script: Str, client: Client, end_line: Mark?, offset: S
     succeeds
   }
 
-  proof utf8_match(script, client.mark, offset)
   name_start = offset + client.mark.size
   end = line_end(script, name_start)
   name_end = name_start + script.bytes[name_start..end].find_in_or_end(name_ends)

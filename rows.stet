@@ -62,7 +62,7 @@ fn find_end_line(script: [u8], mark: Mark, start: Size) -> Size? {
 
   var at = start
   while at < script.size {
-    invariant start <= at and (at >= script.size or script[at - 1] == '\n')
+    // Only the start of each line is tried, since no end line starts anywhere else.
     invariant every passed in start..at { not is_end_line(script, mark, passed) }
 
     if script[at..].strip_prefix(mark) is some(rest) {

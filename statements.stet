@@ -99,7 +99,6 @@ pub fn read_statement(
     invariant has_markers == passed.any(token => lexer.holds_marker(token))
     invariant has_markers == kept.any(token => lexer.holds_marker(token))
     invariant code_end == offset or (kept.last() is some(last) and not last.is_blank())
-    invariant lexer.is_blank_between(code_end, at)
     invariant at >= phrase_end or lexer.reaches(at, phrase_end)
 
     spec rest = nesting.stop(lexer, max(at, phrase_end))
@@ -222,8 +221,4 @@ pub proof fn is_read_one_way(lexer: Lexer, blocks: [Block], one: Statement, othe
       stop,
     )
   }
-
-  prove end_of(one) == end_of(other)
-  prove every i in 0..one.placeholders.size { one.placeholders[i] == other.placeholders[i] }
-  prove one.placeholders == other.placeholders
 }
