@@ -31,12 +31,13 @@ demo/main.stet is a slightly longer program.
 | Call | What it does |
 |-|-|
 | `split(script, dialect)` | Returns the statements, each with its `text`, `line`, `offset` and `placeholders`. The text leaves out the terminator and the comments before and after it. Empty statements are left out. |
+| `split_dump(script, dialect)` | Returns the pieces of a whole dump: its statements and its client's commands, each with any rows of data. See [Dumps](#dumps). |
 | `statement.rewrite(list_sizes)` | Returns the `text` with positional markers, and `bindings`, which gives the `name` and the list `item` for each marker. A name that isn't in `list_sizes` takes one value. |
 | `statement.bind(arguments)` | Does the same from your own values, of any type, and returns the `text` and the `values` in order. |
 
 `split` fails with a `ScriptError`, which has the `problem`, `line` and `offset`, for an unclosed
-quote, comment or block, a terminator command that's malformed or over its `max_size`, or rows of
-data after a statement.
+quote, comment or block, a terminator command that's malformed or over its `max_size`, rows of
+data after a statement, or a client's command.
 
 `rewrite` and `bind` fail with a `RewriteError` for an empty list, a missing argument, a statement
 that has the dialect's markers already, or one whose rewritten text wouldn't be read with just the
@@ -48,6 +49,59 @@ script. One inside a statement stays in its text, and offsets count the bytes of
 
 Each use of a name gets its own marker, and a list gets no parentheses, so write `IN (:ids)`.
 
+## Dumps
+
+A dump also has rows of data, and commands for the database's own client. `split_dump` returns each
+piece as a `:statement` or a `:command`, with its rows if it has any. It never carries a command out.
+Where `split` succeeds, both give the same statements.
+
+```stet
+import db/splitter
+import db/splitter/dialect
+
+fn main() {
+  dump = "\\connect shop\nCOPY t FROM stdin;\nO'Brien;\n\\.\nANALYZE t;\n"
+  for piece in splitter.split_dump(dump, dialect.postgres) {
+    match piece {
+      :command(command, _) => Console.print("command {command.name}: {command.argument}")
+      :statement(statement, none) => Console.print(statement.text)
+      :statement(statement, some(rows)) => Console.print("{statement.text} <- {rows.text.trim()}")
+    }
+  }
+}
+```
+```text
+command connect: shop
+COPY t FROM stdin <- O'Brien;
+ANALYZE t
+```
+
+**Rows** have their exact `text`, with its last line break, and the `line` and `offset` that it starts at.
+- In Postgres, a statement takes rows if it starts with `COPY` and has `FROM STDIN` or `FROM STDOUT`
+  outside parentheses. So does a `\copy` command, in either case, whose line would as a statement.
+  That line is only read as far as a quote or a comment that's left open.
+- They start on the next line, and end before the first line that's exactly `\.`. That holds even
+  inside a CSV quote. The end line ends with LF, CR LF or the script, and isn't returned.
+- If only spaces, line breaks and byte order marks are left in the script, the piece's rows are
+  `none`, and the driver sends them. If `\.` comes at once, it has rows whose text is empty.
+
+**A command** starts between statements, even in mid-line, with `\` in Postgres and `.` in SQLite.
+MySQL has none. It runs to the next line feed, whatever it holds, and has no placeholders. It has
+its `name`, which ends at the first space or tab, its trimmed `argument`, its `line` and its `offset`.
+
+On an error no piece is returned, and the first error wins. These are besides the errors for
+something unclosed and for a terminator command:
+
+| Problem | At | From `split_dump` | From `split` |
+|-|-|-|-|
+| `rows_follow` | The statement that takes rows | More than spaces follow its terminator on that line | More than spaces follow its terminator, even a comment |
+| `unended_rows` | The piece that takes rows | They have no end line | |
+| `misplaced_command` | The mark | A Postgres statement has a `\` outside its strings, quoted names and comments | The same, and any other command |
+| `stray_end_line` | The mark | A Postgres command is named `.` | |
+
+A table describes all this in `row_statements`, `end_line` and `client`, as in
+`Dialect { ..dialect.sqlite, end_line: "@end", client: Client { mark: "@", row_commands: [RowCommand { name: "data" }] } }`.
+
 ## Dialects
 
 | | Strings and names | Comments | Blocks | Placeholders | Marker |
@@ -55,12 +109,6 @@ Each use of a name gets its own marker, and a list gets no parentheses, so write
 | `postgres` | `'…'` `E'…'` `"…"` `$tag$…$tag$` | `--`, nested `/* */` | `( )`, `BEGIN ATOMIC` | `:a` | `$1` |
 | `mysql` | `'…'` `"…"` with backslashes, `` `…` `` | `-- ` `#` `/* */`, and `/*! */` is kept as code | None: use `DELIMITER` | `:a` | `?` |
 | `sqlite` | `'…'` `"…"` `` `…` `` `[…]` | `--` `/* */` | Triggers | `:a` `@a` `$a` `#a` | `?` |
-
-In Postgres, rows of data follow a statement that starts with `COPY` and has `FROM STDIN` or
-`FROM STDOUT` outside parentheses. A row could pass for code, so if anything but spaces and line breaks follows that
-statement's terminator, even a comment, `split` fails with `rows_follow` at the statement. If nothing
-does, the statement is returned, and the driver sends the rows. A table lists such statements in
-`row_statements`.
 
 To change a table, write `Dialect { ..dialect.postgres, marker: :question_mark }`. Or describe your
 own, from the rules that dialect.stet explains:
@@ -102,11 +150,12 @@ a; b
   grows in step with the script's size.
 - A script may set a terminator of at most 64 bytes, unless the table gives its command another
   `max_size`. A huge one would make splitting crawl.
-- A dump with rows in it is refused. `pg_dump --inserts` writes them as statements instead.
-- It doesn't know a client's own commands, such as psql's `\i`, and takes one for the start of a
-  statement. So the rows after `\copy`, or after a `COPY` that directly follows such a command, are
-  split as code.
-- A file that's joined to another has to end its last statement, and its last line if that's a comment.
+- A dump's rows are text too, so one in another encoding, or with binary rows, can't be split.
+- A command that ends a statement in psql, such as `\g` or `\gset`, is refused. psql's `\\`, which
+  parts the commands on a line, is just more of the first one's argument.
+- `\copy t from stdin.csv` takes rows, though psql would read a file. Write `'stdin.csv'`.
+- A file that's joined to another has to end its last statement, and its last line if that's a
+  comment, a client's command or an end line.
 - It doesn't follow a `SET` that changes how the server reads backslashes. Change the dialect to match.
 - The comments before a statement are dropped, and with them any hint to the planner.
 - An empty list is refused. `IN ()` isn't valid in most databases, and `NULL` in its place would make
@@ -154,8 +203,23 @@ comment is one token.
 - A statement takes rows just when it starts with the keyword of one of the `row_statements`, and has
   its phrase outside parentheses. No script is split that has more than spaces and byte order marks
   after such a statement's terminator.
-- If reading comes upon such rows, or an unclosed quote, comment or block, `split` fails with the
-  first error. Otherwise it only fails where reading a phrase or a terminator command does.
+- No statement starts with a client's command. If the table's mark is reserved, as Postgres's is,
+  none of a statement's words, symbols or placeholders starts with it.
+- If reading comes upon such rows, a client's command, or an unclosed quote, comment or block, `split`
+  fails with the first error. Otherwise it only fails where reading a phrase or a terminator command does.
+
+**`split_dump`**
+- Wherever `split` succeeds, it gives the same statements, with no rows and no commands.
+- There's a piece wherever code starts outside the rows, and it's a command just if the client's mark
+  is there. A statement has the text, line, end and placeholders that are proved for `split`, and
+  likewise holds no command.
+- A command is the rest of its line, parted into its name and its argument, with the line that it's on.
+- A piece that takes rows has every byte from the next line to the first end line, with the line that
+  they start on. It has none just when only spaces and byte order marks are left. No other piece has any.
+- The pieces and their rows are in order and don't overlap, so no part of a row is in a statement or
+  a command. Reading goes on after the end line.
+- It fails with the first error that reading comes upon: one of its four under Dumps, or one for
+  something unclosed, a phrase or a terminator command, as `split` does. It accepts every other script.
 
 **`rewrite` and `bind`**
 - `rewrite` replaces each placeholder with its markers, numbered from 1, and keeps all the other
@@ -172,14 +236,16 @@ comment is one token.
   `rewrite` would, or an argument is missing. That's proved for Int values. The code is the same for
   other types.
 
-`split`, `rewrite` and `bind` always end and never panic, as long as memory lasts. Nothing is proved
-about how long they take.
+`split`, `split_dump`, `rewrite` and `bind` always end and never panic, as long as memory lasts.
+Nothing is proved about how long they take.
 
 ## What's only tested
 
 The proofs stop at these decisions, and take each one's answer as given:
 - Which words match a block's phrases, its lookalikes, a command's keyword or the words of a statement
-  that takes rows, and that looking ahead for them only fails at something unclosed.
+  or a command that takes rows, and that looking ahead for them only fails at something unclosed or
+  at a reserved mark.
+- Whether a command takes rows when its line leaves a quote, a comment or a block open.
 - Which terminator a command sets, where on its line it ends, and when it's malformed.
 - Which characters make a tag, a placeholder or a space, and where a word ends. That includes
   whether a terminator such as `GO`, or a marker such as `@p1`, is a whole word.
@@ -193,7 +259,7 @@ The proofs stop at these decisions, and take each one's answer as given:
 - That the three ready-made tables describe their databases. No test runs a database.
 
 The tests in tests/ use examples, and two kinds of generated input:
-- Scripts whose answers are known from how they were written, in the syntax of Postgres, MySQL,
+- Scripts and dumps whose answers are known from how they were written, in the syntax of Postgres, MySQL,
   SQLite and a made-up dialect (generated.tests).
 - Random tables and scripts, which a slow, separate splitter has to read the same way. It also
   says which statements `rewrite` has to accept, and where their markers are (tables.tests).

@@ -1,4 +1,4 @@
-// Passes over what comes between a script's statements.
+// Passes over what comes between a script's statements and its client's commands.
 
 import ./commands { Change, read_command }
 import ./dialect { Dialect }

@@ -38,7 +38,7 @@ pub data Lexer {
   script: Str,
   rules: [Rule],
   terminator: Mark,
-  // Where reading last began afresh: after a command, or a byte order mark between statements.
+  // Where reading last began afresh: after a terminator command, or a skipped byte order mark.
   origin: Size,
   marker: Marker,
   // It's none for text that no client reads.
