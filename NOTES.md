@@ -1,10 +1,11 @@
 # Notes
 
 ## Open questions about the spec
-- `\copy t from stdin.csv` takes rows, since its line would as a COPY statement. psql reads a file of
-  that name, so the lines after it are code there. Should `\copy` need a space after `stdin`?
-- Is a byte order mark on the rest of the terminator's line "more than spaces", when rows follow? It's
-  taken for a space, by rule 8.
+- What should a byte order mark between a hint and its code do, as when a joined file ends with a hint?
+  The statement has begun, so the mark stays in its text, and Postgres is likely to refuse that. The other
+  choices are to drop the hint silently, or to return a text that isn't an exact piece of the script.
+- Should a hint reach past a client's command, as in `/*+ A */ \timing` with `SELECT 1` on the next line?
+  It's taken to be in front of no statement, and is dropped, since its text would otherwise break rule 10.
 
 ## Rules that must always hold
 1. A terminator inside a string, a comment or an open block never ends a statement.
@@ -19,6 +20,7 @@
 9. A good statement is never refused by `rewrite` or `bind`. They only refuse for README.md's reasons.
 10. A client command is never returned as a statement, or as part of one.
 11. Where `split` succeeds, `split_dump` gives the same statements.
+12. A hint in front of a statement comes back with it, exactly as it was written.
 
 ## Other rules
 - A new terminator ends at the first space, or at the old terminator if the command ends with that.
@@ -35,8 +37,9 @@
   value before a prefix. So `@@BEGIN` has a keyword if `@@` is the terminator. They're known by their
   spelling, so if `*)` closes comments, `t.*):a` has a placeholder.
 - A block's closer is ordinary code when that block isn't the innermost open one.
-- A statement that takes rows starts with its keyword, with not even a symbol before it. Its
-  parentheses count whatever the table's blocks are, and a `)` with no `(` is ordinary code.
+- A statement that takes rows has its keyword as its first code, with not even a symbol before it. A hint
+  isn't code. Its parentheses count whatever the table's blocks are, and a `)` with no `(` is ordinary code.
+- A byte order mark on the rest of a terminator's line counts as a space, when rows follow.
 - If a terminator ends with a line feed, the rows start straight after it.
 - A client's mark and an end line are matched in their exact case. A terminator, a string or a comment
   that starts at the same place wins over the mark, which wins over a placeholder or a terminator command.
@@ -46,6 +49,13 @@
   `split` refuses it as it does any other command.
 - `\copy`'s line is read as far as the terminator that would end it as a statement. A backslash or an
   open block there is no error.
+- A command's phrase only counts if a space, a tab, the terminator or the line's end follows it. A carriage
+  return counts as the line's end, as it does after the name. A form feed or a vertical tab doesn't count.
+- A statement starts at the first hint in front of it, and an error about its rows is there too. A
+  terminator, a terminator command or a client's command drops the hints before it.
+- A hint's opener is matched at the start of any comment, with its ASCII letters in either case, and has
+  to lie within that comment.
+- The code after a hint is read as it would be without the hint, even after a byte order mark.
 - The first error is the first that reading comes upon. So in `(a \g`, it's the backslash, and not the
   block that's never closed.
 - Lines are counted by line feeds.
