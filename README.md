@@ -78,7 +78,8 @@ ANALYZE t
 
 **Rows** have their exact `text`, with its last line break, and the `line` and `offset` that it starts at.
 - In Postgres, a statement takes rows if it starts with `COPY` and has `FROM STDIN` or `FROM STDOUT`
-  outside parentheses. So does a `\copy` command, in either case, whose line would as a statement.
+  outside parentheses. So does a `\copy` command, in either case, whose line would as a statement,
+  if a space, a tab, the terminator or the line's end follows those words. So `stdin.csv` is a file.
   That line is only read as far as a quote or a comment that's left open.
 - They start on the next line, and end before the first line that's exactly `\.`. That holds even
   inside a CSV quote. The end line ends with LF, CR LF or the script, and isn't returned.
@@ -153,7 +154,6 @@ a; b
 - A dump's rows are text too, so one in another encoding, or with binary rows, can't be split.
 - A command that ends a statement in psql, such as `\g` or `\gset`, is refused. psql's `\\`, which
   parts the commands on a line, is just more of the first one's argument.
-- `\copy t from stdin.csv` takes rows, though psql would read a file. Write `'stdin.csv'`.
 - A file that's joined to another has to end its last statement, and its last line if that's a
   comment, a client's command or an end line.
 - It doesn't follow a `SET` that changes how the server reads backslashes. Change the dialect to match.

@@ -4,7 +4,8 @@ import ./dialect { Client, Mark }
 import ./problems { ScriptError, error_at, is_error_at }
 import ./words { between, line_end, spaces }
 
-const name_ends = ascii_set(" \t\r")
+// What ends a command's name or its phrase: a space, a tab or the line's end.
+pub const separators = ascii_set(" \t\r\n")
 
 pub data ClientCommand {
   // What follows the mark, as far as a space, a tab or the line's end. It keeps its case.
@@ -17,7 +18,13 @@ pub data ClientCommand {
 }
 
 // A command, as parts of the script. It ends at a line feed or at the script's end.
-pub data CommandLine { name: Str, argument: Str, end: Size }
+pub data CommandLine {
+  name: Str,
+  argument: Str,
+  // The byte that follows the argument. The script's end is taken for a line feed.
+  after_argument: u8,
+  end: Size,
+}
 
 // Reads the command whose mark is at `offset`.
 pub fn read_command_line(script: Str, client: Client, end_line: Mark?, offset: Size) -> CommandLine
@@ -42,14 +49,17 @@ pub fn read_command_line(script: Str, client: Client, end_line: Mark?, offset: S
 
   name_start = offset + client.mark.size
   end = line_end(script, name_start)
-  name_end = name_start + script.bytes[name_start..end].find_in_or_end(name_ends)
+  name_end = name_start + script.bytes[name_start..end].find_in_or_end(separators)
   if end_line is some(mark) and script.bytes[offset..name_end] == mark.bytes {
     fail error_at(script, offset, :stray_end_line)
   }
 
+  argument = between(script, name_end, end).trim_chars(spaces)
+  argument_end = script.bytes[..end].skip(name_end, spaces) + argument.size
   CommandLine {
     name: between(script, name_start, name_end),
-    argument: between(script, name_end, end).trim_chars(spaces),
+    argument,
+    after_argument: script.get(argument_end) else '\n',
     end,
   }
 }

@@ -132,7 +132,8 @@ pub data RowCommand {
   // It matches the command's whole name, with its ASCII letters in either case.
   name: Mark,
   // What the argument also has to have, outside parentheses. That's read as a statement is, as far
-  // as its terminator, or a quote or a comment that's left open.
+  // as its terminator, or a quote or a comment that's left open. The phrase only counts if a space,
+  // a tab, the terminator or the line's end follows it.
   phrase: Phrase? = none,
 }
 

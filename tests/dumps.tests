@@ -99,7 +99,10 @@ test "a copy command takes rows if its line would as a statement" {
     "t (a; b) from stdin",
     "t from stdin (format csv",
     `t from stdin null \N`,
-    "t from stdin'a",
+    "t from stdin 'a",
+    "t from stdin\tcsv",
+    "t from stdin\rcsv",
+    "t from stdin.csv from stdin",
     "t from stdout /* a",
     "t from stdin $$",
   )
@@ -125,6 +128,35 @@ test "other commands take no rows, and nothing on a later line counts" {
   next = each("stdin", "*/ stdin")
   expect pieces("\\{name} {argument}\n{next}", postgres)
     == [:command(name, argument, 1, none), :statement(next, 2, none)]
+}
+
+test "a copy command from stdin.csv names a file, and one before a terminator takes rows" {
+  expect pieces("\\copy t from stdin.csv\nSELECT 1;", postgres)
+    == [:command("copy", "t from stdin.csv", 1, none), :statement("SELECT 1", 2, none)]
+  expect pieces("\\copy t from stdin;\n1\n\\.\n", postgres)
+    == [:command("copy", "t from stdin;", 1, ("1\n", 2))]
+}
+
+test "a command's phrase needs a space, a tab, the terminator or the line's end after it" {
+  next = each("'a", "'a'", "(format csv)", "/**/", "--", ",", "/a", "\u{c}csv", "\u{c}", "\u{b} ")
+  argument = "t from {each("stdin", "stdout")}{next}"
+  expect pieces("\\copy {argument}\na", postgres) == [
+    :command("copy", argument.trim_chars(ascii_set(" \u{b}\u{c}")), 1, none),
+    :statement("a", 2, none),
+  ]
+}
+
+test "only the terminator that's in force ends a command's phrase" {
+  slash = Dialect { ..postgres, terminator: "/" }
+  (next, has_rows) = each(("/", true), (";", false), ("/**/", false), ("/*", false))
+  [:command(_, rows), ..] =
+    split_dump("\\copy t from stdin{next}\n'\n\\.\n--'", slash) else panic("expected a command")
+  expect (rows is not none) == has_rows
+}
+
+test "a statement's phrase needs nothing after it" {
+  statement = load + each("(FORMAT csv)", ".csv", "/**/CSV")
+  expect pieces("{statement};\n1\n\\.", postgres) == [:statement(statement, 1, ("1\n", 2))]
 }
 
 test "a command's rows may be empty or left to the driver, and need their end line" {

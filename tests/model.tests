@@ -437,10 +437,15 @@ fn Model.client_command(self, offset: Size) -> (ClientCommand, Size, Bool) fails
   if @dialect.end_line == client.mark + name { fail @error(offset, :stray_end_line) }
   argument: Text = line.trim_prefix(name).trim_chars(ascii_set(" \t\u{b}\u{c}\r"))
 
+  trailing = line.trim_prefix(name).cut_text(argument).1 else panic("it's there")
   alone = Model { script: argument, dialect: Dialect { ..@dialect, client: none } }
   takes_rows = client.row_commands.any(kind => {
     kind.name.lower_ascii() == name.lower_ascii()
-      and if kind.phrase is some(phrase) { alone.starts_statement_with(phrase) } else { true }
+      and if kind.phrase is some(phrase) {
+        alone.starts_statement_with(phrase, trailing)
+      } else {
+        true
+      }
   })
 
   command = ClientCommand { name, argument, line: @line(offset), offset }
@@ -448,7 +453,9 @@ fn Model.client_command(self, offset: Size) -> (ClientCommand, Size, Bool) fails
 }
 
 // Whether the text's first statement has the phrase outside parentheses, as far as it can be read.
-fn Model.starts_statement_with(self, phrase: Phrase) -> Bool {
+// The phrase has to come before a space, a tab, the terminator or the end of the line, which is the
+// text and its trailing spaces.
+fn Model.starts_statement_with(self, phrase: Phrase, trailing: Str) -> Bool {
   var pieces = List<Piece>(), at = 0
   while at < @script.size {
     piece = @piece(at) catch _ { break }
@@ -459,8 +466,12 @@ fn Model.starts_statement_with(self, phrase: Phrase) -> Bool {
   first = pieces.first() else return false
   if first.role is :terminator { return false }
   code_end = (first.start + @statement(first.start).text.size) catch _ { at }
-  @outside_parentheses(pieces.filter(each => each.start < code_end))
-    .any(piece => (@phrase_end(piece, phrase) catch _ { none }) is not none)
+  line = "{@script}{trailing}\n"
+  @outside_parentheses(pieces.filter(each => each.start < code_end)).any(piece => {
+    end = (@phrase_end(piece, phrase) catch _ { none }) else return false
+    " \t\r\n".bytes.has(line[end])
+      or pieces.any(each => each.start == end and each.role is :terminator)
+  })
 }
 
 pub fn split(script: Str, dialect: Dialect) -> List<Modeled> fails ScriptError {

@@ -149,6 +149,10 @@ fn any_dump(dialect: Dialect) -> Text {
     for index, word in words {
       if index > 0 { script.add(" ") }
       script.add(word)
+      if Sim.below(12) == 0 {
+        script.add(sim.one_of(if any_bool() { own } else { scraps }))
+      }
+
       while Sim.below(5) == 0 {
         script.add(" " + sim.one_of(if any_bool() { own } else { scraps }))
       }
