@@ -21,6 +21,10 @@ pub data Dialect {
   // The line that ends rows of data. Without one, `split_dump` refuses rows too.
   end_line: Mark? = none,
   client: Client? = none,
+  // A comment that starts with one of these, such as `/*+`, is a hint to the planner. The first
+  // hint in front of a statement is that statement's start. The rules still say what's a comment
+  // and where it ends. The ASCII letters match in either case.
+  hint_openers: List<Mark> = [],
 }
 
 // Where several rules could start at one place, the longest opener wins. A tie goes to the
@@ -110,7 +114,7 @@ pub data TerminatorCommand {
 // code, so `split` refuses a script that has anything but spaces after such a statement's
 // terminator.
 pub data RowStatement {
-  // What the statement starts with.
+  // What the statement's code starts with.
   keyword: Phrase,
   // What it also has, anywhere outside parentheses.
   phrase: Phrase,
@@ -184,6 +188,7 @@ pub const postgres: Dialect = Dialect {
       RowCommand { name: "copy", phrase: "FROM STDOUT" },
     ],
   },
+  hint_openers: ["/*+"],
 }
 
 // Like MySQL's own client, this knows no blocks, so a routine's body needs a DELIMITER line.

@@ -46,13 +46,13 @@ pub fn split_dump(script: Str, dialect: Dialect) -> List<Piece> fails ScriptErro
 
     invariant every i in 1..found.size { reach_of(script, found[i - 1]) <= offset_of(found[i]) }
 
-    first = next_start(edit lexer, dialect, at) else break
-    line += count_line_breaks(script.bytes[counted_to..first.start])
-    counted_to = first.start
+    Head { offset, first } = next_start(edit lexer, dialect, at) else break
+    line += count_line_breaks(script.bytes[counted_to..offset])
+    counted_to = offset
     (piece, end) = if dialect.client is some(client) and lexer.starts_command(first) {
       command_piece(lexer, dialect, client, first, line)
     } else {
-      statement_piece(lexer, dialect, rules, first, line)
+      statement_piece(lexer, dialect, rules, offset, first, line)
     }
 
     spec done = done + [Start { offset: first.start, latest: latest_of(lexer) }]
@@ -68,6 +68,7 @@ fn statement_piece(
   lexer: Lexer,
   dialect: Dialect,
   rules: Frozen<List<Rule>>,
+  offset: Size,
   first: Token,
   line: Int,
 ) -> (Piece, Size) fails ScriptError {
@@ -81,13 +82,13 @@ fn statement_piece(
   claim if succeeds { is_piece_at(lexer, dialect, first.start, result.0) }
   claim if succeeds { lies_between(lexer.script, first.start, result.1, result.0) }
 
-  (statement, stop) = read_statement(lexer, rules, dialect.blocks, first.start, line)
+  (statement, stop) = read_statement(lexer, rules, dialect.blocks, offset, first.start, line)
   end = if stop < lexer.script.size { lexer.token_at(stop).end } else { stop }
   if not takes_rows(lexer, dialect.row_statements, first, stop) {
     return (:statement(statement, none), end)
   }
 
-  (data_rows, next) = read_rows(lexer.script, dialect.end_line, first.start, line, end)
+  (data_rows, next) = read_rows(lexer.script, dialect.end_line, offset, line, end)
   (:statement(statement, data_rows), next)
 }
 

@@ -13,7 +13,9 @@ import ./commands { Change }
 import ./dialect { Client, Dialect, Rule }
 import ./problems { count_line_breaks, error_at, line_at }
 import ./rows { after_rows, are_rows_after, command_takes_rows, end_of_rows, read_rows, takes_rows }
-import ./starts { Start, first_lexer, latest_of, lexer_for, next_start, opening_of, start_from }
+import ./starts {
+  Head, Start, first_lexer, latest_of, lexer_for, next_start, opening_of, start_from,
+}
 import ./statements {
   end_of, ends_at_stop, holds_no_command, is_made_of_tokens, is_read_one_way, read_statement,
 }
@@ -90,12 +92,12 @@ pub fn split(script: Str, dialect: Dialect) -> List<Statement> fails ScriptError
     invariant line == line_at(script, counted_to)
     invariant every statement in found { is_from(script, statement) and end_of(statement) <= at }
 
-    first = next_start(edit lexer, dialect, at) else break
-    at = first.start
+    Head { offset, first } = next_start(edit lexer, dialect, at) else break
+    at = offset
     if lexer.starts_command(first) { fail error_at(script, at, :misplaced_command) }
     line += count_line_breaks(script.bytes[counted_to..at])
     counted_to = at
-    (statement, stop) = read_statement(lexer, rules, dialect.blocks, at, line)
+    (statement, stop) = read_statement(lexer, rules, dialect.blocks, at, first.start, line)
     spec done = done + [Start { offset: at, latest: latest_of(lexer) }]
     at = if stop < script.size { lexer.token_at(stop).end } else { stop }
     if takes_rows(lexer, dialect.row_statements, first, stop)

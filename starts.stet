@@ -1,7 +1,7 @@
 // Passes over what comes between a script's statements and its client's commands.
 
 import ./commands { Change, read_command }
-import ./dialect { Dialect }
+import ./dialect { Dialect, Mark }
 import ./problems { ScriptError }
 import ./tokens { Lexer, Token }
 import ./words { byte_order_mark, has_order_mark_at, is_order_mark }
@@ -19,9 +19,13 @@ pub fn first_lexer(script: Str, dialect: Dialect) -> Lexer {
   }
 }
 
-// Returns the first token of the next statement or client's command, and leaves the lexer with the
-// terminator that's in force there. Returns none at the script's end.
-pub fn next_start(edit lexer: Lexer, dialect: Dialect, from: Size) -> Token? fails ScriptError {
+// Where a statement or a client's command starts, and its first token of code. That's at the offset
+// too, unless a statement has a hint in front.
+pub data Head { offset: Size, first: Token }
+
+// Finds the next statement or client's command, and leaves the lexer with the terminator that's in
+// force there. Returns none at the script's end.
+pub fn next_start(edit lexer: Lexer, dialect: Dialect, from: Size) -> Head? fails ScriptError {
   spec script = old lexer.script
   require from <= lexer.script.size
   proved require lexer.script.bytes.is_boundary(from)
@@ -33,15 +37,16 @@ pub fn next_start(edit lexer: Lexer, dialect: Dialect, from: Size) -> Token? fai
   claim if whole fails error { fails error }
   claim if whole returns start {
     succeeds and lexer == lexer_for(script, dialect, start.latest) and match result {
-      some(first) => start.offset < script.size
+      some(head) => start.offset < script.size
         and script.bytes.is_boundary(start.offset)
         and lexer.any_token_at(start.offset) returns token
-        and token == first
+        and token == head.first
       none => start.offset == script.size
     }
   }
 
   var at = from
+  var hint: Size? = none
   while at < lexer.script.size {
     spec rest = start_from(script, dialect, at, latest_of(lexer))
 
@@ -59,18 +64,29 @@ pub fn next_start(edit lexer: Lexer, dialect: Dialect, from: Size) -> Token? fai
 
     first = lexer.any_token_at(at)
     if first.is_blank() or first.kind is :terminator {
+      if first.kind is :terminator { hint = none }
+      if hint is none and is_hint(lexer.script, dialect.hint_openers, first) { hint = at }
       at = first.end
       continue
     }
 
-    if lexer.starts_command(first) { return first }
-    change = read_command(lexer, dialect.terminator_commands, first) else return first
+    if lexer.starts_command(first) { return Head { offset: at, first } }
+    change = read_command(lexer, dialect.terminator_commands, first)
+      else return Head { offset: hint else at, first }
     lexer.terminator = change.terminator
     lexer.origin = change.end
     at = change.end
+    hint = none
   }
 
   none
+}
+
+fn is_hint(script: [u8], openers: [Mark], token: Token) -> Bool {
+  require token.start <= token.end <= script.size
+
+  token.kind is :comment
+    and openers.any(open => script[token.start..token.end].starts_with_no_case_ascii(open))
 }
 
 // Where a statement or a client's command starts, the terminator that's in force there, and where

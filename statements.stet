@@ -12,8 +12,8 @@ import ./words { between, is_word_byte }
 pub data Placeholder { name: Text, start: Size, end: Size }
 
 pub type Statement {
-  // From the first piece of code to the last, without the terminator. Comments between them are
-  // kept.
+  // From the first hint in front of the code, or else the first piece of code, to the last piece,
+  // without the terminator. Comments between them are kept.
   pub readonly text: Text,
   // The line of the script that the text starts on, counting from 1.
   pub readonly line: Int,
@@ -44,16 +44,17 @@ spec fn are_whole(placeholders: [Placeholder], text: [u8], offset: Int) -> Bool 
   }
 }
 
-// Reads the statement whose first piece of code is at `offset`. Also returns where it stops, which
-// is at its terminator or at the script's end.
+// Reads the statement whose text starts at `offset`, and whose first piece of code is at
+// `code_start`. Also returns where it stops, which is at its terminator or at the script's end.
 pub fn read_statement(
   lexer: Lexer,
   rules: Frozen<List<Rule>>,
   blocks: [Block],
   offset: Size,
+  code_start: Size,
   line: Int,
 ) -> (Statement, Size) fails ScriptError {
-  require offset < lexer.script.size
+  require offset <= code_start < lexer.script.size
   proved require lexer.has_code_at(offset) and lexer.script.bytes.is_boundary(offset)
   proved require rules.value == lexer.rules
   claim if succeeds {
@@ -76,11 +77,11 @@ pub fn read_statement(
 
   var nesting = Nesting(blocks)
   var placeholders = List<Placeholder>()
-  var at = offset, code_end = offset, has_markers = false
+  var at = code_start, code_end = code_start, has_markers = false
 
   // The rest of a phrase is read like any other code, but can't start a phrase or end the
   // statement.
-  var phrase_end = offset
+  var phrase_end = code_start
   while at < lexer.script.size {
     invariant offset <= code_end <= at <= lexer.script.size
     invariant are_in_order(placeholders, code_end - offset)

@@ -1,0 +1,117 @@
+// A hint to the planner stays with the statement that it's in front of.
+
+import ../dialect { BlockComment, Dialect, mysql, postgres, sqlite }
+import ../splitter { Argument, Placeholder, ScriptError, Statement, split, split_dump }
+import ./helpers { pieces }
+
+const mark = "\u{feff}"
+
+// A test that calls this runs once for each way to split.
+fn statements(script: Str, dialect: Dialect) -> List<Statement> {
+  if each(true, false) { return split(script, dialect) }
+  split_dump(script, dialect).map(piece => {
+    :statement(statement, none) = piece else panic("expected no rows and no commands")
+    statement
+  })
+}
+
+// Each statement's text, line and offset.
+fn placed(script: Str, dialect: Dialect) -> List<(Text, Int, Int)> {
+  statements(script, dialect).map(each => (each.text, each.line, each.offset))
+}
+
+test "a hint in front of a statement is its start" {
+  expect placed("SELECT 1;\n/*+ SeqScan(t) */\nSELECT a FROM t;", postgres)
+    == [("SELECT 1", 1, 0), ("/*+ SeqScan(t) */\nSELECT a FROM t", 2, 10)]
+}
+
+test "a statement starts at its first hint, and the comments before that are dropped" {
+  expect placed("-- report\n/* slow */ /*+ A */ -- why\n/*+ B */ SELECT 1;", postgres)
+    == [("/*+ A */ -- why\n/*+ B */ SELECT 1", 2, 21)]
+}
+
+test "placeholders count from the hint, which rewriting and binding keep" {
+  [statement] = statements("/*+ A */ SELECT :a, :ids", postgres) else panic("expected one")
+  expect statement.placeholders[0] == Placeholder { name: "a", start: 16, end: 18 }
+  expect statement.rewrite(Map.of_pairs([("ids", 2)])).text == "/*+ A */ SELECT $1, $2, $3"
+
+  arguments: Map<Text, Argument<Int>> = Map.of_pairs([("a", :one(7)), ("ids", :list([4, 8]))])
+  bound = statement.bind(arguments)
+  expect bound.text == "/*+ A */ SELECT $1, $2, $3" and bound.values == [7, 4, 8]
+}
+
+test "nothing inside a hint is code" {
+  hint = "/*+ :a $1 ; ( ' \\q é\n*/"
+  [statement] = statements("{hint}:b", postgres) else panic("expected one")
+  expect statement.rewrite().text == "{hint}$1"
+}
+
+test "a hint that's in front of no statement is dropped" {
+  expect placed("/*+ A */; SELECT 1 /*+ B */; /*+ C */", postgres) == [("SELECT 1", 1, 10)]
+}
+
+test "a hint opens exactly so, and ends where any comment would" {
+  expect placed("/* + A */ SELECT 1", postgres) == [("SELECT 1", 1, 10)]
+  expect placed("/* /*+ A */ */ --+ /*+ B */\nSELECT 1", postgres) == [("SELECT 1", 2, 28)]
+  expect placed("/*+ A /* b */ */ SELECT 1", postgres) == [("/*+ A /* b */ */ SELECT 1", 1, 0)]
+  expect placed("/*+*/a", postgres) == [("/*+*/a", 1, 0)]
+  expect statements("SELECT 1; /*+ A", postgres) fails error
+    and error == ScriptError { problem: :unclosed_comment, line: 1, offset: 10 }
+}
+
+test "MySQL and SQLite have no hints" {
+  expect placed("/*+ A */ SELECT /*+ B */ 1", each(mysql, sqlite)) == [("SELECT /*+ B */ 1", 1, 9)]
+}
+
+test "a caller can describe hints with other openers" {
+  dialect = Dialect {
+    ..sqlite,
+    rules: sqlite.rules + [:block_comment(BlockComment { open: "<<", close: ">>" })],
+    hint_openers: ["/*plan", "--+", "<<", "/**/ "],
+  }
+
+  hint = each("/*PLAN a */", "--+ a\n", "<<a>>")
+  expect placed("/*+*/ /**/ {hint} b", dialect) == [("{hint} b", 1, 11)]
+}
+
+test "a block's opener counts after a hint" {
+  body = "/*+ A */ BEGIN ATOMIC a; END"
+  expect placed("{body}; b", postgres) == [(body, 1, 0), ("b", 1, 30)]
+}
+
+test "a hint doesn't hide a statement that takes rows, whose errors are at the hint" {
+  load = "/*+ A */\n{each("", mark)}COPY t FROM stdin"
+  expect pieces("a;\n{load};\nx; DROP TABLE t;\n\\.\nb", postgres) == [
+    :statement("a", 1, none),
+    :statement(load, 2, ("x; DROP TABLE t;\n", 4)),
+    :statement("b", 6, none),
+  ]
+
+  expect split("a;\n{load};\nx;\n\\.\n", postgres) fails error
+    and error == ScriptError { problem: :rows_follow, line: 2, offset: 3 }
+  expect split_dump("a;\n{load}; x\n\\.\n", postgres) fails error
+    and error == ScriptError { problem: :rows_follow, line: 2, offset: 3 }
+  expect split_dump("a;\n{load};\nx;\n", postgres) fails error
+    and error == ScriptError { problem: :unended_rows, line: 2, offset: 3 }
+}
+
+test "a hint doesn't make a client's command part of a statement, and is dropped" {
+  (client_mark, dialect) = each((`\`, postgres), (".", Dialect { ..sqlite, hint_openers: ["/*+"] }))
+  script = "/*+ A */\n{client_mark}echo /*+ B */\nSELECT 1"
+  expect pieces(script, dialect)
+    == [:command("echo", "/*+ B */", 2, none), :statement("SELECT 1", 3, none)]
+  expect split(script, dialect) fails error
+    and error == ScriptError { problem: :misplaced_command, line: 2, offset: 9 }
+}
+
+test "a terminator command counts after a hint, and drops it" {
+  dialect = Dialect { ..mysql, hint_openers: ["/*+"] }
+  expect placed("/*+ A */ DELIMITER //\na; b// /*+ B */ c", dialect)
+    == [("a; b", 2, 22), ("/*+ B */ c", 2, 29)]
+}
+
+test "a byte order mark before a hint is skipped, and one after it is inside the statement" {
+  expect placed("a;{mark}/*+ A */ b", postgres) == [("a", 1, 0), ("/*+ A */ b", 1, 5)]
+  expect placed("/*+ A */{mark}(a; b)", postgres) == [("/*+ A */{mark}(a; b)", 1, 0)]
+  expect placed("/*+ A */{mark};/*+ B */{mark}", postgres).is_empty()
+}
