@@ -56,6 +56,7 @@
 - A hint's opener is matched at the start of any comment, with its ASCII letters in either case, and has
   to lie within that comment.
 - The code after a hint is read as it would be without the hint, even after a byte order mark.
+  Rewriting is refused if that mark, read as a letter, would uncover a marker or leave something open.
 - The first error is the first that reading comes upon. So in `(a \g`, it's the backslash, and not the
   block that's never closed.
 - Lines are counted by line feeds.

@@ -42,7 +42,7 @@ pub fn Statement.rewrite(self, list_sizes: Map<Text, Size> = Map()) -> Rewritten
   claim if succeeds { @is_rewritten_as(list_sizes, result.text, result.bindings) }
 
   // Read again, the text has just as many markers as there are bindings.
-  claim if succeeds and not @placeholders.is_empty() {
+  claim if succeeds and (@has_early_mark or not @placeholders.is_empty()) {
     @lexer_for(result.text).marker_starts() is some(found) and found.size == result.bindings.size
   }
 
@@ -55,11 +55,12 @@ pub fn Statement.rewrite(self, list_sizes: Map<Text, Size> = Map()) -> Rewritten
   } else {
     any text: Text {
       text.bytes == @rewritten_text(list_sizes)
-        and if @placeholders.is_empty() or @shows_markers(text, list_sizes) {
-          succeeds
-        } else {
-          fails :marker_in_comment
-        }
+        and if (@placeholders.is_empty() and not @has_early_mark)
+            or @shows_markers(text, list_sizes) {
+              succeeds
+            } else {
+              fails :marker_in_comment
+            }
     }
   }
 
@@ -70,9 +71,10 @@ pub fn Statement.rewrite(self, list_sizes: Map<Text, Size> = Map()) -> Rewritten
 }
 
 // A marker may join its neighbors into an opener, so the only way to know is to read the text
-// again.
+// again. So may a byte order mark that was skipped, since a server takes it for a letter.
 fn Statement.hides_marker(self, draft: Draft) -> Bool {
-  not @placeholders.is_empty() and @lexer_for(draft.text).marker_starts() != draft.marker_starts
+  (@has_early_mark or not @placeholders.is_empty())
+    and @lexer_for(draft.text).marker_starts() != draft.marker_starts
 }
 
 fn Statement.lexer_for(self, text: Str) -> Lexer {

@@ -30,6 +30,16 @@ fn main() {
   comments = splitter.split("/*;".repeat(count) + "*/".repeat(count), postgres)
   check(comments.is_empty(), "deep comments")
 
+  hinted = splitter.split("/*+ A */\nSELECT :a;\n".repeat(count), postgres)
+  check(hinted.size == count and hinted.last()?.line == 2 * count - 1, "many hinted statements")
+
+  hints = "/*+ A */ -- b\n".repeat(count)
+  check(
+    splitter.split_dump("{hints};{hints}a;{hints}", postgres) is [:statement(kept, none)]
+      and kept.text == "{hints}a",
+    "many hints, in front of a statement and of none",
+  )
+
   near_misses =
     splitter.split("$t$" + "$t;$".repeat(count) + " $t$ " + "$a BEGIN ".repeat(count), postgres)
   check(near_misses.size == 1, "tags and keywords that nearly match")
@@ -67,6 +77,9 @@ fn main() {
 
   open_quotes = splitter.split_dump("\\copy t from ' stdin\n".repeat(count), postgres)
   check(open_quotes.size == count, "many commands that leave a quote open")
+
+  files = splitter.split_dump("\\copy t" + " from stdin.csv".repeat(count) + "\na", postgres)
+  check(files.size == 2, "a command with many phrases that don't count")
 
   long_line = "\\copy t" + " FROM /**/ (a)".repeat(count) + " FROM stdout" + " (".repeat(count)
   check(

@@ -49,6 +49,7 @@ type Part =
   | word(Choice)
   | string(Choice, Noises)
   | comment(Choice, Noises, Gap)
+  | hint(Choice, Noises, Gap)
   | executable_comment(Choice, Choice, Noises)
   | scalar(Choice)
   | list(Choice)
@@ -102,6 +103,8 @@ type Writer {
   current: Expected? = none,
   // The spaces and comments since the last piece of code.
   gap: Text = "",
+  // Where the first hint is, if a statement has begun with one and has no code yet.
+  hint: Size? = none,
 }
 
 fn joined(noises: [Noise]) -> Text { noises.map(noise => noise.text).join("") }
@@ -118,6 +121,11 @@ fn Writer.write(edit self, part: Part) {
     :comment(choice, noises, gap) => {
       @blank(pick(choice, @syntax.comments).around(joined(noises)))
       if gap is :tight or (gap is :marked and @start_file()) { return }
+    }
+    :hint(choice, noises, gap) => if not @syntax.hints.is_empty() {
+      if @current is none and @hint is none { @hint = @script.size }
+      @blank(pick(choice, @syntax.hints).around(joined(noises)))
+      if gap is :tight { return }
     }
     :executable_comment(outer, inner, noises) => {
       enclosure = pick(inner, @syntax.strings + @syntax.comments)
@@ -158,8 +166,9 @@ fn Writer.write(edit self, part: Part) {
 
 // Writes a byte order mark, or returns false if a statement is under way.
 fn Writer.start_file(edit self) -> Bool {
-  if @current is none { @blank("\u{feff}") }
-  @current is none
+  is_between = @current is none and @hint is none
+  if is_between { @blank("\u{feff}") }
+  is_between
 }
 
 fn Writer.blank(edit self, text: Str) {
@@ -202,8 +211,10 @@ fn Writer.rewritable_code(edit self, text: Str, rewritten: Str, bindings: [Bindi
     statement.rewritten.add(@gap + rewritten)
     statement.bindings.extend(bindings)
   } else {
-    line = @script.count("\n") + 1
-    @current = Expected { text, line, offset: @script.size, rewritten, bindings }
+    offset = @hint.take() else @script.size
+    front = @script.bytes[offset..].utf8_lossy()
+    line = @script.count("\n") - front.count("\n") + 1
+    @current = Expected { text: front + text, line, offset, rewritten: front + rewritten, bindings }
   }
 
   @script.add(text)
@@ -212,12 +223,14 @@ fn Writer.rewritable_code(edit self, text: Str, rewritten: Str, bindings: [Bindi
 
 fn Writer.end_statement(edit self) {
   @script.add(@terminator)
+  @hint = none
   if @current.take() is some(statement) { @finished.push(statement) }
 }
 
 fn Writer.change_terminator(edit self, new: Str, spelling: Spelling, gap: Gap) {
   command = @syntax.command else return
   if @current is not none { return }
+  @hint = none
   is_quoted = spelling is :quoted or new.has(' ') or new.bytes[1..].contains(@terminator)
   argument = if is_quoted { "'{new}'" } else { "{new}" }
   match command {
@@ -397,10 +410,12 @@ test "whatever follows a statement that takes rows is refused, unless it's only 
   choice: Choice,
   clauses: List<Clause>,
   rows: Noises,
+  is_hinted: Bool,
 ) {
   var writer = written(parts)
   writer.part_statements()
   offset = writer.script.size
+  if is_hinted and not writer.syntax.hints.is_empty() { writer.write(:hint(choice, rows, :spaced)) }
   keyword = pick<Text>(choice, ["COPY", "copy", "Copy", "COPYING", "x COPY"])
   writer.code(keyword)
   has_source = writer.clauses(clauses)

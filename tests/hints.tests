@@ -1,8 +1,8 @@
 // A hint to the planner stays with the statement that it's in front of.
 
-import ../dialect { BlockComment, Dialect, mysql, postgres, sqlite }
+import ../dialect { BlockComment, Dialect, LineComment, mysql, postgres, sqlite }
 import ../splitter { Argument, Placeholder, ScriptError, Statement, split, split_dump }
-import ./helpers { pieces }
+import ./helpers { only_statement, pieces }
 
 const mark = "\u{feff}"
 
@@ -114,4 +114,23 @@ test "a byte order mark before a hint is skipped, and one after it is inside the
   expect placed("a;{mark}/*+ A */ b", postgres) == [("a", 1, 0), ("/*+ A */ b", 1, 5)]
   expect placed("/*+ A */{mark}(a; b)", postgres) == [("/*+ A */{mark}(a; b)", 1, 0)]
   expect placed("/*+ A */{mark};/*+ B */{mark}", postgres).is_empty()
+}
+
+test "a mark after a hint is only refused where it changes how the markers are read" {
+  (code, rewritten) = each(("SELECT 1", "SELECT 1"), ("SELECT :a", "SELECT $1"))
+  expect only_statement("/*+ A */{mark}{code}", postgres).rewrite().text
+    == "/*+ A */{mark}{rewritten}"
+
+  // With the mark as its first letter, $$ is a name and opens no string.
+  expect only_statement("/*+ A */{mark}$$ $1 $$", postgres).rewrite() fails :marker_in_comment
+
+  odd = Dialect {
+    rules: [
+      :line_comment(LineComment { open: ";;" }),
+      :block_comment(BlockComment { open: "{mark}#", close: ";" }),
+    ],
+    hint_openers: [";;"],
+  }
+
+  expect only_statement(";;\n{mark}#", odd).rewrite() fails :marker_in_comment
 }

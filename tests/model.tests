@@ -474,6 +474,30 @@ fn Model.starts_statement_with(self, phrase: Phrase, trailing: Str) -> Bool {
   })
 }
 
+fn Model.is_hint(self, piece: Piece) -> Bool {
+  text = @text(piece.start, piece.end).lower_ascii()
+  piece.role is :blank
+    and @best_rule(piece.start) is not none
+    and @dialect.hint_openers.any(open => text.starts_with(open.lower_ascii()))
+}
+
+// The statement, from the first hint among the blanks in front of it.
+fn Model.with_hints(self, take statement: Modeled, blanks: [Piece]) -> Modeled {
+  hint = blanks.first_where(piece => @is_hint(piece)) else return statement
+  front = @text(hint.start, statement.offset)
+  Modeled {
+    ..statement,
+    text: front + statement.text,
+    line: @line(hint.start),
+    offset: hint.start,
+    placeholders: statement.placeholders.map(each => Placeholder {
+      ..each,
+      start: front.size + each.start,
+      end: front.size + each.end,
+    }),
+  }
+}
+
 pub fn split(script: Str, dialect: Dialect) -> List<Modeled> fails ScriptError {
   read_all(script, dialect, is_dump: false).map(each => {
     :statement(statement, none) = each else panic("only a dump has rows and commands")
@@ -483,7 +507,7 @@ pub fn split(script: Str, dialect: Dialect) -> List<Modeled> fails ScriptError {
 
 pub fn read_all(script: Str, dialect: Dialect, is_dump: Bool) -> List<Dumped> fails ScriptError {
   var model = Model { script, dialect }, found = List<Dumped>()
-  var at = 0
+  var at = 0, passed = List<Piece>()
   while at < script.size {
     if model.has_order_mark(at) {
       at += 3
@@ -492,7 +516,14 @@ pub fn read_all(script: Str, dialect: Dialect, is_dump: Bool) -> List<Dumped> fa
     }
 
     piece = model.any_piece(at)
-    if piece.role is :blank | :terminator {
+    if piece.role is :blank {
+      passed.push(piece)
+      at = piece.end
+      continue
+    }
+
+    blanks = replace(edit passed, [])
+    if piece.role is :terminator {
       at = piece.end
     } else if model.is_client_command(piece) {
       if not is_dump { fail model.error(at, :misplaced_command) }
@@ -503,13 +534,13 @@ pub fn read_all(script: Str, dialect: Dialect, is_dump: Bool) -> List<Dumped> fa
     } else if model.follow_command(piece) is some(end) {
       at = end
     } else {
-      statement = model.statement(at)
-      (end, takes_rows) = model.finish(piece, at + statement.text.size)
+      statement = model.with_hints(model.statement(at), blanks)
+      (end, takes_rows) = model.finish(piece, statement.offset + statement.text.size)
       if takes_rows and not is_dump and not model.is_all_space(end, script.size) {
-        fail model.error(at, :rows_follow)
+        fail model.error(statement.offset, :rows_follow)
       }
 
-      (rows, next) = if takes_rows { model.rows(at, end) } else { (none, end) }
+      (rows, next) = if takes_rows { model.rows(statement.offset, end) } else { (none, end) }
       found.push(:statement(statement, rows))
       at = next
     }

@@ -27,6 +27,7 @@ pub data Syntax {
   joins_strings: Bool = false,
   comments: List<Enclosure>,
   executable_comments: List<Enclosure> = [],
+  hints: List<Enclosure> = [],
   prefixes: List<Text>,
   blocks: List<(Text, Text)> = [],
   // Whether a line that changes the terminator is written `SET TERM new old` or `DELIMITER new`.
@@ -77,9 +78,14 @@ const postgres_syntax = Syntax {
     Enclosure { open: "--", close: "\n", escapes: [("\n", " "), ("\r", " ")] },
     Enclosure { open: "--", close: "\r", escapes: [("\n", " "), ("\r", " ")] },
     Enclosure { open: "/*!", close: " */", escapes: [("*", " * ")] },
+    Enclosure { open: "/* +", close: " /*+ */ */", escapes: [("*", " * ")] },
     Enclosure { open: "/* /* ", close: " */ ; ' */", escapes: [("*", " * ")] },
     Enclosure { open: "/* ", close: " /* ; */ */", escapes: [("*", " * ")] },
     Enclosure { open: "/* /* */ ", close: " */", escapes: [("*", " * ")] },
+  ],
+  hints: [
+    Enclosure { open: "/*+", close: " */", escapes: [("*", " * ")] },
+    Enclosure { open: "/*+ /* ", close: " */ ; ' */", escapes: [("*", " * ")] },
   ],
   prefixes: [":"],
   blocks: [("(", ")"), ("begin /**/ Atomic x", ";\nEND")],
@@ -155,6 +161,7 @@ const made_up: Dialect = Dialect {
   terminator: "GO",
   terminator_commands: [TerminatorCommand { keyword: "SET TERM", is_terminated: true }],
   marker: :at_p_number,
+  hint_openers: ["(*$", "REM plan"],
 }
 
 const made_up_syntax = Syntax {
@@ -173,6 +180,10 @@ const made_up_syntax = Syntax {
     Enclosure { open: "(* (* ", close: " *) GO ' *)", escapes: [("*", " * ")] },
   ],
   executable_comments: [Enclosure { open: "<% GO ", close: "%>" }],
+  hints: [
+    to_line_end("rem PLAN"),
+    Enclosure { open: "(*$", close: " *)", escapes: [("*", " * ")] },
+  ],
   prefixes: ["&", "%%"],
   blocks: [("begin", "END"), ("CASE", "End (**) Case"), ("CASE", "END x"), ("< <", ">>")],
   command: :set_term,

@@ -72,9 +72,22 @@ fn any_client() -> Client? {
   }
 }
 
+// Most start like one of the rules' comments.
+fn any_hint_opener(rules: [Rule]) -> Text {
+  opens: List<Text> = rules.filter_map(rule => match rule {
+    :line_comment(comment) => comment.open
+    :block_comment(comment) => comment.open
+    else => none
+  })
+
+  sim.one_of(opens + [sim.one_of(marks)]) + sim.one_of<Text>(["", "", "a", "E'", " "])
+}
+
 fn any_dialect() -> Dialect {
+  rules = List.filled_by(Sim.below(6), _ => any_rule())
   Dialect {
-    rules: List.filled_by(Sim.below(6), _ => any_rule()),
+    hint_openers: List.filled_by(Sim.below(3), _ => any_hint_opener(rules)),
+    rules,
     blocks: List.filled_by(Sim.below(4), _ => any_block()),
     terminator: if any_bool() { ";" } else { sim.one_of(marks) },
     terminator_commands: [
@@ -124,7 +137,16 @@ fn own_scraps(dialect: Dialect) -> List<Text> {
   }
 
   if dialect.client is some(client) { own.push(client.mark) }
-  own
+  own + dialect.hint_openers + hints_of(dialect)
+}
+
+// Each hint's opener, with the closer of each comment that it could open.
+fn hints_of(dialect: Dialect) -> List<Text> {
+  dialect.hint_openers.flat_map(open => dialect.rules.filter_map(rule => match rule {
+    :line_comment(comment) if open.starts_with(comment.open) => "{open}\n"
+    :block_comment(comment) if open.starts_with(comment.open) => "{open}{comment.close}"
+    else => none
+  }))
 }
 
 fn any_script(dialect: Dialect) -> Text {
@@ -145,6 +167,10 @@ fn any_dump(dialect: Dialect) -> Text {
 
   var script = ""
   for _ in 0..Sim.below(4) {
+    while Sim.below(3) == 0 {
+      script.add(sim.one_of(hints_of(dialect) + ["\n", "\u{feff}"]))
+    }
+
     words = if lines.is_empty() { [] } else { sim.one_of(lines).split(' ').list() }
     for index, word in words {
       if index > 0 { script.add(" ") }
@@ -277,10 +303,16 @@ test "whatever the table, a statement that's rewritten has one marker for each b
 ) {
   dialect = Dialect { ..any_dialect(), terminator_commands: [] }
   for _ in 0..20 {
-    statements = split(any_script(dialect), dialect) catch _ { continue }
-    for statement in statements {
+    script = any_script(dialect)
+    statements = split(script, dialect) catch _ { continue }
+    for index, statement in statements {
       rewritten = statement.rewrite(Map.of_pairs([("a", 2)])) catch _ { continue }
-      marker_count = model.marker_starts(rewritten.text, dialect).size
+      marker_count = model.marker_starts(rewritten.text, dialect).size catch _ {
+        // Only a text that's sent unchanged may be unreadable alone, as the last test here shows.
+        expect statement.placeholders.is_empty() and rewritten.text == statement.text
+        model.split(script, dialect)[index].marker_count
+      }
+
       if marker_count != rewritten.bindings.size { Log.line("{statement.text}, in {dialect}") }
       expect marker_count == rewritten.bindings.size
     }
@@ -308,4 +340,17 @@ test "whatever the table, a statement is accepted just when the model finds its 
       }
     }
   }
+}
+
+test "a statement with no placeholders is accepted, even if its end would read otherwise alone" {
+  // In the script the terminator follows "\nGO", which so opens no comment.
+  dialect = Dialect {
+    rules: [
+      :line_comment(LineComment { open: "\nGO", needs_space: true }),
+      :block_comment(BlockComment { open: ";;", close: "GO", form: :executable }),
+    ],
+  }
+
+  expect split(";;\nGO;", dialect).map(each => each.rewrite().text) == [";;\nGO"]
+  expect model.marker_starts(";;\nGO", dialect) fails ScriptError { problem: :unclosed_comment, .. }
 }
