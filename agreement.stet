@@ -31,9 +31,10 @@ proof fn starts_agree(script: Str, dialect: Dialect, at: Int, latest: Change) {
 
   decreases max(script.size - at, 0)
 
-  if start_from(script, dialect, at, latest) returns start and start.offset < script.size {
+  if start_from(script, dialect, at, latest, none) returns start
+      and start.code_start < script.size {
     lexer = lexer_for(script, dialect, start.latest)
-    if stop_of(lexer, dialect.blocks, start.offset, []) returns stop {
+    if stop_of(lexer, dialect.blocks, start.code_start, []) returns stop {
       starts_agree(script, dialect, after_stop(lexer, stop), start.latest)
     }
   }
@@ -51,11 +52,15 @@ proof fn piece_agrees(
   spec lexer = lexer_for(script, dialect, start.latest)
 
   require statement.offset == start.offset and is_from(script, statement)
-  require is_made_of_tokens(lexer, statement) and ends_at_stop(lexer, dialect.blocks, statement)
-  require holds_no_command(lexer, statement) and has_no_rows(script, dialect, start)
-  require is_piece_at(lexer, dialect, start.offset, piece)
+  require is_made_of_tokens(lexer, start.code_start, statement)
+  require ends_at_stop(lexer, dialect.blocks, start.code_start, statement)
+  require holds_no_command(lexer, start.code_start, statement)
+    and has_no_rows(script, dialect, start)
+  require is_piece_at(lexer, dialect, start.offset, start.code_start, piece)
 
   claim piece is :statement(same, none) and same == statement
 
-  if piece is :statement(other, _) { is_read_one_way(lexer, dialect.blocks, statement, other) }
+  if piece is :statement(other, _) {
+    is_read_one_way(lexer, dialect.blocks, start.code_start, statement, other)
+  }
 }

@@ -55,7 +55,7 @@ pub fn split_dump(script: Str, dialect: Dialect) -> List<Piece> fails ScriptErro
       statement_piece(lexer, dialect, rules, offset, first, line)
     }
 
-    spec done = done + [Start { offset: first.start, latest: latest_of(lexer) }]
+    spec done = done + [Start { offset, code_start: first.start, latest: latest_of(lexer) }]
     found.push(piece)
     at = end
   }
@@ -72,15 +72,15 @@ fn statement_piece(
   first: Token,
   line: Int,
 ) -> (Piece, Size) fails ScriptError {
-  proved require can_start_piece(lexer, first, line) and not lexer.is_command_start(first)
+  proved require can_start_piece(lexer, offset, first, line) and not lexer.is_command_start(first)
   proved require rules.value == lexer.rules
   claim never panics
   claim terminates
-  spec whole = after_piece(lexer, dialect, first.start)
+  spec whole = after_piece(lexer, dialect, offset, first.start)
   claim if whole fails error { fails error }
   claim if whole returns end { succeeds and result.1 == end }
-  claim if succeeds { is_piece_at(lexer, dialect, first.start, result.0) }
-  claim if succeeds { lies_between(lexer.script, first.start, result.1, result.0) }
+  claim if succeeds { is_piece_at(lexer, dialect, offset, first.start, result.0) }
+  claim if succeeds { lies_between(lexer.script, offset, result.1, result.0) }
 
   (statement, stop) = read_statement(lexer, rules, dialect.blocks, offset, first.start, line)
   end = if stop < lexer.script.size { lexer.token_at(stop).end } else { stop }
@@ -99,14 +99,17 @@ fn command_piece(
   first: Token,
   line: Int,
 ) -> (Piece, Size) fails ScriptError {
-  proved require can_start_piece(lexer, first, line) and lexer.is_command_start(first)
+  proved require can_start_piece(lexer, first.start, first, line) and lexer.is_command_start(first)
   proved require lexer.client == client
   claim never panics
   claim terminates
-  spec whole = after_piece(lexer, dialect, first.start)
+  spec whole = after_piece(lexer, dialect, first.start, first.start)
   claim if whole fails error { fails error }
   claim if whole returns end { succeeds and result.1 == end }
-  claim if succeeds { is_piece_at(lexer, dialect, first.start, result.0) }
+  claim if succeeds {
+    is_piece_at(lexer, dialect, first.start, first.start, result.0)
+  }
+
   claim if succeeds { lies_between(lexer.script, first.start, result.1, result.0) }
 
   parts = read_command_line(lexer.script, client, dialect.end_line, first.start)
@@ -125,25 +128,27 @@ spec fn piece_starts_from(script: Str, dialect: Dialect, at: Int, latest: Change
   require script.size <= Size.max_items()
   decreases max(script.size - at, 0)
 
-  start = start_from(script, dialect, at, latest)
-  if start.offset == script.size { return [] }
-  next = after_piece(lexer_for(script, dialect, start.latest), dialect, start.offset)
+  start = start_from(script, dialect, at, latest, none)
+  if start.code_start == script.size { return [] }
+  next =
+    after_piece(lexer_for(script, dialect, start.latest), dialect, start.offset, start.code_start)
   [start] + piece_starts_from(script, dialect, next, start.latest)
 }
 
 // Where the script goes on, after the piece that starts at the offset and any rows that it takes.
-spec fn after_piece(lexer: Lexer, dialect: Dialect, offset: Int) -> Int fails ScriptError {
-  require 0 <= offset < lexer.script.size
-  claim if succeeds { offset < result <= lexer.script.size }
+spec fn after_piece(lexer: Lexer, dialect: Dialect, offset: Int, code_start: Int) -> Int
+    fails ScriptError {
+  require 0 <= offset <= code_start < lexer.script.size
+  claim if succeeds { code_start < result <= lexer.script.size }
 
   script = lexer.script
-  first = lexer.any_token_at(offset)
+  first = lexer.any_token_at(code_start)
   if lexer.client is some(client) and lexer.is_command_start(first) {
-    parts = read_command_line(script, client, dialect.end_line, offset)
+    parts = read_command_line(script, client, dialect.end_line, code_start)
     has_rows = command_takes_rows(lexer, dialect.blocks, client.row_commands, parts)
     if has_rows { after_rows(script, dialect.end_line, offset, parts.end) } else { parts.end }
   } else {
-    stop = stop_of(lexer, dialect.blocks, offset, [])
+    stop = stop_of(lexer, dialect.blocks, code_start, [])
     end = after_stop(lexer, stop)
     has_rows = takes_rows(lexer, dialect.row_statements, first, stop)
     if has_rows { after_rows(script, dialect.end_line, offset, end) } else { end }
@@ -152,48 +157,63 @@ spec fn after_piece(lexer: Lexer, dialect: Dialect, offset: Int) -> Int fails Sc
 
 spec fn are_pieces_at(script: Str, dialect: Dialect, starts: [Start], found: [Piece]) -> Bool {
   found.size == starts.size and every i, piece in found {
-    is_piece_at(lexer_for(script, dialect, starts[i].latest), dialect, starts[i].offset, piece)
+    is_piece_at(
+      lexer_for(script, dialect, starts[i].latest),
+      dialect,
+      starts[i].offset,
+      starts[i].code_start,
+      piece,
+    )
   }
 }
 
-// Whether the piece is a command just if the client's mark is at the offset, is all of what starts
-// there, and has the rows that it takes.
-spec fn is_piece_at(lexer: Lexer, dialect: Dialect, offset: Int, piece: Piece) -> Bool {
+// Whether the piece is a command just if its code starts with the client's mark, is all of what
+// starts there, and has the rows that it takes.
+spec fn is_piece_at(
+  lexer: Lexer,
+  dialect: Dialect,
+  offset: Int,
+  code_start: Int,
+  piece: Piece,
+) -> Bool {
   script = lexer.script
-  0 <= offset < script.size and lexer.any_token_at(offset) returns first and match piece {
-    :statement(statement, data_rows) => statement.offset == offset
-      and holds_no_command(lexer, statement)
-      and is_from(script, statement)
-      and is_made_of_tokens(lexer, statement)
-      and ends_at_stop(lexer, dialect.blocks, statement)
-      and stop_of(lexer, dialect.blocks, offset, []) returns stop
-      and takes_rows(lexer, dialect.row_statements, first, stop) returns has_rows
-      and if has_rows {
-        are_rows_after(script, dialect.end_line, after_stop(lexer, stop), data_rows)
-      } else {
-        data_rows is none
-      }
-    :command(command, data_rows) => lexer.is_command_start(first)
-      and lexer.client is some(client)
-      and command.offset == offset
-      and command.line == line_at(script, offset)
-      and is_command_at(script, client, offset, command.name, command.argument)
-      and read_command_line(script, client, dialect.end_line, offset) returns parts
-      and if command_takes_rows(lexer, dialect.blocks, client.row_commands, parts) {
-        are_rows_after(script, dialect.end_line, parts.end, data_rows)
-      } else {
-        data_rows is none
-      }
-  }
+  0 <= offset <= code_start < script.size
+    and lexer.any_token_at(code_start) returns first
+    and match piece {
+      :statement(statement, data_rows) => statement.offset == offset
+        and holds_no_command(lexer, code_start, statement)
+        and is_from(script, statement)
+        and is_made_of_tokens(lexer, code_start, statement)
+        and ends_at_stop(lexer, dialect.blocks, code_start, statement)
+        and stop_of(lexer, dialect.blocks, code_start, []) returns stop
+        and takes_rows(lexer, dialect.row_statements, first, stop) returns has_rows
+        and if has_rows {
+          are_rows_after(script, dialect.end_line, after_stop(lexer, stop), data_rows)
+        } else {
+          data_rows is none
+        }
+      :command(command, data_rows) => lexer.is_command_start(first)
+        and lexer.client is some(client)
+        and command.offset == offset == code_start
+        and command.line == line_at(script, offset)
+        and is_command_at(script, client, offset, command.name, command.argument)
+        and read_command_line(script, client, dialect.end_line, offset) returns parts
+        and if command_takes_rows(lexer, dialect.blocks, client.row_commands, parts) {
+          are_rows_after(script, dialect.end_line, parts.end, data_rows)
+        } else {
+          data_rows is none
+        }
+    }
 }
 
-spec fn can_start_piece(lexer: Lexer, first: Token, line: Int) -> Bool {
-  first.start < lexer.script.size
+spec fn can_start_piece(lexer: Lexer, offset: Size, first: Token, line: Int) -> Bool {
+  offset <= first.start < lexer.script.size
+    and lexer.script.bytes.is_boundary(offset)
     and lexer.script.bytes.is_boundary(first.start)
     and lexer.any_token_at(first.start) returns token
     and token == first
     and first.kind is not :space | :comment | :terminator
-    and line == line_at(lexer.script, first.start)
+    and line == line_at(lexer.script, offset)
 }
 
 spec fn lies_between(script: [u8], start: Int, end: Int, piece: Piece) -> Bool {

@@ -10,11 +10,12 @@ part agreement, dumps
 import ./blocks { stop_of }
 import ./clients { is_command_at, read_command_line }
 import ./commands { Change }
-import ./dialect { Client, Dialect, Rule }
+import ./dialect { Client, Dialect, Mark, Rule }
 import ./problems { count_line_breaks, error_at, line_at }
 import ./rows { after_rows, are_rows_after, command_takes_rows, end_of_rows, read_rows, takes_rows }
 import ./starts {
-  Head, Start, first_lexer, latest_of, lexer_for, next_start, opening_of, start_from,
+  Head, Start, first_hint, first_lexer, opens_as_hint, latest_of, lexer_for, next_start, opening_of,
+  start_from,
 }
 import ./statements {
   end_of, ends_at_stop, holds_no_command, is_made_of_tokens, is_read_one_way, read_statement,
@@ -66,9 +67,10 @@ pub fn split(script: Str, dialect: Dialect) -> List<Statement> fails ScriptError
   }
 
   // If the terminator can't change, the tokens are known without any rule for blocks or statements.
-  // Then all of them have to be readable, so no quote is unclosed, and no code is lost or cut.
+  // Then all of them have to be readable, so no quote is unclosed, no code is lost or cut, and no
+  // hint in front of code is dropped.
   claim if succeeds and dialect.terminator_commands.is_empty() {
-    keeps_all_code(lexer_for(script, dialect, opening), 0, result)
+    keeps_all_code(lexer_for(script, dialect, opening), dialect.hint_openers, 0, result)
   } by {
     starts_keep_all_code(script, dialect, 0, opening, result)
   }
@@ -98,7 +100,7 @@ pub fn split(script: Str, dialect: Dialect) -> List<Statement> fails ScriptError
     line += count_line_breaks(script.bytes[counted_to..at])
     counted_to = at
     (statement, stop) = read_statement(lexer, rules, dialect.blocks, at, first.start, line)
-    spec done = done + [Start { offset: at, latest: latest_of(lexer) }]
+    spec done = done + [Start { offset, code_start: first.start, latest: latest_of(lexer) }]
     at = if stop < script.size { lexer.token_at(stop).end } else { stop }
     if takes_rows(lexer, dialect.row_statements, first, stop)
         and skip_gap(script, at, spaces) < script.size {
@@ -124,12 +126,12 @@ spec fn starts_from(script: Str, dialect: Dialect, at: Int, latest: Change) -> [
   require script.size <= Size.max_items()
   decreases max(script.size - at, 0)
 
-  start = start_from(script, dialect, at, latest)
-  if start.offset == script.size { return [] }
+  start = start_from(script, dialect, at, latest, none)
+  if start.code_start == script.size { return [] }
   lexer = lexer_for(script, dialect, start.latest)
-  first = lexer.any_token_at(start.offset)
+  first = lexer.any_token_at(start.code_start)
   if lexer.is_command_start(first) { fail error_at(script, start.offset, :misplaced_command) }
-  stop = stop_of(lexer, dialect.blocks, start.offset, [])
+  stop = stop_of(lexer, dialect.blocks, start.code_start, [])
   next = after_stop(lexer, stop)
   if takes_rows(lexer, dialect.row_statements, first, stop)
       and not is_all_gap(script, next, spaces) {
@@ -142,9 +144,9 @@ spec fn starts_from(script: Str, dialect: Dialect, at: Int, latest: Change) -> [
 // Whether the statement either takes no rows, or has only spaces and marks after its terminator.
 spec fn has_no_rows(script: Str, dialect: Dialect, start: Start) -> Bool {
   lexer = lexer_for(script, dialect, start.latest)
-  0 <= start.offset < script.size
-    and lexer.token_at(start.offset) returns first
-    and stop_of(lexer, dialect.blocks, start.offset, []) returns stop
+  0 <= start.code_start < script.size
+    and lexer.token_at(start.code_start) returns first
+    and stop_of(lexer, dialect.blocks, start.code_start, []) returns stop
     and (takes_rows(lexer, dialect.row_statements, first, stop) returns false
       or is_all_gap(script, after_stop(lexer, stop), spaces))
 }
@@ -159,30 +161,59 @@ spec fn are_read_from(script: Str, dialect: Dialect, starts: [Start], found: [St
   found.size == starts.size and every i, statement in found {
     lexer = lexer_for(script, dialect, starts[i].latest)
     statement.offset == starts[i].offset
-      and is_made_of_tokens(lexer, statement)
-      and holds_no_command(lexer, statement)
-      and ends_at_stop(lexer, dialect.blocks, statement)
+      and is_made_of_tokens(lexer, starts[i].code_start, statement)
+      and holds_no_command(lexer, starts[i].code_start, statement)
+      and ends_at_stop(lexer, dialect.blocks, starts[i].code_start, statement)
   }
 }
 
 // Whether the script from `at` on is these statements, each a run of whole tokens, with nothing
-// else but spaces, comments, terminators and byte order marks.
-spec fn keeps_all_code(lexer: Lexer, at: Int, found: [Statement]) -> Bool {
+// else but spaces, comments, terminators and byte order marks. A statement starts with code or a
+// hint, and no hint that's in front of code is left out.
+spec fn keeps_all_code(lexer: Lexer, hint_openers: [Mark], at: Int, found: [Statement]) -> Bool {
   claim if result and found.first() is some(next) { at <= next.offset }
   decreases max(lexer.script.size - at, 0)
 
   if at < 0 or at >= lexer.script.size { return at == lexer.script.size and found.is_empty() }
+  (code_start, origin) = after_blanks(lexer, at)
+  there = Lexer { ..lexer, origin }
+  is_at_hint = not is_order_mark(lexer.script, at)
+    and lexer.token_at(at) returns comment
+    and opens_as_hint(lexer.script, hint_openers, comment)
   if found.first() is some(next) and next.offset == at {
-    return at < end_of(next)
-      and lexer.reaches(at, end_of(next))
-      and keeps_all_code(lexer, end_of(next), found[1..])
+    return (code_start == at or is_at_hint)
+      and code_start < end_of(next)
+      and there.reaches(code_start, end_of(next))
+      and any stop in end_of(next)..=lexer.script.size {
+        there.is_blank_between(end_of(next), stop)
+          and there.can_stop_at(stop)
+          and keeps_all_code(there, hint_openers, stop, found[1..])
+      }
   }
 
+  if is_at_hint and there.has_code_at(code_start) { return false }
   (is_order_mark(lexer.script, at)
-      and keeps_all_code(Lexer { ..lexer, origin: at + 3 }, at + 3, found))
+      and keeps_all_code(Lexer { ..lexer, origin: at + 3 }, hint_openers, at + 3, found))
     or (lexer.token_at(at) returns token
       and token.kind is :space | :comment | :terminator
-      and keeps_all_code(lexer, token.end, found))
+      and keeps_all_code(lexer, hint_openers, token.end, found))
+}
+
+// Where the spaces, comments and byte order marks from `at` on end, and the lexer's origin there.
+spec fn after_blanks(lexer: Lexer, at: Int) -> (Int, Size) {
+  claim at <= result.0
+  decreases max(lexer.script.size - at, 0)
+
+  if at < 0 or at >= lexer.script.size { return (at, lexer.origin) }
+  if is_order_mark(lexer.script, at) {
+    return after_blanks(Lexer { ..lexer, origin: at + 3 }, at + 3)
+  }
+
+  if lexer.token_at(at) returns token and token.kind is :space | :comment {
+    after_blanks(lexer, token.end)
+  } else {
+    (at, lexer.origin)
+  }
 }
 
 proof fn starts_keep_all_code(
@@ -195,28 +226,75 @@ proof fn starts_keep_all_code(
   require dialect.terminator_commands.is_empty(), 0 <= at <= script.size <= Size.max_items()
   require starts_from(script, dialect, at, latest) returns starts
     and are_read_from(script, dialect, starts, found)
-  claim keeps_all_code(lexer_for(script, dialect, latest), at, found)
+  claim keeps_all_code(lexer_for(script, dialect, latest), dialect.hint_openers, at, found)
   decreases script.size - at
 
   if at == script.size { return }
   lexer = lexer_for(script, dialect, latest)
   if is_order_mark(script, at) {
     starts_keep_all_code(script, dialect, at + 3, Change { ..latest, end: at + 3 }, found)
-  } else if lexer.token_at(at) returns token and token.kind is :space | :comment | :terminator {
-    starts_keep_all_code(script, dialect, token.end, latest, found)
-  } else if stop_of(lexer, dialect.blocks, at, []) returns stop {
-    starts_keep_all_code(script, dialect, after_stop(lexer, stop), latest, found[1..])
-    blanks_are_no_code(lexer, found[1..], end_of(found[0]), stop)
+    return
+  }
+
+  if lexer.token_at(at) returns token and token.kind is :space | :comment | :terminator {
+    is_hint = opens_as_hint(script, dialect.hint_openers, token)
+    if is_hint {
+      hint_needs_code(script, dialect, token.end, latest, at, none)
+    }
+
+    (code_start, origin) = after_blanks(lexer, at)
+    if not (is_hint and Lexer { ..lexer, origin }.has_code_at(code_start)) {
+      starts_keep_all_code(script, dialect, token.end, latest, found)
+      return
+    }
+  }
+
+  if start_from(script, dialect, at, latest, none) returns start {
+    there = lexer_for(script, dialect, start.latest)
+    if stop_of(there, dialect.blocks, start.code_start, []) returns stop {
+      starts_keep_all_code(script, dialect, after_stop(there, stop), start.latest, found[1..])
+      prove keeps_all_code(there, dialect.hint_openers, stop, found[1..])
+    }
   }
 }
 
-proof fn blanks_are_no_code(lexer: Lexer, found: [Statement], from: Int, stop: Int) {
-  require keeps_all_code(lexer, after_stop(lexer, stop), found)
-  require lexer.is_blank_between(from, stop), lexer.can_stop_at(stop)
-  claim keeps_all_code(lexer, from, found)
-  decreases max(stop - from, 0)
+// A hint starts a statement if code comes after the blanks. If not, it makes no difference.
+proof fn hint_needs_code(
+  script: Str,
+  dialect: Dialect,
+  at: Int,
+  latest: Change,
+  hint: Size,
+  other: Size?,
+) {
+  require dialect.terminator_commands.is_empty(), 0 <= at <= script.size <= Size.max_items()
+  claim if start_from(script, dialect, at, latest, hint) returns start {
+    (code_start, origin) = after_blanks(lexer_for(script, dialect, latest), at)
+    there = lexer_for(script, dialect, Change { ..latest, end: origin })
+    if there.has_code_at(code_start) {
+      start.code_start == code_start
+        and start.latest == latest_of(there)
+        and there.token_at(code_start) returns first
+        and (start.offset == hint or there.is_command_start(first))
+    } else {
+      start_from(script, dialect, at, latest, other) returns same and same == start
+    }
+  }
 
-  if from != stop and lexer.token_at(from) returns token {
-    blanks_are_no_code(lexer, found, token.end, stop)
+  decreases script.size - at
+
+  if at == script.size { return }
+  if is_order_mark(script, at) {
+    hint_needs_code(script, dialect, at + 3, Change { ..latest, end: at + 3 }, hint, other)
+  } else if lexer_for(script, dialect, latest).token_at(at) returns token
+      and token.kind is :space | :comment {
+    hint_needs_code(
+      script,
+      dialect,
+      token.end,
+      latest,
+      hint,
+      first_hint(script, dialect, other, token),
+    )
   }
 }

@@ -4,7 +4,7 @@ import ./commands { Change, read_command }
 import ./dialect { Dialect, Mark }
 import ./problems { ScriptError }
 import ./tokens { Lexer, Token }
-import ./words { byte_order_mark, has_order_mark_at, is_order_mark }
+import ./words { appears_in_any_case, byte_order_mark, has_order_mark_at, is_order_mark }
 
 pub fn first_lexer(script: Str, dialect: Dialect) -> Lexer {
   claim result == lexer_for(script, dialect, opening_of(dialect))
@@ -33,27 +33,30 @@ pub fn next_start(edit lexer: Lexer, dialect: Dialect, from: Size) -> Head? fail
   claim never panics
   claim terminates
 
-  spec whole = start_from(script, dialect, from, latest_of(old lexer))
+  spec whole = start_from(script, dialect, from, latest_of(old lexer), none)
   claim if whole fails error { fails error }
   claim if whole returns start {
     succeeds and lexer == lexer_for(script, dialect, start.latest) and match result {
-      some(head) => start.offset < script.size
+      some(head) => start.code_start < script.size
+        and head.offset == start.offset
         and script.bytes.is_boundary(start.offset)
-        and lexer.any_token_at(start.offset) returns token
+        and script.bytes.is_boundary(start.code_start)
+        and lexer.any_token_at(start.code_start) returns token
         and token == head.first
-      none => start.offset == script.size
+      none => start.code_start == script.size
     }
   }
 
   var at = from
   var hint: Size? = none
   while at < lexer.script.size {
-    spec rest = start_from(script, dialect, at, latest_of(lexer))
+    spec rest = start_from(script, dialect, at, latest_of(lexer), hint)
 
     invariant lexer == lexer_for(script, dialect, latest_of(lexer))
     invariant if whole returns start { rest returns later and later == start }
     invariant if whole fails error { rest fails error }
     invariant at <= script.size and script.bytes.is_boundary(at)
+    invariant if hint is some(offset) { script.bytes.is_boundary(offset) }
 
     // Each of several joined files may start with a mark, and is read as a script's start is.
     if has_order_mark_at(lexer.script, at) {
@@ -84,46 +87,79 @@ pub fn next_start(edit lexer: Lexer, dialect: Dialect, from: Size) -> Head? fail
 
 fn is_hint(script: [u8], openers: [Mark], token: Token) -> Bool {
   require token.start <= token.end <= script.size
+  claim result == opens_as_hint(script, openers, token)
 
   token.kind is :comment
     and openers.any(open => script[token.start..token.end].starts_with_no_case_ascii(open))
 }
 
-// Where a statement or a client's command starts, the terminator that's in force there, and where
-// reading last began afresh.
-pub spec data Start { offset: Int, latest: Change }
+pub spec fn opens_as_hint(script: [u8], openers: [Mark], token: Token) -> Bool {
+  token.kind is :comment and any open in openers {
+    appears_in_any_case(script, open, token.start) and token.start + open.size <= token.end
+  }
+}
+
+// Where a statement or a client's command starts, where its code does, the terminator that's in
+// force there, and where reading last began afresh.
+pub spec data Start { offset: Int, code_start: Int, latest: Change }
 
 // The first start from `at` on, or the script's end. Only byte order marks, spaces, comments,
-// terminators and the commands that change them are passed over.
-pub spec fn start_from(script: Str, dialect: Dialect, at: Int, latest: Change) -> Start
+// terminators and the commands that change them are passed over. `hint` is where the first hint is
+// that only marks, spaces and comments have followed.
+pub spec fn start_from(script: Str, dialect: Dialect, at: Int, latest: Change, hint: Size?) -> Start
     fails ScriptError {
   require script.size <= Size.max_items()
   claim if succeeds {
-    min(at, script.size) <= result.offset and 0 <= result.offset <= script.size
+    min(at, script.size) <= result.code_start and 0 <= result.code_start <= script.size
   }
 
-  claim if succeeds and result.offset < script.size {
-    not is_order_mark(script, result.offset)
-      and lexer_for(script, dialect, result.latest).any_token_at(result.offset) returns first
+  claim if succeeds and (hint else at) <= at {
+    min(hint else at, script.size) <= result.offset and 0 <= result.offset <= result.code_start
+  }
+
+  claim if succeeds and result.code_start < script.size {
+    lexer = lexer_for(script, dialect, result.latest)
+    (result.offset == hint or not is_order_mark(script, result.offset))
+      and lexer.any_token_at(result.code_start) returns first
       and first.kind is not :space | :comment | :terminator
+      and (result.offset == result.code_start or not lexer.is_command_start(first))
+  }
+
+  // Without hints, a statement starts with its code.
+  claim if succeeds and hint is none and dialect.hint_openers.is_empty() {
+    result.offset == result.code_start
   }
 
   decreases max(script.size - at, 0)
 
-  if at < 0 or at >= script.size { return Start { offset: script.size, latest } }
+  if at < 0 or at >= script.size {
+    return Start { offset: script.size, code_start: script.size, latest }
+  }
+
   if is_order_mark(script, at) {
-    return start_from(script, dialect, at + 3, Change { ..latest, end: at + 3 })
+    return start_from(script, dialect, at + 3, Change { ..latest, end: at + 3 }, hint)
   }
 
   lexer = lexer_for(script, dialect, latest)
   token = lexer.any_token_at(at)
-  if token.kind is :space | :comment | :terminator {
-    start_from(script, dialect, token.end, latest)
-  } else if not lexer.is_command_start(token)
-      and read_command(lexer, dialect.terminator_commands, token) is some(change) {
-    start_from(script, dialect, change.end, change)
+  if token.kind is :space | :comment {
+    start_from(script, dialect, token.end, latest, first_hint(script, dialect, hint, token))
+  } else if token.kind is :terminator {
+    start_from(script, dialect, token.end, latest, none)
+  } else if lexer.is_command_start(token) {
+    Start { offset: at, code_start: at, latest }
+  } else if read_command(lexer, dialect.terminator_commands, token) is some(change) {
+    start_from(script, dialect, change.end, change, none)
   } else {
-    Start { offset: at, latest }
+    Start { offset: hint else at, code_start: at, latest }
+  }
+}
+
+pub spec fn first_hint(script: Str, dialect: Dialect, earlier: Size?, token: Token) -> Size? {
+  if earlier is none and opens_as_hint(script, dialect.hint_openers, token) {
+    token.start
+  } else {
+    earlier
   }
 }
 

@@ -57,11 +57,12 @@ pub fn read_statement(
   line: Int,
 ) -> (Statement, Size) fails ScriptError {
   require offset <= code_start < lexer.script.size
-  proved require lexer.has_code_at(offset) and lexer.script.bytes.is_boundary(offset)
+  proved require lexer.has_code_at(code_start) and lexer.script.bytes.is_boundary(code_start)
+  proved require lexer.script.bytes.is_boundary(offset)
   proved require rules.value == lexer.rules
   claim if succeeds {
     (statement, stop) = result
-    offset < end_of(statement) <= stop <= lexer.script.size
+    code_start < end_of(statement) <= stop <= lexer.script.size
       and lexer.script.bytes.is_boundary(stop)
       and statement.line == line
       and statement.offset == offset
@@ -69,11 +70,12 @@ pub fn read_statement(
   }
 
   claim if succeeds {
-    is_made_of_tokens(lexer, result.0) and ends_at_stop(lexer, blocks, result.0)
+    is_made_of_tokens(lexer, code_start, result.0)
+      and ends_at_stop(lexer, blocks, code_start, result.0)
   }
 
   // It only fails where a token can't be read, or a block is left open.
-  spec whole = stop_of(lexer, blocks, offset, [])
+  spec whole = stop_of(lexer, blocks, code_start, [])
   claim if whole fails error { fails error }
   claim if whole returns stop { succeeds and result.1 == stop }
 
@@ -85,23 +87,23 @@ pub fn read_statement(
   // statement.
   var phrase_end = code_start
   while at < lexer.script.size {
-    invariant offset <= code_end <= at <= lexer.script.size
+    invariant code_start <= code_end <= at <= lexer.script.size
     invariant are_in_order(placeholders, code_end - offset)
     invariant are_whole(placeholders, lexer.script, offset)
     invariant lexer.script.bytes.is_boundary(at) and lexer.script.bytes.is_boundary(code_end)
     invariant nesting.starts_within(lexer.script)
-    invariant code_end > offset or at == offset
-    invariant lexer.reaches(offset, at) and lexer.reaches(offset, code_end)
-    invariant every each in placeholders { is_token(lexer, offset, each) }
+    invariant code_end > code_start or at == code_start
+    invariant lexer.reaches(code_start, at) and lexer.reaches(code_start, code_end)
+    invariant every each in placeholders { is_token(lexer, offset, code_start, each) }
 
-    spec passed = lexer.tokens(offset, at)
-    spec kept = lexer.tokens(offset, code_end)
+    spec passed = lexer.tokens(code_start, at)
+    spec kept = lexer.tokens(code_start, code_end)
 
     invariant are_placeholders_of(placeholders, passed, lexer.script, offset)
     invariant are_placeholders_of(placeholders, kept, lexer.script, offset)
     invariant has_markers == passed.any(token => lexer.holds_marker(token))
     invariant has_markers == kept.any(token => lexer.holds_marker(token))
-    invariant code_end == offset or (kept.last() is some(last) and not last.is_blank())
+    invariant code_end == code_start or (kept.last() is some(last) and not last.is_blank())
     invariant at >= phrase_end or lexer.reaches(at, phrase_end)
 
     spec rest = nesting.stop(lexer, max(at, phrase_end))
@@ -111,7 +113,7 @@ pub fn read_statement(
 
     token = lexer.token_at(at)
     proof if token.is_blank() { blanks_join(lexer, code_end, at, token.end) }
-    proof one_more_token(lexer, offset, token)
+    proof one_more_token(lexer, code_start, token)
     if at >= phrase_end and not token.is_blank() {
       if token.kind is :terminator and nesting.is_empty() { break }
       phrase_end = nesting.pass(lexer, token)
@@ -147,15 +149,18 @@ pub fn read_statement(
   (statement, at)
 }
 
-// Whether the statement is a run of whole tokens that ends with code, and so doesn't end inside a
-// string or a comment. Its placeholders and markers are those tokens', with none missed.
-pub spec fn is_made_of_tokens(lexer: Lexer, statement: Statement) -> Bool {
+// Whether the statement, from its first code on, is a run of whole tokens that ends with code, and
+// so doesn't end inside a string or a comment. Its placeholders and markers are those tokens', with
+// none missed.
+pub spec fn is_made_of_tokens(lexer: Lexer, code_start: Int, statement: Statement) -> Bool {
   offset = statement.offset
-  tokens = lexer.tokens(offset, end_of(statement))
-  lexer.reaches(offset, end_of(statement))
+  tokens = lexer.tokens(code_start, end_of(statement))
+  offset <= code_start <= lexer.script.size
+    and statement.has_early_mark == lexer.script.bytes[offset..code_start].contains(byte_order_mark)
+    and lexer.reaches(code_start, end_of(statement))
     and tokens.last() is some(last)
     and last.kind is not :space | :comment
-    and (every each in statement.placeholders { is_token(lexer, offset, each) })
+    and (every each in statement.placeholders { is_token(lexer, offset, code_start, each) })
     and are_placeholders_of(statement.placeholders, tokens, lexer.script, offset)
     and statement.has_markers == tokens.any(token => lexer.holds_marker(token))
     and statement.rules.value == lexer.rules
@@ -165,26 +170,32 @@ pub spec fn is_made_of_tokens(lexer: Lexer, statement: Statement) -> Bool {
 
 // Whether the statement has all the code before the first terminator that's outside every block.
 // Whatever the rules for blocks say, only a terminator or the script's end comes next.
-pub spec fn ends_at_stop(lexer: Lexer, blocks: [Block], statement: Statement) -> Bool {
-  stop_of(lexer, blocks, statement.offset, []) returns stop
+pub spec fn ends_at_stop(
+  lexer: Lexer,
+  blocks: [Block],
+  code_start: Int,
+  statement: Statement,
+) -> Bool {
+  stop_of(lexer, blocks, code_start, []) returns stop
     and lexer.is_blank_between(end_of(statement), stop)
     and lexer.can_stop_at(stop)
 }
 
-// Whether no command starts the statement, nor is anywhere in its code if the mark is reserved.
-pub spec fn holds_no_command(lexer: Lexer, statement: Statement) -> Bool {
-  every i, token in lexer.tokens(statement.offset, end_of(statement)) {
+// Whether no command starts the statement's code, nor is anywhere in it if the mark is reserved.
+pub spec fn holds_no_command(lexer: Lexer, code_start: Int, statement: Statement) -> Bool {
+  every i, token in lexer.tokens(code_start, end_of(statement)) {
     if i == 0 or lexer.has_reserved_mark() { not lexer.is_command_start(token) }
   }
 }
 
 pub spec fn end_of(statement: Statement) -> Int { statement.offset + statement.text.size }
 
-// Whether reading tokens from the statement's offset comes upon this placeholder as one of them.
-spec fn is_token(lexer: Lexer, offset: Int, placeholder: Placeholder) -> Bool {
+// Whether reading tokens from the statement's first code comes upon this placeholder as one of
+// them.
+spec fn is_token(lexer: Lexer, offset: Int, code_start: Int, placeholder: Placeholder) -> Bool {
   start = offset + placeholder.start
   0 <= start < lexer.script.size
-    and lexer.reaches(offset, start)
+    and lexer.reaches(code_start, start)
     and lexer.token_at(start) returns token
     and token.kind is :placeholder(_)
     and token.end == offset + placeholder.end
@@ -208,18 +219,25 @@ spec fn are_placeholders_of(
 }
 
 // Two statements that are read from one place are the same.
-pub proof fn is_read_one_way(lexer: Lexer, blocks: [Block], one: Statement, other: Statement) {
+pub proof fn is_read_one_way(
+  lexer: Lexer,
+  blocks: [Block],
+  code_start: Int,
+  one: Statement,
+  other: Statement,
+) {
   require one.offset == other.offset and one.line == other.line
-  require is_made_of_tokens(lexer, one) and ends_at_stop(lexer, blocks, one)
-  require is_made_of_tokens(lexer, other) and ends_at_stop(lexer, blocks, other)
+  require is_made_of_tokens(lexer, code_start, one) and ends_at_stop(lexer, blocks, code_start, one)
+  require is_made_of_tokens(lexer, code_start, other)
+    and ends_at_stop(lexer, blocks, code_start, other)
   require one.text.bytes == lexer.script.bytes[one.offset..end_of(one)]
   require other.text.bytes == lexer.script.bytes[other.offset..end_of(other)]
   claim one == other
 
-  if stop_of(lexer, blocks, one.offset, []) returns stop {
+  if stop_of(lexer, blocks, code_start, []) returns stop {
     stays_blank(
       lexer,
-      one.offset,
+      code_start,
       min(end_of(one), end_of(other)),
       max(end_of(one), end_of(other)),
       stop,
