@@ -30,7 +30,7 @@ demo/main.stet is a slightly longer program.
 
 | Call | What it does |
 |-|-|
-| `split(script, dialect)` | Returns the statements, each with its `text`, `line`, `offset` and `placeholders`. The text leaves out the terminator and the comments before and after it. Empty statements are left out. |
+| `split(script, dialect)` | Returns the statements, each with its `text`, `line`, `offset` and `placeholders`. The text leaves out the terminator and the comments before and after it, but starts at any [hint](#hints) in front. Empty statements are left out. |
 | `split_dump(script, dialect)` | Returns the pieces of a whole dump: its statements and its client's commands, each with any rows of data. See [Dumps](#dumps). |
 | `statement.rewrite(list_sizes)` | Returns the `text` with positional markers, and `bindings`, which gives the `name` and the list `item` for each marker. A name that isn't in `list_sizes` takes one value. |
 | `statement.bind(arguments)` | Does the same from your own values, of any type, and returns the `text` and the `values` in order. |
@@ -48,6 +48,24 @@ A byte order mark between statements is skipped like a space, so joined files ca
 script. One inside a statement stays in its text, and offsets count the bytes of both.
 
 Each use of a name gets its own marker, and a list gets no parentheses, so write `IN (:ids)`.
+
+## Hints
+
+In Postgres, a block comment that opens with `/*+` is a hint to the planner. A statement starts at the
+first hint in front of it, so `-- report` is dropped here and the rest is one statement:
+
+```sql
+-- report
+/*+ SeqScan(t) */ -- why
+SELECT a FROM t WHERE b = :b;
+```
+
+Its `text`, `line` and `offset` are from the hint on, and so are its placeholders' offsets. Both ways to
+split do this, and `rewrite` and `bind` keep the hint. A hint is dropped if it's after a statement's last
+code, or if a terminator, a command or the script's end comes before any code does.
+
+MySQL and SQLite have no hints. A table lists how its hints open, and its rules say where those comments
+end, as in `Dialect { ..dialect.sqlite, hint_openers: ["/*+", "--+"] }`.
 
 ## Dumps
 
@@ -77,7 +95,7 @@ ANALYZE t
 ```
 
 **Rows** have their exact `text`, with its last line break, and the `line` and `offset` that it starts at.
-- In Postgres, a statement takes rows if it starts with `COPY` and has `FROM STDIN` or `FROM STDOUT`
+- In Postgres, a statement takes rows if its code starts with `COPY` and has `FROM STDIN` or `FROM STDOUT`
   outside parentheses. So does a `\copy` command, in either case, whose line would as a statement,
   if a space, a tab, the terminator or the line's end follows those words. So `stdin.csv` is a file.
   That line is only read as far as a quote or a comment that's left open.
@@ -107,7 +125,7 @@ A table describes all this in `row_statements`, `end_line` and `client`, as in
 
 | | Strings and names | Comments | Blocks | Placeholders | Marker |
 |-|-|-|-|-|-|
-| `postgres` | `'…'` `E'…'` `"…"` `$tag$…$tag$` | `--`, nested `/* */` | `( )`, `BEGIN ATOMIC` | `:a` | `$1` |
+| `postgres` | `'…'` `E'…'` `"…"` `$tag$…$tag$` | `--`, nested `/* */`, and `/*+ */` is a hint | `( )`, `BEGIN ATOMIC` | `:a` | `$1` |
 | `mysql` | `'…'` `"…"` with backslashes, `` `…` `` | `-- ` `#` `/* */`, and `/*! */` is kept as code | None: use `DELIMITER` | `:a` | `?` |
 | `sqlite` | `'…'` `"…"` `` `…` `` `[…]` | `--` `/* */` | Triggers | `:a` `@a` `$a` `#a` | `?` |
 
@@ -155,9 +173,10 @@ a; b
 - A command that ends a statement in psql, such as `\g` or `\gset`, is refused. psql's `\\`, which
   parts the commands on a line, is just more of the first one's argument.
 - A file that's joined to another has to end its last statement, and its last line if that's a
-  comment, a client's command or an end line.
+  comment, a client's command or an end line. If it ends with a hint, that starts the next file's
+  first statement, whose text then has any byte order mark that's between them.
 - It doesn't follow a `SET` that changes how the server reads backslashes. Change the dialect to match.
-- The comments before a statement are dropped, and with them any hint to the planner.
+- A hint doesn't reach past a client's command, so put it after a line such as `\timing`.
 - An empty list is refused. `IN ()` isn't valid in most databases, and `NULL` in its place would make
   `NOT IN` match no row.
 - Named placeholders can't be mixed with positional markers, which would have no bindings.
@@ -193,14 +212,17 @@ comment is one token.
   are in order and don't overlap.
 - No statement starts with a byte order mark. After one that's between statements, reading starts
   afresh, with the terminator that was in force.
+- A statement starts at the first hint that only spaces, comments and byte order marks part from its
+  code, or else at its code. So no hint in front of a statement is lost or changed. Its end, its
+  placeholders and whether it takes rows are read from its first code on.
 - No code is lost. All that's left out is byte order marks, spaces, comments, terminators and
   terminator commands. A command takes nothing from the lines after its keyword, unless the
   terminator has a line break in it, and never sets a terminator that's over its `max_size`.
-- A statement is made of whole tokens, so it never ends in a string or a comment. It ends with the
+- A statement's code is made of whole tokens, so it never ends in a string or a comment. It ends with the
   last code before the first terminator that's outside every block, or before the script's end.
 - A statement lists each of its tokens that's a placeholder, with its name, and nothing else. So
   none is found in a string or a comment.
-- A statement takes rows just when it starts with the keyword of one of the `row_statements`, and has
+- A statement takes rows just when its code starts with the keyword of one of the `row_statements`, and has
   its phrase outside parentheses. No script is split that has more than spaces and byte order marks
   after such a statement's terminator.
 - No statement starts with a client's command. If the table's mark is reserved, as Postgres's is,
@@ -211,7 +233,7 @@ comment is one token.
 **`split_dump`**
 - Wherever `split` succeeds, it gives the same statements, with no rows and no commands.
 - There's a piece wherever code starts outside the rows, and it's a command just if the client's mark
-  is there. A statement has the text, line, end and placeholders that are proved for `split`, and
+  is there. A statement has the hints, text, line, end and placeholders that are proved for `split`, and
   likewise holds no command.
 - A command is the rest of its line, parted into its name and its argument, with the line that it's on.
 - A piece that takes rows has every byte from the next line to the first end line, with the line that
@@ -227,9 +249,9 @@ comment is one token.
 - It refuses a statement in which a symbol or a terminator has a marker already, even in a block's
   phrase, and one with a marker among an executable comment's tokens. A lookalike in a string or a
   plain comment doesn't count. It also refuses an empty list.
-- If there were placeholders, the rewritten text, read with the same table, has just as many markers
-  as there are bindings. That's checked on every call.
-- It accepts every other statement that has no placeholders. It accepts one that has some just when
+- If there were placeholders, or a byte order mark between a hint and the code, the rewritten text, read
+  with the same table, has just as many markers as there are bindings. That's checked on every call.
+- It accepts every other statement that has neither of those. It accepts one that has either just when
   the rewritten text, read with the same table, leaves no string or comment open, and has markers
   where they were written and nowhere else. Each refusal has the `RewriteError` for its reason.
 - `bind` gives `rewrite`'s text, and for each binding the value that it names. It fails just when
@@ -245,7 +267,8 @@ The proofs stop at these decisions, and take each one's answer as given:
 - Which words match a block's phrases, its lookalikes, a command's keyword or the words of a statement
   or a command that takes rows, and that looking ahead for them only fails at something unclosed or
   at a reserved mark.
-- Whether a command takes rows when its line leaves a quote, a comment or a block open.
+- Whether a command takes rows when its line leaves a quote, a comment or a block open, and which byte
+  follows a phrase that ends its argument.
 - Which terminator a command sets, where on its line it ends, and when it's malformed.
 - Which characters make a tag, a placeholder or a space, and where a word ends. That includes
   whether a terminator such as `GO`, or a marker such as `@p1`, is a whole word.
