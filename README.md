@@ -195,65 +195,63 @@ a; b
 
 ## What's proved
 
-These hold for every script and every table. A script is read as tokens, and a whole string or
-comment is one token.
+These hold for every script and every table, with one gap that they share. They say what happens once a
+placeholder, a tagged string such as `$$…$$`, or a keyword such as `BEGIN ATOMIC`, `COPY` or `DELIMITER`
+has been recognized. **Recognizing those is only tested**, so the proofs alone wouldn't catch one that's
+missed. They also go by the table, and not by what a real database or its client does.
 
 **Strings and comments**
-- Where a token starts, each of the table's rules is tried, and the longest opener wins. The opener
-  of a quote or a comment is always recognized there, unless the terminator wins.
-- A quote runs to the first closer that's neither doubled, escaped nor followed by a continuation,
-  and a tagged string to the first closer with its tag. If there's none, that's an error at the opener.
+- A quote or a comment is always recognized at its opener, unless that's inside a word, a string or
+  another comment. Where several rules fit, the longest opener wins, unless the terminator is as long.
+- A quote runs to the first closer that isn't doubled or escaped, unless the string goes on in a later
+  line. A tagged string runs to the first closer with its tag.
 - A line comment runs to its line's end, a flat comment to its first closer, and a nested one to the
-  closer that balances it. An executable one runs to the first closer between the tokens inside it.
-  A block comment with no such closer is an error.
+  closer that balances it. An executable one, such as `/*! … */`, runs to the first closer outside its
+  own strings and comments.
+- A string or a block comment with no such closer is an error.
 
 **`split`**
 - Each statement is an exact piece of the script, with the line that it starts on. The statements
   are in order and don't overlap.
-- No statement starts with a byte order mark. After one that's between statements, reading starts
-  afresh, with the terminator that was in force.
-- A statement starts at the first hint that only spaces, comments and byte order marks part from its
-  code, or else at its code. So no hint in front of a statement is lost or changed. Its end, its
-  placeholders and whether it takes rows are read from its first code on.
 - No code is lost. All that's left out is byte order marks, spaces, comments, terminators and
-  terminator commands. A command takes nothing from the lines after its keyword, unless the
-  terminator has a line break in it, and never sets a terminator that's over its `max_size`.
-- A statement's code is made of whole tokens, so it never ends in a string or a comment. It ends with the
-  last code before the first terminator that's outside every block, or before the script's end.
-- A statement lists each of its tokens that's a placeholder, with its name, and nothing else. So
-  none is found in a string or a comment.
-- A statement takes rows just when its code starts with the keyword of one of the `row_statements`, and has
-  its phrase outside parentheses. No script is split that has more than spaces and byte order marks
-  after such a statement's terminator.
-- No statement starts with a client's command. If the table's mark is reserved, as Postgres's is,
-  none of a statement's words, symbols or placeholders starts with it.
-- If reading comes upon such rows, a client's command, or an unclosed quote, comment or block, `split`
-  fails with the first error. Otherwise it only fails where reading a phrase or a terminator command does.
+  terminator commands.
+- A statement starts at its first hint, or else at its code, and never with a byte order mark. A hint
+  counts if only spaces, comments and byte order marks come between it and the code.
+- A statement ends with its last code before the first terminator that's outside every string, comment
+  and block, or before the script's end.
+- A statement lists every placeholder that's recognized in it, with its name and place, and nothing else.
+  None is from a string or a comment.
+- A terminator command takes nothing from the lines after its keyword, unless the old terminator has a
+  line break in it. It never sets a terminator that's over its `max_size`.
+- A statement takes rows just when its code starts with a keyword from `row_statements`, and has that
+  keyword's phrase outside parentheses. The script is refused if more than spaces and byte order marks
+  follow that statement's terminator.
+- A client's command is refused where a statement would start. If the client's mark is reserved, as
+  Postgres's `\` is, a command inside a statement is refused too.
+- A script with an unclosed quote, comment or block is refused. Of several errors, you get the first that
+  reading comes upon. The only other refusals come from reading a keyword or a terminator command.
 
 **`split_dump`**
 - Wherever `split` succeeds, it gives the same statements, with no rows and no commands.
-- There's a piece wherever code starts outside the rows, and it's a command just if the client's mark
-  is there. A statement has the hints, text, line, end and placeholders that are proved for `split`, and
-  likewise holds no command.
+- All code outside the rows is in a piece, apart from terminator commands. A piece is a command just if
+  it starts with the client's mark. A statement's text, line, hints and placeholders are as for `split`.
 - A command is the rest of its line, parted into its name and its argument, with the line that it's on.
 - A piece that takes rows has every byte from the next line to the first end line, with the line that
   they start on. It has none just when only spaces and byte order marks are left. No other piece has any.
-- The pieces and their rows are in order and don't overlap, so no part of a row is in a statement or
-  a command. Reading goes on after the end line.
-- It fails with the first error that reading comes upon: one of its four under Dumps, or one for
-  something unclosed, a phrase or a terminator command, as `split` does. It accepts every other script.
+- The pieces and their rows are in order and don't overlap, so the rows that are returned are never also
+  read as code. All that follows an end line is code again, even if that line was inside a CSV value.
+- It fails with the first error that reading comes upon, which is one of the four under Dumps, or one
+  that `split` gives for something unclosed, a keyword or a terminator command. It accepts every other script.
 
 **`rewrite` and `bind`**
-- `rewrite` replaces each placeholder with its markers, numbered from 1, and keeps all the other
-  text. The bindings have one entry for each marker that it writes, in order.
-- It refuses a statement in which a symbol or a terminator has a marker already, even in a block's
-  phrase, and one with a marker among an executable comment's tokens. A lookalike in a string or a
-  plain comment doesn't count. It also refuses an empty list.
-- If there were placeholders, or a byte order mark between a hint and the code, the rewritten text, read
-  with the same table, has just as many markers as there are bindings. That's checked on every call.
-- It accepts every other statement that has neither of those. It accepts one that has either just when
-  the rewritten text, read with the same table, leaves no string or comment open, and has markers
-  where they were written and nowhere else. Each refusal has the `RewriteError` for its reason.
+- `rewrite` replaces each placeholder with its markers, numbered from 1, and may put a space before them.
+  It keeps all the other text. The bindings have one entry for each marker that it writes, in order.
+- It refuses an empty list, and a statement that has a marker already, even in an executable comment.
+  A lookalike in a string or a plain comment doesn't count.
+- If there were placeholders, or a byte order mark between a hint's start and the code, it reads its own
+  result again with the same table. It refuses that if a string or a comment is left open, or if the markers
+  aren't exactly where it wrote them. So each call checks that its markers and bindings match.
+- It accepts every other statement, and each refusal has the `RewriteError` for its reason.
 - `bind` gives `rewrite`'s text, and for each binding the value that it names. It fails just when
   `rewrite` would, or an argument is missing. That's proved for Int values. The code is the same for
   other types.
@@ -263,23 +261,21 @@ Nothing is proved about how long they take.
 
 ## What's only tested
 
-The proofs stop at these decisions, and take each one's answer as given:
-- Which words match a block's phrases, its lookalikes, a command's keyword or the words of a statement
-  or a command that takes rows, and that looking ahead for them only fails at something unclosed or
-  at a reserved mark.
-- Whether a command takes rows when its line leaves a quote, a comment or a block open, and which byte
-  follows a phrase that ends its argument.
+- Recognizing placeholders, tagged strings and keywords, as said above. That covers where a block opens
+  and closes, and that looking for a keyword only fails at something unclosed or at a client's command.
+- Which characters are spaces, and where a word or a name ends. That includes whether a terminator such
+  as `GO`, or a marker such as `@p1`, is a whole word.
+- Whether a command takes rows when its line leaves a quote, a comment or a block open, or ends with
+  the phrase, as `\copy t from stdin` does.
 - Which terminator a command sets, where on its line it ends, and when it's malformed.
-- Which characters make a tag, a placeholder or a space, and where a word ends. That includes
-  whether a terminator such as `GO`, or a marker such as `@p1`, is a whole word.
 - That a script gives the same statements with and without byte order marks between them.
 - Whether a string goes on in a later line, as Postgres's `E'…'` can.
-- The tokens inside an executable comment, and which rule wins a tie.
+- How the inside of an executable comment is read, and which rule wins a tie.
 - When a marker needs a space before it.
-- That in ordinary SQL, and with the ready-made tables, a rewritten text does have its markers where
-  they were written. So it's proved that such a text is accepted, but only tested that you get one.
+- That ordinary SQL passes the check that `rewrite` makes of its own result.
 - Which `RewriteError` `bind` gives, and which name an error holds.
-- That the three ready-made tables describe their databases. No test runs a database.
+- That the three ready-made tables describe their databases. No test runs a database. REVIEWS.md
+  and the Limits above list the differences that are known.
 
 The tests in tests/ use examples, and two kinds of generated input:
 - Scripts and dumps whose answers are known from how they were written, in the syntax of Postgres, MySQL,
