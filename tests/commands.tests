@@ -70,6 +70,16 @@ test "an old terminator that's a word only ends a command as a whole word" {
   }
 }
 
+test "an old terminator doesn't end a command by cutting a comment's opener in two" {
+  (terminator, gap) = each(("\n/", "\n"), ("/", " "), ("/", ""))
+  dialect = Dialect { ..firebird, terminator }
+  expect texts("SET TERM ^{gap}/ a^", dialect) == ["a"]
+  expect split("SET TERM ^{gap}/* a^ DELETE FROM t^ */", dialect) fails ScriptError {
+    problem: :malformed_command,
+    ..,
+  }
+}
+
 test "a quoted terminator runs to its closer, which has to be on the same line" {
   expect texts("DELIMITER 'a b'\nx a b y", mysql) == ["x", "y"]
   expect texts("DELIMITER '//'-- why\nx; y// z", mysql) == ["x; y", "z"]

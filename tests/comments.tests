@@ -1,6 +1,6 @@
 import ../dialect { Dialect, LineComment, mysql, postgres, sqlite }
 import ../splitter { ScriptError, split }
-import ./helpers { texts }
+import ./helpers { placed, texts }
 
 test "a terminator or a quote inside a comment means nothing" {
   comment = each("-- ; it's\n", "/* ; it's */", "/*/;*/", "/* -- */", "-- /*\n")
@@ -55,6 +55,16 @@ test "an executable comment is kept as code" {
 
 test "a comment isn't cut by a shorter terminator that starts like it" {
   expect texts("a /* x */ b / c", Dialect { ..postgres, terminator: "/" }) == ["a /* x */ b", "c"]
+}
+
+test "a comment isn't cut by a terminator that starts with a line break" {
+  oracle = Dialect { ..postgres, terminator: "\n/" }
+  delete = "DELETE FROM t\n/* old rows only */\nWHERE a < 1"
+  expect placed("{delete}\n/\n", oracle) == [(delete, 1, 0)]
+  expect placed("SELECT 1\n/\n/* not yet:\n/\nDELETE FROM t\n/\n*/\n", oracle)
+    == [("SELECT 1", 1, 0)]
+  expect placed("SELECT 1\n/\n/*+ A */ SELECT 2\n/", oracle)
+    == [("SELECT 1", 1, 0), ("/*+ A */ SELECT 2", 3, 11)]
 }
 
 test "an unclosed comment is an error at its opener" {

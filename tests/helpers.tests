@@ -10,6 +10,20 @@ pub fn only_statement(script: Str, dialect: Dialect) -> splitter.Statement {
   statement
 }
 
+// A test that calls this runs once for each way to split.
+pub fn statements(script: Str, dialect: Dialect) -> List<splitter.Statement> {
+  if each(true, false) { return splitter.split(script, dialect) }
+  splitter.split_dump(script, dialect).map(piece => {
+    :statement(statement, none) = piece else panic("expected no rows and no commands")
+    statement
+  })
+}
+
+// Each statement's text, line and offset.
+pub fn placed(script: Str, dialect: Dialect) -> List<(Text, Int, Int)> {
+  statements(script, dialect).map(each => (each.text, each.line, each.offset))
+}
+
 // A piece as a test writes it, with its line. Rows have their text and their line.
 pub type Seen = statement(Text, Int, (Text, Int)?) | command(Text, Text, Int, (Text, Int)?)
 

@@ -1,24 +1,10 @@
 // A hint to the planner stays with the statement that it's in front of.
 
 import ../dialect { BlockComment, Dialect, LineComment, mysql, postgres, sqlite }
-import ../splitter { Argument, Placeholder, ScriptError, Statement, split, split_dump }
-import ./helpers { only_statement, pieces }
+import ../splitter { Argument, Placeholder, ScriptError, split, split_dump }
+import ./helpers { only_statement, pieces, placed, statements }
 
 const mark = "\u{feff}"
-
-// A test that calls this runs once for each way to split.
-fn statements(script: Str, dialect: Dialect) -> List<Statement> {
-  if each(true, false) { return split(script, dialect) }
-  split_dump(script, dialect).map(piece => {
-    :statement(statement, none) = piece else panic("expected no rows and no commands")
-    statement
-  })
-}
-
-// Each statement's text, line and offset.
-fn placed(script: Str, dialect: Dialect) -> List<(Text, Int, Int)> {
-  statements(script, dialect).map(each => (each.text, each.line, each.offset))
-}
 
 test "a hint in front of a statement is its start" {
   expect placed("SELECT 1;\n/*+ SeqScan(t) */\nSELECT a FROM t;", postgres)
