@@ -94,6 +94,9 @@ pub fn Lexer.any_token_at(self, start: Size) -> Token fails ScriptError {
   claim if succeeds and result.kind is :placeholder(name_start) { start < name_start < result.end }
   claim if succeeds { @is_whole(result) }
 
+  // A terminator never takes just the start of an opener, which would turn what that opens to code.
+  claim if succeeds and result.kind is :terminator { not @cuts_opener(start, result.end) }
+
   // A quote is one token as far as its closer, and is an error if it has none.
   claim if @winning_opener(start) is some(opener) and opener.rule is :quote(quote) {
     closer = enclosures.closer_of(@script, opener.end, quote)
@@ -665,6 +668,15 @@ spec fn Lexer.tagged_closer(self, start: Int, inside: Int, string: TaggedString)
 
   tag = @script.bytes[start + string.open.before.size..inside - string.open.after.size]
   string.close.before.bytes + tag + string.close.after.bytes
+}
+
+// Whether an opener starts between the offsets, with only spaces before it, and reaches past them.
+spec fn Lexer.cuts_opener(self, start: Int, end: Int) -> Bool {
+  0 <= start <= end <= @script.size and any at in start..end {
+    (every before in start..at { spaces.has(@script[before]) })
+      and @longest_opener(at) is some(opener)
+      and opener.end > end
+  }
 }
 
 // The opener that starts here, unless the terminator comes first.

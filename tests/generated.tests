@@ -2,7 +2,7 @@
 
 import ../dialect { Dialect }
 import ../splitter { Argument, Binding, Problem, ScriptError, split }
-import ./helpers { Seen, pieces }
+import ./helpers { Seen, pieces, texts }
 import ./syntaxes { Syntax, syntaxes }
 
 // What a string or a comment might hold to mislead a reader.
@@ -453,6 +453,25 @@ test "a string, a comment or a terminator that starts with a symbol needs no spa
   statement = "{code}{part} {code}"
   expect split("{statement}{dialect.terminator}y", dialect).map(each => each.text)
     == [statement, "y"]
+}
+
+test "a terminator that's spaces and the start of an opener never cuts what that opens" (
+  choice: Choice,
+  size_choice: Choice,
+  spaces: List<Choice>,
+  noises: Noises,
+) {
+  syntax = syntaxes[each(0..syntaxes.size)]
+  opener = each("/*", "--", "E'", "$t$", "'''", "(*", "<%")
+  enclosures = (
+    syntax.strings + syntax.comments + syntax.hints + syntax.executable_comments
+  ).filter(each => each.open.starts_with(opener))
+  if enclosures.is_empty() { return }
+  lead = spaces.map(each => pick<Text>(each, ["\n", " ", "\r\n", "\t"])).join("")
+  terminator = lead + opener.first_bytes(1 + size_choice % (opener.size - 1))
+  statement = "x {lead}{pick(choice, enclosures).around(joined(noises))} y"
+  expect texts("{statement} {terminator} z", Dialect { ..syntax.dialect, terminator })
+    == [statement, "z"]
 }
 
 test "a longer name is never taken for a terminator or a marker that it has in it" (

@@ -64,6 +64,18 @@ fn Model.has_terminator(self, at: Int) -> Bool {
   @has(at, @dialect.terminator) and not (is_plain_letter(@byte(end - 1)) and has_more)
 }
 
+// The terminator loses to a longer opener, at its start or after the spaces that it starts with.
+fn Model.has_winning_terminator(self, at: Int) -> Bool {
+  if not @has_terminator(at) { return false }
+  size = @dialect.terminator.size
+  for passed in 0..size {
+    if @dialect.rules.any(rule => @opener_size(at + passed, rule) > size - passed) { return false }
+    if not is_space(@byte(at + passed)) { break }
+  }
+
+  true
+}
+
 // What isn't code is taken for a zero, which no rule looks for.
 fn Model.previous(self, at: Int) -> u8 {
   from = @last_restart
@@ -178,7 +190,7 @@ fn Model.piece(self, start: Size) -> Piece fails ScriptError {
 
 fn Model.any_piece(self, start: Size, is_inner: Bool = false) -> Piece fails ScriptError {
   longest = @dialect.rules.map(rule => @opener_size(start, rule)).max() else 0
-  if not is_inner and @has_terminator(start) and @dialect.terminator.size >= longest {
+  if not is_inner and @has_winning_terminator(start) {
     end = start + @dialect.terminator.size
     return Piece { role: :terminator, start, end, marker_count: @markers_in(start, end) }
   }
@@ -361,7 +373,7 @@ fn Model.argument(self, command: TerminatorCommand, keyword_end: Int) -> (Text, 
   if @text(start, end).has('\n') or @text(start, end).has('\r') { return ("", end) }
   if not command.is_terminated { return (new, end) }
   end = @skip(end, " \t")
-  if @has_terminator(end) { (new, end + @dialect.terminator.size) } else { ("", end) }
+  if @has_winning_terminator(end) { (new, end + @dialect.terminator.size) } else { ("", end) }
 }
 
 // Follows the command that starts with the piece, if one does, and returns its end.

@@ -13,7 +13,7 @@ import ./model { Modeled }
 import ./syntaxes { syntaxes }
 
 const marks: List<Text> = `; ;; ' '' e' $ $$ /* */ /*! -- : @ ? § GO ( \`.words().map(each => each)
-  + [" #", "\n", "\nGO", "\u{feff}#"]
+  + [" #", "\n", "\nGO", "\u{feff}#", "\n/", " \n;"]
 
 const phrases: List<Text> =
   "BEGIN,END,END IF,IF,IF ?,BEGIN;,; END,; END ;,;,(,),$ 1".split(',').map(each => each)
@@ -111,6 +111,14 @@ fn any_dialect() -> Dialect {
 // The marks and phrases that mean something in the dialect.
 fn own_scraps(dialect: Dialect) -> List<Text> {
   var own: List<Text> = [dialect.terminator, "{dialect.marker.prefix}1", "\u{feff}"]
+
+  // The terminator's last byte may be the first of an opener.
+  for mark in marks {
+    if mark.size > 1 and mark.bytes.is_ascii() and dialect.terminator.bytes.last() == mark[0] {
+      own.push(dialect.terminator + mark.last_bytes(mark.size - 1))
+    }
+  }
+
   for rule in dialect.rules {
     match rule {
       :quote(quote) => {
