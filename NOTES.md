@@ -31,6 +31,8 @@
 - A terminator is matched in its exact case. One made of ASCII letters, such as `GO`, is only found as a whole word.
 - A terminator or an opener may start with a space or a line break, so `"\nGO"` only counts at the
   start of a line other than the first.
+- A terminator loses to an opener that reaches past its end, if that starts where it does or after any of
+  the spaces that it starts with. So `"\n/"` isn't found in `"\n/*"`, even where it would end a command.
 - A terminator that's the whole of a block's closer only closes the block, and the statement goes on.
 - A word that directly follows `.` or `@` is never a block keyword.
 - The end of a terminator, a terminator command or a comment's closer is never such a sign, nor a

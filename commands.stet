@@ -68,7 +68,7 @@ fn read_argument(lexer: Lexer, command: TerminatorCommand, keyword_end: Size) ->
 
   // The old terminator stands apart, as in `SET TERM ^ ;`, or is attached, as in `SET TERM ^;`.
   after = skip_gap(lexer.script, argument.end, spaces_in_line)
-  if after == script.size or not lexer.has_terminator_at(after) { return none }
+  if after == script.size or not lexer.terminator_wins_at(after) { return none }
   Change { ..argument, end: after + lexer.terminator.size }
 }
 

@@ -29,8 +29,9 @@ pub data Dialect {
 
 // Where several rules could start at one place, the longest opener wins. A tie goes to the
 // terminator, and then to the later rule, so a rule that's added to a table overrides the table's.
-// The ASCII letters in an opener match in either case. An opener that starts with a letter, a
-// digit, _ or $ isn't found in the middle of a word.
+// A terminator that starts with spaces or line breaks also loses to an opener that starts after
+// those and reaches past its end. The ASCII letters in an opener match in either case. An opener
+// that starts with a letter, a digit, _ or $ isn't found in the middle of a word.
 pub type Rule =
   | quote(Quote)
   | tagged_string(TaggedString)

@@ -159,20 +159,18 @@ pub fn Lexer.any_token_at(self, start: Size) -> Token fails ScriptError {
   claim if @winning_opener(start) is none {
     succeeds and match result.kind {
       :space => every at in start..result.end {
-        spaces.has(@script[at]) and not @has_terminator_at(at) and @longest_opener(at) is none
+        spaces.has(@script[at]) and not @terminator_wins_at(at) and @longest_opener(at) is none
       }
       :terminator => @script.bytes[start..result.end] == @terminator.bytes
-      :word => @is_word(start, result.end) and not @has_terminator_at(start)
-      :symbol => result.end == start + 1 and not @has_terminator_at(start)
+      :word => @is_word(start, result.end) and not @terminator_wins_at(start)
+      :symbol => result.end == start + 1 and not @terminator_wins_at(start)
       else => false
     }
   }
 
-  opener = @longest_opener(start)
-  terminator_end = start + @terminator.size
-  if @has_terminator_at(start) and (opener?.end else start) <= terminator_end {
-    Token { kind: :terminator, start, end: terminator_end }
-  } else if opener is some(found) {
+  if @terminator_wins_at(start) {
+    Token { kind: :terminator, start, end: start + @terminator.size }
+  } else if @longest_opener(start) is some(found) {
     if found.rule is :block_comment(comment) and comment.form is :executable {
       @executable_comment(start, found.end, comment)
     } else {
@@ -487,6 +485,24 @@ pub fn Lexer.plain_token(self, start: Size) -> Token {
   }
 }
 
+// The terminator loses to a longer opener, which may come after the spaces that it starts with. So
+// neither "/" nor "\n/" is found in "\n/*".
+pub fn Lexer.terminator_wins_at(self, start: Size) -> Bool {
+  require start < @script.size
+  claim never panics
+  claim terminates
+  claim result == (@has_terminator_at(start) and not @cuts_opener(start, start + @terminator.size))
+
+  if not @has_terminator_at(start) { return false }
+  end = start + @terminator.size
+  for at in start..end {
+    if @longest_opener(at) is some(opener) and opener.end > end { return false }
+    if not spaces.has(@script[at]) { break }
+  }
+
+  true
+}
+
 // A terminator that's a word, such as GO, isn't found at the start of GOTO. A byte order mark
 // after it is between statements, and so isn't more of the word.
 pub fn Lexer.has_terminator_at(self, at: Size) -> Bool {
@@ -683,7 +699,5 @@ spec fn Lexer.cuts_opener(self, start: Int, end: Int) -> Bool {
 spec fn Lexer.winning_opener(self, start: Size) -> Opener? {
   require start < @script.size
 
-  opener = try @longest_opener(start)
-  is_terminator = @has_terminator_at(start) and opener.end <= start + @terminator.size
-  if is_terminator { none } else { opener }
+  if @terminator_wins_at(start) { none } else { @longest_opener(start) }
 }

@@ -463,13 +463,17 @@ test "a terminator that's spaces and the start of an opener never cuts what that
 ) {
   syntax = syntaxes[each(0..syntaxes.size)]
   opener = each("/*", "--", "E'", "$t$", "'''", "(*", "<%")
-  enclosures = (
-    syntax.strings + syntax.comments + syntax.hints + syntax.executable_comments
-  ).filter(each => each.open.starts_with(opener))
-  if enclosures.is_empty() { return }
+  ways = syntax.strings + syntax.comments + syntax.hints + syntax.executable_comments
+  opened = ways.filter(each => each.open.starts_with(opener))
+  if opened.is_empty() { return }
+  way = pick(choice, opened)
+
+  // An executable comment holds code, so its noise goes in a string.
+  is_code = syntax.executable_comments.has(way)
+  part = way.around(if is_code { syntax.strings[0].around(joined(noises)) } else { joined(noises) })
   lead = spaces.map(each => pick<Text>(each, ["\n", " ", "\r\n", "\t"])).join("")
   terminator = lead + opener.first_bytes(1 + size_choice % (opener.size - 1))
-  statement = "x {lead}{pick(choice, enclosures).around(joined(noises))} y"
+  statement = "x {lead}{part} y"
   expect texts("{statement} {terminator} z", Dialect { ..syntax.dialect, terminator })
     == [statement, "z"]
 }
