@@ -1,0 +1,52 @@
+// The comments that a database's client only finds where a statement could start.
+
+import ../dialect { Dialect, mysql, sqlite }
+import ../splitter { ScriptError, split, split_dump }
+import ./helpers { placed }
+
+const procedure = "CREATE PROCEDURE p() BEGIN SELECT 1; DELETE FROM t; END"
+
+test "MySQL's dashes hide no DELIMITER line, even with no space after them" {
+  expect placed("-----\nDELIMITER //\n{procedure}//", mysql) == [(procedure, 3, 19)]
+  expect placed("--procs\nDELIMITER //\n{procedure}//", mysql) == [(procedure, 3, 21)]
+}
+
+test "those dashes may start in mid-line, and are code inside a statement" {
+  expect placed("--don't\nSELECT 1\n--1; --x; y\nSELECT 2", mysql)
+    == [("SELECT 1\n--1", 2, 8), ("SELECT 2", 4, 29)]
+}
+
+test "SQLite's hash opens a comment where a statement could start" {
+  expect placed("# old: SELECT 1; DELETE FROM t;\nSELECT 2;", sqlite) == [("SELECT 2", 2, 32)]
+}
+
+test "that hash hides no command, and starts a placeholder inside a statement" {
+  script = "# don't edit\n.mode csv\nSELECT\n#a; #b; c"
+  [:command(command, none), :statement(statement, none)] =
+    split_dump(script, sqlite) else panic("expected a command and a statement")
+  expect (command.name, command.line, command.offset) == ("mode", 2, 13)
+  expect statement.text == "SELECT\n#a" and statement.rewrite().text == "SELECT\n?"
+  expect split(script, sqlite) fails error
+    and error == ScriptError { problem: :misplaced_command, line: 2, offset: 13 }
+}
+
+test "such a comment runs to the next line feed, wherever a statement could start" {
+  (open, dialect) = each(("--x", mysql), ("#x", sqlite))
+  before = each("", ";", "/**/", "-- a\n", "\u{feff}", "{open}\n\t")
+  expect placed("{before}{open}\r a; /* '\nb;{open}", dialect).map(each => each.0) == ["b"]
+}
+
+test "such a comment drops the hint before it, and an ordinary one doesn't" {
+  (open, base) = each(("--", mysql), ("#", sqlite))
+  dialect = Dialect { ..base, hint_openers: ["/*+", "{open}+"] }
+  expect placed("/*+ A */ {open}why\nb", dialect).map(each => each.0) == ["b"]
+  expect placed("/*+ A */ {open}+ B\n/*+ C */ b", dialect).map(each => each.0) == ["/*+ C */ b"]
+  expect placed("/*+ A */ -- why\nb", dialect) == [("/*+ A */ -- why\nb", 1, 0)]
+}
+
+test "such a comment wins over a shorter terminator, and loses a tie" {
+  expect placed("DELIMITER -\n--a-b\nc--d", mysql).map(each => each.0) == ["c", "d"]
+  expect placed("DELIMITER --\n--a--b", mysql).map(each => each.0) == ["a", "b"]
+  expect placed("\n--a\n-b\nc", Dialect { ..mysql, terminator: "\n-" }).map(each => each.0)
+    == ["b\nc"]
+}
