@@ -49,6 +49,7 @@ type Part =
   | word(Choice)
   | string(Choice, Noises)
   | comment(Choice, Noises, Gap)
+  | client_comment(Choice, Noises, Gap)
   | hint(Choice, Noises, Gap)
   | executable_comment(Choice, Choice, Noises)
   | scalar(Choice)
@@ -121,6 +122,16 @@ fn Writer.write(edit self, part: Part) {
     :comment(choice, noises, gap) => {
       @blank(pick(choice, @syntax.comments).around(joined(noises)))
       if gap is :tight or (gap is :marked and @start_file()) { return }
+    }
+    :client_comment(choice, noises, gap) => if not @syntax.client_comments.is_empty() {
+      comment = pick(choice, @syntax.client_comments)
+      if @current is none {
+        @hint = none
+        @blank(comment.around(joined(noises)))
+        if gap is :tight or (gap is :marked and @start_file()) { return }
+      } else {
+        @code(comment.open)
+      }
     }
     :hint(choice, noises, gap) => if not @syntax.hints.is_empty() {
       if @current is none and @hint is none { @hint = @script.size }
@@ -198,11 +209,15 @@ fn Writer.note_marker(edit self) {
 }
 
 fn Writer.placeholder(edit self, choice: Choice, name: Str, bindings: [Binding]) {
+  prefix = pick(choice, @syntax.prefixes)
+
+  // At a statement's start, SQLite's #id would be a comment.
+  if @current is none and @syntax.client_comments.any(each => each.open == prefix) { @code(",") }
   first = (@current?.bindings.size else 0) + 1
   markers = List.filled_by(bindings.size, i => @marker(first + i)).join(", ")
   would_join = @current is not none and (@script.ends_with("§") or @script.ends_with("@"))
   space = if would_join { " " } else { "" }
-  @rewritable_code(pick(choice, @syntax.prefixes) + name, space + markers, bindings)
+  @rewritable_code(prefix + name, space + markers, bindings)
 }
 
 fn Writer.rewritable_code(edit self, text: Str, rewritten: Str, bindings: [Binding]) {

@@ -26,6 +26,8 @@ pub data Syntax {
   // Whether a string at the start of a line is more of the string before it.
   joins_strings: Bool = false,
   comments: List<Enclosure>,
+  // These are comments where a statement could start. Inside one, their openers are code.
+  client_comments: List<Enclosure> = [],
   executable_comments: List<Enclosure> = [],
   hints: List<Enclosure> = [],
   prefixes: List<Text>,
@@ -108,6 +110,7 @@ const mysql_syntax = Syntax {
     doubled("`", "`"),
   ],
   comments: [to_line_end("-- "), to_line_end("--\t"), to_line_end("#"), flat_comment],
+  client_comments: [to_line_end("--x"), to_line_end("-----1")],
   executable_comments: [
     Enclosure { open: "/*!50000 ", close: " */" },
     Enclosure { open: "/*M!100100 a; ", close: "*/" },
@@ -127,6 +130,7 @@ const sqlite_syntax = Syntax {
     Enclosure { open: "[", close: "]", escapes: [("]", "")] },
   ],
   comments: [to_line_end("--"), flat_comment, Enclosure { ..flat_comment, open: "/*!" }],
+  client_comments: [to_line_end("#"), to_line_end("##")],
   prefixes: [":", "@", "$", "#"],
   blocks: [
     ("CREATE TRIGGER t BEGIN", "; END"),
