@@ -54,7 +54,9 @@
 - A command's phrase only counts if a space, a tab, the terminator or the line's end follows it. A carriage
   return counts as the line's end, as it does after the name. A form feed or a vertical tab doesn't count.
 - A statement starts at the first hint in front of it, and an error about its rows is there too. A
-  terminator, a terminator command or a client's command drops the hints before it.
+  terminator, a terminator command, a client's command or a client's comment drops the hints before it.
+- A client's comment is a rule like any other where a statement could start, so the longest opener wins.
+  MySQL's `--` before a space is the server's own comment, and keeps the hint before it.
 - A hint's opener is matched at the start of any comment, with its ASCII letters in either case, and has
   to lie within that comment.
 - The code after a hint is read as it would be without the hint, even after a byte order mark.

@@ -68,6 +68,10 @@ pub data LineComment {
   needs_space: Bool = false,
   // Whether a carriage return ends the comment, as a line feed always does.
   ends_at_return: Bool = false,
+  // Whether it's only a comment where a statement could start, as # is to SQLite's client. The
+  // server doesn't know it, so it's never in a statement's text, is no hint, and drops any hint
+  // before it.
+  only_between_statements: Bool = false,
 }
 
 pub data BlockComment { open: Mark, close: Mark, form: CommentForm = :flat }
@@ -198,6 +202,8 @@ pub const mysql: Dialect = Dialect {
     :quote(Quote { open: "'", close: "'", has_backslashes: true }),
     :quote(Quote { open: `"`, close: `"`, has_backslashes: true }),
     :quote(Quote { open: "`", close: "`" }),
+    // The client needs no space. The server's rule comes later, so it wins where both fit.
+    :line_comment(LineComment { open: "--", only_between_statements: true }),
     :line_comment(LineComment { open: "--", needs_space: true }),
     :line_comment(LineComment { open: "#" }),
     :block_comment(BlockComment { open: "/*", close: "*/" }),
@@ -221,6 +227,8 @@ pub const sqlite: Dialect = Dialect {
     :placeholder(PlaceholderPrefix { mark: "$", is_reserved: true }),
     // SQLite's manual leaves this one out, but SQLite gives it a number like the others.
     :placeholder(PlaceholderPrefix { mark: "#", is_reserved: true }),
+    // This comes after the placeholder, so that it wins where both fit.
+    :line_comment(LineComment { open: "#", only_between_statements: true }),
   ],
   blocks: [
     // BEGIN and END are valid column names, so a trigger is known by what no name can be part of.

@@ -65,9 +65,9 @@ pub fn next_start(edit lexer: Lexer, dialect: Dialect, from: Size) -> Head? fail
       continue
     }
 
-    first = lexer.any_token_at(at)
-    if first.is_blank() or first.kind is :terminator {
-      if first.kind is :terminator { hint = none }
+    first = lexer.token_between_statements(at)
+    if first.kind is :space | :comment | :client_comment | :terminator {
+      if first.kind is :client_comment | :terminator { hint = none }
       if hint is none and is_hint(lexer.script, dialect.hint_openers, first) { hint = at }
       at = first.end
       continue
@@ -141,10 +141,10 @@ pub spec fn start_from(script: Str, dialect: Dialect, at: Int, latest: Change, h
   }
 
   lexer = lexer_for(script, dialect, latest)
-  token = lexer.any_token_at(at)
+  token = lexer.token_between_statements(at)
   if token.kind is :space | :comment {
     start_from(script, dialect, token.end, latest, first_hint(script, dialect, hint, token))
-  } else if token.kind is :terminator {
+  } else if token.kind is :client_comment | :terminator {
     start_from(script, dialect, token.end, latest, none)
   } else if lexer.is_command_start(token) {
     Start { offset: at, code_start: at, latest }

@@ -20,6 +20,8 @@ const value_ends = ascii_set(")]'\"`")
 pub type Kind =
   | space
   | comment
+  // A comment that only counts between statements.
+  | client_comment
   | quoted
   // It holds whether the code inside it has a positional marker.
   | executable_comment(Bool)
@@ -43,6 +45,8 @@ pub data Lexer {
   marker: Marker,
   // It's none for text that no client reads.
   client: read Client? = none,
+  // Whether a statement could start here, so that a client's comments count.
+  is_between_statements: Bool = false,
 }
 
 // A rule whose opener has matched, and the offset just after that opener.
@@ -85,7 +89,19 @@ pub fn Lexer.starts_command(self, token: Token) -> Bool {
     and @script.bytes[token.start..].starts_with(client.mark)
 }
 
-// Reads a token between statements, where it may be the start of a client's command.
+// Reads a token where a statement could start. Code is read as the statement will read it.
+pub fn Lexer.token_between_statements(self, start: Size) -> Token fails ScriptError {
+  require start < @script.size
+
+  token = Lexer { ..self, is_between_statements: true }.any_token_at(start)
+  if token.kind is :space | :comment | :client_comment | :terminator {
+    token
+  } else {
+    @any_token_at(start)
+  }
+}
+
+// Reads a token that may be the start of a client's command.
 pub fn Lexer.any_token_at(self, start: Size) -> Token fails ScriptError {
   require start < @script.size
   claim never panics
@@ -121,7 +137,7 @@ pub fn Lexer.any_token_at(self, start: Size) -> Token fails ScriptError {
 
   claim if @winning_opener(start) is some(opener) and opener.rule is :line_comment(comment) {
     succeeds
-      and result.kind is :comment
+      and result.kind == (if comment.only_between_statements { :client_comment } else { :comment })
       and ends_with_line(@script, opener.end, comment, result.end)
   }
 
@@ -191,13 +207,13 @@ pub fn Lexer.holds_marker(self, token: Token) -> Bool {
   }
 
   claim if token.kind is :executable_comment(has_marker) { result == has_marker }
-  claim if token.kind is :space | :comment | :quoted | :placeholder(_) | :word { not result }
+  claim if token.kind is not :symbol | :terminator | :executable_comment(_) { not result }
 
   match token.kind {
     // A terminator stays in its statement if a block is open.
     :symbol | :terminator => @has_marker_between(token.start, token.end)
     :executable_comment(has_marker) => has_marker
-    :space | :comment | :quoted | :placeholder(_) | :word => false
+    :space | :comment | :client_comment | :quoted | :placeholder(_) | :word => false
   }
 }
 
@@ -316,7 +332,8 @@ fn Lexer.opener_end(self, start: Size, rule: Rule) -> Size? {
     :block_comment(comment) => @is_mark_end(start, comment.open, result)
     :line_comment(comment) => {
       lacks_space = @script.get(start + comment.open.size) is some(next) and not spaces.has(next)
-      if comment.needs_space and lacks_space {
+      is_out_of_place = comment.only_between_statements and not @is_between_statements
+      if is_out_of_place or (comment.needs_space and lacks_space) {
         result is none
       } else {
         @is_mark_end(start, comment.open, result)
@@ -335,6 +352,7 @@ fn Lexer.opener_end(self, start: Size, rule: Rule) -> Size? {
     :placeholder(prefix) => @name_start(start, prefix)
     :line_comment(comment) => {
       end = try @mark_end(start, comment.open)
+      if not @is_in_force(rule) { return none }
       if comment.needs_space and end < @script.size and not spaces.has(@script[end]) {
         none
       } else {
@@ -342,6 +360,10 @@ fn Lexer.opener_end(self, start: Size, rule: Rule) -> Size? {
       }
     }
   }
+}
+
+fn Lexer.is_in_force(self, rule: Rule) -> Bool {
+  @is_between_statements or not (rule is :line_comment(comment) and comment.only_between_statements)
 }
 
 fn Lexer.mark_end(self, start: Size, mark: Str) -> Size? {
@@ -407,7 +429,7 @@ fn Lexer.opened_token(self, start: Size, opener: Opener) -> Token fails ScriptEr
     }
     :line_comment(comment) => {
       Token {
-        kind: :comment,
+        kind: if comment.only_between_statements { :client_comment } else { :comment },
         start,
         end: enclosures.line_comment_end(@script, opener.end, comment),
       }
@@ -563,7 +585,7 @@ fn Lexer.has_wide_symbol_at(self, at: Size) -> Bool {
   claim if result { @script.bytes.is_boundary(at) }
 
   @script[at] >= 128
-    and @rules.any(rule => @mark_end(at, opening_mark(rule)) is not none)
+    and @rules.any(rule => @mark_end(at, opening_mark(rule)) is not none and @is_in_force(rule))
     and @script.bytes.decode_char(at) is some((character, _))
     and not unicode.is_letter(character)
 }
@@ -581,7 +603,12 @@ fn opening_mark(rule: Rule) -> Str {
 pub spec fn Lexer.has_reserved_mark(self) -> Bool { @client is some(client) and client.is_reserved }
 
 pub spec fn Lexer.is_command_start(self, token: Token) -> Bool {
-  token.kind is not :space | :comment | :quoted | :executable_comment(_) | :terminator
+  token.kind is not :space
+      | :comment
+      | :client_comment
+      | :quoted
+      | :executable_comment(_)
+      | :terminator
     and @client is some(client)
     and appears_at(@script, client.mark, token.start)
 }

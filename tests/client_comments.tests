@@ -1,8 +1,8 @@
 // The comments that a database's client only finds where a statement could start.
 
-import ../dialect { Dialect, mysql, sqlite }
+import ../dialect { Dialect, LineComment, mysql, postgres, sqlite }
 import ../splitter { ScriptError, split, split_dump }
-import ./helpers { placed }
+import ./helpers { only_statement, placed }
 
 const procedure = "CREATE PROCEDURE p() BEGIN SELECT 1; DELETE FROM t; END"
 
@@ -49,4 +49,14 @@ test "such a comment wins over a shorter terminator, and loses a tie" {
   expect placed("DELIMITER --\n--a--b", mysql).map(each => each.0) == ["a", "b"]
   expect placed("\n--a\n-b\nc", Dialect { ..mysql, terminator: "\n-" }).map(each => each.0)
     == ["b\nc"]
+}
+
+test "a caller can describe such a comment, which changes nothing inside a statement" {
+  open = each("%", "\n%", "¶")
+  comment = LineComment { open, only_between_statements: true }
+  dialect = Dialect { ..postgres, rules: postgres.rules + [:line_comment(comment)] }
+  expect placed("/*+ A */ {open} it's;\na{open}b; {open}c", dialect).map(each => each.0)
+    == ["a{open}b"]
+  expect only_statement("a :b{open}c, :d", dialect).rewrite().text
+    == only_statement("a :b{open}c, :d", postgres).rewrite().text
 }

@@ -16,11 +16,11 @@ pub data Modeled {
 
 pub type Dumped = statement(Modeled, Rows?) | command(ClientCommand, Rows?)
 
-type Role = blank | terminator | plain | sealed | placeholder(Text)
+type Role = blank | client_comment | terminator | plain | sealed | placeholder(Text)
 
 data Piece { role: Role, start: Size, end: Size, marker_count: Int = 0 }
 
-type Model { script: Text, dialect: Dialect, last_restart: Int = 0 }
+type Model { script: Text, dialect: Dialect, last_restart: Int = 0, is_between: Bool = false }
 
 fn is_space(byte: u8) -> Bool { byte is ' ' | 9..=13 }
 fn is_plain_letter(byte: u8) -> Bool { byte.is_letter() or byte.is_digit() or byte == '_' }
@@ -108,9 +108,14 @@ fn Model.is_in_word(self, at: Int) -> Bool {
 
 // Whether an opener starts here with a character beyond ASCII that's no letter.
 fn Model.is_sign(self, at: Int) -> Bool {
-  @dialect.rules.map(rule => mark_of(rule)).any(mark => {
+  @dialect.rules.filter(rule => @counts(rule)).map(rule => mark_of(rule)).any(mark => {
     @has_opener(at, mark) and mark[0] > 127 and not unicode.is_letter(mark.char_list()[0])
   })
+}
+
+fn Model.counts(self, rule: Rule) -> Bool {
+  :line_comment(comment) = rule else return true
+  @is_between or not comment.only_between_statements
 }
 
 fn Model.markers_in(self, start: Int, end: Int) -> Int {
@@ -138,7 +143,7 @@ fn mark_of(rule: Rule) -> Text {
 // Returns 0 if the rule has no opener here.
 fn Model.opener_size(self, at: Int, rule: Rule) -> Int {
   mark = mark_of(rule)
-  if not @has_opener(at, mark) { return 0 }
+  if not @counts(rule) or not @has_opener(at, mark) { return 0 }
   next = @byte(at + mark.size)
   match rule {
     :line_comment(comment) if comment.needs_space and not is_space(next) => 0
@@ -224,7 +229,11 @@ fn Model.any_piece(self, start: Size, is_inner: Bool = false) -> Piece fails Scr
     :line_comment(comment) => {
       line_ends = if comment.ends_at_return { "\r\n" } else { "\n" }
       while end < @script.size and not line_ends.bytes.has(@byte(end)) { end += 1 }
-      Piece { role: :blank, start, end }
+      Piece {
+        role: if comment.only_between_statements { :client_comment } else { :blank },
+        start,
+        end,
+      }
     }
     :block_comment(comment) => @block_comment(start, comment, is_inner)
     :placeholder(_) => Piece {
@@ -527,7 +536,8 @@ pub fn read_all(script: Str, dialect: Dialect, is_dump: Bool) -> List<Dumped> fa
       continue
     }
 
-    piece = model.any_piece(at)
+    var piece = Model { ..model, is_between: true }.any_piece(at)
+    if piece.role is :plain | :sealed | :placeholder(_) { piece = model.any_piece(at) }
     if piece.role is :blank {
       passed.push(piece)
       at = piece.end
@@ -535,7 +545,7 @@ pub fn read_all(script: Str, dialect: Dialect, is_dump: Bool) -> List<Dumped> fa
     }
 
     blanks = replace(edit passed, [])
-    if piece.role is :terminator {
+    if piece.role is :terminator | :client_comment {
       at = piece.end
     } else if model.is_client_command(piece) {
       if not is_dump { fail model.error(at, :misplaced_command) }
@@ -573,7 +583,7 @@ pub fn marker_starts(text: Str, dialect: Dialect) -> List<Int> fails ScriptError
         if model.has_marker(inside) { starts.push(inside) }
       }
       // No marker is ever written in an executable comment, so its place doesn't matter.
-      :sealed | :blank => starts.grow_by(piece.marker_count, -1)
+      :sealed | :blank | :client_comment => starts.grow_by(piece.marker_count, -1)
     }
 
     at = piece.end

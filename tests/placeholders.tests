@@ -43,7 +43,7 @@ test "a reserved prefix starts a placeholder wherever a name follows it" {
 
 test "each of SQLite's prefixes is reserved" {
   mark = each(":", "@", "$", "#")
-  expect names("{mark}1 f(x){mark}a 'b'{mark}c", sqlite) == ["1", "a", "c"]
+  expect names("SELECT {mark}1 f(x){mark}a 'b'{mark}c", sqlite) == ["1", "a", "c"]
 }
 
 test "SQLite takes a name after a hash, and one that starts with a dollar sign" {

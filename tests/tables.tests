@@ -46,7 +46,12 @@ fn any_rule() -> Rule {
       continuation: any_continuation(),
     })
     1 => :tagged_string(TaggedString { open: any_frame(), close: any_frame() })
-    2 => :line_comment(LineComment { open, needs_space: any_bool(), ends_at_return: any_bool() })
+    2 => :line_comment(LineComment {
+      open,
+      needs_space: any_bool(),
+      ends_at_return: any_bool(),
+      only_between_statements: any_bool(),
+    })
     3 => :block_comment(BlockComment { open, close, form: sim.one_of(CommentForm.all) })
     else => :placeholder(PlaceholderPrefix { mark: open, is_reserved: any_bool() })
   }
