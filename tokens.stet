@@ -373,9 +373,8 @@ fn Lexer.mark_end(self, start: Size, mark: Str) -> Size? {
   }
 
   // This runs for each rule at each token, and the first byte nearly always rules the mark out.
-  if mark.get(0) is some(first) and first.lower_ascii() != @script[start].lower_ascii() {
-    return none
-  }
+  // A letter's two cases only differ in the bit 0x20.
+  if mark.get(0) is some(first) and (first | 0x20) != (@script[start] | 0x20) { return none }
 
   if @script.bytes[start..].starts_with_no_case_ascii(mark) { start + mark.size } else { none }
 }
