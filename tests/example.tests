@@ -33,3 +33,32 @@ test "an IF inside a CASE leaves its block whole" {
     + "DELETE FROM t; END"
   expect placed("{block}; SELECT 1", mine) == [(block, 1, 0), ("SELECT 1", 1, 97)]
 }
+
+// The ways to nest that the table names.
+table Compound    | open: Str              | close: Str {
+  block           | "BEGIN"                | "END"
+  case_statement  | "CASE x WHEN 1 THEN"   | "END CASE"
+  case_expression | "y = CASE WHEN a THEN" | "END"
+  if_statement    | "IF a THEN"            | "END IF"
+}
+
+type Step = open(Compound) | close | delete | transaction
+
+test "a block is one statement, however its parts nest" (steps: List<Step>) {
+  var block = "BEGIN a;", closers = List<Text>()
+  for step in steps {
+    match step {
+      :open(compound) => {
+        block.add(" {compound.open} b;")
+        closers.push(compound.close)
+      }
+      :close => if closers.pop() is some(closer) { block.add(" {closer};") }
+      :delete => block.add(" DELETE FROM t;")
+      :transaction => block.add(" BEGIN; BEGIN WORK;")
+    }
+  }
+
+  for closer in reverse closers { block.add(" {closer};") }
+  block.add(" END")
+  expect placed("{block}; z", mine) == [(block, 1, 0), ("z", 1, block.size + 2)]
+}
