@@ -144,7 +144,7 @@ const mine: Dialect = Dialect {
   ],
   blocks: [
     Block { open: ["BEGIN"], close: ["END"], lookalikes: ["BEGIN;", "BEGIN WORK", "END IF"] },
-    Block { open: ["CASE"], close: ["END", "END CASE"] },
+    Block { open: ["CASE"], close: ["END", "END CASE"], lookalikes: ["END IF"] },
   ],
   terminator_commands: [TerminatorCommand { keyword: "SET TERM", is_terminated: true }],
   marker: :at_p_number,
@@ -161,6 +161,8 @@ BEGIN
 BEGIN f(@p1); END
 a; b
 ```
+A block's lookalikes only count for that block. So if your dialect has `END LOOP` or `END WHILE` too, list
+them beside `END IF` in every block that `END` closes.
 
 ## Limits
 

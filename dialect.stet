@@ -100,7 +100,7 @@ pub data Block {
   open: List<Phrase>,
   close: List<Phrase>,
   // Phrases that start like an opener or a closer and are neither, such as "BEGIN TRANSACTION",
-  // "BEGIN;" or "END IF".
+  // "BEGIN;" or "END IF". They only count for this block, so each that END closes needs "END IF".
   lookalikes: List<Phrase> = [],
 }
 

@@ -10,7 +10,7 @@ const procedural: Dialect = Dialect {
       close: ["END"],
       lookalikes: ["BEGIN;", "BEGIN TRANSACTION", "END IF"],
     },
-    Block { open: ["CASE"], close: ["END", "END CASE"] },
+    Block { open: ["CASE"], close: ["END", "END CASE"], lookalikes: ["END IF"] },
   ],
 }
 

@@ -11,7 +11,7 @@ const mine: Dialect = Dialect {
   ],
   blocks: [
     Block { open: ["BEGIN"], close: ["END"], lookalikes: ["BEGIN;", "BEGIN WORK", "END IF"] },
-    Block { open: ["CASE"], close: ["END", "END CASE"] },
+    Block { open: ["CASE"], close: ["END", "END CASE"], lookalikes: ["END IF"] },
   ],
   terminator_commands: [TerminatorCommand { keyword: "SET TERM", is_terminated: true }],
   marker: :at_p_number,
