@@ -1,6 +1,6 @@
 import ../dialect { Dialect, TerminatorCommand, mysql, postgres, sqlite }
 import ../splitter { ScriptError, split }
-import ./helpers { texts }
+import ./helpers { placed, texts }
 
 const firebird: Dialect = Dialect {
   rules: sqlite.rules,
@@ -37,6 +37,41 @@ test "the new terminator may be quoted, or attached to the keyword" {
 
 test "code after the command on its line isn't lost" {
   expect texts("DELIMITER // a; b// c", mysql) == ["a; b", "c"]
+}
+
+test "the old terminator is part of the command if it comes next on the line, and stands apart" {
+  expect placed("DELIMITER // ;\nSELECT 1//", mysql) == [("SELECT 1", 2, 15)]
+  expect placed("DELIMITER // ;\na; b//\nDELIMITER ; // -- back\nc;", mysql)
+    == [("a; b", 2, 15), ("c", 4, 45)]
+  expect placed("DELIMITER {each("// ;", "'//';", "//\t; ")}", mysql).is_empty()
+  expect texts("DELIMITER // ;{each(" ", "\t", "\r\n", "\u{feff}")}a//", mysql) == ["a"]
+}
+
+test "anything else after the new terminator is read as more of the script" {
+  (script, expected) = each<(Text, List<Text>)>(
+    ("DELIMITER // a; b// c", ["a; b", "c"]),
+    ("DELIMITER ;; ;;\na;;", ["a"]),
+    ("DELIMITER // ;a//", [";a"]),
+    ("DELIMITER // ; ; a//", ["; a"]),
+    ("DELIMITER //\n; a//", ["; a"]),
+    ("DELIMITER // /**/ ; a//", ["; a"]),
+  )
+
+  expect placed(script, mysql).map(each => each.0) == expected
+}
+
+test "an old terminator that opens a comment is that comment's opener" {
+  (old_terminator, rest) =
+    each(("#", "back"), ("--", "back"), ("--x", "back"), ("/*", "a; */"), ("' #'", "back"))
+  spelled = old_terminator.trim_chars("'")
+  script = "DELIMITER {old_terminator}\na{spelled}\nDELIMITER ; {spelled} {rest}\nb;"
+  expect placed(script, mysql).map(each => each.0) == ["a", "b"]
+  expect texts("DELIMITER /*!\nDELIMITER ; /*! a; b */;", mysql) == ["/*! a; b */"]
+}
+
+test "an old terminator that starts with a line break isn't on the command's line" {
+  expect texts("DELIMITER //\nGO\na//", Dialect { ..mysql, terminator: "\nGO" }) == ["GO\na"]
+  expect texts("DELIMITER //  GO\na//", Dialect { ..mysql, terminator: " GO" }) == ["a"]
 }
 
 test "a command counts straight after any terminator" {
