@@ -45,6 +45,9 @@ type Gap = spaced | tight | marked
 
 type Spelling = bare | quoted
 
+// Whether a DELIMITER line has the old terminator after the new one.
+type Ending = plain | terminated
+
 type Part =
   | word(Choice)
   | string(Choice, Noises)
@@ -59,7 +62,7 @@ type Part =
   | terminator(Gap)
   | open_block(Choice)
   | close_block
-  | change_terminator(Choice, Spelling, Gap)
+  | change_terminator(Choice, Spelling, Ending, Gap)
   | byte_order_mark
 
 // What may come after the first word of a statement that's like COPY.
@@ -165,8 +168,8 @@ fn Writer.write(edit self, part: Part) {
       @code(opener)
     }
     :close_block => if @open.pop() is some(block) { @code(block.closer) }
-    :change_terminator(choice, spelling, gap) => {
-      @change_terminator(pick(choice, terminators), spelling, gap)
+    :change_terminator(choice, spelling, ending, gap) => {
+      @change_terminator(pick(choice, terminators), spelling, ending, gap)
       return
     }
     :byte_order_mark => if @start_file() { return }
@@ -242,7 +245,7 @@ fn Writer.end_statement(edit self) {
   if @current.take() is some(statement) { @finished.push(statement) }
 }
 
-fn Writer.change_terminator(edit self, new: Str, spelling: Spelling, gap: Gap) {
+fn Writer.change_terminator(edit self, new: Str, spelling: Spelling, ending: Ending, gap: Gap) {
   command = @syntax.command else return
   if @current is not none { return }
   @hint = none
@@ -251,7 +254,12 @@ fn Writer.change_terminator(edit self, new: Str, spelling: Spelling, gap: Gap) {
   match command {
     :delimiter => {
       @blank("DELIMITER {argument}")
-      if gap is not :marked {
+      if ending is :terminated {
+        @blank(if gap is :tight and is_quoted { @terminator } else { " {@terminator}" })
+        if gap is not :marked {
+          @blank(if gap is :tight { " " } else { "\n" })
+        }
+      } else if gap is not :marked {
         @blank(if gap is :tight and is_quoted { "/**/" } else { "\n" })
       }
     }

@@ -380,9 +380,26 @@ fn Model.argument(self, command: TerminatorCommand, keyword_end: Int) -> (Text, 
   }
 
   if @text(start, end).has('\n') or @text(start, end).has('\r') { return ("", end) }
-  if not command.is_terminated { return (new, end) }
+  if not command.is_terminated { return (new, @after_old_terminator(end) else end) }
   end = @skip(end, " \t")
   if @has_winning_terminator(end) { (new, end + @dialect.terminator.size) } else { ("", end) }
+}
+
+// The old terminator is part of the command if it comes next on the line, has a space or the line's
+// end after it, and opens no comment.
+fn Model.after_old_terminator(self, from: Int) -> Int? {
+  old_terminator = @dialect.terminator
+  if old_terminator.has('\n') or old_terminator.has('\r') { return none }
+  places = List.filled_by(@skip(from, " \t") - from + 1, i => from + i)
+  between = Model { ..self, is_between: true }
+  if places.any(at => between.best_rule(at) is some(:line_comment(_) | :block_comment(_))) {
+    return none
+  }
+
+  places
+    .filter(at => @has(at, old_terminator))
+    .map(at => at + old_terminator.size)
+    .first_where(end => is_space(@byte(end)) or @has_order_mark(end))
 }
 
 // Follows the command that starts with the piece, if one does, and returns its end.

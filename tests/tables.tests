@@ -149,6 +149,10 @@ fn own_scraps(dialect: Dialect) -> List<Text> {
     own += ["{dialect.terminator} {kind.keyword} ", " {kind.phrase} "]
   }
 
+  if not dialect.terminator_commands.is_empty() {
+    own.push("DELIMITER {sim.one_of(marks)} {dialect.terminator}")
+  }
+
   if dialect.client is some(client) { own.push(client.mark) }
   own + dialect.hint_openers + hints_of(dialect)
 }
