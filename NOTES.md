@@ -27,7 +27,9 @@
   It may start with the old one, as in `SET TERM ;; ;`.
 - A new terminator that starts with one of the dialect's quotes is the text inside it, as it's
   written. The quote has to close on that line.
-- What follows a terminator command on its line is read as more of the script, and not thrown away.
+- The old terminator is part of a command such as `DELIMITER // ;` if it comes next on that line, has a
+  space, a byte order mark or the line's end after it, and opens no comment, not even an executable one.
+  Anything else that follows a terminator command on its line is more of the script, and isn't thrown away.
 - A terminator is matched in its exact case. One made of ASCII letters, such as `GO`, is only found as a whole word.
 - A terminator or an opener may start with a space or a line break, so `"\nGO"` only counts at the
   start of a line other than the first.

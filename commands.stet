@@ -5,7 +5,7 @@ import ./enclosures { quote_end }
 import ./phrases { phrase_end }
 import ./problems { ScriptError, error_at }
 import ./tokens { Lexer, Token }
-import ./words { between, byte_order_mark, line_ends, skip_gap, spaces }
+import ./words { between, byte_order_mark, has_order_mark_at, line_ends, skip_gap, spaces }
 
 const spaces_in_line = ascii_set(" \t")
 
@@ -64,12 +64,41 @@ fn read_argument(lexer: Lexer, command: TerminatorCommand, keyword_end: Size) ->
   }
 
   if script[start..argument.end].find_in(line_ends) is not none { return none }
-  if not command.is_terminated { return argument }
+  if not command.is_terminated {
+    return Change { ..argument, end: old_terminator_end(lexer, argument.end) else argument.end }
+  }
 
   // The old terminator stands apart, as in `SET TERM ^ ;`, or is attached, as in `SET TERM ^;`.
   after = skip_gap(lexer.script, argument.end, spaces_in_line)
   if after == script.size or not lexer.terminator_wins_at(after) { return none }
   Change { ..argument, end: after + lexer.terminator.size }
+}
+
+// A command that needn't end with the old terminator still may, as in `DELIMITER // ;`.
+fn old_terminator_end(lexer: Lexer, from: Size) -> Size? {
+  require from <= lexer.script.size
+  claim if result is some(end) {
+    stays_on_line(lexer, from, end) and lexer.script.bytes.is_boundary(end)
+  }
+
+  script = lexer.script.bytes
+  if lexer.terminator.bytes.find_in(line_ends) is not none { return none }
+
+  // The terminator, or a comment's opener, may start with some of the spaces.
+  places_end = min(skip_gap(lexer.script, from, spaces_in_line) + 1, script.size)
+  for at in from..places_end {
+    if lexer.opens_comment_between_statements(at) { return none }
+  }
+
+  for at in from..places_end {
+    if not script[at..].starts_with(lexer.terminator) { continue }
+    end = at + lexer.terminator.size
+    if end == script.size or spaces.has(script[end]) or has_order_mark_at(script, end) {
+      return end
+    }
+  }
+
+  none
 }
 
 // MySQL's client reads `DELIMITER '//'` as `DELIMITER //`.

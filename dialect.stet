@@ -108,7 +108,9 @@ pub data Block {
 // and isn't returned as one.
 pub data TerminatorCommand {
   keyword: Phrase,
-  // Whether the command ends with the old terminator, as Firebird's `SET TERM ^ ;` does.
+  // Whether the command has to end with the old terminator, as Firebird's `SET TERM ^ ;` does. If
+  // not, that's still part of the command if it comes next on the line, has a space or the line's
+  // end after it, and opens no comment.
   is_terminated: Bool = false,
   // The most bytes in a new terminator. Each symbol is compared with it, so a script that could set
   // a huge one could take minutes to split.

@@ -304,6 +304,13 @@ pub fn Lexer.code_before(self, at: Size) -> u8? {
   if follows_comment or ends_with_mark(passed, @terminator) { none } else { @script[at - 1] }
 }
 
+pub fn Lexer.opens_comment_between_statements(self, start: Size) -> Bool {
+  require start < @script.size
+
+  opener = Lexer { ..self, is_between_statements: true }.longest_opener(start) else return false
+  opener.rule is :line_comment(_) | :block_comment(_)
+}
+
 pub fn Lexer.longest_opener(self, start: Size) -> Opener? {
   require start < @script.size
   claim if result is some(opener) { @holds_opener(start, opener) }

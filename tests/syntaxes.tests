@@ -152,7 +152,7 @@ const made_up: Dialect = Dialect {
       close: TagFrame { before: ")", after: `"` },
     }),
     :line_comment(LineComment { open: "REM", needs_space: true }),
-    :line_comment(LineComment { open: "\n!", only_between_statements: true }),
+    :line_comment(LineComment { open: "\n~", only_between_statements: true }),
     :line_comment(LineComment { open: "¶", only_between_statements: true }),
     :block_comment(BlockComment { open: "(*", close: "*)", form: :nested }),
     :block_comment(BlockComment { open: "<%", close: "%>", form: :executable }),
@@ -185,7 +185,7 @@ const made_up_syntax = Syntax {
     to_line_end("rem "),
     Enclosure { open: "(* (* ", close: " *) GO ' *)", escapes: [("*", " * ")] },
   ],
-  client_comments: [to_line_end("\n!"), to_line_end("¶")],
+  client_comments: [to_line_end("\n~"), to_line_end("¶")],
   executable_comments: [Enclosure { open: "<% GO ", close: "%>" }],
   hints: [
     to_line_end("rem PLAN"),
