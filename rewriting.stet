@@ -41,6 +41,11 @@ pub fn Statement.rewrite(self, list_sizes: Map<Text, Size> = Map()) -> Rewritten
   claim terminates
   claim if succeeds { @is_rewritten_as(list_sizes, result.text, result.bindings) }
 
+  // A statement with no placeholders and no markers is always accepted, as it is.
+  claim if @placeholders.is_empty() and not @has_markers {
+    succeeds and result.text == @text and result.bindings.is_empty()
+  }
+
   // Read again, the text has just as many markers as there are bindings.
   claim if succeeds and (@has_early_mark or not @placeholders.is_empty()) {
     @lexer_for(result.text).marker_starts() is some(found) and found.size == result.bindings.size

@@ -139,7 +139,7 @@ fn Writer.write(edit self, part: Part) {
     :hint(choice, noises, gap) => if not @syntax.hints.is_empty() {
       if @current is none and @hint is none { @hint = @script.size }
       @blank(pick(choice, @syntax.hints).around(joined(noises)))
-      if gap is :tight { return }
+      if gap is :tight or (gap is :marked and @start_file()) { return }
     }
     :executable_comment(outer, inner, noises) => {
       enclosure = pick(inner, @syntax.strings + @syntax.comments)
@@ -180,9 +180,10 @@ fn Writer.write(edit self, part: Part) {
 
 // Writes a byte order mark, or returns false if a statement is under way.
 fn Writer.start_file(edit self) -> Bool {
-  is_between = @current is none and @hint is none
-  if is_between { @blank("\u{feff}") }
-  is_between
+  if @current is not none { return false }
+  @blank("\u{feff}")
+  @hint = none
+  true
 }
 
 fn Writer.blank(edit self, text: Str) {

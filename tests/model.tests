@@ -550,6 +550,7 @@ pub fn read_all(script: Str, dialect: Dialect, is_dump: Bool) -> List<Dumped> fa
     if model.has_order_mark(at) {
       at += 3
       model.last_restart = at
+      passed.clear()
       continue
     }
 

@@ -347,7 +347,12 @@ test "whatever the table, a statement is accepted just when the model finds its 
     script = any_script(dialect)
     statements = split(script, dialect) catch _ { continue }
     for index, modeled in model.split(script, dialect) {
-      if modeled.marker_count > 0 or modeled.placeholders.is_empty() { continue }
+      if modeled.marker_count > 0 { continue }
+      if modeled.placeholders.is_empty() {
+        expect statements[index].rewrite().text == modeled.text
+        continue
+      }
+
       sizes: Map<Text, Size> = Map.of(modeled.placeholders, each => (each.name, 2))
       (text, starts) = model.with_pairs(modeled, dialect.marker)
       if (model.marker_starts(text, dialect) catch _ { [] }) == starts {
