@@ -1,11 +1,7 @@
 # Notes
 
 ## Open questions about the spec
-- What should a byte order mark between a hint and its code do, as when a joined file ends with a hint?
-  The statement has begun, so the mark stays in its text, and Postgres is likely to refuse that. The other
-  choices are to drop the hint silently, or to return a text that isn't an exact piece of the script.
-- Should a hint reach past a client's command, as in `/*+ A */ \timing` with `SELECT 1` on the next line?
-  It's taken to be in front of no statement, and is dropped, since its text would otherwise break rule 10.
+None.
 
 ## Rules that must always hold
 1. A terminator inside a string, a comment or an open block never ends a statement.
@@ -16,11 +12,14 @@
 6. No script makes the package crash or hang.
 7. Rows come back byte for byte with the piece that takes them, and no part of them is ever read as
    code or as a command. `split` refuses a script that has any.
-8. A byte order mark between statements changes no statement's text, line or placeholders.
-9. A good statement is never refused by `rewrite` or `bind`. They only refuse for README.md's reasons.
+8. A byte order mark between statements starts a new file, so it drops any hint before it. Otherwise it
+   changes no statement's text, line or placeholders.
+9. A good statement is never refused by `rewrite` or `bind`. They only refuse for README.md's reasons, and
+   accept every statement that has no placeholders and no markers.
 10. A client command is never returned as a statement, or as part of one.
 11. Where `split` succeeds, `split_dump` gives the same statements.
 12. A hint in front of a statement comes back with it, exactly as it was written.
+13. No part of a comment or of an open block comes back as a statement of its own.
 
 ## Other rules
 - A new terminator ends at the first space, or at the old terminator if the command ends with that.
@@ -55,14 +54,12 @@
   open block there is no error.
 - A command's phrase only counts if a space, a tab, the terminator or the line's end follows it. A carriage
   return counts as the line's end, as it does after the name. A form feed or a vertical tab doesn't count.
-- A statement starts at the first hint in front of it, and an error about its rows is there too. A
-  terminator, a terminator command, a client's command or a client's comment drops the hints before it.
+- A statement starts at the first hint in front of it, and an error about its rows is there too.
 - A client's comment is a rule like any other where a statement could start, so the longest opener wins.
   MySQL's `--` before a space is the server's own comment, and keeps the hint before it.
 - A hint's opener is matched at the start of any comment, with its ASCII letters in either case, and has
   to lie within that comment.
-- The code after a hint is read as it would be without the hint, even after a byte order mark.
-  Rewriting is refused if that mark, read as a letter, would uncover a marker or leave something open.
+- The code after a hint is read as it would be without the hint.
 - The first error is the first that reading comes upon. So in `(a \g`, it's the backslash, and not the
   block that's never closed.
 - Lines are counted by line feeds.

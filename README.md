@@ -62,7 +62,8 @@ SELECT a FROM t WHERE b = :b;
 
 Its `text`, `line` and `offset` are from the hint on, and so are its placeholders' offsets. Both ways to
 split do this, and `rewrite` and `bind` keep the hint. A hint is dropped if it's after a statement's last
-code, or if a terminator, a command or the script's end comes before any code does.
+code, or if a terminator, a command, a [client's comment](#dialects), a byte order mark outside any comment
+or the script's end comes before any code does.
 
 MySQL and SQLite have no hints. A table lists how its hints open, and its rules say where those comments
 end, as in `Dialect { ..dialect.sqlite, hint_openers: ["/*+", "--+"] }`.
@@ -176,7 +177,7 @@ them beside `END IF` in every block that `END` closes.
   parts the commands on a line, is just more of the first one's argument.
 - A file that's joined to another has to end its last statement, and its last line if that's a
   comment, a client's command or an end line. If it ends with a hint, that starts the next file's
-  first statement, whose text then has any byte order mark that's between them.
+  first statement, unless that file starts with a byte order mark.
 - It doesn't follow a `SET` that changes how the server reads backslashes. Change the dialect to match.
 - A hint doesn't reach past a client's command, so put it after a line such as `\timing`.
 - An empty list is refused. `IN ()` isn't valid in most databases, and `NULL` in its place would make
@@ -250,9 +251,10 @@ missed. They also go by the table, and not by what a real database or its client
   It keeps all the other text. The bindings have one entry for each marker that it writes, in order.
 - It refuses an empty list, and a statement that has a marker already, even in an executable comment.
   A lookalike in a string or a plain comment doesn't count.
-- If there were placeholders, or a byte order mark between a hint's start and the code, it reads its own
-  result again with the same table. It refuses that if a string or a comment is left open, or if the markers
-  aren't exactly where it wrote them. So each call checks that its markers and bindings match.
+- A statement with no placeholders and no markers is always accepted, and its text is unchanged.
+- If there were placeholders, it reads its own result again with the same table. It refuses that if a string
+  or a comment is left open, or if the markers aren't exactly where it wrote them. So each such call checks
+  that its markers and bindings match.
 - It accepts every other statement, and each refusal has the `RewriteError` for its reason.
 - `bind` gives `rewrite`'s text, and for each binding the value that it names. It fails just when
   `rewrite` would, or an argument is missing. That's proved for Int values. The code is the same for

@@ -47,7 +47,7 @@ pub fn Statement.rewrite(self, list_sizes: Map<Text, Size> = Map()) -> Rewritten
   }
 
   // Read again, the text has just as many markers as there are bindings.
-  claim if succeeds and (@has_early_mark or not @placeholders.is_empty()) {
+  claim if succeeds and not @placeholders.is_empty() {
     @lexer_for(result.text).marker_starts() is some(found) and found.size == result.bindings.size
   }
 
@@ -60,12 +60,11 @@ pub fn Statement.rewrite(self, list_sizes: Map<Text, Size> = Map()) -> Rewritten
   } else {
     any text: Text {
       text.bytes == @rewritten_text(list_sizes)
-        and if (@placeholders.is_empty() and not @has_early_mark)
-            or @shows_markers(text, list_sizes) {
-              succeeds
-            } else {
-              fails :marker_in_comment
-            }
+        and if @placeholders.is_empty() or @shows_markers(text, list_sizes) {
+          succeeds
+        } else {
+          fails :marker_in_comment
+        }
     }
   }
 
@@ -76,10 +75,9 @@ pub fn Statement.rewrite(self, list_sizes: Map<Text, Size> = Map()) -> Rewritten
 }
 
 // A marker may join its neighbors into an opener, so the only way to know is to read the text
-// again. So may a byte order mark that was skipped, since a server takes it for a letter.
+// again.
 fn Statement.hides_marker(self, draft: Draft) -> Bool {
-  (@has_early_mark or not @placeholders.is_empty())
-    and @lexer_for(draft.text).marker_starts() != draft.marker_starts
+  not @placeholders.is_empty() and @lexer_for(draft.text).marker_starts() != draft.marker_starts
 }
 
 fn Statement.lexer_for(self, text: Str) -> Lexer {

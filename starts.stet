@@ -62,6 +62,7 @@ pub fn next_start(edit lexer: Lexer, dialect: Dialect, from: Size) -> Head? fail
     if has_order_mark_at(lexer.script, at) {
       at += byte_order_mark.size
       lexer.origin = at
+      hint = none
       continue
     }
 
@@ -105,7 +106,7 @@ pub spec data Start { offset: Int, code_start: Int, latest: Change }
 
 // The first start from `at` on, or the script's end. Only byte order marks, spaces, comments,
 // terminators and the commands that change them are passed over. `hint` is where the first hint is
-// that only marks, spaces and comments have followed.
+// that only spaces and the server's comments have followed.
 pub spec fn start_from(script: Str, dialect: Dialect, at: Int, latest: Change, hint: Size?) -> Start
     fails ScriptError {
   require script.size <= Size.max_items()
@@ -137,7 +138,7 @@ pub spec fn start_from(script: Str, dialect: Dialect, at: Int, latest: Change, h
   }
 
   if is_order_mark(script, at) {
-    return start_from(script, dialect, at + 3, Change { ..latest, end: at + 3 }, hint)
+    return start_from(script, dialect, at + 3, Change { ..latest, end: at + 3 }, none)
   }
 
   lexer = lexer_for(script, dialect, latest)

@@ -6,7 +6,7 @@ import ./blocks { Nesting, stop_of }
 import ./dialect { Block, Mark, Marker, Rule }
 import ./problems { ScriptError, error_at }
 import ./tokens { Lexer, Token, blanks_join, one_more_token, stays_blank }
-import ./words { between, byte_order_mark, is_word_byte }
+import ./words { between, is_word_byte }
 
 // The name is without its prefix. The offsets are in the statement's text, and include the prefix.
 pub data Placeholder { name: Text, start: Size, end: Size }
@@ -27,8 +27,6 @@ pub type Statement {
   marker: Marker,
   // Whether the code has markers of that form already.
   has_markers: Bool,
-  // Whether the text has a byte order mark before its code, which it only can after a hint.
-  has_early_mark: Bool,
 }
   claim are_in_order(@placeholders, @text.size)
   claim are_whole(@placeholders, @text, 0)
@@ -143,7 +141,6 @@ pub fn read_statement(
     terminator: lexer.terminator,
     marker: lexer.marker,
     has_markers,
-    has_early_mark: lexer.script.bytes[offset..code_start].contains(byte_order_mark),
   }
 
   (statement, at)
@@ -156,7 +153,6 @@ pub spec fn is_made_of_tokens(lexer: Lexer, code_start: Int, statement: Statemen
   offset = statement.offset
   tokens = lexer.tokens(code_start, end_of(statement))
   offset <= code_start <= lexer.script.size
-    and statement.has_early_mark == lexer.script.bytes[offset..code_start].contains(byte_order_mark)
     and lexer.reaches(code_start, end_of(statement))
     and tokens.last() is some(last)
     and last.kind is not :space | :comment
