@@ -175,45 +175,52 @@ spec fn keeps_all_code(lexer: Lexer, hint_openers: [Mark], at: Int, found: [Stat
   decreases max(lexer.script.size - at, 0)
 
   if at < 0 or at >= lexer.script.size { return at == lexer.script.size and found.is_empty() }
-  (code_start, origin) = after_blanks(lexer, at)
-  there = Lexer { ..lexer, origin }
-  is_at_hint = not is_order_mark(lexer.script, at)
-    and lexer.token_at(at) returns comment
+  if is_order_mark(lexer.script, at) {
+    return keeps_all_code(Lexer { ..lexer, origin: at + 3 }, hint_openers, at + 3, found)
+  }
+
+  code_start = after_blanks(lexer, at)
+  is_at_hint = lexer.token_between_statements(at) returns comment
     and opens_as_hint(lexer.script, hint_openers, comment)
-  if found.first() is some(next) and next.offset == at {
-    return (code_start == at or is_at_hint)
+  starts_here = (code_start == at or is_at_hint) and can_start_code(lexer, code_start)
+  if starts_here {
+    return found.first() is some(next)
+      and next.offset == at
       and code_start < end_of(next)
-      and there.reaches(code_start, end_of(next))
+      and lexer.reaches(code_start, end_of(next))
       and any stop in end_of(next)..=lexer.script.size {
-        there.is_blank_between(end_of(next), stop)
-          and there.can_stop_at(stop)
-          and keeps_all_code(there, hint_openers, stop, found[1..])
+        lexer.is_blank_between(end_of(next), stop)
+          and lexer.can_stop_at(stop)
+          and keeps_all_code(lexer, hint_openers, after_stop(lexer, stop), found[1..])
       }
   }
 
-  if is_at_hint and there.has_code_at(code_start) { return false }
-  (is_order_mark(lexer.script, at)
-      and keeps_all_code(Lexer { ..lexer, origin: at + 3 }, hint_openers, at + 3, found))
-    or (lexer.token_at(at) returns token
-      and token.kind is :space | :comment | :terminator
-      and keeps_all_code(lexer, hint_openers, token.end, found))
+  lexer.token_between_statements(at) returns token
+    and token.is_gap()
+    and keeps_all_code(lexer, hint_openers, token.end, found)
 }
 
-// Where the spaces, comments and byte order marks from `at` on end, and the lexer's origin there.
-spec fn after_blanks(lexer: Lexer, at: Int) -> (Int, Size) {
-  claim at <= result.0
+// Where the spaces and the server's comments from `at` on end. A byte order mark ends them too.
+spec fn after_blanks(lexer: Lexer, at: Int) -> Int {
+  claim at <= result
   decreases max(lexer.script.size - at, 0)
 
-  if at < 0 or at >= lexer.script.size { return (at, lexer.origin) }
-  if is_order_mark(lexer.script, at) {
-    return after_blanks(Lexer { ..lexer, origin: at + 3 }, at + 3)
-  }
-
-  if lexer.token_at(at) returns token and token.kind is :space | :comment {
+  if 0 <= at < lexer.script.size
+      and not is_order_mark(lexer.script, at)
+      and lexer.token_between_statements(at) returns token
+      and token.kind is :space | :comment {
     after_blanks(lexer, token.end)
   } else {
-    (at, lexer.origin)
+    at
   }
+}
+
+// Whether there's code here, and not a byte order mark or a client's comment.
+spec fn can_start_code(lexer: Lexer, at: Int) -> Bool {
+  lexer.has_code_at(at)
+    and not is_order_mark(lexer.script, at)
+    and lexer.token_between_statements(at) returns token
+    and not token.is_gap()
 }
 
 proof fn starts_keep_all_code(
@@ -236,25 +243,20 @@ proof fn starts_keep_all_code(
     return
   }
 
-  if lexer.token_at(at) returns token and token.kind is :space | :comment | :terminator {
+  if lexer.token_between_statements(at) returns token and token.is_gap() {
     is_hint = opens_as_hint(script, dialect.hint_openers, token)
     if is_hint {
       hint_needs_code(script, dialect, token.end, latest, at, none)
     }
 
-    (code_start, origin) = after_blanks(lexer, at)
-    if not (is_hint and Lexer { ..lexer, origin }.has_code_at(code_start)) {
+    if not (is_hint and can_start_code(lexer, after_blanks(lexer, at))) {
       starts_keep_all_code(script, dialect, token.end, latest, found)
       return
     }
   }
 
-  if start_from(script, dialect, at, latest, none) returns start {
-    there = lexer_for(script, dialect, start.latest)
-    if stop_of(there, dialect.blocks, start.code_start, []) returns stop {
-      starts_keep_all_code(script, dialect, after_stop(there, stop), start.latest, found[1..])
-      prove keeps_all_code(there, dialect.hint_openers, stop, found[1..])
-    }
+  if stop_of(lexer, dialect.blocks, after_blanks(lexer, at), []) returns stop {
+    starts_keep_all_code(script, dialect, after_stop(lexer, stop), latest, found[1..])
   }
 }
 
@@ -269,13 +271,13 @@ proof fn hint_needs_code(
 ) {
   require dialect.terminator_commands.is_empty(), 0 <= at <= script.size <= Size.max_items()
   claim if start_from(script, dialect, at, latest, hint) returns start {
-    (code_start, origin) = after_blanks(lexer_for(script, dialect, latest), at)
-    there = lexer_for(script, dialect, Change { ..latest, end: origin })
-    if there.has_code_at(code_start) {
+    lexer = lexer_for(script, dialect, latest)
+    code_start = after_blanks(lexer, at)
+    if can_start_code(lexer, code_start) {
       start.code_start == code_start
-        and start.latest == latest_of(there)
-        and there.token_at(code_start) returns first
-        and (start.offset == hint or there.is_command_start(first))
+        and start.latest == latest
+        and lexer.token_at(code_start) returns first
+        and (start.offset == hint or lexer.is_command_start(first))
     } else {
       start_from(script, dialect, at, latest, other) returns same and same == start
     }
@@ -283,10 +285,9 @@ proof fn hint_needs_code(
 
   decreases script.size - at
 
-  if at == script.size { return }
-  if is_order_mark(script, at) {
-    hint_needs_code(script, dialect, at + 3, Change { ..latest, end: at + 3 }, hint, other)
-  } else if lexer_for(script, dialect, latest).token_at(at) returns token
+  if at < script.size
+      and not is_order_mark(script, at)
+      and lexer_for(script, dialect, latest).token_between_statements(at) returns token
       and token.kind is :space | :comment {
     hint_needs_code(
       script,

@@ -67,8 +67,8 @@ pub fn next_start(edit lexer: Lexer, dialect: Dialect, from: Size) -> Head? fail
     }
 
     first = lexer.token_between_statements(at)
-    if first.kind is :space | :comment | :client_comment | :terminator {
-      if first.kind is :client_comment | :terminator { hint = none }
+    if first.is_gap() {
+      if not first.is_blank() { hint = none }
       if hint is none and is_hint(lexer.script, dialect.hint_openers, first) { hint = at }
       at = first.end
       continue

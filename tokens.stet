@@ -36,6 +36,13 @@ pub data Token { kind: Kind, start: Size, end: Size }
 // Whether the token means nothing to the server.
 pub fn Token.is_blank(self) -> Bool { @kind is :space | :comment }
 
+// Whether the token is passed over where a statement could start.
+pub fn Token.is_gap(self) -> Bool {
+  claim result == (@kind is :space | :comment | :client_comment | :terminator)
+
+  @is_blank() or @kind is :client_comment | :terminator
+}
+
 pub data Lexer {
   script: Str,
   rules: [Rule],
@@ -92,13 +99,24 @@ pub fn Lexer.starts_command(self, token: Token) -> Bool {
 // Reads a token where a statement could start. Code is read as the statement will read it.
 pub fn Lexer.token_between_statements(self, start: Size) -> Token fails ScriptError {
   require start < @script.size
+  claim never panics
+  claim terminates
+  claim if succeeds { result.start == start and start < result.end <= @script.size }
+  claim if succeeds { @is_whole(result) }
+  claim if succeeds and not result.is_gap() { @any_token_at(start) returns same and same == result }
+
+  // A client's comment is never taken for code.
+  spec between = Lexer { ..self, is_between_statements: true }
+  claim if between.winning_opener(start) is some(opener)
+      and opener.rule is :line_comment(comment)
+      and comment.only_between_statements {
+    succeeds
+      and result.kind is :client_comment
+      and ends_with_line(@script, opener.end, comment, result.end)
+  }
 
   token = Lexer { ..self, is_between_statements: true }.any_token_at(start)
-  if token.kind is :space | :comment | :client_comment | :terminator {
-    token
-  } else {
-    @any_token_at(start)
-  }
+  if token.is_gap() { token } else { @any_token_at(start) }
 }
 
 // Reads a token that may be the start of a client's command.
@@ -109,6 +127,9 @@ pub fn Lexer.any_token_at(self, start: Size) -> Token fails ScriptError {
   claim if succeeds { result.start == start and start < result.end <= @script.size }
   claim if succeeds and result.kind is :placeholder(name_start) { start < name_start < result.end }
   claim if succeeds { @is_whole(result) }
+
+  // Nothing inside a statement is a client's comment.
+  claim if succeeds and result.kind is :client_comment { @is_between_statements }
 
   // A terminator never takes just the start of an opener, which would turn what that opens to code.
   claim if succeeds and result.kind is :terminator { not @cuts_opener(start, result.end) }
