@@ -127,8 +127,15 @@ A table describes all this in `row_statements`, `end_line` and `client`, as in
 | | Strings and names | Comments | Blocks | Placeholders | Marker |
 |-|-|-|-|-|-|
 | `postgres` | `'…'` `E'…'` `"…"` `$tag$…$tag$` | `--`, nested `/* */`, and `/*+ */` is a hint | `( )`, `BEGIN ATOMIC` | `:a` | `$1` |
-| `mysql` | `'…'` `"…"` with backslashes, `` `…` `` | `-- ` `#` `/* */`, and `/*! */` is kept as code | None: use `DELIMITER` | `:a` | `?` |
-| `sqlite` | `'…'` `"…"` `` `…` `` `[…]` | `--` `/* */` | Triggers | `:a` `@a` `$a` `#a` | `?` |
+| `mysql` | `'…'` `"…"` with backslashes, `` `…` `` | `-- ` `#` `/* */`, and `--` between statements. `/*! */` is kept as code | None: use `DELIMITER` | `:a` | `?` |
+| `sqlite` | `'…'` `"…"` `` `…` `` `[…]` | `--` `/* */`, and `#` between statements | Triggers | `:a` `@a` `$a` `#a` | `?` |
+
+A **client's comment** only opens where a statement could start, even in mid-line, and runs to the next line
+feed. MySQL's is `--` with no space after it, and SQLite's is `#`. It's never in a statement's text, and inside
+a statement its opener is code, as in `1--1` and `SELECT #a`. A table describes one with a rule such as
+`:line_comment(LineComment { open: "#", only_between_statements: true })`.
+
+MySQL's `DELIMITER` line may end with the old terminator, after a space, as in `DELIMITER // ;`.
 
 To change a table, write `Dialect { ..dialect.postgres, marker: :question_mark }`. Or describe your
 own, from the rules that dialect.stet explains:
@@ -182,12 +189,15 @@ them beside `END IF` in every block that `END` closes.
 - A hint doesn't reach past a client's command, so put it after a line such as `\timing`.
 - An empty list is refused. `IN ()` isn't valid in most databases, and `NULL` in its place would make
   `NOT IN` match no row.
-- Named placeholders can't be mixed with positional markers, which would have no bindings.
+- Named placeholders can't be mixed with positional markers, which would have no bindings. Only markers of
+  the table's own form count as being there already. With `$1` markers, SQLite's `:a, ?` becomes `$1, ?`.
+- In Postgres, a column `begin` with the alias `atomic` opens a block, unless it's written with `AS`.
 - In Postgres, `xs[:n]` has a placeholder. For a slice, write `xs[: n]`.
 - In Postgres and MySQL, `LIMIT:n` has no placeholder. Write `LIMIT :n`.
 - A MySQL routine with no `DELIMITER` line is cut at each `;`, as MySQL's own client cuts it.
-- In MySQL, `--` before a control character that isn't a space opens no comment, though it does for
-  the server.
+- MySQL's `USE shop` needs its terminator, like any other statement.
+- Inside a MySQL statement, `--` before a control character that isn't a space opens no comment, though it
+  does for the server.
 - A placeholder inside `/*! … */` isn't rewritten, though the server runs that code. A marker there
   counts as one of the statement's.
 - In SQLite, it doesn't know Tcl's names, such as `$a::b` and `$a(x)`.
@@ -204,8 +214,11 @@ has been recognized. **Recognizing those is only tested**, so the proofs alone w
 missed. They also go by the table, and not by what a real database or its client does.
 
 **Strings and comments**
-- A quote or a comment is always recognized at its opener, unless that's inside a word, a string or
-  another comment. Where several rules fit, the longest opener wins, unless the terminator is as long.
+- A quote or a comment is always recognized at its opener, unless that starts inside a word, a string, another
+  comment or a terminator. Where several rules fit, the longest opener wins, unless the terminator is as long.
+- A terminator never ends a statement where an opener reaches past its end, if that opener starts where it
+  does or after the spaces that it starts with.
+- A client's comment is recognized in the same way where a statement could start, and never in a statement's code.
 - A quote runs to the first closer that isn't doubled or escaped, unless the string goes on in a later
   line. A tagged string runs to the first closer with its tag.
 - A line comment runs to its line's end, a flat comment to its first closer, and a nested one to the
@@ -219,7 +232,7 @@ missed. They also go by the table, and not by what a real database or its client
 - No code is lost. All that's left out is byte order marks, spaces, comments, terminators and
   terminator commands.
 - A statement starts at its first hint, or else at its code, and never with a byte order mark. A hint
-  counts if only spaces, comments and byte order marks come between it and the code.
+  counts if only spaces and comments come between it and the code, and none of those is a client's.
 - A statement ends with its last code before the first terminator that's outside every string, comment
   and block, or before the script's end.
 - A statement lists every placeholder that's recognized in it, with its name and place, and nothing else.
@@ -271,10 +284,12 @@ Nothing is proved about how long they take.
   as `GO`, or a marker such as `@p1`, is a whole word.
 - Whether a command takes rows when its line leaves a quote, a comment or a block open, or ends with
   the phrase, as `\copy t from stdin` does.
-- Which terminator a command sets, where on its line it ends, and when it's malformed.
+- Which terminator a command sets, where on its line it ends, and when it's malformed. That includes whether
+  the old terminator is part of it.
 - That a script gives the same statements with and without byte order marks between them.
 - Whether a string goes on in a later line, as Postgres's `E'…'` can.
-- How the inside of an executable comment is read, and which rule wins a tie.
+- How the inside of an executable comment is read, and which rule wins a tie. A tie is what makes SQLite's
+  `#a` a comment between statements, and MySQL's `-- ` the server's comment.
 - When a marker needs a space before it.
 - That ordinary SQL passes the check that `rewrite` makes of its own result.
 - Which `RewriteError` `bind` gives, and which name an error holds.
@@ -287,4 +302,4 @@ The tests in tests/ use examples, and two kinds of generated input:
 - Random tables and scripts, which a slow, separate splitter has to read the same way. It also
   says which statements `rewrite` has to accept, and where their markers are (tables.tests).
 
-test/large.stet runs scripts of several megabytes.
+example.tests tries the table `mine` above on generated blocks. test/large.stet runs scripts of several megabytes.

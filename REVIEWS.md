@@ -1,5 +1,8 @@
 # Reviews
 
+Each review describes the code at its own commit. Two of their bugs are still open, both MySQL's: a byte order
+mark straight after `DELIMITER`, and a terminator such as `__` next to a word.
+
 ## 2027-01-07, at 32e3bd1
 
 Here ⏎ is a line feed, and ‹BOM› is a byte order mark.

@@ -2,7 +2,7 @@
 // end.
 
 import splitter
-import splitter/dialect { Dialect, TagFrame, TaggedString, mysql, postgres }
+import splitter/dialect { Dialect, TagFrame, TaggedString, mysql, postgres, sqlite }
 
 const count = 200_000
 
@@ -16,6 +16,24 @@ fn main() {
 
   changes = splitter.split("DELIMITER //\na; b//\nDELIMITER ;\nc;\n".repeat(count), mysql)
   check(changes.size == 2 * count, "many changes of terminator")
+
+  ended = splitter.split("DELIMITER // ;\na; b//\nDELIMITER ; //\nc;\n".repeat(count), mysql)
+  check(
+    ended.size == 2 * count and ended.last()?.text == "c",
+    "many commands that end with the old terminator",
+  )
+
+  padded = splitter.split("DELIMITER //" + " ".repeat(10 * count) + "; a//", mysql)
+  check(padded.size == 1 and padded[0].text == "a", "an old terminator after many spaces")
+
+  oracle = Dialect { ..postgres, terminator: "\n/" }
+  kept_whole = splitter.split("a" + "\n/* b */".repeat(count) + " c\n/\nd", oracle)
+  check(kept_whole.size == 2, "many comments that start like the terminator")
+
+  for (open, table_of_client) in [("--", mysql), ("#", sqlite)] {
+    remarks = splitter.split("{open}it's;\na; {open}b; c\n".repeat(count), table_of_client)
+    check(remarks.size == count, "many of a client's comments")
+  }
 
   mark = "\u{feff}"
   joined = splitter.split(mark.repeat(count) + "DELIMITER;{mark}a;{mark}".repeat(count), mysql)

@@ -67,6 +67,16 @@ test "Postgres's rules and function bodies stay whole" {
   expect texts("BEGIN; {statement}; END;", postgres) == ["BEGIN", statement, "END"]
 }
 
+test "a column begin with the alias atomic opens a block, unless it's written with AS" {
+  expect split("SELECT begin atomic FROM t; a", postgres) fails ScriptError {
+    problem: :unclosed_block,
+    ..,
+  }
+
+  expect texts("SELECT begin AS atomic FROM t; a", postgres)
+    == ["SELECT begin AS atomic FROM t", "a"]
+}
+
 test "SQLite's triggers stay whole" {
   create = each("CREATE TRIGGER", "create temp trigger", "CREATE\n TEMPORARY /**/ TRIGGER")
   trigger = "{create} t AFTER INSERT ON a BEGIN UPDATE a SET end = begin; SELECT 1; -- c\nEND"

@@ -26,6 +26,10 @@ test "the keyword means nothing in a statement, a string or a comment" {
   expect texts("{statement}; z", mysql) == [statement, "z"]
 }
 
+test "USE needs its terminator, like any other statement" {
+  expect texts("USE shop\nSELECT 1;", mysql) == ["USE shop\nSELECT 1"]
+}
+
 test "a dialect without the command takes it for a statement" {
   expect texts("DELIMITER //\na; b", postgres) == ["DELIMITER //\na", "b"]
 }

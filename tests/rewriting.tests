@@ -152,4 +152,5 @@ test "a variable whose name only starts like a marker isn't one" {
 
 test "what isn't this driver's marker is ordinary code" {
   expect rewritten_text("doc ? :key AND a$1 = $ 1", postgres) == "doc ? $1 AND a$1 = $ 1"
+  expect rewritten_text(":a, ?", Dialect { ..sqlite, marker: :dollar_number }) == "$1, ?"
 }
