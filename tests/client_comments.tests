@@ -60,3 +60,8 @@ test "a caller can describe such a comment, which changes nothing inside a state
   expect only_statement("a :b{open}c, :d", dialect).rewrite().text
     == only_statement("a :b{open}c, :d", postgres).rewrite().text
 }
+
+test "an executable comment is inside its statement, even as its first code" {
+  expect placed("/*!50000 SELECT 1--1 */; b", mysql)
+    == [("/*!50000 SELECT 1--1 */", 1, 0), ("b", 1, 25)]
+}
