@@ -35,6 +35,9 @@ fn main() {
     check(remarks.size == count, "many of a client's comments")
   }
 
+  subtractions = splitter.split("/*! 1--1 */;\n".repeat(count), mysql)
+  check(subtractions.size == count, "many executable comments with dashes in them")
+
   mark = "\u{feff}"
   joined = splitter.split(mark.repeat(count) + "DELIMITER;{mark}a;{mark}".repeat(count), mysql)
   check(joined.size == count, "many joined files, with no spaces")

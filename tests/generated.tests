@@ -143,7 +143,8 @@ fn Writer.write(edit self, part: Part) {
     }
     :executable_comment(outer, inner, noises) => {
       enclosure = pick(inner, @syntax.strings + @syntax.comments)
-      @executable(outer, "{enclosure.around(joined(noises))} {@syntax.prefixes[0]}id")
+      openers = @syntax.client_comments.map(each => each.open).join(" ")
+      @executable(outer, "{enclosure.around(joined(noises))} {@syntax.prefixes[0]}id {openers}")
     }
     :scalar(choice) => @placeholder(choice, "id", [Binding { name: "id" }])
     :list(choice) => @placeholder(choice, "ids", [

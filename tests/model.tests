@@ -512,6 +512,15 @@ fn Model.starts_statement_with(self, phrase: Phrase, trailing: Str) -> Bool {
   })
 }
 
+fn Model.starts_code(self, at: Int) -> Bool {
+  not @has_winning_terminator(at) and match @best_rule(at) {
+    some(:line_comment(_)) => false
+    some(:block_comment(comment)) => comment.form is :executable
+    some(_) => true
+    none => not is_space(@byte(at))
+  }
+}
+
 fn Model.is_hint(self, piece: Piece) -> Bool {
   text = @text(piece.start, piece.end).lower_ascii()
   piece.role is :blank
@@ -554,8 +563,8 @@ pub fn read_all(script: Str, dialect: Dialect, is_dump: Bool) -> List<Dumped> fa
       continue
     }
 
-    var piece = Model { ..model, is_between: true }.any_piece(at)
-    if piece.role is :plain | :sealed | :placeholder(_) { piece = model.any_piece(at) }
+    between = Model { ..model, is_between: true }
+    piece = if between.starts_code(at) { model.any_piece(at) } else { between.any_piece(at) }
     if piece.role is :blank {
       passed.push(piece)
       at = piece.end
