@@ -105,18 +105,30 @@ pub fn Lexer.token_between_statements(self, start: Size) -> Token fails ScriptEr
   claim if succeeds { @is_whole(result) }
   claim if succeeds and not result.is_gap() { @any_token_at(start) returns same and same == result }
 
-  // A client's comment is never taken for code.
-  spec between = Lexer { ..self, is_between_statements: true }
-  claim if between.winning_opener(start) is some(opener)
-      and opener.rule is :line_comment(comment)
-      and comment.only_between_statements {
-    succeeds
-      and result.kind is :client_comment
-      and ends_with_line(@script, opener.end, comment, result.end)
+  // A client's comments count here, but not inside code such as an executable comment.
+  spec outside = Lexer { ..self, is_between_statements: true }
+  spec reader = if outside.starts_gap(start) { outside } else { self }
+  claim if reader.any_token_at(start) returns token { succeeds and result == token }
+  claim if reader.any_token_at(start) fails error { fails error }
+
+  between = Lexer { ..self, is_between_statements: true }
+  if between.terminator_wins_at(start) {
+    return Token { kind: :terminator, start, end: start + @terminator.size }
   }
 
-  token = Lexer { ..self, is_between_statements: true }.any_token_at(start)
-  if token.is_gap() { token } else { @any_token_at(start) }
+  match between.longest_opener(start) {
+    some(opener) if is_plain_comment(opener.rule) => between.opened_token(start, opener)
+    none if spaces.has(@script[start]) => Token {
+      kind: :space,
+      start,
+      end: between.space_end(start + 1),
+    }
+    else => @any_token_at(start)
+  }
+}
+
+fn is_plain_comment(rule: Rule) -> Bool {
+  rule is :line_comment(_) or (rule is :block_comment(comment) and comment.form is not :executable)
 }
 
 // Reads a token that may be the start of a client's command.
@@ -200,7 +212,9 @@ pub fn Lexer.any_token_at(self, start: Size) -> Token fails ScriptError {
       }
       :terminator => @script.bytes[start..result.end] == @terminator.bytes
       :word => @is_word(start, result.end) and not @terminator_wins_at(start)
-      :symbol => result.end == start + 1 and not @terminator_wins_at(start)
+      :symbol => result.end == start + 1
+        and not spaces.has(@script[start])
+        and not @terminator_wins_at(start)
       else => false
     }
   }
@@ -746,6 +760,19 @@ spec fn Lexer.cuts_opener(self, start: Int, end: Int) -> Bool {
     (every before in start..at { spaces.has(@script[before]) })
       and @longest_opener(at) is some(opener)
       and opener.end > end
+  }
+}
+
+// Whether a space, a terminator or a comment that isn't code starts here.
+spec fn Lexer.starts_gap(self, start: Size) -> Bool {
+  require start < @script.size
+
+  if @terminator_wins_at(start) { return true }
+  opener = @longest_opener(start) else return spaces.has(@script[start])
+  match opener.rule {
+    :line_comment(_) => true
+    :block_comment(comment) => comment.form is not :executable
+    :quote(_) | :tagged_string(_) | :placeholder(_) => false
   }
 }
 
