@@ -167,6 +167,8 @@ fn has_outside_parentheses(
     invariant not is_outside_parentheses(lexer, passed, phrase, source)
 
     token = lexer.token_at(at)
+
+    // This token is the next of them all, so the depth here is the one that the claim speaks of.
     prove all[..passed.size] == passed and all[passed.size] == token
     if depth == 0
         and phrase_end(lexer, token, phrase) is some(end)
