@@ -1,7 +1,9 @@
 # Notes
 
 ## Open questions about the spec
-None.
+- Should a byte order mark straight after `DELIMITER` count as a space, and should a terminator such as `__`
+  be found in `END__`? Neither does today, and REVIEWS.md calls both bugs. Mending them would change the
+  answers for scripts that the owner asked to keep as they are.
 
 ## Rules that must always hold
 1. A terminator inside a string, a comment or an open block never ends a statement.
