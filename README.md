@@ -201,6 +201,9 @@ them beside `END IF` in every block that `END` closes.
 - A placeholder inside `/*! … */` isn't rewritten, though the server runs that code. A marker there
   counts as one of the statement's.
 - In SQLite, it doesn't know Tcl's names, such as `$a::b` and `$a(x)`.
+- A byte order mark straight after `DELIMITER` hides the command.
+- A terminator such as `GO` or `__` is only found as a whole word, so `END__` doesn't end a statement.
+- Lines are counted by line feeds, so a carriage return alone counts as no line.
 - The terminator `GO` is found in `t.GO` and `@GO`. Use `"\nGO"` to avoid that.
 - A word straight after a dot is never a keyword, even in `1.END`. Write `1. END`.
 - A block's phrase or an executable comment's closer that's beyond ASCII, such as `⟧`, needs a space
