@@ -1,8 +1,8 @@
 // The comments that a database's client only finds where a statement could start.
 
 import ../dialect { Dialect, LineComment, mysql, postgres, sqlite }
-import ../splitter { ScriptError, split, split_dump }
-import ./helpers { only_statement, placed }
+import ../splitter { Binding, ScriptError, split, split_dump }
+import ./helpers { only_statement, placed, statements }
 
 const procedure = "CREATE PROCEDURE p() BEGIN SELECT 1; DELETE FROM t; END"
 
@@ -64,4 +64,12 @@ test "a caller can describe such a comment, which changes nothing inside a state
 test "an executable comment is inside its statement, even as its first code" {
   expect placed("/*!50000 SELECT 1--1 */; b", mysql)
     == [("/*!50000 SELECT 1--1 */", 1, 0), ("b", 1, 25)]
+}
+
+test "such comments mix with DELIMITER lines, a byte order mark and an executable comment" {
+  code = "/*!50003 a; 1--1 */"
+  script = "-----\nDELIMITER // ;\n\u{feff}{code} :x// --y\nDELIMITER ; //\nb"
+  expect placed(script, mysql) == [("{code} :x", 3, 24), ("b", 5, 68)]
+  rewritten = statements(script, mysql)[0].rewrite()
+  expect rewritten.text == "{code} ?" and rewritten.bindings == [Binding { name: "x" }]
 }
