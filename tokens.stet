@@ -1,7 +1,7 @@
 // Reads a script one token at a time. A whole string or comment is a single token, which is what
 // hides its contents from the rest of the package.
 
-part tokens/openers, tokens/runs, tokens/terminators
+part tokens/executable_comments, tokens/markers, tokens/openers, tokens/runs, tokens/terminators
 
 import unicode
 
@@ -52,78 +52,6 @@ pub data Lexer {
   client: read Client? = none,
   // Whether a statement could start here, so that a client's comments count.
   is_between_statements: Bool = false,
-}
-
-// Reads a token of a statement, where a client's command is refused if its mark is reserved.
-pub fn Lexer.token_at(self, start: Size) -> Token fails ScriptError {
-  require start < @script.size
-  claim never panics
-  claim terminates
-  claim if succeeds { result.start == start and start < result.end <= @script.size }
-  claim if succeeds and result.kind is :placeholder(name_start) { start < name_start < result.end }
-  claim if succeeds { @is_whole(result) }
-  claim if @any_token_at(start) fails error { fails error }
-  claim if @any_token_at(start) returns token {
-    if @has_reserved_mark() and @is_command_start(token) {
-      fails error and is_error_at(error, @script, start, :misplaced_command)
-    } else {
-      succeeds and result == token
-    }
-  }
-
-  token = @any_token_at(start)
-  if @client is some(client) and client.is_reserved and @starts_command(token) {
-    fail error_at(@script, start, :misplaced_command)
-  }
-
-  token
-}
-
-// Whether the token is code that starts with the client's mark.
-pub fn Lexer.starts_command(self, token: Token) -> Bool {
-  require token.start < @script.size
-  claim result == @is_command_start(token)
-
-  // This runs at each token, and the first byte nearly always rules the mark out.
-  @client is some(client)
-    and @script[token.start] == client.mark[0]
-    and token.kind is :symbol | :word | :placeholder(_)
-    and @script.bytes[token.start..].starts_with(client.mark)
-}
-
-// Reads a token where a statement could start. Code is read as the statement will read it.
-pub fn Lexer.token_between_statements(self, start: Size) -> Token fails ScriptError {
-  require start < @script.size
-  claim never panics
-  claim terminates
-  claim if succeeds { result.start == start and start < result.end <= @script.size }
-  claim if succeeds { @is_whole(result) }
-  claim if succeeds and not result.is_gap() { @any_token_at(start) returns same and same == result }
-
-  // A client's comments count here, but not inside code such as an executable comment.
-  spec outside = Lexer { ..self, is_between_statements: true }
-  spec reader = if outside.starts_gap(start) { outside } else { self }
-  claim if reader.any_token_at(start) returns token { succeeds and result == token }
-  claim if reader.any_token_at(start) fails error { fails error }
-
-  between = Lexer { ..self, is_between_statements: true }
-  if between.terminator_wins_at(start) {
-    return Token { kind: :terminator, start, end: start + @terminator.size }
-  }
-
-  match between.longest_opener(start) {
-    some(opener) if is_plain_comment(opener.rule) => between.opened_token(start, opener)
-    none if spaces.has(@script[start]) => Token {
-      kind: :space,
-      start,
-      end: between.space_end(start + 1),
-    }
-    else => @any_token_at(start)
-  }
-}
-
-fn is_plain_comment(rule: Rule) -> Bool {
-  rule is :line_comment(_) or (rule is :block_comment(comment) and comment.form is not :executable)
 }
 
 // Reads a token that may be the start of a client's command.
@@ -229,96 +157,139 @@ pub fn Lexer.any_token_at(self, start: Size) -> Token fails ScriptError {
   }
 }
 
-// Whether the server would find a positional marker in the token, once placeholders are rewritten.
-pub fn Lexer.holds_marker(self, token: Token) -> Bool {
-  require token.end <= @script.size
-  claim if token.kind is :symbol | :terminator {
-    result == any at in token.start..token.end { @is_marker_at(at) }
-  }
+// The opener that starts here, unless the terminator comes first.
+spec fn Lexer.winning_opener(self, start: Size) -> Opener? {
+  require start < @script.size
 
-  claim if token.kind is :executable_comment(has_marker) { result == has_marker }
-  claim if token.kind is not :symbol | :terminator | :executable_comment(_) { not result }
-
-  match token.kind {
-    // A terminator stays in its statement if a block is open.
-    :symbol | :terminator => @has_marker_between(token.start, token.end)
-    :executable_comment(has_marker) => has_marker
-    :space | :comment | :client_comment | :quoted | :placeholder(_) | :word => false
-  }
+  if @terminator_wins_at(start) { none } else { @longest_opener(start) }
 }
 
-// Where a server finds the markers in the text. It's none if something is left unclosed, or if a
-// marker is in an executable comment.
-pub fn Lexer.marker_starts(self) -> List<Size>? {
-  claim never panics
-  claim terminates
-  claim (result is not none) == @can_find_markers()
-  claim if result is some(starts) { starts == @markers_before(@script.size) }
+spec fn Lexer.tagged_closer(self, start: Int, inside: Int, string: TaggedString) -> [u8] {
+  require 0 <= start, inside <= @script.size
+  require start + string.open.before.size + string.open.after.size <= inside
 
-  var starts = List<Size>(), at = 0
-  while at < @script.size {
-    invariant starts == @markers_before(at)
-    invariant every token in @tokens(0, at) { token.kind is not :executable_comment(true) }
-    invariant @reaches(0, @script.size) == @reaches(at, @script.size)
-    invariant @tokens(0, @script.size) == @tokens(0, at) + @tokens(at, @script.size)
+  tag = @script.bytes[start + string.open.before.size..inside - string.open.after.size]
+  string.close.before.bytes + tag + string.close.after.bytes
+}
 
-    token = @token_at(at) catch _ { return none }
-    proof one_more_token(self, 0, token)
-    if token.kind is :executable_comment(true) { return none }
-    if token.kind is :terminator {
-      starts.append(@marker_starts_between(at, token.end))
-    } else if @holds_final_marker(token) {
-      starts.push(at)
+// Whether the token ends between two characters, and a placeholder's name starts between two.
+spec fn Lexer.is_whole(self, token: Token) -> Bool {
+  @script.bytes.is_boundary(token.end)
+    and if token.kind is :placeholder(name_start) {
+      @script.bytes.is_boundary(name_start)
+    } else {
+      true
     }
-
-    at = token.end
-  }
-
-  starts
 }
 
-// The server knows nothing of the terminator, so a marker counts anywhere in one.
-fn Lexer.marker_starts_between(self, start: Size, end: Size) -> List<Size> {
-  require start <= end <= @script.size
-  claim result == range_list(start, end).filter(at => @is_marker_at(at))
-
-  var starts = List<Size>()
-  for at in start..end {
-    if @has_marker_at(at) { starts.push(at) }
-  }
-
-  starts
-}
-
-fn Lexer.has_marker_between(self, start: Size, end: Size) -> Bool {
-  require end <= @script.size
-  claim result == any at in start..end { @is_marker_at(at) }
-
-  for at in start..end {
-    if @has_marker_at(at) { return true }
-  }
-
-  false
-}
-
-// A driver that takes ?1 also takes a bare question mark.
-fn Lexer.has_marker_at(self, at: Size) -> Bool {
-  require at < @script.size
-  claim result == @is_marker_at(at)
-
-  end = @mark_end(at, @marker.prefix) else return false
-  if @marker.prefix == "?" { return true }
-  has_number = @script.get(end) is some(next) and next.is_digit()
-  has_number and (@marker is not :at_p_number or @is_number(end))
-}
-
-// Whether the rest of a word is all digits. @p1_total is a variable, and not the marker @p1.
-fn Lexer.is_number(self, start: Size) -> Bool {
-  require start <= @script.size
+// Reads a token of a statement, where a client's command is refused if its mark is reserved.
+pub fn Lexer.token_at(self, start: Size) -> Token fails ScriptError {
+  require start < @script.size
   claim never panics
   claim terminates
+  claim if succeeds { result.start == start and start < result.end <= @script.size }
+  claim if succeeds and result.kind is :placeholder(name_start) { start < name_start < result.end }
+  claim if succeeds { @is_whole(result) }
+  claim if @any_token_at(start) fails error { fails error }
+  claim if @any_token_at(start) returns token {
+    if @has_reserved_mark() and @is_command_start(token) {
+      fails error and is_error_at(error, @script, start, :misplaced_command)
+    } else {
+      succeeds and result == token
+    }
+  }
 
-  @script.bytes[start..@word_end(start)].all(byte => byte.is_digit())
+  token = @any_token_at(start)
+  if @client is some(client) and client.is_reserved and @starts_command(token) {
+    fail error_at(@script, start, :misplaced_command)
+  }
+
+  token
+}
+
+pub spec fn Lexer.has_reserved_mark(self) -> Bool { @client is some(client) and client.is_reserved }
+
+// Whether a statement can start here.
+pub spec fn Lexer.has_code_at(self, at: Int) -> Bool {
+  0 <= at < @script.size
+    and @token_at(at) returns token
+    and token.kind is not :space | :comment | :terminator
+}
+
+pub spec fn Lexer.can_stop_at(self, at: Int) -> Bool {
+  at == @script.size
+    or (0 <= at < @script.size and @token_at(at) returns token and token.kind is :terminator)
+}
+
+// Reads a token where a statement could start. Code is read as the statement will read it.
+pub fn Lexer.token_between_statements(self, start: Size) -> Token fails ScriptError {
+  require start < @script.size
+  claim never panics
+  claim terminates
+  claim if succeeds { result.start == start and start < result.end <= @script.size }
+  claim if succeeds { @is_whole(result) }
+  claim if succeeds and not result.is_gap() { @any_token_at(start) returns same and same == result }
+
+  // A client's comments count here, but not inside code such as an executable comment.
+  spec outside = Lexer { ..self, is_between_statements: true }
+  spec reader = if outside.starts_gap(start) { outside } else { self }
+  claim if reader.any_token_at(start) returns token { succeeds and result == token }
+  claim if reader.any_token_at(start) fails error { fails error }
+
+  between = Lexer { ..self, is_between_statements: true }
+  if between.terminator_wins_at(start) {
+    return Token { kind: :terminator, start, end: start + @terminator.size }
+  }
+
+  match between.longest_opener(start) {
+    some(opener) if is_plain_comment(opener.rule) => between.opened_token(start, opener)
+    none if spaces.has(@script[start]) => Token {
+      kind: :space,
+      start,
+      end: between.space_end(start + 1),
+    }
+    else => @any_token_at(start)
+  }
+}
+
+// Whether a space, a terminator or a comment that isn't code starts here.
+spec fn Lexer.starts_gap(self, start: Size) -> Bool {
+  require start < @script.size
+
+  if @terminator_wins_at(start) { return true }
+  opener = @longest_opener(start) else return spaces.has(@script[start])
+  match opener.rule {
+    :line_comment(_) => true
+    :block_comment(comment) => comment.form is not :executable
+    :quote(_) | :tagged_string(_) | :placeholder(_) => false
+  }
+}
+
+fn is_plain_comment(rule: Rule) -> Bool {
+  rule is :line_comment(_) or (rule is :block_comment(comment) and comment.form is not :executable)
+}
+
+// Whether the token is code that starts with the client's mark.
+pub fn Lexer.starts_command(self, token: Token) -> Bool {
+  require token.start < @script.size
+  claim result == @is_command_start(token)
+
+  // This runs at each token, and the first byte nearly always rules the mark out.
+  @client is some(client)
+    and @script[token.start] == client.mark[0]
+    and token.kind is :symbol | :word | :placeholder(_)
+    and @script.bytes[token.start..].starts_with(client.mark)
+}
+
+pub spec fn Lexer.is_command_start(self, token: Token) -> Bool {
+  token.kind is not :space
+      | :comment
+      | :client_comment
+      | :quoted
+      | :executable_comment(_)
+      | :terminator
+    and @client is some(client)
+    and appears_at(@script, client.mark, token.start)
 }
 
 fn Lexer.opened_token(self, start: Size, opener: Opener) -> Token fails ScriptError {
@@ -363,51 +334,6 @@ fn Lexer.opened_token(self, start: Size, opener: Opener) -> Token fails ScriptEr
   }
 }
 
-fn Lexer.executable_comment(self, start: Size, inside: Size, comment: BlockComment) -> Token
-    fails ScriptError {
-  require start <= @script.size
-
-  var at = inside, has_marker = false
-  while at < @script.size {
-    invariant @executable_end(at, comment.close) == @executable_end(inside, comment.close)
-    invariant @has_marker_before_closer(inside, comment.close)
-      == (has_marker or @has_marker_before_closer(at, comment.close))
-
-    if @script.bytes[at..].starts_with(comment.close) {
-      return Token { kind: :executable_comment(has_marker), start, end: at + comment.close.size }
-    }
-
-    token = @inner_token_at(at)
-    if @holds_final_marker(token) { has_marker = true }
-    at = token.end
-  }
-
-  fail error_at(@script, start, :unclosed_comment)
-}
-
-// Reads a token inside an executable comment, where the terminator means nothing.
-fn Lexer.inner_token_at(self, start: Size) -> Token fails ScriptError {
-  require start < @script.size
-  claim never panics
-  claim terminates
-  claim if succeeds { result.start == start and start < result.end <= @script.size }
-
-  if @longest_opener(start) is some(opener) {
-    @opened_token(start, opener)
-  } else {
-    @plain_token(start)
-  }
-}
-
-// For code that goes to the server as it is, where a placeholder such as $1 is a marker.
-pub fn Lexer.holds_final_marker(self, token: Token) -> Bool {
-  require token.start < token.end <= @script.size
-  claim if token.kind is :placeholder(_) { result == @is_marker_at(token.start) }
-  claim if token.kind is not :placeholder(_) { result == @holds_marker(token) }
-
-  if token.kind is :placeholder(_) { @has_marker_at(token.start) } else { @holds_marker(token) }
-}
-
 pub fn Lexer.plain_token(self, start: Size) -> Token {
   require start < @script.size
 
@@ -447,125 +373,13 @@ fn Lexer.word_end(self, from: Size) -> Size {
   @script.size
 }
 
+spec fn Lexer.is_word(self, start: Int, end: Int) -> Bool {
+  0 <= start <= end <= @script.size and every at in start..end { is_word_byte(@script[at]) }
+}
+
 // A terminator such as $$ cuts a word short, as in END$$, but GO doesn't cut CARGO.
 fn Lexer.cuts_word(self, at: Size) -> Bool {
   require at < @script.size
 
   not is_ascii_name_byte(@script[at]) and (@has_terminator_at(at) or @has_wide_symbol_at(at))
-}
-
-pub spec fn Lexer.has_reserved_mark(self) -> Bool { @client is some(client) and client.is_reserved }
-
-pub spec fn Lexer.is_command_start(self, token: Token) -> Bool {
-  token.kind is not :space
-      | :comment
-      | :client_comment
-      | :quoted
-      | :executable_comment(_)
-      | :terminator
-    and @client is some(client)
-    and appears_at(@script, client.mark, token.start)
-}
-
-// Whether a statement can start here.
-pub spec fn Lexer.has_code_at(self, at: Int) -> Bool {
-  0 <= at < @script.size
-    and @token_at(at) returns token
-    and token.kind is not :space | :comment | :terminator
-}
-
-// Whether the whole text can be read, and has no marker in an executable comment.
-pub spec fn Lexer.can_find_markers(self) -> Bool {
-  @reaches(0, @script.size)
-    and every token in @tokens(0, @script.size) { token.kind is not :executable_comment(true) }
-}
-
-pub spec fn Lexer.markers_before(self, end: Int) -> [Int] {
-  @tokens(0, end).flat_map(token => @markers_in(token))
-}
-
-spec fn Lexer.markers_in(self, token: Token) -> [Int] {
-  require token.start < token.end <= @script.size
-
-  if token.kind is :terminator {
-    range_list(token.start, token.end).filter(at => @is_marker_at(at))
-  } else if @holds_final_marker(token) {
-    [token.start]
-  } else {
-    []
-  }
-}
-
-pub spec fn Lexer.can_stop_at(self, at: Int) -> Bool {
-  at == @script.size
-    or (0 <= at < @script.size and @token_at(at) returns token and token.kind is :terminator)
-}
-
-// Just after the first closer that comes between two inner tokens, if they can be read that far.
-spec fn Lexer.executable_end(self, at: Int, close: [u8]) -> Int? {
-  decreases max(@script.size - at, 0)
-
-  if at < 0 or at >= @script.size { return none }
-  if appears_at(@script, close, at) { return at + close.size }
-  if @inner_token_at(at) returns token { @executable_end(token.end, close) } else { none }
-}
-
-spec fn Lexer.has_marker_before_closer(self, at: Int, close: [u8]) -> Bool {
-  decreases max(@script.size - at, 0)
-
-  0 <= at < @script.size
-    and not appears_at(@script, close, at)
-    and @inner_token_at(at) returns token
-    and (@holds_final_marker(token) or @has_marker_before_closer(token.end, close))
-}
-
-spec fn Lexer.is_marker_at(self, at: Int) -> Bool {
-  has_number = @script.get(at + @marker.prefix.size) is some('0'..='9')
-  appears_in_any_case(@script, @marker.prefix, at) and match @marker {
-    :question_mark | :question_number => true
-    :dollar_number | :colon_number => has_number
-    :at_p_number => has_number and @is_number(at + 2)
-  }
-}
-
-// Whether the token ends between two characters, and a placeholder's name starts between two.
-spec fn Lexer.is_whole(self, token: Token) -> Bool {
-  @script.bytes.is_boundary(token.end)
-    and if token.kind is :placeholder(name_start) {
-      @script.bytes.is_boundary(name_start)
-    } else {
-      true
-    }
-}
-
-spec fn Lexer.is_word(self, start: Int, end: Int) -> Bool {
-  0 <= start <= end <= @script.size and every at in start..end { is_word_byte(@script[at]) }
-}
-
-spec fn Lexer.tagged_closer(self, start: Int, inside: Int, string: TaggedString) -> [u8] {
-  require 0 <= start, inside <= @script.size
-  require start + string.open.before.size + string.open.after.size <= inside
-
-  tag = @script.bytes[start + string.open.before.size..inside - string.open.after.size]
-  string.close.before.bytes + tag + string.close.after.bytes
-}
-
-// Whether a space, a terminator or a comment that isn't code starts here.
-spec fn Lexer.starts_gap(self, start: Size) -> Bool {
-  require start < @script.size
-
-  if @terminator_wins_at(start) { return true }
-  opener = @longest_opener(start) else return spaces.has(@script[start])
-  match opener.rule {
-    :line_comment(_) => true
-    :block_comment(comment) => comment.form is not :executable
-    :quote(_) | :tagged_string(_) | :placeholder(_) => false
-  }
-}
-
-// The opener that starts here, unless the terminator comes first.
-spec fn Lexer.winning_opener(self, start: Size) -> Opener? {
-  require start < @script.size
-
-  if @terminator_wins_at(start) { none } else { @longest_opener(start) }
 }
