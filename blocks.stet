@@ -25,7 +25,7 @@ pub fn Nesting.pass(edit self, lexer: Lexer, token: Token) -> Size fails ScriptE
   claim if (old self).starts_within(lexer.script) { @starts_within(lexer.script) }
 
   // Reading on from the result finds what reading from this token would.
-  spec goes_on = lexer.token_at(token.start) returns same
+  spec goes_on = lexer.token_in_statement(token.start) returns same
     and same == token
     and not token.is_blank()
     and not (token.kind is :terminator and (old self).is_empty())
@@ -65,7 +65,7 @@ pub fn first_stop(lexer: Lexer, blocks: [Block]) -> Size fails ScriptError {
   while at < lexer.script.size {
     invariant if whole returns stop { nesting.stop(lexer, at) returns later and later == stop }
 
-    token = lexer.token_at(at)
+    token = lexer.token_in_statement(at)
     if token.kind is :terminator and nesting.is_empty() { break }
     at = if token.is_blank() { token.end } else { nesting.pass(lexer, token) }
   }
@@ -136,7 +136,7 @@ pub spec fn stop_of(lexer: Lexer, blocks: [Block], at: Int, open: [OpenBlock]) -
     return lexer.script.size
   }
 
-  token = lexer.token_at(at)
+  token = lexer.token_in_statement(at)
   if token.kind is :terminator and open.is_empty() { return at }
   if token.kind is :space | :comment { return stop_of(lexer, blocks, token.end, open) }
   if open.last() is some(innermost)

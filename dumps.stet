@@ -83,7 +83,7 @@ fn statement_piece(
   claim if succeeds { lies_between(lexer.script, offset, result.1, result.0) }
 
   (statement, stop) = read_statement(lexer, rules, dialect.blocks, offset, first.start, line)
-  end = if stop < lexer.script.size { lexer.token_at(stop).end } else { stop }
+  end = if stop < lexer.script.size { lexer.token_in_statement(stop).end } else { stop }
   if not takes_rows(lexer, dialect.row_statements, first, stop) {
     return (:statement(statement, none), end)
   }
@@ -142,7 +142,7 @@ spec fn after_piece(lexer: Lexer, dialect: Dialect, offset: Int, code_start: Int
   claim if succeeds { code_start < result <= lexer.script.size }
 
   script = lexer.script
-  first = lexer.any_token_at(code_start)
+  first = lexer.token_ignoring_client(code_start)
   if lexer.client is some(client) and lexer.is_command_start(first) {
     parts = read_command_line(script, client, dialect.end_line, code_start)
     has_rows = command_takes_rows(lexer, dialect.blocks, client.row_commands, parts)
@@ -178,7 +178,7 @@ spec fn is_piece_at(
 ) -> Bool {
   script = lexer.script
   0 <= offset <= code_start < script.size
-    and lexer.any_token_at(code_start) returns first
+    and lexer.token_ignoring_client(code_start) returns first
     and match piece {
       :statement(statement, data_rows) => statement.offset == offset
         and holds_no_command(lexer, code_start, statement)
@@ -210,7 +210,7 @@ spec fn can_start_piece(lexer: Lexer, offset: Size, first: Token, line: Int) -> 
   offset <= first.start < lexer.script.size
     and lexer.script.bytes.is_boundary(offset)
     and lexer.script.bytes.is_boundary(first.start)
-    and lexer.any_token_at(first.start) returns token
+    and lexer.token_ignoring_client(first.start) returns token
     and token == first
     and first.kind is not :space | :comment | :terminator
     and line == line_at(lexer.script, offset)

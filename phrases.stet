@@ -40,7 +40,7 @@ pub fn phrase_end(lexer: Lexer, first: Token, phrase: Phrase) -> Size? fails Scr
   var at = first.end, end = first.end
   while not rest.is_empty() {
     if at >= lexer.script.size { return none }
-    token = lexer.token_at(at)
+    token = lexer.token_in_statement(at)
     proof runs_join(lexer, first.end, at, token.end)
     at = token.end
     if token.is_blank() { continue }

@@ -166,7 +166,7 @@ fn has_outside_parentheses(
     invariant depth == depth_after(lexer.script, passed)
     invariant not is_outside_parentheses(lexer, passed, phrase, source)
 
-    token = lexer.token_at(at)
+    token = lexer.token_in_statement(at)
 
     // This token is the next of them all, so the depth here is the one that the claim speaks of.
     prove all[..passed.size] == passed and all[passed.size] == token
@@ -193,13 +193,15 @@ fn can_end_phrase(lexer: Lexer, end: Size, source: Source) -> Bool {
   claim result == match source {
     :statement => true
     :argument(after) => (lexer.script.get(end) else after) is ' ' | '\t' | '\r' | '\n'
-      or (end < lexer.script.size and lexer.token_at(end) returns next and next.kind is :terminator)
+      or (end < lexer.script.size
+        and lexer.token_in_statement(end) returns next
+        and next.kind is :terminator)
   }
 
   :argument(after) = source else return true
   if end == lexer.script.size { return separators.has(after) }
   if separators.has(lexer.script[end]) { return true }
-  next = lexer.token_at(end) catch _ { return false }
+  next = lexer.token_in_statement(end) catch _ { return false }
   next.kind is :terminator
 }
 

@@ -101,7 +101,7 @@ pub fn split(script: Str, dialect: Dialect) -> List<Statement> fails ScriptError
     counted_to = at
     (statement, stop) = read_statement(lexer, rules, dialect.blocks, at, first.start, line)
     spec done = done + [Start { offset, code_start: first.start, latest: latest_of(lexer) }]
-    at = if stop < script.size { lexer.token_at(stop).end } else { stop }
+    at = if stop < script.size { lexer.token_in_statement(stop).end } else { stop }
     if takes_rows(lexer, dialect.row_statements, first, stop)
         and skip_gap(script, at, spaces) < script.size {
       fail error_at(script, statement.offset, :rows_follow)
@@ -129,7 +129,7 @@ spec fn starts_from(script: Str, dialect: Dialect, at: Int, latest: Change) -> [
   start = start_from(script, dialect, at, latest, none)
   if start.code_start == script.size { return [] }
   lexer = lexer_for(script, dialect, start.latest)
-  first = lexer.any_token_at(start.code_start)
+  first = lexer.token_ignoring_client(start.code_start)
   if lexer.is_command_start(first) { fail error_at(script, start.offset, :misplaced_command) }
   stop = stop_of(lexer, dialect.blocks, start.code_start, [])
   next = after_stop(lexer, stop)
@@ -145,7 +145,7 @@ spec fn starts_from(script: Str, dialect: Dialect, at: Int, latest: Change) -> [
 spec fn has_no_rows(script: Str, dialect: Dialect, start: Start) -> Bool {
   lexer = lexer_for(script, dialect, start.latest)
   0 <= start.code_start < script.size
-    and lexer.token_at(start.code_start) returns first
+    and lexer.token_in_statement(start.code_start) returns first
     and stop_of(lexer, dialect.blocks, start.code_start, []) returns stop
     and (takes_rows(lexer, dialect.row_statements, first, stop) returns false
       or is_all_gap(script, after_stop(lexer, stop), spaces))
@@ -276,7 +276,7 @@ proof fn hint_needs_code(
     if can_start_code(lexer, code_start) {
       start.code_start == code_start
         and start.latest == latest
-        and lexer.token_at(code_start) returns first
+        and lexer.token_in_statement(code_start) returns first
         and (start.offset == hint or lexer.is_command_start(first))
     } else {
       start_from(script, dialect, at, latest, other) returns same and same == start

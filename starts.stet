@@ -41,7 +41,7 @@ pub fn next_start(edit lexer: Lexer, dialect: Dialect, from: Size) -> Head? fail
         and head.offset == start.offset
         and script.bytes.is_boundary(start.offset)
         and script.bytes.is_boundary(start.code_start)
-        and lexer.any_token_at(start.code_start) returns token
+        and lexer.token_ignoring_client(start.code_start) returns token
         and token == head.first
       none => start.code_start == script.size
     }
@@ -121,7 +121,7 @@ pub spec fn start_from(script: Str, dialect: Dialect, at: Int, latest: Change, h
   claim if succeeds and result.code_start < script.size {
     lexer = lexer_for(script, dialect, result.latest)
     (result.offset == hint or not is_order_mark(script, result.offset))
-      and lexer.any_token_at(result.code_start) returns first
+      and lexer.token_ignoring_client(result.code_start) returns first
       and first.kind is not :space | :comment | :terminator
       and (result.offset == result.code_start or not lexer.is_command_start(first))
   }

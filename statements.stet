@@ -99,8 +99,8 @@ pub fn read_statement(
 
     invariant are_placeholders_of(placeholders, passed, lexer.script, offset)
     invariant are_placeholders_of(placeholders, kept, lexer.script, offset)
-    invariant has_markers == passed.any(token => lexer.holds_marker(token))
-    invariant has_markers == kept.any(token => lexer.holds_marker(token))
+    invariant has_markers == passed.any(token => lexer.holds_marker_before_rewriting(token))
+    invariant has_markers == kept.any(token => lexer.holds_marker_before_rewriting(token))
     invariant code_end == code_start or (kept.last() is some(last) and not last.is_blank())
     invariant at >= phrase_end or lexer.reaches(at, phrase_end)
 
@@ -109,7 +109,7 @@ pub fn read_statement(
     invariant if whole returns stop { rest returns later and later == stop }
     invariant if whole fails error { rest fails error }
 
-    token = lexer.token_at(at)
+    token = lexer.token_in_statement(at)
     proof if token.is_blank() { blanks_join(lexer, code_end, at, token.end) }
     proof one_more_token(lexer, code_start, token)
     if at >= phrase_end and not token.is_blank() {
@@ -122,7 +122,7 @@ pub fn read_statement(
       placeholders.push(Placeholder { name, start: at - offset, end: token.end - offset })
     }
 
-    if lexer.holds_marker(token) { has_markers = true }
+    if lexer.holds_marker_before_rewriting(token) { has_markers = true }
     at = token.end
     if not token.is_blank() { code_end = at }
   }
@@ -158,7 +158,7 @@ pub spec fn is_made_of_tokens(lexer: Lexer, code_start: Int, statement: Statemen
     and last.kind is not :space | :comment
     and (every each in statement.placeholders { is_token(lexer, offset, code_start, each) })
     and are_placeholders_of(statement.placeholders, tokens, lexer.script, offset)
-    and statement.has_markers == tokens.any(token => lexer.holds_marker(token))
+    and statement.has_markers == tokens.any(token => lexer.holds_marker_before_rewriting(token))
     and statement.rules.value == lexer.rules
     and statement.terminator == lexer.terminator
     and statement.marker == lexer.marker
@@ -192,7 +192,7 @@ spec fn is_token(lexer: Lexer, offset: Int, code_start: Int, placeholder: Placeh
   start = offset + placeholder.start
   0 <= start < lexer.script.size
     and lexer.reaches(code_start, start)
-    and lexer.token_at(start) returns token
+    and lexer.token_in_statement(start) returns token
     and token.kind is :placeholder(_)
     and token.end == offset + placeholder.end
 }

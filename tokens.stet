@@ -1,5 +1,9 @@
 // Reads a script one token at a time. A whole string or comment is a single token, which is what
 // hides its contents from the rest of the package.
+//
+// The database's client adds rules that depend on the place, so there are three ways to read one.
+// `token_ignoring_client` is the basic one. `token_in_statement` also refuses a client's command,
+// and `token_between_statements` also finds a client's comments.
 
 part tokens/executable_comments, tokens/markers, tokens/openers, tokens/runs, tokens/terminators
 
@@ -54,8 +58,8 @@ pub data Lexer {
   is_between_statements: Bool = false,
 }
 
-// Reads a token that may be the start of a client's command.
-pub fn Lexer.any_token_at(self, start: Size) -> Token fails ScriptError {
+// Reads a token, and takes the mark of a client's command for ordinary code.
+pub fn Lexer.token_ignoring_client(self, start: Size) -> Token fails ScriptError {
   require start < @script.size
   claim never panics
   claim terminates
@@ -183,15 +187,15 @@ spec fn Lexer.is_whole(self, token: Token) -> Bool {
 }
 
 // Reads a token of a statement, where a client's command is refused if its mark is reserved.
-pub fn Lexer.token_at(self, start: Size) -> Token fails ScriptError {
+pub fn Lexer.token_in_statement(self, start: Size) -> Token fails ScriptError {
   require start < @script.size
   claim never panics
   claim terminates
   claim if succeeds { result.start == start and start < result.end <= @script.size }
   claim if succeeds and result.kind is :placeholder(name_start) { start < name_start < result.end }
   claim if succeeds { @is_whole(result) }
-  claim if @any_token_at(start) fails error { fails error }
-  claim if @any_token_at(start) returns token {
+  claim if @token_ignoring_client(start) fails error { fails error }
+  claim if @token_ignoring_client(start) returns token {
     if @has_reserved_mark() and @is_command_start(token) {
       fails error and is_error_at(error, @script, start, :misplaced_command)
     } else {
@@ -199,7 +203,7 @@ pub fn Lexer.token_at(self, start: Size) -> Token fails ScriptError {
     }
   }
 
-  token = @any_token_at(start)
+  token = @token_ignoring_client(start)
   if @client is some(client) and client.is_reserved and @starts_command(token) {
     fail error_at(@script, start, :misplaced_command)
   }
@@ -212,13 +216,15 @@ pub spec fn Lexer.has_reserved_mark(self) -> Bool { @client is some(client) and 
 // Whether a statement can start here.
 pub spec fn Lexer.has_code_at(self, at: Int) -> Bool {
   0 <= at < @script.size
-    and @token_at(at) returns token
+    and @token_in_statement(at) returns token
     and token.kind is not :space | :comment | :terminator
 }
 
 pub spec fn Lexer.can_stop_at(self, at: Int) -> Bool {
   at == @script.size
-    or (0 <= at < @script.size and @token_at(at) returns token and token.kind is :terminator)
+    or (0 <= at < @script.size
+      and @token_in_statement(at) returns token
+      and token.kind is :terminator)
 }
 
 // Reads a token where a statement could start. Code is read as the statement will read it.
@@ -228,13 +234,15 @@ pub fn Lexer.token_between_statements(self, start: Size) -> Token fails ScriptEr
   claim terminates
   claim if succeeds { result.start == start and start < result.end <= @script.size }
   claim if succeeds { @is_whole(result) }
-  claim if succeeds and not result.is_gap() { @any_token_at(start) returns same and same == result }
+  claim if succeeds and not result.is_gap() {
+    @token_ignoring_client(start) returns same and same == result
+  }
 
   // A client's comments count here, but not inside code such as an executable comment.
   spec outside = Lexer { ..self, is_between_statements: true }
   spec reader = if outside.starts_gap(start) { outside } else { self }
-  claim if reader.any_token_at(start) returns token { succeeds and result == token }
-  claim if reader.any_token_at(start) fails error { fails error }
+  claim if reader.token_ignoring_client(start) returns token { succeeds and result == token }
+  claim if reader.token_ignoring_client(start) fails error { fails error }
 
   between = Lexer { ..self, is_between_statements: true }
   if between.terminator_wins_at(start) {
@@ -248,7 +256,7 @@ pub fn Lexer.token_between_statements(self, start: Size) -> Token fails ScriptEr
       start,
       end: between.space_end(start + 1),
     }
-    else => @any_token_at(start)
+    else => @token_ignoring_client(start)
   }
 }
 

@@ -16,8 +16,8 @@ fn Lexer.executable_comment(self, start: Size, inside: Size, comment: BlockComme
       return Token { kind: :executable_comment(has_marker), start, end: at + comment.close.size }
     }
 
-    token = @inner_token_at(at)
-    if @holds_final_marker(token) { has_marker = true }
+    token = @token_in_executable(at)
+    if @holds_marker_as_sent(token) { has_marker = true }
     at = token.end
   }
 
@@ -30,7 +30,7 @@ spec fn Lexer.executable_end(self, at: Int, close: [u8]) -> Int? {
 
   if at < 0 or at >= @script.size { return none }
   if appears_at(@script, close, at) { return at + close.size }
-  if @inner_token_at(at) returns token { @executable_end(token.end, close) } else { none }
+  if @token_in_executable(at) returns token { @executable_end(token.end, close) } else { none }
 }
 
 spec fn Lexer.has_marker_before_closer(self, at: Int, close: [u8]) -> Bool {
@@ -38,12 +38,12 @@ spec fn Lexer.has_marker_before_closer(self, at: Int, close: [u8]) -> Bool {
 
   0 <= at < @script.size
     and not appears_at(@script, close, at)
-    and @inner_token_at(at) returns token
-    and (@holds_final_marker(token) or @has_marker_before_closer(token.end, close))
+    and @token_in_executable(at) returns token
+    and (@holds_marker_as_sent(token) or @has_marker_before_closer(token.end, close))
 }
 
 // Reads a token inside an executable comment, where the terminator means nothing.
-fn Lexer.inner_token_at(self, start: Size) -> Token fails ScriptError {
+fn Lexer.token_in_executable(self, start: Size) -> Token fails ScriptError {
   require start < @script.size
   claim never panics
   claim terminates

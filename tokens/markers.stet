@@ -2,8 +2,9 @@
 
 part of tokens
 
-// Whether the server would find a positional marker in the token, once placeholders are rewritten.
-pub fn Lexer.holds_marker(self, token: Token) -> Bool {
+// Whether the token has a marker that rewriting would leave. A placeholder has none, even if it's
+// spelled like one, since it will be replaced.
+pub fn Lexer.holds_marker_before_rewriting(self, token: Token) -> Bool {
   require token.end <= @script.size
   claim if token.kind is :symbol | :terminator {
     result == any at in token.start..token.end { @is_marker_at(at) }
@@ -20,13 +21,18 @@ pub fn Lexer.holds_marker(self, token: Token) -> Bool {
   }
 }
 
-// For code that goes to the server as it is, where a placeholder such as $1 is a marker.
-pub fn Lexer.holds_final_marker(self, token: Token) -> Bool {
+// Whether the token has a marker if it goes to the server as it is. Then a placeholder that's
+// spelled like one, as SQLite's $1 may be, counts too.
+pub fn Lexer.holds_marker_as_sent(self, token: Token) -> Bool {
   require token.start < token.end <= @script.size
   claim if token.kind is :placeholder(_) { result == @is_marker_at(token.start) }
-  claim if token.kind is not :placeholder(_) { result == @holds_marker(token) }
+  claim if token.kind is not :placeholder(_) { result == @holds_marker_before_rewriting(token) }
 
-  if token.kind is :placeholder(_) { @has_marker_at(token.start) } else { @holds_marker(token) }
+  if token.kind is :placeholder(_) {
+    @has_marker_at(token.start)
+  } else {
+    @holds_marker_before_rewriting(token)
+  }
 }
 
 // Where a server finds the markers in the text. It's none if something is left unclosed, or if a
@@ -44,12 +50,12 @@ pub fn Lexer.marker_starts(self) -> List<Size>? {
     invariant @reaches(0, @script.size) == @reaches(at, @script.size)
     invariant @tokens(0, @script.size) == @tokens(0, at) + @tokens(at, @script.size)
 
-    token = @token_at(at) catch _ { return none }
+    token = @token_in_statement(at) catch _ { return none }
     proof one_more_token(self, 0, token)
     if token.kind is :executable_comment(true) { return none }
     if token.kind is :terminator {
       starts.append(@marker_starts_between(at, token.end))
-    } else if @holds_final_marker(token) {
+    } else if @holds_marker_as_sent(token) {
       starts.push(at)
     }
 
@@ -74,7 +80,7 @@ spec fn Lexer.markers_in(self, token: Token) -> [Int] {
 
   if token.kind is :terminator {
     range_list(token.start, token.end).filter(at => @is_marker_at(at))
-  } else if @holds_final_marker(token) {
+  } else if @holds_marker_as_sent(token) {
     [token.start]
   } else {
     []

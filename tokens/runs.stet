@@ -10,7 +10,7 @@ pub spec fn Lexer.reaches(self, from: Int, to: Int) -> Bool {
 
   from == to
     or (0 <= from < to <= @script.size
-      and @token_at(from) returns token
+      and @token_in_statement(from) returns token
       and from < token.end
       and @reaches(token.end, to))
 }
@@ -22,7 +22,7 @@ pub spec fn Lexer.is_blank_between(self, from: Int, to: Int) -> Bool {
 
   from == to
     or (0 <= from < to <= @script.size
-      and @token_at(from) returns token
+      and @token_in_statement(from) returns token
       and token.kind is :space | :comment
       and @is_blank_between(token.end, to))
 }
@@ -32,7 +32,7 @@ pub proof fn blanks_join(lexer: Lexer, from: Int, middle: Int, to: Int) {
   claim lexer.is_blank_between(from, to)
   decreases max(middle - from, 0)
 
-  if from != middle and lexer.token_at(from) returns token {
+  if from != middle and lexer.token_in_statement(from) returns token {
     blanks_join(lexer, token.end, middle, to)
   }
 }
@@ -47,7 +47,7 @@ pub spec fn Lexer.tokens(self, from: Int, to: Int) -> [Token] {
 
   decreases max(to - from, 0)
 
-  if 0 <= from < to <= @script.size and @token_at(from) returns token {
+  if 0 <= from < to <= @script.size and @token_in_statement(from) returns token {
     [token] + @tokens(token.end, to)
   } else {
     []
@@ -56,12 +56,12 @@ pub spec fn Lexer.tokens(self, from: Int, to: Int) -> [Token] {
 
 pub proof fn one_more_token(lexer: Lexer, from: Int, token: Token) {
   require token.start < lexer.script.size, lexer.reaches(from, token.start)
-  require lexer.token_at(token.start) returns same and same == token
+  require lexer.token_in_statement(token.start) returns same and same == token
   claim lexer.reaches(from, token.end)
   claim lexer.tokens(from, token.end) == lexer.tokens(from, token.start) + [token]
   decreases max(token.start - from, 0)
 
-  if from != token.start and lexer.token_at(from) returns first {
+  if from != token.start and lexer.token_in_statement(from) returns first {
     one_more_token(lexer, first.end, token)
   }
 }
@@ -72,7 +72,7 @@ pub proof fn runs_join(lexer: Lexer, from: Int, middle: Int, to: Int) {
   claim lexer.tokens(from, to) == lexer.tokens(from, middle) + lexer.tokens(middle, to)
   decreases max(middle - from, 0)
 
-  if from != middle and lexer.token_at(from) returns token {
+  if from != middle and lexer.token_in_statement(from) returns token {
     runs_join(lexer, token.end, middle, to)
   }
 }
@@ -87,7 +87,7 @@ pub proof fn stays_blank(lexer: Lexer, from: Int, blanks_start: Int, to: Int, bl
 
   decreases max(to - from, 0)
 
-  if blanks_start < to and lexer.token_at(from) returns token {
+  if blanks_start < to and lexer.token_in_statement(from) returns token {
     stays_blank(lexer, token.end, max(blanks_start, token.end), to, blanks_end)
   }
 }
