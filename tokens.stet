@@ -58,6 +58,9 @@ pub data Lexer {
   is_between_statements: Bool = false,
 }
 
+// What a token starts with, which decides how the rest of it is read.
+type Lead = terminator | opener(Opener) | space | plain
+
 // Reads a token, and takes the mark of a client's command for ordinary code.
 pub fn Lexer.token_ignoring_client(self, start: Size) -> Token fails ScriptError {
   require start < @script.size
@@ -146,18 +149,27 @@ pub fn Lexer.token_ignoring_client(self, start: Size) -> Token fails ScriptError
     }
   }
 
-  if @terminator_wins_at(start) {
-    Token { kind: :terminator, start, end: start + @terminator.size }
-  } else if @longest_opener(start) is some(found) {
-    if found.rule is :block_comment(comment) and comment.form is :executable {
-      @executable_comment(start, found.end, comment)
+  @token_from(start, @lead_at(start))
+}
+
+inline fn Lexer.lead_at(self, start: Size) -> Lead {
+  require start < @script.size
+
+  if @terminator_wins_at(start) { return :terminator }
+  if @longest_opener(start) is some(opener) { return :opener(opener) }
+  if spaces.has(@script[start]) { :space } else { :plain }
+}
+
+inline fn Lexer.token_from(self, start: Size, lead: Lead) -> Token fails ScriptError {
+  match lead {
+    :terminator => Token { kind: :terminator, start, end: start + @terminator.size }
+    :opener(opener) => if opener.rule is :block_comment(comment) and comment.form is :executable {
+      @executable_comment(start, opener.end, comment)
     } else {
-      @opened_token(start, found)
+      @opened_token(start, opener)
     }
-  } else if spaces.has(@script[start]) {
-    Token { kind: :space, start, end: @space_end(start + 1) }
-  } else {
-    @plain_token(start)
+    :space => Token { kind: :space, start, end: @space_end(start + 1) }
+    :plain => @plain_token(start)
   }
 }
 
@@ -245,18 +257,16 @@ pub fn Lexer.token_between_statements(self, start: Size) -> Token fails ScriptEr
   claim if reader.token_ignoring_client(start) fails error { fails error }
 
   between = Lexer { ..self, is_between_statements: true }
-  if between.terminator_wins_at(start) {
-    return Token { kind: :terminator, start, end: start + @terminator.size }
-  }
+  lead = between.lead_at(start)
+  if lead.is_gap() { between.token_from(start, lead) } else { @token_ignoring_client(start) }
+}
 
-  match between.longest_opener(start) {
-    some(opener) if is_plain_comment(opener.rule) => between.opened_token(start, opener)
-    none if spaces.has(@script[start]) => Token {
-      kind: :space,
-      start,
-      end: between.space_end(start + 1),
-    }
-    else => @token_ignoring_client(start)
+fn Lead.is_gap(self) -> Bool {
+  match self {
+    :terminator | :space => true
+    :opener(opener) => opener.rule is :line_comment(_)
+      or (opener.rule is :block_comment(comment) and comment.form is not :executable)
+    :plain => false
   }
 }
 
@@ -271,10 +281,6 @@ spec fn Lexer.starts_gap(self, start: Size) -> Bool {
     :block_comment(comment) => comment.form is not :executable
     :quote(_) | :tagged_string(_) | :placeholder(_) => false
   }
-}
-
-fn is_plain_comment(rule: Rule) -> Bool {
-  rule is :line_comment(_) or (rule is :block_comment(comment) and comment.form is not :executable)
 }
 
 // Whether the token is code that starts with the client's mark.
