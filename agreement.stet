@@ -54,7 +54,7 @@ proof fn piece_agrees(
   require statement.offset == start.offset and is_from(script, statement)
   require is_made_of_tokens(lexer, start.code_start, statement)
   require ends_at_stop(lexer, dialect.blocks, start.code_start, statement)
-  require holds_no_command(lexer, start.code_start, statement)
+  require holds_no_client_command(lexer, start.code_start, statement)
     and has_no_rows(script, dialect, start)
   require is_piece_at(lexer, dialect, start.offset, start.code_start, piece)
 

@@ -49,8 +49,8 @@ pub fn split_dump(script: Str, dialect: Dialect) -> List<Piece> fails ScriptErro
     Head { offset, first } = next_start(edit lexer, dialect, at) else break
     line += count_line_breaks(script.bytes[counted_to..offset])
     counted_to = offset
-    (piece, end) = if dialect.client is some(client) and lexer.starts_command(first) {
-      command_piece(lexer, dialect, client, first, line)
+    (piece, end) = if dialect.client is some(client) and lexer.starts_client_command(first) {
+      client_command_piece(lexer, dialect, client, first, line)
     } else {
       statement_piece(lexer, dialect, rules, offset, first, line)
     }
@@ -72,7 +72,8 @@ fn statement_piece(
   first: Token,
   line: Int,
 ) -> (Piece, Size) fails ScriptError {
-  proved require can_start_piece(lexer, offset, first, line) and not lexer.is_command_start(first)
+  proved require can_start_piece(lexer, offset, first, line)
+    and not lexer.is_client_command_start(first)
   proved require rules.value == lexer.rules
   claim never panics
   claim terminates
@@ -84,7 +85,7 @@ fn statement_piece(
 
   (statement, stop) = read_statement(lexer, rules, dialect.blocks, offset, first.start, line)
   end = if stop < lexer.script.size { lexer.token_in_statement(stop).end } else { stop }
-  if not takes_rows(lexer, dialect.row_statements, first, stop) {
+  if not statement_takes_rows(lexer, dialect.row_statements, first, stop) {
     return (:statement(statement, none), end)
   }
 
@@ -92,14 +93,15 @@ fn statement_piece(
   (:statement(statement, data_rows), next)
 }
 
-fn command_piece(
+fn client_command_piece(
   lexer: Lexer,
   dialect: Dialect,
   client: Client,
   first: Token,
   line: Int,
 ) -> (Piece, Size) fails ScriptError {
-  proved require can_start_piece(lexer, first.start, first, line) and lexer.is_command_start(first)
+  proved require can_start_piece(lexer, first.start, first, line)
+    and lexer.is_client_command_start(first)
   proved require lexer.client == client
   claim never panics
   claim terminates
@@ -112,9 +114,9 @@ fn command_piece(
 
   claim if succeeds { lies_between(lexer.script, first.start, result.1, result.0) }
 
-  parts = read_command_line(lexer.script, client, dialect.end_line, first.start)
+  parts = read_client_line(lexer.script, client, dialect.end_line, first.start)
   command = ClientCommand { name: parts.name, argument: parts.argument, line, offset: first.start }
-  if not command_takes_rows(lexer, dialect.blocks, client.row_commands, parts) {
+  if not client_command_takes_rows(lexer, dialect.blocks, client.row_commands, parts) {
     return (:command(command, none), parts.end)
   }
 
@@ -143,14 +145,14 @@ spec fn after_piece(lexer: Lexer, dialect: Dialect, offset: Int, code_start: Int
 
   script = lexer.script
   first = lexer.token_ignoring_client(code_start)
-  if lexer.client is some(client) and lexer.is_command_start(first) {
-    parts = read_command_line(script, client, dialect.end_line, code_start)
-    has_rows = command_takes_rows(lexer, dialect.blocks, client.row_commands, parts)
+  if lexer.client is some(client) and lexer.is_client_command_start(first) {
+    parts = read_client_line(script, client, dialect.end_line, code_start)
+    has_rows = client_command_takes_rows(lexer, dialect.blocks, client.row_commands, parts)
     if has_rows { after_rows(script, dialect.end_line, offset, parts.end) } else { parts.end }
   } else {
     stop = stop_of(lexer, dialect.blocks, code_start, [])
     end = after_stop(lexer, stop)
-    has_rows = takes_rows(lexer, dialect.row_statements, first, stop)
+    has_rows = statement_takes_rows(lexer, dialect.row_statements, first, stop)
     if has_rows { after_rows(script, dialect.end_line, offset, end) } else { end }
   }
 }
@@ -181,24 +183,24 @@ spec fn is_piece_at(
     and lexer.token_ignoring_client(code_start) returns first
     and match piece {
       :statement(statement, data_rows) => statement.offset == offset
-        and holds_no_command(lexer, code_start, statement)
+        and holds_no_client_command(lexer, code_start, statement)
         and is_from(script, statement)
         and is_made_of_tokens(lexer, code_start, statement)
         and ends_at_stop(lexer, dialect.blocks, code_start, statement)
         and stop_of(lexer, dialect.blocks, code_start, []) returns stop
-        and takes_rows(lexer, dialect.row_statements, first, stop) returns has_rows
+        and statement_takes_rows(lexer, dialect.row_statements, first, stop) returns has_rows
         and if has_rows {
           are_rows_after(script, dialect.end_line, after_stop(lexer, stop), data_rows)
         } else {
           data_rows is none
         }
-      :command(command, data_rows) => lexer.is_command_start(first)
+      :command(command, data_rows) => lexer.is_client_command_start(first)
         and lexer.client is some(client)
         and command.offset == offset == code_start
         and command.line == line_at(script, offset)
-        and is_command_at(script, client, offset, command.name, command.argument)
-        and read_command_line(script, client, dialect.end_line, offset) returns parts
-        and if command_takes_rows(lexer, dialect.blocks, client.row_commands, parts) {
+        and is_client_command_at(script, client, offset, command.name, command.argument)
+        and read_client_line(script, client, dialect.end_line, offset) returns parts
+        and if client_command_takes_rows(lexer, dialect.blocks, client.row_commands, parts) {
           are_rows_after(script, dialect.end_line, parts.end, data_rows)
         } else {
           data_rows is none

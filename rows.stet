@@ -2,7 +2,7 @@
 // not code, and reads those rows.
 
 import ./blocks { first_stop, stop_of }
-import ./clients { CommandLine, separators }
+import ./client_commands { ClientLine, separators }
 import ./dialect { Block, Mark, Phrase, RowCommand, RowStatement }
 import ./phrases { phrase_end }
 import ./problems { ScriptError, count_line_breaks, error_at, line_at }
@@ -79,7 +79,7 @@ fn find_end_line(script: [u8], mark: Mark, start: Size) -> Size? {
 }
 
 // Whether the statement that runs from the given token to `stop` is one of these.
-pub fn takes_rows(lexer: Lexer, kinds: [RowStatement], first: Token, stop: Size) -> Bool
+pub fn statement_takes_rows(lexer: Lexer, kinds: [RowStatement], first: Token, stop: Size) -> Bool
     fails ScriptError {
   require first.start < first.end <= lexer.script.size and stop <= lexer.script.size
   claim never panics
@@ -101,11 +101,11 @@ pub fn takes_rows(lexer: Lexer, kinds: [RowStatement], first: Token, stop: Size)
 }
 
 // Whether the command is one of these. The lexer only gives the rules and the terminator.
-pub fn command_takes_rows(
+pub fn client_command_takes_rows(
   lexer: Lexer,
   blocks: [Block],
   kinds: [RowCommand],
-  command: CommandLine,
+  command: ClientLine,
 ) -> Bool {
   claim never panics
   claim terminates
@@ -135,7 +135,7 @@ fn has_before_stop(lexer: Lexer, blocks: [Block], phrase: Phrase, source: Source
   claim never panics
   claim terminates
 
-  // In a text that can be read, it searches the tokens that `takes_rows` would.
+  // In a text that can be read, it searches the tokens that `statement_takes_rows` would.
   claim if stop_of(lexer, blocks, 0, []) returns end
       and has_outside_parentheses(lexer, 0, end, phrase, source) returns _ {
     result == is_outside_parentheses(lexer, lexer.tokens(0, end), phrase, source)

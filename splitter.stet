@@ -8,24 +8,27 @@ must only panic explicitly
 part agreement, dumps
 
 import ./blocks { stop_of }
-import ./clients { is_command_at, read_command_line }
-import ./commands { Change }
+import ./client_commands { is_client_command_at, read_client_line }
+import ./terminator_commands { Change }
 import ./dialect { Client, Dialect, Mark, Rule }
 import ./problems { count_line_breaks, error_at, line_at }
-import ./rows { after_rows, are_rows_after, command_takes_rows, end_of_rows, read_rows, takes_rows }
+import ./rows {
+  after_rows, are_rows_after, client_command_takes_rows, end_of_rows, read_rows,
+  statement_takes_rows,
+}
 import ./starts {
   Head, Start, first_hint, first_lexer, opens_as_hint, latest_of, lexer_for, next_start, opening_of,
   start_from,
 }
 import ./statements {
-  end_of, ends_at_stop, holds_no_command, is_made_of_tokens, is_read_one_way, read_statement,
+  end_of, ends_at_stop, holds_no_client_command, is_made_of_tokens, is_read_one_way, read_statement,
 }
 import ./tokens { Lexer, Token }
 import ./words { is_all_gap, is_order_mark, line_end, skip_gap, spaces }
 
 pub type Statement = statements.Statement
 pub type Placeholder = statements.Placeholder
-pub type ClientCommand = clients.ClientCommand
+pub type ClientCommand = client_commands.ClientCommand
 pub type Rows = rows.Rows
 pub type Rewritten = statements.Rewritten
 pub type Binding = statements.Binding
@@ -54,8 +57,8 @@ pub fn split(script: Str, dialect: Dialect) -> List<Statement> fails ScriptError
   }
 
   // There's a statement wherever code starts, so none is lost. A script is refused if and only if
-  // reading it comes upon something unclosed, a malformed command, a client's command or rows of
-  // data, and the error is the first.
+  // reading it comes upon something unclosed, a malformed terminator command, a client's command or
+  // rows of data, and the error is the first.
   spec opening = opening_of(dialect)
   spec whole = starts_from(script, dialect, 0, opening)
   claim if whole returns starts { succeeds and are_read_from(script, dialect, starts, result) }
@@ -96,13 +99,13 @@ pub fn split(script: Str, dialect: Dialect) -> List<Statement> fails ScriptError
 
     Head { offset, first } = next_start(edit lexer, dialect, at) else break
     at = offset
-    if lexer.starts_command(first) { fail error_at(script, at, :misplaced_command) }
+    if lexer.starts_client_command(first) { fail error_at(script, at, :misplaced_command) }
     line += count_line_breaks(script.bytes[counted_to..at])
     counted_to = at
     (statement, stop) = read_statement(lexer, rules, dialect.blocks, at, first.start, line)
     spec done = done + [Start { offset, code_start: first.start, latest: latest_of(lexer) }]
     at = if stop < script.size { lexer.token_in_statement(stop).end } else { stop }
-    if takes_rows(lexer, dialect.row_statements, first, stop)
+    if statement_takes_rows(lexer, dialect.row_statements, first, stop)
         and skip_gap(script, at, spaces) < script.size {
       fail error_at(script, statement.offset, :rows_follow)
     }
@@ -130,10 +133,13 @@ spec fn starts_from(script: Str, dialect: Dialect, at: Int, latest: Change) -> [
   if start.code_start == script.size { return [] }
   lexer = lexer_for(script, dialect, start.latest)
   first = lexer.token_ignoring_client(start.code_start)
-  if lexer.is_command_start(first) { fail error_at(script, start.offset, :misplaced_command) }
+  if lexer.is_client_command_start(first) {
+    fail error_at(script, start.offset, :misplaced_command)
+  }
+
   stop = stop_of(lexer, dialect.blocks, start.code_start, [])
   next = after_stop(lexer, stop)
-  if takes_rows(lexer, dialect.row_statements, first, stop)
+  if statement_takes_rows(lexer, dialect.row_statements, first, stop)
       and not is_all_gap(script, next, spaces) {
     fail error_at(script, start.offset, :rows_follow)
   }
@@ -147,7 +153,7 @@ spec fn has_no_rows(script: Str, dialect: Dialect, start: Start) -> Bool {
   0 <= start.code_start < script.size
     and lexer.token_in_statement(start.code_start) returns first
     and stop_of(lexer, dialect.blocks, start.code_start, []) returns stop
-    and (takes_rows(lexer, dialect.row_statements, first, stop) returns false
+    and (statement_takes_rows(lexer, dialect.row_statements, first, stop) returns false
       or is_all_gap(script, after_stop(lexer, stop), spaces))
 }
 
@@ -162,7 +168,7 @@ spec fn are_read_from(script: Str, dialect: Dialect, starts: [Start], found: [St
     lexer = lexer_for(script, dialect, starts[i].latest)
     statement.offset == starts[i].offset
       and is_made_of_tokens(lexer, starts[i].code_start, statement)
-      and holds_no_command(lexer, starts[i].code_start, statement)
+      and holds_no_client_command(lexer, starts[i].code_start, statement)
       and ends_at_stop(lexer, dialect.blocks, starts[i].code_start, statement)
   }
 }
@@ -277,7 +283,7 @@ proof fn hint_needs_code(
       start.code_start == code_start
         and start.latest == latest
         and lexer.token_in_statement(code_start) returns first
-        and (start.offset == hint or lexer.is_command_start(first))
+        and (start.offset == hint or lexer.is_client_command_start(first))
     } else {
       start_from(script, dialect, at, latest, other) returns same and same == start
     }

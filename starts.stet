@@ -1,6 +1,6 @@
 // Passes over what comes between a script's statements and its client's commands.
 
-import ./commands { Change, read_command }
+import ./terminator_commands { Change, read_terminator_command }
 import ./dialect { Dialect, Mark }
 import ./problems { ScriptError }
 import ./tokens { Lexer, Token }
@@ -74,8 +74,8 @@ pub fn next_start(edit lexer: Lexer, dialect: Dialect, from: Size) -> Head? fail
       continue
     }
 
-    if lexer.starts_command(first) { return Head { offset: at, first } }
-    change = read_command(lexer, dialect.terminator_commands, first)
+    if lexer.starts_client_command(first) { return Head { offset: at, first } }
+    change = read_terminator_command(lexer, dialect.terminator_commands, first)
       else return Head { offset: hint else at, first }
     lexer.terminator = change.terminator
     lexer.origin = change.end
@@ -123,7 +123,7 @@ pub spec fn start_from(script: Str, dialect: Dialect, at: Int, latest: Change, h
     (result.offset == hint or not is_order_mark(script, result.offset))
       and lexer.token_ignoring_client(result.code_start) returns first
       and first.kind is not :space | :comment | :terminator
-      and (result.offset == result.code_start or not lexer.is_command_start(first))
+      and (result.offset == result.code_start or not lexer.is_client_command_start(first))
   }
 
   // Without hints, a statement starts with its code.
@@ -147,9 +147,9 @@ pub spec fn start_from(script: Str, dialect: Dialect, at: Int, latest: Change, h
     start_from(script, dialect, token.end, latest, first_hint(script, dialect, hint, token))
   } else if token.kind is :client_comment | :terminator {
     start_from(script, dialect, token.end, latest, none)
-  } else if lexer.is_command_start(token) {
+  } else if lexer.is_client_command_start(token) {
     Start { offset: at, code_start: at, latest }
-  } else if read_command(lexer, dialect.terminator_commands, token) is some(change) {
+  } else if read_terminator_command(lexer, dialect.terminator_commands, token) is some(change) {
     start_from(script, dialect, change.end, change, none)
   } else {
     Start { offset: hint else at, code_start: at, latest }

@@ -177,10 +177,11 @@ pub spec fn ends_at_stop(
     and lexer.can_stop_at(stop)
 }
 
-// Whether no command starts the statement's code, nor is anywhere in it if the mark is reserved.
-pub spec fn holds_no_command(lexer: Lexer, code_start: Int, statement: Statement) -> Bool {
+// Whether no client's command starts the statement's code, nor is anywhere in it if the mark is
+// reserved.
+pub spec fn holds_no_client_command(lexer: Lexer, code_start: Int, statement: Statement) -> Bool {
   every i, token in lexer.tokens(code_start, end_of(statement)) {
-    if i == 0 or lexer.has_reserved_mark() { not lexer.is_command_start(token) }
+    if i == 0 or lexer.has_reserved_mark() { not lexer.is_client_command_start(token) }
   }
 }
 

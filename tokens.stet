@@ -208,7 +208,7 @@ pub fn Lexer.token_in_statement(self, start: Size) -> Token fails ScriptError {
   claim if succeeds { @is_whole(result) }
   claim if @token_ignoring_client(start) fails error { fails error }
   claim if @token_ignoring_client(start) returns token {
-    if @has_reserved_mark() and @is_command_start(token) {
+    if @has_reserved_mark() and @is_client_command_start(token) {
       fails error and is_error_at(error, @script, start, :misplaced_command)
     } else {
       succeeds and result == token
@@ -216,7 +216,7 @@ pub fn Lexer.token_in_statement(self, start: Size) -> Token fails ScriptError {
   }
 
   token = @token_ignoring_client(start)
-  if @client is some(client) and client.is_reserved and @starts_command(token) {
+  if @client is some(client) and client.is_reserved and @starts_client_command(token) {
     fail error_at(@script, start, :misplaced_command)
   }
 
@@ -284,9 +284,9 @@ spec fn Lexer.starts_gap(self, start: Size) -> Bool {
 }
 
 // Whether the token is code that starts with the client's mark.
-pub fn Lexer.starts_command(self, token: Token) -> Bool {
+pub fn Lexer.starts_client_command(self, token: Token) -> Bool {
   require token.start < @script.size
-  claim result == @is_command_start(token)
+  claim result == @is_client_command_start(token)
 
   // This runs at each token, and the first byte nearly always rules the mark out.
   @client is some(client)
@@ -295,7 +295,7 @@ pub fn Lexer.starts_command(self, token: Token) -> Bool {
     and @script.bytes[token.start..].starts_with(client.mark)
 }
 
-pub spec fn Lexer.is_command_start(self, token: Token) -> Bool {
+pub spec fn Lexer.is_client_command_start(self, token: Token) -> Bool {
   token.kind is not :space
       | :comment
       | :client_comment

@@ -248,7 +248,7 @@ fn Writer.end_statement(edit self) {
 }
 
 fn Writer.change_terminator(edit self, new: Str, spelling: Spelling, ending: Ending, gap: Gap) {
-  command = @syntax.command else return
+  command = @syntax.terminator_command else return
   if @current is not none { return }
   @hint = none
   is_quoted = spelling is :quoted or new.has(' ') or new.bytes[1..].contains(@terminator)

@@ -402,8 +402,8 @@ fn Model.after_old_terminator(self, from: Int) -> Int? {
     .first_where(end => is_space(@byte(end)) or @has_order_mark(end))
 }
 
-// Follows the command that starts with the piece, if one does, and returns its end.
-fn Model.follow_command(edit self, first: Piece) -> Int? fails ScriptError {
+// Follows the terminator command that starts with the piece, if one does, and returns its end.
+fn Model.follow_terminator_command(edit self, first: Piece) -> Int? fails ScriptError {
   for command in copy @dialect.terminator_commands {
     (new, end) = @argument(command, @phrase_end(first, command.keyword) else continue)
     if new.is_empty() { fail @error(first.start, :malformed_command) }
@@ -580,7 +580,7 @@ pub fn read_all(script: Str, dialect: Dialect, is_dump: Bool) -> List<Dumped> fa
       (rows, next) = if takes_rows { model.rows(at, end) } else { (none, end) }
       found.push(:command(command, rows))
       at = next
-    } else if model.follow_command(piece) is some(end) {
+    } else if model.follow_terminator_command(piece) is some(end) {
       at = end
     } else {
       statement = model.with_hints(model.statement(at), blanks)

@@ -33,7 +33,7 @@ pub data Syntax {
   prefixes: List<Text>,
   blocks: List<(Text, Text)> = [],
   // Whether a line that changes the terminator is written `SET TERM new old` or `DELIMITER new`.
-  command: Command? = none,
+  terminator_command: CommandForm? = none,
   // Whether rows of data come after `COPY … FROM stdin;`.
   has_copy: Bool = false,
   client_mark: Text? = none,
@@ -41,7 +41,7 @@ pub data Syntax {
   is_numbered: Bool = false,
 }
 
-pub type Command = delimiter | set_term
+pub type CommandForm = delimiter | set_term
 
 fn doubled(open: Str, close: Str) -> Enclosure {
   Enclosure { open, close, escapes: [(close, close + close)] }
@@ -116,7 +116,7 @@ const mysql_syntax = Syntax {
     Enclosure { open: "/*M!100100 a; ", close: "*/" },
   ],
   prefixes: [":"],
-  command: :delimiter,
+  terminator_command: :delimiter,
   marker: "?",
 }
 
@@ -193,7 +193,7 @@ const made_up_syntax = Syntax {
   ],
   prefixes: ["&", "%%"],
   blocks: [("begin", "END"), ("CASE", "End (**) Case"), ("CASE", "END x"), ("< <", ">>")],
-  command: :set_term,
+  terminator_command: :set_term,
   marker: "@p",
   is_numbered: true,
 }
@@ -203,7 +203,7 @@ pub const syntaxes: List<Syntax> = [
   Syntax {
     ..postgres_syntax,
     dialect: Dialect { ..postgres, terminator_commands: mysql.terminator_commands },
-    command: :delimiter,
+    terminator_command: :delimiter,
   },
   mysql_syntax,
   sqlite_syntax,

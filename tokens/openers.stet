@@ -129,7 +129,8 @@ fn Lexer.name_start(self, start: Size, prefix: PlaceholderPrefix) -> Size? {
   }
 }
 
-// The byte just before the offset, unless it's the last of a terminator, a comment or a command.
+// The byte just before the offset, unless it's the last of a terminator, a comment or a terminator
+// command.
 pub fn Lexer.code_before(self, at: Size) -> u8? {
   require at <= @script.size
 

@@ -40,7 +40,10 @@ pub proof fn blanks_join(lexer: Lexer, from: Int, middle: Int, to: Int) {
 // The tokens that start before `to`, reading from `from`.
 pub spec fn Lexer.tokens(self, from: Int, to: Int) -> [Token] {
   claim every token in result { from <= token.start < token.end <= @script.size }
-  claim every token in result { not (@has_reserved_mark() and @is_command_start(token)) }
+  claim every token in result {
+    not (@has_reserved_mark() and @is_client_command_start(token))
+  }
+
   claim if @reaches(from, to) {
     every token in result { token.end <= to }
   }

@@ -1,3 +1,5 @@
+// The lines that change the terminator, such as DELIMITER and SET TERM.
+
 import ../dialect { Dialect, TerminatorCommand, mysql, postgres, sqlite }
 import ../splitter { ScriptError, split }
 import ./helpers { placed, texts }

@@ -1,4 +1,4 @@
-// Reads the lines that change the terminator.
+// Reads the lines that change the terminator, such as `DELIMITER //`.
 
 import ./dialect { Mark, Quote, TerminatorCommand }
 import ./enclosures { quote_end }
@@ -13,7 +13,7 @@ const spaces_in_line = ascii_set(" \t")
 pub data Change { terminator: Mark, end: Size }
 
 // Returns none if no command starts with the given token.
-pub fn read_command(lexer: Lexer, commands: [TerminatorCommand], first: Token) -> Change?
+pub fn read_terminator_command(lexer: Lexer, commands: [TerminatorCommand], first: Token) -> Change?
     fails ScriptError {
   require first.start < first.end <= lexer.script.size
   proved require lexer.script.bytes.is_boundary(first.end)

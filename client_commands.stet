@@ -1,4 +1,4 @@
-// Reads the commands that a script has for the database's own client.
+// Reads the commands that a script has for the database's own client, such as `\connect shop`.
 
 import ./dialect { Client, Mark }
 import ./problems { ScriptError, error_at, is_error_at }
@@ -18,7 +18,7 @@ pub data ClientCommand {
 }
 
 // A command, as parts of the script. It ends at a line feed or at the script's end.
-pub data CommandLine {
+pub data ClientLine {
   name: Str,
   argument: Str,
   // The byte that follows the argument. The script's end is taken for a line feed.
@@ -27,14 +27,14 @@ pub data CommandLine {
 }
 
 // Reads the command whose mark is at `offset`.
-pub fn read_command_line(script: Str, client: Client, end_line: Mark?, offset: Size) -> CommandLine
+pub fn read_client_line(script: Str, client: Client, end_line: Mark?, offset: Size) -> ClientLine
     fails ScriptError {
   from script
   require offset <= script.size and script.bytes[offset..].starts_with(client.mark)
   claim never panics
   claim terminates
   claim if succeeds {
-    is_command_at(script, client, offset, result.name, result.argument)
+    is_client_command_at(script, client, offset, result.name, result.argument)
       and result.end == line_end(script, offset + client.mark.size)
       and script.bytes.is_boundary(result.end)
   }
@@ -56,7 +56,7 @@ pub fn read_command_line(script: Str, client: Client, end_line: Mark?, offset: S
 
   argument = between(script, name_end, end).trim_chars(spaces)
   argument_end = script.bytes[..end].skip(name_end, spaces) + argument.size
-  CommandLine {
+  ClientLine {
     name: between(script, name_start, name_end),
     argument,
     after_argument: script.get(argument_end) else '\n',
@@ -65,7 +65,7 @@ pub fn read_command_line(script: Str, client: Client, end_line: Mark?, offset: S
 }
 
 // Whether the name and the argument are the rest of the line, after a mark at the offset.
-pub spec fn is_command_at(
+pub spec fn is_client_command_at(
   script: Str,
   client: Client,
   offset: Int,
