@@ -7,7 +7,7 @@ import ./dialect { Block, Mark, Phrase, RowCommand, RowStatement }
 import ./phrases { phrase_end }
 import ./problems { ScriptError, count_line_breaks, error_at, line_at }
 import ./tokens { Lexer, Token }
-import ./words { between, gap_end, is_all_gap, line_end, skip_gap, spaces }
+import ./words { between, line_end, padding_end, skip_padding, spaces }
 
 pub data Rows {
   // Just as the script has them, with their last line break and without the end line.
@@ -38,7 +38,7 @@ pub fn read_rows(script: Str, end_line: Mark?, offset: Size, line: Int, end: Siz
       and script.bytes.is_boundary(next)
   }
 
-  content = skip_gap(script, end, spaces)
+  content = skip_padding(script, end, spaces)
   if content == script.size { return (none, end) }
 
   // A terminator's last byte may be the line feed itself.
@@ -211,9 +211,9 @@ pub spec fn after_rows(script: Str, end_line: Mark?, offset: Int, end: Int) -> I
   require 0 <= offset < end <= script.size
   claim if succeeds { end <= result <= script.size }
 
-  if is_all_gap(script, end, spaces) { return end }
+  if padding_end(script, end, spaces) == script.size { return end }
   start = line_end(script, end - 1) + 1
-  if start > script.size or gap_end(script, end, spaces) < start {
+  if start > script.size or padding_end(script, end, spaces) < start {
     fail error_at(script, offset, :rows_follow)
   }
 
@@ -227,14 +227,14 @@ pub spec fn after_rows(script: Str, end_line: Mark?, offset: Int, end: Int) -> I
 // Whether the rows are every byte from the next line to the first end line, with only spaces before
 // them. There are none just if only spaces are left.
 pub spec fn are_rows_after(script: [u8], end_line: Mark?, end: Int, rows: Rows?) -> Bool {
-  found = rows else return is_all_gap(script, end, spaces)
+  found = rows else return padding_end(script, end, spaces) == script.size
   start = found.offset
   stop = end_of_rows(found)
   0 < end <= start <= stop <= script.size
-    and not is_all_gap(script, end, spaces)
+    and padding_end(script, end, spaces) < script.size
     and script[start - 1] == '\n'
     and (every at in end - 1..start - 1 { script[at] != '\n' })
-    and start <= gap_end(script, end, spaces)
+    and start <= padding_end(script, end, spaces)
     and found.text.bytes == script[start..stop]
     and found.line == line_at(script, start)
     and end_line is some(mark)

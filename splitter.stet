@@ -9,7 +9,6 @@ part agreement, dumps
 
 import ./blocks { stop_of }
 import ./client_commands { is_client_command_at, read_client_line }
-import ./terminator_commands { Change }
 import ./dialect { Client, Dialect, Mark, Rule }
 import ./problems { count_line_breaks, error_at, line_at }
 import ./rows {
@@ -17,14 +16,15 @@ import ./rows {
   statement_takes_rows,
 }
 import ./starts {
-  Head, Start, first_hint, first_lexer, opens_as_hint, latest_of, lexer_for, next_start, opening_of,
+  Head, Start, first_hint, first_lexer, latest_of, lexer_for, next_start, opening_of, opens_as_hint,
   start_from,
 }
 import ./statements {
   end_of, ends_at_stop, holds_no_client_command, is_made_of_tokens, is_read_one_way, read_statement,
 }
+import ./terminator_commands { Change }
 import ./tokens { Lexer, Token }
-import ./words { is_all_gap, is_order_mark, line_end, skip_gap, spaces }
+import ./words { is_order_mark, line_end, padding_end, skip_padding, spaces }
 
 pub type Statement = statements.Statement
 pub type Placeholder = statements.Placeholder
@@ -106,7 +106,7 @@ pub fn split(script: Str, dialect: Dialect) -> List<Statement> fails ScriptError
     spec done = done + [Start { offset, code_start: first.start, latest: latest_of(lexer) }]
     at = if stop < script.size { lexer.token_in_statement(stop).end } else { stop }
     if statement_takes_rows(lexer, dialect.row_statements, first, stop)
-        and skip_gap(script, at, spaces) < script.size {
+        and skip_padding(script, at, spaces) < script.size {
       fail error_at(script, statement.offset, :rows_follow)
     }
 
@@ -140,21 +140,21 @@ spec fn starts_from(script: Str, dialect: Dialect, at: Int, latest: Change) -> [
   stop = stop_of(lexer, dialect.blocks, start.code_start, [])
   next = after_stop(lexer, stop)
   if statement_takes_rows(lexer, dialect.row_statements, first, stop)
-      and not is_all_gap(script, next, spaces) {
+      and padding_end(script, next, spaces) < script.size {
     fail error_at(script, start.offset, :rows_follow)
   }
 
   [start] + starts_from(script, dialect, next, start.latest)
 }
 
-// Whether the statement either takes no rows, or has only spaces and marks after its terminator.
+// Whether the statement either takes no rows, or has only padding after its terminator.
 spec fn has_no_rows(script: Str, dialect: Dialect, start: Start) -> Bool {
   lexer = lexer_for(script, dialect, start.latest)
   0 <= start.code_start < script.size
     and lexer.token_in_statement(start.code_start) returns first
     and stop_of(lexer, dialect.blocks, start.code_start, []) returns stop
     and (statement_takes_rows(lexer, dialect.row_statements, first, stop) returns false
-      or is_all_gap(script, after_stop(lexer, stop), spaces))
+      or padding_end(script, after_stop(lexer, stop), spaces) == script.size)
 }
 
 // Just after the terminator that a statement stops at, if it has one.

@@ -1,8 +1,8 @@
 // Passes over what comes between a script's statements and its client's commands.
 
-import ./terminator_commands { Change, read_terminator_command }
 import ./dialect { Dialect, Mark }
 import ./problems { ScriptError }
+import ./terminator_commands { Change, read_terminator_command }
 import ./tokens { Lexer, Token }
 import ./words { appears_in_any_case, byte_order_mark, has_order_mark_at, is_order_mark }
 

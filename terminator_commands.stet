@@ -5,7 +5,7 @@ import ./enclosures { quote_end }
 import ./phrases { phrase_end }
 import ./problems { ScriptError, error_at }
 import ./tokens { Lexer, Token }
-import ./words { between, byte_order_mark, has_order_mark_at, line_ends, skip_gap, spaces }
+import ./words { between, byte_order_mark, has_order_mark_at, line_ends, skip_padding, spaces }
 
 const spaces_in_line = ascii_set(" \t")
 
@@ -55,7 +55,7 @@ fn read_argument(lexer: Lexer, command: TerminatorCommand, keyword_end: Size) ->
   claim if result is some(change) { lexer.script.bytes.is_boundary(change.end) }
 
   script = lexer.script.bytes
-  start = skip_gap(lexer.script, keyword_end, spaces_in_line)
+  start = skip_padding(lexer.script, keyword_end, spaces_in_line)
   if start == script.size { return none }
   argument = if lexer.longest_opener(start) is some(opener) and opener.rule is :quote(quote) {
     try quoted_argument(lexer.script, opener.end, quote)
@@ -69,7 +69,7 @@ fn read_argument(lexer: Lexer, command: TerminatorCommand, keyword_end: Size) ->
   }
 
   // The old terminator stands apart, as in `SET TERM ^ ;`, or is attached, as in `SET TERM ^;`.
-  after = skip_gap(lexer.script, argument.end, spaces_in_line)
+  after = skip_padding(lexer.script, argument.end, spaces_in_line)
   if after == script.size or not lexer.terminator_wins_at(after) { return none }
   Change { ..argument, end: after + lexer.terminator.size }
 }
@@ -85,7 +85,7 @@ fn old_terminator_end(lexer: Lexer, from: Size) -> Size? {
   if lexer.terminator.bytes.find_in(line_ends) is not none { return none }
 
   // The terminator, or a comment's opener, may start with some of the spaces.
-  places_end = min(skip_gap(lexer.script, from, spaces_in_line) + 1, script.size)
+  places_end = min(skip_padding(lexer.script, from, spaces_in_line) + 1, script.size)
   for at in from..places_end {
     if lexer.opens_comment_between_statements(at) { return none }
   }

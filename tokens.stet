@@ -38,7 +38,7 @@ pub data Token { kind: Kind, start: Size, end: Size }
 // Whether the token means nothing to the server.
 pub fn Token.is_blank(self) -> Bool { @kind is :space | :comment }
 
-// Whether the token is passed over where a statement could start.
+// Whether the token can be part of the gap between two statements, and so is passed over there.
 pub fn Token.is_gap(self) -> Bool {
   claim result == (@kind is :space | :comment | :client_comment | :terminator)
 

@@ -28,26 +28,25 @@ pub fn has_order_mark_at(script: [u8], at: Size) -> Bool {
   script[at..].starts_with(byte_order_mark)
 }
 
-// Returns where a run of these spaces ends. Between statements, a byte order mark counts as one.
-pub fn skip_gap(script: Str, from: Size, gap: AsciiSet) -> Size {
+// Returns where the padding ends. That's any run of the given spaces and byte order marks.
+pub fn skip_padding(script: Str, from: Size, allowed: AsciiSet) -> Size {
   require from <= script.size
   claim never panics
   claim terminates
-  claim from <= result <= script.size and (result == script.size) == is_all_gap(script, from, gap)
-  claim result == gap_end(script, from, gap)
-  claim every at in from..result { gap.has(script[at]) or script[at] >= 128 }
+  claim from <= result <= script.size
+  claim result == padding_end(script, from, allowed)
+  claim every at in from..result { allowed.has(script[at]) or script[at] >= 128 }
   claim if script.bytes.is_boundary(from) { script.bytes.is_boundary(result) }
 
   var at = from
   while at < script.size {
-    invariant is_all_gap(script, at, gap) == is_all_gap(script, from, gap)
-    invariant gap_end(script, at, gap) == gap_end(script, from, gap)
+    invariant padding_end(script, at, allowed) == padding_end(script, from, allowed)
     invariant if script.bytes.is_boundary(from) { script.bytes.is_boundary(at) }
 
     if has_order_mark_at(script, at) {
       proof utf8_match(script, byte_order_mark, at)
       at += byte_order_mark.size
-    } else if gap.has(script[at]) {
+    } else if allowed.has(script[at]) {
       at += 1
     } else {
       break
@@ -57,22 +56,14 @@ pub fn skip_gap(script: Str, from: Size, gap: AsciiSet) -> Size {
   at
 }
 
-// Whether the script has nothing but these spaces and byte order marks from `at` on.
-pub spec fn is_all_gap(script: [u8], at: Int, gap: AsciiSet) -> Bool {
-  decreases max(script.size - at, 0)
-
-  if at < 0 or at >= script.size { return true }
-  if is_order_mark(script, at) { return is_all_gap(script, at + 3, gap) }
-  gap.has(script[at]) and is_all_gap(script, at + 1, gap)
-}
-
 // Where the first byte from `at` on is that's neither one of these spaces nor in a byte order mark.
-pub spec fn gap_end(script: [u8], at: Int, gap: AsciiSet) -> Int {
+pub spec fn padding_end(script: [u8], at: Int, allowed: AsciiSet) -> Int {
+  claim if at <= script.size { at <= result <= script.size }
   decreases max(script.size - at, 0)
 
   if at < 0 or at >= script.size { return at }
-  if is_order_mark(script, at) { return gap_end(script, at + 3, gap) }
-  if gap.has(script[at]) { gap_end(script, at + 1, gap) } else { at }
+  if is_order_mark(script, at) { return padding_end(script, at + 3, allowed) }
+  if allowed.has(script[at]) { padding_end(script, at + 1, allowed) } else { at }
 }
 
 pub spec fn is_order_mark(script: [u8], at: Int) -> Bool {
