@@ -11,8 +11,8 @@ pub proof fn both_ways_agree(script: Str, dialect: Dialect) {
   }
 
   if split(script, dialect) returns found
-      and starts_from(script, dialect, 0, opening_of(dialect)) returns starts {
-    starts_agree(script, dialect, 0, opening_of(dialect))
+      and starts_from(script, dialect, 0, first_state(dialect)) returns starts {
+    starts_agree(script, dialect, 0, first_state(dialect))
     if split_dump(script, dialect) returns pieces {
       prove every i in 0..found.size {
         pieces[i] is :statement(same, none) and same == found[i]
@@ -23,19 +23,18 @@ pub proof fn both_ways_agree(script: Str, dialect: Dialect) {
   }
 }
 
-proof fn starts_agree(script: Str, dialect: Dialect, at: Int, latest: Change) {
+proof fn starts_agree(script: Str, dialect: Dialect, at: Int, state: LexerState) {
   require script.size <= Size.max_items()
-  claim if starts_from(script, dialect, at, latest) returns starts {
-    piece_starts_from(script, dialect, at, latest) returns same and same == starts
+  claim if starts_from(script, dialect, at, state) returns starts {
+    piece_starts_from(script, dialect, at, state) returns same and same == starts
   }
 
   decreases max(script.size - at, 0)
 
-  if start_from(script, dialect, at, latest, none) returns start
-      and start.code_start < script.size {
-    lexer = lexer_for(script, dialect, start.latest)
+  if start_from(script, dialect, at, state, none) returns start and start.code_start < script.size {
+    lexer = lexer_for(script, dialect, start.state)
     if stop_of(lexer, dialect.blocks, start.code_start, []) returns stop {
-      starts_agree(script, dialect, after_stop(lexer, stop), start.latest)
+      starts_agree(script, dialect, after_stop(lexer, stop), start.state)
     }
   }
 }
@@ -49,7 +48,7 @@ proof fn piece_agrees(
 ) {
   require script.size <= Size.max_items()
 
-  spec lexer = lexer_for(script, dialect, start.latest)
+  spec lexer = lexer_for(script, dialect, start.state)
 
   require statement.offset == start.offset and is_from(script, statement)
   require is_made_of_tokens(lexer, start.code_start, statement)

@@ -13,7 +13,7 @@ pub fn split_dump(script: Str, dialect: Dialect) -> List<Piece> fails ScriptErro
 
   // There's a piece wherever code or a command starts, so none is lost. A script is refused if and
   // only if reading it comes upon an error, and that error is the first.
-  spec whole = piece_starts_from(script, dialect, 0, opening_of(dialect))
+  spec whole = piece_starts_from(script, dialect, 0, first_state(dialect))
   claim if whole returns starts { succeeds and are_pieces_at(script, dialect, starts, result) }
   claim if whole fails error { fails error }
 
@@ -32,9 +32,9 @@ pub fn split_dump(script: Str, dialect: Dialect) -> List<Piece> fails ScriptErro
   var at = 0, line = 1, counted_to = 0
   spec var done: [Start] = []
   while at < script.size {
-    spec rest = piece_starts_from(script, dialect, at, latest_of(lexer))
+    spec rest = piece_starts_from(script, dialect, at, state_of(lexer))
 
-    invariant lexer == lexer_for(script, dialect, latest_of(lexer))
+    invariant lexer == lexer_for(script, dialect, state_of(lexer))
     invariant if whole returns starts { rest returns later and starts == done + later }
     invariant if whole fails error { rest fails error }
     invariant are_pieces_at(script, dialect, done, found)
@@ -55,7 +55,7 @@ pub fn split_dump(script: Str, dialect: Dialect) -> List<Piece> fails ScriptErro
       statement_piece(lexer, dialect, rules, offset, first, line)
     }
 
-    spec done = done + [Start { offset, code_start: first.start, latest: latest_of(lexer) }]
+    spec done = done + [Start { offset, code_start: first.start, state: state_of(lexer) }]
     found.push(piece)
     at = end
   }
@@ -125,16 +125,16 @@ fn client_command_piece(
 }
 
 // The starts of the pieces from `at` on.
-spec fn piece_starts_from(script: Str, dialect: Dialect, at: Int, latest: Change) -> [Start]
+spec fn piece_starts_from(script: Str, dialect: Dialect, at: Int, state: LexerState) -> [Start]
     fails ScriptError {
   require script.size <= Size.max_items()
   decreases max(script.size - at, 0)
 
-  start = start_from(script, dialect, at, latest, none)
+  start = start_from(script, dialect, at, state, none)
   if start.code_start == script.size { return [] }
   next =
-    after_piece(lexer_for(script, dialect, start.latest), dialect, start.offset, start.code_start)
-  [start] + piece_starts_from(script, dialect, next, start.latest)
+    after_piece(lexer_for(script, dialect, start.state), dialect, start.offset, start.code_start)
+  [start] + piece_starts_from(script, dialect, next, start.state)
 }
 
 // Where the script goes on, after the piece that starts at the offset and any rows that it takes.
@@ -160,7 +160,7 @@ spec fn after_piece(lexer: Lexer, dialect: Dialect, offset: Int, code_start: Int
 spec fn are_pieces_at(script: Str, dialect: Dialect, starts: [Start], found: [Piece]) -> Bool {
   found.size == starts.size and every i, piece in found {
     is_piece_at(
-      lexer_for(script, dialect, starts[i].latest),
+      lexer_for(script, dialect, starts[i].state),
       dialect,
       starts[i].offset,
       starts[i].code_start,

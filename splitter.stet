@@ -16,13 +16,12 @@ import ./rows {
   statement_takes_rows,
 }
 import ./starts {
-  Head, Start, first_hint, first_lexer, latest_of, lexer_for, next_start, opening_of, opens_as_hint,
-  start_from,
+  Head, LexerState, Start, first_hint, first_lexer, first_state, lexer_for, next_start,
+  opens_as_hint, start_from, state_of,
 }
 import ./statements {
   end_of, ends_at_stop, holds_no_client_command, is_made_of_tokens, is_read_one_way, read_statement,
 }
-import ./terminator_commands { Change }
 import ./tokens { Lexer, Token }
 import ./words { is_order_mark, line_end, padding_end, skip_padding, spaces }
 
@@ -59,8 +58,8 @@ pub fn split(script: Str, dialect: Dialect) -> List<Statement> fails ScriptError
   // There's a statement wherever code starts, so none is lost. A script is refused if and only if
   // reading it comes upon something unclosed, a malformed terminator command, a client's command or
   // rows of data, and the error is the first.
-  spec opening = opening_of(dialect)
-  spec whole = starts_from(script, dialect, 0, opening)
+  spec initial = first_state(dialect)
+  spec whole = starts_from(script, dialect, 0, initial)
   claim if whole returns starts { succeeds and are_read_from(script, dialect, starts, result) }
   claim if whole fails error { fails error }
 
@@ -73,9 +72,9 @@ pub fn split(script: Str, dialect: Dialect) -> List<Statement> fails ScriptError
   // Then all of them have to be readable, so no quote is unclosed, no code is lost or cut, and no
   // hint in front of code is dropped.
   claim if succeeds and dialect.terminator_commands.is_empty() {
-    keeps_all_code(lexer_for(script, dialect, opening), dialect.hint_openers, 0, result)
+    keeps_all_code(lexer_for(script, dialect, initial), dialect.hint_openers, 0, result)
   } by {
-    starts_keep_all_code(script, dialect, 0, opening, result)
+    starts_keep_all_code(script, dialect, 0, initial, result)
   }
 
   var lexer = first_lexer(script, dialect)
@@ -84,10 +83,10 @@ pub fn split(script: Str, dialect: Dialect) -> List<Statement> fails ScriptError
   var at = 0, line = 1, counted_to = 0
   spec var done: [Start] = []
   while at < script.size {
-    spec latest = latest_of(lexer)
-    spec rest = starts_from(script, dialect, at, latest)
+    spec state = state_of(lexer)
+    spec rest = starts_from(script, dialect, at, state)
 
-    invariant lexer == lexer_for(script, dialect, latest)
+    invariant lexer == lexer_for(script, dialect, state)
     invariant if whole returns starts { rest returns later and starts == done + later }
     invariant if whole fails error { rest fails error }
     invariant are_read_from(script, dialect, done, found)
@@ -103,7 +102,7 @@ pub fn split(script: Str, dialect: Dialect) -> List<Statement> fails ScriptError
     line += count_line_breaks(script.bytes[counted_to..at])
     counted_to = at
     (statement, stop) = read_statement(lexer, rules, dialect.blocks, at, first.start, line)
-    spec done = done + [Start { offset, code_start: first.start, latest: latest_of(lexer) }]
+    spec done = done + [Start { offset, code_start: first.start, state: state_of(lexer) }]
     at = if stop < script.size { lexer.token_in_statement(stop).end } else { stop }
     if statement_takes_rows(lexer, dialect.row_statements, first, stop)
         and skip_padding(script, at, spaces) < script.size {
@@ -124,14 +123,14 @@ spec fn is_from(script: [u8], statement: Statement) -> Bool {
 }
 
 // The starts of the statements from `at` on.
-spec fn starts_from(script: Str, dialect: Dialect, at: Int, latest: Change) -> [Start]
+spec fn starts_from(script: Str, dialect: Dialect, at: Int, state: LexerState) -> [Start]
     fails ScriptError {
   require script.size <= Size.max_items()
   decreases max(script.size - at, 0)
 
-  start = start_from(script, dialect, at, latest, none)
+  start = start_from(script, dialect, at, state, none)
   if start.code_start == script.size { return [] }
-  lexer = lexer_for(script, dialect, start.latest)
+  lexer = lexer_for(script, dialect, start.state)
   first = lexer.token_ignoring_client(start.code_start)
   if lexer.is_client_command_start(first) {
     fail error_at(script, start.offset, :misplaced_command)
@@ -144,12 +143,12 @@ spec fn starts_from(script: Str, dialect: Dialect, at: Int, latest: Change) -> [
     fail error_at(script, start.offset, :rows_follow)
   }
 
-  [start] + starts_from(script, dialect, next, start.latest)
+  [start] + starts_from(script, dialect, next, start.state)
 }
 
 // Whether the statement either takes no rows, or has only padding after its terminator.
 spec fn has_no_rows(script: Str, dialect: Dialect, start: Start) -> Bool {
-  lexer = lexer_for(script, dialect, start.latest)
+  lexer = lexer_for(script, dialect, start.state)
   0 <= start.code_start < script.size
     and lexer.token_in_statement(start.code_start) returns first
     and stop_of(lexer, dialect.blocks, start.code_start, []) returns stop
@@ -165,7 +164,7 @@ spec fn after_stop(lexer: Lexer, stop: Int) -> Int {
 // Whether there's one statement for each start, and it's all of the code from there to its stop.
 spec fn are_read_from(script: Str, dialect: Dialect, starts: [Start], found: [Statement]) -> Bool {
   found.size == starts.size and every i, statement in found {
-    lexer = lexer_for(script, dialect, starts[i].latest)
+    lexer = lexer_for(script, dialect, starts[i].state)
     statement.offset == starts[i].offset
       and is_made_of_tokens(lexer, starts[i].code_start, statement)
       and holds_no_client_command(lexer, starts[i].code_start, statement)
@@ -233,36 +232,34 @@ proof fn starts_keep_all_code(
   script: Str,
   dialect: Dialect,
   at: Int,
-  latest: Change,
+  state: LexerState,
   found: [Statement],
 ) {
   require dialect.terminator_commands.is_empty(), 0 <= at <= script.size <= Size.max_items()
-  require starts_from(script, dialect, at, latest) returns starts
+  require starts_from(script, dialect, at, state) returns starts
     and are_read_from(script, dialect, starts, found)
-  claim keeps_all_code(lexer_for(script, dialect, latest), dialect.hint_openers, at, found)
+  claim keeps_all_code(lexer_for(script, dialect, state), dialect.hint_openers, at, found)
   decreases script.size - at
 
   if at == script.size { return }
-  lexer = lexer_for(script, dialect, latest)
+  lexer = lexer_for(script, dialect, state)
   if is_order_mark(script, at) {
-    starts_keep_all_code(script, dialect, at + 3, Change { ..latest, end: at + 3 }, found)
+    starts_keep_all_code(script, dialect, at + 3, LexerState { ..state, origin: at + 3 }, found)
     return
   }
 
   if lexer.token_between_statements(at) returns token and token.is_gap() {
     is_hint = opens_as_hint(script, dialect.hint_openers, token)
-    if is_hint {
-      hint_needs_code(script, dialect, token.end, latest, at, none)
-    }
+    if is_hint { hint_needs_code(script, dialect, token.end, state, at, none) }
 
     if not (is_hint and can_start_code(lexer, after_blanks(lexer, at))) {
-      starts_keep_all_code(script, dialect, token.end, latest, found)
+      starts_keep_all_code(script, dialect, token.end, state, found)
       return
     }
   }
 
   if stop_of(lexer, dialect.blocks, after_blanks(lexer, at), []) returns stop {
-    starts_keep_all_code(script, dialect, after_stop(lexer, stop), latest, found[1..])
+    starts_keep_all_code(script, dialect, after_stop(lexer, stop), state, found[1..])
   }
 }
 
@@ -271,21 +268,21 @@ proof fn hint_needs_code(
   script: Str,
   dialect: Dialect,
   at: Int,
-  latest: Change,
+  state: LexerState,
   hint: Size,
   other: Size?,
 ) {
   require dialect.terminator_commands.is_empty(), 0 <= at <= script.size <= Size.max_items()
-  claim if start_from(script, dialect, at, latest, hint) returns start {
-    lexer = lexer_for(script, dialect, latest)
+  claim if start_from(script, dialect, at, state, hint) returns start {
+    lexer = lexer_for(script, dialect, state)
     code_start = after_blanks(lexer, at)
     if can_start_code(lexer, code_start) {
       start.code_start == code_start
-        and start.latest == latest
+        and start.state == state
         and lexer.token_in_statement(code_start) returns first
         and (start.offset == hint or lexer.is_client_command_start(first))
     } else {
-      start_from(script, dialect, at, latest, other) returns same and same == start
+      start_from(script, dialect, at, state, other) returns same and same == start
     }
   }
 
@@ -293,13 +290,13 @@ proof fn hint_needs_code(
 
   if at < script.size
       and not is_order_mark(script, at)
-      and lexer_for(script, dialect, latest).token_between_statements(at) returns token
+      and lexer_for(script, dialect, state).token_between_statements(at) returns token
       and token.kind is :space | :comment {
     hint_needs_code(
       script,
       dialect,
       token.end,
-      latest,
+      state,
       hint,
       first_hint(script, dialect, other, token),
     )

@@ -2,12 +2,12 @@
 
 import ./dialect { Dialect, Mark }
 import ./problems { ScriptError }
-import ./terminator_commands { Change, read_terminator_command }
+import ./terminator_commands { read_terminator_command }
 import ./tokens { Lexer, Token }
 import ./words { appears_in_any_case, byte_order_mark, has_order_mark_at, is_order_mark }
 
 pub fn first_lexer(script: Str, dialect: Dialect) -> Lexer {
-  claim result == lexer_for(script, dialect, opening_of(dialect))
+  claim result == lexer_for(script, dialect, first_state(dialect))
 
   Lexer {
     script,
@@ -29,14 +29,14 @@ pub fn next_start(edit lexer: Lexer, dialect: Dialect, from: Size) -> Head? fail
   spec script = old lexer.script
   require from <= lexer.script.size
   proved require lexer.script.bytes.is_boundary(from)
-  proved require lexer == lexer_for(lexer.script, dialect, latest_of(lexer))
+  proved require lexer == lexer_for(lexer.script, dialect, state_of(lexer))
   claim never panics
   claim terminates
 
-  spec whole = start_from(script, dialect, from, latest_of(old lexer), none)
+  spec whole = start_from(script, dialect, from, state_of(old lexer), none)
   claim if whole fails error { fails error }
   claim if whole returns start {
-    succeeds and lexer == lexer_for(script, dialect, start.latest) and match result {
+    succeeds and lexer == lexer_for(script, dialect, start.state) and match result {
       some(head) => start.code_start < script.size
         and head.offset == start.offset
         and script.bytes.is_boundary(start.offset)
@@ -50,9 +50,9 @@ pub fn next_start(edit lexer: Lexer, dialect: Dialect, from: Size) -> Head? fail
   var at = from
   var hint: Size? = none
   while at < lexer.script.size {
-    spec rest = start_from(script, dialect, at, latest_of(lexer), hint)
+    spec rest = start_from(script, dialect, at, state_of(lexer), hint)
 
-    invariant lexer == lexer_for(script, dialect, latest_of(lexer))
+    invariant lexer == lexer_for(script, dialect, state_of(lexer))
     invariant if whole returns start { rest returns later and later == start }
     invariant if whole fails error { rest fails error }
     invariant at <= script.size and script.bytes.is_boundary(at)
@@ -100,15 +100,23 @@ pub spec fn opens_as_hint(script: [u8], openers: [Mark], token: Token) -> Bool {
   }
 }
 
-// Where a statement or a client's command starts, where its code does, the terminator that's in
-// force there, and where reading last began afresh.
-pub spec data Start { offset: Int, code_start: Int, latest: Change }
+// The fields of a lexer that change as a script is read. A terminator command sets both, and a byte
+// order mark moves the origin.
+pub spec data LexerState { terminator: Mark, origin: Size }
+
+// Where a statement or a client's command starts, where its code does, and the lexer's state there.
+pub spec data Start { offset: Int, code_start: Int, state: LexerState }
 
 // The first start from `at` on, or the script's end. Only byte order marks, spaces, comments,
 // terminators and the commands that change them are passed over. `hint` is where the first hint is
 // that only spaces and the server's comments have followed.
-pub spec fn start_from(script: Str, dialect: Dialect, at: Int, latest: Change, hint: Size?) -> Start
-    fails ScriptError {
+pub spec fn start_from(
+  script: Str,
+  dialect: Dialect,
+  at: Int,
+  state: LexerState,
+  hint: Size?,
+) -> Start fails ScriptError {
   require script.size <= Size.max_items()
   claim if succeeds {
     min(at, script.size) <= result.code_start and 0 <= result.code_start <= script.size
@@ -119,7 +127,7 @@ pub spec fn start_from(script: Str, dialect: Dialect, at: Int, latest: Change, h
   }
 
   claim if succeeds and result.code_start < script.size {
-    lexer = lexer_for(script, dialect, result.latest)
+    lexer = lexer_for(script, dialect, result.state)
     (result.offset == hint or not is_order_mark(script, result.offset))
       and lexer.token_ignoring_client(result.code_start) returns first
       and first.kind is not :space | :comment | :terminator
@@ -134,25 +142,26 @@ pub spec fn start_from(script: Str, dialect: Dialect, at: Int, latest: Change, h
   decreases max(script.size - at, 0)
 
   if at < 0 or at >= script.size {
-    return Start { offset: script.size, code_start: script.size, latest }
+    return Start { offset: script.size, code_start: script.size, state }
   }
 
   if is_order_mark(script, at) {
-    return start_from(script, dialect, at + 3, Change { ..latest, end: at + 3 }, none)
+    return start_from(script, dialect, at + 3, LexerState { ..state, origin: at + 3 }, none)
   }
 
-  lexer = lexer_for(script, dialect, latest)
+  lexer = lexer_for(script, dialect, state)
   token = lexer.token_between_statements(at)
   if token.kind is :space | :comment {
-    start_from(script, dialect, token.end, latest, first_hint(script, dialect, hint, token))
+    start_from(script, dialect, token.end, state, first_hint(script, dialect, hint, token))
   } else if token.kind is :client_comment | :terminator {
-    start_from(script, dialect, token.end, latest, none)
+    start_from(script, dialect, token.end, state, none)
   } else if lexer.is_client_command_start(token) {
-    Start { offset: at, code_start: at, latest }
+    Start { offset: at, code_start: at, state }
   } else if read_terminator_command(lexer, dialect.terminator_commands, token) is some(change) {
-    start_from(script, dialect, change.end, change, none)
+    changed = LexerState { terminator: change.terminator, origin: change.end }
+    start_from(script, dialect, change.end, changed, none)
   } else {
-    Start { offset: hint else at, code_start: at, latest }
+    Start { offset: hint else at, code_start: at, state }
   }
 }
 
@@ -164,22 +173,22 @@ pub spec fn first_hint(script: Str, dialect: Dialect, earlier: Size?, token: Tok
   }
 }
 
-pub spec fn opening_of(dialect: Dialect) -> Change {
-  Change { terminator: dialect.terminator, end: 0 }
+pub spec fn first_state(dialect: Dialect) -> LexerState {
+  LexerState { terminator: dialect.terminator, origin: 0 }
 }
 
-pub spec fn latest_of(lexer: Lexer) -> Change {
-  Change { terminator: lexer.terminator, end: lexer.origin }
+pub spec fn state_of(lexer: Lexer) -> LexerState {
+  LexerState { terminator: lexer.terminator, origin: lexer.origin }
 }
 
-pub spec fn lexer_for(script: Str, dialect: Dialect, latest: Change) -> Lexer {
+pub spec fn lexer_for(script: Str, dialect: Dialect, state: LexerState) -> Lexer {
   require script.size <= Size.max_items()
 
   Lexer {
     script,
     rules: dialect.rules,
-    terminator: latest.terminator,
-    origin: latest.end,
+    terminator: state.terminator,
+    origin: state.origin,
     marker: dialect.marker,
     client: dialect.client,
   }

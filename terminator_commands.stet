@@ -10,11 +10,14 @@ import ./words { between, byte_order_mark, has_order_mark_at, line_ends, skip_pa
 const spaces_in_line = ascii_set(" \t")
 
 // The new terminator, and where the command that sets it ends.
-pub data Change { terminator: Mark, end: Size }
+pub data TerminatorChange { terminator: Mark, end: Size }
 
 // Returns none if no command starts with the given token.
-pub fn read_terminator_command(lexer: Lexer, commands: [TerminatorCommand], first: Token) -> Change?
-    fails ScriptError {
+pub fn read_terminator_command(
+  lexer: Lexer,
+  commands: [TerminatorCommand],
+  first: Token,
+) -> TerminatorChange? fails ScriptError {
   require first.start < first.end <= lexer.script.size
   proved require lexer.script.bytes.is_boundary(first.end)
   claim never panics
@@ -48,7 +51,7 @@ pub fn read_terminator_command(lexer: Lexer, commands: [TerminatorCommand], firs
   none
 }
 
-fn read_argument(lexer: Lexer, command: TerminatorCommand, keyword_end: Size) -> Change? {
+fn read_argument(lexer: Lexer, command: TerminatorCommand, keyword_end: Size) -> TerminatorChange? {
   require keyword_end <= lexer.script.size
   proved require lexer.script.bytes.is_boundary(keyword_end)
   claim if result is some(change) { stays_on_line(lexer, keyword_end, change.end) }
@@ -65,13 +68,16 @@ fn read_argument(lexer: Lexer, command: TerminatorCommand, keyword_end: Size) ->
 
   if script[start..argument.end].find_in(line_ends) is not none { return none }
   if not command.is_terminated {
-    return Change { ..argument, end: old_terminator_end(lexer, argument.end) else argument.end }
+    return TerminatorChange {
+      ..argument,
+      end: old_terminator_end(lexer, argument.end) else argument.end,
+    }
   }
 
   // The old terminator stands apart, as in `SET TERM ^ ;`, or is attached, as in `SET TERM ^;`.
   after = skip_padding(lexer.script, argument.end, spaces_in_line)
   if after == script.size or not lexer.terminator_wins_at(after) { return none }
-  Change { ..argument, end: after + lexer.terminator.size }
+  TerminatorChange { ..argument, end: after + lexer.terminator.size }
 }
 
 // A command that needn't end with the old terminator still may, as in `DELIMITER // ;`.
@@ -102,16 +108,16 @@ fn old_terminator_end(lexer: Lexer, from: Size) -> Size? {
 }
 
 // MySQL's client reads `DELIMITER '//'` as `DELIMITER //`.
-fn quoted_argument(script: Str, inside: Size, quote: Quote) -> Change? {
+fn quoted_argument(script: Str, inside: Size, quote: Quote) -> TerminatorChange? {
   proved require script.bytes.is_boundary(inside)
   claim if result is some(change) { ends_within(script, inside, change) }
 
   end = try quote_end(script, inside, quote)
   proof utf8_match(script, quote.close, end - quote.close.size)
-  Change { terminator: try Mark.of(between(script, inside, end - quote.close.size)), end }
+  TerminatorChange { terminator: try Mark.of(between(script, inside, end - quote.close.size)), end }
 }
 
-fn bare_argument(lexer: Lexer, command: TerminatorCommand, start: Size) -> Change? {
+fn bare_argument(lexer: Lexer, command: TerminatorCommand, start: Size) -> TerminatorChange? {
   require start <= lexer.script.size
   proved require lexer.script.bytes.is_boundary(start)
   claim if result is some(change) { ends_within(lexer.script, start, change) }
@@ -138,10 +144,10 @@ fn bare_argument(lexer: Lexer, command: TerminatorCommand, start: Size) -> Chang
     end = token_end
   }
 
-  Change { terminator: try Mark.of(between(lexer.script, start, end)), end }
+  TerminatorChange { terminator: try Mark.of(between(lexer.script, start, end)), end }
 }
 
-spec fn ends_within(script: [u8], start: Int, change: Change) -> Bool {
+spec fn ends_within(script: [u8], start: Int, change: TerminatorChange) -> Bool {
   start <= change.end <= script.size and script.is_boundary(change.end)
 }
 
