@@ -2,7 +2,7 @@
 
 pub module
 
-// A piece of syntax, such as a quote mark or a terminator.
+// A bit of syntax, such as a quote mark or a terminator.
 pub type Mark = Text where not it.is_empty(), "can't be empty"
 
 // One or more keywords or symbols, such as "BEGIN ATOMIC". It matches whole words in either case,

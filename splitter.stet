@@ -115,7 +115,7 @@ pub fn split(script: Str, dialect: Dialect) -> List<Statement> fails ScriptError
   found
 }
 
-// Whether the statement is an exact piece of the script, and has the line that the piece starts on.
+// Whether the statement is an exact part of the script, and has the line that it starts on.
 spec fn is_from(script: [u8], statement: Statement) -> Bool {
   statement.offset < end_of(statement) <= script.size
     and statement.text.bytes == script[statement.offset..end_of(statement)]

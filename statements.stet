@@ -12,8 +12,8 @@ import ./words { between, is_word_byte }
 pub data Placeholder { name: Text, start: Size, end: Size }
 
 pub type Statement {
-  // From the first hint in front of the code, or else the first piece of code, to the last piece,
-  // without the terminator. Comments between them are kept.
+  // From the first hint in front of the code, or else the code's start, to the code's end, without
+  // the terminator. Comments between them are kept.
   pub readonly text: Text,
   // The line of the script that the text starts on, counting from 1.
   pub readonly line: Int,
@@ -44,8 +44,8 @@ spec fn are_whole(placeholders: [Placeholder], text: [u8], offset: Int) -> Bool 
   }
 }
 
-// Reads the statement whose text starts at `offset`, and whose first piece of code is at
-// `code_start`. Also returns where it stops, which is at its terminator or at the script's end.
+// Reads the statement whose text starts at `offset`, and whose code starts at `code_start`.
+// Also returns where it stops, which is at its terminator or at the script's end.
 pub fn read_statement(
   lexer: Lexer,
   rules: Frozen<List<Rule>>,

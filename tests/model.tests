@@ -18,7 +18,7 @@ pub type Dumped = statement(Modeled, Rows?) | command(ClientCommand, Rows?)
 
 type Role = blank | client_comment | terminator | plain | sealed | placeholder(Text)
 
-data Piece { role: Role, start: Size, end: Size, marker_count: Int = 0 }
+data Token { role: Role, start: Size, end: Size, marker_count: Int = 0 }
 
 type Model { script: Text, dialect: Dialect, last_restart: Int = 0, is_between: Bool = false }
 
@@ -179,31 +179,32 @@ fn Model.best_rule(self, at: Int) -> Rule? {
   @dialect.rules[try sizes.find_last_where(size => size > 0 and size == longest)]
 }
 
-fn Model.is_client_command(self, piece: Piece) -> Bool {
+fn Model.is_client_command(self, token: Token) -> Bool {
   client = @dialect.client else return false
-  piece.role is :plain | :placeholder(_) and @has(piece.start, client.mark)
+  token.role is :plain | :placeholder(_) and @has(token.start, client.mark)
 }
 
-fn Model.piece(self, start: Size) -> Piece fails ScriptError {
-  piece = @any_piece(start)
-  if @is_client_command(piece) and @dialect.client?.is_reserved == true {
+fn Model.token_in_statement(self, start: Size) -> Token fails ScriptError {
+  token = @token_ignoring_client(start)
+  if @is_client_command(token) and @dialect.client?.is_reserved == true {
     fail @error(start, :misplaced_command)
   }
 
-  piece
+  token
 }
 
-fn Model.any_piece(self, start: Size, is_inner: Bool = false) -> Piece fails ScriptError {
+fn Model.token_ignoring_client(self, start: Size, is_inner: Bool = false) -> Token
+    fails ScriptError {
   longest = @dialect.rules.map(rule => @opener_size(start, rule)).max() else 0
   if not is_inner and @has_winning_terminator(start) {
     end = start + @dialect.terminator.size
-    return Piece { role: :terminator, start, end, marker_count: @markers_in(start, end) }
+    return Token { role: :terminator, start, end, marker_count: @markers_in(start, end) }
   }
 
   if longest == 0 {
-    if is_space(@byte(start)) { return Piece { role: :blank, start, end: start + 1 } }
+    if is_space(@byte(start)) { return Token { role: :blank, start, end: start + 1 } }
     end = if is_letter(@byte(start)) { @word_end(start) } else { start + 1 }
-    return Piece { role: :plain, start, end, marker_count: @markers_in(start, start + 1) }
+    return Token { role: :plain, start, end, marker_count: @markers_in(start, start + 1) }
   }
 
   var end = start + longest
@@ -214,7 +215,7 @@ fn Model.any_piece(self, start: Size, is_inner: Bool = false) -> Piece fails Scr
         end = @next_part(end, quote) else break
       }
 
-      Piece { role: :sealed, start, end }
+      Token { role: :sealed, start, end }
     }
     :tagged_string(string) => {
       tag = @text(start + string.open.before.size, end - string.open.after.size)
@@ -224,19 +225,19 @@ fn Model.any_piece(self, start: Size, is_inner: Bool = false) -> Piece fails Scr
         end += 1
       }
 
-      Piece { role: :sealed, start, end: end + closer.size }
+      Token { role: :sealed, start, end: end + closer.size }
     }
     :line_comment(comment) => {
       line_ends = if comment.ends_at_return { "\r\n" } else { "\n" }
       while end < @script.size and not line_ends.bytes.has(@byte(end)) { end += 1 }
-      Piece {
+      Token {
         role: if comment.only_between_statements { :client_comment } else { :blank },
         start,
         end,
       }
     }
     :block_comment(comment) => @block_comment(start, comment, is_inner)
-    :placeholder(_) => Piece {
+    :placeholder(_) => Token {
       role: :placeholder(@text(end, @word_end(end))),
       start,
       end: @word_end(end),
@@ -258,13 +259,13 @@ fn Model.quoted_part_end(self, inside: Int, quote: Quote) -> Int? {
 
 fn Model.next_part(self, part_end: Int, quote: Quote) -> Int? {
   continuation = try quote.continuation
-  var at = part_end, gap = ""
-  while not (@has(at, continuation.open) and (gap.has('\n') or gap.has('\r'))) {
+  var at = part_end, passed = ""
+  while not (@has(at, continuation.open) and (passed.has('\n') or passed.has('\r'))) {
     if @has(at, continuation.line_comment) {
       at += continuation.line_comment.size
       while at < @script.size and @byte(at) is not '\n' | '\r' { at += 1 }
     } else if at < @script.size and is_space(@byte(at)) {
-      gap.add(@text(at, at + 1))
+      passed.add(@text(at, at + 1))
       at += 1
     } else {
       return none
@@ -274,7 +275,7 @@ fn Model.next_part(self, part_end: Int, quote: Quote) -> Int? {
   at + continuation.open.size
 }
 
-fn Model.block_comment(self, start: Size, comment: BlockComment, is_inner: Bool) -> Piece
+fn Model.block_comment(self, start: Size, comment: BlockComment, is_inner: Bool) -> Token
     fails ScriptError {
   var end = start + comment.open.size, marker_count = 0
   while not @has(end, comment.close) {
@@ -284,39 +285,42 @@ fn Model.block_comment(self, start: Size, comment: BlockComment, is_inner: Bool)
         fail @error(start, :unclosed_comment)
       }
     } else if comment.form is :executable and not is_inner {
-      piece = @any_piece(end, is_inner: true)
-      marker_count += piece.marker_count
-      end = piece.end
+      token = @token_ignoring_client(end, is_inner: true)
+      marker_count += token.marker_count
+      end = token.end
     } else {
       end += 1
     }
   }
 
   end += comment.close.size
-  if comment.form is not :executable { return Piece { role: :blank, start, end } }
+  if comment.form is not :executable { return Token { role: :blank, start, end } }
   if is_inner { marker_count = @markers_in(start + comment.open.size, end) }
-  Piece { role: :sealed, start, end, marker_count }
+  Token { role: :sealed, start, end, marker_count }
 }
 
-fn Model.phrase_end(self, first: Piece, phrase: Phrase) -> Int? fails ScriptError {
+fn Model.phrase_end(self, first: Token, phrase: Phrase) -> Int? fails ScriptError {
   var at = first.start, end = first.end, rest = phrase.lower_ascii()
   while not rest.is_empty() {
-    while at < @script.size and @piece(at).role is :blank { at = @piece(at).end }
+    while at < @script.size and @token_in_statement(at).role is :blank {
+      at = @token_in_statement(at).end
+    }
+
     if at == @script.size { return none }
-    piece = @piece(at)
-    if piece.role is not :plain | :terminator { return none }
-    after: Text = try rest.strip_prefix(@text(at, piece.end).lower_ascii())
-    if is_letter(@byte(piece.end - 1)) and is_letter(after.get(0) else ' ') { return none }
+    token = @token_in_statement(at)
+    if token.role is not :plain | :terminator { return none }
+    after: Text = try rest.strip_prefix(@text(at, token.end).lower_ascii())
+    if is_letter(@byte(token.end - 1)) and is_letter(after.get(0) else ' ') { return none }
     rest = after.trim()
-    at = piece.end
-    if piece.role is :plain { end = at }
+    at = token.end
+    if token.role is :plain { end = at }
   }
 
   is_word = first.role is :plain and is_letter(@byte(first.start))
   if is_word and @previous(first.start) is '.' | '@' { none } else { end }
 }
 
-fn Model.keyword_end(self, first: Piece, block: Block, phrases: [Phrase]) -> Int?
+fn Model.keyword_end(self, first: Token, block: Block, phrases: [Phrase]) -> Int?
     fails ScriptError {
   end = try phrases.filter_map(phrase => @phrase_end(first, phrase)).max()
   if block.lookalikes.filter_map(phrase => @phrase_end(first, phrase)).is_empty() {
@@ -327,17 +331,17 @@ fn Model.keyword_end(self, first: Piece, block: Block, phrases: [Phrase]) -> Int
 }
 
 fn Model.statement(self, offset: Size) -> Modeled fails ScriptError {
-  var pieces = List<Piece>(), open = List<(Block, Size)>()
+  var tokens = List<Token>(), open = List<(Block, Size)>()
   var at = offset, phrase_end = 0
   while at < @script.size {
-    piece = @piece(at)
-    if at >= phrase_end and piece.role is not :blank {
-      if piece.role is :terminator and open.is_empty() { break }
-      if open.last() is some((block, _)) and @keyword_end(piece, block, block.close) is some(end) {
+    token = @token_in_statement(at)
+    if at >= phrase_end and token.role is not :blank {
+      if token.role is :terminator and open.is_empty() { break }
+      if open.last() is some((block, _)) and @keyword_end(token, block, block.close) is some(end) {
         _ = open.pop()
         phrase_end = end
       } else {
-        ends = @dialect.blocks.map(block => @keyword_end(piece, block, block.open) else 0)
+        ends = @dialect.blocks.map(block => @keyword_end(token, block, block.open) else 0)
         phrase_end = ends.max() else 0
         if ends.find_last_where(end => end > 0 and end == phrase_end) is some(index) {
           open.push((@dialect.blocks[index], at))
@@ -345,20 +349,20 @@ fn Model.statement(self, offset: Size) -> Modeled fails ScriptError {
       }
     }
 
-    if piece.role is not :blank { pieces.push(piece) }
-    at = piece.end
+    if token.role is not :blank { tokens.push(token) }
+    at = token.end
   }
 
   if open.last() is some((_, opener)) { fail @error(opener, :unclosed_block) }
   Modeled {
-    text: @text(offset, pieces[pieces.size - 1].end),
+    text: @text(offset, tokens[tokens.size - 1].end),
     line: @line(offset),
     offset,
-    placeholders: pieces.filter_map(piece => {
-      :placeholder(name) = piece.role else return none
-      Placeholder { name, start: piece.start - offset, end: piece.end - offset }
+    placeholders: tokens.filter_map(token => {
+      :placeholder(name) = token.role else return none
+      Placeholder { name, start: token.start - offset, end: token.end - offset }
     }),
-    marker_count: pieces.sum(piece => piece.marker_count),
+    marker_count: tokens.sum(token => token.marker_count),
   }
 }
 
@@ -367,7 +371,7 @@ fn Model.argument(self, command: TerminatorCommand, keyword_end: Int) -> (Text, 
   start = @skip(keyword_end, " \t")
   var end = start, new = ""
   if @best_rule(start) is some(:quote(quote)) {
-    end = (@any_piece(start, is_inner: true) catch _ { return ("", start) }).end
+    end = (@token_ignoring_client(start, is_inner: true) catch _ { return ("", start) }).end
     new = @text(start + quote.open.size, end - quote.close.size)
   } else {
     while command.is_terminated and @has_terminator(end) { end += @dialect.terminator.size }
@@ -402,8 +406,8 @@ fn Model.after_old_terminator(self, from: Int) -> Int? {
     .first_where(end => is_space(@byte(end)) or @has_order_mark(end))
 }
 
-// Follows the terminator command that starts with the piece, if one does, and returns its end.
-fn Model.follow_terminator_command(edit self, first: Piece) -> Int? fails ScriptError {
+// Follows the terminator command that starts with the token, if one does, and returns its end.
+fn Model.follow_terminator_command(edit self, first: Token) -> Int? fails ScriptError {
   for command in copy @dialect.terminator_commands {
     (new, end) = @argument(command, @phrase_end(first, command.keyword) else continue)
     if new.is_empty() { fail @error(first.start, :malformed_command) }
@@ -416,31 +420,31 @@ fn Model.follow_terminator_command(edit self, first: Piece) -> Int? fails Script
   none
 }
 
-// Returns where the terminator ends, for the statement that starts with the piece, and whether that
+// Returns where the terminator ends, for the statement that starts with the token, and whether that
 // statement takes rows.
-fn Model.finish(self, first: Piece, code_end: Size) -> (Size, Bool) fails ScriptError {
-  var pieces: List<Piece> = [first]
-  while pieces[pieces.size - 1].end < @script.size {
-    last = pieces[pieces.size - 1]
+fn Model.finish(self, first: Token, code_end: Size) -> (Size, Bool) fails ScriptError {
+  var tokens: List<Token> = [first]
+  while tokens[tokens.size - 1].end < @script.size {
+    last = tokens[tokens.size - 1]
     if last.start >= code_end and last.role is :terminator { break }
-    pieces.push(@piece(last.end))
+    tokens.push(@token_in_statement(last.end))
   }
 
-  outside = @outside_parentheses(pieces.filter(each => each.start < code_end))
+  outside = @outside_parentheses(tokens.filter(each => each.start < code_end))
   takes_rows = @dialect.row_statements.any(kind => {
     @phrase_end(first, kind.keyword) is not none
-      and outside.any(piece => @phrase_end(piece, kind.phrase) is not none)
+      and outside.any(token => @phrase_end(token, kind.phrase) is not none)
   })
 
-  (pieces[pieces.size - 1].end, takes_rows)
+  (tokens[tokens.size - 1].end, takes_rows)
 }
 
-fn Model.outside_parentheses(self, pieces: [Piece]) -> List<Piece> {
-  var outside = List<Piece>(), depth = 0
-  for piece in pieces.filter(each => each.role is not :blank) {
-    if depth == 0 { outside.push(piece) }
-    if piece.role is :plain and @has(piece.start, "(") { depth += 1 }
-    if piece.role is :plain and @has(piece.start, ")") { depth = max(depth - 1, 0) }
+fn Model.outside_parentheses(self, tokens: [Token]) -> List<Token> {
+  var outside = List<Token>(), depth = 0
+  for token in tokens.filter(each => each.role is not :blank) {
+    if depth == 0 { outside.push(token) }
+    if token.role is :plain and @has(token.start, "(") { depth += 1 }
+    if token.role is :plain and @has(token.start, ")") { depth = max(depth - 1, 0) }
   }
 
   outside
@@ -494,21 +498,21 @@ fn Model.client_command(self, offset: Size) -> (ClientCommand, Size, Bool) fails
 // The phrase has to come before a space, a tab, the terminator or the end of the line, which is the
 // text and its trailing spaces.
 fn Model.starts_statement_with(self, phrase: Phrase, trailing: Str) -> Bool {
-  var pieces = List<Piece>(), at = 0
+  var tokens = List<Token>(), at = 0
   while at < @script.size {
-    piece = @piece(at) catch _ { break }
-    if piece.role is not :blank { pieces.push(piece) }
-    at = piece.end
+    token = @token_in_statement(at) catch _ { break }
+    if token.role is not :blank { tokens.push(token) }
+    at = token.end
   }
 
-  first = pieces.first() else return false
+  first = tokens.first() else return false
   if first.role is :terminator { return false }
   code_end = (first.start + @statement(first.start).text.size) catch _ { at }
   line = "{@script}{trailing}\n"
-  @outside_parentheses(pieces.filter(each => each.start < code_end)).any(piece => {
-    end = (@phrase_end(piece, phrase) catch _ { none }) else return false
+  @outside_parentheses(tokens.filter(each => each.start < code_end)).any(token => {
+    end = (@phrase_end(token, phrase) catch _ { none }) else return false
     " \t\r\n".bytes.has(line[end])
-      or pieces.any(each => each.start == end and each.role is :terminator)
+      or tokens.any(each => each.start == end and each.role is :terminator)
   })
 }
 
@@ -521,16 +525,16 @@ fn Model.starts_code(self, at: Int) -> Bool {
   }
 }
 
-fn Model.is_hint(self, piece: Piece) -> Bool {
-  text = @text(piece.start, piece.end).lower_ascii()
-  piece.role is :blank
-    and @best_rule(piece.start) is not none
+fn Model.is_hint(self, token: Token) -> Bool {
+  text = @text(token.start, token.end).lower_ascii()
+  token.role is :blank
+    and @best_rule(token.start) is not none
     and @dialect.hint_openers.any(open => text.starts_with(open.lower_ascii()))
 }
 
 // The statement, from the first hint among the blanks in front of it.
-fn Model.with_hints(self, take statement: Modeled, blanks: [Piece]) -> Modeled {
-  hint = blanks.first_where(piece => @is_hint(piece)) else return statement
+fn Model.with_hints(self, take statement: Modeled, blanks: [Token]) -> Modeled {
+  hint = blanks.first_where(token => @is_hint(token)) else return statement
   front = @text(hint.start, statement.offset)
   Modeled {
     ..statement,
@@ -554,7 +558,7 @@ pub fn split(script: Str, dialect: Dialect) -> List<Modeled> fails ScriptError {
 
 pub fn read_all(script: Str, dialect: Dialect, is_dump: Bool) -> List<Dumped> fails ScriptError {
   var model = Model { script, dialect }, found = List<Dumped>()
-  var at = 0, passed = List<Piece>()
+  var at = 0, passed = List<Token>()
   while at < script.size {
     if model.has_order_mark(at) {
       at += 3
@@ -564,27 +568,32 @@ pub fn read_all(script: Str, dialect: Dialect, is_dump: Bool) -> List<Dumped> fa
     }
 
     between = Model { ..model, is_between: true }
-    piece = if between.starts_code(at) { model.any_piece(at) } else { between.any_piece(at) }
-    if piece.role is :blank {
-      passed.push(piece)
-      at = piece.end
+    token = if between.starts_code(at) {
+      model.token_ignoring_client(at)
+    } else {
+      between.token_ignoring_client(at)
+    }
+
+    if token.role is :blank {
+      passed.push(token)
+      at = token.end
       continue
     }
 
     blanks = replace(edit passed, [])
-    if piece.role is :terminator | :client_comment {
-      at = piece.end
-    } else if model.is_client_command(piece) {
+    if token.role is :terminator | :client_comment {
+      at = token.end
+    } else if model.is_client_command(token) {
       if not is_dump { fail model.error(at, :misplaced_command) }
       (command, end, takes_rows) = model.client_command(at)
       (rows, next) = if takes_rows { model.rows(at, end) } else { (none, end) }
       found.push(:command(command, rows))
       at = next
-    } else if model.follow_terminator_command(piece) is some(end) {
+    } else if model.follow_terminator_command(token) is some(end) {
       at = end
     } else {
       statement = model.with_hints(model.statement(at), blanks)
-      (end, takes_rows) = model.finish(piece, statement.offset + statement.text.size)
+      (end, takes_rows) = model.finish(token, statement.offset + statement.text.size)
       if takes_rows and not is_dump and not model.is_all_space(end, script.size) {
         fail model.error(statement.offset, :rows_follow)
       }
@@ -603,17 +612,17 @@ pub fn marker_starts(text: Str, dialect: Dialect) -> List<Int> fails ScriptError
   model = Model { script: text, dialect }
   var at = 0, starts = List<Int>()
   while at < text.size {
-    piece = model.any_piece(at)
-    match piece.role {
+    token = model.token_ignoring_client(at)
+    match token.role {
       :placeholder(_) | :plain => if model.has_marker(at) { starts.push(at) }
-      :terminator => for inside in at..piece.end {
+      :terminator => for inside in at..token.end {
         if model.has_marker(inside) { starts.push(inside) }
       }
       // No marker is ever written in an executable comment, so its place doesn't matter.
-      :sealed | :blank | :client_comment => starts.grow_by(piece.marker_count, -1)
+      :sealed | :blank | :client_comment => starts.grow_by(token.marker_count, -1)
     }
 
-    at = piece.end
+    at = token.end
   }
 
   starts
