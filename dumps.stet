@@ -29,7 +29,7 @@ pub fn split_dump(script: Str, dialect: Dialect) -> List<Piece> fails ScriptErro
   var lexer = first_lexer(script, dialect)
   rules = Frozen.of(dialect.rules)
   var found = List<Piece>()
-  var at = 0, line = 1, counted_to = 0
+  var at = 0, counter = LineCounter()
   spec var done: [Start] = []
   while at < script.size {
     spec rest = piece_starts_from(script, dialect, at, state_of(lexer))
@@ -38,8 +38,8 @@ pub fn split_dump(script: Str, dialect: Dialect) -> List<Piece> fails ScriptErro
     invariant if whole returns starts { rest returns later and starts == done + later }
     invariant if whole fails error { rest fails error }
     invariant are_pieces_at(script, dialect, done, found)
-    invariant counted_to <= at <= script.size and script.bytes.is_boundary(at)
-    invariant line == line_at(script, counted_to) and found.size <= at
+    invariant counter.offset <= at <= script.size and script.bytes.is_boundary(at)
+    invariant counter.is_right_for(script) and found.size <= at
     invariant every piece in found {
       has_own_rows(script, piece) and reach_of(script, piece) <= at
     }
@@ -47,8 +47,7 @@ pub fn split_dump(script: Str, dialect: Dialect) -> List<Piece> fails ScriptErro
     invariant every i in 1..found.size { reach_of(script, found[i - 1]) <= offset_of(found[i]) }
 
     Head { offset, first } = next_start(edit lexer, dialect, at) else break
-    line += count_line_breaks(script.bytes[counted_to..offset])
-    counted_to = offset
+    line = counter.move_to(script, offset)
     (piece, end) = if dialect.client is some(client) and lexer.starts_client_command(first) {
       client_command_piece(lexer, dialect, client, first, line)
     } else {
@@ -83,12 +82,8 @@ fn statement_piece(
   claim if succeeds { is_piece_at(lexer, dialect, offset, first.start, result.0) }
   claim if succeeds { lies_between(lexer.script, offset, result.1, result.0) }
 
-  (statement, stop) = read_statement(lexer, rules, dialect.blocks, offset, first.start, line)
-  end = if stop < lexer.script.size { lexer.token_in_statement(stop).end } else { stop }
-  if not statement_takes_rows(lexer, dialect.row_statements, first, stop) {
-    return (:statement(statement, none), end)
-  }
-
+  Passed { statement, end, takes_rows } = pass_statement(lexer, dialect, rules, offset, first, line)
+  if not takes_rows { return (:statement(statement, none), end) }
   (data_rows, next) = read_rows(lexer.script, dialect.end_line, offset, line, end)
   (:statement(statement, data_rows), next)
 }

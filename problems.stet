@@ -1,5 +1,7 @@
 // The ways in which a script can be refused.
 
+import ./lines { count_line_breaks, line_at }
+
 pub table Problem   | message: Str {
   unclosed_quote    | "this quote is never closed"
   unclosed_comment  | "this comment is never closed"
@@ -24,14 +26,6 @@ pub fn error_at(script: [u8], offset: Size, problem: Problem) -> ScriptError {
   claim is_error_at(result, script, offset, problem)
 
   ScriptError { problem, line: 1 + count_line_breaks(script[..offset]), offset }
-}
-
-pub fn count_line_breaks(text: [u8]) -> Size { text.count(byte => byte == '\n') }
-
-pub spec fn line_at(script: [u8], offset: Int) -> Int {
-  require 0 <= offset <= script.size
-
-  1 + script[..offset].count(byte => byte == '\n')
 }
 
 pub spec fn is_error_at(error: ScriptError, script: [u8], offset: Int, problem: Problem) -> Bool {

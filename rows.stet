@@ -4,8 +4,9 @@
 import ./blocks { first_stop, stop_of }
 import ./client_commands { ClientLine, separators }
 import ./dialect { Block, Mark, Phrase, RowCommand, RowStatement }
+import ./lines { count_line_breaks, line_at }
 import ./phrases { phrase_end }
-import ./problems { ScriptError, count_line_breaks, error_at, line_at }
+import ./problems { ScriptError, error_at }
 import ./tokens { Lexer, Token }
 import ./words { between, line_end, padding_end, skip_padding, spaces }
 

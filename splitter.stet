@@ -12,7 +12,8 @@ part agreement, coverage, dumps, split_spec
 import ./blocks { stop_of }
 import ./client_commands { is_client_command_at, read_client_line }
 import ./dialect { Client, Dialect, Mark, Rule }
-import ./problems { count_line_breaks, error_at, line_at }
+import ./lines { LineCounter, line_at }
+import ./problems { error_at }
 import ./rows {
   after_rows, are_rows_after, client_command_takes_rows, end_of_rows, read_rows,
   statement_takes_rows,
@@ -82,7 +83,7 @@ pub fn split(script: Str, dialect: Dialect) -> List<Statement> fails ScriptError
   var lexer = first_lexer(script, dialect)
   rules = Frozen.of(dialect.rules)
   var found = List<Statement>()
-  var at = 0, line = 1, counted_to = 0
+  var at = 0, counter = LineCounter()
   spec var done: [Start] = []
   while at < script.size {
     spec state = state_of(lexer)
@@ -95,24 +96,40 @@ pub fn split(script: Str, dialect: Dialect) -> List<Statement> fails ScriptError
     invariant every start in done { has_no_rows(script, dialect, start) }
     invariant every statement in found { not is_order_mark(script, statement.offset) }
     invariant script.bytes.is_boundary(at)
-    invariant line == line_at(script, counted_to)
+    invariant counter.is_right_for(script) and counter.offset <= at
     invariant every statement in found { is_from(script, statement) and end_of(statement) <= at }
 
     Head { offset, first } = next_start(edit lexer, dialect, at) else break
-    at = offset
-    if lexer.starts_client_command(first) { fail error_at(script, at, :misplaced_command) }
-    line += count_line_breaks(script.bytes[counted_to..at])
-    counted_to = at
-    (statement, stop) = read_statement(lexer, rules, dialect.blocks, at, first.start, line)
-    spec done = done + [Start { offset, code_start: first.start, state: state_of(lexer) }]
-    at = if stop < script.size { lexer.token_in_statement(stop).end } else { stop }
-    if statement_takes_rows(lexer, dialect.row_statements, first, stop)
-        and skip_padding(script, at, spaces) < script.size {
-      fail error_at(script, statement.offset, :rows_follow)
+    if lexer.starts_client_command(first) { fail error_at(script, offset, :misplaced_command) }
+    line = counter.move_to(script, offset)
+    Passed { statement, end, takes_rows } =
+      pass_statement(lexer, dialect, rules, offset, first, line)
+    if takes_rows and skip_padding(script, end, spaces) < script.size {
+      fail error_at(script, offset, :rows_follow)
     }
 
+    spec done = done + [Start { offset, code_start: first.start, state: state_of(lexer) }]
     found.push(statement)
+    at = end
   }
 
   found
+}
+
+// A statement, the offset just after its terminator, and whether rows of data belong there.
+data Passed { statement: Statement, end: Size, takes_rows: Bool }
+
+// Reads a statement and its terminator, for both ways to split.
+inline fn pass_statement(
+  lexer: Lexer,
+  dialect: Dialect,
+  rules: Frozen<List<Rule>>,
+  offset: Size,
+  first: Token,
+  line: Int,
+) -> Passed fails ScriptError {
+  (statement, stop) = read_statement(lexer, rules, dialect.blocks, offset, first.start, line)
+  end = if stop < lexer.script.size { lexer.token_in_statement(stop).end } else { stop }
+  takes_rows = statement_takes_rows(lexer, dialect.row_statements, first, stop)
+  Passed { statement, end, takes_rows }
 }
