@@ -1,13 +1,8 @@
-// Recognizes the statements and the client's commands after which a script holds rows of data, and
-// not code, and reads those rows.
+// Reads the rows of data after a piece that takes them. row_takers.stet decides which do.
 
-import ./blocks { first_stop, stop_of }
-import ./client_commands { ClientLine, separators }
-import ./dialect { Block, Mark, Phrase, RowCommand, RowStatement }
+import ./dialect { Mark }
 import ./lines { count_line_breaks, line_at }
-import ./phrases { phrase_end }
 import ./problems { ScriptError, error_at }
-import ./tokens { Lexer, Token }
 import ./words { between, line_end, padding_end, skip_padding, spaces }
 
 pub data Rows {
@@ -17,9 +12,6 @@ pub data Rows {
   line: Int,
   offset: Size,
 }
-
-// What's searched for a phrase. A command's argument is read by itself, so it holds the next byte.
-type Source = statement | argument(u8)
 
 // Reads the rows of the piece that runs from `offset`, on that line, to `end`. Also returns where
 // the script goes on.
@@ -79,133 +71,6 @@ fn find_end_line(script: [u8], mark: Mark, start: Size) -> Size? {
   none
 }
 
-// Whether the statement that runs from the given token to `stop` is one of these.
-pub fn statement_takes_rows(lexer: Lexer, kinds: [RowStatement], first: Token, stop: Size) -> Bool
-    fails ScriptError {
-  require first.start < first.end <= lexer.script.size and stop <= lexer.script.size
-  claim never panics
-  claim terminates
-  claim if kinds.is_empty() { succeeds }
-  claim if succeeds {
-    result == any kind in kinds {
-      starts_phrase(lexer, first, kind.keyword)
-        and is_outside_parentheses(lexer, lexer.tokens(first.start, stop), kind.phrase, :statement)
-    }
-  }
-
-  for kind in kinds {
-    if phrase_end(lexer, first, kind.keyword) is none { continue }
-    if has_outside_parentheses(lexer, first.start, stop, kind.phrase, :statement) { return true }
-  }
-
-  false
-}
-
-// Whether the command is one of these. The lexer only gives the rules and the terminator.
-pub fn client_command_takes_rows(
-  lexer: Lexer,
-  blocks: [Block],
-  kinds: [RowCommand],
-  command: ClientLine,
-) -> Bool {
-  claim never panics
-  claim terminates
-  spec alone = Lexer { ..lexer, script: command.argument, origin: 0, client: none }
-  claim result == any kind in kinds {
-    command.name.equals_no_case_ascii(kind.name)
-      and if kind.phrase is some(phrase) {
-        has_before_stop(alone, blocks, phrase, :argument(command.after_argument))
-      } else {
-        true
-      }
-  }
-
-  // The argument is read by itself, so nothing that's open in it reaches the next line.
-  argument = Lexer { ..lexer, script: command.argument, origin: 0, client: none }
-  for kind in kinds {
-    if not command.name.equals_no_case_ascii(kind.name) { continue }
-    phrase = kind.phrase else return true
-    if has_before_stop(argument, blocks, phrase, :argument(command.after_argument)) { return true }
-  }
-
-  false
-}
-
-// A quote or a comment that's left open is no error here, and just ends the search.
-fn has_before_stop(lexer: Lexer, blocks: [Block], phrase: Phrase, source: Source) -> Bool {
-  claim never panics
-  claim terminates
-
-  // In a text that can be read, it searches the tokens that `statement_takes_rows` would.
-  claim if stop_of(lexer, blocks, 0, []) returns end
-      and has_outside_parentheses(lexer, 0, end, phrase, source) returns _ {
-    result == is_outside_parentheses(lexer, lexer.tokens(0, end), phrase, source)
-  }
-
-  stop = first_stop(lexer, blocks) catch _ { lexer.script.size }
-  has_outside_parentheses(lexer, 0, stop, phrase, source) catch _ { false }
-}
-
-// The parentheses are counted here, since a table needn't have them among its blocks.
-fn has_outside_parentheses(
-  lexer: Lexer,
-  start: Size,
-  stop: Size,
-  phrase: Phrase,
-  source: Source,
-) -> Bool fails ScriptError {
-  require stop <= lexer.script.size
-  claim never panics
-  claim terminates
-  spec all = lexer.tokens(start, stop)
-  claim if succeeds { result == is_outside_parentheses(lexer, all, phrase, source) }
-
-  var at = start, depth = 0
-  spec var passed: [Token] = []
-  while at < stop {
-    invariant all == passed + lexer.tokens(at, stop)
-    invariant depth == depth_after(lexer.script, passed)
-    invariant not is_outside_parentheses(lexer, passed, phrase, source)
-
-    token = lexer.token_in_statement(at)
-
-    // This token is the next of them all, so the depth here is the one that the claim speaks of.
-    prove all[..passed.size] == passed and all[passed.size] == token
-    if depth == 0
-        and phrase_end(lexer, token, phrase) is some(end)
-        and can_end_phrase(lexer, end, source) {
-      return true
-    }
-
-    if token.kind is :symbol and lexer.script[at] == '(' { depth += 1 }
-    if token.kind is :symbol and lexer.script[at] == ')' and depth > 0 { depth -= 1 }
-    spec passed = passed + [token]
-    at = token.end
-  }
-
-  false
-}
-
-// A command's phrase has to stand apart from what follows, since `stdin.csv` names a file.
-fn can_end_phrase(lexer: Lexer, end: Size, source: Source) -> Bool {
-  require end <= lexer.script.size
-  claim never panics
-  claim terminates
-  claim result == match source {
-    :statement => true
-    :argument(after) => (lexer.script.get(end) else after) is ' ' | '\t' | '\r' | '\n'
-      or (end < lexer.script.size
-        and lexer.token_in_statement(end) returns next
-        and next.kind is :terminator)
-  }
-
-  :argument(after) = source else return true
-  if end == lexer.script.size { return separators.has(after) }
-  if separators.has(lexer.script[end]) { return true }
-  next = lexer.token_in_statement(end) catch _ { return false }
-  next.kind is :terminator
-}
-
 // Where the script goes on, after a piece that takes rows and runs from `offset` to `end`.
 pub spec fn after_rows(script: Str, end_line: Mark?, offset: Int, end: Int) -> Int
     fails ScriptError {
@@ -251,33 +116,4 @@ spec fn is_end_line(script: [u8], mark: [u8], at: Int) -> Bool {
   script.get(at - 1) == '\n'
     and appears_at(script, mark, at)
     and (after == script.size or script.get(after) == '\n' or appears_at(script, "\r\n", after))
-}
-
-spec fn is_outside_parentheses(
-  lexer: Lexer,
-  tokens: [Token],
-  phrase: Phrase,
-  source: Source,
-) -> Bool {
-  any i, token in tokens {
-    depth_after(lexer.script, tokens[..i]) == 0
-      and token.start < token.end <= lexer.script.size
-      and phrase_end(lexer, token, phrase) returns some(end)
-      and can_end_phrase(lexer, end, source)
-  }
-}
-
-spec fn starts_phrase(lexer: Lexer, token: Token, phrase: Phrase) -> Bool {
-  token.start < token.end <= lexer.script.size and phrase_end(lexer, token, phrase) returns some(_)
-}
-
-// How many parentheses the tokens leave open. A closer with no opener is ordinary code.
-spec fn depth_after(script: [u8], tokens: [Token]) -> Int {
-  last = tokens.last() else return 0
-  before = depth_after(script, tokens[..tokens.size - 1])
-  match (last.kind, script.get(last.start)) {
-    (:symbol, some('(')) => before + 1
-    (:symbol, some(')')) => max(before - 1, 0)
-    else => before
-  }
 }

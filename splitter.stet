@@ -14,10 +14,8 @@ import ./client_commands { is_client_command_at, read_client_line }
 import ./dialect { Client, Dialect, Mark, Rule }
 import ./lines { LineCounter, line_at }
 import ./problems { error_at }
-import ./rows {
-  after_rows, are_rows_after, client_command_takes_rows, end_of_rows, read_rows,
-  statement_takes_rows,
-}
+import ./row_takers { client_command_takes_rows, statement_takes_rows }
+import ./rows { after_rows, are_rows_after, end_of_rows, read_rows }
 import ./starts {
   Head, LexerState, Start, first_hint, first_lexer, first_state, lexer_for, next_start,
   opens_as_hint, start_from, state_of,
