@@ -21,7 +21,8 @@ pub data ClientCommand {
 pub data ClientLine {
   name: Str,
   argument: Str,
-  // The byte that follows the argument. The script's end is taken for a line feed.
+  // The byte that follows the argument, which decides whether a phrase at its end counts (see
+  // row_takers.stet). The script's end is taken for a line feed.
   after_argument: u8,
   end: Size,
 }

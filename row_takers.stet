@@ -7,8 +7,14 @@ import ./phrases { phrase_end }
 import ./problems { ScriptError }
 import ./tokens { Lexer, Token }
 
-// What's searched for a phrase. A command's argument is read by itself, so it holds the next byte.
-type Source = statement | argument(u8)
+// What has to follow a phrase for it to count.
+type Ending =
+  // In a statement, so `FROM stdin(FORMAT csv)` takes rows.
+  | anything
+  // In a client's command, where `stdin.csv` names a file. The terminator counts as a separator.
+  | separator
+  // The same, for an argument that has a separator just past its end.
+  | separator_or_end
 
 // Whether the statement that runs from the given token to `stop` is one of these.
 pub fn statement_takes_rows(lexer: Lexer, kinds: [RowStatement], first: Token, stop: Size) -> Bool
@@ -20,13 +26,13 @@ pub fn statement_takes_rows(lexer: Lexer, kinds: [RowStatement], first: Token, s
   claim if succeeds {
     result == any kind in kinds {
       starts_phrase(lexer, first, kind.keyword)
-        and is_outside_parentheses(lexer, lexer.tokens(first.start, stop), kind.phrase, :statement)
+        and is_outside_parentheses(lexer, lexer.tokens(first.start, stop), kind.phrase, :anything)
     }
   }
 
   for kind in kinds {
     if phrase_end(lexer, first, kind.keyword) is none { continue }
-    if has_outside_parentheses(lexer, first.start, stop, kind.phrase, :statement) { return true }
+    if has_outside_parentheses(lexer, first.start, stop, kind.phrase, :anything) { return true }
   }
 
   false
@@ -46,10 +52,12 @@ pub fn client_command_takes_rows(
   claim never panics
   claim terminates
   spec alone = Lexer { ..lexer, script: command.argument, origin: 0, client: none }
+  spec is_separated = command.after_argument is ' ' | '\t' | '\r' | '\n'
+  spec ending = if is_separated { Ending.separator_or_end } else { Ending.separator }
   claim result == any kind in kinds {
     command.name.equals_no_case_ascii(kind.name)
       and if kind.phrase is some(phrase) {
-        has_before_stop(alone, blocks, phrase, :argument(command.after_argument))
+        has_before_stop(alone, blocks, phrase, ending)
       } else {
         true
       }
@@ -60,25 +68,31 @@ pub fn client_command_takes_rows(
   for kind in kinds {
     if not command.name.equals_no_case_ascii(kind.name) { continue }
     phrase = kind.phrase else return true
-    if has_before_stop(argument, blocks, phrase, :argument(command.after_argument)) { return true }
+    if has_before_stop(argument, blocks, phrase, ending_in(command)) { return true }
   }
 
   false
 }
 
+// The argument has been trimmed, which hides what follows a phrase at its end. `\copy t from stdin`
+// takes rows before a line break, but not before a form feed or a vertical tab.
+fn ending_in(command: ClientLine) -> Ending {
+  if separators.has(command.after_argument) { :separator_or_end } else { :separator }
+}
+
 // A quote or a comment that's left open is no error here, and just ends the search.
-fn has_before_stop(lexer: Lexer, blocks: [Block], phrase: Phrase, source: Source) -> Bool {
+fn has_before_stop(lexer: Lexer, blocks: [Block], phrase: Phrase, ending: Ending) -> Bool {
   claim never panics
   claim terminates
 
   // In a text that can be read, it searches the tokens that `statement_takes_rows` would.
   claim if stop_of(lexer, blocks, 0, []) returns end
-      and has_outside_parentheses(lexer, 0, end, phrase, source) returns _ {
-    result == is_outside_parentheses(lexer, lexer.tokens(0, end), phrase, source)
+      and has_outside_parentheses(lexer, 0, end, phrase, ending) returns _ {
+    result == is_outside_parentheses(lexer, lexer.tokens(0, end), phrase, ending)
   }
 
   stop = first_stop(lexer, blocks) catch _ { lexer.script.size }
-  has_outside_parentheses(lexer, 0, stop, phrase, source) catch _ { false }
+  has_outside_parentheses(lexer, 0, stop, phrase, ending) catch _ { false }
 }
 
 // The parentheses are counted here, since a table needn't have them among its blocks.
@@ -87,20 +101,20 @@ fn has_outside_parentheses(
   start: Size,
   stop: Size,
   phrase: Phrase,
-  source: Source,
+  ending: Ending,
 ) -> Bool fails ScriptError {
   require stop <= lexer.script.size
   claim never panics
   claim terminates
   spec all = lexer.tokens(start, stop)
-  claim if succeeds { result == is_outside_parentheses(lexer, all, phrase, source) }
+  claim if succeeds { result == is_outside_parentheses(lexer, all, phrase, ending) }
 
   var at = start, depth = 0
   spec var passed: [Token] = []
   while at < stop {
     invariant all == passed + lexer.tokens(at, stop)
     invariant depth == depth_after(lexer.script, passed)
-    invariant not is_outside_parentheses(lexer, passed, phrase, source)
+    invariant not is_outside_parentheses(lexer, passed, phrase, ending)
 
     token = lexer.token_in_statement(at)
 
@@ -108,7 +122,7 @@ fn has_outside_parentheses(
     prove all[..passed.size] == passed and all[passed.size] == token
     if depth == 0
         and phrase_end(lexer, token, phrase) is some(end)
-        and can_end_phrase(lexer, end, source) {
+        and can_end_phrase(lexer, end, ending) {
       return true
     }
 
@@ -125,13 +139,13 @@ spec fn is_outside_parentheses(
   lexer: Lexer,
   tokens: [Token],
   phrase: Phrase,
-  source: Source,
+  ending: Ending,
 ) -> Bool {
   any i, token in tokens {
     depth_after(lexer.script, tokens[..i]) == 0
       and token.start < token.end <= lexer.script.size
       and phrase_end(lexer, token, phrase) returns some(end)
-      and can_end_phrase(lexer, end, source)
+      and can_end_phrase(lexer, end, ending)
   }
 }
 
@@ -146,21 +160,19 @@ spec fn depth_after(script: [u8], tokens: [Token]) -> Int {
   }
 }
 
-// A command's phrase has to stand apart from what follows, since `stdin.csv` names a file.
-fn can_end_phrase(lexer: Lexer, end: Size, source: Source) -> Bool {
+fn can_end_phrase(lexer: Lexer, end: Size, ending: Ending) -> Bool {
   require end <= lexer.script.size
   claim never panics
   claim terminates
-  claim result == match source {
-    :statement => true
-    :argument(after) => (lexer.script.get(end) else after) is ' ' | '\t' | '\r' | '\n'
-      or (end < lexer.script.size
-        and lexer.token_in_statement(end) returns next
-        and next.kind is :terminator)
-  }
+  claim result
+    == (ending is :anything or match lexer.script.get(end) {
+      none => ending is :separator_or_end
+      some(byte) => byte is ' ' | '\t' | '\r' | '\n'
+        or (lexer.token_in_statement(end) returns next and next.kind is :terminator)
+    })
 
-  :argument(after) = source else return true
-  if end == lexer.script.size { return separators.has(after) }
+  if ending is :anything { return true }
+  if end == lexer.script.size { return ending is :separator_or_end }
   if separators.has(lexer.script[end]) { return true }
   next = lexer.token_in_statement(end) catch _ { return false }
   next.kind is :terminator
