@@ -9,10 +9,10 @@ import ./words { between, byte_order_mark, has_order_mark_at, line_ends, skip_pa
 
 const spaces_in_line = ascii_set(" \t")
 
-// The new terminator, and where the command that sets it ends.
+// The new terminator, and where the text that gives it ends.
 pub data TerminatorChange { terminator: Mark, end: Size }
 
-// Returns none if no command starts with the given token.
+// Reads the whole of the command that starts with the given token, or returns none if none does.
 pub fn read_terminator_command(
   lexer: Lexer,
   commands: [TerminatorCommand],
@@ -67,21 +67,32 @@ fn read_argument(lexer: Lexer, command: TerminatorCommand, keyword_end: Size) ->
   }
 
   if script[start..argument.end].find_in(line_ends) is not none { return none }
-  if not command.is_terminated {
-    return TerminatorChange {
-      ..argument,
-      end: old_terminator_end(lexer, argument.end) else argument.end,
-    }
+  end = if command.is_terminated {
+    try required_terminator_end(lexer, argument.end)
+  } else {
+    optional_terminator_end(lexer, argument.end) else argument.end
   }
 
-  // The old terminator stands apart, as in `SET TERM ^ ;`, or is attached, as in `SET TERM ^;`.
-  after = skip_padding(lexer.script, argument.end, spaces_in_line)
-  if after == script.size or not lexer.terminator_wins_at(after) { return none }
-  TerminatorChange { ..argument, end: after + lexer.terminator.size }
+  TerminatorChange { ..argument, end }
 }
 
-// A command that needn't end with the old terminator still may, as in `DELIMITER // ;`.
-fn old_terminator_end(lexer: Lexer, from: Size) -> Size? {
+// `SET TERM ^ ;` is a statement, so the old terminator ends it as it would any other. It may be
+// attached on both sides, as in `SET TERM ^;a^`.
+fn required_terminator_end(lexer: Lexer, from: Size) -> Size? {
+  require from <= lexer.script.size
+  claim if result is some(end) {
+    stays_on_line(lexer, from, end) and lexer.script.bytes.is_boundary(end)
+  }
+
+  at = skip_padding(lexer.script, from, spaces_in_line)
+  if at == lexer.script.size or not lexer.terminator_wins_at(at) { return none }
+  at + lexer.terminator.size
+}
+
+// `DELIMITER // ;` is whole without its `;`, which is no longer the terminator and may start what
+// comes next. So this is stricter, and leaves it to the script unless it stands alone. It's code in
+// `DELIMITER // ;a//`, and an old terminator `#` opens a comment in `DELIMITER ; # back`.
+fn optional_terminator_end(lexer: Lexer, from: Size) -> Size? {
   require from <= lexer.script.size
   claim if result is some(end) {
     stays_on_line(lexer, from, end) and lexer.script.bytes.is_boundary(end)
