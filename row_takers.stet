@@ -63,11 +63,12 @@ pub fn client_command_takes_rows(
       }
   }
 
-  // The argument is read by itself, so nothing that's open in it reaches the next line.
-  argument = Lexer { ..lexer, script: command.argument, origin: 0, client: none }
   for kind in kinds {
     if not command.name.equals_no_case_ascii(kind.name) { continue }
     phrase = kind.phrase else return true
+
+    // The argument is read by itself, so nothing that's open in it reaches the next line.
+    argument = Lexer { ..lexer, script: command.argument, origin: 0, client: none }
     if has_before_stop(argument, blocks, phrase, ending_in(command)) { return true }
   }
 
