@@ -628,16 +628,17 @@ pub fn marker_starts(text: Str, dialect: Dialect) -> List<Int> fails ScriptError
   starts
 }
 
-// The text with two markers for each placeholder, and where those start.
-pub fn with_pairs(statement: Modeled, marker: Marker) -> (Text, List<Int>) {
+// The text with two markers for each of these names and one for any other, and where those start.
+pub fn with_pairs(statement: Modeled, marker: Marker, paired: [Text]) -> (Text, List<Int>) {
   source = statement.text.bytes
   var text = "", starts = List<Int>(), at = 0
   for placeholder in statement.placeholders {
     text.add(source[at..placeholder.start].utf8_lossy())
     previous = source.get(placeholder.start - 1) else ' '
     if is_letter(previous) or previous is '$' | ':' | '@' { text.add(" ") }
-    for separator in ["", ", "] {
-      text.add(separator)
+    count = if paired.has(placeholder.name) { 2 } else { 1 }
+    for item in 0..count {
+      if item > 0 { text.add(", ") }
       starts.push(text.size)
       text.add(if marker.is_numbered { "{marker.prefix}{starts.size}" } else { "{marker.prefix}" })
     }

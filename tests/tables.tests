@@ -297,12 +297,67 @@ test "the databases' dumps are split as the model splits them" (_run: Int) {
   for syntax in syntaxes { expect_agreement(any_dump(syntax.dialect), syntax.dialect) }
 }
 
-test "a rewritten statement, read again, has one marker for each binding" (_run: Int) {
+// Checks each statement with a list for just the name a, and then with one for every name. The
+// dialect mustn't have terminator commands, since the model reads each text again by itself.
+fn expect_rewriting_as_modeled(script: Str, dialect: Dialect) {
+  statements = split(script, dialect) catch _ { return }
+  for index, modeled in model.split(script, dialect) {
+    expect_markers(statements[index], modeled, dialect, ["a"])
+    expect_markers(statements[index], modeled, dialect, modeled.placeholders.map(each => each.name))
+  }
+}
+
+// A statement is accepted just when the model finds its markers where they were written, and then
+// has one binding for each. The `paired` names are lists of two.
+fn expect_markers(statement: Statement, modeled: Modeled, dialect: Dialect, paired: [Text]) {
+  sizes: Map<Text, Size> = Map.of(paired, name => (name, 2))
+  (text, written) = model.with_pairs(modeled, dialect.marker, paired)
+  if modeled.marker_count > 0 {
+    expect statement.rewrite(sizes) fails :already_positional
+  } else if modeled.placeholders.is_empty() or markers_found(text, dialect) == written {
+    rewritten = statement.rewrite(sizes)
+    if rewritten.bindings.size != written.size { Log.line("{statement.text}, in {dialect}") }
+    expect (rewritten.text, rewritten.bindings.size) == (text, written.size)
+  } else {
+    expect statement.rewrite(sizes) fails :marker_in_comment
+  }
+}
+
+// None is found in a text that leaves a string or a comment open.
+fn markers_found(text: Str, dialect: Dialect) -> List<Int> {
+  model.marker_starts(text, dialect) catch _ { [] }
+}
+
+test "any table's statements are rewritten as the model rewrites them" (_run: Int) {
+  dialect = Dialect { ..any_dialect(), terminator_commands: [] }
+  for _ in 0..20 {
+    script = any_script(dialect)
+    expect_rewriting_as_modeled(script, dialect)
+
+    // A statement that's sent unchanged has no bindings, so it can't have a marker either.
+    for modeled in model.split(script, dialect) catch _ { [] } {
+      if modeled.marker_count > 0 or not modeled.placeholders.is_empty() { continue }
+      expect markers_found(modeled.text, dialect).is_empty()
+    }
+  }
+}
+
+test "rewriting agrees with the model even if a marker could spell the terminator" (_run: Int) {
+  base = if any_bool() { any_dialect() } else { sim.one_of(syntaxes).dialect }
+  around_marker = "{sim.one_of(scraps)}{base.marker.prefix}{sim.one_of(["", "1", ", ?"])}"
+  terminator = if any_bool() { base.terminator } else { around_marker }
+  dialect = Dialect { ..base, terminator, terminator_commands: [] }
+  for _ in 0..20 { expect_rewriting_as_modeled(any_script(dialect), dialect) }
+}
+
+test "the databases' tables hide no marker, even if a rewritten text is split again" (_run: Int) {
   for syntax in syntaxes {
     dialect = Dialect { ..syntax.dialect, terminator_commands: [] }
     statements = split(any_script(dialect), dialect) catch _ { continue }
     for statement in statements {
       rewritten = statement.rewrite(Map.of_pairs([("a", 2)])) catch error {
+        // The made-up dialect has one way to hide a marker. REM%%a would become `REM @p1`, and the
+        // space makes that a comment.
         is_after_remark = statement.text.contains("REM%%")
         expect error is :already_positional or (error is :marker_in_comment and is_after_remark)
         continue
@@ -311,55 +366,6 @@ test "a rewritten statement, read again, has one marker for each binding" (_run:
       marker_count = model.split(rewritten.text, dialect).sum(each => each.marker_count)
       if marker_count != rewritten.bindings.size { Log.line("the statement {statement.text}") }
       expect marker_count == rewritten.bindings.size
-    }
-  }
-}
-
-test "whatever the table, a statement that's rewritten has one marker for each binding" (
-  _run: Int,
-) {
-  dialect = Dialect { ..any_dialect(), terminator_commands: [] }
-  for _ in 0..20 {
-    script = any_script(dialect)
-    statements = split(script, dialect) catch _ { continue }
-    for index, statement in statements {
-      rewritten = statement.rewrite(Map.of_pairs([("a", 2)])) catch _ { continue }
-      marker_count = model.marker_starts(rewritten.text, dialect).size catch _ {
-        // Only a text that's sent unchanged may be unreadable alone, as the last test here shows.
-        expect statement.placeholders.is_empty() and rewritten.text == statement.text
-        model.split(script, dialect)[index].marker_count
-      }
-
-      if marker_count != rewritten.bindings.size { Log.line("{statement.text}, in {dialect}") }
-      expect marker_count == rewritten.bindings.size
-    }
-  }
-}
-
-test "whatever the table, a statement is accepted just when the model finds its markers" (
-  _run: Int,
-) {
-  base = if any_bool() { any_dialect() } else { sim.one_of(syntaxes).dialect }
-  around_marker = "{sim.one_of(scraps)}{base.marker.prefix}{sim.one_of(["", "1", ", ?"])}"
-  terminator = if any_bool() { base.terminator } else { around_marker }
-  dialect = Dialect { ..base, terminator, terminator_commands: [] }
-  for _ in 0..20 {
-    script = any_script(dialect)
-    statements = split(script, dialect) catch _ { continue }
-    for index, modeled in model.split(script, dialect) {
-      if modeled.marker_count > 0 { continue }
-      if modeled.placeholders.is_empty() {
-        expect statements[index].rewrite().text == modeled.text
-        continue
-      }
-
-      sizes: Map<Text, Size> = Map.of(modeled.placeholders, each => (each.name, 2))
-      (text, starts) = model.with_pairs(modeled, dialect.marker)
-      if (model.marker_starts(text, dialect) catch _ { [] }) == starts {
-        expect statements[index].rewrite(sizes).text == text
-      } else {
-        expect statements[index].rewrite(sizes) fails :marker_in_comment
-      }
     }
   }
 }
@@ -375,4 +381,13 @@ test "a statement with no placeholders is accepted, even if its end would read o
 
   expect split(";;\nGO;", dialect).map(each => each.rewrite().text) == [";;\nGO"]
   expect model.marker_starts(";;\nGO", dialect) fails ScriptError { problem: :unclosed_comment, .. }
+  expect_rewriting_as_modeled(";;\nGO;", dialect)
+}
+
+test "a name is no marker, even if its end would read as a terminator that has one" {
+  // In the script, more of a word follows the first two, so only the third is the terminator.
+  dialect = Dialect { rules: [], terminator: "é$1", marker: :dollar_number }
+  expect split("é$1é$1é$1", dialect).map(each => each.rewrite().text) == ["é$1é$1"]
+  expect markers_found("é$1é$1", dialect) == [6]
+  expect_rewriting_as_modeled("é$1é$1é$1", dialect)
 }
