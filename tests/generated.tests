@@ -40,8 +40,8 @@ type Noises = List<Noise> where it.size <= 6
 // Picks one of a syntax's ways to write something.
 type Choice = Int where 0 <= it < 16
 
-// What follows a part that needs no space. Between statements, it may be a byte order mark.
-type Gap = spaced | tight | marked
+// What follows a part: a space, as little as it needs, or a byte order mark where one may come.
+type Spacing = spaced | tight | new_file
 
 type Spelling = bare | quoted
 
@@ -51,18 +51,18 @@ type Ending = plain | terminated
 type Part =
   | word(Choice)
   | string(Choice, Noises)
-  | comment(Choice, Noises, Gap)
-  | client_comment(Choice, Noises, Gap)
-  | hint(Choice, Noises, Gap)
+  | comment(Choice, Noises, Spacing)
+  | client_comment(Choice, Noises, Spacing)
+  | hint(Choice, Noises, Spacing)
   | executable_comment(Choice, Choice, Noises)
   | scalar(Choice)
   | list(Choice)
   | marker
   | executable_marker(Choice)
-  | terminator(Gap)
+  | terminator(Spacing)
   | open_block(Choice)
   | close_block
-  | change_terminator(Choice, Spelling, Ending, Gap)
+  | change_terminator(Choice, Spelling, Ending, Spacing)
   | byte_order_mark
 
 // What may come after the first word of a statement that's like COPY.
@@ -105,8 +105,8 @@ type Writer {
   open: List<OpenBlock> = [],
   finished: List<Expected> = [],
   current: Expected? = none,
-  // The spaces and comments since the last piece of code.
-  gap: Text = "",
+  // The spaces and comments since the last code.
+  blanks: Text = "",
   // Where the first hint is, if a statement has begun with one and has no code yet.
   hint: Size? = none,
 }
@@ -116,30 +116,31 @@ fn joined(noises: [Noise]) -> Text { noises.map(noise => noise.text).join("") }
 fn pick<T: Owned + Copy>(choice: Choice, ways: [T]) -> T { ways[choice % ways.size] }
 
 fn Writer.write(edit self, part: Part) {
+  var after: Spacing = :spaced
   match part {
     :word(choice) => @code(pick(choice, @syntax.words))
     :string(choice, noises) => {
       @part_strings()
       @code(pick(choice, @syntax.strings).around(joined(noises)))
     }
-    :comment(choice, noises, gap) => {
+    :comment(choice, noises, spacing) => {
       @blank(pick(choice, @syntax.comments).around(joined(noises)))
-      if gap is :tight or (gap is :marked and @start_file()) { return }
+      after = spacing
     }
-    :client_comment(choice, noises, gap) => if not @syntax.client_comments.is_empty() {
+    :client_comment(choice, noises, spacing) => if not @syntax.client_comments.is_empty() {
       comment = pick(choice, @syntax.client_comments)
       if @current is none {
         @hint = none
         @blank(comment.around(joined(noises)))
-        if gap is :tight or (gap is :marked and @start_file()) { return }
+        after = spacing
       } else {
         @code(comment.open)
       }
     }
-    :hint(choice, noises, gap) => if not @syntax.hints.is_empty() {
+    :hint(choice, noises, spacing) => if not @syntax.hints.is_empty() {
       if @current is none and @hint is none { @hint = @script.size }
       @blank(pick(choice, @syntax.hints).around(joined(noises)))
-      if gap is :tight or (gap is :marked and @start_file()) { return }
+      after = spacing
     }
     :executable_comment(outer, inner, noises) => {
       enclosure = pick(inner, @syntax.strings + @syntax.comments)
@@ -159,9 +160,9 @@ fn Writer.write(edit self, part: Part) {
       @executable(choice, @marker(1))
       @note_marker()
     }
-    :terminator(gap) => {
+    :terminator(spacing) => {
       if @open.is_empty() { @end_statement() } else { @code(@terminator) }
-      if (gap is :tight and @terminator != "GO") or (gap is :marked and @start_file()) { return }
+      after = if spacing is :tight and @terminator_is_word() { :spaced } else { spacing }
     }
     :open_block(choice) => if not @syntax.blocks.is_empty() {
       (opener, closer) = pick(choice, @syntax.blocks)
@@ -169,27 +170,35 @@ fn Writer.write(edit self, part: Part) {
       @code(opener)
     }
     :close_block => if @open.pop() is some(block) { @code(block.closer) }
-    :change_terminator(choice, spelling, ending, gap) => {
-      @change_terminator(pick(choice, terminators), spelling, ending, gap)
-      return
+    :change_terminator(choice, spelling, ending, spacing) => {
+      // The command writes its own spacing.
+      @change_terminator(pick(choice, terminators), spelling, ending, spacing)
+      after = :tight
     }
-    :byte_order_mark => if @start_file() { return }
+    :byte_order_mark => after = :new_file
   }
 
-  @blank(" ")
+  @space(after)
 }
 
-// Writes a byte order mark, or returns false if a statement is under way.
-fn Writer.start_file(edit self) -> Bool {
-  if @current is not none { return false }
-  @blank("\u{feff}")
-  @hint = none
-  true
+fn Writer.space(edit self, spacing: Spacing) {
+  match spacing {
+    :tight => {}
+    // Inside a statement, a byte order mark would be code.
+    :new_file if @current is none => {
+      @blank("\u{feff}")
+      @hint = none
+    }
+    :new_file | :spaced => @blank(" ")
+  }
 }
+
+// Such a terminator would join a word that came straight before or after it.
+fn Writer.terminator_is_word(self) -> Bool { @terminator == "GO" }
 
 fn Writer.blank(edit self, text: Str) {
   @script.add(text)
-  @gap.add(text)
+  @blanks.add(text)
 }
 
 fn Writer.code(edit self, text: Str) { @rewritable_code(text, text, []) }
@@ -197,7 +206,9 @@ fn Writer.code(edit self, text: Str) { @rewritable_code(text, text, []) }
 // Keeps a new string from being more of the one before it.
 fn Writer.part_strings(edit self) {
   follows_string = @current?.text.ends_with("'") else false
-  if @syntax.joins_strings and follows_string and (@gap.has('\n') or @gap.has('\r')) { @code(",") }
+  if @syntax.joins_strings and follows_string and (@blanks.has('\n') or @blanks.has('\r')) {
+    @code(",")
+  }
 }
 
 fn Writer.executable(edit self, choice: Choice, inside: Str) {
@@ -227,8 +238,8 @@ fn Writer.placeholder(edit self, choice: Choice, name: Str, bindings: [Binding])
 
 fn Writer.rewritable_code(edit self, text: Str, rewritten: Str, bindings: [Binding]) {
   if edit @current is some(statement) {
-    statement.text.add(@gap + text)
-    statement.rewritten.add(@gap + rewritten)
+    statement.text.add(@blanks + text)
+    statement.rewritten.add(@blanks + rewritten)
     statement.bindings.extend(bindings)
   } else {
     offset = @hint.take() else @script.size
@@ -238,7 +249,7 @@ fn Writer.rewritable_code(edit self, text: Str, rewritten: Str, bindings: [Bindi
   }
 
   @script.add(text)
-  @gap = ""
+  @blanks = ""
 }
 
 fn Writer.end_statement(edit self) {
@@ -247,34 +258,58 @@ fn Writer.end_statement(edit self) {
   if @current.take() is some(statement) { @finished.push(statement) }
 }
 
-fn Writer.change_terminator(edit self, new: Str, spelling: Spelling, ending: Ending, gap: Gap) {
-  command = @syntax.terminator_command else return
+// Writes nothing if the syntax has no such command, or a statement is under way.
+fn Writer.change_terminator(
+  edit self,
+  new: Str,
+  spelling: Spelling,
+  ending: Ending,
+  spacing: Spacing,
+) {
+  form = @syntax.terminator_command else return
   if @current is not none { return }
   @hint = none
+
+  // A bare argument would end at a space, or at the old terminator inside it.
   is_quoted = spelling is :quoted or new.has(' ') or new.bytes[1..].contains(@terminator)
   argument = if is_quoted { "'{new}'" } else { "{new}" }
-  match command {
-    :delimiter => {
-      @blank("DELIMITER {argument}")
-      if ending is :terminated {
-        @blank(if gap is :tight and is_quoted { @terminator } else { " {@terminator}" })
-        if gap is not :marked {
-          @blank(if gap is :tight { " " } else { "\n" })
-        }
-      } else if gap is not :marked {
-        @blank(if gap is :tight and is_quoted { "/**/" } else { "\n" })
-      }
-    }
-    :set_term => {
-      would_join = argument == @terminator or (argument == "§" and @terminator == "GO")
-      space = if gap is :spaced or would_join { " " } else { "" }
-      @blank("SET TERM {argument}{space}{@terminator}")
-      if gap is :spaced or (gap is :tight and @terminator == "GO") { @blank("\n") }
-    }
+  (command, least_after) = match form {
+    :delimiter => @delimiter_command(argument, is_quoted, ending, spacing)
+    :set_term => @set_term_command(argument, spacing)
   }
 
-  if gap is :marked { _ = @start_file() }
+  @blank(command)
+  match spacing {
+    :spaced => @blank("\n")
+    :tight => @blank(least_after)
+    :new_file => @space(:new_file)
+  }
+
   @terminator = new
+}
+
+// This and the next return the command, and what parts it from the next code if it's tight.
+fn Writer.delimiter_command(
+  self,
+  argument: Str,
+  is_quoted: Bool,
+  ending: Ending,
+  spacing: Spacing,
+) -> (Text, Text) {
+  // A bare argument runs to the next space, so only a quoted one can have something attached.
+  can_attach = is_quoted and spacing is :tight
+  match ending {
+    :plain => ("DELIMITER {argument}", if can_attach { "/**/" } else { "\n" })
+    // The old terminator is only part of the command if it has a space after it.
+    :terminated => ("DELIMITER {argument}{if can_attach { "" } else { " " }}{@terminator}", " ")
+  }
+}
+
+fn Writer.set_term_command(self, argument: Str, spacing: Spacing) -> (Text, Text) {
+  // With no space, `;;` would be one new terminator, and `§GO` one word.
+  would_join = argument == @terminator or (argument == "§" and @terminator_is_word())
+  space = if spacing is :spaced or would_join { " " } else { "" }
+  ("SET TERM {argument}{space}{@terminator}", if @terminator_is_word() { "\n" } else { "" })
 }
 
 // Returns whether the clauses have FROM STDIN or FROM STDOUT outside parentheses.
