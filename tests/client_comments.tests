@@ -2,7 +2,7 @@
 
 import ../dialect { Dialect, LineComment, mysql, postgres, sqlite }
 import ../splitter { Binding, ScriptError, split, split_dump }
-import ./helpers { only_statement, placed, statements }
+import ./helpers { only_statement, placed, split_both_ways, texts }
 
 const procedure = "CREATE PROCEDURE p() BEGIN SELECT 1; DELETE FROM t; END"
 
@@ -33,30 +33,28 @@ test "that hash hides no command, and starts a placeholder inside a statement" {
 test "such a comment runs to the next line feed, wherever a statement could start" {
   (open, dialect) = each(("--x", mysql), ("#x", sqlite))
   before = each("", ";", "/**/", "-- a\n", "\u{feff}", "{open}\n\t")
-  expect placed("{before}{open}\r a; /* '\nb;{open}", dialect).map(each => each.0) == ["b"]
+  expect texts("{before}{open}\r a; /* '\nb;{open}", dialect) == ["b"]
 }
 
 test "such a comment drops the hint before it, and an ordinary one doesn't" {
   (open, base) = each(("--", mysql), ("#", sqlite))
   dialect = Dialect { ..base, hint_openers: ["/*+", "{open}+"] }
-  expect placed("/*+ A */ {open}why\nb", dialect).map(each => each.0) == ["b"]
-  expect placed("/*+ A */ {open}+ B\n/*+ C */ b", dialect).map(each => each.0) == ["/*+ C */ b"]
+  expect texts("/*+ A */ {open}why\nb", dialect) == ["b"]
+  expect texts("/*+ A */ {open}+ B\n/*+ C */ b", dialect) == ["/*+ C */ b"]
   expect placed("/*+ A */ -- why\nb", dialect) == [("/*+ A */ -- why\nb", 1, 0)]
 }
 
 test "such a comment wins over a shorter terminator, and loses a tie" {
-  expect placed("DELIMITER -\n--a-b\nc--d", mysql).map(each => each.0) == ["c", "d"]
-  expect placed("DELIMITER --\n--a--b", mysql).map(each => each.0) == ["a", "b"]
-  expect placed("\n--a\n-b\nc", Dialect { ..mysql, terminator: "\n-" }).map(each => each.0)
-    == ["b\nc"]
+  expect texts("DELIMITER -\n--a-b\nc--d", mysql) == ["c", "d"]
+  expect texts("DELIMITER --\n--a--b", mysql) == ["a", "b"]
+  expect texts("\n--a\n-b\nc", Dialect { ..mysql, terminator: "\n-" }) == ["b\nc"]
 }
 
 test "a caller can describe such a comment, which changes nothing inside a statement" {
   open = each("%", "\n%", "¶")
   comment = LineComment { open, only_between_statements: true }
   dialect = Dialect { ..postgres, rules: postgres.rules + [:line_comment(comment)] }
-  expect placed("/*+ A */ {open} it's;\na{open}b; {open}c", dialect).map(each => each.0)
-    == ["a{open}b"]
+  expect texts("/*+ A */ {open} it's;\na{open}b; {open}c", dialect) == ["a{open}b"]
   expect only_statement("a :b{open}c, :d", dialect).rewrite().text
     == only_statement("a :b{open}c, :d", postgres).rewrite().text
 }
@@ -70,6 +68,6 @@ test "such comments mix with DELIMITER lines, a byte order mark and an executabl
   code = "/*!50003 a; 1--1 */"
   script = "-----\nDELIMITER // ;\n\u{feff}{code} :x// --y\nDELIMITER ; //\nb"
   expect placed(script, mysql) == [("{code} :x", 3, 24), ("b", 5, 68)]
-  rewritten = statements(script, mysql)[0].rewrite()
+  rewritten = split_both_ways(script, mysql)[0].rewrite()
   expect rewritten.text == "{code} ?" and rewritten.bindings == [Binding { name: "x" }]
 }

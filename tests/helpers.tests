@@ -1,27 +1,27 @@
 import ../dialect { Dialect }
-import ../splitter
+import ../splitter { Statement }
+
+// Returns the statements from `split`, and expects the same from `split_dump`. The next three
+// helpers use this, so each of them tries both ways too.
+pub fn split_both_ways(script: Str, dialect: Dialect) -> List<Statement> {
+  found = splitter.split(script, dialect)
+  as_pieces: List<splitter.Piece> = found.map(statement => :statement(statement, none))
+  expect splitter.split_dump(script, dialect) == as_pieces
+  found
+}
 
 pub fn texts(script: Str, dialect: Dialect) -> List<Text> {
-  splitter.split(script, dialect).map(statement => statement.text)
-}
-
-pub fn only_statement(script: Str, dialect: Dialect) -> splitter.Statement {
-  [statement] = splitter.split(script, dialect) else panic("expected exactly one statement")
-  statement
-}
-
-// A test that calls this runs once for each way to split.
-pub fn statements(script: Str, dialect: Dialect) -> List<splitter.Statement> {
-  if each(true, false) { return splitter.split(script, dialect) }
-  splitter.split_dump(script, dialect).map(piece => {
-    :statement(statement, none) = piece else panic("expected no rows and no commands")
-    statement
-  })
+  split_both_ways(script, dialect).map(statement => statement.text)
 }
 
 // Each statement's text, line and offset.
 pub fn placed(script: Str, dialect: Dialect) -> List<(Text, Int, Int)> {
-  statements(script, dialect).map(each => (each.text, each.line, each.offset))
+  split_both_ways(script, dialect).map(each => (each.text, each.line, each.offset))
+}
+
+pub fn only_statement(script: Str, dialect: Dialect) -> Statement {
+  [statement] = split_both_ways(script, dialect) else panic("expected exactly one statement")
+  statement
 }
 
 // A piece as a test writes it, with its line. Rows have their text and their line.

@@ -2,7 +2,7 @@
 
 import ../dialect { BlockComment, Dialect, LineComment, mysql, postgres, sqlite }
 import ../splitter { Argument, Placeholder, ScriptError, split, split_dump }
-import ./helpers { only_statement, pieces, placed, statements }
+import ./helpers { only_statement, pieces, placed }
 
 const mark = "\u{feff}"
 
@@ -17,7 +17,7 @@ test "a statement starts at its first hint, and the comments before that are dro
 }
 
 test "placeholders count from the hint, which rewriting and binding keep" {
-  [statement] = statements("/*+ A */ SELECT :a, :ids", postgres) else panic("expected one")
+  statement = only_statement("/*+ A */ SELECT :a, :ids", postgres)
   expect statement.placeholders[0] == Placeholder { name: "a", start: 16, end: 18 }
   expect statement.rewrite(Map.of_pairs([("ids", 2)])).text == "/*+ A */ SELECT $1, $2, $3"
 
@@ -28,7 +28,7 @@ test "placeholders count from the hint, which rewriting and binding keep" {
 
 test "nothing inside a hint is code" {
   hint = "/*+ :a $1 ; ( ' \\q é\n*/"
-  [statement] = statements("{hint}:b", postgres) else panic("expected one")
+  statement = only_statement("{hint}:b", postgres)
   expect statement.rewrite().text == "{hint}$1"
 }
 
@@ -41,8 +41,10 @@ test "a hint opens exactly so, and ends where any comment would" {
   expect placed("/* /*+ A */ */ --+ /*+ B */\nSELECT 1", postgres) == [("SELECT 1", 2, 28)]
   expect placed("/*+ A /* b */ */ SELECT 1", postgres) == [("/*+ A /* b */ */ SELECT 1", 1, 0)]
   expect placed("/*+*/a", postgres) == [("/*+*/a", 1, 0)]
-  expect statements("SELECT 1; /*+ A", postgres) fails error
-    and error == ScriptError { problem: :unclosed_comment, line: 1, offset: 10 }
+
+  unclosed = ScriptError { problem: :unclosed_comment, line: 1, offset: 10 }
+  expect split("SELECT 1; /*+ A", postgres) fails error and error == unclosed
+  expect split_dump("SELECT 1; /*+ A", postgres) fails error and error == unclosed
 }
 
 test "MySQL and SQLite have no hints" {

@@ -2,7 +2,7 @@
 
 import ../dialect { Dialect, mysql, postgres, sqlite }
 import ../splitter { Binding, Rows, ScriptError, split, split_dump }
-import ./helpers { pieces, placed, statements }
+import ./helpers { only_statement, pieces, placed }
 
 fn statement_offsets(dump: Str) -> List<Int> {
   split_dump(dump, postgres).filter_map(piece => {
@@ -68,7 +68,7 @@ test "the arguments of a virtual table are read as usual" {
 }
 
 test "JSON_OBJECT's colon starts a placeholder if it has a space before it" {
-  [statement] = statements("SELECT JSON_OBJECT('k' :v)", postgres) else panic("expected one")
+  statement = only_statement("SELECT JSON_OBJECT('k' :v)", postgres)
   rewritten = statement.rewrite()
   expect rewritten.text == "SELECT JSON_OBJECT('k' $1)"
   expect rewritten.bindings == [Binding { name: "v" }]

@@ -63,7 +63,7 @@ test "anything else after the new terminator is read as more of the script" {
     ("DELIMITER // /**/ ; a//", ["; a"]),
   )
 
-  expect placed(script, mysql).map(each => each.0) == expected
+  expect texts(script, mysql) == expected
 }
 
 test "an old terminator that opens a comment is that comment's opener" {
@@ -71,7 +71,7 @@ test "an old terminator that opens a comment is that comment's opener" {
     each(("#", "back"), ("--", "back"), ("--x", "back"), ("/*", "a; */"), ("' #'", "back"))
   spelled = old_terminator.trim_chars("'")
   script = "DELIMITER {old_terminator}\na{spelled}\nDELIMITER ; {spelled} {rest}\nb;"
-  expect placed(script, mysql).map(each => each.0) == ["a", "b"]
+  expect texts(script, mysql) == ["a", "b"]
   expect texts("DELIMITER /*!\nDELIMITER ; /*! a; b */;", mysql) == ["/*! a; b */"]
 }
 
