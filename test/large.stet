@@ -38,8 +38,8 @@ fn main() {
   subtractions = splitter.split("/*! 1--1 */;\n".repeat(count), mysql)
   check(subtractions.size == count, "many executable comments with dashes in them")
 
-  mark = "\u{feff}"
-  joined = splitter.split(mark.repeat(count) + "DELIMITER;{mark}a;{mark}".repeat(count), mysql)
+  bom = "\u{feff}"
+  joined = splitter.split(bom.repeat(count) + "DELIMITER;{bom}a;{bom}".repeat(count), mysql)
   check(joined.size == count, "many joined files, with no spaces")
 
   nearly = splitter.split("DELIMITER {"/".repeat(63)}!\n" + "/".repeat(10 * count), mysql)

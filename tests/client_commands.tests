@@ -2,7 +2,7 @@
 
 import ../dialect { Client, Dialect, mysql, postgres, sqlite }
 import ../splitter { ClientCommand, ScriptError, split, split_dump }
-import ./helpers { only_statement, pieces, texts }
+import ./helpers { bom, only_statement, pieces, texts }
 
 fn commands(script: Str, dialect: Dialect) -> List<ClientCommand> {
   split_dump(script, dialect).filter_map(piece => {
@@ -51,7 +51,7 @@ test "a command's name keeps its case, and ends at a space, a tab or the line's 
     (".x", ".x", ""),
   )
 
-  expect commands("/**/\u{feff}\\{text}{each("", "\n")}", postgres)
+  expect commands("/**/{bom}\\{text}{each("", "\n")}", postgres)
     == [ClientCommand { name, argument, line: 1, offset: 7 }]
 }
 

@@ -2,7 +2,7 @@
 
 import ../dialect { Dialect, LineComment, mysql, postgres, sqlite }
 import ../splitter { Binding, ScriptError, split, split_dump }
-import ./helpers { only_statement, placed, split_both_ways, texts }
+import ./helpers { bom, only_statement, placed, split_both_ways, texts }
 
 const procedure = "CREATE PROCEDURE p() BEGIN SELECT 1; DELETE FROM t; END"
 
@@ -32,7 +32,7 @@ test "that hash hides no command, and starts a placeholder inside a statement" {
 
 test "such a comment runs to the next line feed, wherever a statement could start" {
   (open, dialect) = each(("--x", mysql), ("#x", sqlite))
-  before = each("", ";", "/**/", "-- a\n", "\u{feff}", "{open}\n\t")
+  before = each("", ";", "/**/", "-- a\n", bom, "{open}\n\t")
   expect texts("{before}{open}\r a; /* '\nb;{open}", dialect) == ["b"]
 }
 
@@ -66,7 +66,7 @@ test "an executable comment is inside its statement, even as its first code" {
 
 test "such comments mix with DELIMITER lines, a byte order mark and an executable comment" {
   code = "/*!50003 a; 1--1 */"
-  script = "-----\nDELIMITER // ;\n\u{feff}{code} :x// --y\nDELIMITER ; //\nb"
+  script = "-----\nDELIMITER // ;\n{bom}{code} :x// --y\nDELIMITER ; //\nb"
   expect placed(script, mysql) == [("{code} :x", 3, 24), ("b", 5, 68)]
   rewritten = split_both_ways(script, mysql)[0].rewrite()
   expect rewritten.text == "{code} ?" and rewritten.bindings == [Binding { name: "x" }]

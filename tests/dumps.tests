@@ -2,9 +2,8 @@
 
 import ../dialect { Client, Dialect, RowCommand, RowStatement, mysql, postgres, sqlite }
 import ../splitter { Rows, ScriptError, split_dump }
-import ./helpers { pieces }
+import ./helpers { bom, pieces }
 
-const mark = "\u{feff}"
 const load = "COPY t FROM stdin"
 
 test "rows may be empty, may look like an end line, and may be left to the driver" {
@@ -21,7 +20,7 @@ test "rows come back as they are, whatever they look like" {
     "x; DROP TABLE t;\n",
     "O'Brien\t:a\t/*\n\\connect shop\n",
     "\n\n",
-    "{mark}é\r\n{mark}\\.\n\\.{mark}\n",
+    "{bom}é\r\n{bom}\\.\n\\.{bom}\n",
     "\\. \n\\.\r\r\n\\.\rx\nx\r\\.\n",
   )
 
@@ -37,8 +36,8 @@ test "an end line counts even inside a CSV quote" {
 }
 
 test "rows start on the line after the terminator, which may have spaces on it" {
-  gap = each("", " \t", "\r", " {mark}")
-  expect pieces("a; COPY t\nFROM stdin -- c\n;{gap}\n 1\n\\.\n{mark}b", postgres) == [
+  padding = each("", " \t", "\r", " {bom}")
+  expect pieces("a; COPY t\nFROM stdin -- c\n;{padding}\n 1\n\\.\n{bom}b", postgres) == [
     :statement("a", 1, none),
     :statement("COPY t\nFROM stdin", 1, (" 1\n", 4)),
     :statement("b", 6, none),
@@ -51,8 +50,8 @@ test "more than spaces after the terminator on its line is refused" {
     and error == ScriptError { problem: :rows_follow, line: 1, offset: 0 }
 }
 
-test "a statement has no rows if only spaces and marks are left" {
-  ending = each("", ";", ";\n", "; \r\n\n\t", ";{mark}\n{mark}\n")
+test "a statement has no rows if only spaces and byte order marks are left" {
+  ending = each("", ";", ";\n", "; \r\n\n\t", ";{bom}\n{bom}\n")
   expect pieces("{load}{ending}", postgres) == [:statement(load, 1, none)]
 }
 
@@ -162,7 +161,7 @@ test "a statement's phrase needs nothing after it" {
 test "a command's rows may be empty or left to the driver, and need their end line" {
   script = "a; \\copy t from stdin"
   expect pieces("{script}\n\\.", postgres).last() == :command("copy", "t from stdin", 1, ("", 2))
-  expect pieces("{script}{each("", "\r\n", "\n{mark} ")}", postgres).last()
+  expect pieces("{script}{each("", "\r\n", "\n{bom} ")}", postgres).last()
     == :command("copy", "t from stdin", 1, none)
   expect split_dump("{script}\n1\n", postgres) fails error
     and error == ScriptError { problem: :unended_rows, line: 1, offset: 3 }

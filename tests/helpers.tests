@@ -1,6 +1,9 @@
 import ../dialect { Dialect }
 import ../splitter { Statement }
 
+// A byte order mark.
+pub const bom = "\u{feff}"
+
 // Returns the statements from `split`, and expects the same from `split_dump`. The next three
 // helpers use this, so each of them tries both ways too.
 pub fn split_both_ways(script: Str, dialect: Dialect) -> List<Statement> {

@@ -2,9 +2,7 @@
 
 import ../dialect { BlockComment, Dialect, LineComment, mysql, postgres, sqlite }
 import ../splitter { Argument, Placeholder, ScriptError, split, split_dump }
-import ./helpers { only_statement, pieces, placed }
-
-const mark = "\u{feff}"
+import ./helpers { bom, only_statement, pieces, placed }
 
 test "a hint in front of a statement is its start" {
   expect placed("SELECT 1;\n/*+ SeqScan(t) */\nSELECT a FROM t;", postgres)
@@ -68,7 +66,7 @@ test "a block's opener counts after a hint" {
 }
 
 test "a hint doesn't hide a statement that takes rows, whose errors are at the hint" {
-  load = "/*+ A */\n{each("", "/*{mark}*/")}COPY t FROM stdin"
+  load = "/*+ A */\n{each("", "/*{bom}*/")}COPY t FROM stdin"
   expect pieces("a;\n{load};\nx; DROP TABLE t;\n\\.\nb", postgres) == [
     :statement("a", 1, none),
     :statement(load, 2, ("x; DROP TABLE t;\n", 4)),
@@ -99,41 +97,41 @@ test "a terminator command counts after a hint, and drops it" {
 }
 
 test "a byte order mark before a hint is skipped, and one after it drops the hint" {
-  expect placed("a;{mark}/*+ A */ b", postgres) == [("a", 1, 0), ("/*+ A */ b", 1, 5)]
-  expect placed("SELECT 1; /*+ C */\n{mark}SELECT 2;", postgres)
+  expect placed("a;{bom}/*+ A */ b", postgres) == [("a", 1, 0), ("/*+ A */ b", 1, 5)]
+  expect placed("SELECT 1; /*+ C */\n{bom}SELECT 2;", postgres)
     == [("SELECT 1", 1, 0), ("SELECT 2", 2, 22)]
-  expect placed("/*+ A */\n{mark}/*+ B */ SELECT 2;", postgres) == [("/*+ B */ SELECT 2", 2, 12)]
-  expect placed("/*+ A */{mark}(a; b)", postgres) == [("(a; b)", 1, 11)]
-  expect placed("/*+ A */{mark};/*+ B */{mark}", postgres).is_empty()
+  expect placed("/*+ A */\n{bom}/*+ B */ SELECT 2;", postgres) == [("/*+ B */ SELECT 2", 2, 12)]
+  expect placed("/*+ A */{bom}(a; b)", postgres) == [("(a; b)", 1, 11)]
+  expect placed("/*+ A */{bom};/*+ B */{bom}", postgres).is_empty()
 }
 
-test "a mark inside a comment drops no hint" {
-  statement = each("/*+ A */ /* {mark} */ SELECT 2", "/*+ {mark} */ --{mark}\nSELECT 2")
+test "a byte order mark inside a comment drops no hint" {
+  statement = each("/*+ A */ /* {bom} */ SELECT 2", "/*+ {bom} */ --{bom}\nSELECT 2")
   expect placed(statement, postgres) == [(statement, 1, 0)]
   expect only_statement(statement, postgres).rewrite().text == statement
 }
 
-test "a mark after a hint hides no statement that takes rows, whose errors are at its code" {
-  script = "/*+ A */\n{mark}COPY t FROM stdin;\nx; DROP TABLE t;\n\\.\n"
+test "a hint and a byte order mark hide no statement that takes rows, whose errors are at its code" {
+  script = "/*+ A */\n{bom}COPY t FROM stdin;\nx; DROP TABLE t;\n\\.\n"
   expect pieces(script, postgres) == [:statement("COPY t FROM stdin", 2, ("x; DROP TABLE t;\n", 3))]
   expect split(script, postgres) fails error
     and error == ScriptError { problem: :rows_follow, line: 2, offset: 12 }
 }
 
-test "a mark after a hint doesn't change how the markers are read" {
+test "a byte order mark after a hint doesn't change how the markers are read" {
   (code, rewritten) = each(("SELECT 1", "SELECT 1"), ("SELECT :a", "SELECT $1"))
-  expect only_statement("/*+ A */{mark}{code}", postgres).rewrite().text == rewritten
+  expect only_statement("/*+ A */{bom}{code}", postgres).rewrite().text == rewritten
 
-  // With the mark as its first letter, $$ would be a name and open no string.
-  expect only_statement("/*+ A */{mark}$$ $1 $$", postgres).rewrite().text == "$$ $1 $$"
+  // With the byte order mark as its first letter, $$ would be a name and open no string.
+  expect only_statement("/*+ A */{bom}$$ $1 $$", postgres).rewrite().text == "$$ $1 $$"
 
   odd = Dialect {
     rules: [
       :line_comment(LineComment { open: ";;" }),
-      :block_comment(BlockComment { open: "{mark}#", close: ";" }),
+      :block_comment(BlockComment { open: "{bom}#", close: ";" }),
     ],
     hint_openers: [";;"],
   }
 
-  expect only_statement(";;\n{mark}#", odd).rewrite().text == "#"
+  expect only_statement(";;\n{bom}#", odd).rewrite().text == "#"
 }

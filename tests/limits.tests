@@ -2,7 +2,7 @@
 
 import ../dialect { Dialect, mysql, postgres, sqlite }
 import ../splitter { Binding, Rows, ScriptError, split, split_dump }
-import ./helpers { only_statement, pieces, placed }
+import ./helpers { bom, only_statement, pieces, placed }
 
 fn statement_offsets(dump: Str) -> List<Int> {
   split_dump(dump, postgres).filter_map(piece => {
@@ -43,8 +43,8 @@ test "a column named stdout after FROM makes a COPY take rows" {
 }
 
 test "a byte order mark straight after DELIMITER hides the command" {
-  expect placed("DELIMITER\u{feff}//\na; b//", mysql)
-    == [("DELIMITER\u{feff}//\na", 1, 0), ("b//", 2, 18)]
+  expect placed("DELIMITER{bom}//\na; b//", mysql)
+    == [("DELIMITER{bom}//\na", 1, 0), ("b//", 2, 18)]
 }
 
 test "a terminator of underscores is only found as a whole word" {

@@ -1,6 +1,6 @@
 import ../dialect { BlockComment, Dialect, PlaceholderPrefix, mysql, postgres, sqlite }
 import ../splitter { Placeholder, split }
-import ./helpers { only_statement }
+import ./helpers { bom, only_statement }
 
 fn names(script: Str, dialect: Dialect) -> List<Text> {
   only_statement(script, dialect).placeholders.map(placeholder => placeholder.name)
@@ -64,7 +64,7 @@ test "a terminator cuts a placeholder's name short" {
 }
 
 test "a byte order mark doesn't hide the placeholder after it" {
-  expect names("\u{feff}:a", each(postgres, mysql, sqlite)) == ["a"]
+  expect names("{bom}:a", each(postgres, mysql, sqlite)) == ["a"]
 }
 
 test "a placeholder is found straight after a terminator or a comment" {

@@ -1,6 +1,6 @@
 import ../dialect { Dialect, postgres }
 import ../splitter { split }
-import ./helpers { texts }
+import ./helpers { bom, texts }
 
 test "statements are trimmed, and the last needs no terminator" {
   expect texts("SELECT 1;  SELECT\n2 ;\nSELECT 3\n", postgres)
@@ -18,7 +18,7 @@ test "each statement has the line and the offset that it starts at" {
 }
 
 test "a byte order mark isn't part of the first statement" {
-  expect texts("\u{feff}a;b", postgres) == ["a", "b"]
+  expect texts("{bom}a;b", postgres) == ["a", "b"]
 }
 
 test "a terminator may be several characters, and may follow a word directly" {

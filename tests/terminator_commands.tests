@@ -2,7 +2,7 @@
 
 import ../dialect { Dialect, TerminatorCommand, mysql, postgres, sqlite }
 import ../splitter { ScriptError, split }
-import ./helpers { placed, texts }
+import ./helpers { bom, placed, texts }
 
 const firebird: Dialect = Dialect {
   rules: sqlite.rules,
@@ -50,7 +50,7 @@ test "the old terminator is part of the command if it comes next on the line, an
   expect placed("DELIMITER // ;\na; b//\nDELIMITER ; // -- back\nc;", mysql)
     == [("a; b", 2, 15), ("c", 4, 45)]
   expect placed("DELIMITER {each("// ;", "'//';", "//\t; ")}", mysql).is_empty()
-  expect texts("DELIMITER // ;{each(" ", "\t", "\r\n", "\u{feff}")}a//", mysql) == ["a"]
+  expect texts("DELIMITER // ;{each(" ", "\t", "\r\n", bom)}a//", mysql) == ["a"]
 }
 
 test "anything else after the new terminator is read as more of the script" {
@@ -91,8 +91,8 @@ test "a new terminator wins over a quote that it looks like" {
 }
 
 test "a command may end with the old terminator" {
-  gap = each("", " ")
-  expect texts("SET TERM ^{gap};\na; b^\nset  term ;{gap}^\nSET x; c", firebird)
+  padding = each("", " ")
+  expect texts("SET TERM ^{padding};\na; b^\nset  term ;{padding}^\nSET x; c", firebird)
     == ["a; b", "SET x", "c"]
 }
 
@@ -112,10 +112,10 @@ test "an old terminator that's a word only ends a command as a whole word" {
 }
 
 test "an old terminator doesn't end a command by cutting a comment's opener in two" {
-  (terminator, gap) = each(("\n/", "\n"), ("/", " "), ("/", ""))
+  (terminator, padding) = each(("\n/", "\n"), ("/", " "), ("/", ""))
   dialect = Dialect { ..firebird, terminator }
-  expect texts("SET TERM ^{gap}/ a^", dialect) == ["a"]
-  expect split("SET TERM ^{gap}/* a^ DELETE FROM t^ */", dialect) fails ScriptError {
+  expect texts("SET TERM ^{padding}/ a^", dialect) == ["a"]
+  expect split("SET TERM ^{padding}/* a^ DELETE FROM t^ */", dialect) fails ScriptError {
     problem: :malformed_command,
     ..,
   }
