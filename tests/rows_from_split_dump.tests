@@ -1,4 +1,4 @@
-// The rows of data in a whole dump.
+// `split_dump` returns rows of data with the statement or the client's command that takes them.
 
 import ../dialect { Client, Dialect, RowCommand, RowStatement, mysql, postgres, sqlite }
 import ../splitter { Rows, ScriptError, split_dump }

@@ -1,3 +1,5 @@
+// `split` refuses a script that has rows of data, and accepts one that only looks as if it had.
+
 import ../dialect { Dialect, RowStatement, mysql, postgres, sqlite }
 import ../splitter { ScriptError, split }
 import ./helpers { texts }
