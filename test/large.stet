@@ -11,9 +11,26 @@ fn check(holds: Bool, what: Str) {
 }
 
 fn main() {
+  check_statements()
+  check_terminators()
+  check_strings()
+  check_comments()
+  check_blocks()
+  check_rows()
+  check_client_commands()
+  check_rewriting()
+}
+
+fn check_statements() {
   rows = splitter.split("INSERT INTO t VALUES (1, 'it''s; here', :a);\n".repeat(count), postgres)
   check(rows.size == count and rows.last()?.line == count, "many statements")
 
+  bom = "\u{feff}"
+  joined = splitter.split(bom.repeat(count) + "DELIMITER;{bom}a;{bom}".repeat(count), mysql)
+  check(joined.size == count, "many joined files, with no spaces")
+}
+
+fn check_terminators() {
   changes = splitter.split("DELIMITER //\na; b//\nDELIMITER ;\nc;\n".repeat(count), mysql)
   check(changes.size == 2 * count, "many changes of terminator")
 
@@ -30,6 +47,24 @@ fn main() {
   kept_whole = splitter.split("a" + "\n/* b */".repeat(count) + " c\n/\nd", oracle)
   check(kept_whole.size == 2, "many comments that start like the terminator")
 
+  nearly = splitter.split("DELIMITER {"/".repeat(63)}!\n" + "/".repeat(10 * count), mysql)
+  check(nearly.size == 1, "the longest terminator, which nearly matches everywhere")
+}
+
+fn check_strings() {
+  near_misses =
+    splitter.split("$t$" + "$t;$".repeat(count) + " $t$ " + "$a BEGIN ".repeat(count), postgres)
+  check(near_misses.size == 1, "tags and keywords that nearly match")
+
+  frame = TagFrame { before: "«", after: "|" }
+  wide = Dialect { rules: [:tagged_string(TaggedString { open: frame, close: frame })] }
+  check(splitter.split("«a".repeat(count), wide).size == 1, "openers that could be part of a tag")
+}
+
+fn check_comments() {
+  comments = splitter.split("/*;".repeat(count) + "*/".repeat(count), postgres)
+  check(comments.is_empty(), "deep comments")
+
   for (open, table_of_client) in [("--", mysql), ("#", sqlite)] {
     remarks = splitter.split("{open}it's;\na; {open}b; c\n".repeat(count), table_of_client)
     check(remarks.size == count, "many of a client's comments")
@@ -37,19 +72,6 @@ fn main() {
 
   subtractions = splitter.split("/*! 1--1 */;\n".repeat(count), mysql)
   check(subtractions.size == count, "many executable comments with dashes in them")
-
-  bom = "\u{feff}"
-  joined = splitter.split(bom.repeat(count) + "DELIMITER;{bom}a;{bom}".repeat(count), mysql)
-  check(joined.size == count, "many joined files, with no spaces")
-
-  nearly = splitter.split("DELIMITER {"/".repeat(63)}!\n" + "/".repeat(10 * count), mysql)
-  check(nearly.size == 1, "the longest terminator, which nearly matches everywhere")
-
-  blocks = splitter.split("(;".repeat(count) + ")".repeat(count), postgres)
-  check(blocks.size == 1, "deep blocks")
-
-  comments = splitter.split("/*;".repeat(count) + "*/".repeat(count), postgres)
-  check(comments.is_empty(), "deep comments")
 
   hinted = splitter.split("/*+ A */\nSELECT :a;\n".repeat(count), postgres)
   check(hinted.size == count and hinted.last()?.line == 2 * count - 1, "many hinted statements")
@@ -60,24 +82,17 @@ fn main() {
       and kept.text == "{hints}a",
     "many hints, in front of a statement and of none",
   )
+}
 
-  near_misses =
-    splitter.split("$t$" + "$t;$".repeat(count) + " $t$ " + "$a BEGIN ".repeat(count), postgres)
-  check(near_misses.size == 1, "tags and keywords that nearly match")
-
-  frame = TagFrame { before: "«", after: "|" }
-  wide = Dialect { rules: [:tagged_string(TaggedString { open: frame, close: frame })] }
-  check(splitter.split("«a".repeat(count), wide).size == 1, "openers that could be part of a tag")
-
-  [executable] = splitter.split("/*!" + " 'a;?' /* ? */ b,".repeat(count) + " ? */", mysql)
-    else panic("not one statement")
-  var has_marker = false
-  _ = executable.rewrite() catch error { has_marker = error is :already_positional }
-  check(has_marker, "a marker at the end of a long executable comment")
+fn check_blocks() {
+  blocks = splitter.split("(;".repeat(count) + ")".repeat(count), postgres)
+  check(blocks.size == 1, "deep blocks")
 
   long_phrase = splitter.split("BEGIN" + " /**/".repeat(count) + " ATOMIC a; END; b", postgres)
   check(long_phrase.size == 2, "a phrase with many comments in it")
+}
 
+fn check_rows() {
   copies = splitter.split("COPY t (a) FROM 'f';\n".repeat(count), postgres)
   check(copies.size == count, "many statements that take no rows")
 
@@ -92,7 +107,9 @@ fn main() {
     postgres,
   ) else panic("not two statements")
   check(loaded.text == table_rows and last.line == 2 * count + 3, "many rows")
+}
 
+fn check_client_commands() {
   tables = splitter.split_dump("\\c a\nCOPY t FROM stdin;\n1\n\\.\n".repeat(count), postgres)
   check(tables.size == 2 * count, "many commands and tables")
 
@@ -107,6 +124,14 @@ fn main() {
     splitter.split_dump("{long_line}\n\\.", postgres) is [:command(_, some(_))],
     "rows after a long command",
   )
+}
+
+fn check_rewriting() {
+  [executable] = splitter.split("/*!" + " 'a;?' /* ? */ b,".repeat(count) + " ? */", mysql)
+    else panic("not one statement")
+  var has_marker = false
+  _ = executable.rewrite() catch error { has_marker = error is :already_positional }
+  check(has_marker, "a marker at the end of a long executable comment")
 
   [query] = splitter.split(":a, ".repeat(count) + ":ids", postgres) else panic("not one statement")
   rewritten = query.rewrite(Map.of_pairs([("ids", count)]))
