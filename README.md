@@ -174,40 +174,75 @@ them beside `END IF` in every block that `END` closes.
 
 ## Limits
 
-- The script is UTF-8 text in memory. Typical SQL is split at 20 MB a second or more, and rewriting
-  a statement that has placeholders takes about as long again. With the ready-made tables, the time
-  grows in step with the script's size.
-- A script may set a terminator of at most 64 bytes, unless the table gives its command another
-  `max_size`. A huge one would make splitting crawl.
-- A dump's rows are text too, so one in another encoding, or with binary rows, can't be split.
-- A command that ends a statement in psql, such as `\g` or `\gset`, is refused. psql's `\\`, which
-  parts the commands on a line, is just more of the first one's argument.
+### Limits that can run the wrong SQL
+
+These usually give no error, so read them before you run a script that you didn't write.
+
+**Code that shouldn't run, or data, can come back as a statement.**
+- A client's commands, such as `\if`, `\q` and `\set`, aren't carried out. If you just skip them, you may
+  run code that psql wouldn't.
+- A second command on a line takes no rows, and nor does `\copy … from pstdin`, so those rows are read as code.
+- A `\.` line inside a CSV value ends the rows, so what follows it is read as code.
+- A script that's cut short is accepted if nothing is left open, so a `DELETE` may have lost its `WHERE`.
+- A `SET` that changes how the server reads backslashes isn't followed, so a string may be cut. Change the
+  dialect to match.
+
+**A statement can be cut in the wrong place.**
+- A MySQL routine with no `DELIMITER` line is cut at each `;`, as MySQL's own client cuts it.
+- A byte order mark straight after `DELIMITER` hides the command. So does a `USE shop` with no terminator
+  before it, since `USE` needs one like any other statement.
+- MySQL's `\d` isn't known, and nor are SQLite's `GO` and `/` lines. A terminator command that's spelled as
+  a comment, such as `--#SET TERMINATOR`, is never found.
+- A terminator such as `GO` or `__` is only found as a whole word, so `END__` doesn't end a statement.
+- The terminator `GO` is found in `t.GO` and `@GO`. Use `"\nGO"` to avoid that. But that still isn't a whole
+  line, so after `GO 5` the next statement starts with `5`.
+- A `;` in the arguments of a SQLite virtual table ends the statement, as in `fts4(a;b)`.
+- In Postgres, a column `begin` with the alias `atomic` opens a block, unless it's written with `AS`.
+- Inside a MySQL statement, `--` before a control character that isn't a space opens no comment, though it
+  does for the server.
+- A word straight after a dot is never a keyword, even in `1.END`. Write `1. END`.
+- A block's phrase or an executable comment's closer that's beyond ASCII, such as `⟧`, needs a space
+  to part it from a word.
+
+**A statement can be missed.**
+- A `\.` line with a space after it ends nothing, so the code up to the next end line is taken for rows.
+- A column named `stdout` after `FROM` makes a `COPY` take rows, as in `WHERE x IS DISTINCT FROM stdout`.
+- psql's `\\`, which parts the commands on a line, is just more of the first one's argument.
+- A carriage return alone counts as no line. A client's command runs past it, and so does a MySQL or SQLite
+  comment.
 - A file that's joined to another has to end its last statement, and its last line if that's a
-  comment, a client's command or an end line. If it ends with a hint, that starts the next file's
-  first statement, unless that file starts with a byte order mark.
-- It doesn't follow a `SET` that changes how the server reads backslashes. Change the dialect to match.
-- A hint doesn't reach past a client's command, so put it after a line such as `\timing`.
+  comment, a client's command or an end line.
+
+**A colon can be taken for a placeholder by mistake.**
+- In Postgres, `xs[:n]` has a placeholder. For a slice, write `xs[: n]`.
+- `JSON_OBJECT('k' :v)` has a placeholder. Write `JSON_OBJECT('k': v)`.
+- A `:` in the arguments of a SQLite virtual table starts a placeholder, as in `fts4(dc:title)`.
+
+### Placeholders that aren't rewritten
+- In Postgres and MySQL, `LIMIT:n` has no placeholder. Write `LIMIT :n`.
+- A placeholder inside `/*! … */` isn't rewritten, though the server runs that code. A marker there
+  counts as one of the statement's.
+- SQLite's names from Tcl, such as `$a::b` and `$a(x)`, aren't known.
+
+### What's refused
+- A command that ends a statement in psql, such as `\g` or `\gset`, is refused.
 - An empty list is refused. `IN ()` isn't valid in most databases, and `NULL` in its place would make
   `NOT IN` match no row.
 - Named placeholders can't be mixed with positional markers, which would have no bindings. Only markers of
   the table's own form count as being there already. With `$1` markers, SQLite's `:a, ?` becomes `$1, ?`.
-- In Postgres, a column `begin` with the alias `atomic` opens a block, unless it's written with `AS`.
-- In Postgres, `xs[:n]` has a placeholder. For a slice, write `xs[: n]`.
-- In Postgres and MySQL, `LIMIT:n` has no placeholder. Write `LIMIT :n`.
-- A MySQL routine with no `DELIMITER` line is cut at each `;`, as MySQL's own client cuts it.
-- MySQL's `USE shop` needs its terminator, like any other statement.
-- Inside a MySQL statement, `--` before a control character that isn't a space opens no comment, though it
-  does for the server.
-- A placeholder inside `/*! … */` isn't rewritten, though the server runs that code. A marker there
-  counts as one of the statement's.
-- In SQLite, it doesn't know Tcl's names, such as `$a::b` and `$a(x)`.
-- A byte order mark straight after `DELIMITER` hides the command.
-- A terminator such as `GO` or `__` is only found as a whole word, so `END__` doesn't end a statement.
-- Lines are counted by line feeds, so a carriage return alone counts as no line.
-- The terminator `GO` is found in `t.GO` and `@GO`. Use `"\nGO"` to avoid that.
-- A word straight after a dot is never a keyword, even in `1.END`. Write `1. END`.
-- A block's phrase or an executable comment's closer that's beyond ASCII, such as `⟧`, needs a space
-  to part it from a word.
+- A script may set a terminator of at most 64 bytes, unless the table gives its command another
+  `max_size`. A huge one would make splitting crawl.
+
+### Hints
+- A hint doesn't reach past a client's command, so put it after a line such as `\timing`.
+- If a joined file ends with a hint, that starts the next file's first statement, unless that file starts
+  with a byte order mark.
+
+### Size and encoding
+- The script is UTF-8 text in memory. A dump's rows are text too, so one in another encoding, or with
+  binary rows, can't be split.
+- Typical SQL is split at 20 MB a second or more, and rewriting a statement that has placeholders takes
+  about as long again. With the ready-made tables, the time grows in step with the script's size.
 
 ## What's proved
 
@@ -296,8 +331,8 @@ Nothing is proved about how long they take.
 - When a marker needs a space before it.
 - That ordinary SQL passes the check that `rewrite` makes of its own result.
 - Which `RewriteError` `bind` gives, and which name an error holds.
-- That the three ready-made tables describe their databases. No test runs a database. REVIEWS.md
-  and the Limits above list the differences that are known.
+- That the three ready-made tables describe their databases. No test runs a database.
+  [Limits](#limits) lists the differences that are known.
 
 The tests in tests/ use examples, and two kinds of generated input:
 - Scripts and dumps whose answers are known from how they were written, in the syntax of Postgres, MySQL,

@@ -1,8 +1,8 @@
 // What the package answers for the scripts that README.md's limits warn about.
 
-import ../dialect { Dialect, mysql, postgres, sqlite }
+import ../dialect { Dialect, TerminatorCommand, mysql, postgres, sqlite }
 import ../splitter { Binding, Rows, ScriptError, split, split_dump }
-import ./helpers { bom, only_statement, pieces, placed }
+import ./helpers { bom, only_statement, pieces, placed, texts }
 
 fn statement_offsets(dump: Str) -> List<Int> {
   split_dump(dump, postgres).filter_map(piece => {
@@ -72,4 +72,26 @@ test "JSON_OBJECT's colon starts a placeholder if it has a space before it" {
   rewritten = statement.rewrite()
   expect rewritten.text == "SELECT JSON_OBJECT('k' $1)"
   expect rewritten.bindings == [Binding { name: "v" }]
+}
+
+test "a colon in the arguments of a virtual table starts a placeholder" {
+  expect only_statement("CREATE VIRTUAL TABLE v USING fts4(dc:title)", sqlite).rewrite().text
+    == "CREATE VIRTUAL TABLE v USING fts4(dc ?)"
+}
+
+test "a client's command and a SQLite comment run past a carriage return" {
+  expect pieces(".mode csv\rSELECT 1;", sqlite) == [:command("mode", "csv\rSELECT 1;", 1, none)]
+  expect placed("-- c\rSELECT 1;", sqlite).is_empty()
+}
+
+test "other ways to end a statement or to change the terminator aren't known" {
+  expect texts("a\nGO\nb\n/\nc", sqlite) == ["a\nGO\nb\n/\nc"]
+  expect texts("\\d //\na; b//", mysql) == ["\\d //\na", "b//"]
+
+  db2 = Dialect {
+    ..sqlite,
+    terminator_commands: [TerminatorCommand { keyword: "--#SET TERMINATOR" }],
+  }
+
+  expect texts("--#SET TERMINATOR @\na; b@", db2) == ["a", "b@"]
 }
