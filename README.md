@@ -1,11 +1,22 @@
 # splitter
 
-Splits a database script into statements, finds their named placeholders, and rewrites those into
-the positional markers that a driver takes. It doesn't parse SQL. A table of rules tells it what the
-dialect's quotes, comments and blocks look like, and tables for Postgres, MySQL and SQLite come
-with it.
+This package is for migration tools and database drivers, which have to send a script's statements one
+at a time. It splits a script into statements, finds named placeholders such as `:id`, and rewrites those
+into the positional markers that a driver takes, such as `$1` or `?`.
 
-Add it to a Stet program with `stet add PATH_TO_THIS_FOLDER db/splitter`. It needs no permissions.
+It doesn't parse SQL, and it never talks to a database. A table of rules, called a dialect, tells it what
+quotes, comments and blocks look like. Tables for Postgres, MySQL and SQLite come with it.
+
+Its main rules are [proved](#whats-proved), and the rest are [only tested](#whats-only-tested). A few of
+its [limits](#limits) can make you run the wrong SQL, so read those before you rely on it.
+
+## Splitting a script
+
+To see it work, run `stet run demo/main.stet` in this folder. To use it, run
+`stet add PATH_TO_THIS_FOLDER db/splitter` in your own Stet project. It needs no permissions.
+
+This program splits a script, and prints each statement's line, the text to send and the values to bind.
+Save it as src/main.stet, and run it with `stet run src/main.stet`.
 
 ```stet
 import db/splitter { Argument }
@@ -24,7 +35,6 @@ fn main() {
 1: SELECT ';' []
 2: DELETE FROM t WHERE a = $1 AND id IN ($2, $3) [7, 4, 8]
 ```
-demo/main.stet is a slightly longer program.
 
 ## Calls
 
@@ -35,14 +45,20 @@ demo/main.stet is a slightly longer program.
 | `statement.rewrite(list_sizes)` | Returns the `text` with positional markers, and `bindings`, which gives the `name` and the list `item` for each marker. A name that isn't in `list_sizes` takes one value. |
 | `statement.bind(arguments)` | Does the same from your own values, of any type, and returns the `text` and the `values` in order. |
 
-`split` fails with a `ScriptError`, which has the `problem`, `line` and `offset`, for an unclosed
-quote, comment or block, a terminator command that's malformed or over its `max_size`, rows of
-data after a statement, or a client's command.
+A migration tool has nothing to bind, and just sends `statement.text`.
 
-`rewrite` and `bind` fail with a `RewriteError` for an empty list, a missing argument, a statement
-that has the dialect's markers already, or one whose rewritten text wouldn't be read with just the
-markers that were written, as when one would land in a comment, a string or a name. They accept
-every other statement. A migration tool has nothing to bind, and just sends `statement.text`.
+`split` fails with a `ScriptError`, which has the `problem`, `line` and `offset`, and then returns no
+statement. It refuses a script in these cases:
+- A quote, a comment or a block is never closed.
+- A terminator command, such as MySQL's `DELIMITER //`, is malformed or over its `max_size`.
+- Rows of data follow a statement, or there's a client's command, such as psql's `\connect`. Use
+  `split_dump` for those.
+
+`rewrite` and `bind` fail with a `RewriteError` in these cases, and accept every other statement:
+- A list is empty, or `bind` is missing an argument.
+- The statement has the dialect's markers already.
+- The rewritten text wouldn't be read with just the markers that were written, as when one would land
+  in a comment, a string or a name.
 
 A byte order mark between statements is skipped like a space, so joined files can be split as one
 script. One inside a statement stays in its text, and offsets count the bytes of both.
@@ -105,12 +121,12 @@ ANALYZE t
 - If only spaces, line breaks and byte order marks are left in the script, the piece's rows are
   `none`, and the driver sends them. If `\.` comes at once, it has rows whose text is empty.
 
-**A command** starts between statements, even in mid-line, with `\` in Postgres and `.` in SQLite.
+**A client's command** starts between statements, even in mid-line, with `\` in Postgres and `.` in SQLite.
 MySQL has none. It runs to the next line feed, whatever it holds, and has no placeholders. It has
 its `name`, which ends at the first space or tab, its trimmed `argument`, its `line` and its `offset`.
 
-On an error no piece is returned, and the first error wins. These are besides the errors for
-something unclosed and for a terminator command:
+If a dump has an error, no piece is returned, and you get the first error that reading comes upon. Besides
+the errors for something unclosed and for a terminator command, a dump can have these four:
 
 | Problem | At | From `split_dump` | From `split` |
 |-|-|-|-|
@@ -137,8 +153,9 @@ a statement its opener is code, as in `1--1` and `SELECT #a`. A table describes 
 
 MySQL's `DELIMITER` line may end with the old terminator, after a space, as in `DELIMITER // ;`.
 
-To change a table, write `Dialect { ..dialect.postgres, marker: :question_mark }`. Or describe your
-own, from the rules that dialect.stet explains:
+The types that make up a table, such as `Dialect` and `Client`, are imported from `db/splitter/dialect`.
+To change a table, write `Dialect { ..dialect.postgres, marker: :question_mark }`. You can also describe
+your own, from the rules that dialect.stet explains:
 
 ```stet
 import db/splitter
@@ -246,10 +263,21 @@ These usually give no error, so read them before you run a script that you didn'
 
 ## What's proved
 
-These hold for every script and every table, with one gap that they share. They say what happens once a
-placeholder, a tagged string such as `$$…$$`, or a keyword such as `BEGIN ATOMIC`, `COPY` or `DELIMITER`
-has been recognized. **Recognizing those is only tested**, so the proofs alone wouldn't catch one that's
-missed. They also go by the table, and not by what a real database or its client does.
+In short, these are proved for every script and every table:
+- You get all of your code back, unchanged and in order, and each statement has the right line.
+- A statement is never cut inside a string, a comment or an open block, and a script that leaves one
+  of those unclosed is refused.
+- A dump's rows come back byte for byte, and are never also returned as code.
+- Rewriting leaves strings and comments alone, and gives you one binding for each marker that it writes,
+  in order. That the markers don't land in a string or a comment is checked on every call.
+- No script makes the package crash or loop forever, as long as memory lasts.
+
+The proofs say what happens once a placeholder, a tagged string such as `$$…$$`, or a keyword such as
+`BEGIN ATOMIC`, `COPY` or `DELIMITER` has been recognized. **Recognizing those is only tested**, so the
+proofs alone wouldn't catch one that's missed. They also go by the table, and not by what a real database
+or its client does.
+
+The rest of this section says exactly what's proved.
 
 **Strings and comments**
 - A quote or a comment is always recognized at its opener, unless that starts inside a word, a string, another
@@ -265,7 +293,7 @@ missed. They also go by the table, and not by what a real database or its client
 - A string or a block comment with no such closer is an error.
 
 **`split`**
-- Each statement is an exact piece of the script, with the line that it starts on. The statements
+- Each statement is an exact part of the script, with the line that it starts on. The statements
   are in order and don't overlap.
 - No code is lost. All that's left out is byte order marks, spaces, comments, terminators and
   terminator commands.
@@ -316,28 +344,37 @@ Nothing is proved about how long they take.
 
 ## What's only tested
 
-- Recognizing placeholders, tagged strings and keywords, as said above. That covers where a block opens
-  and closes, and that looking for a keyword only fails at something unclosed or at a client's command.
-- Which characters are spaces, and where a word or a name ends. That includes whether a terminator such
-  as `GO`, or a marker such as `@p1`, is a whole word.
-- Whether a command takes rows when its line leaves a quote, a comment or a block open, or ends with
-  the phrase, as `\copy t from stdin` does.
-- Which terminator a command sets, where on its line it ends, and when it's malformed. That includes whether
-  the old terminator is part of it.
-- That a script gives the same statements with and without byte order marks between them.
-- Whether a string goes on in a later line, as Postgres's `E'…'` can.
-- How the inside of an executable comment is read, and which rule wins a tie. A tie is what makes SQLite's
-  `#a` a comment between statements, and MySQL's `-- ` the server's comment.
-- When a marker needs a space before it.
-- That ordinary SQL passes the check that `rewrite` makes of its own result.
-- Which `RewriteError` `bind` gives, and which name an error holds.
-- That the three ready-made tables describe their databases. No test runs a database.
-  [Limits](#limits) lists the differences that are known.
+Tests check the following jobs, and no proof covers them:
+- The package recognizes placeholders, tagged strings and keywords, and so finds where a block opens and
+  closes. Looking for a keyword only fails at something unclosed or at a client's command.
+- It knows which characters are spaces, and where a word or a name ends. That decides whether a terminator
+  such as `GO`, or a marker such as `@p1`, is a whole word.
+- It decides whether a client's command takes rows when its line leaves a quote, a comment or a block open,
+  or ends with the phrase, as `\copy t from stdin` does.
+- It finds which terminator a terminator command sets, where on its line that command ends, and whether
+  it's malformed. That includes whether the old terminator is part of it.
+- A script gives the same statements with and without byte order marks between them.
+- A string goes on in a later line where the table says so, as Postgres's `E'…'` can.
+- The inside of an executable comment is read by the table's rules, and the later rule wins a tie. A tie is
+  what makes SQLite's `#a` a comment between statements, and MySQL's `-- ` the server's comment.
+- A marker gets a space before it when it needs one.
+- Ordinary SQL passes the check that `rewrite` makes of its own result.
+- `bind` gives the right `RewriteError`, and an error holds the right name.
+- The three ready-made tables describe their databases. No test runs a database, and [Limits](#limits)
+  lists the differences that are known.
 
 The tests in tests/ use examples, and two kinds of generated input:
-- Scripts and dumps whose answers are known from how they were written, in the syntax of Postgres, MySQL,
-  SQLite and a made-up dialect (generated.tests).
-- Random tables and scripts, which a slow, separate splitter has to read the same way. It also
-  says which statements `rewrite` has to accept, and where their markers are (tables.tests).
+- generated.tests writes scripts and dumps whose answers are known from how they were written. It uses the
+  syntax of Postgres, MySQL, SQLite and a made-up dialect.
+- tables.tests makes random tables and scripts, which a slow, separate splitter (model.tests) has to read the
+  same way. That also says which statements `rewrite` has to accept, and where their markers are.
 
 example.tests tries the table `mine` above on generated blocks. test/large.stet runs scripts of several megabytes.
+
+## Working on the package
+
+Run `stet prove` for the proofs, and `stet test --scripts` for the tests. NOTES.md has the rules that a
+change has to keep.
+
+Start reading at splitter.stet. It finds where the next statement starts (starts.stet) and then reads that
+statement (statements.stet). Both work on tokens (tokens.stet), and each file's first comment says what it's for.
