@@ -1,5 +1,5 @@
-// A slow, plain splitter, written from dialect.stet's comments and NOTES.md. It shares no code with
-// the package, and has to stay that way.
+// A slow, plain splitter, written from dialect.stet's comments, README.md and NOTES.md. It shares
+// no code with the package, and has to stay that way.
 
 import unicode
 
